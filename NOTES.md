@@ -1,0 +1,24 @@
+# Notes
+
+## Open questions about the spec
+- **Which changes did the customer ask for?** A building gets older without being asked. So the book
+  says who made each change: a `requested_` column is never capped, and a `new_` column is capped
+  together with the rates.
+- **What is a request worth to a capped customer?** We cap first, and then move the premium by the
+  percentage that the request is worth at the new rates. Taking off the same amount of money instead
+  could make a premium negative, and using the old rates would hide a discount that's new this year.
+- **What is the prescribed rounding?** The spec doesn't give it. We round to the cent, half up, after
+  each factor, in the order of the tables in the rates file.
+- **What if the new tables drop a value that a customer is leaving?** Then the change in rates can't
+  be told from the change in details, so the policy is referred. To avoid that, keep the old row for
+  a year.
+
+## Rules that must always hold
+1. The parts of my explanation add up exactly to the change in my premium.
+2. My price is the one that I'd get by hand from the tables, to the cent.
+3. If one of my details is outside the tables, a person looks at my policy. Nobody guesses a price.
+4. Apart from what I asked for, my premium moves no further than the yearly limits allow, and only
+   toward my full price.
+5. A cap never hides a change that I asked for.
+6. I reach my full price in the number of years that I was told, if nothing else changes.
+7. No policy is dropped from the book, and a run that fails leaves no file that looks complete.

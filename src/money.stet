@@ -1,0 +1,43 @@
+// Amounts, factors and percentages. Each is a whole number of its smallest unit, so none is ever
+// rounded by accident.
+
+pub const max_premium = 99_999_999_999
+
+// A factor of 1, and also 100%.
+pub const one = 10_000
+
+// In cents, from 0.01 to 999,999,999.99.
+pub type Premium = Int where 1 <= it <= max_premium
+
+// The difference between two premiums, in cents.
+pub type Change = Int where -max_premium < it < max_premium
+
+// In ten-thousandths, from 0.0001 to 99,999.9999.
+pub type Factor = Int where 1 <= it <= 999_999_999
+
+pub fn parse_premium(text: [u8]) -> Premium? { Premium.of(try parse_fixed(text, 2)) }
+
+pub fn parse_factor(text: [u8]) -> Factor? { Factor.of(try parse_fixed(text, 4)) }
+
+// Reads "7.5" or "7.5%" as 750.
+pub fn parse_percent(text: [u8]) -> Int? { parse_fixed(text.strip_suffix("%") else text, 2) }
+
+type Places = Int where 0 <= it <= 4
+
+const powers_of_ten = [1, 10, 100, 1000, 10_000]
+
+// Reads digits with an optional fraction, as a count of the last of `places` decimal places. A
+// longer fraction is refused, since it would have to be rounded.
+inline fn parse_fixed(text: [u8], places: Places) -> Int? {
+  (whole, fraction) = text.cut('.')
+  units = try (try whole.parse_digits(10)).checked_mul(powers_of_ten[places])
+  digits = fraction else return units
+  if digits.size > places { return none }
+  units.checked_add((try digits.parse_digits(10)) * powers_of_ten[places - digits.size])
+}
+
+// Writes -1205 as "-12.05".
+pub fn cents_text(cents: i128) -> Text {
+  sign = if cents < 0 { "-" } else { "" }
+  "{sign}{cents.abs() / 100}.{Int(cents.abs() % 100).zero_pad(2)}"
+}

@@ -1,0 +1,91 @@
+// Turns a policy's prices into its next premium, and the parts that explain the change.
+import ./caps { Limits }
+import ./money { Change, Premium, max_premium }
+
+// What the tables give for one policy, before any cap. Each price adds one kind of change.
+pub data Prices {
+  old_rates: Premium,    // last year's details, at the old rates
+  new_rates: Premium,    // last year's details, at the new rates
+  new_details: Premium,  // with the changes that the customer didn't ask for
+  full: Premium,         // with the customer's requests as well
+}
+
+pub type Renewal {
+  pub readonly old_premium: Premium,
+  pub readonly new_premium: Premium,
+  pub readonly full_price: Premium,
+
+  // The parts of the explanation, in the order that they're applied.
+  pub readonly earlier_caps: Change,  // from the old premium to the price at the old rates
+  pub readonly rates: Change,
+  pub readonly details: Change,
+  pub readonly cap: Change,
+  pub readonly requested: Change,
+}
+  claim @earlier_caps + @rates + @details + @cap + @requested == @new_premium - @old_premium
+
+// Returns none if the customer's requests would take a capped premium out of range.
+pub fn renew(premium: Premium, prices: Prices, limits: Limits) -> Renewal? {
+  spec allowed = limits.step(premium, prices.new_details)
+  claim (result is none) == is_out_of_range(allowed, prices)
+
+  // Each part has its own cause.
+  claim if result is some(renewal) {
+    renewal.old_premium == premium
+      and renewal.full_price == prices.full
+      and renewal.earlier_caps == prices.old_rates - premium
+      and renewal.rates == prices.new_rates - prices.old_rates
+      and renewal.details == prices.new_details - prices.new_rates
+      and renewal.cap == allowed - prices.new_details
+  }
+
+  // What the customer didn't ask for stays within the limits.
+  claim if result is some(renewal) {
+    limits.allow(premium, renewal.new_premium - renewal.requested)
+  }
+
+  // Whatever the limits, a request moves the premium the same way as it moves the price, and by the
+  // same percentage, to within a cent.
+  claim if result is some(renewal) {
+    renewal.requested.sign() == (prices.full - prices.new_details).sign()
+      and (renewal.new_premium * prices.new_details - allowed * prices.full).abs()
+        < prices.new_details
+  }
+
+  // Nobody pays more than the full price, unless a cap is slowing a fall in their premium. Nobody
+  // pays less, unless one is slowing a rise.
+  claim if result is some(renewal) and renewal.new_premium > prices.full {
+    prices.new_details < premium and not limits.allow(premium, prices.new_details)
+  }
+
+  claim if result is some(renewal) and renewal.new_premium < prices.full {
+    prices.new_details > premium and not limits.allow(premium, prices.new_details)
+  }
+
+  capped = limits.step(premium, prices.new_details)
+  new_premium = try with_requests(capped, prices)
+  Renewal {
+    old_premium: premium,
+    new_premium,
+    full_price: prices.full,
+    earlier_caps: prices.old_rates - premium,
+    rates: prices.new_rates - prices.old_rates,
+    details: prices.new_details - prices.new_rates,
+    cap: capped - prices.new_details,
+    requested: new_premium - capped,
+  }
+}
+
+// Whether the exact premium, with the customer's requests, is under a cent or over the maximum.
+spec fn is_out_of_range(capped: Int, prices: Prices) -> Bool {
+  capped * prices.full < prices.new_details
+    or capped * prices.full > max_premium * prices.new_details
+}
+
+// Scales a capped premium by what the customer's requests do to the price. It rounds in the
+// direction of the change, so that even the smallest request is worth a cent.
+fn with_requests(capped: Premium, prices: Prices) -> Premium? {
+  if prices.full == prices.new_details { return capped }
+  rounding: Round = if prices.full > prices.new_details { :ceiling } else { :floor }
+  Premium.of(try capped.mul_div(prices.full, prices.new_details, rounding))
+}

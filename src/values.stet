@@ -1,0 +1,30 @@
+// A policy's details are whole numbers or names. Both become an i32, so that one vector loop can
+// sort either kind into bands.
+
+// The largest number that a table can mention.
+pub const max_number = 999_999_999
+
+// This stands for every larger number, since no table can tell them apart.
+pub const huge = max_number + 1
+
+// A name that no table mentions, or a blank. The names that tables do mention count down from here.
+pub const unknown = -1
+
+pub type Value = i32 where it <= huge
+
+// Returns none unless the text is all digits.
+pub fn parse_number(text: [u8]) -> Value? { i32(min(try text.parse_size_clamped(), huge)) }
+
+// The old and the new tables share one of these, so that a name has the same value in both.
+pub type Names { known: Map<List<u8>, Value> }
+
+pub fn Names.new() -> Names { Names { known: Map() } }
+
+pub fn Names.add(edit self, name: [u8]) -> Value {
+  next = i32(unknown - 1 - @known.size)
+  @known.get_or_insert(name, next)
+}
+
+pub fn Names.value_of(self, cell: [u8]) -> Value {
+  parse_number(cell) else @known.get(cell) else unknown
+}

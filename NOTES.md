@@ -2,7 +2,7 @@
 
 ## Open questions about the spec
 - **Which changes did the customer ask for?** A building gets older without being asked. So the book
-  says who made each change: a `requested_` column is never capped, and a `new_` column is capped
+  says who made each change: a `requested:` column is never capped, and a `new:` column is capped
   together with the rates.
 - **What is a request worth to a capped customer?** We cap first, and then move the premium by the
   percentage that the request is worth at the new rates. Taking off the same amount of money instead

@@ -1,3 +1,5 @@
+import csv
+
 // Something wrong in an input file, which its author has to mend.
 pub data Mistake { line: Int, message: Text }
 
@@ -7,4 +9,8 @@ pub fn as_text(bytes: [u8]) -> Str {
     at = bytes.find_invalid_utf8() else panic("only invalid UTF-8 is refused")
     fail Mistake { line: 1 + bytes[..at].count(byte => byte == '\n'), message: "this isn't UTF-8" }
   }
+}
+
+pub fn in_csv(error: csv.ParseError) -> Mistake {
+  Mistake { line: error.line, message: "{error.kind.message()}" }
 }

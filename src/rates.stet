@@ -49,7 +49,7 @@ pub fn parse_plan(bytes: [u8], edit names: Names) -> Plan {
   } catch e {
     match e {
       Problem(problem) => fail Mistake { line, message: problem.message }
-      csv.ParseError(error) => fail Mistake { line: error.line, message: "{error.kind.message()}" }
+      csv.ParseError(error) => fail mistake.in_csv(error)
       Mistake(other) => fail other
     }
   }

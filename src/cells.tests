@@ -1,0 +1,20 @@
+fn Cells.rows(self, width: Size) -> List<List<Text>> {
+  List.filled_by(@row_count(), row => List.filled_by(width, at => @cell(row, at).utf8_lossy()))
+}
+
+test "either line ending, and none after the last row" {
+  piece = each("a,1\nb,\n", "a,1\r\nb,\r\n", "a,1\r\nb,\n", "a,1\nb,")
+  expect split(piece, 2).rows(2) == [["a", "1"], ["b", ""]]
+}
+
+test "quotes and blank lines" {
+  cells = split("\"a,\n\"\"b\",1\n\nc,2\n", 2)
+  expect cells.rows(2) == [["a,\n\"b", "1"], ["c", "2"]]
+  expect cells.lines == [1, 4]
+}
+
+test "a malformed row is reported with its line" {
+  row = each("b", "b,2,3", "\"b,2", "b\",2", "b\r,2", "b\nc,2,3")
+  expect split("a,1\n{row}\n", 2) fails Mistake { line: 2, .. }
+  expect split(concat(["a,1\nb,", [0xff], "\n"]), 2) fails Mistake { line: 2, .. }
+}

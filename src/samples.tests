@@ -1,0 +1,38 @@
+// Small rates for the tests of several modules, with factors that are easy to work by hand.
+import ./rates { Rates }
+import ./values { Names }
+
+pub const old_rates = """
+  table,value,factor
+  base,,500.00
+  age,0..29,1
+  age,30..99,1.1
+  zone,north,1
+  zone,south,0.8
+  zone,marsh,2
+  deductible,500,1
+  deductible,1000,0.95
+  """
+
+// The marsh is no longer covered, and a deductible of 2000 is new.
+pub const new_rates = """
+  table,value,factor
+  base,,520.00
+  age,0..29,1
+  age,30..99,1.2
+  zone,north,1.25
+  zone,south,0.6
+  zone,hills,1
+  deductible,500,1
+  deductible,1000,0.9
+  deductible,2000,0.8
+  """
+
+pub const header = "policy,premium,age,new:age,zone,deductible,requested:deductible"
+
+pub fn rates_from(old_text: Str = old_rates, new_text: Str = new_rates) -> Rates {
+  var names = Names.new()
+  old_plan = rates.parse_plan(old_text, edit names)
+  new_plan = rates.parse_plan(new_text, edit names)
+  Rates { old_plan, new_plan, names }
+}

@@ -1,0 +1,62 @@
+import ./book { Layout }
+import ./samples
+
+const usual = Limits { increase: 1000, decrease: 500 }
+
+fn outcome_of(
+  row: Str,
+  both: Rates = samples.rates_from(),
+  header: Str = samples.header,
+) -> Outcome {
+  terms = Terms { rates: both, limits: usual }
+  layout = Layout.from_header(header, both)
+  batch = Batch.read(row, layout, both.names)
+  Rerating(batch, terms).outcome(0)
+}
+
+fn parts_of(outcome: Outcome) -> [Int; 5]? {
+  :renewed(it) = outcome else return none
+  [it.earlier_caps, it.rates, it.details, it.cap, it.requested]
+}
+
+test "each kind of change lands in its own part" {
+  // The four prices are 500.00, 650.00, 780.00 and 702.00, and the cap is at 528.00.
+  expect parts_of(outcome_of("a,480,29,30,north,500,1000"))
+    == [20_00, 150_00, 130_00, -252_00, -52_80]
+}
+
+test "a customer can ask for an option that's new this year" {
+  expect parts_of(outcome_of("a,500,1,,north,500,2000")) == [0, 150_00, 0, -100_00, -110_00]
+}
+
+test "a referral names the value that's outside the tables" {
+  expect outcome_of("a,500,100,,north,500,") == :referred("age '100' is outside the old tables")
+  expect outcome_of("a,500,,5,north,500,") == :referred("age '' is outside the old tables")
+  expect outcome_of("a,500,1,,hills,500,") == :referred("zone 'hills' is outside the old tables")
+  expect outcome_of("a,500,1,,marsh,500,") == :referred("zone 'marsh' is outside the new tables")
+  expect outcome_of("a,500,99,100,north,500,")
+    == :referred("new:age '100' is outside the new tables")
+  expect outcome_of("a,500,1,,north,500,750")
+    == :referred("requested:deductible '750' is outside the new tables")
+}
+
+test "a name only counts in its own table" {
+  expect outcome_of("a,500,north,,north,500,") == :referred("age 'north' is outside the old tables")
+}
+
+test "adding or dropping a table is a change in rates" {
+  both = samples.rates_from(
+    "table,value,factor\nbase,,100\nroof,flat,1.5",
+    "table,value,factor\nbase,,100\nalarm,no,1.6",
+  )
+  expect parts_of(outcome_of("a,150,flat,no", both, "policy,premium,roof,alarm"))
+    == [0, 10_00, 0, 0, 0]
+}
+
+test "a price or a premium that's out of range is referred" {
+  text = "table,value,factor\nbase,,100000\nsize,1,1\nsize,2,10000\nsize,3,0.5"
+  both = samples.rates_from(text, text)
+  header = "policy,premium,size,requested:size"
+  expect outcome_of("a,5,1,2", both, header) == :referred("a price from the tables is out of range")
+  expect outcome_of("a,0.01,1,3", both, header) == :referred("the premium would be out of range")
+}

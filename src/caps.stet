@@ -2,8 +2,11 @@
 import ./money { Premium, one }
 
 // In hundredths of a percent. A decrease of 100% is no limit at all.
-pub type Increase = Int where 0 <= it <= 100 * one
-pub type Decrease = Int where 0 <= it <= one
+pub const max_increase = 100 * one
+pub const max_decrease = one
+
+type Increase = Int where 0 <= it <= max_increase
+type Decrease = Int where 0 <= it <= max_decrease
 
 pub data Limits { increase: Increase, decrease: Decrease }
 

@@ -2,6 +2,8 @@
 import server/scenarios {
   CommandResult, check_all_or_nothing, read_file, run_command, start_command, write_file,
 }
+import /test/cases { Case, Style }
+import /test/plain
 import ./samples
 
 const book_text = """
@@ -100,5 +102,49 @@ test "a reader that goes away ends the tool with 141" with scenarios {
     process = start_command(usual)
     process.close_output()
     expect process.wait_for_exit(1m) == 141
+  })
+}
+
+type BookSize = Int where 0 <= it <= 40
+
+test "the whole output matches the plain version's" (
+  seed: u32,
+  style: Style,
+  size: BookSize,
+  has_crlf: Bool,
+) with scenarios {
+  case = Case(seed, style, size)
+  increase = plain.fixed(case.terms.max_increase, 2)
+  decrease = plain.fixed(case.terms.max_decrease, 2)
+  with_tool(() => {
+    write_file("old.csv", cases.rates_file(case.terms.old_plan))
+    write_file("new.csv", cases.rates_file(case.terms.new_plan))
+    write_file("book.csv", case.book_file(if has_crlf { "\r\n" } else { "\n" }))
+    result = run_command("{files} --max-increase {increase} --max-decrease {decrease}")
+    expect result.exit_code == 0
+    expect result.stdout == plain.renewals(case.terms, case.policies)
+  })
+}
+
+test "renewing year after year reaches the full price when the first renewal said it would" (
+  premium: u16,
+  is_south: Bool,
+) with scenarios {
+  zone = if is_south { "south" } else { "north" }
+  with_tool(() => {
+    var row = "a,{plain.fixed(200_00 + premium, 2)},29,30,{zone},500,1000"
+    var years_left: Int? = none
+    while years_left != 0 {
+      write_file("book.csv", "{samples.header}\n{row}\n")
+      printed = run_command(usual).stdout
+      [_, _, _, new_premium, .., full_price, years, _] =
+        printed.lines()[1].split(',').list() else panic("a row has 13 cells")
+      if years_left is some(left) { expect years.to_int() == left - 1 }
+      expect (new_premium == full_price) == (years == "0")
+
+      years_left = years.to_int() else panic("these limits always catch up")
+      row = "a,{new_premium},30,,{zone},1000,"
+      write_file("old.csv", samples.new_rates)
+    }
   })
 }

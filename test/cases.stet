@@ -1,0 +1,130 @@
+// Makes up rates and books, and writes them as the program's input files.
+import random { Rng }
+import ./plain { Cover, Detail, History, Plan, Policy, Table, Terms, fixed, quoted }
+
+// An :extreme case has amounts and factors of every size, and cells that need quotes.
+pub type Style = everyday | extreme
+
+pub data Case { terms: Terms, policies: List<Policy> }
+
+const table_names: List<Text> = ["age", "district", "deductible", "roof", "claims"]
+const districts: List<Text> = ["n", "south", "1A", "Zürich", "harborside-east", "harborside-west"]
+
+pub fn Case.new(seed: Int, style: Style, size: Size) -> Case {
+  var rng = random.new(seed)
+  limits = if style is :everyday { [250, 500, 1000, 1525] } else { [0, 300, 1000, 10_000] }
+  terms = Terms {
+    old_plan: any_plan(edit rng, style),
+    new_plan: any_plan(edit rng, style),
+    max_increase: limits[rng.below(4)],
+    max_decrease: limits[rng.below(4)],
+  }
+
+  var policies = List<Policy>()
+  for number in 0..size {
+    var details = Map<Text, History>()
+    for name in table_names {
+      details[name] = History {
+        last_year: any_detail(edit rng, style, name),
+        updated: if rng.below(6) == 0 { any_detail(edit rng, style, name) } else { none },
+        requested: if rng.below(12) == 0 { any_detail(edit rng, style, name) } else { none },
+      }
+    }
+
+    id = if style is :extreme and rng.below(40) == 0 { "\"P\",\n{number}" } else { "P{number}" }
+    policies.push(Policy { id, premium: any_amount(edit rng, style), details })
+  }
+
+  Case { terms, policies }
+}
+
+// Returns a number of up to `digits` digits, where each length is as likely as the others.
+fn any_size(edit rng: Rng, digits: Int) -> Int { 1 + rng.below(10.pow(1 + rng.below(digits)) - 1) }
+
+fn any_amount(edit rng: Rng, style: Style) -> Int {
+  if style is :everyday { 300_00 + rng.below(400_00) } else { any_size(edit rng, 11) }
+}
+
+fn any_detail(edit rng: Rng, style: Style, name: Str) -> Detail {
+  if style is :extreme and rng.below(60) == 0 {
+    return if rng.below(2) == 0 { :name("a, \"b\"") } else { :number(any_size(edit rng, 12)) }
+  }
+
+  if name == "district" {
+    :name(districts[rng.below(districts.size)])
+  } else {
+    :number(rng.below(48))
+  }
+}
+
+// A plan has most of the tables, in any order.
+fn any_plan(edit rng: Rng, style: Style) -> Plan {
+  var tables = List<Table>()
+  for name in table_names {
+    if rng.below(8) == 0 { continue }
+    var rows = List<(Cover, Int)>()
+    for cover in any_covers(edit rng, name) {
+      is_wild = style is :extreme and rng.below(12) == 0
+      rows.push((cover, if is_wild { any_size(edit rng, 9) } else { 8000 + rng.below(4000) }))
+    }
+
+    rng.shuffle(edit rows)
+    tables.push(Table { name, rows })
+  }
+
+  rng.shuffle(edit tables)
+  Plan { base: any_amount(edit rng, style), tables }
+}
+
+// Returns up to sixteen bands, with a gap between them now and then.
+fn any_covers(edit rng: Rng, name: Str) -> List<Cover> {
+  if name == "district" {
+    return districts.map(district => Cover.only(:name(district)))
+  }
+
+  var covers = List<Cover>(), low = 0
+  for _ in 0..min(rng.below(30), 15) {
+    high = low + rng.below(5)
+    covers.push(if low == high { :only(:number(low)) } else { :between(low, high) })
+    low = high + 1 + Int(rng.below(40) == 0)
+  }
+
+  covers + [:from(low)]
+}
+
+pub fn rates_file(plan: Plan) -> Text {
+  var out = "table,value,factor\nbase,,{fixed(plan.base, 2)}\n"
+  for each in plan.tables {
+    for (cover, factor) in each.rows {
+      value = match cover {
+        :only(detail) => detail.spelling()
+        :between(low, high) => "{low}..{high}"
+        :from(low) => "{low}.."
+      }
+
+      out += "{each.name},{value},{fixed(factor, 4)}\n"
+    }
+  }
+
+  out
+}
+
+pub fn Case.book_file(self, line_end: Str) -> Text {
+  all_tables = @terms.old_plan.tables + @terms.new_plan.tables
+  names = table_names.filter(name => all_tables.any(each => each.name == name))
+  var out = "policy,premium{names.map(name => ",{name},new:{name},requested:{name}").join("")}"
+  out += line_end
+  for policy in @policies {
+    out += "{quoted(policy.id)},{fixed(policy.premium, 2)}"
+    for name in names {
+      history = policy.details.get(name) else panic("a policy has every detail")
+      for version in [history.last_year, history.updated, history.requested] {
+        out += if version is some(detail) { ",{quoted(detail.spelling())}" } else { "," }
+      }
+    }
+
+    out += line_end
+  }
+
+  out
+}

@@ -1,0 +1,40 @@
+// Compares the built program with the plain version. Other tests run vector code a lane at a time
+// on one core, so only this one checks the real instructions and threads.
+import error
+import exec
+import io
+import system
+import ./cases { Case, Style }
+import ./plain
+
+// Returns the number of policies that were renewed.
+fn compare(seed: Int, style: Style, size: Size) -> Int {
+  case = Case(seed, style, size)
+  io.save("old.csv", cases.rates_file(case.terms.old_plan), durable: false)
+  io.save("new.csv", cases.rates_file(case.terms.new_plan), durable: false)
+  io.save("book.csv", case.book_file(if seed % 3 == 0 { "\r\n" } else { "\n" }), durable: false)
+
+  program = Env.get("PROGRAM") else fail error.other("PROGRAM isn't set")
+  increase = exec.any_argument(plain.fixed(case.terms.max_increase, 2))
+  decrease = exec.any_argument(plain.fixed(case.terms.max_decrease, 2))
+  command: Command = "{program} book.csv --old old.csv --new new.csv --max-increase {increase} --max-decrease {decrease}"
+  printed = exec.output(command, timeout: 2m, max_output_bytes: 1 << 30)
+  if printed != plain.renewals(case.terms, case.policies) {
+    fail error.other("the outputs differ for seed {seed}, in the {style.name} style")
+  }
+
+  printed.count(",renewed,")
+}
+
+fn main() {
+  for style in Style.all {
+    var renewed = 0
+    for seed in 0..50 { renewed += compare(seed, style, 500 + seed) }
+    if renewed < 10_000 {
+      fail error.other("too few {style.name} policies were renewed")
+    }
+  }
+
+  // This book is too long to be read at once.
+  _ = compare(100, :everyday, 120_000)
+}

@@ -1,0 +1,136 @@
+// The plain version of the whole program, written from README.md. It takes one policy at a time, in
+// exact integers, and shares no code with src/.
+
+pub type Detail = number(Int) | name(Text)
+
+// What one row of a table covers.
+pub type Cover = only(Detail) | between(Int, Int) | from(Int)
+
+// Amounts are in cents, factors in ten-thousandths, and limits in hundredths of a percent.
+pub data Table { name: Text, rows: List<(Cover, Int)> }
+pub data Plan { base: Int, tables: List<Table> }
+pub data Terms { old_plan: Plan, new_plan: Plan, max_increase: Int, max_decrease: Int }
+
+pub data History { last_year: Detail, updated: Detail?, requested: Detail? }
+pub data Policy { id: Text, premium: Int, details: Map<Text, History> }
+
+type Referred { reason: Text }
+
+// Returns what the program should print.
+pub fn renewals(terms: Terms, policies: [Policy]) -> Text {
+  var out = "policy,status,old_premium,new_premium,change,earlier_caps,rates,details,cap,requested,"
+  out += "full_price,years_to_catch_up,reason\n"
+  for policy in policies {
+    rest = renewal(terms, policy) catch referred {
+      "referred,{fixed(policy.premium, 2)},,,,,,,,,,{quoted(referred.reason)}"
+    }
+
+    out += "{quoted(policy.id)},{rest}\n"
+  }
+
+  out
+}
+
+fn renewal(terms: Terms, policy: Policy) -> Text {
+  old_factors = factors(terms.old_plan, policy, "", "old")
+  new_factors = factors(terms.new_plan, policy, "", "new")
+  updated_factors = factors(terms.new_plan, policy, "new:", "new")
+  requested_factors = factors(terms.new_plan, policy, "requested:", "new")
+  at_old_rates = price(terms.old_plan.base, old_factors)
+  at_new_rates = price(terms.new_plan.base, new_factors)
+  updated = price(terms.new_plan.base, updated_factors)
+  full = price(terms.new_plan.base, requested_factors)
+
+  capped = one_year_on(terms, policy.premium, updated)
+  size = ((i128(capped) * (full - updated)).abs() + updated - 1) / updated
+  exact = if full > updated { capped + size } else { capped - size }
+  if not is_in_range(exact) {
+    fail Referred { reason: "the premium would be out of range" }
+  }
+
+  premium = Int(exact)
+
+  amounts = [
+    policy.premium,
+    premium,
+    premium - policy.premium,
+    at_old_rates - policy.premium,
+    at_new_rates - at_old_rates,
+    updated - at_new_rates,
+    capped - updated,
+    premium - capped,
+    full,
+  ]
+  "renewed,{amounts.map(cents => fixed(cents, 2)).join(",")},{years(terms, premium, full)},"
+}
+
+fn factors(plan: Plan, policy: Policy, version: Str, which: Str) -> List<Int> {
+  plan.tables.map(each => {
+    history = policy.details.get(each.name) else panic("a policy has every detail")
+    var detail = history.last_year
+    if version != "" and history.updated is some(updated) { detail = updated }
+    if version == "requested:" and history.requested is some(requested) { detail = requested }
+
+    reason = "{version}{each.name} '{detail.spelling()}' is outside the {which} tables"
+    (each.rows.first_where(row => row.0.has(detail)) else fail Referred { reason }).1
+  })
+}
+
+fn Cover.has(self, detail: Detail) -> Bool {
+  match self {
+    :only(one) => detail == one
+    :between(low, high) => detail is :number(n) and low <= n <= high
+    :from(low) => detail is :number(n) and low <= n
+  }
+}
+
+fn price(base: Int, all_factors: [Int]) -> Int {
+  var cents = i128(base)
+  for factor in all_factors {
+    cents = (cents * factor).div_round(10_000, :half_up) else panic("it fits")
+    if not is_in_range(cents) {
+      fail Referred { reason: "a price from the tables is out of range" }
+    }
+  }
+
+  Int(cents)
+}
+
+fn is_in_range(cents: i128) -> Bool { 1 <= cents <= 999_999_999_99 }
+
+fn one_year_on(terms: Terms, premium: Int, goal: Int) -> Int {
+  if goal > premium {
+    premium + min(goal - premium, premium * terms.max_increase / 10_000)
+  } else {
+    premium - min(premium - goal, premium * terms.max_decrease / 10_000)
+  }
+}
+
+fn years(terms: Terms, premium: Int, goal: Int) -> Text {
+  var paid = premium, count = 0
+  while paid != goal {
+    next = one_year_on(terms, paid, goal)
+    if next == paid { return "never" }
+    (paid, count) = (next, count + 1)
+  }
+
+  "{count}"
+}
+
+pub fn Detail.spelling(self) -> Text {
+  match self {
+    :number(n) => "{n}"
+    :name(name) => name
+  }
+}
+
+pub fn fixed(units: Int, places: Size) -> Text {
+  digits = units.abs().zero_pad(places + 1)
+  point = digits.size - places
+  "{if units < 0 { "-" } else { "" }}{digits[..point]}.{digits[point..]}"
+}
+
+pub fn quoted(cell: Str) -> Text {
+  is_special = cell.has(',') or cell.has('"') or cell.has('\n')
+  if is_special { "\"{cell.replace("\"", "\"\"")}\"" } else { cell }
+}

@@ -10,6 +10,7 @@ import ./pieces
 import ./rates { Rates }
 import ./report
 import ./rerating { Terms }
+import ./summary { Summary }
 import ./tables { Plan }
 import ./values { Names }
 
@@ -75,6 +76,7 @@ fn refuse_to_overwrite_input(options: Options) {
 fn renew_book(options: Options, terms: Terms) {
   var input = io.reader(options.book.path())
   layout = Layout.from_header(input.read_line() else [], terms.rates)
+  var totals = Summary()
   io.save_or_print(options.out?.path(), add => {
     add(report.header)
     pieces.for_each(
@@ -82,9 +84,14 @@ fn renew_book(options: Options, terms: Terms) {
       2,
       pieces.Sizes {},
       piece => report.rows(Batch.read(piece, layout, terms.rates.names), terms),
-      rows => add(rows),
+      rows => {
+        add(rows.csv)
+        totals.add_all(rows.totals)
+      },
     )
   })
+
+  io.print_error(totals.text())
 }
 
 fn run(options: Options) {

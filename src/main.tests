@@ -21,6 +21,14 @@ const renewals = report.header + """
 
   """
 
+const totals = """
+  2 renewed, 1 referred
+  Renewed premiums go from 880.00 to 855.20 in all
+  At the full price in 4 years: 1
+  At the full price in 5 years: 1
+
+  """
+
 const files = "book.csv --old old.csv --new new.csv"
 const usual = "{files} --max-increase 10% --max-decrease 5"
 
@@ -39,8 +47,8 @@ fn refusal(exit_code: u8, message: Str) -> CommandResult {
 
 test "a small book, worked by hand" with scenarios {
   with_tool(() => {
-    expect run_command(usual) == CommandResult { stdout: renewals }
-    expect run_command("{usual} --out out.csv") == CommandResult {}
+    expect run_command(usual) == CommandResult { stdout: renewals, stderr: totals }
+    expect run_command("{usual} --out out.csv") == CommandResult { stderr: totals }
     expect read_file("out.csv") == renewals
   })
 }
@@ -56,7 +64,10 @@ test "a limit of zero never catches up" with scenarios {
 test "a book with no policies" with scenarios {
   with_tool(() => {
     write_file("book.csv", samples.header)
-    expect run_command(usual) == CommandResult { stdout: report.header }
+    expect run_command(usual) == CommandResult {
+      stdout: report.header,
+      stderr: "0 renewed, 0 referred\nRenewed premiums go from 0.00 to 0.00 in all\n",
+    }
   })
 }
 

@@ -3,30 +3,35 @@ import ./book { Batch }
 import ./money
 import ./renewal { Renewal }
 import ./rerating { Rerating, Terms }
+import ./summary { Summary }
 
 pub const header = "policy,status,old_premium,new_premium,change,"
   + "earlier_caps,rates,details,cap,requested,full_price,years_to_catch_up,reason\n"
 
-pub fn rows(batch: Batch, terms: Terms) -> List<u8> {
+pub data Rows { csv: List<u8>, totals: Summary }
+
+pub fn rows(batch: Batch, terms: Terms) -> Rows {
   rerated = Rerating(batch, terms)
-  var out = List<u8>()
+  var out = List<u8>(), totals = Summary()
   for policy, premium in batch.premiums {
     write_cell(edit out, batch.id(policy))
     match rerated.outcome(policy) {
       :renewed(renewed) => {
         years = terms.limits.years_to_reach(renewed.new_premium, renewed.full_price)
         write_renewal(edit out, renewed, years)
+        totals.add_renewal(renewed, years)
       }
       :referred(reason) => {
         out.extend(",referred,{money.cents_text(premium)},,,,,,,,,,")
         write_cell(edit out, reason)
+        totals.add_referral()
       }
     }
 
     out.push('\n')
   }
 
-  out
+  Rows { csv: out, totals }
 }
 
 fn write_renewal(edit out: List<u8>, renewed: Renewal, years: Size?) {

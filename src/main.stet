@@ -4,6 +4,7 @@ import io
 import system
 import ./book { Batch, Layout }
 import ./caps { Limits }
+import ./letter
 import ./mistake { Mistake }
 import ./money
 import ./pieces
@@ -21,6 +22,7 @@ data Options {
   new_rates: cli.File,  // this year's factor tables
   max_increase: Text,   // the most that a premium may rise in a year, from 0 to 10000%
   max_decrease: Text,   // the most that a premium may fall in a year, from 0 to 100%
+  explain: Text?,       // write a letter about this policy, instead of the CSV
   out: cli.File?,       // save the result here, instead of printing it
 }
 
@@ -29,7 +31,8 @@ Options is cli.Cli {
   old_rates as "--old FILE",
   new_rates as "--new FILE",
   max_increase as "--max-increase PERCENT",
-  max_decrease as "--max-decrease PERCENT"
+  max_decrease as "--max-decrease PERCENT",
+  explain as "--explain POLICY"
 }
 
 // Why a run ended early, in words for its user.
@@ -73,17 +76,42 @@ fn refuse_to_overwrite_input(options: Options) {
   }
 }
 
-fn renew_book(options: Options, terms: Terms) {
-  var input = io.reader(options.book.path())
+// The book, open just after its header.
+type OpenBook { input: io.Reader, layout: Layout }
+
+fn OpenBook.new(file: cli.File, terms: Terms) -> OpenBook {
+  var input = io.reader(file.path())
   layout = Layout.from_header(input.read_line() else [], terms.rates)
-  var totals = Summary()
+  OpenBook { input, layout }
+}
+
+// Calls `work` on every core, and gives its results to `finish` in the book's order.
+fn OpenBook.for_each_batch<T: Owned, E>(
+  edit self,
+  names: Names,
+  work: pure fn(Batch) -> T,
+  finish: fn(T) fails E,
+) {
+  layout = @layout
+  pieces.for_each(
+    edit @input,
+    2,  // The header is line 1.
+    pieces.Sizes {},
+    piece => {
+      batch = Batch.read(piece, layout, names)
+      work(batch)
+    },
+    finish,
+  )
+}
+
+fn renew_book(options: Options, terms: Terms) {
+  var policies = OpenBook(options.book, terms), totals = Summary()
   io.save_or_print(options.out?.path(), add => {
     add(report.header)
-    pieces.for_each(
-      edit input,
-      2,
-      pieces.Sizes {},
-      piece => report.rows(Batch.read(piece, layout, terms.rates.names), terms),
+    policies.for_each_batch(
+      terms.rates.names,
+      batch => report.rows(batch, terms),
       rows => {
         add(rows.csv)
         totals.add_all(rows.totals)
@@ -94,10 +122,29 @@ fn renew_book(options: Options, terms: Terms) {
   io.print_error(totals.text())
 }
 
+fn explain_policy(id: Str, options: Options, terms: Terms) {
+  var policies = OpenBook(options.book, terms), letters = List<Text>()
+  policies.for_each_batch(
+    terms.rates.names,
+    batch => letter.letters_for(id, batch, terms),
+    found => letters.extend(found),
+  )
+  if letters.is_empty() {
+    fail Stop.bad_input("{options.book.text()} has no policy \"{id}\"")
+  }
+
+  io.save_or_print(options.out?.path(), add => add(letters.join("\n")))
+}
+
 fn run(options: Options) {
   terms = read_terms(options)
   refuse_to_overwrite_input(options)
-  renew_book(options, terms) catch Mistake(found) { fail in_file(options.book, found) }
+  match options.explain {
+    some(id) => explain_policy(id, options, terms)
+    none => renew_book(options, terms)
+  } catch Mistake(found) {
+    fail in_file(options.book, found)
+  }
 }
 
 fn complain(exit_code: u8, message: Str) -> u8 {

@@ -53,6 +53,15 @@ test "a small book, worked by hand" with scenarios {
   })
 }
 
+test "--explain writes one policy's letter" with scenarios {
+  with_tool(() => {
+    result = run_command("{usual} --explain asked")
+    expect result.exit_code == 0 and result.stderr == ""
+    expect result.stdout.starts_with("Policy asked\n") and result.stdout.count("New premium") == 1
+    expect run_command("{usual} --explain ask") == refusal(1, `book.csv has no policy "ask"`)
+  })
+}
+
 test "a limit of zero never catches up" with scenarios {
   with_tool(() => {
     printed = run_command("{files} --max-increase 0 --max-decrease 0").stdout

@@ -41,3 +41,11 @@ pub fn cents_text(cents: i128) -> Text {
   sign = if cents < 0 { "-" } else { "" }
   "{sign}{cents.abs() / 100}.{Int(cents.abs() % 100).zero_pad(2)}"
 }
+
+// Writes 10_500 as "1.05".
+pub fn factor_text(factor: Factor) -> Text {
+  "{factor / one}.{(factor % one).zero_pad(4)}".without_trailing_zeros()
+}
+
+// Writes 750 as "7.5%".
+pub fn percent_text(percent: Int) -> Text { "{cents_text(percent).without_trailing_zeros()}%" }

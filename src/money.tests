@@ -26,3 +26,8 @@ test "an amount below 1.00 keeps its sign" {
 test "a premium reads back as it was written" (premium: Premium) {
   expect parse_premium(cents_text(premium)) == premium
 }
+
+test "factors and percentages are written without needless zeros" {
+  expect [1, 10_500, 100_000].map(factor => factor_text(factor)) == ["0.0001", "1.05", "10"]
+  expect [0, 750, 10_000].map(percent_text) == ["0%", "7.5%", "100%"]
+}

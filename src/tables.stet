@@ -48,3 +48,5 @@ pub data Plan { base: Premium, tables: List<Table> }
 pub fn Plan.table_named(self, name: Str) -> read Table? {
   @tables.first_where(each => each.name == name)
 }
+
+pub fn Plan.table_names(self) -> List<Text> { @tables.map(each => each.name) }

@@ -1,0 +1,148 @@
+// Explains one policy's renewal in words, with the factors behind each part of the change.
+import printf
+import ./book { Batch, Version }
+import ./caps { Limits }
+import ./money { Factor, cents_text, factor_text, percent_text }
+import ./rates { Rates }
+import ./renewal { Renewal }
+import ./rerating { Rerating, Terms }
+import ./tables { Plan }
+
+// Returns a letter for each row that has this id.
+pub fn letters_for(id: Str, batch: Batch, terms: Terms) -> List<Text> {
+  var letters = List<Text>()
+  for policy in 0..batch.size() {
+    if batch.id(policy) != id.bytes { continue }
+    body: List<Text> = match Rerating(batch, terms).outcome(policy) {
+      :renewed(renewed) => explanation(renewed, Subject { batch, terms, policy })
+      :referred(reason) => ["This policy is referred to a person, because {reason}."]
+    }
+
+    lines = ["Policy {id}", ""] + body
+    letters.push(lines.map(line => "{printf.replace_control_chars(line)}\n").join(""))
+  }
+
+  letters
+}
+
+// A policy that was renewed, so each of its details has a factor.
+type Subject { batch: read Batch, terms: read Terms, policy: Size }
+
+type Part { label: Text, amount: Int, reasons: List<Text> }
+
+fn explanation(renewed: Renewal, subject: Subject) -> List<Text> {
+  limits = subject.terms.limits
+  price_then = cents_text(renewed.old_premium + renewed.earlier_caps)
+  parts = [
+    Part {
+      label: "Left over from earlier years",
+      amount: renewed.earlier_caps,
+      reasons: if renewed.earlier_caps == 0 {
+        []
+      } else {
+        ["last year's full price was {price_then}"]
+      },
+    },
+    Part { label: "Changes in our rates", amount: renewed.rates, reasons: subject.rate_changes() },
+    Part {
+      label: "Changes in your details",
+      amount: renewed.details,
+      reasons: subject.detail_changes(:last_year, :updated),
+    },
+    Part {
+      label: "Held back by the cap",
+      amount: renewed.cap,
+      reasons: cap_reasons(renewed, limits),
+    },
+    Part {
+      label: "Changes that you asked for",
+      amount: renewed.requested,
+      reasons: subject.detail_changes(:updated, :requested),
+    },
+  ]
+
+  var lines: List<Text> = [amount_line("Last year's premium", cents_text(renewed.old_premium))]
+  for each in parts {
+    if each.amount == 0 and each.reasons.is_empty() { continue }
+    sign = if each.amount > 0 { "+" } else { "" }
+    lines.push(amount_line("  {each.label}", "{sign}{cents_text(each.amount)}"))
+    for reason in each.reasons { lines.push("    {reason}") }
+  }
+
+  lines
+    + [amount_line("New premium", cents_text(renewed.new_premium)), "", outlook(renewed, limits)]
+}
+
+fn amount_line(label: Str, amount: Str) -> Text { label.pad_end(44) + amount.pad_start(14) }
+
+fn cap_reasons(renewed: Renewal, limits: Limits) -> List<Text> {
+  match renewed.cap.sign() {
+    -1 => ["a rise is limited to {percent_text(limits.increase)} a year"]
+    1 => ["a fall is limited to {percent_text(limits.decrease)} a year"]
+    else => []
+  }
+}
+
+fn outlook(renewed: Renewal, limits: Limits) -> Text {
+  full_price = "Your full price is {cents_text(renewed.full_price)}."
+  match limits.years_to_reach(renewed.new_premium, renewed.full_price) {
+    some(0) => "This is your full price."
+    some(years) =>
+      "{full_price} If nothing else changes, you'll reach it in {years.with_noun("year", "years")}."
+    none => "{full_price} Under these limits, you'll never reach it."
+  }
+}
+
+fn Subject.rate_changes(self) -> List<Text> {
+  Rates { old_plan, new_plan, .. } = @terms.rates
+  var reasons = List<Text>()
+  if old_plan.base != new_plan.base {
+    reasons.push("base price {cents_text(old_plan.base)} to {cents_text(new_plan.base)}")
+  }
+
+  // A plan that lacks a table prices as if its factor were 1.
+  var names = new_plan.table_names()
+  for name in old_plan.table_names() { names.push_unique(name) }
+  for name in names {
+    before = @factor(old_plan, name, :last_year)
+    after = @factor(new_plan, name, :last_year)
+    if before != after {
+      reasons.push("{name} {@spelling(name, :last_year)}: {factor_change(before, after)}")
+    }
+  }
+
+  if shared_tables(old_plan, new_plan) != shared_tables(new_plan, old_plan) {
+    reasons.push("the factors are applied in a new order, which can change the rounding")
+  }
+
+  reasons
+}
+
+// The names of the tables that both plans have, in the first one's order.
+fn shared_tables(first: Plan, second: Plan) -> List<Text> {
+  first.table_names().filter(name => second.table_named(name) is not none)
+}
+
+fn Subject.detail_changes(self, from: Version, to: Version) -> List<Text> {
+  plan = @terms.rates.new_plan
+  plan.table_names().filter_map(name => {
+    if @spelling(name, from) == @spelling(name, to) { return none }
+    change = factor_change(@factor(plan, name, from), @factor(plan, name, to))
+    "{name} {@spelling(name, from)} to {@spelling(name, to)}: {change}"
+  })
+}
+
+fn Subject.spelling(self, name: Str, version: Version) -> Text {
+  @batch.spelling(@policy, name, version)
+}
+
+fn Subject.factor(self, plan: Plan, name: Str, version: Version) -> Factor {
+  found = plan.table_named(name) else return money.one
+  found.factor_for(@batch.details(version).column(name)[@policy])
+    else panic("it would have been referred")
+}
+
+fn factor_change(before: Factor, after: Factor) -> Text {
+  if before == after { return "factor stays at {factor_text(before)}" }
+  "factor {factor_text(before)} to {factor_text(after)}"
+}

@@ -1,0 +1,105 @@
+import /test/cases { Case, Style }
+import ./book { Layout }
+import ./samples
+
+const usual = Limits { increase: 1000, decrease: 500 }
+
+fn letters_in(book: Str, id: Str, terms: Terms) -> List<Text> {
+  (header, rows) = book.cut('\n')
+  layout = Layout.from_header(header, terms.rates)
+  letters_for(id, Batch.read(rows else "", layout, terms.rates.names), terms)
+}
+
+fn letter_for(row: Str, limits: Limits = usual) -> Text {
+  letters_in("{samples.header}\n{row}", "a", Terms { rates: samples.rates_from(), limits }).join("")
+}
+
+test "a letter with every part" {
+  expect letter_for("b,1,1,,north,500,\na,480,29,30,north,500,1000") == """
+    Policy a
+
+    Last year's premium                                 480.00
+      Left over from earlier years                      +20.00
+        last year's full price was 500.00
+      Changes in our rates                             +150.00
+        base price 500.00 to 520.00
+        zone north: factor 1 to 1.25
+      Changes in your details                          +130.00
+        age 29 to 30: factor 1 to 1.2
+      Held back by the cap                             -252.00
+        a rise is limited to 10% a year
+      Changes that you asked for                        -52.80
+        deductible 500 to 1000: factor 1 to 0.9
+    New premium                                         475.20
+
+    Your full price is 702.00. If nothing else changes, you'll reach it in 5 years.
+
+    """
+}
+
+test "a part with nothing to say is left out, but a change that cost nothing isn't" {
+  expect letter_for("a,400,5,6,south,500,", Limits { increase: 0, decrease: 0 }) == """
+    Policy a
+
+    Last year's premium                                 400.00
+      Changes in our rates                              -88.00
+        base price 500.00 to 520.00
+        zone south: factor 0.8 to 0.6
+      Changes in your details                             0.00
+        age 5 to 6: factor stays at 1
+      Held back by the cap                              +88.00
+        a fall is limited to 0% a year
+    New premium                                         400.00
+
+    Your full price is 312.00. Under these limits, you'll never reach it.
+
+    """
+}
+
+test "a referred policy's letter has no price" {
+  expect letter_for("a,400,5,,marsh,500,")
+    == "Policy a\n\nThis policy is referred to a person, because zone 'marsh' is outside the new tables.\n"
+}
+
+test "tables that are added, dropped or reordered are reasons too" {
+  both = samples.rates_from(
+    "table,value,factor\nbase,,1.01\nx,1,0.5\ny,1,2\nroof,flat,1.5",
+    "table,value,factor\nbase,,1.01\ny,1,2\nx,1,0.5\nalarm,no,1.5",
+  )
+  book = "policy,premium,x,y,roof,alarm\na,1.53,1,1,flat,no"
+  expect letters_in(book, "a", Terms { rates: both, limits: usual })[0].lines()[3..] == [
+    "  Changes in our rates                               -0.01",
+    "    alarm no: factor 1 to 1.5",
+    "    roof flat: factor 1.5 to 1",
+    "    the factors are applied in a new order, which can change the rounding",
+    "New premium                                           1.52",
+    "",
+    "This is your full price.",
+  ]
+}
+
+fn printed_cents(line: Str) -> Int {
+  (line.words().last() else "").replace(".", "").to_int() else panic("a line ends in its amount")
+}
+
+test "the printed parts add up, and each has a reason" (seed: u32, style: Style) {
+  case = Case(seed, style, 4)
+  both =
+    samples.rates_from(cases.rates_file(case.terms.old_plan), cases.rates_file(case.terms.new_plan))
+  for policy in case.policies {
+    [letter] = letters_in(case.book_file("\n"), policy.id, Terms { rates: both, limits: usual })
+      else panic("each id is in the book once")
+    if letter.contains("referred") { continue }
+    var total = 0
+    lines = letter.lines()
+    for at, line in lines {
+      if line.starts_with("Last year's") { total = printed_cents(line) }
+      if line.starts_with("  ") and not line.starts_with("    ") {
+        total += printed_cents(line)
+        expect lines[at + 1].starts_with("    ")
+      }
+    }
+
+    expect printed_cents(lines[lines.size - 3]) == total
+  }
+}

@@ -1,0 +1,37 @@
+#!/bin/sh
+# Pipes a book of five million policies through the built program. Each block of 1,000 has the
+# same details, so every block must get the answers that the first one gets when it's run alone.
+set -eu
+
+printf 'table,value,factor\nbase,,500\nage,0..29,1\nage,30..89,1.1\nzone,n,1\nzone,s,0.9\n' > old.csv
+printf 'table,value,factor\nbase,,520\nage,0..29,1\nage,30..89,1.2\nzone,n,1.2\nzone,s,0.7\n' > new.csv
+
+book() {
+  awk -v blocks="$1" 'BEGIN {
+    print "policy,premium,age,new:age,zone,requested:zone"
+    for (i = 0; i < 1000; i++) {
+      block = block sprintf("P%d,%d.%02d,%d,%d,%s,%s\n",
+        i, 400 + i % 300, i % 100, i % 90, i % 90 + 1, i % 3 ? "n" : "s", i % 7 ? "" : "s")
+    }
+    while (blocks--) printf "%s", block
+  }'
+}
+
+rerate() {
+  "$PROGRAM" /dev/stdin --old old.csv --new new.csv --max-increase 10 --max-decrease 5
+}
+
+book 1 | rerate > one 2> summary
+grep -qx '989 renewed, 11 referred' summary
+
+awk 'NR == 1 { print; next } { block = block $0 "\n" }
+  END { for (i = 0; i < 5000; i++) printf "%s", block }' one | cksum > expected
+book 5000 | rerate 2> summary | cksum > actual
+diff expected actual
+grep -qx '4945000 renewed, 55000 referred' summary
+
+# A mistake on the last line is still reported with its number.
+code=0
+(book 5000; echo 'last,free,1,,n,') | rerate > /dev/null 2> err || code=$?
+test "$code" = 1
+grep -q 'line 5000002: the premium' err

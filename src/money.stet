@@ -49,3 +49,44 @@ pub fn factor_text(factor: Factor) -> Text {
 
 // Writes 750 as "7.5%".
 pub fn percent_text(percent: Int) -> Text { "{cents_text(percent).without_trailing_zeros()}%" }
+
+// Any premium, or the difference between two.
+pub type Amount = Int where -max_premium <= it <= max_premium
+
+// The room that `store_cents` needs, which is the size of "-999999999.99".
+pub const max_amount_size = 13
+
+// The bytes of "0000" to "9999", and of "0.00" to "9.99", with the first in the lowest bits.
+const four_digits = List<u32>.filled_by(10_000, n => n.zero_pad(4).bytes.load_le32(0))
+const last_digits = List<u32>.filled_by(1000, n => cents_text(n).bytes.load_le32(0))
+
+// Stores what `cents_text` returns, and returns where it ends. It may overwrite the rest of its
+// room. Writing amounts is much of the work of rerating a book, so this takes no branch on the
+// sign or the length of an amount below 100,000.
+pub inline fn store_cents(edit out: [u8], start: Size, cents: Amount) -> Size {
+  require start + max_amount_size <= out.size
+  claim start < result <= start + max_amount_size
+
+  out[start] = '-'
+  at = start + Int(cents < 0)
+  size = u64(cents.abs())
+  if size < 10_000_000 {
+    return store_without_zeros(edit out, at, last_eight(size), 8)
+  }
+
+  next = store_without_zeros(edit out, at, four_digits[Int(size / 10_000_000)], 4)
+  out.store_le64(next, last_eight(size % 10_000_000))
+  next + 8
+}
+
+// Returns the bytes of "00000.00" to "99999.99".
+inline fn last_eight(cents: u64) -> u64 {
+  u64(four_digits[Int(cents / 1000)]) | (u64(last_digits[Int(cents % 1000)]) << 32)
+}
+
+// Stores the `size` bytes of a word, apart from any zeros that its first four begin with.
+inline fn store_without_zeros(edit out: [u8], at: Size, word: u64, size: Size) -> Size {
+  zeros = (u32.wrap(word) ^ 0x3030_3030).trailing_zeros() / 8
+  out.store_le64(at, word >> (8 * zeros))
+  at + size - zeros
+}

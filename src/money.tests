@@ -31,3 +31,22 @@ test "factors and percentages are written without needless zeros" {
   expect [1, 10_500, 100_000].map(factor => factor_text(factor)) == ["0.0001", "1.05", "10"]
   expect [0, 750, 10_000].map(percent_text) == ["0%", "7.5%", "100%"]
 }
+
+fn written(cents: Amount) -> Text {
+  var out = [u8('x'); 1 + max_amount_size]
+  end = store_cents(edit out, 1, cents)
+  out[..end].utf8_lossy()
+}
+
+test "the fast writer matches the plain one" (cents: Amount) {
+  expect written(cents) == "x{cents_text(cents)}"
+}
+
+test "the fast writer matches the plain one at every change of length" {
+  for digits in 0..=11 {
+    for size in [10.pow(digits) - 1, 10.pow(digits), 10.pow(digits) + 1] {
+      if size > max_premium { continue }
+      for cents in [size, -size] { expect written(cents) == "x{cents_text(cents)}" }
+    }
+  }
+}

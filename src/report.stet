@@ -8,11 +8,14 @@ import ./summary { Summary }
 pub const header = "policy,status,old_premium,new_premium,change,"
   + "earlier_caps,rates,details,cap,requested,full_price,years_to_catch_up,reason\n"
 
+const usual_row_size = 96
+
 pub data Rows { csv: List<u8>, totals: Summary }
 
 pub fn rows(batch: Batch, terms: Terms) -> Rows {
   rerated = Rerating(batch, terms)
   var out = List<u8>(), totals = Summary()
+  out.reserve(batch.size() * usual_row_size)
   for policy, premium in batch.premiums {
     write_cell(edit out, batch.id(policy))
     match rerated.outcome(policy) {
@@ -46,8 +49,15 @@ fn write_renewal(edit out: List<u8>, renewed: Renewal, years: Size?) {
     renewed.requested,
     renewed.full_price,
   ]
+  var cells = [u8(0); 9 * (money.max_amount_size + 1)], end: Size = 0
+  for amount in amounts {
+    end = money.store_cents(edit cells, end, amount)
+    cells[end] = ','
+    end += 1
+  }
+
   out.extend(",renewed,")
-  for amount in amounts { out.extend("{money.cents_text(amount)},") }
+  out.extend(cells[..end])
   if years is some(count) { out.extend_number(count, 10) } else { out.extend("never") }
   out.push(',')
 }

@@ -22,3 +22,17 @@
 5. A cap never hides a change that I asked for.
 6. I reach my full price in the number of years that I was told, if nothing else changes.
 7. No policy is dropped from the book, and a run that fails leaves no file that looks complete.
+
+## Other rules
+- A malformed row, a blank id or an impossible premium stops the run, and isn't a referral. Rows that
+  were already printed stay printed, so without `--out`, only the exit code shows that it's incomplete.
+- Ids are copied as they are, and needn't be unique. `--explain` writes a letter for each row that
+  has the id.
+- Names must match exactly, including case and spaces. A cell that's all digits is a number, so `007`
+  is 7. Anything else is a name, including `-1` and `2.5`. A blank detail is outside every table.
+- A number in a table has at most nine digits, but an open range covers numbers of any size.
+- A table can't be named `base`, `policy` or `premium`, or have a colon in its name.
+- A table may be in only one of the two years. Adding or dropping it is a change in rates.
+- Both limits have to be given. `--max-decrease 100` lets a premium fall at once.
+- Any gap between the old premium and the old price counts as `earlier_caps`, whatever its cause.
+- `--out` may not be one of the input files.

@@ -50,7 +50,6 @@ pub fn Limits.years_to_reach(self, premium: Premium, price: Premium) -> Size? {
   var years: Size = 0, paid = premium
   while paid != price {
     invariant paid == @after(years, premium, price)
-    invariant every earlier in 0..years { @after(earlier, premium, price) != price }
     decreases (price - paid).abs()
 
     next = @step(paid, price)

@@ -21,7 +21,7 @@
    toward my full price.
 5. A cap never hides a change that I asked for.
 6. I reach my full price in the number of years that I was told, if nothing else changes.
-7. No policy is dropped from the book, and a run that fails leaves no file that looks complete.
+7. No policy is dropped from the book, and a run that fails never leaves a half-written `--out` file.
 
 ## Other rules
 - A malformed row, a blank id or an impossible premium stops the run, and isn't a referral. Rows that

@@ -7,11 +7,11 @@ import ./caps { Limits }
 import ./letter
 import ./mistake { Mistake }
 import ./money
-import ./pieces
+import ./output { ReaderLeft }
+import ./pieces { Pieces }
 import ./rates { Rates }
 import ./report
 import ./rerating { Terms }
-import ./summary { Summary }
 import ./tables { Plan }
 import ./values { Names }
 
@@ -76,58 +76,33 @@ fn refuse_to_overwrite_input(options: Options) {
   }
 }
 
-// The book, open just after its header.
-type OpenBook { input: io.Reader, layout: Layout }
-
-fn OpenBook.new(file: cli.File, terms: Terms) -> OpenBook {
-  var input = io.reader(file.path())
+// Returns the book's rows, and where its header puts their cells.
+fn open_book(name: cli.File, terms: Terms) -> (Pieces, Layout) {
+  file = io.open(name.path())
+  var input = file.reader()
   layout = Layout.from_header(input.read_line() else [], terms.rates)
-  OpenBook { input, layout }
-}
-
-// Calls `work` on every core, and gives its results to `finish` in the book's order.
-fn OpenBook.for_each_batch<T: Owned, E>(
-  edit self,
-  names: Names,
-  work: pure fn(Batch) -> T,
-  finish: fn(T) fails E,
-) {
-  layout = @layout
-  pieces.for_each(
-    edit @input,
-    2,  // The header is line 1.
-    pieces.Sizes {},
-    piece => {
-      batch = Batch.read(piece, layout, names)
-      work(batch)
-    },
-    finish,
-  )
+  (Pieces(file, input, 2), layout)  // The header is line 1.
 }
 
 fn renew_book(options: Options, terms: Terms) {
-  var policies = OpenBook(options.book, terms), totals = Summary()
-  io.save_or_print(options.out?.path(), add => {
-    add(report.header)
-    policies.for_each_batch(
-      terms.rates.names,
-      batch => report.rows(batch, terms),
-      rows => {
-        add(rows.csv)
-        totals.add_all(rows.totals)
-      },
-    )
+  (policies, layout) = open_book(options.book, terms)
+  totals = output.write(options.out?.path(), policies, piece => {
+    batch = Batch.read(piece, layout, terms.rates.names)
+    report.rows(batch, terms)
   })
 
   io.print_error(totals.text())
 }
 
 fn explain_policy(id: Str, options: Options, terms: Terms) {
-  var policies = OpenBook(options.book, terms), letters = List<Text>()
-  policies.for_each_batch(
-    terms.rates.names,
-    batch => letter.letters_for(id, batch, terms),
-    found => letters.extend(found),
+  (policies, layout) = open_book(options.book, terms)
+  letters = policies.fold(
+    List<Text>(),
+    piece => {
+      batch = Batch.read(piece, layout, terms.rates.names)
+      letter.letters_for(id, batch, terms)
+    },
+    (edit all, take found) => all.append(found),
   )
   if letters.is_empty() {
     fail Stop.bad_input("{options.book.text()} has no policy \"{id}\"")
@@ -158,6 +133,7 @@ fn main() -> u8 {
       Stop(:bad_input(message)) => complain(1, message)
       Stop(:bad_usage(message)) => complain(2, message)
       io.Error(error) => complain(2, "{error}")
+      ReaderLeft(_) => 141  // as if by SIGPIPE
     }
   }
 

@@ -3,6 +3,11 @@ import csv
 // Something wrong in an input file, which its author has to mend.
 pub data Mistake { line: Int, message: Text }
 
+// For a mistake in a part of a file, which begins at that line of the whole.
+pub fn Mistake.counted_from(self, first_line: Int) -> Mistake {
+  Mistake { ..self, line: first_line + @line - 1 }
+}
+
 // Returns the text of a file, or of a part of one that begins at its line 1.
 pub fn as_text(bytes: [u8]) -> Str {
   bytes.utf8() else {

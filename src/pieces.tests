@@ -1,30 +1,40 @@
-import system { FakeDisk }
+import system { FakeDisk, FakeStdin }
 import ./cells
 
-with Fs, Disk, FileInfo, FileControl = FakeDisk.new()
+with Fs, Disk, FileInfo, FileControl = FakeDisk.new(), Stdin = FakeStdin.new([])
 
 type Small = Int where 1 <= it <= 12
+
+type Way = file | file_in_turns | pipe
 
 table Row | text: Str                  | id: Str {
   short   | "a,1\n"                    | "a"
   long    | "a rather long id,12345\n" | "a rather long id"
   quoted  | "\"b\n\"\"\n\",2\r\n"      | "b\n\"\n"
+  nested  | "\"\nc,3\nd,4\n\",5\n"     | "\nc,3\nd,4\n"
 }
 
-// Returns the first cell of each row, where the file's first line is line 2.
-fn ids_in(text: Str, sizes: Sizes) -> List<Text> {
-  Fs.files["book"] = copy text.bytes
-  var input = io.reader("book"), ids = List<Text>()
-  for_each(
-    edit input,
-    2,
-    sizes,
-    piece => cells.split(piece, 2),
-    found => {
-      for row in 0..found.row_count() { ids.push(found.cell(row, 0).utf8_lossy()) }
-    },
-  )
+fn first_cells(piece: [u8]) -> List<Text> fails Mistake {
+  found = cells.split(piece, 2)
+  List.filled_by(found.row_count(), row => found.cell(row, 0).utf8_lossy())
+}
 
+// Returns the first cell of each row, where the first row is on line 2.
+fn ids_in(rows: Str, piece_size: PieceSize, way: Way) -> List<Text> {
+  text = "id,number\n{rows}"
+  Fs.files["book"] = copy text.bytes
+  file = io.open("book")
+  if way is :pipe { Stdin.input = copy text.bytes }
+  var input = if way is :pipe { io.stdin() } else { file.reader() }
+  _ = input.read_line()
+
+  book = Pieces(file, input, 2, piece_size)
+  if way is not :file_in_turns {
+    return book.fold(List<Text>(), first_cells, (edit all, take found) => all.append(found))
+  }
+
+  var ids = List<Text>()
+  book.for_each(first_cells, found => ids.extend(found))
   ids
 }
 
@@ -36,22 +46,23 @@ fn repeated(rows: [Row]) -> List<Row> {
 test "every row comes once and in order, wherever the cuts fall" (
   pattern: List<Row>,
   piece: Small,
-  pieces_at_once: Small,
+  way: Way,
   has_last_newline: Bool,
 ) {
   rows = repeated(pattern)
   text = rows.map(row => row.text).join("")
   book = if has_last_newline { text[..] } else { text.trim_end() }
-  expect ids_in(book, Sizes { piece: piece * piece, pieces_at_once }) == rows.map(row => "{row.id}")
+  expect ids_in(book, piece * piece, way) == rows.map(row => "{row.id}")
 }
 
-test "a mistake's line counts from the start of the file" (pattern: List<Row>, piece: Small) {
+test "a mistake's line counts from the start of the file" (
+  pattern: List<Row>,
+  piece: Small,
+  way: Way,
+) {
   before = repeated(pattern).map(row => row.text).join("")
   bad = each("c\n", "\"c,3\n", "c\",3\n")
-  _ = ids_in("{before}{bad}a,1\n", Sizes {
-    piece: piece * piece,
-    pieces_at_once: 3,
-  }) catch Mistake(found) {
+  _ = ids_in("{before}{bad}a,1\n", piece * piece, way) catch Mistake(found) {
     expect found.line == 2 + before.count("\n")
     return
   }
@@ -61,5 +72,22 @@ test "a mistake's line counts from the start of the file" (pattern: List<Row>, p
 
 test "a row can be longer than many reads" {
   id = "x".repeat(50_000)
-  expect ids_in("a,1\n{id},2\nb,3\n", Sizes { piece: 8, pieces_at_once: 2 }) == ["a", id, "b"]
+  expect ids_in("a,1\n{id},2\nb,3\n", 500, each(Way.all)) == ["a", id, "b"]
+}
+
+test "rows that are read again end where the next guess begins" {
+  Fs.files["book"] = copy "a,1\nb,2\nc,3\n".bytes
+  var input = io.reader("book")
+  expect read_rows(edit input, each(5..=8)) == "a,1\nb,2\n".bytes
+}
+
+test "a file that gets shorter as it's read isn't taken for a whole book" {
+  Fs.files["book"] = copy "a,1\n".repeat(100).bytes
+  file = io.open("book")
+  input = file.reader()
+  io.open_to_write("book").resize(200)
+  expect Pieces(file, input, 1, 50).for_each(first_cells, _ => {}) fails io.Error {
+    reason: :busy,
+    ..,
+  }
 }

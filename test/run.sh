@@ -27,3 +27,17 @@ code=0
 rerate book.csv --out link 2> err || code=$?
 test "$code" = 2
 grep -q 'one of the inputs' err
+
+# An output that's a link stays one, and a device is written as it is.
+ln -s linked out-link
+rerate book.csv --out out-link
+test -L out-link
+diff expected linked
+rerate book.csv --out /dev/stdout > printed
+diff expected printed
+rerate book.csv --out /dev/null
+
+code=0
+rerate book.csv > /dev/full 2> err || code=$?
+test "$code" = 2
+grep -q 'the disk is full' err

@@ -4,9 +4,9 @@
 //   H-1,500.00,29,30,500,1000
 import csv
 import ./cells { Cells }
+import ./columns { Column, Row, RowCount, batch_size }
 import ./mistake { Mistake }
 import ./money { Premium }
-import ./pricing { Details }
 import ./rates { Rates }
 import ./values { Names, Value }
 
@@ -60,77 +60,98 @@ fn required_column(header: [Text], name: Text) -> Size {
 
 fn in_header(message: Str) -> Mistake { Mistake { line: 1, message } }
 
+// Returns the column that has this version of a detail, or else the latest version before it.
+pub fn Layout.column(self, name: Str, version: Version) -> Size {
+  found = @details.get(name) else panic("the header has a column for every table")
+  match version {
+    :last_year => found.last_year
+    :updated => found.updated else found.last_year
+    :requested => found.requested else found.updated else found.last_year
+  }
+}
+
 // Some of the book's policies, which are numbered from 0.
 pub type Batch {
   layout: read Layout,
   cells: Cells,
-  pub readonly premiums: List<Premium>,
-  versions: [Details; 3],
+  pub readonly size: RowCount,
+  pub readonly premiums: Column<Premium>,
+
+  // By their columns in the book. A change that was left blank has the value of the version before.
+  pub readonly details: List<Column<Value>>,
 }
 
-// Reads whole rows from after the header. A mistake's line counts from the start of `piece`.
-pub fn Batch.read(piece: [u8], layout: Layout, names: Names) -> Batch {
-  found = cells.split(piece, layout.width)
-  premiums = read_premiums(found, layout)
-  size = premiums.size
-  var last_year = Details { size, columns: Map() }
-  var updated = Details { size, columns: Map() }
-  var requested = Details { size, columns: Map() }
-  for name, columns in layout.details {
-    var column = List<Value>.filled(size, values.unknown)
-    read_values(found, columns.last_year, names, edit column)
-    last_year.columns[name] = column
-    if columns.updated is some(at) { read_values(found, at, names, edit column) }
-    updated.columns[name] = column
-    if columns.requested is some(at) { read_values(found, at, names, edit column) }
-    requested.columns[name] = column
+// Reads whole rows from after the header, and calls `work` on each batch of them. A mistake's line
+// counts from the start of `piece`.
+pub fn for_each_batch(piece: [u8], layout: Layout, names: Names, work: fn(Batch)) {
+  var batch = Batch {
+    layout,
+    cells: cells.split([], layout.width),
+    size: 0,
+    premiums: [1; batch_size],
+    details: List<Column<Value>>.filled(layout.width, [values.unknown; batch_size]),
   }
 
-  Batch { layout, cells: found, premiums, versions: [last_year, updated, requested] }
+  var start: Size = 0
+  while start < piece.size {
+    rows = cells.first_rows(piece[start..], batch_size)
+    batch.read(rows, names) catch found {
+      fail found.counted_from(1 + piece[..start].count(byte => byte == '\n'))
+    }
+
+    work(batch)
+    start += rows.size
+  }
 }
 
-fn read_premiums(found: Cells, layout: Layout) -> List<Premium> {
-  var premiums = List<Premium>()
-  premiums.reserve(found.row_count())
-  for row, line in found.lines {
-    if found.cell(row, layout.id).is_empty() {
+fn Batch.read(edit self, rows: [u8], names: Names) {
+  @cells = cells.split(rows, @layout.width)
+  @size = @cells.row_count()
+  for row, line in @cells.lines {
+    if @cells.cell(row, @layout.id).is_empty() {
       fail Mistake { line, message: "the policy has no id" }
     }
 
-    premium = money.parse_premium(found.cell(row, layout.premium))
+    @premiums[row] = money.parse_premium(@cells.cell(row, @layout.premium))
       else fail Mistake { line, message: "the premium must be from 0.01 to 999999999.99" }
-    premiums.push(premium)
   }
 
-  premiums
-}
-
-// A blank cell leaves its value as it is.
-fn read_values(found: Cells, at: Size, names: Names, edit column: [Value]) {
-  for row, edit value in column {
-    cell = found.cell(row, at)
-    if not cell.is_empty() { value = names.value_of(cell) }
+  for _, found in @layout.details {
+    var before = found.last_year
+    @read_values(before, none, names)
+    for change in [found.updated, found.requested] {
+      at = change else continue
+      @read_values(at, before, names)
+      before = at
+    }
   }
 }
 
-pub inline fn Batch.size(self) -> Size { @premiums.size }
+// A blank cell has the value in the column `before`, if there is one.
+fn Batch.read_values(edit self, at: Size, before: Size?, names: Names) {
+  for row in 0..@size {
+    cell = @cells.cell(row, at)
+    @details[at][row] = if cell.is_empty() and before is some(other) {
+      @details[other][row]
+    } else {
+      names.value_of(cell)
+    }
+  }
+}
 
-pub inline fn Batch.id(self, policy: Size) -> [u8] { @cells.cell(policy, @layout.id) }
+pub inline fn Batch.cell(self, policy: Row, column: Size) -> [u8] { @cells.cell(policy, column) }
 
-pub fn Batch.details(self, version: Version) -> read Details { @versions[Int(version)] }
+pub inline fn Batch.id(self, policy: Row) -> [u8] { @cell(policy, @layout.id) }
+
+pub fn Batch.detail(self, policy: Row, name: Str, version: Version) -> Value {
+  @details[@layout.column(name, version)][policy]
+}
 
 // Returns a detail as the book spells it.
-pub fn Batch.spelling(self, policy: Size, name: Str, version: Version) -> Text {
-  columns = @layout.details.get(name) else panic("the header has a column for every table")
-  newest_first = [
-    if version is :requested { columns.requested } else { none },
-    if version is :last_year { none } else { columns.updated },
-    columns.last_year,
-  ]
-  for column in newest_first {
-    if column is some(at) and not @cells.cell(policy, at).is_empty() {
-      return @cells.cell(policy, at).utf8_lossy()
-    }
+pub fn Batch.spelling(self, policy: Row, name: Str, version: Version) -> Text {
+  for earlier in reverse Version.all[..Int(version) + 1] {
+    cell = @cell(policy, @layout.column(name, earlier))
+    if not cell.is_empty() { return cell.utf8_lossy() }
   }
 
   ""

@@ -17,6 +17,19 @@ pub inline fn Cells.cell(self, row: Size, column: Size) -> [u8] {
   @text[@starts[at]..@starts[at + 1] - 1]
 }
 
+// Returns the first `count` rows, or all of them. A blank line counts as a row.
+pub fn first_rows(piece: [u8], count: Size) -> [u8] {
+  var end: Size = 0, rows = 0, quotes = 0
+  while end < piece.size and rows < count {
+    line = piece[end..].cut('\n').0
+    if line.has('"') { quotes += line.count(byte => byte == '"') }
+    rows += Int(quotes % 2 == 0)
+    end = min(end + line.size + 1, piece.size)
+  }
+
+  piece[..end]
+}
+
 pub fn split(piece: [u8], width: Size) -> Cells {
   require width >= 2
 
@@ -27,7 +40,7 @@ pub fn split(piece: [u8], width: Size) -> Cells {
 // Returns none for any other, so it never has to explain a mistake.
 fn split_simple(piece: [u8], width: Size) -> Cells? {
   text = try piece.utf8()
-  if not text.ends_with("\n") or text.starts_with("\u{feff}") or text.has('"') { return none }
+  if not text.ends_with("\n") or text.has('"') { return none }
 
   // CR and LF each end a cell, so CR LF adds an empty one to every row.
   has_cr = text.ends_with("\r\n")
@@ -77,11 +90,15 @@ inline fn add_starts(block: [u8], offset: Size, edit starts: List<Size>) -> Int 
 
 fn split_any(piece: [u8], width: Size) -> Cells {
   var cells = Cells { text: [], starts: [0], stride: width, lines: [] }
-  var reader = csv.reader(mistake.as_text(piece), ',')
-  while reader.next() catch error { fail mistake.in_csv(error) } {
+
+  // A blank line 0 keeps the reader from dropping a byte-order mark, which here is part of a cell.
+  text = "\n{mistake.as_text(piece)}"
+  var reader = csv.reader(text, ',')
+  while reader.next() catch error { fail mistake.in_csv(error).counted_from(0) } {
+    line = reader.line - 1
     if reader.row.size != width {
       message = "expected {width} cells, but found {reader.row.size}"
-      fail Mistake { line: reader.line, message }
+      fail Mistake { line, message }
     }
 
     for cell in reader.row {
@@ -90,7 +107,7 @@ fn split_any(piece: [u8], width: Size) -> Cells {
       cells.starts.push(cells.text.size)
     }
 
-    cells.lines.push(reader.line)
+    cells.lines.push(line)
   }
 
   cells

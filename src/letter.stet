@@ -2,31 +2,35 @@
 import printf
 import ./book { Batch, Version }
 import ./caps { Limits }
+import ./columns { Row }
 import ./money { Factor, cents_text, factor_text, percent_text }
 import ./rates { Rates }
 import ./renewal { Renewal }
-import ./rerating { Rerating, Terms }
+import ./rerating { Rerater, Terms }
 import ./tables { Plan }
 
 // Returns a letter for each row that has this id.
-pub fn letters_for(id: Str, batch: Batch, terms: Terms) -> List<Text> {
+pub fn letters_for(id: Str, piece: [u8], rerater: Rerater) -> List<Text> {
   var letters = List<Text>()
-  for policy in 0..batch.size() {
-    if batch.id(policy) != id.bytes { continue }
-    body: List<Text> = match Rerating(batch, terms).outcome(policy) {
-      :renewed(renewed) => explanation(renewed, Subject { batch, terms, policy })
-      :referred(reason) => ["This policy is referred to a person, because {reason}."]
-    }
+  rerater.for_each_batch(piece, rerated => {
+    batch = rerated.batch
+    for policy in 0..batch.size {
+      if batch.id(policy) != id.bytes { continue }
+      body: List<Text> = match rerated.outcome(policy) {
+        :renewed(renewed) => explanation(renewed, Subject { batch, terms: rerater.terms, policy })
+        :referred(reason) => ["This policy is referred to a person, because {reason}."]
+      }
 
-    lines = ["Policy {id}", ""] + body
-    letters.push(lines.map(line => "{printf.replace_control_chars(line)}\n").join(""))
-  }
+      lines = ["Policy {id}", ""] + body
+      letters.push(lines.map(line => "{printf.replace_control_chars(line)}\n").join(""))
+    }
+  })
 
   letters
 }
 
 // A policy that was renewed, so each of its details has a factor.
-type Subject { batch: read Batch, terms: read Terms, policy: Size }
+type Subject { batch: read Batch, terms: read Terms, policy: Row }
 
 type Part { label: Text, amount: Int, reasons: List<Text> }
 
@@ -138,8 +142,7 @@ fn Subject.spelling(self, name: Str, version: Version) -> Text {
 
 fn Subject.factor(self, plan: Plan, name: Str, version: Version) -> Factor {
   found = plan.table_named(name) else return money.one
-  found.factor_for(@batch.details(version).column(name)[@policy])
-    else panic("it would have been referred")
+  found.factor_for(@batch.detail(@policy, name, version)) else panic("it would have been referred")
 }
 
 fn factor_change(before: Factor, after: Factor) -> Text {

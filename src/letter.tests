@@ -7,7 +7,7 @@ const usual = Limits { increase: 1000, decrease: 500 }
 fn letters_in(book: Str, id: Str, terms: Terms) -> List<Text> {
   (header, rows) = book.cut('\n')
   layout = Layout.from_header(header, terms.rates)
-  letters_for(id, Batch.read(rows else "", layout, terms.rates.names), terms)
+  letters_for(id, rows else "", Rerater(terms, layout))
 }
 
 fn letter_for(row: Str, limits: Limits = usual) -> Text {

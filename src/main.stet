@@ -2,7 +2,7 @@
 import cli
 import io
 import system
-import ./book { Batch, Layout }
+import ./book { Layout }
 import ./caps { Limits }
 import ./letter
 import ./mistake { Mistake }
@@ -11,7 +11,7 @@ import ./output { ReaderLeft }
 import ./pieces { Pieces }
 import ./rates { Rates }
 import ./report
-import ./rerating { Terms }
+import ./rerating { Rerater, Terms }
 import ./tables { Plan }
 import ./values { Names }
 
@@ -76,32 +76,28 @@ fn refuse_to_overwrite_input(options: Options) {
   }
 }
 
-// Returns the book's rows, and where its header puts their cells.
-fn open_book(name: cli.File, terms: Terms) -> (Pieces, Layout) {
+// Returns the book's rows, and what rerates them.
+fn open_book(name: cli.File, terms: Terms) -> (Pieces, Rerater) {
   file = io.open(name.path())
   var input = file.reader()
   layout = Layout.from_header(input.read_line() else [], terms.rates)
-  (Pieces(file, input, 2), layout)  // The header is line 1.
+
+  // The rows may have been a file of their own, which was joined to a header.
+  if input.fill(3) >= 3 and input.buffered().starts_with("\u{feff}") { input.skip(3) }
+  (Pieces(file, input, 2), Rerater(terms, layout))  // The header is line 1.
 }
 
 fn renew_book(options: Options, terms: Terms) {
-  (policies, layout) = open_book(options.book, terms)
-  totals = output.write(options.out?.path(), policies, piece => {
-    batch = Batch.read(piece, layout, terms.rates.names)
-    report.rows(batch, terms)
-  })
-
+  (policies, rerater) = open_book(options.book, terms)
+  totals = output.write(options.out?.path(), policies, piece => report.rows(piece, rerater))
   io.print_error(totals.text())
 }
 
 fn explain_policy(id: Str, options: Options, terms: Terms) {
-  (policies, layout) = open_book(options.book, terms)
+  (policies, rerater) = open_book(options.book, terms)
   letters = policies.fold(
     List<Text>(),
-    piece => {
-      batch = Batch.read(piece, layout, terms.rates.names)
-      letter.letters_for(id, batch, terms)
-    },
+    piece => letter.letters_for(id, piece, rerater),
     (edit all, take found) => all.append(found),
   )
   if letters.is_empty() {

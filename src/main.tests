@@ -80,6 +80,13 @@ test "a book with no policies" with scenarios {
   })
 }
 
+test "a byte-order mark is dropped from before the header and the first row" with scenarios {
+  with_tool(() => {
+    write_file("book.csv", "\u{feff}" + book_text.replace("steady", "\u{feff}steady"))
+    expect run_command(usual).stdout == renewals
+  })
+}
+
 test "a mistake names its file and line, and leaves the last result alone" with scenarios {
   with_tool(() => {
     write_file("out.csv", "last time")

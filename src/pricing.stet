@@ -1,102 +1,161 @@
-// Prices many policies at once, with one policy in each lane of a vector.
-import ./money { Premium, max_premium, one }
+// Prices a batch of policies at once, with one policy in each lane of a vector.
+import cpu/simd512
+import ./columns { Column, Row, batch_size }
+import ./money { Factor, Premium, max_premium, one }
 import ./tables { Plan, Table, max_bands }
 import ./values { Value }
 
-const lanes = 16
+// The work that it takes to price a batch under some plans.
+pub type Pricer { searches: List<Search> = [], recipes: List<Recipe> = [] }
 
-// The details of `size` policies, with a column for each table.
-pub data Details { size: Size, columns: Map<Text, List<Value>> }
+// Sorts one column's values into a table's bands. Plans share a search if only their factors
+// differ. An unused slot begins above every value, so nothing is sorted into it.
+type Search { column: Size, lows: [i32; max_bands], highs: [i32; max_bands] }
 
-pub fn Details.column(self, name: Str) -> [Value] {
-  @columns.get(name) else panic("the book's header has a column for every table")
-}
+type Recipe { base: F64, steps: List<Step> }
 
-// Whole numbers of cents, padded to a multiple of `lanes`. A policy that can't be priced has 0,
-// which no later factor can change.
-pub type PriceList { cents: List<F64> }
+// `may_overflow` is false if even the highest factors so far leave a price in range.
+type Step { search: Size, multipliers: [F64; max_bands], may_overflow: Bool }
 
-// Returns none if one of the policy's details is outside its table, or if its price went out of
-// range after any factor.
-pub inline fn PriceList.price_of(self, policy: Size) -> Premium? {
-  Premium.of(@cents[policy].to_int() else panic("a price is a whole number of cents"))
-}
+pub fn Pricer.new() -> Pricer { Pricer {} }
 
-// Multiplies the base price by each table's factor in turn, and rounds half up to a cent each time.
-pub fn price(plan: Plan, details: Details) -> PriceList {
-  var cents = List.filled(details.size.round_up(lanes), F64(plan.base))
-  for each in plan.tables {
-    apply(Lookup.of(each), details.column(each.name), edit cents)
+// Adds a price to work out, where `columns` has the column to use for each of the plan's tables.
+// Returns the number of each table's search. New searches are numbered in the order they're added.
+pub fn Pricer.add(edit self, plan: Plan, columns: [Size]) -> List<Size> {
+  require columns.size == plan.tables.size
+
+  var steps = List<Step>(), highest = F64(plan.base)
+  for at, each in plan.tables {
+    search = Search.of(each, columns[at])
+    number = @searches.find(search) else @searches.size
+    if number == @searches.size { @searches.push(search) }
+
+    var multipliers = [0.0; max_bands]
+    for slot, band in each.bands { multipliers[slot] = multiplier(band.factor) }
+    highest = multiply(highest, multiplier(each.bands.map(band => band.factor).max() else one))
+    steps.push(Step { search: number, multipliers, may_overflow: highest > F64(max_premium) })
+    highest = min(highest, F64(max_premium))
   }
 
-  PriceList { cents }
+  numbers = steps.map(step => step.search)
+  @recipes.push(Recipe { base: F64(plan.base), steps })
+  numbers
 }
 
-// A table as three vectors. An unused slot begins above every value, so nothing is sorted into it.
-type Lookup { lows: [i32; max_bands], highs: [i32; max_bands], factors: [i32; max_bands] }
-
-fn Lookup.of(source: Table) -> Lookup {
-  var lookup = Lookup {
-    lows: [i32.max_value(); max_bands],
-    highs: [0; max_bands],
-    factors: [0; max_bands],
-  }
-
+fn Search.of(source: Table, column: Size) -> Search {
+  var search = Search { column, lows: [i32.max_value(); max_bands], highs: [0; max_bands] }
   for slot, band in source.bands {
-    lookup.lows[slot] = band.low
-    lookup.highs[slot] = band.high
-    lookup.factors[slot] = i32(band.factor)
+    search.lows[slot] = band.low
+    search.highs[slot] = band.high
   }
 
-  lookup
+  search
 }
 
-simd fn apply(lookup: Lookup, column: [Value], edit cents: [F64]) {
-  require cents.size == column.size.round_up(lanes)
+// One batch's prices. It's used again for the next batch.
+pub type PriceList {
+  slots: List<Column<u8>>,  // what each search found
 
-  var at: Size = 0
-  while at + lanes <= column.size {
-    apply_to_row(lookup, column[at..at + lanes], edit cents[at..at + lanes])
-    at += lanes
-  }
+  // The first search that found no band for a policy, or `all_inside`.
+  pub readonly first_outside: Column<u32>,
 
-  if at < column.size {
-    var padded: [Value; lanes] = [values.unknown; lanes]
-    padded[..column.size - at].copy_from(column[at..])
-    apply_to_row(lookup, padded, edit cents[at..at + lanes])
+  // Whole numbers of cents, for each plan that was added. A price that went out of range after any
+  // factor is 0, which no later factor can change. They mean nothing if a search found no band.
+  pub readonly cents: List<Column<F64>>,
+}
+
+pub const all_inside = u32.max_value()
+
+pub fn PriceList.new(pricer: Pricer) -> PriceList {
+  PriceList {
+    slots: List.filled(pricer.searches.size, [u8(0); batch_size]),
+    first_outside: [all_inside; batch_size],
+    cents: List.filled(pricer.recipes.size, [0.0; batch_size]),
   }
 }
 
-inline fn apply_to_row(lookup: Lookup, column: [Value], edit cents: [F64]) {
-  require column.size == lanes, cents.size == lanes
+// Returns none if one of the policy's details is outside any plan's table, or if this price went
+// out of range.
+pub inline fn PriceList.price_of(self, plan: Size, policy: Row) -> Premium? {
+  if @first_outside[policy] != all_inside { return none }
+  Premium.of(@cents[plan][policy].to_int() else panic("a price is a whole number of cents"))
+}
 
-  var row = [i32(0); lanes]
-  for k in 0..lanes { row[k] = column[k] }
+// Multiplies each base price by its tables' factors in turn, and rounds half up to a cent each
+// time.
+pub simd fn PriceList.fill(edit self, pricer: Pricer, details: [Column<Value>]) {
+  simd512.enable()
+  @first_outside = [all_inside; batch_size]
+  for number, search in reverse pricer.searches {
+    sort_into_bands(
+      search,
+      u32(number),
+      details[search.column],
+      edit @slots[number],
+      edit @first_outside,
+    )
+  }
 
-  // A value can only be in the last band that begins at or below it.
-  var slots = [i32(0); lanes]
-  for slot in 1..max_bands {
-    for k in 0..lanes {
-      slots[k] = if row[k] >= lookup.lows[slot] { i32(slot) } else { slots[k] }
+  for number, recipe in pricer.recipes { follow(recipe, @slots, edit @cents[number]) }
+}
+
+inline fn sort_into_bands(
+  search: Search,
+  number: u32,
+  details: Column<Value>,
+  edit slots: Column<u8>,
+  edit first_outside: Column<u32>,
+) {
+  lows = search.lows
+  highs = search.highs
+  lowest = lows[0]
+  middle = lows[8]
+  for k in 0..batch_size {
+    // A value can only be in the last band that begins at or below it. The lookups become shuffles.
+    value = details[k]
+    var slot: u32 = if value >= middle { 8 } else { 0 }
+    slot = if value >= lows[Int(slot | 4)] { slot | 4 } else { slot }
+    slot = if value >= lows[Int(slot | 2)] { slot | 2 } else { slot }
+    slot = if value >= lows[Int(slot | 1)] { slot | 1 } else { slot }
+    slots[k] = u8(slot)
+    is_inside = (value >= lowest) & (value <= highs[Int(slot)])
+    first_outside[k] = if is_inside { first_outside[k] } else { number }
+  }
+}
+
+inline fn follow(recipe: Recipe, all_slots: [Column<u8>], edit prices: Column<F64>) {
+  var cents = [[recipe.base; 8]; batch_size / 8]
+  for step in recipe.steps {
+    slots = all_slots[step.search]
+    multipliers = step.multipliers
+    for group in 0..batch_size / 8 {
+      // The mask changes no slot, but spares the lookup a guard.
+      for k in 0..8 {
+        cents[group][k] = multiply(cents[group][k], multipliers[Int(slots[8 * group + k] & 15)])
+      }
+    }
+
+    if step.may_overflow {
+      for group in 0..batch_size / 8 {
+        for k in 0..8 {
+          cents[group][k] = if cents[group][k] > F64(max_premium) { 0.0 } else { cents[group][k] }
+        }
+      }
     }
   }
 
-  // These lookups become shuffles. The mask changes no slot, but spares them a guard.
-  var factors = [i32(0); lanes]
-  for k in 0..lanes {
-    slot = Int(slots[k] & 15)
-    high = lookup.highs[slot]
-    factor = lookup.factors[slot]
-    factors[k] = if (row[k] >= lookup.lows[0]) & (row[k] <= high) { factor } else { 0 }
+  for group in 0..batch_size / 8 {
+    for k in 0..8 { prices[8 * group + k] = cents[group][k] }
   }
-
-  for k in 0..lanes { cents[k] = multiply(cents[k], F64(factors[k])) }
 }
 
-// Vectors can divide floats but not integers, and these floats are exact. A product whose price is
-// in range is below 10^15, and an F64 holds every whole number up to 2^53. The quotient is below
-// 2^37, so its error is under 2^-16, which can't carry a fraction of 0.9999 up to the next cent.
-inline fn multiply(cents: F64, factor: F64) -> F64 {
-  rounded = ((cents * factor + F64(one / 2)) / F64(one)).floor()
-  if rounded > F64(max_premium) { 0.0 } else { rounded }
-}
+// Returns a float that's above the factor, by between 5 and 30 parts in 10^17. That lifts a product
+// which ends in exactly half a cent, so that it rounds up. A price is below 10^11, so the product
+// moves by under 0.00003, which can't lift a fraction of 0.4999 that far.
+fn multiplier(factor: Factor) -> F64 { F64(factor) * 0.000_100_000_000_000_000_018 }
+
+// A float from 2^52 to 2^53 has no fraction, so adding this rounds to the nearest cent.
+const no_fraction = 4_503_599_627_370_496.0
+
+// `mul_add` adds to the exact product, so there's only one rounding.
+inline fn multiply(cents: F64, by: F64) -> F64 { cents.mul_add(by, no_fraction) - no_fraction }

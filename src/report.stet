@@ -1,40 +1,42 @@
 // Writes the renewals as CSV, with one row for each row of the book.
-import ./book { Batch }
+import ./caps { Limits }
+import ./columns { Row }
 import ./money
 import ./renewal { Renewal }
-import ./rerating { Rerating, Terms }
+import ./rerating { Rerater, Rerating }
 import ./summary { Summary }
 
 pub const header = "policy,status,old_premium,new_premium,change,"
   + "earlier_caps,rates,details,cap,requested,full_price,years_to_catch_up,reason\n"
 
-const usual_row_size = 96
-
 pub data Rows { csv: List<u8>, totals: Summary }
 
-pub fn rows(batch: Batch, terms: Terms) -> Rows {
-  rerated = Rerating(batch, terms)
-  var out = List<u8>(), totals = Summary()
-  out.reserve(batch.size() * usual_row_size)
-  for policy, premium in batch.premiums {
-    write_cell(edit out, batch.id(policy))
-    match rerated.outcome(policy) {
-      :renewed(renewed) => {
-        years = terms.limits.years_to_reach(renewed.new_premium, renewed.full_price)
-        write_renewal(edit out, renewed, years)
-        totals.add_renewal(renewed, years)
-      }
-      :referred(reason) => {
-        out.extend(",referred,{money.cents_text(premium)},,,,,,,,,,")
-        write_cell(edit out, reason)
-        totals.add_referral()
-      }
-    }
+pub fn rows(piece: [u8], rerater: Rerater) -> Rows {
+  var made = Rows { csv: [], totals: Summary() }
+  made.csv.reserve(piece.size)
+  rerater.for_each_batch(piece, rerated => {
+    for policy in 0..rerated.batch.size { made.add(rerated, policy, rerater.terms.limits) }
+  })
 
-    out.push('\n')
+  made
+}
+
+fn Rows.add(edit self, rerated: Rerating, policy: Row, limits: Limits) {
+  write_cell(edit @csv, rerated.batch.id(policy))
+  match rerated.outcome(policy) {
+    :renewed(renewed) => {
+      years = limits.years_to_reach(renewed.new_premium, renewed.full_price)
+      write_renewal(edit @csv, renewed, years)
+      @totals.add_renewal(renewed, years)
+    }
+    :referred(reason) => {
+      @csv.extend(",referred,{money.cents_text(rerated.batch.premiums[policy])},,,,,,,,,,")
+      write_cell(edit @csv, reason)
+      @totals.add_referral()
+    }
   }
 
-  Rows { csv: out, totals }
+  @csv.push('\n')
 }
 
 fn write_renewal(edit out: List<u8>, renewed: Renewal, years: Size?) {

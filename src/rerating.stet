@@ -1,72 +1,80 @@
 // Decides what happens to each policy of a batch: it's renewed, or referred to a person.
-import ./book { Batch, Version }
+import ./book { Batch, Layout, Version }
 import ./caps { Limits }
-import ./pricing { PriceList }
+import ./columns { Row }
+import ./pricing { PriceList, Pricer }
 import ./rates { Rates }
 import ./renewal { Prices, Renewal }
-import ./tables { Plan }
 
 // What the administrator supplies, apart from the book.
 pub data Terms { rates: Rates, limits: Limits }
 
+// A policy's four prices, which are the fields of `Prices`.
+table Basis   | version: Version | year: Str {
+  old_rates   | :last_year       | "old"
+  new_rates   | :last_year       | "new"
+  new_details | :updated         | "new"
+  full        | :requested       | "new"
+}
+
+// All that can be worked out once for a book, given its header.
+pub type Rerater {
+  pub readonly terms: Terms,
+  pub readonly layout: Layout,
+  pricer: Pricer,
+  searches: List<Search>,  // what each of the pricer's searches was first needed for
+}
+
+type Search { name: Text, basis: Basis }
+
+pub fn Rerater.new(take terms: Terms, take layout: Layout) -> Rerater {
+  var pricer = Pricer(), searches = List<Search>()
+  for basis in Basis.all {
+    plan = if basis is :old_rates { terms.rates.old_plan } else { terms.rates.new_plan }
+    numbers = pricer.add(plan, plan.tables.map(each => layout.column(each.name, basis.version)))
+    for at, number in numbers {
+      if number == searches.size { searches.push(Search { name: plan.tables[at].name, basis }) }
+    }
+  }
+
+  Rerater { terms, layout, pricer, searches }
+}
+
+// Calls `work` on each batch of a piece of the book, once it has been priced.
+pub fn Rerater.for_each_batch(self, piece: [u8], work: fn(Rerating)) {
+  var prices = PriceList(@pricer)
+  book.for_each_batch(piece, @layout, @terms.rates.names, batch => {
+    prices.fill(@pricer, batch.details)
+    work(Rerating { rerater: self, batch, prices })
+  })
+}
+
+pub type Rerating { rerater: read Rerater, pub readonly batch: read Batch, prices: read PriceList }
+
 // A referral has no price, only its reason.
 pub type Outcome = renewed(Renewal) | referred(Text)
 
-pub type Rerating {
-  batch: read Batch,
-  terms: read Terms,
-  old_rates: PriceList,
-  new_rates: PriceList,
-  new_details: PriceList,
-  full: PriceList,
-}
-
-pub fn Rerating.new(batch: Batch, terms: Terms) -> Rerating {
-  Rerating {
-    batch,
-    terms,
-    old_rates: pricing.price(terms.rates.old_plan, batch.details(:last_year)),
-    new_rates: pricing.price(terms.rates.new_plan, batch.details(:last_year)),
-    new_details: pricing.price(terms.rates.new_plan, batch.details(:updated)),
-    full: pricing.price(terms.rates.new_plan, batch.details(:requested)),
-  }
-}
-
-pub inline fn Rerating.outcome(self, policy: Size) -> Outcome {
-  prices = @prices(policy) else return :referred(@why_unpriced(policy))
-  renewed = renewal.renew(@batch.premiums[policy], prices, @terms.limits)
+pub inline fn Rerating.outcome(self, policy: Row) -> Outcome {
+  prices = @prices_of(policy) else return :referred(@why_unpriced(policy))
+  renewed = renewal.renew(@batch.premiums[policy], prices, @rerater.terms.limits)
     else return :referred("the premium would be out of range")
   :renewed(renewed)
 }
 
-inline fn Rerating.prices(self, policy: Size) -> Prices? {
+inline fn Rerating.prices_of(self, policy: Row) -> Prices? {
   Prices {
-    old_rates: try @old_rates.price_of(policy),
-    new_rates: try @new_rates.price_of(policy),
-    new_details: try @new_details.price_of(policy),
-    full: try @full.price_of(policy),
+    old_rates: try @prices.price_of(Int(Basis.old_rates), policy),
+    new_rates: try @prices.price_of(Int(Basis.new_rates), policy),
+    new_details: try @prices.price_of(Int(Basis.new_details), policy),
+    full: try @prices.price_of(Int(Basis.full), policy),
   }
 }
 
-// The vector loops only say that there's no price, so this looks for the first cause.
-fn Rerating.why_unpriced(self, policy: Size) -> Text {
-  if @first_outside(policy, @terms.rates.old_plan, :last_year) is some(detail) {
-    return "{detail} is outside the old tables"
-  }
+fn Rerating.why_unpriced(self, policy: Row) -> Text {
+  number = @prices.first_outside[policy]
+  if number == pricing.all_inside { return "a price from the tables is out of range" }
 
-  for version in Version.all {
-    if @first_outside(policy, @terms.rates.new_plan, version) is some(detail) {
-      return "{detail} is outside the new tables"
-    }
-  }
-
-  "a price from the tables is out of range"
-}
-
-// Describes the first of a policy's details that has no factor.
-fn Rerating.first_outside(self, policy: Size, plan: Plan, version: Version) -> Text? {
-  details = @batch.details(version)
-  outside =
-    try plan.tables.first_where(each => each.factor_for(details.column(each.name)[policy]) is none)
-  "{version.prefix}{outside.name} '{@batch.spelling(policy, outside.name, version)}'"
+  Search { name, basis } = @rerater.searches[Int(number)]
+  spelling = @batch.spelling(policy, name, basis.version)
+  "{basis.version.prefix}{name} '{spelling}' is outside the {basis.year} tables"
 }

@@ -1,4 +1,3 @@
-import ./book { Layout }
 import ./samples
 
 const usual = Limits { increase: 1000, decrease: 500 }
@@ -10,8 +9,9 @@ fn outcome_of(
 ) -> Outcome {
   terms = Terms { rates: both, limits: usual }
   layout = Layout.from_header(header, both)
-  batch = Batch.read(row, layout, both.names)
-  Rerating(batch, terms).outcome(0)
+  var outcomes = List<Outcome>()
+  Rerater(terms, layout).for_each_batch(row, rerated => outcomes.push(rerated.outcome(0)))
+  outcomes[0]
 }
 
 fn parts_of(outcome: Outcome) -> [Int; 5]? {

@@ -3,11 +3,13 @@
 //   policy,premium,building_age,new:building_age,deductible,requested:deductible
 //   H-1,500.00,29,30,500,1000
 import csv
+import cpu/simd512
 import ./cells { Cells }
 import ./columns { Column, Row, RowCount, batch_size }
 import ./mistake { Mistake }
 import ./money { Premium }
 import ./rates { Rates }
+import ./unquoted { Form, Unquoted }
 import ./values { Names, Value }
 
 // The versions of a policy's details, and how their columns' names begin. A change's column may be
@@ -22,16 +24,19 @@ pub table Version | prefix: Str {
 type DetailColumns { last_year: Size, updated: Size?, requested: Size? }
 
 // Where everything is in a row. Each detail has the name of its table.
-pub type Layout { width: Size, id: Size, premium: Size, details: Map<Text, DetailColumns> }
+pub type Layout { id: Size, premium: Size, details: Map<Text, DetailColumns>, holds: List<Holds> }
+
+// What a column holds.
+type Holds = ids | premiums | details(Form)
 
 pub fn Layout.from_header(line: [u8], rates: Rates) -> Layout {
   rows = csv.rows(mistake.as_text(line), ',') catch csv.ParseError(e) { fail mistake.in_csv(e) }
   header = rows.first() else fail in_header("expected a header")
   var layout = Layout {
-    width: header.size,
     id: required_column(header, "policy"),
     premium: required_column(header, "premium"),
     details: Map(),
+    holds: [],
   }
 
   var known: List<Text> = ["policy", "premium"]
@@ -49,6 +54,11 @@ pub fn Layout.from_header(line: [u8], rates: Rates) -> Layout {
   for at, name in header {
     if not known.has(name) { fail in_header("the column \"{name}\" matches no table") }
     if header[..at].has(name) { fail in_header("there are two \"{name}\" columns") }
+    layout.holds.push(match name[..] {
+      "policy" => :ids
+      "premium" => :premiums
+      else => :details(Form.of(rates.bands_of(name.cut_last(':').1 else name)))
+    })
   }
 
   layout
@@ -73,73 +83,104 @@ pub fn Layout.column(self, name: Str, version: Version) -> Size {
 // Some of the book's policies, which are numbered from 0.
 pub type Batch {
   layout: read Layout,
-  cells: Cells,
+  unquoted: Unquoted,
+  other_cells: Cells?,  // only if `unquoted` gave up on these rows
   pub readonly size: RowCount,
   pub readonly premiums: Column<Premium>,
 
   // By their columns in the book. A change that was left blank has the value of the version before.
-  pub readonly details: List<Column<Value>>,
+  pub readonly details: List<Column<i32>>,
+}
+
+fn Batch.new(layout: Layout) -> Batch {
+  Batch {
+    layout,
+    unquoted: Unquoted(layout.holds.size),
+    other_cells: none,
+    size: 0,
+    premiums: [1; batch_size],
+    details: List<Column<i32>>.filled(layout.holds.size, [values.blank; batch_size]),
+  }
 }
 
 // Reads whole rows from after the header, and calls `work` on each batch of them. A mistake's line
 // counts from the start of `piece`.
 pub fn for_each_batch(piece: [u8], layout: Layout, names: Names, work: fn(Batch)) {
-  var batch = Batch {
-    layout,
-    cells: cells.split([], layout.width),
-    size: 0,
-    premiums: [1; batch_size],
-    details: List<Column<Value>>.filled(layout.width, [values.unknown; batch_size]),
-  }
-
-  var start: Size = 0
+  var batch = Batch(layout), start: Size = 0
   while start < piece.size {
-    rows = cells.first_rows(piece[start..], batch_size)
-    batch.read(rows, names) catch found {
+    rest = piece[start..]
+    size = batch.read_unquoted(rest, names) else (batch.read_any(rest, names) catch found {
       fail found.counted_from(1 + piece[..start].count(byte => byte == '\n'))
-    }
+    })
 
+    batch.fill_in_changes()
     work(batch)
-    start += rows.size
+    start += size
   }
 }
 
-fn Batch.read(edit self, rows: [u8], names: Names) {
-  @cells = cells.split(rows, @layout.width)
-  @size = @cells.row_count()
-  for row, line in @cells.lines {
-    if @cells.cell(row, @layout.id).is_empty() {
+// Both readers return the number of bytes that they took from the start of `piece`.
+fn Batch.read_unquoted(edit self, piece: [u8], names: Names) -> Size? {
+  if not @unquoted.find_rows(piece) { return none }
+  for at, holds in reverse @layout.holds {
+    is_read = match holds {
+      :ids => @unquoted.read_ids(at)
+      :premiums => @unquoted.read_premiums(at, edit @premiums)
+      :details(form) => @unquoted.read_details(at, form, names, edit @details[at])
+    }
+
+    if not is_read { return none }
+  }
+
+  @other_cells = none
+  @size = @unquoted.row_count
+  @unquoted.size
+}
+
+fn Batch.read_any(edit self, piece: [u8], names: Names) -> Size {
+  rows = cells.first_rows(piece, batch_size)
+  found = cells.split(rows, @layout.holds.size)
+  for row, line in found.lines {
+    if found.cell(row, @layout.id).is_empty() {
       fail Mistake { line, message: "the policy has no id" }
     }
 
-    @premiums[row] = money.parse_premium(@cells.cell(row, @layout.premium))
+    @premiums[row] = money.parse_premium(found.cell(row, @layout.premium))
       else fail Mistake { line, message: "the premium must be from 0.01 to 999999999.99" }
+    for at, holds in @layout.holds {
+      if holds is :details(_) { @details[at][row] = names.detail_of(found.cell(row, at)) }
+    }
   }
 
+  @size = found.row_count()
+  @other_cells = found
+  rows.size
+}
+
+simd fn Batch.fill_in_changes(edit self) {
+  simd512.enable()
   for _, found in @layout.details {
     var before = found.last_year
-    @read_values(before, none, names)
     for change in [found.updated, found.requested] {
       at = change else continue
-      @read_values(at, before, names)
+      @details.edit_two(before, at, (earlier, later) => {
+        for k in 0..batch_size {
+          later[k] = if later[k] == values.blank { earlier[k] } else { later[k] }
+        }
+      })
+
       before = at
     }
   }
 }
 
-// A blank cell has the value in the column `before`, if there is one.
-fn Batch.read_values(edit self, at: Size, before: Size?, names: Names) {
-  for row in 0..@size {
-    cell = @cells.cell(row, at)
-    @details[at][row] = if cell.is_empty() and before is some(other) {
-      @details[other][row]
-    } else {
-      names.value_of(cell)
-    }
+pub inline fn Batch.cell(self, policy: Row, column: Size) -> [u8] {
+  if @other_cells is some(found) {
+    found.cell(policy, column)
+  } else {
+    @unquoted.cell(policy, column)
   }
 }
-
-pub inline fn Batch.cell(self, policy: Row, column: Size) -> [u8] { @cells.cell(policy, column) }
 
 pub inline fn Batch.id(self, policy: Row) -> [u8] { @cell(policy, @layout.id) }
 

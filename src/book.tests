@@ -1,3 +1,4 @@
+import sim
 import ./samples
 
 fn header_mistake(header: Str) -> Text? {
@@ -17,8 +18,8 @@ test "each version of a detail falls back on the one before" {
   for_each_batch(piece, layout, both.names, batch => {
     batches += 1
     expect batch.premiums[..batch.size] == [10_00, 20_00, 30_00, 40_00] and batch.id(2) == "c".bytes
-    expect batch.column("age", :last_year) == [1, 1, 1, values.unknown]
-    expect batch.column("age", :updated) == [1, 2, 2, values.unknown]
+    expect batch.column("age", :last_year) == [1, 1, 1, values.blank]
+    expect batch.column("age", :updated) == [1, 2, 2, values.blank]
     expect batch.column("age", :requested) == [1, 2, 3, 3]
     expect batch.column("deductible", :requested) == [500, 500, 500, 500]
 
@@ -64,4 +65,112 @@ test "every row is in one batch, whatever is at a batch's edge" {
   })
 
   expect ids == List<Text>.filled(before, "a") + [id, "c"]
+}
+
+// Each policy's premium, details and cells.
+fn Batch.contents(self) -> List<(Int, List<i32>, List<List<u8>>)> {
+  List.filled_by(
+    @size,
+    row => (
+      @premiums[row],
+      @details.map(column => column[row]),
+      List.filled_by(@details.size, at => copy @cell(row, at)),
+    ),
+  )
+}
+
+// Returns false if the fast reader gives up. Otherwise it has to agree with the CSV library.
+fn is_read_fast(piece: [u8], header: Str, both: Rates = samples.rates_from()) -> Bool {
+  layout = Layout.from_header(header, both)
+  var fast = Batch(layout), general = Batch(layout)
+  size = fast.read_unquoted(piece, both.names) else return false
+  expect general.read_any(piece[..size], both.names) == size
+  expect fast.contents() == general.contents()
+  true
+}
+
+const one_table = "table,value,factor\nbase,,1\nx,1,1"
+
+test "the usual pieces take the fast path, across the edges of its blocks" {
+  line_end = each("\n", "\r\n")
+  both = samples.rates_from(one_table, one_table)
+  for size in 0..140 {
+    piece = "é{"x".repeat(size)},1,{line_end}b,2,3{line_end}"
+    expect is_read_fast(piece, "policy,premium,x", both)
+  }
+}
+
+test "the fast path agrees with the CSV library on every short piece that it accepts" {
+  set_time_limit(120s)
+  alphabet = ",\n\r1"
+  both = samples.rates_from(one_table, one_table)
+  none_at_all = samples.rates_from("table,value,factor\nbase,,1", "table,value,factor\nbase,,1")
+  for (header, rates) in [("policy,premium", none_at_all), ("x,premium,policy", both)] {
+    layout = Layout.from_header(header, rates)
+    var fast = Batch(layout), general = Batch(layout)
+    for size in 0..=7 {
+      for choice in 0..4.pow(size) {
+        piece = List.filled_by(size, at => alphabet[(choice >> (2 * at)) & 3])
+        taken = fast.read_unquoted(piece, rates.names) else continue
+        expect general.read_any(piece[..taken], rates.names) == taken
+        expect fast.contents() == general.contents()
+      }
+    }
+  }
+}
+
+test "a row can't borrow a cell from its neighbor" {
+  both = samples.rates_from(one_table, one_table)
+  header = each("policy,premium,x", "x,premium,policy", "premium,policy,x")
+  piece = each("1,1,1,1\n1,1\n", "1,1\n1,1,1,1\n", "1,1,1,1,1\n\n", "1,1,\r1\n1,1,1\r\n")
+  expect not is_read_fast(piece, header, both)
+}
+
+test "long rows make smaller batches, and the longest go to the CSV library" {
+  both = samples.rates_from(one_table, one_table)
+  id = "x".repeat(each(600, 65_466, 65_467, 65_468, 70_000))
+  count = 140_000 / id.size
+  var sizes = List<Size>()
+  layout = Layout.from_header("policy,premium,x", both)
+  for_each_batch("{id},1,1\n".repeat(count), layout, both.names, batch => {
+    for policy in 0..batch.size { sizes.push(batch.id(policy).size) }
+  })
+
+  expect sizes == List<Size>.filled(count, id.size)
+}
+
+// Returns digits, with another character among them now and then.
+fn any_number() -> Text {
+  var text = ""
+  for _ in 0..sim.one_of([0, 1, 2, 3, 4, 6, 7, 8, 12]) {
+    text.add(
+      if Sim.below(20) == 0 { sim.one_of(["/", ":", "é", " ", "."]) } else { "{Sim.below(10)}" }
+    )
+  }
+
+  text
+}
+
+fn any_cell(name: Str) -> Text {
+  match name {
+    "policy" => "{any_number()}#"
+    "premium" =>
+      "{1 + Sim.below(10.pow(Sim.below(9)))}{sim.one_of(["", ".5", ".00", ".07", ".99"])}"
+    else => if Sim.below(3) == 0 {
+      sim.one_of(["north", "hills", "nort", "anorth"])
+    } else {
+      any_number()
+    }
+  }
+}
+
+test "the fast path reads any cells in any order of columns" (rows: u8, has_crlf: Bool) {
+  var names = samples.header.split(',').list()
+  for at in 1..names.size { names.swap(at, Sim.below(at + 1)) }
+  var piece = ""
+  for _ in 0..=rows {
+    piece += names.map(any_cell).join(",") + if has_crlf { "\r\n" } else { "\n" }
+  }
+
+  expect is_read_fast(piece, names.join(","))
 }

@@ -3,7 +3,6 @@ import cpu/simd512
 import ./columns { Column, Row, batch_size }
 import ./money { Factor, Premium, max_premium, one }
 import ./tables { Plan, Table, max_bands }
-import ./values { Value }
 
 // The work that it takes to price a batch under some plans.
 pub type Pricer { searches: List<Search> = [], recipes: List<Recipe> = [] }
@@ -83,7 +82,7 @@ pub inline fn PriceList.price_of(self, plan: Size, policy: Row) -> Premium? {
 
 // Multiplies each base price by its tables' factors in turn, and rounds half up to a cent each
 // time.
-pub simd fn PriceList.fill(edit self, pricer: Pricer, details: [Column<Value>]) {
+pub simd fn PriceList.fill(edit self, pricer: Pricer, details: [Column<i32>]) {
   simd512.enable()
   @first_outside = [all_inside; batch_size]
   for number, search in reverse pricer.searches {
@@ -102,7 +101,7 @@ pub simd fn PriceList.fill(edit self, pricer: Pricer, details: [Column<Value>]) 
 inline fn sort_into_bands(
   search: Search,
   number: u32,
-  details: Column<Value>,
+  details: Column<i32>,
   edit slots: Column<u8>,
   edit first_outside: Column<u32>,
 ) {

@@ -1,8 +1,9 @@
 import random
 import ./tables { Band }
+import ./values
 
 // The plain version: one policy at a time, in exact integers.
-fn plain_price(plan: Plan, details: [Column<Value>], policy: Row) -> Int? {
+fn plain_price(plan: Plan, details: [Column<i32>], policy: Row) -> Int? {
   var cents = i128(plan.base)
   for at, each in plan.tables {
     value = details[at][policy]
@@ -16,7 +17,7 @@ fn plain_price(plan: Plan, details: [Column<Value>], policy: Row) -> Int? {
 }
 
 // Each table's details are in the column that has its number.
-fn price(plan: Plan, details: [Column<Value>]) -> PriceList {
+fn price(plan: Plan, details: [Column<i32>]) -> PriceList {
   var pricer = Pricer()
   _ = pricer.add(plan, List<Size>.filled_by(plan.tables.size, at => at))
   var prices = PriceList(pricer)
@@ -26,7 +27,7 @@ fn price(plan: Plan, details: [Column<Value>]) -> PriceList {
 
 // Prices one policy, which gets each of these factors in turn.
 fn price_with(base: Premium, factors: [Factor]) -> Premium? {
-  var plan = Plan { base, tables: [] }, details = List<Column<Value>>()
+  var plan = Plan { base, tables: [] }, details = List<Column<i32>>()
   for at, factor in factors {
     var only = Table.new("{at}")
     only.add(Band { low: 0, high: 0, factor })
@@ -97,11 +98,11 @@ fn random_table(name: Str, edit rng: random.Rng) -> Table {
 
 test "every lane and band matches the plain version" (base: Premium, seed: u32) {
   var rng = random.new(seed)
-  var plan = Plan { base, tables: [] }, details = List<Column<Value>>()
+  var plan = Plan { base, tables: [] }, details = List<Column<i32>>()
   for name in ["a", "b"] {
     made = random_table(name, edit rng)
     reach = made.bands[made.bands.size - 1].high + 12
-    var column: Column<Value> = [0; batch_size]
+    var column: Column<i32> = [0; batch_size]
     for edit value in column { value = i32(rng.below(reach) - 9) }
     details.push(column)
     plan.tables.push(made)
@@ -116,7 +117,7 @@ test "every lane and band matches the plain version" (base: Premium, seed: u32) 
 test "the largest value isn't sorted into an unused slot" {
   var ages = Table.new("age")
   ages.add(Band { low: 5, high: values.huge, factor: 2 * one })
-  var column: Column<Value> = [4; batch_size]
+  var column: Column<i32> = [4; batch_size]
   column[0] = values.huge
   prices = price(Plan { base: 100, tables: [ages] }, [column])
   expect prices.price_of(0, 0) == 200 and prices.price_of(0, 1) is none

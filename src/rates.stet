@@ -14,6 +14,13 @@ import ./values { Names, Value }
 // Both years' rates, and the names that they mention.
 pub data Rates { old_plan: Plan, new_plan: Plan, names: Names }
 
+// Returns the bands that either year has for a table.
+pub fn Rates.bands_of(self, name: Str) -> List<Band> {
+  (@old_plan.tables + @new_plan.tables)
+    .filter(each => each.name == name)
+    .flat_map(each => each.bands)
+}
+
 table Problem | message: Str {
   bad_header  | "the header must be table,value,factor"
   bad_base    | "the base price must have no value, and be from 0.01 to 999999999.99"

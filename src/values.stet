@@ -7,8 +7,12 @@ pub const max_number = 999_999_999
 // This stands for every larger number, since no table can tell them apart.
 pub const huge = max_number + 1
 
-// A name that no table mentions, or a blank. The names that tables do mention count down from here.
+// A name that no table mentions. The names that tables do mention count down from here.
 pub const unknown = -1
+
+// An empty cell, which is outside every table unless it stands for an earlier version of its
+// detail.
+pub const blank = i32.min_value() + 1
 
 pub type Value = i32 where it <= huge
 
@@ -27,4 +31,8 @@ pub fn Names.add(edit self, name: [u8]) -> Value {
 
 pub fn Names.value_of(self, cell: [u8]) -> Value {
   parse_number(cell) else @known.get(cell) else unknown
+}
+
+pub fn Names.detail_of(self, cell: [u8]) -> Value {
+  if cell.is_empty() { blank } else { @value_of(cell) }
 }

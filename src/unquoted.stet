@@ -1,0 +1,292 @@
+// Reads the usual batch, which has no quotes or blank lines, with one row in each lane of a vector.
+// It gives up on any other, so it never has to explain a mistake.
+//
+// Only the ends of the lines are searched for. Each row is then read backward, a column at a time,
+// from the few bytes that end where the next cell's comma is. So a number's last digit is always in
+// the same place, and reading a cell also finds where the one before it ends.
+import hint
+import masks
+import cpu/simd512
+import ./columns { Column, Row, RowCount, batch_size }
+import ./money { Premium }
+import ./tables { Band }
+import ./values { Names }
+import ./windows { Window }
+
+// The bytes around the rows, so that no window and no copy of an id can leave the text.
+pub const padding = 64
+
+// Offsets have 16 bits, so a batch of long rows ends here even if it isn't full.
+const max_bytes = (1 << 16) - 64
+
+// There's room for any offset, so that looking one up needs no guard.
+const text_size = padding + (1 << 16) + padding
+
+const lanes = 16
+
+pub type Unquoted {
+  pub readonly text: [u8; text_size] = ['\n'; text_size],  // the rows begin after the padding
+  pub readonly size: Size = 0,
+  pub readonly row_count: RowCount = 0,
+
+  // Where each column's cells start in the rows, and then where the next ones would. The unused
+  // lanes repeat the first row.
+  pub readonly starts: List<Column<u16>>,
+
+  line_ends: [u16; batch_size + 64] = [0; batch_size + 64],
+  windows: [u8; 16 * batch_size] = [0; 16 * batch_size],
+}
+
+pub fn Unquoted.new(width: Size) -> Unquoted {
+  Unquoted { starts: List.filled(width + 1, [u16(0); batch_size]) }
+}
+
+pub inline fn Unquoted.cell(self, row: Row, column: Size) -> [u8] {
+  @text[padding + Int(@starts[column][row])..padding + Int(@starts[column + 1][row]) - 1]
+}
+
+// Takes a batch of lines from the start of `piece`. Returns false unless they all end the same way,
+// and have no quotes and the right number of commas between them. The columns then have to be read
+// from the last to the first, which checks that each row has its own share of the commas.
+pub simd fn Unquoted.find_rows(edit self, piece: [u8]) -> Bool {
+  simd512.enable()
+  scanned = @scan(piece.first_items(max_bytes))
+  count = min(scanned.lines, batch_size)
+  if count == 0 { return false }
+
+  @row_count = count
+  @size = Int(@line_ends[count - 1])
+  rows = piece[..@size]
+  beyond = piece[@size..scanned.size]
+  commas = scanned.commas - beyond.count(byte => byte == ',')
+  returns = scanned.returns - beyond.count(byte => byte == '\r')
+  width = @starts.size - 1
+  if commas != count * (width - 1) { return false }
+  if scanned.has_quote_or_high_byte and (rows.has('"') or rows.utf8() is none) { return false }
+  if returns > 0 {
+    has_crlf = @line_ends[..count].all(end => @text[padding + Int(end) - 2] == '\r')
+    if returns != count or not has_crlf { return false }
+  }
+
+  @starts[0][0] = 0
+  @starts[0][1..].copy_from(@line_ends[..batch_size - 1])
+  @starts[0][count..].fill(0)
+  @line_ends[count..batch_size].fill(@line_ends[0])
+  edit ends = @starts[width]
+  for k in 0..batch_size { ends[k] = @line_ends[k] -% u16(returns > 0) }
+  true
+}
+
+// What's in the first `size` bytes of a piece.
+type Scanned { size: Size, lines: Size, commas: Int, returns: Int, has_quote_or_high_byte: Bool }
+
+// Copies the text and notes where its lines end, as far as the block that fills the batch.
+inline fn Unquoted.scan(edit self, piece: [u8]) -> Scanned {
+  require piece.size <= max_bytes
+
+  var at: Size = 0, lines: Size = 0, commas = 0, returns = 0, rare = [u8(0); 64]
+  while at < piece.size and lines < batch_size {
+    var block = [u8(0); 64]
+    if at + 64 <= piece.size {
+      for k in 0..64 { block[k] = piece[at + k] }
+    } else {
+      hint.cold_path()
+      var padded = [u8(0); 64]
+      padded[..piece.size - at].copy_from(piece[at..])
+      for k in 0..64 { block[k] = padded[k] }
+    }
+
+    for k in 0..64 { @text[padding + at + k] = block[k] }
+    for k in 0..64 {
+      rare[k] = if block[k] == '"' { 0x80 } else { rare[k] | block[k] }
+    }
+
+    commas += masks.bitmask_x64(k => block[k] == ',').count_ones()
+    returns += masks.bitmask_x64(k => block[k] == '\r').count_ones()
+
+    // The first two are stored even if there are fewer, since that can't be predicted.
+    var ends = masks.bitmask_x64(k => block[k] == '\n')
+    found = ends.count_ones()
+    for k in 0..2 {
+      @line_ends[lines + k] = u16.wrap(at + masks.first_set_bit(ends) + 1)
+      ends = masks.clear_first_set_bit(ends)
+    }
+
+    var next = lines + 2
+    while ends != 0 {
+      @line_ends[next] = u16(at + masks.first_set_bit(ends) + 1)
+      ends = masks.clear_first_set_bit(ends)
+      next += 1
+    }
+
+    lines += found
+    at += 64
+  }
+
+  has_quote_or_high_byte = masks.bitmask_x64(k => rare[k] >= 0x80) != 0
+  Scanned { size: min(at, piece.size), lines, commas, returns, has_quote_or_high_byte }
+}
+
+// Returns false if a row has too few cells, or no id.
+pub simd fn Unquoted.read_ids(edit self, column: Size) -> Bool {
+  simd512.enable()
+  if column > 0 {
+    for row in 0..batch_size {
+      if not @find_start(row, column) { return false }
+    }
+  }
+
+  starts = @starts[column]
+  ends = @starts[column + 1]
+  var shortest = u16.max_value()
+  for k in 0..batch_size { shortest = min(shortest, ends[k] -% starts[k]) }
+  shortest > 1
+}
+
+// Returns false if a row has too few cells, or a premium that isn't one.
+pub simd fn Unquoted.read_premiums(
+  edit self,
+  column: Size,
+  edit premiums: Column<Premium>,
+) -> Bool {
+  simd512.enable()
+  separator = separator_before(column)
+  var cents: Column<i32> = [0; batch_size]
+  is_done = @read_windows<4>(column, edit cents, window => windows.premium(window, separator))
+  for k in 0..batch_size { premiums[k] = max(Int(cents[k]), 1) }
+  is_done or @read_singly(column, edit cents, (row, cell, _) => {
+    premiums[row] = money.parse_premium(cell) else return false
+    true
+  })
+}
+
+// What a column's details are expected to look like. Any that don't are read one at a time.
+pub type Form = short_numbers | long_numbers
+
+pub fn Form.of(bands: [Band]) -> Form {
+  is_short = bands.all(band => band.low < 1000 and (band.high < 1000 or band.high == values.huge))
+  if is_short { :short_numbers } else { :long_numbers }
+}
+
+// Returns false if a row has too few cells.
+pub simd fn Unquoted.read_details(
+  edit self,
+  column: Size,
+  form: Form,
+  names: Names,
+  edit details: Column<i32>,
+) -> Bool {
+  simd512.enable()
+  separator = separator_before(column)
+  is_done = match form {
+    :short_numbers =>
+      @read_windows<1>(column, edit details, window => windows.short_number(window, separator))
+    :long_numbers =>
+      @read_windows<2>(column, edit details, window => windows.long_number(window, separator))
+  }
+
+  is_done or @read_singly(column, edit details, (_, cell, edit value) => {
+    value = names.detail_of(cell)
+    true
+  })
+}
+
+inline fn separator_before(column: Size) -> u8 {
+  if column == 0 { '\n' } else { ',' }
+}
+
+// Reads each row's cell from a window of n words. Returns false if any was left unread.
+inline fn Unquoted.read_windows<n>(
+  edit self,
+  column: Size,
+  edit found: Column<i32>,
+  read: fn(Window<n>) -> windows.Cell,
+) -> Bool {
+  ends = @starts[column + 1]
+  gather<n>(@text, ends, edit @windows)
+
+  var starts = [u16(0); batch_size], least = [i32(0); lanes], first: Size = 0
+  while first + lanes <= batch_size {
+    var words = [[u32(0); lanes]; n], cells = [i32(0); lanes], sizes = [u32(0); lanes]
+    var loaded = [[u32(0); lanes]; n]
+    for part in 0..n {
+      for k in 0..lanes {
+        loaded[part][k] = @windows.load_le32(4 * (n * first + lanes * part + k))
+      }
+    }
+
+    for word in 0..n {
+      for k in 0..lanes {
+        words[word][k] = loaded[(n * k + word) / lanes][(n * k + word) % lanes]
+      }
+    }
+
+    for k in 0..lanes {
+      var window = [u32(0); n]
+      for word in 0..n { window[word] = words[n - 1 - word][k] }
+      cell = read(window)
+      cells[k] = cell.value
+      sizes[k] = cell.size
+    }
+
+    for k in 0..lanes { found[first + k] = cells[k] }
+    for k in 0..lanes { starts[first + k] = ends[first + k] -% u16.wrap(sizes[k]) }
+    for k in 0..lanes { least[k] = min(least[k], cells[k]) }
+    first += lanes
+  }
+
+  if column > 0 { @starts[column] = starts }
+  masks.bitmask_x16(k => least[k] == windows.unread) == 0
+}
+
+// Copies the n words before each row's separator. Separate loads are faster than a vector's gather.
+fn gather<n>(text: [u8; text_size], ends: Column<u16>, edit words: [u8; 16 * batch_size]) {
+  hint.no_inline()
+  for group in 0..batch_size / 32 {
+    for k in 0..32 {
+      row = 32 * group + k
+      start = padding + Int(ends[row]) - 1 - 4 * n
+      if n == 1 {
+        words.store_le32(4 * row, text.load_le32(start))
+      } else if n == 2 {
+        words.store_le64(8 * row, text.load_le64(start))
+      } else {
+        words[16 * row..16 * row + 16].copy_from(text[start..start + 16])
+      }
+    }
+  }
+}
+
+// Calls `read` on each cell that was left unread. Returns false if it does, or if a cell is
+// missing.
+inline fn Unquoted.read_singly(
+  edit self,
+  column: Size,
+  edit found: Column<i32>,
+  read: fn(Row, [u8], edit i32) -> Bool,
+) -> Bool {
+  for block in 0..batch_size / 64 {
+    var unread = masks.bitmask_x64(k => found[64 * block + k] == windows.unread)
+    while unread != 0 {
+      row = 64 * block + masks.first_set_bit(unread)
+      if not @find_start(row, column) or not read(row, @cell(row, column), edit found[row]) {
+        return false
+      }
+
+      unread = masks.clear_first_set_bit(unread)
+    }
+  }
+
+  true
+}
+
+// Finds where one cell starts, once the next has been found. Returns false if there's no comma
+// left.
+fn Unquoted.find_start(edit self, row: Row, column: Size) -> Bool {
+  if column == 0 { return true }
+  line_start = Int(@starts[0][row])
+  before = @text[padding + line_start..padding + Int(@starts[column + 1][row]) - 1]
+  comma = before.find_last(',') else return false
+  @starts[column][row] = u16(line_start + comma + 1)
+  true
+}

@@ -57,7 +57,7 @@ pub fn Layout.from_header(line: [u8], rates: Rates) -> Layout {
     layout.holds.push(match name[..] {
       "policy" => :ids
       "premium" => :premiums
-      else => :details(Form.of(rates.bands_of(name.cut_last(':').1 else name)))
+      else => :details(Form.of(rates.bands_of(name.cut_last(':').1 else name), rates.names, at))
     })
   }
 

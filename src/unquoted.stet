@@ -9,9 +9,10 @@ import masks
 import cpu/simd512
 import ./columns { Column, Row, RowCount, batch_size }
 import ./money { Premium }
+import ./spellings { Spellings }
 import ./tables { Band }
 import ./values { Names }
-import ./windows { Window }
+import ./windows { Cells, Windows, lanes }
 
 // The bytes around the rows, so that no window and no copy of an id can leave the text.
 pub const padding = 64
@@ -21,8 +22,6 @@ const max_bytes = (1 << 16) - 64
 
 // There's room for any offset, so that looking one up needs no guard.
 const text_size = padding + (1 << 16) + padding
-
-const lanes = 16
 
 pub type Unquoted {
   pub readonly text: [u8; text_size] = ['\n'; text_size],  // the rows begin after the padding
@@ -34,7 +33,7 @@ pub type Unquoted {
   pub readonly starts: List<Column<u16>>,
 
   line_ends: [u16; batch_size + 64] = [0; batch_size + 64],
-  windows: [u8; 16 * batch_size] = [0; 16 * batch_size],
+  windows: [u8; 32 * batch_size] = [0; 32 * batch_size],
 }
 
 pub fn Unquoted.new(width: Size) -> Unquoted {
@@ -152,7 +151,11 @@ pub simd fn Unquoted.read_premiums(
   simd512.enable()
   separator = separator_before(column)
   var cents: Column<i32> = [0; batch_size]
-  is_done = @read_windows<4>(column, edit cents, window => windows.premium(window, separator))
+  is_done = @read_windows<4>(
+    column,
+    edit cents,
+    all => windows.read_each(all, window => windows.premium(window, separator)),
+  )
   for k in 0..batch_size { premiums[k] = max(Int(cents[k]), 1) }
   is_done or @read_singly(column, edit cents, (row, cell, _) => {
     premiums[row] = money.parse_premium(cell) else return false
@@ -161,9 +164,14 @@ pub simd fn Unquoted.read_premiums(
 }
 
 // What a column's details are expected to look like. Any that don't are read one at a time.
-pub type Form = short_numbers | long_numbers
+pub type Form = short_numbers | long_numbers | names(Spellings)
 
-pub fn Form.of(bands: [Band]) -> Form {
+pub fn Form.of(bands: [Band], names: Names, column: Size) -> Form {
+  listed = names.entries().filter(((_, value)) => bands.any(band => band.low == value))
+  if not listed.is_empty() {
+    return :names(Spellings(listed + [([], values.blank)], separator_before(column)))
+  }
+
   is_short = bands.all(band => band.low < 1000 and (band.high < 1000 or band.high == values.huge))
   if is_short { :short_numbers } else { :long_numbers }
 }
@@ -179,16 +187,37 @@ pub simd fn Unquoted.read_details(
   simd512.enable()
   separator = separator_before(column)
   is_done = match form {
-    :short_numbers =>
-      @read_windows<1>(column, edit details, window => windows.short_number(window, separator))
-    :long_numbers =>
-      @read_windows<2>(column, edit details, window => windows.long_number(window, separator))
+    :short_numbers => @read_windows<1>(
+      column,
+      edit details,
+      all => windows.read_each(all, window => windows.short_number(window, separator)),
+    )
+    :long_numbers => @read_windows<2>(
+      column,
+      edit details,
+      all => windows.read_each(all, window => windows.long_number(window, separator)),
+    )
+    :names(spellings) => @read_names(column, spellings, edit details)
   }
 
   is_done or @read_singly(column, edit details, (_, cell, edit value) => {
     value = names.detail_of(cell)
     true
   })
+}
+
+simd fn Unquoted.read_names(
+  edit self,
+  column: Size,
+  spellings: Spellings,
+  edit details: Column<i32>,
+) -> Bool {
+  simd512.enable()
+  match spellings.words {
+    2 => @read_windows<2>(column, edit details, all => spellings.read(all))
+    4 => @read_windows<4>(column, edit details, all => spellings.read(all))
+    else => @read_windows<8>(column, edit details, all => spellings.read(all))
+  }
 }
 
 inline fn separator_before(column: Size) -> u8 {
@@ -200,38 +229,20 @@ inline fn Unquoted.read_windows<n>(
   edit self,
   column: Size,
   edit found: Column<i32>,
-  read: fn(Window<n>) -> windows.Cell,
+  read: fn(Windows<n>) -> Cells,
 ) -> Bool {
   ends = @starts[column + 1]
   gather<n>(@text, ends, edit @windows)
 
   var starts = [u16(0); batch_size], least = [i32(0); lanes], first: Size = 0
   while first + lanes <= batch_size {
-    var words = [[u32(0); lanes]; n], cells = [i32(0); lanes], sizes = [u32(0); lanes]
-    var loaded = [[u32(0); lanes]; n]
-    for part in 0..n {
-      for k in 0..lanes {
-        loaded[part][k] = @windows.load_le32(4 * (n * first + lanes * part + k))
-      }
-    }
-
-    for word in 0..n {
-      for k in 0..lanes {
-        words[word][k] = loaded[(n * k + word) / lanes][(n * k + word) % lanes]
-      }
-    }
-
+    cells = read(@windows_of<n>(first))
+    for k in 0..lanes { found[first + k] = cells.values[k] }
     for k in 0..lanes {
-      var window = [u32(0); n]
-      for word in 0..n { window[word] = words[n - 1 - word][k] }
-      cell = read(window)
-      cells[k] = cell.value
-      sizes[k] = cell.size
+      starts[first + k] = ends[first + k] -% u16.wrap(cells.sizes[k])
     }
 
-    for k in 0..lanes { found[first + k] = cells[k] }
-    for k in 0..lanes { starts[first + k] = ends[first + k] -% u16.wrap(sizes[k]) }
-    for k in 0..lanes { least[k] = min(least[k], cells[k]) }
+    for k in 0..lanes { least[k] = min(least[k], cells.values[k]) }
     first += lanes
   }
 
@@ -239,8 +250,27 @@ inline fn Unquoted.read_windows<n>(
   masks.bitmask_x16(k => least[k] == windows.unread) == 0
 }
 
+// Moves the gathered words of some rows into lanes.
+inline fn Unquoted.windows_of<n>(self, first: Size) -> Windows<n> {
+  var in_order = [[u32(0); lanes]; n], by_word = [[u32(0); lanes]; n]
+  for part in 0..n {
+    for k in 0..lanes {
+      in_order[part][k] = @windows.load_le32(4 * (n * first + lanes * part + k))
+    }
+  }
+
+  for word in 0..n {
+    for k in 0..lanes {
+      at = n * k + (n - 1 - word)
+      by_word[word][k] = in_order[at / lanes][at % lanes]
+    }
+  }
+
+  by_word
+}
+
 // Copies the n words before each row's separator. Separate loads are faster than a vector's gather.
-fn gather<n>(text: [u8; text_size], ends: Column<u16>, edit words: [u8; 16 * batch_size]) {
+fn gather<n>(text: [u8; text_size], ends: Column<u16>, edit words: [u8; 32 * batch_size]) {
   hint.no_inline()
   for group in 0..batch_size / 32 {
     for k in 0..32 {
@@ -251,7 +281,7 @@ fn gather<n>(text: [u8; text_size], ends: Column<u16>, edit words: [u8; 16 * bat
       } else if n == 2 {
         words.store_le64(8 * row, text.load_le64(start))
       } else {
-        words[16 * row..16 * row + 16].copy_from(text[start..start + 16])
+        words[4 * n * row..4 * n * (row + 1)].copy_from(text[start..start + 4 * n])
       }
     }
   }

@@ -29,6 +29,8 @@ pub fn Names.add(edit self, name: [u8]) -> Value {
   @known.get_or_insert(name, next)
 }
 
+pub fn Names.entries(self) -> List<(List<u8>, i32)> { @known.map((name, value) => (name, value)) }
+
 pub fn Names.value_of(self, cell: [u8]) -> Value {
   parse_number(cell) else @known.get(cell) else unknown
 }

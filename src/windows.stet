@@ -9,6 +9,25 @@ pub type Window<n> = [u32; n]
 // `size` counts the separator before the cell. It means nothing if the value is `unread`.
 pub data Cell { value: i32, size: u32 }
 
+pub const lanes = 16
+
+// The windows of several rows, and what was read from them, with one row in each lane.
+pub type Windows<n> = [[u32; lanes]; n]
+pub data Cells { values: [i32; lanes] = [0; lanes], sizes: [u32; lanes] = [0; lanes] }
+
+pub inline fn read_each<n>(windows: Windows<n>, read: fn(Window<n>) -> Cell) -> Cells {
+  var cells = Cells {}
+  for k in 0..lanes {
+    var window = [u32(0); n]
+    for word in 0..n { window[word] = windows[word][k] }
+    cell = read(window)
+    cells.values[k] = cell.value
+    cells.sizes[k] = cell.size
+  }
+
+  cells
+}
+
 // A cell that isn't of the expected form, or doesn't fit in its window with its separator.
 pub const unread = i32.min_value()
 

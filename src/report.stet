@@ -1,8 +1,10 @@
 // Writes the renewals as CSV, with one row for each row of the book.
+import arrays
 import ./caps { Limits }
 import ./columns { Row }
 import ./money
 import ./renewal { Renewal }
+import ./renewals { amount_count }
 import ./rerating { Rerater, Rerating }
 import ./summary { Summary }
 
@@ -15,7 +17,18 @@ pub fn rows(piece: [u8], rerater: Rerater) -> Rows {
   var made = Rows { csv: [], totals: Summary() }
   made.csv.reserve(piece.size)
   rerater.for_each_batch(piece, rerated => {
-    for policy in 0..rerated.batch.size { made.add(rerated, policy, rerater.terms.limits) }
+    made.totals.add_usual(rerated.renewals)
+    for policy in 0..rerated.batch.size {
+      if rerated.renewals.usual[policy] == 0 {
+        made.add(rerated, policy, rerater.terms.limits)
+      } else {
+        write_cell(edit made.csv, rerated.batch.id(policy))
+        years = rerated.renewals.years[policy]
+        amounts = arrays.map(rerated.renewals.amounts, column => Int(column[policy]))
+        write_renewal(edit made.csv, amounts, Size.of(years))
+        made.csv.push('\n')
+      }
+    }
   })
 
   made
@@ -26,7 +39,7 @@ fn Rows.add(edit self, rerated: Rerating, policy: Row, limits: Limits) {
   match rerated.outcome(policy) {
     :renewed(renewed) => {
       years = limits.years_to_reach(renewed.new_premium, renewed.full_price)
-      write_renewal(edit @csv, renewed, years)
+      write_renewal(edit @csv, amounts_of(renewed), years)
       @totals.add_renewal(renewed, years)
     }
     :referred(reason) => {
@@ -39,8 +52,8 @@ fn Rows.add(edit self, rerated: Rerating, policy: Row, limits: Limits) {
   @csv.push('\n')
 }
 
-fn write_renewal(edit out: List<u8>, renewed: Renewal, years: Size?) {
-  amounts = [
+fn amounts_of(renewed: Renewal) -> [Int; amount_count] {
+  [
     renewed.old_premium,
     renewed.new_premium,
     renewed.new_premium - renewed.old_premium,
@@ -51,6 +64,9 @@ fn write_renewal(edit out: List<u8>, renewed: Renewal, years: Size?) {
     renewed.requested,
     renewed.full_price,
   ]
+}
+
+fn write_renewal(edit out: List<u8>, amounts: [Int; amount_count], years: Size?) {
   var cells = [u8(0); 9 * (money.max_amount_size + 1)], end: Size = 0
   for amount in amounts {
     end = money.store_cents(edit cells, end, amount)

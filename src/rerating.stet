@@ -5,6 +5,7 @@ import ./columns { Row }
 import ./pricing { PriceList, Pricer }
 import ./rates { Rates }
 import ./renewal { Prices, Renewal }
+import ./renewals { Inputs, Renewals }
 
 // What the administrator supplies, apart from the book.
 pub data Terms { rates: Rates, limits: Limits }
@@ -40,20 +41,37 @@ pub fn Rerater.new(take terms: Terms, take layout: Layout) -> Rerater {
   Rerater { terms, layout, pricer, searches }
 }
 
-// Calls `work` on each batch of a piece of the book, once it has been priced.
+// Calls `work` on each batch of a piece of the book, once its usual policies are renewed.
 pub fn Rerater.for_each_batch(self, piece: [u8], work: fn(Rerating)) {
-  var prices = PriceList(@pricer)
+  var prices = PriceList(@pricer), renewed = Renewals()
   book.for_each_batch(piece, @layout, @terms.rates.names, batch => {
     prices.fill(@pricer, batch.details)
-    work(Rerating { rerater: self, batch, prices })
+    inputs = Inputs {
+      size: batch.size,
+      premiums: batch.premiums,
+      first_outside: prices.first_outside,
+      old_rates: prices.cents[Int(Basis.old_rates)],
+      new_rates: prices.cents[Int(Basis.new_rates)],
+      new_details: prices.cents[Int(Basis.new_details)],
+      full: prices.cents[Int(Basis.full)],
+    }
+
+    renewed.fill(inputs, @terms.limits)
+    work(Rerating { rerater: self, batch, prices, renewals: renewed })
   })
 }
 
-pub type Rerating { rerater: read Rerater, pub readonly batch: read Batch, prices: read PriceList }
+pub type Rerating {
+  rerater: read Rerater,
+  pub readonly batch: read Batch,
+  prices: read PriceList,
+  pub readonly renewals: read Renewals,
+}
 
 // A referral has no price, only its reason.
 pub type Outcome = renewed(Renewal) | referred(Text)
 
+// Works out one policy by itself, whether or not it's a usual one.
 pub inline fn Rerating.outcome(self, policy: Row) -> Outcome {
   prices = @prices_of(policy) else return :referred(@why_unpriced(policy))
   renewed = renewal.renew(@batch.premiums[policy], prices, @rerater.terms.limits)

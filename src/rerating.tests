@@ -1,4 +1,6 @@
+import /test/cases { Case, Style }
 import ./samples
+import ./summary { Summary }
 
 const usual = Limits { increase: 1000, decrease: 500 }
 
@@ -59,4 +61,25 @@ test "a price or a premium that's out of range is referred" {
   header = "policy,premium,size,requested:size"
   expect outcome_of("a,5,1,2", both, header) == :referred("a price from the tables is out of range")
   expect outcome_of("a,0.01,1,3", both, header) == :referred("the premium would be out of range")
+}
+
+test "a batch's summary is the same as that of its policies one by one" (seed: u32, style: Style) {
+  case = Case(seed, style, 60)
+  both =
+    samples.rates_from(cases.rates_file(case.terms.old_plan), cases.rates_file(case.terms.new_plan))
+  limits = Limits { increase: case.terms.max_increase, decrease: case.terms.max_decrease }
+  book_text = case.book_file("\n")
+  (header, rows) = book_text.cut('\n')
+  rerater = Rerater(Terms { rates: both, limits }, Layout.from_header(header, both))
+  var together = Summary(), singly = Summary()
+  rerater.for_each_batch(rows else "", rerated => {
+    together.add_usual(rerated.renewals)
+    for policy in 0..rerated.batch.size {
+      if rerated.renewals.usual[policy] == 0 { continue }
+      :renewed(it) = rerated.outcome(policy) else panic("a usual policy is renewed")
+      singly.add_renewal(it, limits.years_to_reach(it.new_premium, it.full_price))
+    }
+  })
+
+  expect together.text() == singly.text()
 }

@@ -1,6 +1,10 @@
 // Totals for a whole book, or for a part of one.
+import masks
+import cpu/simd512
+import ./columns { Column, batch_size }
 import ./money { cents_text }
 import ./renewal { Renewal }
+import ./renewals { Renewals }
 
 // Policies that take longer than this to catch up are counted together.
 const years_listed = 10
@@ -28,6 +32,37 @@ pub inline fn Summary.add_renewal(edit self, renewed: Renewal, years: Size?) {
     some(_) => @later += 1
     none => @stuck += 1
   }
+}
+
+pub simd fn Summary.add_usual(edit self, batch: Renewals) {
+  simd512.enable()
+
+  // Each policy's kind is 0 if it isn't usual, 1 if it's stuck, and otherwise its years plus 2.
+  var kinds = [u8(0); batch_size], old_total: i32 = 0, new_total: i32 = 0
+  for k in 0..batch_size {
+    is_usual = batch.usual[k] != 0
+    old_total +%= if is_usual { batch.amount(:old_premium, k) } else { 0 }
+    new_total +%= if is_usual { batch.amount(:new_premium, k) } else { 0 }
+    kinds[k] = if is_usual { u8.wrap(min(batch.years[k], years_listed + 1) +% 2) } else { 0 }
+  }
+
+  @old_total += old_total
+  @new_total += new_total
+  @stuck += count_of(kinds, 1)
+  for years in 0..=years_listed { @by_years[years] += count_of(kinds, u8(years + 2)) }
+  @later += count_of(kinds, years_listed + 3)
+}
+
+// A batch's usual premiums can't wrap when they're added up.
+expect batch_size * renewals.most_usual <= i32.max_value()
+
+inline fn count_of(kinds: Column<u8>, kind: u8) -> Size {
+  var count: Size = 0
+  for block in 0..batch_size / 64 {
+    count += masks.bitmask_x64(k => kinds[64 * block + k] == kind).count_ones()
+  }
+
+  count
 }
 
 pub fn Summary.add_all(edit self, other: Summary) {

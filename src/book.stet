@@ -24,7 +24,12 @@ pub table Version | prefix: Str {
 type DetailColumns { last_year: Size, updated: Size?, requested: Size? }
 
 // Where everything is in a row. Each detail has the name of its table.
-pub type Layout { id: Size, premium: Size, details: Map<Text, DetailColumns>, holds: List<Holds> }
+pub type Layout {
+  pub readonly id: Size,
+  premium: Size,
+  details: Map<Text, DetailColumns>,
+  holds: List<Holds>,
+}
 
 // What a column holds.
 type Holds = ids | premiums | details(Form)
@@ -180,6 +185,11 @@ pub inline fn Batch.cell(self, policy: Row, column: Size) -> [u8] {
   } else {
     @unquoted.cell(policy, column)
   }
+}
+
+// Returns none if the CSV library had to read this batch. Otherwise no id needs quotes.
+pub inline fn Batch.unquoted_cells(self) -> read Unquoted? {
+  if @other_cells is none { @unquoted } else { none }
 }
 
 pub inline fn Batch.id(self, policy: Row) -> [u8] { @cell(policy, @layout.id) }

@@ -32,13 +32,18 @@ pub const never_there = -1
 pub type Renewals {
   pub readonly amounts: [Column<i32>; amount_count] = [[0; batch_size]; amount_count],
   pub readonly years: Column<i32> = [0; batch_size],
-  pub readonly usual: Column<i32> = [0; batch_size],  // 1 or 0, and 0 for the unused rows
+  pub readonly usual: Column<u8> = [0; batch_size],  // 1 or 0, and 0 for the unused rows
 }
 
 pub fn Renewals.new() -> Renewals { Renewals {} }
 
 pub inline fn Renewals.amount(self, which: Amount, policy: Row) -> i32 {
   @amounts[Int(which)][policy]
+}
+
+// Returns the first row from `first` on that isn't a usual policy.
+pub inline fn Renewals.end_of_usual(self, first: Row) -> RowCount {
+  first + @usual[first..].find_or_end(0)
 }
 
 // What a batch's renewals are worked out from. The prices are those of a `PriceList`.
@@ -115,7 +120,7 @@ inline fn Renewals.renew(edit self, first: Size, inputs: Inputs, rise: F64, fall
 
   for k in 0..lanes {
     is_priced = (inputs.first_outside[first + k] == pricing.all_inside) & (lowest[k] >= 1)
-    @usual[first + k] = i32(is_priced & (highest[k] <= most_usual) & (deepest[k] >= least_usual))
+    @usual[first + k] = u8(is_priced & (highest[k] <= most_usual) & (deepest[k] >= least_usual))
   }
 }
 

@@ -1,12 +1,11 @@
 // Writes the renewals as CSV, with one row for each row of the book.
-import arrays
 import ./caps { Limits }
 import ./columns { Row }
 import ./money
 import ./renewal { Renewal }
-import ./renewals { amount_count }
 import ./rerating { Rerater, Rerating }
 import ./summary { Summary }
+import ./usual_rows { UsualRows }
 
 pub const header = "policy,status,old_premium,new_premium,change,"
   + "earlier_caps,rates,details,cap,requested,full_price,years_to_catch_up,reason\n"
@@ -14,19 +13,26 @@ pub const header = "policy,status,old_premium,new_premium,change,"
 pub data Rows { csv: List<u8>, totals: Summary }
 
 pub fn rows(piece: [u8], rerater: Rerater) -> Rows {
-  var made = Rows { csv: [], totals: Summary() }
-  made.csv.reserve(piece.size)
+  var made = Rows { csv: [], totals: Summary() }, usual = UsualRows()
+  made.csv.reserve(piece.size + piece.size / 8)
   rerater.for_each_batch(piece, rerated => {
-    made.totals.add_usual(rerated.renewals)
-    for policy in 0..rerated.batch.size {
-      if rerated.renewals.usual[policy] == 0 {
+    batch = rerated.batch
+    renewed = rerated.renewals
+    usual.fill(renewed)
+    made.totals.add_usual(renewed)
+    var policy: Size = 0
+    while policy < batch.size {
+      end = renewed.end_of_usual(policy)
+      if end == policy {
         made.add(rerated, policy, rerater.terms.limits)
+        policy += 1
+      } else if batch.unquoted_cells() is some(cells) {
+        usual.write_all(edit made.csv, policy, end, renewed, cells, rerater.layout.id)
+        policy = end
       } else {
-        write_cell(edit made.csv, rerated.batch.id(policy))
-        years = rerated.renewals.years[policy]
-        amounts = arrays.map(rerated.renewals.amounts, column => Int(column[policy]))
-        write_renewal(edit made.csv, amounts, Size.of(years))
-        made.csv.push('\n')
+        write_cell(edit made.csv, batch.id(policy))
+        usual.write_tail(edit made.csv, policy, renewed)
+        policy += 1
       }
     }
   })
@@ -34,12 +40,13 @@ pub fn rows(piece: [u8], rerater: Rerater) -> Rows {
   made
 }
 
+// Works out and writes one policy by itself.
 fn Rows.add(edit self, rerated: Rerating, policy: Row, limits: Limits) {
   write_cell(edit @csv, rerated.batch.id(policy))
   match rerated.outcome(policy) {
     :renewed(renewed) => {
       years = limits.years_to_reach(renewed.new_premium, renewed.full_price)
-      write_renewal(edit @csv, amounts_of(renewed), years)
+      write_renewal(edit @csv, renewed, years)
       @totals.add_renewal(renewed, years)
     }
     :referred(reason) => {
@@ -52,8 +59,8 @@ fn Rows.add(edit self, rerated: Rerating, policy: Row, limits: Limits) {
   @csv.push('\n')
 }
 
-fn amounts_of(renewed: Renewal) -> [Int; amount_count] {
-  [
+fn write_renewal(edit out: List<u8>, renewed: Renewal, years: Size?) {
+  amounts = [
     renewed.old_premium,
     renewed.new_premium,
     renewed.new_premium - renewed.old_premium,
@@ -64,9 +71,6 @@ fn amounts_of(renewed: Renewal) -> [Int; amount_count] {
     renewed.requested,
     renewed.full_price,
   ]
-}
-
-fn write_renewal(edit out: List<u8>, amounts: [Int; amount_count], years: Size?) {
   var cells = [u8(0); 9 * (money.max_amount_size + 1)], end: Size = 0
   for amount in amounts {
     end = money.store_cents(edit cells, end, amount)

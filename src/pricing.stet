@@ -9,7 +9,7 @@ pub type Pricer { searches: List<Search> = [], recipes: List<Recipe> = [] }
 
 // Sorts one column's values into a table's bands. Plans share a search if only their factors
 // differ. An unused slot begins above every value, so nothing is sorted into it.
-type Search { column: Size, lows: [i32; max_bands], highs: [i32; max_bands] }
+type Search { column: Size, size: Size, lows: [i32; max_bands], highs: [i32; max_bands] }
 
 type Recipe { base: F64, steps: List<Step> }
 
@@ -42,7 +42,13 @@ pub fn Pricer.add(edit self, plan: Plan, columns: [Size]) -> List<Size> {
 }
 
 fn Search.of(source: Table, column: Size) -> Search {
-  var search = Search { column, lows: [i32.max_value(); max_bands], highs: [0; max_bands] }
+  var search = Search {
+    column,
+    size: source.bands.size,
+    lows: [i32.max_value(); max_bands],
+    highs: [0; max_bands],
+  }
+
   for slot, band in source.bands {
     search.lows[slot] = band.low
     search.highs[slot] = band.high
@@ -98,53 +104,78 @@ pub simd fn PriceList.fill(edit self, pricer: Pricer, details: [Column<i32>]) {
   for number, recipe in pricer.recipes { follow(recipe, @slots, edit @cents[number]) }
 }
 
+// Each step of a search or a price waits for the one before. So these loops take a step in eight
+// vectors before they go on to the next, which keeps the processor busy.
 inline fn sort_into_bands(
   search: Search,
   number: u32,
   details: Column<i32>,
-  edit slots: Column<u8>,
+  edit found: Column<u8>,
   edit first_outside: Column<u32>,
 ) {
   lows = search.lows
   highs = search.highs
-  lowest = lows[0]
-  middle = lows[8]
-  for k in 0..batch_size {
-    // A value can only be in the last band that begins at or below it. The lookups become shuffles.
-    value = details[k]
-    var slot: u32 = if value >= middle { 8 } else { 0 }
-    slot = if value >= lows[Int(slot | 4)] { slot | 4 } else { slot }
-    slot = if value >= lows[Int(slot | 2)] { slot | 2 } else { slot }
-    slot = if value >= lows[Int(slot | 1)] { slot | 1 } else { slot }
-    slots[k] = u8(slot)
-    is_inside = (value >= lowest) & (value <= highs[Int(slot)])
-    first_outside[k] = if is_inside { first_outside[k] } else { number }
-  }
-}
 
-inline fn follow(recipe: Recipe, all_slots: [Column<u8>], edit prices: Column<F64>) {
-  var cents = [[recipe.base; 8]; batch_size / 8]
-  for step in recipe.steps {
-    slots = all_slots[step.search]
-    multipliers = step.multipliers
-    for group in 0..batch_size / 8 {
-      // The mask changes no slot, but spares the lookup a guard.
-      for k in 0..8 {
-        cents[group][k] = multiply(cents[group][k], multipliers[Int(slots[8 * group + k] & 15)])
-      }
-    }
+  // A value can only be in the last band that begins at or below it. The lookups become shuffles,
+  // and their masks change no slot, but spare them a guard.
+  var slots = [[u32(0); 16]; batch_size / 16]
+  for level in 0..4 {
+    step = u32(8) >> level
+    if Int(step) >= search.size { continue }
 
-    if step.may_overflow {
-      for group in 0..batch_size / 8 {
-        for k in 0..8 {
-          cents[group][k] = if cents[group][k] > F64(max_premium) { 0.0 } else { cents[group][k] }
+    var ahead = [i32(0); max_bands]
+    for slot in 0..max_bands { ahead[slot] = lows[slot | Int(step)] }
+    for group in 0..batch_size / 16 {
+      for k in 0..16 {
+        slot = slots[group][k]
+        slots[group][k] = if details[16 * group + k] >= ahead[Int(slot & 15)] {
+          slot | step
+        } else {
+          slot
         }
       }
     }
   }
 
-  for group in 0..batch_size / 8 {
-    for k in 0..8 { prices[8 * group + k] = cents[group][k] }
+  lowest = lows[0]
+  for group in 0..batch_size / 16 {
+    for k in 0..16 {
+      row = 16 * group + k
+      slot = slots[group][k] & 15
+      found[row] = u8(slot)
+      is_inside = (details[row] >= lowest) & (details[row] <= highs[Int(slot)])
+      first_outside[row] = if is_inside { first_outside[row] } else { number }
+    }
+  }
+}
+
+// Lane k of group g has the row 8k + g, so that one shift brings a group's slots into its lanes.
+inline fn follow(recipe: Recipe, all_slots: [Column<u8>], edit prices: Column<F64>) {
+  for first in 0..batch_size by 64 {
+    var cents = [[recipe.base; 8]; 8]
+    for step in recipe.steps {
+      var slots = [u64(0); 8]
+      for k in 0..8 { slots[k] = all_slots[step.search].load_le64(first + 8 * k) }
+      multipliers = step.multipliers
+      for group in 0..8 {
+        for k in 0..8 {
+          cents[group][k] =
+            multiply(cents[group][k], multipliers[Int((slots[k] >> (8 * group)) & 15)])
+        }
+      }
+
+      if step.may_overflow {
+        for group in 0..8 {
+          for k in 0..8 {
+            cents[group][k] = if cents[group][k] > F64(max_premium) { 0.0 } else { cents[group][k] }
+          }
+        }
+      }
+    }
+
+    for group in 0..8 {
+      for k in 0..8 { prices[first + 8 * group + k] = cents[k][group] }
+    }
   }
 }
 

@@ -61,9 +61,11 @@ pub simd fn Renewals.fill(edit self, inputs: Inputs, limits: Limits) {
   simd512.enable()
   rise = F64(one + limits.increase) / F64(one)
   fall = F64(one - limits.decrease) / F64(one)
-  for first in 0..batch_size by lanes { @renew(first, inputs, rise, fall) }
+  for group in 0..inputs.size.ceil_div(lanes) { @renew(lanes * group, inputs, rise, fall) }
   @usual[inputs.size..].fill(0)
-  for first in 0..batch_size by side_by_side { @count_years(first, limits, rise, fall) }
+  for group in 0..inputs.size.ceil_div(side_by_side) {
+    @count_years(side_by_side * group, limits, rise, fall)
+  }
 }
 
 const lanes = 16

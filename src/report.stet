@@ -18,7 +18,7 @@ pub fn rows(piece: [u8], rerater: Rerater) -> Rows {
   rerater.for_each_batch(piece, rerated => {
     batch = rerated.batch
     renewed = rerated.renewals
-    usual.fill(renewed)
+    usual.fill(renewed, batch.size)
     made.totals.add_usual(renewed)
     var policy: Size = 0
     while policy < batch.size {
@@ -27,11 +27,11 @@ pub fn rows(piece: [u8], rerater: Rerater) -> Rows {
         made.add(rerated, policy, rerater.terms.limits)
         policy += 1
       } else if batch.unquoted_cells() is some(cells) {
-        usual.write_all(edit made.csv, policy, end, renewed, cells, rerater.layout.id)
+        usual.write_all(edit made.csv, policy, end, cells, rerater.layout.id)
         policy = end
       } else {
         write_cell(edit made.csv, batch.id(policy))
-        usual.write_tail(edit made.csv, policy, renewed)
+        usual.write_tail(edit made.csv, policy)
         policy += 1
       }
     }

@@ -21,7 +21,7 @@ pub const padding = 64
 const max_bytes = (1 << 16) - 64
 
 // There's room for any offset, so that looking one up needs no guard.
-const text_size = padding + (1 << 16) + padding
+pub const text_size = padding + (1 << 16) + padding
 
 pub type Unquoted {
   pub readonly text: [u8; text_size] = ['\n'; text_size],  // the rows begin after the padding
@@ -32,6 +32,7 @@ pub type Unquoted {
   // lanes repeat the first row.
   pub readonly starts: List<Column<u16>>,
 
+  line_starts: Column<u16> = [0; batch_size],
   line_ends: [u16; batch_size + 64] = [0; batch_size + 64],
   windows: [u8; 32 * batch_size] = [0; 32 * batch_size],
 }
@@ -56,52 +57,52 @@ pub simd fn Unquoted.find_rows(edit self, piece: [u8]) -> Bool {
   @row_count = count
   @size = Int(@line_ends[count - 1])
   rows = piece[..@size]
-  beyond = piece[@size..scanned.size]
-  commas = scanned.commas - beyond.count(byte => byte == ',')
-  returns = scanned.returns - beyond.count(byte => byte == '\r')
   width = @starts.size - 1
+  commas = scanned.commas - piece[@size..scanned.size].count(byte => byte == ',')
   if commas != count * (width - 1) { return false }
-  if scanned.has_quote_or_high_byte and (rows.has('"') or rows.utf8() is none) { return false }
-  if returns > 0 {
+
+  var returns = 0
+  if scanned.has_rare_byte {
+    if rows.has('"') or rows.utf8() is none { return false }
+    returns = rows.count(byte => byte == '\r')
     has_crlf = @line_ends[..count].all(end => @text[padding + Int(end) - 2] == '\r')
-    if returns != count or not has_crlf { return false }
+    if returns != (if has_crlf { count } else { 0 }) { return false }
   }
 
-  @starts[0][0] = 0
-  @starts[0][1..].copy_from(@line_ends[..batch_size - 1])
-  @starts[0][count..].fill(0)
+  @line_starts[1..].copy_from(@line_ends[..batch_size - 1])
+  @line_starts[count..].fill(0)
   @line_ends[count..batch_size].fill(@line_ends[0])
   edit ends = @starts[width]
   for k in 0..batch_size { ends[k] = @line_ends[k] -% u16(returns > 0) }
   true
 }
 
-// What's in the first `size` bytes of a piece.
-type Scanned { size: Size, lines: Size, commas: Int, returns: Int, has_quote_or_high_byte: Bool }
+// What's in the first `size` bytes of a piece. The rare bytes include CR, the quote and all that
+// aren't ASCII, since those are the lowest when they're taken as signed.
+type Scanned { size: Size, lines: Size, commas: Int, has_rare_byte: Bool }
 
 // Copies the text and notes where its lines end, as far as the block that fills the batch.
 inline fn Unquoted.scan(edit self, piece: [u8]) -> Scanned {
   require piece.size <= max_bytes
 
-  var at: Size = 0, lines: Size = 0, commas = 0, returns = 0, rare = [u8(0); 64]
+  var at: Size = 0, lines: Size = 0, commas = 0, lowest = [i8.max_value(); 64]
   while at < piece.size and lines < batch_size {
     var block = [u8(0); 64]
     if at + 64 <= piece.size {
       for k in 0..64 { block[k] = piece[at + k] }
     } else {
       hint.cold_path()
-      var padded = [u8(0); 64]
+      var padded = [u8('x'); 64]
       padded[..piece.size - at].copy_from(piece[at..])
       for k in 0..64 { block[k] = padded[k] }
     }
 
     for k in 0..64 { @text[padding + at + k] = block[k] }
     for k in 0..64 {
-      rare[k] = if block[k] == '"' { 0x80 } else { rare[k] | block[k] }
+      lowest[k] = if block[k] == '\n' { lowest[k] } else { min(lowest[k], i8.wrap(block[k])) }
     }
 
     commas += masks.bitmask_x64(k => block[k] == ',').count_ones()
-    returns += masks.bitmask_x64(k => block[k] == '\r').count_ones()
 
     // The first two are stored even if there are fewer, since that can't be predicted.
     var ends = masks.bitmask_x64(k => block[k] == '\n')
@@ -122,14 +123,16 @@ inline fn Unquoted.scan(edit self, piece: [u8]) -> Scanned {
     at += 64
   }
 
-  has_quote_or_high_byte = masks.bitmask_x64(k => rare[k] >= 0x80) != 0
-  Scanned { size: min(at, piece.size), lines, commas, returns, has_quote_or_high_byte }
+  has_rare_byte = masks.bitmask_x64(k => lowest[k] <= i8(u8('"'))) != 0
+  Scanned { size: min(at, piece.size), lines, commas, has_rare_byte }
 }
 
 // Returns false if a row has too few cells, or no id.
 pub simd fn Unquoted.read_ids(edit self, column: Size) -> Bool {
   simd512.enable()
-  if column > 0 {
+  if column == 0 {
+    @starts[0] = @line_starts
+  } else {
     for row in 0..batch_size {
       if not @find_start(row, column) { return false }
     }
@@ -231,31 +234,30 @@ inline fn Unquoted.read_windows<n>(
   edit found: Column<i32>,
   read: fn(Windows<n>) -> Cells,
 ) -> Bool {
-  ends = @starts[column + 1]
-  gather<n>(@text, ends, edit @windows)
+  edit bounds = @starts[column..column + 2]
+  gather<n>(@text, bounds[1], edit @windows)
 
-  var starts = [u16(0); batch_size], least = [i32(0); lanes], first: Size = 0
+  var least = [i32(0); lanes], first: Size = 0
   while first + lanes <= batch_size {
-    cells = read(@windows_of<n>(first))
+    cells = read(windows_of<n>(@windows, first))
     for k in 0..lanes { found[first + k] = cells.values[k] }
     for k in 0..lanes {
-      starts[first + k] = ends[first + k] -% u16.wrap(cells.sizes[k])
+      bounds[0][first + k] = bounds[1][first + k] -% u16.wrap(cells.sizes[k])
     }
 
     for k in 0..lanes { least[k] = min(least[k], cells.values[k]) }
     first += lanes
   }
 
-  if column > 0 { @starts[column] = starts }
-  masks.bitmask_x16(k => least[k] == windows.unread) == 0
+  not least.any(value => value == windows.unread)
 }
 
 // Moves the gathered words of some rows into lanes.
-inline fn Unquoted.windows_of<n>(self, first: Size) -> Windows<n> {
+inline fn windows_of<n>(words: [u8; 32 * batch_size], first: Size) -> Windows<n> {
   var in_order = [[u32(0); lanes]; n], by_word = [[u32(0); lanes]; n]
   for part in 0..n {
     for k in 0..lanes {
-      in_order[part][k] = @windows.load_le32(4 * (n * first + lanes * part + k))
+      in_order[part][k] = words.load_le32(4 * (n * first + lanes * part + k))
     }
   }
 
@@ -313,8 +315,10 @@ inline fn Unquoted.read_singly(
 // Finds where one cell starts, once the next has been found. Returns false if there's no comma
 // left.
 fn Unquoted.find_start(edit self, row: Row, column: Size) -> Bool {
+  line_start = Int(@line_starts[row])
+  @starts[column][row] = @line_starts[row]
   if column == 0 { return true }
-  line_start = Int(@starts[0][row])
+
   before = @text[padding + line_start..padding + Int(@starts[column + 1][row]) - 1]
   comma = before.find_last(',') else return false
   @starts[column][row] = u16(line_start + comma + 1)

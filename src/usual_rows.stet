@@ -4,14 +4,19 @@
 // The room for the rows is filled with commas first. An amount is at the end of its word, after
 // more commas, so a row's words are stored from the last to the first and each covers the next's
 // excess.
+import arrays
+import hint
+import masks
 import cpu/simd512
 import ./columns { Column, Row, RowCount, batch_size }
 import ./renewals { Renewals, amount_count, never_there }
-import ./unquoted { Unquoted, padding }
+import ./unquoted { Unquoted, padding, text_size }
 
 pub type UsualRows {
   words: [[u8; 8 * batch_size]; amount_count] = [[0; 8 * batch_size]; amount_count],
   offsets: [Column<u8>; amount_count] = [[0; batch_size]; amount_count],  // from the id's end
+  endings: Column<u64> = [0; batch_size],
+  tail_sizes: Column<u8> = [0; batch_size],
 }
 
 pub fn UsualRows.new() -> UsualRows { UsualRows {} }
@@ -26,9 +31,10 @@ const reach = 256 + 16
 
 const lanes = 32
 
-pub simd fn UsualRows.fill(edit self, batch: Renewals) {
+pub simd fn UsualRows.fill(edit self, batch: Renewals, size: RowCount) {
   simd512.enable()
-  for first in 0..batch_size by lanes {
+  for group in 0..size.ceil_div(lanes) {
+    first = lanes * group
     var offsets = [u16(status.size - 8); lanes], which: Size = 0
     while which < amount_count {
       sizes = spell(
@@ -40,8 +46,44 @@ pub simd fn UsualRows.fill(edit self, batch: Renewals) {
       for k in 0..lanes { column[first + k] = u8.wrap(offsets[k]) }
       which += 1
     }
+
+    var ending_sizes = [u8(0); lanes]
+    for k in 0..lanes {
+      // A longer wait gets the wrong entry here, and is put right below.
+      entry = Int((batch.years[first + k] -% never_there) & 15)
+      @endings[first + k] = short_endings[entry]
+      ending_sizes[k] = short_ending_sizes[entry]
+    }
+
+    for k in 0..lanes {
+      @tail_sizes[first + k] = u8.wrap(offsets[k]) +% 8 +% ending_sizes[k]
+    }
+
+    var long_waits = u64(masks.bitmask_x32(k => batch.years[first + k] - never_there > 15))
+    while long_waits != 0 {
+      row = first + masks.first_set_bit(long_waits)
+      (word, size_of_ending) = ending_for(batch.years[row])
+      @endings[row] = word
+      @tail_sizes[row] = @offsets[amount_count - 1][row] +% 8 +% size_of_ending
+      long_waits = masks.clear_first_set_bit(long_waits)
+    }
   }
 }
+
+// Returns a word that begins with the years and the empty reason, and their size. The rest of it is
+// commas. No usual policy takes 100,000 years, so they fit.
+fn ending_for(years: i32) -> (u64, u8) {
+  if years == never_there { return (",never,\n".bytes.load_le64(0), 8) }
+  var word = ",\n,,,,,,".bytes.load_le64(0), size: u8 = 3, left = u32(years)
+  loop {
+    (word, size, left) = ((word <<% 8) | ('0' + left % 10), size + 1, left / 10)
+    if left == 0 { return ((word <<% 8) | ',', size) }
+  }
+}
+
+const short_waits = [i32(never_there), 0, 1, 2, 3, 4, 5, 6, 7, 8, 9, 10, 11, 12, 13, 14]
+const short_endings = arrays.map(short_waits, years => ending_for(years).0)
+const short_ending_sizes = arrays.map(short_waits, years => ending_for(years).1)
 
 // What to add to the first four digits of "00000.00" to make them text, for each number of them
 // that are needed, and then the same for a negative amount. They come in two pairs.
@@ -62,9 +104,12 @@ inline fn spell(cents: [i32], edit words: [u8]) -> [u16; lanes] {
 
   var tens = [u16(0); lanes], rest = [u16(0); lanes], signs = [u16(0); lanes]
   for k in 0..lanes {
+    // This divides by 1000 in narrow lanes. The guess is either right or one too low.
     size = u32.wrap(max(cents[k], 0 -% cents[k]))
-    tens[k] = u16.wrap(size / 1000)
-    rest[k] = u16.wrap(size) -% tens[k] *% 1000
+    guess = multiply_high(u16.wrap(size >> 8), 16_777)
+    left = u16.wrap(size) -% guess *% 1000
+    tens[k] = if left >= 1000 { guess + 1 } else { guess }
+    rest[k] = if left >= 1000 { left - 1000 } else { left }
     signs[k] = u16(cents[k] < 0)
   }
 
@@ -72,10 +117,12 @@ inline fn spell(cents: [i32], edit words: [u8]) -> [u16; lanes] {
   for k in 0..lanes {
     digits = u16(tens[k] >= 1) + u16(tens[k] >= 10) + u16(tens[k] >= 100) + u16(tens[k] >= 1000)
     prefix = Int((digits +% 5 *% signs[k]) & 15)
-    pairs[0][k] = two_digits(tens[k] / 100) +% first_pairs[prefix]
-    pairs[1][k] = two_digits(tens[k] % 100) +% second_pairs[prefix]
-    pairs[2][k] = rest[k] / 100 +% "0.".bytes.load_le16(0)
-    pairs[3][k] = two_digits(rest[k] % 100) +% "00".bytes.load_le16(0)
+    thousands = hundreds_in(tens[k])
+    units = hundreds_in(rest[k])
+    pairs[0][k] = two_digits(thousands) +% first_pairs[prefix]
+    pairs[1][k] = two_digits(tens[k] -% 100 *% thousands) +% second_pairs[prefix]
+    pairs[2][k] = units +% "0.".bytes.load_le16(0)
+    pairs[3][k] = two_digits(rest[k] -% 100 *% units) +% "00".bytes.load_le16(0)
     sizes[k] = digits +% signs[k] +% 4
   }
 
@@ -88,9 +135,14 @@ inline fn spell(cents: [i32], edit words: [u8]) -> [u16; lanes] {
   sizes
 }
 
+inline fn multiply_high(a: u16, b: u16) -> u16 { u16((u32(a) * u32(b)) >> 16) }
+
+// This is exact for any number below 43,699.
+inline fn hundreds_in(number: u16) -> u16 { multiply_high(number, 5243) >> 3 }
+
 // Returns the tens of a number below 100 in the low byte, and its units in the high one.
 inline fn two_digits(number: u16) -> u16 {
-  tens = u16((u32(number) * 6554) >> 16)
+  tens = multiply_high(number, 6554)
   (number <<% 8) -% tens *% (10 * 256 - 1)
 }
 
@@ -100,7 +152,6 @@ pub simd fn UsualRows.write_all(
   edit out: List<u8>,
   first: Row,
   end: RowCount,
-  batch: Renewals,
   cells: Unquoted,
   id_column: Size,
 ) {
@@ -109,35 +160,51 @@ pub simd fn UsualRows.write_all(
   var longest: u16 = 0
   for k in 0..batch_size { longest = max(longest, ends[k] -% starts[k]) }
 
-  var at = out.size
+  start = out.size
   out.grow_by((end - first) * (Int(longest) + max_tail) + 16 + reach, ',')
-  edit room = out[..]
+  size = @store_rows(edit out[start..], first, end, cells.text, starts, ends)
+  out.truncate(start + size)
+}
+
+fn UsualRows.store_rows(
+  self,
+  edit room: [u8],
+  first: Row,
+  end: RowCount,
+  text: [u8; text_size],
+  id_starts: Column<u16>,
+  id_ends: Column<u16>,
+) -> Size {
+  hint.no_inline()
+  var at: Size = 0
   for row in first..end {
-    start = padding + Int(starts[row])
-    size = Int(ends[row]) - Int(starts[row]) - 1
-    if size <= 16 {
-      room[at..at + 16].copy_from(cells.text[start..start + 16])
-    } else {
-      room[at..at + size].copy_from(cells.text[start..start + size])
+    start = padding + Int(id_starts[row])
+    size = Int(id_ends[row] -% id_starts[row]) - 1
+    room[at..at + 16].copy_from(text[start..start + 16])
+    var copied = 16
+    while copied < size {
+      hint.cold_path()
+      room[at + copied..][..16].copy_from(text[start + copied..][..16])
+      copied += 16
     }
 
     at += size
-    at += @store_tail(edit room[at..at + reach], row, batch.years[row])
+    at += @store_tail(edit room[at..at + reach], row)
   }
 
-  out.truncate(at)
+  at
 }
 
 // Adds what follows the id in one usual policy's row.
-pub fn UsualRows.write_tail(self, edit out: List<u8>, row: Row, batch: Renewals) {
+pub fn UsualRows.write_tail(self, edit out: List<u8>, row: Row) {
   at = out.size
   out.grow_by(reach, ',')
-  out.truncate(at + @store_tail(edit out[at..], row, batch.years[row]))
+  out.truncate(at + @store_tail(edit out[at..], row))
 }
 
 // Returns the size of the tail. All but the first 16 bytes of `room` have to be commas, and all
 // those after the tail still are.
-inline fn UsualRows.store_tail(self, edit room: [u8], row: Row, years: i32) -> Size {
+inline fn UsualRows.store_tail(self, edit room: [u8], row: Row) -> Size {
   require room.size == reach
 
   room[..16].fill(',')
@@ -146,22 +213,6 @@ inline fn UsualRows.store_tail(self, edit room: [u8], row: Row, years: i32) -> S
   }
 
   room.store_le64(0, status.bytes.load_le64(0))
-  end = Int(@offsets[amount_count - 1][row]) + 8
-  ending = usual_endings.get(years - never_there) else ending_for(years)
-  room.store_le64(end, ending.word)
-  end + ending.size
-}
-
-// The years and the empty reason, padded with commas.
-type Ending { word: u64, size: Size }
-
-const usual_endings = List.filled_by(100, at => ending_for(i32(at + never_there)))
-
-fn ending_for(years: i32) -> Ending {
-  text = if years == never_there { ",never,\n" } else { ",{years},\n" }
-  if text.size > 8 {
-    panic("a usual premium grows or shrinks to any other in 100,000 years")
-  }
-
-  Ending { word: text.pad_end(8, ',').bytes.load_le64(0), size: text.size }
+  room.store_le64(Int(@offsets[amount_count - 1][row]) + 8, @endings[row])
+  Int(@tail_sizes[row])
 }

@@ -1,6 +1,6 @@
 // Sends a book's rows to where they were asked for, while the rest are still being worked out.
-import file_changes { Writer }
 import io
+import ./drafts { Draft }
 import ./mistake { Mistake }
 import ./pieces { Pieces }
 import ./report { Rows }
@@ -12,7 +12,9 @@ pub data ReaderLeft {}
 // Prints the rows, or saves them in `out`, and returns their totals.
 pub fn write(out: Path?, take book: Pieces, work: pure fn([u8]) -> Rows fails Mistake) -> Summary {
   path = out else return print(book, work)
-  if is_plain_file(path) { save(path, book, work) } else { write_in_turns(path, book, work) }
+  var unread: Pieces? = book
+  drafts.save(path, draft => fill(draft, take_book(edit unread), work))
+    else write_in_turns(path, edit unread, work)
 }
 
 fn print(take book: Pieces, work: pure fn([u8]) -> Rows fails Mistake) -> Summary {
@@ -27,47 +29,36 @@ fn print_bytes(bytes: [u8]) {
   io.write_stdout(bytes) catch io.Error { reason: :closed, .. } { fail ReaderLeft {} }
 }
 
-// Whether the name is free or a regular file's. If that can't be told, `write_in_turns` reports
-// why.
-fn is_plain_file(path: Path) -> Bool {
-  found = io.stat_no_follow(path) catch _ { return false }
-  found is none or found?.kind == :file
-}
-
-type Saving { file: Writer, totals: Summary }
-
-fn save(path: Path, take book: Pieces, work: pure fn([u8]) -> Rows fails Mistake) -> Summary {
-  var totals = Summary(), rest: Pieces? = book
-  file_changes.save_by_writer(path, file => {
-    file.add(report.header)
-    all = rest.take() else panic("a save fills its file once")
-    saved = all.fold(Saving { file: file.take(), totals }, work, (edit saving, take rows) => {
-      saving.file.add(rows.csv)
-      saving.totals.add_all(rows.totals)
-    })
-
-    totals = saved.totals
-    file = take saved.file
+fn fill(
+  take draft: Draft,
+  take book: Pieces,
+  work: pure fn([u8]) -> Rows fails Mistake,
+) -> (Draft, Summary) {
+  draft.add(report.header)
+  book.fold((draft, Summary()), work, (edit saved, take rows) => {
+    saved.0.add(rows.csv)
+    saved.1.add_all(rows.totals)
   })
-
-  totals
 }
 
 // Only this core can write to a link, a pipe or a device.
 fn write_in_turns(
   path: Path,
-  take book: Pieces,
+  edit unread: Pieces?,
   work: pure fn([u8]) -> Rows fails Mistake,
 ) -> Summary {
-  var totals = Summary(), rest: Pieces? = book
+  var totals = Summary()
   io.save_or_print(path, add => {
     add(report.header)
-    all = rest.take() else panic("a save fills its file once")
-    all.for_each(work, rows => {
+    take_book(edit unread).for_each(work, rows => {
       add(rows.csv)
       totals.add_all(rows.totals)
     })
   })
 
   totals
+}
+
+fn take_book(edit unread: Pieces?) -> Pieces {
+  unread.take() else panic("the output is filled once")
 }

@@ -2,8 +2,9 @@
 import random { Rng }
 import ./plain { Cover, Detail, History, Plan, Policy, Table, Terms, fixed, quoted }
 
-// An :extreme case has amounts and factors of every size, and cells that need quotes.
-pub type Style = everyday | extreme
+// An :extreme case has amounts and factors of every size, and cells that need quotes. A :varied one
+// has no quotes, but amounts and cells on both sides of the sizes that the vector loops handle.
+pub type Style = everyday | varied | extreme
 
 pub data Case { terms: Terms, policies: List<Policy> }
 
@@ -31,7 +32,14 @@ pub fn Case.new(seed: Int, style: Style, size: Size) -> Case {
       }
     }
 
-    id = if style is :extreme and rng.below(40) == 0 { "\"P\",\n{number}" } else { "P{number}" }
+    id = if style is :extreme and rng.below(40) == 0 {
+      "\"P\",\n{number}"
+    } else if style is :varied {
+      "{"P".repeat(rng.below(40))}{number}"
+    } else {
+      "P{number}"
+    }
+
     policies.push(Policy { id, premium: any_amount(edit rng, style), details })
   }
 
@@ -42,7 +50,11 @@ pub fn Case.new(seed: Int, style: Style, size: Size) -> Case {
 fn any_size(edit rng: Rng, digits: Int) -> Int { 1 + rng.below(10.pow(1 + rng.below(digits)) - 1) }
 
 fn any_amount(edit rng: Rng, style: Style) -> Int {
-  if style is :everyday { 300_00 + rng.below(400_00) } else { any_size(edit rng, 11) }
+  match style {
+    :everyday => 300_00 + rng.below(400_00)
+    :varied => any_size(edit rng, 8)
+    :extreme => any_size(edit rng, 11)
+  }
 }
 
 fn any_detail(edit rng: Rng, style: Style, name: Str) -> Detail {
@@ -50,11 +62,20 @@ fn any_detail(edit rng: Rng, style: Style, name: Str) -> Detail {
     return if rng.below(2) == 0 { :name("a, \"b\"") } else { :number(any_size(edit rng, 12)) }
   }
 
+  if style is :varied and rng.below(60) == 0 {
+    return if rng.below(4) == 0 { :name("outh") } else { :number(any_size(edit rng, 12)) }
+  }
+
   if name == "district" {
     :name(districts[rng.below(districts.size)])
   } else {
-    :number(rng.below(48))
+    :number(rng.below(48 * scale(style, name)))
   }
+}
+
+// How wide a table's bands are.
+fn scale(style: Style, name: Str) -> Int {
+  if style is :varied and name == "roof" { 30_000 } else { 1 }
 }
 
 // A plan has most of the tables, in any order.
@@ -63,7 +84,7 @@ fn any_plan(edit rng: Rng, style: Style) -> Plan {
   for name in table_names {
     if rng.below(8) == 0 { continue }
     var rows = List<(Cover, Int)>()
-    for cover in any_covers(edit rng, name) {
+    for cover in any_covers(edit rng, name, scale(style, name)) {
       is_wild = style is :extreme and rng.below(12) == 0
       rows.push((cover, if is_wild { any_size(edit rng, 9) } else { 8000 + rng.below(4000) }))
     }
@@ -77,14 +98,14 @@ fn any_plan(edit rng: Rng, style: Style) -> Plan {
 }
 
 // Returns up to sixteen bands, with a gap between them now and then.
-fn any_covers(edit rng: Rng, name: Str) -> List<Cover> {
+fn any_covers(edit rng: Rng, name: Str, width: Int) -> List<Cover> {
   if name == "district" {
     return districts.map(district => Cover.only(:name(district)))
   }
 
   var covers = List<Cover>(), low = 0
   for _ in 0..min(rng.below(30), 15) {
-    high = low + rng.below(5)
+    high = low + rng.below(5 * width)
     covers.push(if low == high { :only(:number(low)) } else { :between(low, high) })
     low = high + 1 + Int(rng.below(40) == 0)
   }

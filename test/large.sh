@@ -1,5 +1,5 @@
 #!/bin/sh
-# Pipes a book of five million policies through the built program. Each block of 1,000 has the
+# Puts a book of five million policies through the built program. Each block of 1,000 has the
 # same details, so every block must get the answers that the first one gets when it's run alone.
 set -eu
 
@@ -18,20 +18,34 @@ book() {
 }
 
 rerate() {
-  "$PROGRAM" /dev/stdin --old old.csv --new new.csv --max-increase 10 --max-decrease 5
+  "$PROGRAM" --old old.csv --new new.csv --max-increase 10 --max-decrease 5 "$@"
 }
 
-book 1 | rerate > one 2> summary
+book 1 | rerate /dev/stdin > one 2> summary
 grep -qx '989 renewed, 11 referred' summary
 
 awk 'NR == 1 { print; next } { block = block $0 "\n" }
   END { for (i = 0; i < 5000; i++) printf "%s", block }' one | cksum > expected
-book 5000 | rerate 2> summary | cksum > actual
+book 5000 | rerate /dev/stdin 2> summary | cksum > actual
 diff expected actual
 grep -qx '4945000 renewed, 55000 referred' summary
 
+# A regular file is read by every core, and saving it reserves space and syncs as it goes.
+book 5000 > book.csv
+rerate book.csv --out saved 2> summary
+cksum < saved | diff expected -
+grep -qx '4945000 renewed, 55000 referred' summary
+rerate book.csv --out /dev/stdout 2> summary | cksum | diff expected -
+
 # A mistake on the last line is still reported with its number.
 code=0
-(book 5000; echo 'last,free,1,,n,') | rerate > /dev/null 2> err || code=$?
+(book 5000; echo 'last,free,1,,n,') | rerate /dev/stdin > /dev/null 2> err || code=$?
 test "$code" = 1
 grep -q 'line 5000002: the premium' err
+
+code=0
+echo 'last,free,1,,n,' >> book.csv
+rerate book.csv --out saved 2> err || code=$?
+test "$code" = 1
+grep -q 'line 5000002: the premium' err
+cksum < saved | diff expected -

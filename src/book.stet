@@ -3,7 +3,6 @@
 //   policy,premium,building_age,new:building_age,deductible,requested:deductible
 //   H-1,500.00,29,30,500,1000
 import csv
-import cpu/simd512
 import ./cells { Cells }
 import ./columns { Column, Row, RowCount, batch_size }
 import ./mistake { Mistake }
@@ -163,7 +162,6 @@ fn Batch.read_any(edit self, piece: [u8], names: Names) -> Size {
 }
 
 simd fn Batch.fill_in_changes(edit self) {
-  simd512.enable()
   for _, found in @layout.details {
     var before = found.last_year
     for change in [found.updated, found.requested] {

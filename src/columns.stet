@@ -1,5 +1,5 @@
 // The book is worked on in batches, which are stored by column so that a vector loop has one policy
-// in each lane. The loops always cover a whole column, and ignore what the unused rows give.
+// in each lane. The loops run on past the last policy, and what the unused rows give is ignored.
 
 // A batch's text and columns should fit in a core's fastest cache.
 pub const batch_size = 128

@@ -1,5 +1,4 @@
 // Prices a batch of policies at once, with one policy in each lane of a vector.
-import cpu/simd512
 import ./columns { Column, Row, batch_size }
 import ./money { Factor, Premium, max_premium, one }
 import ./tables { Plan, Table, max_bands }
@@ -89,7 +88,6 @@ pub inline fn PriceList.price_of(self, plan: Size, policy: Row) -> Premium? {
 // Multiplies each base price by its tables' factors in turn, and rounds half up to a cent each
 // time.
 pub simd fn PriceList.fill(edit self, pricer: Pricer, details: [Column<i32>]) {
-  simd512.enable()
   @first_outside = [all_inside; batch_size]
   for number, search in reverse pricer.searches {
     sort_into_bands(

@@ -1,6 +1,5 @@
 // Renews the usual policies of a batch, with one in each lane of a vector. The rules are those of
 // renewal.stet and caps.stet, which have to be used for any policy that isn't usual.
-import cpu/simd512
 import ./caps { Limits }
 import ./columns { Column, Row, RowCount, batch_size }
 import ./money { Premium, one }
@@ -58,7 +57,6 @@ pub data Inputs {
 }
 
 pub simd fn Renewals.fill(edit self, inputs: Inputs, limits: Limits) {
-  simd512.enable()
   rise = F64(one + limits.increase) / F64(one)
   fall = F64(one - limits.decrease) / F64(one)
   for group in 0..inputs.size.ceil_div(lanes) { @renew(lanes * group, inputs, rise, fall) }

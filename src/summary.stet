@@ -1,6 +1,5 @@
 // Totals for a whole book, or for a part of one.
 import masks
-import cpu/simd512
 import ./columns { Column, batch_size }
 import ./money { cents_text }
 import ./renewal { Renewal }
@@ -35,8 +34,6 @@ pub inline fn Summary.add_renewal(edit self, renewed: Renewal, years: Size?) {
 }
 
 pub simd fn Summary.add_usual(edit self, batch: Renewals) {
-  simd512.enable()
-
   // Each policy's kind is 0 if it isn't usual, 1 if it's stuck, and otherwise its years plus 2.
   var kinds = [u8(0); batch_size], old_total: i32 = 0, new_total: i32 = 0
   for k in 0..batch_size {

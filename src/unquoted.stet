@@ -4,9 +4,7 @@
 // Only the ends of the lines are searched for. Each row is then read backward, a column at a time,
 // from the few bytes that end where the next cell's comma is. So a number's last digit is always in
 // the same place, and reading a cell also finds where the one before it ends.
-import hint
 import masks
-import cpu/simd512
 import ./columns { Column, Row, RowCount, batch_size }
 import ./money { Premium }
 import ./spellings { Spellings }
@@ -49,7 +47,6 @@ pub inline fn Unquoted.cell(self, row: Row, column: Size) -> [u8] {
 // and have no quotes and the right number of commas between them. The columns then have to be read
 // from the last to the first, which checks that each row has its own share of the commas.
 pub simd fn Unquoted.find_rows(edit self, piece: [u8]) -> Bool {
-  simd512.enable()
   scanned = @scan(piece.first_items(max_bytes))
   count = min(scanned.lines, batch_size)
   if count == 0 { return false }
@@ -91,7 +88,6 @@ inline fn Unquoted.scan(edit self, piece: [u8]) -> Scanned {
     if at + 64 <= piece.size {
       for k in 0..64 { block[k] = piece[at + k] }
     } else {
-      hint.cold_path()
       var padded = [u8('x'); 64]
       padded[..piece.size - at].copy_from(piece[at..])
       for k in 0..64 { block[k] = padded[k] }
@@ -129,7 +125,6 @@ inline fn Unquoted.scan(edit self, piece: [u8]) -> Scanned {
 
 // Returns false if a row has too few cells, or no id.
 pub simd fn Unquoted.read_ids(edit self, column: Size) -> Bool {
-  simd512.enable()
   if column == 0 {
     @starts[0] = @line_starts
   } else {
@@ -151,7 +146,6 @@ pub simd fn Unquoted.read_premiums(
   column: Size,
   edit premiums: Column<Premium>,
 ) -> Bool {
-  simd512.enable()
   separator = separator_before(column)
   var cents: Column<i32> = [0; batch_size]
   is_done = @read_windows<4>(
@@ -187,7 +181,6 @@ pub simd fn Unquoted.read_details(
   names: Names,
   edit details: Column<i32>,
 ) -> Bool {
-  simd512.enable()
   separator = separator_before(column)
   is_done = match form {
     :short_numbers => @read_windows<1>(
@@ -215,7 +208,6 @@ simd fn Unquoted.read_names(
   spellings: Spellings,
   edit details: Column<i32>,
 ) -> Bool {
-  simd512.enable()
   match spellings.words {
     2 => @read_windows<2>(column, edit details, all => spellings.read(all))
     4 => @read_windows<4>(column, edit details, all => spellings.read(all))
@@ -273,18 +265,11 @@ inline fn windows_of<n>(words: [u8; 32 * batch_size], first: Size) -> Windows<n>
 
 // Copies the n words before each row's separator. Separate loads are faster than a vector's gather.
 fn gather<n>(text: [u8; text_size], ends: Column<u16>, edit words: [u8; 32 * batch_size]) {
-  hint.no_inline()
-  for group in 0..batch_size / 32 {
-    for k in 0..32 {
-      row = 32 * group + k
+  for group in 0..batch_size / 8 {
+    for k in 0..8 {
+      row = 8 * group + k
       start = padding + Int(ends[row]) - 1 - 4 * n
-      if n == 1 {
-        words.store_le32(4 * row, text.load_le32(start))
-      } else if n == 2 {
-        words.store_le64(8 * row, text.load_le64(start))
-      } else {
-        words[4 * n * row..4 * n * (row + 1)].copy_from(text[start..start + 4 * n])
-      }
+      words[4 * n * row..4 * n * (row + 1)].copy_from(text[start..start + 4 * n])
     }
   }
 }

@@ -4,10 +4,7 @@
 // The room for the rows is filled with commas first. An amount is at the end of its word, after
 // more commas, so a row's words are stored from the last to the first and each covers the next's
 // excess.
-import arrays
-import hint
 import masks
-import cpu/simd512
 import ./columns { Column, Row, RowCount, batch_size }
 import ./renewals { Renewals, amount_count, never_there }
 import ./unquoted { Unquoted, padding, text_size }
@@ -32,7 +29,6 @@ const reach = 256 + 16
 const lanes = 32
 
 pub simd fn UsualRows.fill(edit self, batch: Renewals, size: RowCount) {
-  simd512.enable()
   for group in 0..size.ceil_div(lanes) {
     first = lanes * group
     var offsets = [u16(status.size - 8); lanes], which: Size = 0
@@ -51,8 +47,8 @@ pub simd fn UsualRows.fill(edit self, batch: Renewals, size: RowCount) {
     for k in 0..lanes {
       // A longer wait gets the wrong entry here, and is put right below.
       entry = Int((batch.years[first + k] -% never_there) & 15)
-      @endings[first + k] = short_endings[entry]
-      ending_sizes[k] = short_ending_sizes[entry]
+      @endings[first + k] = short_waits.words[entry]
+      ending_sizes[k] = short_waits.sizes[entry]
     }
 
     for k in 0..lanes {
@@ -81,9 +77,19 @@ fn ending_for(years: i32) -> (u64, u8) {
   }
 }
 
-const short_waits = [i32(never_there), 0, 1, 2, 3, 4, 5, 6, 7, 8, 9, 10, 11, 12, 13, 14]
-const short_endings = arrays.map(short_waits, years => ending_for(years).0)
-const short_ending_sizes = arrays.map(short_waits, years => ending_for(years).1)
+// The endings for "never", and then for 0 to 14 years.
+const short_waits = endings_from(never_there)
+
+type Endings { words: [u64; 16] = [0; 16], sizes: [u8; 16] = [0; 16] }
+
+fn endings_from(first: i32) -> Endings {
+  var made = Endings {}
+  for at in 0..16 {
+    (made.words[at], made.sizes[at]) = ending_for(first + i32(at))
+  }
+
+  made
+}
 
 // What to add to the first four digits of "00000.00" to make them text, for each number of them
 // that are needed, and then the same for a negative amount. They come in two pairs.
@@ -175,7 +181,6 @@ fn UsualRows.store_rows(
   id_starts: Column<u16>,
   id_ends: Column<u16>,
 ) -> Size {
-  hint.no_inline()
   var at: Size = 0
   for row in first..end {
     start = padding + Int(id_starts[row])
@@ -183,7 +188,6 @@ fn UsualRows.store_rows(
     room[at..at + 16].copy_from(text[start..start + 16])
     var copied = 16
     while copied < size {
-      hint.cold_path()
       room[at + copied..][..16].copy_from(text[start + copied..][..16])
       copied += 16
     }

@@ -1,4 +1,3 @@
-import arrays
 import ./money
 
 fn expect_spelled(cents: [i32; lanes]) {
@@ -13,7 +12,9 @@ fn expect_spelled(cents: [i32; lanes]) {
 type Usual = i32 where renewals.least_usual <= it <= renewals.most_usual
 
 test "an amount's word matches the plain text" (cents: [Usual; lanes]) {
-  expect_spelled(arrays.map(cents, amount => i32(amount)))
+  var row = [i32(0); lanes]
+  for k, amount in cents { row[k] = amount }
+  expect_spelled(row)
 }
 
 test "an amount's word matches the plain text around every change of length" {

@@ -26,6 +26,8 @@
 ## Other rules
 - A malformed row, a blank id or an impossible premium stops the run, and isn't a referral. Rows that
   were already printed stay printed, so without `--out`, only the exit code shows that it's incomplete.
+- If a book has several mistakes close together, the one that's reported may not be the first.
+- A byte-order mark is dropped from before the header and the first row. Elsewhere it's part of a cell.
 - Ids are copied as they are, and needn't be unique. `--explain` writes a letter for each row that
   has the id.
 - Names must match exactly, including case and spaces. A cell that's all digits is a number, so `007`

@@ -76,14 +76,28 @@ changed detail is outside the new ones. It's also referred if a price after any 
 premium, would be outside 0.01 to 999,999,999.99.
 
 ## Speed
-Vector loops sort sixteen policies at a time into bands, look up their factors and multiply. On four
-cores of an AMD EPYC, ten million policies with three tables take about half a second, plus the time
-to save the result, in 30 MB of memory. Two things cost more. Catching up is counted a year at a time,
-so with limits of 0.01% that book takes 35 seconds. And after a stray quote, the rest of the book may
-be read into memory before the mistake is reported.
+Each core takes a piece of the book, and works on 128 policies at a time with one in each lane of a
+vector. The vector loops read the cells, sort them into bands, look up their factors and multiply,
+apply the caps, count the years, and turn the amounts into text.
+
+slow/home_book.sh writes a book of 30 million policies and twelve tables, which is 2.7 GB. On four
+cores of an AMD EPYC with AVX-512, and with the book in the file cache:
+
+| Output | Time | Memory |
+|-|-|-|
+| Printed to /dev/null | 0.3 s, or 0.7 s with only AVX2 | 10 MB |
+| Printed into a pipe | 0.55 s | 13 MB |
+| Saved with `--out`, on a fast disk | 0.55 s | 12 MB |
+
+Some books cost more:
+- A batch of rows with a quote, a blank line or mixed line endings takes about seven times as long.
+- A policy with an amount above 99,999.99 or below -9,999.99 is renewed and written by itself, which
+  is several times slower too.
+- Catching up is counted a year at a time, so with limits of 0.01% that book takes about 4 seconds.
+- After a stray quote, the rest of the book may be read into memory before the mistake is reported.
 
 ## What's proved, and what's tested
-Proved, for any old premium, four prices and limits:
+Proved of the functions that renew one policy, for any old premium, four prices and limits:
 - The five parts add up exactly to the change in the premium.
 - Apart from requests, a premium stays within the limits, only moves toward its price, and is held
   back no more than the limits need.
@@ -93,7 +107,10 @@ Proved, for any old premium, four prices and limits:
 
 It's also proved that a table never has over sixteen rows, or two that overlap.
 
-The rest is only tested: reading the files, the vector loops that work out the four prices, referrals,
-the summary, and writing the rows and letters. The rows are compared byte for byte with those of a
-plain version, test/plain.stet, on generated books, both in simulation and through the built program.
-Saving with `--out` is tested against kills, power cuts and failing disks.
+Those functions work out every letter, but only the rows with a very large amount. **The other rows,
+which are nearly all of them, come from vector loops that are only tested** against those functions.
+
+The rest is only tested too: reading the files, the vector loops that work out the four prices,
+referrals, the summary, and writing the rows and letters. The rows are compared byte for byte with
+those of a plain version, test/plain.stet, on generated books, both in simulation and through the
+built program. Saving with `--out` is tested against kills, power cuts and failing disks.

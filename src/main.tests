@@ -150,6 +150,7 @@ test "the whole output matches the plain version's" (
     result = run_command("{files} --max-increase {increase} --max-decrease {decrease}")
     expect result.exit_code == 0
     expect result.stdout == plain.renewals(case.terms, case.policies)
+    expect result.stderr == plain.summary(case.terms, case.policies)
   })
 }
 

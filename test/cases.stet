@@ -6,7 +6,8 @@ import ./plain { Cover, Detail, History, Plan, Policy, Table, Terms, fixed, quot
 // has no quotes, but amounts and cells on both sides of the sizes that the vector loops handle.
 pub type Style = everyday | varied | extreme
 
-pub data Case { terms: Terms, policies: List<Policy> }
+// `columns` is the book's header.
+pub data Case { terms: Terms, columns: List<Text>, policies: List<Policy> }
 
 const table_names: List<Text> = ["age", "district", "deductible", "roof", "claims"]
 const districts: List<Text> = ["n", "south", "1A", "Zürich", "harborside-east", "harborside-west"]
@@ -21,14 +22,17 @@ pub fn Case.new(seed: Int, style: Style, size: Size) -> Case {
     max_decrease: limits[rng.below(4)],
   }
 
+  columns = any_columns(edit rng, terms)
   var policies = List<Policy>()
   for number in 0..size {
     var details = Map<Text, History>()
     for name in table_names {
+      is_updated = columns.has("new:{name}") and rng.below(6) == 0
+      is_requested = columns.has("requested:{name}") and rng.below(12) == 0
       details[name] = History {
         last_year: any_detail(edit rng, style, name),
-        updated: if rng.below(6) == 0 { any_detail(edit rng, style, name) } else { none },
-        requested: if rng.below(12) == 0 { any_detail(edit rng, style, name) } else { none },
+        updated: if is_updated { any_detail(edit rng, style, name) } else { none },
+        requested: if is_requested { any_detail(edit rng, style, name) } else { none },
       }
     }
 
@@ -43,7 +47,25 @@ pub fn Case.new(seed: Int, style: Style, size: Size) -> Case {
     policies.push(Policy { id, premium: any_amount(edit rng, style), details })
   }
 
-  Case { terms, policies }
+  Case { terms, columns, policies }
+}
+
+// Most changes have a column. The id and the premium are read in their own ways, and so is the
+// first column, so each of those two comes first in a quarter of the books.
+fn any_columns(edit rng: Rng, terms: Terms) -> List<Text> {
+  all_tables = terms.old_plan.tables + terms.new_plan.tables
+  var columns: List<Text> = ["policy", "premium"]
+  for name in table_names {
+    if not all_tables.any(each => each.name == name) { continue }
+    columns.push(name)
+    for prefix in ["new:", "requested:"] {
+      if rng.below(4) > 0 { columns.push(prefix + name) }
+    }
+  }
+
+  columns.swap(0, rng.below(if rng.below(2) == 0 { 2 } else { columns.size }))
+  rng.shuffle(edit columns[1..])
+  columns
 }
 
 // Returns a number of up to `digits` digits, where each length is as likely as the others.
@@ -131,21 +153,29 @@ pub fn rates_file(plan: Plan) -> Text {
 }
 
 pub fn Case.book_file(self, line_end: Str) -> Text {
-  all_tables = @terms.old_plan.tables + @terms.new_plan.tables
-  names = table_names.filter(name => all_tables.any(each => each.name == name))
-  var out = "policy,premium{names.map(name => ",{name},new:{name},requested:{name}").join("")}"
-  out += line_end
+  var out = @columns.join(",") + line_end
   for policy in @policies {
-    out += "{quoted(policy.id)},{fixed(policy.premium, 2)}"
-    for name in names {
-      history = policy.details.get(name) else panic("a policy has every detail")
-      for version in [history.last_year, history.updated, history.requested] {
-        out += if version is some(detail) { ",{quoted(detail.spelling())}" } else { "," }
-      }
-    }
-
-    out += line_end
+    out += @columns.map(column => quoted(cell(policy, column))).join(",") + line_end
   }
 
   out
+}
+
+fn cell(policy: Policy, column: Str) -> Text {
+  if column == "policy" { return policy.id }
+  if column == "premium" {
+    // Some premiums are written as a spreadsheet would, with no zeros at the end.
+    text = fixed(policy.premium, 2)
+    return if policy.premium % 3 == 0 { text.without_trailing_zeros() } else { text }
+  }
+
+  (version, name) = column.cut(':')
+  history = policy.details.get(name else column) else panic("a policy has every detail")
+  detail: Detail? = match version {
+    "new" => history.updated
+    "requested" => history.requested
+    else => history.last_year
+  }
+
+  detail?.spelling() else ""
 }

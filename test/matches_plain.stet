@@ -18,19 +18,26 @@ fn compare(seed: Int, style: Style, size: Size) -> Int {
   increase = exec.any_argument(plain.fixed(case.terms.max_increase, 2))
   decrease = exec.any_argument(plain.fixed(case.terms.max_decrease, 2))
   command: Command = "{program} book.csv --old old.csv --new new.csv --max-increase {increase} --max-decrease {decrease}"
-  printed = exec.output(command, timeout: 2m, max_output_bytes: 1 << 30)
-  if printed != plain.renewals(case.terms, case.policies) {
-    fail error.other("the outputs differ for seed {seed}, in the {style.name} style")
+  result = exec.run(command, timeout: 2m, max_output_bytes: 1 << 30)
+  printed = result.output_if_ok() else fail differs("exit codes", seed, style)
+  rows = plain.renewals(case.terms, case.policies)
+  if printed != rows.bytes { fail differs("rows", seed, style) }
+  if result.error != plain.summary(case.terms, case.policies).bytes {
+    fail differs("summaries", seed, style)
   }
 
-  printed.count(",renewed,")
+  rows.count(",renewed,")
+}
+
+fn differs(what: Str, seed: Int, style: Style) -> error.Error {
+  error.other("the {what} differ for seed {seed}, in the {style.name} style")
 }
 
 fn main() {
   for style in Style.all {
     var renewed = 0
-    for seed in 0..50 { renewed += compare(seed, style, 500 + seed) }
-    if renewed < 10_000 {
+    for seed in 0..150 { renewed += compare(seed, style, 500 + seed) }
+    if renewed < 30_000 {
       fail error.other("too few {style.name} policies were renewed")
     }
   }

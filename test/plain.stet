@@ -16,12 +16,23 @@ pub data Policy { id: Text, premium: Int, details: Map<Text, History> }
 
 type Referred { reason: Text }
 
+// The four prices, and what the limits and the requests make of the old premium.
+type Renewed {
+  at_old_rates: Int,
+  at_new_rates: Int,
+  updated: Int,
+  full: Int,
+  capped: Int,
+  premium: Int,
+  years: Int?,
+}
+
 // Returns what the program should print.
 pub fn renewals(terms: Terms, policies: [Policy]) -> Text {
   var out = "policy,status,old_premium,new_premium,change,earlier_caps,rates,details,cap,requested,"
   out += "full_price,years_to_catch_up,reason\n"
   for policy in policies {
-    rest = renewal(terms, policy) catch referred {
+    rest = row(policy.premium, renewal(terms, policy)) catch referred {
       "referred,{fixed(policy.premium, 2)},,,,,,,,,,{quoted(referred.reason)}"
     }
 
@@ -31,7 +42,54 @@ pub fn renewals(terms: Terms, policies: [Policy]) -> Text {
   out
 }
 
-fn renewal(terms: Terms, policy: Policy) -> Text {
+fn row(old_premium: Int, it: Renewed) -> Text {
+  amounts = [
+    old_premium,
+    it.premium,
+    it.premium - old_premium,
+    it.at_old_rates - old_premium,
+    it.at_new_rates - it.at_old_rates,
+    it.updated - it.at_new_rates,
+    it.capped - it.updated,
+    it.premium - it.capped,
+    it.full,
+  ]
+  wait = if it.years is some(count) { "{count}" } else { "never" }
+  "renewed,{amounts.map(cents => fixed(cents, 2)).join(",")},{wait},"
+}
+
+// Returns what the program should print on standard error.
+pub fn summary(terms: Terms, policies: [Policy]) -> Text {
+  var old_total = 0, new_total = 0, waits = List<Int?>()
+  for policy in policies {
+    it = renewal(terms, policy) catch _ { continue }
+    old_total += policy.premium
+    new_total += it.premium
+    waits.push(it.years)
+  }
+
+  var out = "{waits.size} renewed, {policies.size - waits.size} referred\n"
+  out += "Renewed premiums go from {fixed(old_total, 2)} to {fixed(new_total, 2)} in all\n"
+  var counts = List<(Text, Int)>()
+  for wait in 0..=10 {
+    when = if wait == 0 { "now" } else { "in {in_years(wait)}" }
+    counts.push(("At the full price {when}", waits.count(each => each == wait)))
+  }
+
+  counts.push(("At the full price in over 10 years", waits.count(each => (each else 0) > 10)))
+  counts.push(("Never at the full price", waits.count(each => each is none)))
+  for (label, count) in counts {
+    if count > 0 { out += "{label}: {count}\n" }
+  }
+
+  out
+}
+
+fn in_years(count: Int) -> Text {
+  if count == 1 { "1 year" } else { "{count} years" }
+}
+
+fn renewal(terms: Terms, policy: Policy) -> Renewed {
   old_factors = factors(terms.old_plan, policy, "", "old")
   new_factors = factors(terms.new_plan, policy, "", "new")
   updated_factors = factors(terms.new_plan, policy, "new:", "new")
@@ -49,19 +107,15 @@ fn renewal(terms: Terms, policy: Policy) -> Text {
   }
 
   premium = Int(exact)
-
-  amounts = [
-    policy.premium,
-    premium,
-    premium - policy.premium,
-    at_old_rates - policy.premium,
-    at_new_rates - at_old_rates,
-    updated - at_new_rates,
-    capped - updated,
-    premium - capped,
+  Renewed {
+    at_old_rates,
+    at_new_rates,
+    updated,
     full,
-  ]
-  "renewed,{amounts.map(cents => fixed(cents, 2)).join(",")},{years(terms, premium, full)},"
+    capped,
+    premium,
+    years: years(terms, premium, full),
+  }
 }
 
 fn factors(plan: Plan, policy: Policy, version: Str, which: Str) -> List<Int> {
@@ -106,15 +160,15 @@ fn one_year_on(terms: Terms, premium: Int, goal: Int) -> Int {
   }
 }
 
-fn years(terms: Terms, premium: Int, goal: Int) -> Text {
+fn years(terms: Terms, premium: Int, goal: Int) -> Int? {
   var paid = premium, count = 0
   while paid != goal {
     next = one_year_on(terms, paid, goal)
-    if next == paid { return "never" }
+    if next == paid { return none }
     (paid, count) = (next, count + 1)
   }
 
-  "{count}"
+  count
 }
 
 pub fn Detail.spelling(self) -> Text {

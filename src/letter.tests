@@ -1,5 +1,8 @@
+import csv
 import /test/cases { Case, Style }
+import /test/plain_letter
 import ./book { Layout }
+import ./report
 import ./samples
 
 const usual = Limits { increase: 1000, decrease: 500 }
@@ -102,4 +105,67 @@ test "the printed parts add up, and each has a reason" (seed: u32, style: Style)
 
     expect printed_cents(lines[lines.size - 3]) == total
   }
+}
+
+// Returns a generated book's rows, and what rerates them.
+fn open(case: Case) -> (Text, Rerater) {
+  both =
+    samples.rates_from(cases.rates_file(case.terms.old_plan), cases.rates_file(case.terms.new_plan))
+  limits = Limits { increase: case.terms.max_increase, decrease: case.terms.max_decrease }
+  book_text = case.book_file("\n")
+  (header, rows) = book_text.cut('\n')
+  (rows else "", Rerater(Terms { rates: both, limits }, Layout.from_header(header, both)))
+}
+
+test "each letter matches the plain version's" (seed: u32, style: Style) {
+  case = Case(seed, style, 12)
+  (piece, rerater) = open(case)
+  for policy in case.policies {
+    expect letters_for(policy.id, piece, rerater) == [plain_letter.letter(case.terms, policy)]
+  }
+}
+
+// Returns the amount on the line that has this label. A part that's left out is worth nothing.
+fn amount_in(letter: Str, label: Str) -> Text {
+  line = letter.lines().first_where(line => line.starts_with(label)) else return "0.00"
+  line[label.size..].trim().trim_prefix("+")
+}
+
+test "each letter says what its policy's row says" (seed: u32, style: Style) {
+  (piece, rerater) = open(Case(seed, style, 12))
+  rows = csv.rows(report.rows(piece, rerater).csv.utf8_lossy(), ',')
+  expect rows.size == 12
+  for row in rows {
+    [id, status, old_premium, new_premium, _, .., full_price, years, reason] =
+      row else panic("a row has 13 cells")
+    [letter] = letters_for(id, piece, rerater) else panic("each id is in the book once")
+    if status == "referred" {
+      expect letter.ends_with("\n\nThis policy is referred to a person, because {reason}.\n")
+      continue
+    }
+
+    labels = [
+      "  Left over from earlier years",
+      "  Changes in our rates",
+      "  Changes in your details",
+      "  Held back by the cap",
+      "  Changes that you asked for",
+    ]
+    expect labels.map(label => amount_in(letter, label)) == row[5..10]
+    expect amount_in(letter, "Last year's premium") == old_premium
+    expect amount_in(letter, "New premium") == new_premium
+    price = "Your full price is {full_price}."
+    expect letter.lines().last() == match years[..] {
+      "0" => "This is your full price."
+      "1" => "{price} If nothing else changes, you'll reach it in 1 year."
+      "never" => "{price} Under these limits, you'll never reach it."
+      else => "{price} If nothing else changes, you'll reach it in {years} years."
+    }
+  }
+}
+
+test "each row that has the id gets its own letter, in any batch" {
+  others = "b,1,1,,north,500,\n".repeat(each(0, 126, 127, 200))
+  (first, second) = ("a,480,29,30,north,500,1000\n", "a,400,5,6,south,500,\n")
+  expect letter_for(first + others + second) == letter_for(first) + letter_for(second)
 }

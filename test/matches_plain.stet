@@ -6,6 +6,7 @@ import io
 import system
 import ./cases { Case, Style }
 import ./plain
+import ./plain_letter
 
 // Returns the number of policies that were renewed.
 fn compare(seed: Int, style: Style, size: Size) -> Int {
@@ -24,6 +25,15 @@ fn compare(seed: Int, style: Style, size: Size) -> Int {
   if printed != rows.bytes { fail differs("rows", seed, style) }
   if result.error != plain.summary(case.terms, case.policies).bytes {
     fail differs("summaries", seed, style)
+  }
+
+  // These policies are in different lanes, and the last is in a batch that isn't full.
+  for policy in [case.policies[seed], case.policies[size - 1]] {
+    id = exec.any_argument(policy.id)
+    explain: Command = "{program} book.csv --old old.csv --new new.csv --max-increase {increase} --max-decrease {decrease} --explain {id}"
+    if exec.output(explain, timeout: 2m) != plain_letter.letter(case.terms, policy) {
+      fail differs("letters", seed, style)
+    }
   }
 
   rows.count(",renewed,")

@@ -14,10 +14,10 @@ pub data Terms { old_plan: Plan, new_plan: Plan, max_increase: Int, max_decrease
 pub data History { last_year: Detail, updated: Detail?, requested: Detail? }
 pub data Policy { id: Text, premium: Int, details: Map<Text, History> }
 
-type Referred { reason: Text }
+pub data Referred { reason: Text }
 
 // The four prices, and what the limits and the requests make of the old premium.
-type Renewed {
+pub data Renewed {
   at_old_rates: Int,
   at_new_rates: Int,
   updated: Int,
@@ -85,11 +85,11 @@ pub fn summary(terms: Terms, policies: [Policy]) -> Text {
   out
 }
 
-fn in_years(count: Int) -> Text {
+pub fn in_years(count: Int) -> Text {
   if count == 1 { "1 year" } else { "{count} years" }
 }
 
-fn renewal(terms: Terms, policy: Policy) -> Renewed {
+pub fn renewal(terms: Terms, policy: Policy) -> Renewed {
   old_factors = factors(terms.old_plan, policy, "", "old")
   new_factors = factors(terms.new_plan, policy, "", "new")
   updated_factors = factors(terms.new_plan, policy, "new:", "new")
@@ -120,15 +120,22 @@ fn renewal(terms: Terms, policy: Policy) -> Renewed {
 
 fn factors(plan: Plan, policy: Policy, version: Str, which: Str) -> List<Int> {
   plan.tables.map(each => {
-    history = policy.details.get(each.name) else panic("a policy has every detail")
-    var detail = history.last_year
-    if version != "" and history.updated is some(updated) { detail = updated }
-    if version == "requested:" and history.requested is some(requested) { detail = requested }
-
+    detail = policy.detail(each.name, version)
     reason = "{version}{each.name} '{detail.spelling()}' is outside the {which} tables"
-    (each.rows.first_where(row => row.0.has(detail)) else fail Referred { reason }).1
+    each.factor(detail) else fail Referred { reason }
   })
 }
+
+// `version` is how the name of the detail's column begins.
+pub fn Policy.detail(self, name: Str, version: Str) -> Detail {
+  history = @details.get(name) else panic("a policy has every detail")
+  var detail = history.last_year
+  if version != "" and history.updated is some(updated) { detail = updated }
+  if version == "requested:" and history.requested is some(requested) { detail = requested }
+  detail
+}
+
+pub fn Table.factor(self, detail: Detail) -> Int? { @rows.first_where(row => row.0.has(detail))?.1 }
 
 fn Cover.has(self, detail: Detail) -> Bool {
   match self {

@@ -89,3 +89,21 @@ fn with_requests(capped: Premium, prices: Prices) -> Premium? {
   rounding: Round = if prices.full > prices.new_details { :ceiling } else { :floor }
   Premium.of(try capped.mul_div(prices.full, prices.new_details, rounding))
 }
+
+// Only one premium is within a cent of the exact one, on the side that the request moves it to.
+pub proof fn is_rounded_toward_the_request(
+  premium: Premium,
+  prices: Prices,
+  limits: Limits,
+  asked: Premium,
+) {
+  spec exact = limits.step(premium, prices.new_details) * prices.full
+
+  require if prices.full > prices.new_details {
+    (asked - 1) * prices.new_details < exact <= asked * prices.new_details
+  } else {
+    asked * prices.new_details <= exact < (asked + 1) * prices.new_details
+  }
+
+  claim renew(premium, prices, limits) is some(it) and it.new_premium == asked
+}

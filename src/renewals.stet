@@ -4,6 +4,10 @@ import ./caps { Limits }
 import ./columns { Column, Row, RowCount, batch_size }
 import ./money { Premium, one }
 import ./pricing
+import ./renewal { Prices, Renewal }
+import ./whole_floats { floor_is, is_whole, negation_is, whole, whole_is }
+
+part proofs/renewals
 
 // A usual policy has all four prices, and each of its amounts is from -9999.99 to 99999.99. So an
 // amount's text fits in eight bytes, and an F64 holds the product of any two exactly.
@@ -56,37 +60,118 @@ pub data Inputs {
   full: read Column<F64>,
 }
 
+// The limits, and what a premium is multiplied by to get to each of them.
+type Steps { limits: Limits, rise: F64, fall: F64 }
+  claim identical(@rise, ratio(one + @limits.increase))
+  claim identical(@fall, ratio(one - @limits.decrease))
+
+inline fn ratio(parts: Int) -> F64 { F64(parts) / F64(one) }
+
+pub spec fn Inputs.are_whole(self, row: Row) -> Bool {
+  is_whole(@old_rates[row])
+    and is_whole(@new_rates[row])
+    and is_whole(@new_details[row])
+    and is_whole(@full[row])
+}
+
+// Returns none if the policy lacks any of its four prices.
+pub spec fn Inputs.prices(self, row: Row) -> Prices? {
+  if @first_outside[row] != pricing.all_inside { return none }
+  Prices {
+    old_rates: try Premium.of(whole(@old_rates[row])),
+    new_rates: try Premium.of(whole(@new_rates[row])),
+    new_details: try Premium.of(whole(@new_details[row])),
+    full: try Premium.of(whole(@full[row])),
+  }
+}
+
+// Whether a row has the amounts of this renewal.
+pub spec fn Renewals.has(self, row: Row, it: Renewal) -> Bool {
+  @amount(:old_premium, row) == it.old_premium
+    and @amount(:new_premium, row) == it.new_premium
+    and @amount(:change, row) == it.new_premium - it.old_premium
+    and @amount(:earlier_caps, row) == it.earlier_caps
+    and @amount(:rates, row) == it.rates
+    and @amount(:details, row) == it.details
+    and @amount(:cap, row) == it.cap
+    and @amount(:requested, row) == it.requested
+    and @amount(:full_price, row) == it.full_price
+}
+
+pub spec fn Renewals.is_small(self, row: Row) -> Bool {
+  every which in 0..amount_count { least_usual <= @amounts[which][row] <= most_usual }
+}
+
+// Whether a row has the amounts that renewal.stet gives, and they're usual ones.
+spec fn Renewals.is_renewed(self, row: Row, inputs: Inputs, limits: Limits) -> Bool {
+  inputs.prices(row) is some(prices)
+    and renewal.renew(inputs.premiums[row], prices, limits) is some(it)
+    and @has(row, it)
+    and @is_small(row)
+}
+
 pub simd fn Renewals.fill(edit self, inputs: Inputs, limits: Limits) {
-  rise = F64(one + limits.increase) / F64(one)
-  fall = F64(one - limits.decrease) / F64(one)
-  for group in 0..inputs.size.ceil_div(lanes) { @renew(lanes * group, inputs, rise, fall) }
+  claim every row in inputs.size..batch_size { @usual[row] == 0 }
+  claim every row in 0..inputs.size {
+    if @usual[row] != 0 and inputs.are_whole(row) { @is_renewed(row, inputs, limits) }
+  }
+
+  steps = Steps { limits, rise: ratio(one + limits.increase), fall: ratio(one - limits.decrease) }
+  for group in 0..inputs.size.ceil_div(lanes) {
+    invariant every row in 0..lanes * group {
+      if @usual[row] != 0 and inputs.are_whole(row) { @is_renewed(row, inputs, limits) }
+    }
+
+    @renew(lanes * group, inputs, steps)
+  }
+
   @usual[inputs.size..].fill(0)
   for group in 0..inputs.size.ceil_div(side_by_side) {
-    @count_years(side_by_side * group, limits, rise, fall)
+    @count_years(side_by_side * group, limits, steps.rise, steps.fall)
   }
+}
+
+inline fn cap(premium: F64, price: F64, steps: Steps) -> F64 {
+  ceiling = scale_down(premium, steps.rise)
+  floor = -scale_down(-premium, steps.fall)
+  below = if price < ceiling { price } else { ceiling }
+  if below > floor { below } else { floor }
+}
+
+// A quotient that isn't whole is at least 10^-7 from one that is, which is far above its error. So
+// half of that keeps a whole one from being rounded away.
+const nudge = 0.000_000_05
+
+inline fn with_requests(capped: F64, price: F64, full: F64) -> F64 {
+  quotient = capped * full / price
+  if full > price { (quotient - nudge).ceil() } else { (quotient + nudge).floor() }
 }
 
 const lanes = 16
 
-inline fn Renewals.renew(edit self, first: Size, inputs: Inputs, rise: F64, fall: F64) {
+inline fn Renewals.renew(edit self, first: Size, inputs: Inputs, steps: Steps) {
   require first + lanes <= batch_size
+  claim @keeps_rows_before(first, old self)
+  claim every row in first..first + lanes {
+    if @usual[row] != 0 and inputs.are_whole(row) { @is_renewed(row, inputs, steps.limits) }
+  }
 
   var premiums = [0.0; lanes], capped = [0.0; lanes], asked = [0.0; lanes]
   for k in 0..lanes {
-    premiums[k] = F64(inputs.premiums[first + k])
-    price = inputs.new_details[first + k]
-    full = inputs.full[first + k]
-    ceiling = scale_down(premiums[k], rise)
-    floor = -scale_down(-premiums[k], fall)
-    below = if price < ceiling { price } else { ceiling }
-    capped[k] = if below > floor { below } else { floor }
+    invariant every j in 0..k {
+      identical(premiums[j], F64(inputs.premiums[first + j]))
+        and identical(capped[j], cap(premiums[j], inputs.new_details[first + j], steps))
+        and identical(
+          asked[j],
+          with_requests(capped[j], inputs.new_details[first + j], inputs.full[first + j]),
+        )
+    }
 
-    // A quotient that isn't whole is at least 10^-7 from one that is, which is far above its error.
-    exact = capped[k] * full / price
-    asked[k] = if full > price { exact.ceil() } else { exact.floor() }
+    premiums[k] = F64(inputs.premiums[first + k])
+    capped[k] = cap(premiums[k], inputs.new_details[first + k], steps)
+    asked[k] = with_requests(capped[k], inputs.new_details[first + k], inputs.full[first + k])
   }
 
-  // The amounts that a renewal passes through, from the old premium to the new one.
   stages = [
     narrow(premiums),
     narrow(inputs.old_rates[first..first + lanes]),
@@ -96,6 +181,42 @@ inline fn Renewals.renew(edit self, first: Size, inputs: Inputs, rise: F64, fall
     narrow(asked),
   ]
   full_prices = narrow(inputs.full[first..first + lanes])
+  @store_all(first, stages, full_prices, inputs.first_outside)
+  prove every row in first..first + lanes {
+    if @usual[row] != 0 and inputs.are_whole(row) { @is_renewed(row, inputs, steps.limits) }
+  } by {
+    spec k = row - first
+    row_is_exact(self, row, inputs, steps, lane_of(stages, k), full_prices[k])
+  }
+}
+
+spec fn Renewals.keeps_rows_before(self, first: Row, before: Renewals) -> Bool {
+  every row in 0..first {
+    @usual[row] == before.usual[row]
+      and every which in 0..amount_count { @amounts[which][row] == before.amounts[which][row] }
+  }
+}
+
+// The amounts that a renewal passes through, from the old premium to the new one.
+type Stages = [[i32; lanes]; 6]
+
+// Stores the differences between the stages, and decides which policies are usual.
+inline fn Renewals.store_all(
+  edit self,
+  first: Size,
+  stages: Stages,
+  full_prices: [i32; lanes],
+  first_outside: Column<u32>,
+) {
+  require first + lanes <= batch_size
+  claim @keeps_rows_before(first, old self)
+  claim every k in 0..lanes {
+    if @usual[first + k] != 0 {
+      first_outside[first + k] == pricing.all_inside
+        and @passes_through(first + k, lane_of(stages, k), full_prices[k])
+    }
+  }
+
   var changes = [i32(0); lanes], lowest = copy full_prices, highest = copy full_prices
   for k in 0..lanes { changes[k] = stages[5][k] -% stages[0][k] }
   @store(:old_premium, first, stages[0])
@@ -105,34 +226,106 @@ inline fn Renewals.renew(edit self, first: Size, inputs: Inputs, rise: F64, fall
 
   var deepest = copy changes
   for stage in 0..5 {
+    invariant @keeps_rows_before(first, old self)
+    invariant every k in 0..lanes {
+      @amount(:old_premium, first + k) == stages[0][k]
+        and @amount(:new_premium, first + k) == stages[5][k]
+        and @amount(:change, first + k) == changes[k]
+        and @amount(:full_price, first + k) == full_prices[k]
+        and deepest[k] <= changes[k]
+    }
+
+    invariant every k in 0..lanes {
+      every done in 0..stage {
+        @amounts[3 + done][first + k] == stages[done + 1][k] -% stages[done][k]
+          and deepest[k] <= @amounts[3 + done][first + k]
+      }
+    }
+
     var parts = [i32(0); lanes]
     for k in 0..lanes { parts[k] = stages[stage + 1][k] -% stages[stage][k] }
-    for k in 0..lanes { deepest[k] = min(deepest[k], parts[k]) }
+    spec was = deepest
+    for k in 0..lanes {
+      invariant every j in 0..lanes {
+        deepest[j] == if j < k { min(was[j], parts[j]) } else { was[j] }
+      }
+
+      deepest[k] = min(deepest[k], parts[k])
+    }
+
+    prove Int(Amount.all[Int(Amount.earlier_caps) + stage]) == 3 + stage by { cases stage }
     @store(Amount.all[Int(Amount.earlier_caps) + stage], first, parts)
   }
 
   for stage in 0..6 {
+    invariant every j in 0..lanes { lowest[j] <= full_prices[j] <= highest[j] }
+    invariant every j in 0..lanes {
+      every done in 0..stage { lowest[j] <= stages[done][j] <= highest[j] }
+    }
+
     for k in 0..lanes {
+      invariant every j in 0..lanes { lowest[j] <= full_prices[j] <= highest[j] }
+      invariant every j in 0..lanes {
+        every done in 0..stage { lowest[j] <= stages[done][j] <= highest[j] }
+      }
+
+      invariant every j in 0..k { lowest[j] <= stages[stage][j] <= highest[j] }
+
       lowest[k] = min(lowest[k], stages[stage][k])
       highest[k] = max(highest[k], stages[stage][k])
     }
   }
 
   for k in 0..lanes {
-    is_priced = (inputs.first_outside[first + k] == pricing.all_inside) & (lowest[k] >= 1)
+    invariant every row in 0..first { @usual[row] == (old @usual)[row] }
+    invariant every j in 0..k {
+      if @usual[first + j] != 0 {
+        first_outside[first + j] == pricing.all_inside
+          and lowest[j] >= 1
+          and highest[j] <= most_usual
+          and deepest[j] >= least_usual
+      }
+    }
+
+    is_priced = (first_outside[first + k] == pricing.all_inside) & (lowest[k] >= 1)
     @usual[first + k] = u8(is_priced & (highest[k] <= most_usual) & (deepest[k] >= least_usual))
+  }
+
+  prove every k in 0..lanes {
+    if @usual[first + k] != 0 {
+      @passes_through(first + k, lane_of(stages, k), full_prices[k])
+    }
+  } by {
+    prove every stage in 0..6 { 1 <= stages[stage][k] <= most_usual }
+    prove every done in 0..5 {
+      @amounts[3 + done][first + k] == stages[done + 1][k] - stages[done][k]
+    }
+
+    prove every done in 0..5 { @amounts[3 + done][first + k] >= least_usual }
   }
 }
 
 inline fn Renewals.store(edit self, which: Amount, first: Size, cents: [i32; lanes]) {
+  require first + lanes <= batch_size
+  claim every k in 0..lanes { @amounts[Int(which)][first + k] == cents[k] }
+  claim every row in 0..first { @amounts[Int(which)][row] == (old @amounts)[Int(which)][row] }
+  claim every other in 0..amount_count {
+    other == Int(which) or identical(@amounts[other], (old @amounts)[other])
+  }
+
   edit column = @amounts[Int(which)]
   for k in 0..lanes { column[first + k] = cents[k] }
 }
 
 // Any amount that's too large becomes one that's just too large, and so makes its policy unusual.
+inline fn narrowed(cents: F64) -> i32 { i32(cents.to_int_clamped(0, most_usual + 1)) }
+
 inline fn narrow(cents: [F64]) -> [i32; lanes] {
+  require cents.size == lanes
+  claim every k in 0..lanes { result[k] == narrowed(cents[k]) }
+
   var row = [i32(0); lanes]
-  for k in 0..lanes { row[k] = i32(cents[k].to_int_clamped(0, most_usual + 1)) }
+  for k in 0..lanes { row[k] = narrowed(cents[k]) }
   row
 }
 

@@ -30,22 +30,27 @@ pub fn Limits.step(self, premium: Premium, price: Premium) -> Premium {
 }
 
 // The premium after some more renewals, if the price and the limits stay as they are.
-spec fn Limits.after(self, years: Int, premium: Premium, price: Premium) -> Premium {
+pub spec fn Limits.after(self, years: Int, premium: Premium, price: Premium) -> Premium {
   if years <= 0 { premium } else { @step(@after(years - 1, premium, price), price) }
+}
+
+// Whether `premium` first reaches `price` after exactly this many renewals.
+pub spec fn Limits.reaches_in(self, years: Int, premium: Premium, price: Premium) -> Bool {
+  years >= 0
+    and @after(years, premium, price) == price
+    and every earlier in 0..years { @after(earlier, premium, price) != price }
+}
+
+pub spec fn Limits.never_reaches(self, premium: Premium, price: Premium) -> Bool {
+  every years: Size { @after(years, premium, price) != price }
 }
 
 // Returns the number of renewals that it takes for `premium` to reach `price`. Returns none if it
 // never will, because the limit allows less than a cent a year.
 pub fn Limits.years_to_reach(self, premium: Premium, price: Premium) -> Size? {
   claim terminates
-  claim if result is some(years) {
-    @after(years, premium, price) == price
-      and every earlier in 0..years { @after(earlier, premium, price) != price }
-  }
-
-  claim if result is none {
-    every years: Size { @after(years, premium, price) != price }
-  }
+  claim if result is some(years) { @reaches_in(years, premium, price) }
+  claim if result is none { @never_reaches(premium, price) }
 
   var years: Size = 0, paid = premium
   while paid != price {
@@ -77,4 +82,43 @@ proof fn stays_stuck(limits: Limits, years: Int, later: Int, premium: Premium, p
   }
 
   if later > years { stays_stuck(limits, years, later - 1, premium, price) }
+}
+
+// Whether the smallest step on the way is under a cent. That's a rise's first, or a fall's last.
+pub spec fn Limits.is_stuck(self, premium: Premium, price: Premium) -> Bool {
+  premium != price
+    and (if premium < price { premium * @increase } else { (price + 1) * @decrease }) < one
+}
+
+pub proof fn stuck_is_never(limits: Limits, premium: Premium, price: Premium) {
+  require limits.is_stuck(premium, price)
+  claim limits.never_reaches(premium, price)
+
+  prove every years: Size { limits.after(years, premium, price) != price } by {
+    stays_short(limits, years, premium, price)
+  }
+}
+
+proof fn stays_short(limits: Limits, years: Int, premium: Premium, price: Premium) {
+  require limits.is_stuck(premium, price)
+  claim if premium < price { limits.after(years, premium, price) == premium }
+  claim if premium > price { limits.after(years, premium, price) > price }
+
+  if years > 0 {
+    stays_short(limits, years - 1, premium, price)
+    spec paid = limits.after(years - 1, premium, price)
+    prove if premium > price {
+      (paid - price - 1) * limits.decrease <= (paid - price - 1) * one
+    }
+  }
+}
+
+// Otherwise every year on the way brings the premium at least a cent nearer.
+pub proof fn moves_on(limits: Limits, premium: Premium, paid: Premium, price: Premium) {
+  require not limits.is_stuck(premium, price)
+  claim if premium <= paid < price { limits.step(paid, price) > paid }
+  claim if price < paid <= premium { limits.step(paid, price) < paid }
+
+  prove if premium <= paid { premium * limits.increase <= paid * limits.increase }
+  prove if price < paid { (price + 1) * limits.decrease <= paid * limits.decrease }
 }

@@ -5,7 +5,7 @@ import ./columns { Column, Row, RowCount, batch_size }
 import ./money { Premium, one }
 import ./pricing
 import ./renewal { Prices, Renewal }
-import ./whole_floats { floor_is, is_whole, negation_is, whole, whole_is }
+import ./whole_floats { floor_is, is_whole, negation_is, successor_is, whole, whole_is }
 
 part proofs/renewals
 
@@ -110,10 +110,27 @@ spec fn Renewals.is_renewed(self, row: Row, inputs: Inputs, limits: Limits) -> B
     and @is_small(row)
 }
 
+// Whether a row's years are those that its new premium takes to reach its full price.
+pub spec fn Renewals.is_counted(self, row: Row, limits: Limits) -> Bool {
+  Premium.of(@amount(:new_premium, row)) is some(premium)
+    and Premium.of(@amount(:full_price, row)) is some(price)
+    and is_the_wait(@years[row], premium, price, limits)
+}
+
+pub spec fn is_the_wait(years: Int, premium: Premium, price: Premium, limits: Limits) -> Bool {
+  if years == never_there {
+    limits.never_reaches(premium, price)
+  } else {
+    limits.reaches_in(years, premium, price)
+  }
+}
+
 pub simd fn Renewals.fill(edit self, inputs: Inputs, limits: Limits) {
   claim every row in inputs.size..batch_size { @usual[row] == 0 }
   claim every row in 0..inputs.size {
-    if @usual[row] != 0 and inputs.are_whole(row) { @is_renewed(row, inputs, limits) }
+    if @usual[row] != 0 and inputs.are_whole(row) {
+      @is_renewed(row, inputs, limits) and @is_counted(row, limits)
+    }
   }
 
   steps = Steps { limits, rise: ratio(one + limits.increase), fall: ratio(one - limits.decrease) }
@@ -127,7 +144,11 @@ pub simd fn Renewals.fill(edit self, inputs: Inputs, limits: Limits) {
 
   @usual[inputs.size..].fill(0)
   for group in 0..inputs.size.ceil_div(side_by_side) {
-    @count_years(side_by_side * group, limits, steps.rise, steps.fall)
+    invariant every row in 0..side_by_side * group {
+      if @is_countable(row) { @is_counted(row, limits) }
+    }
+
+    @count_years(side_by_side * group, steps)
   }
 }
 
@@ -340,52 +361,156 @@ const groups = side_by_side / 8
 
 // Steps each premium a year at a time, until the last has reached its price. A premium that has to
 // fall is negated, so that all of them rise and are rounded the same way.
-inline fn Renewals.count_years(edit self, first: Size, limits: Limits, rise: F64, fall: F64) {
+inline fn Renewals.count_years(edit self, first: Size, steps: Steps) {
   require first + side_by_side <= batch_size
+  claim every row in 0..first { @years[row] == (old @years)[row] }
+  claim every row in first..first + side_by_side {
+    if @is_countable(row) { @is_counted(row, steps.limits) }
+  }
 
   var paid = [[0.0; 8]; groups], goals = [[0.0; 8]; groups]
-  var steps = [[0.0; 8]; groups], years = [[0.0; 8]; groups]
+  var by = [[0.0; 8]; groups], years = [[0.0; 8]; groups]
   for group in 0..groups {
-    for k in 0..8 {
-      row = first + 8 * group + k
-      premium = F64(@amount(:new_premium, row))
-      price = F64(@amount(:full_price, row))
-      is_rising = premium < price
+    invariant every at in 0..8 * group { @is_on_course(first, at, steps, paid, goals, by, years) }
 
-      // The smallest step is a rise's first or a fall's last. If it's a cent, so are all the
-      // others.
-      smallest = if is_rising {
-        premium * F64(limits.increase)
-      } else {
-        (price + 1.0) * F64(limits.decrease)
+    for k in 0..8 {
+      invariant every at in 0..8 * group + k {
+        @is_on_course(first, at, steps, paid, goals, by, years)
       }
 
-      is_stuck = (premium != price) & (smallest < F64(one))
-      paid[group][k] = if is_rising { premium } else { -premium }
-      goal = if is_rising { price } else { -price }
-      goals[group][k] = if is_stuck | (@usual[row] == 0) { -F64.infinity() } else { goal }
-      steps[group][k] = if is_rising { rise } else { fall }
-      years[group][k] = if is_stuck { F64(never_there) } else { 0.0 }
+      row = first + 8 * group + k
+      lane = Lane(@amount(:new_premium, row), @amount(:full_price, row), steps)
+      paid[group][k] = lane.paid
+      goals[group][k] = if @usual[row] == 0 { -F64.infinity() } else { lane.goal }
+      by[group][k] = lane.by
+      years[group][k] = lane.years
     }
   }
 
   loop {
+    invariant every at in 0..side_by_side {
+      @is_on_course(first, at, steps, paid, goals, by, years)
+    }
+
     var behind = [u64(0); 8]
     for group in 0..groups {
+      invariant every at in 0..side_by_side {
+        @is_on_course(first, at, steps, paid, goals, by, years)
+      }
+
+      invariant every at in 0..8 * group {
+        if paid[at / 8][at % 8] < goals[at / 8][at % 8] { behind[at % 8] != 0 }
+      }
+
       for k in 0..8 {
-        is_behind = paid[group][k] < goals[group][k]
-        years[group][k] = if is_behind { years[group][k] + 1.0 } else { years[group][k] }
-        behind[k] = if is_behind { 1 } else { behind[k] }
-        paid[group][k] = scale_down(paid[group][k], steps[group][k])
+        invariant every at in 0..side_by_side {
+          @is_on_course(first, at, steps, paid, goals, by, years)
+        }
+
+        invariant every at in 0..8 * group + k {
+          if paid[at / 8][at % 8] < goals[at / 8][at % 8] { behind[at % 8] != 0 }
+        }
+
+        lane = Lane {
+          paid: paid[group][k],
+          goal: goals[group][k],
+          by: by[group][k],
+          years: years[group][k],
+        }
+
+        spec row = first + 8 * group + k
+        proof if @is_countable(row) {
+          keeps_course(lane, @amount(:new_premium, row), @amount(:full_price, row), steps)
+        }
+
+        behind[k] = if lane.is_behind() { 1 } else { behind[k] }
+        next = lane.next()
+        paid[group][k] = next.paid
+        years[group][k] = next.years
       }
     }
 
     if not behind.any(lane => lane != 0) { break }
   }
 
+  prove every at in 0..side_by_side { not (paid[at / 8][at % 8] < goals[at / 8][at % 8]) }
   for group in 0..groups {
-    for k in 0..8 {
-      @years[first + 8 * group + k] = i32(years[group][k].to_int_clamped(never_there, most_usual))
+    invariant every row in 0..first { @years[row] == (old @years)[row] }
+    invariant every row in first..first + 8 * group {
+      if @is_countable(row) { @is_counted(row, steps.limits) }
     }
+
+    for k in 0..8 {
+      invariant every row in 0..first { @years[row] == (old @years)[row] }
+      invariant every row in first..first + 8 * group + k {
+        if @is_countable(row) { @is_counted(row, steps.limits) }
+      }
+
+      row = first + 8 * group + k
+      prove @is_on_course(first, 8 * group + k, steps, paid, goals, by, years)
+      proof if @is_countable(row) {
+        spec lane = Lane {
+          paid: paid[group][k],
+          goal: goals[group][k],
+          by: by[group][k],
+          years: years[group][k],
+        }
+
+        has_arrived(lane, @amount(:new_premium, row), @amount(:full_price, row), steps)
+      }
+
+      @years[row] = i32(years[group][k].to_int_clamped(never_there, most_usual))
+    }
+  }
+}
+
+// One premium on its way to its price.
+type Lane { paid: F64, goal: F64, by: F64, years: F64 }
+
+inline fn Lane.new(new_premium: i32, full_price: i32, steps: Steps) -> Lane {
+  claim if 1 <= new_premium <= most_usual and 1 <= full_price <= most_usual {
+    result.is_on_course(new_premium, full_price, steps)
+  }
+
+  premium = F64(new_premium)
+  price = F64(full_price)
+  is_rising = premium < price
+
+  // The smallest step is a rise's first or a fall's last. If it's a cent, so are all the others.
+  smallest = if is_rising {
+    premium * F64(steps.limits.increase)
+  } else {
+    (price + 1.0) * F64(steps.limits.decrease)
+  }
+
+  is_stuck = (premium != price) & (smallest < F64(one) - 0.5)
+  proof if 1 <= new_premium <= most_usual and 1 <= full_price <= most_usual {
+    prove premium == F64(Int(new_premium)) and price == F64(Int(full_price))
+    prove price + 1.0 == F64(full_price + 1)
+    is_under_a_cent(premium, new_premium, steps.limits.increase)
+    is_under_a_cent(price + 1.0, full_price + 1, steps.limits.decrease)
+    prove is_stuck == steps.limits.is_stuck(new_premium, full_price)
+    negation_is(premium, new_premium)
+    negation_is(price, full_price)
+    prove whole(0.0) == 0
+  }
+
+  goal = if is_rising { price } else { -price }
+  Lane {
+    paid: if is_rising { premium } else { -premium },
+    goal: if is_stuck { -F64.infinity() } else { goal },
+    by: if is_rising { steps.rise } else { steps.fall },
+    years: if is_stuck { F64(never_there) } else { 0.0 },
+  }
+}
+
+inline fn Lane.is_behind(self) -> Bool { @paid < @goal }
+
+inline fn Lane.next(self) -> Lane {
+  paid = scale_down(@paid, @by)
+  Lane {
+    ..self,
+    paid: if @is_behind() { paid } else { @paid },
+    years: if @is_behind() { @years + 1.0 } else { @years },
   }
 }

@@ -29,3 +29,10 @@ pub proof fn negation_is(x: F64, n: Int) {
 
   prove F64(n) + F64(-n) == 0.0
 }
+
+pub proof fn successor_is(x: F64, n: Int) {
+  require -most_whole <= n <= most_whole, x == F64(n)
+  claim x + 1.0 == F64(n + 1)
+
+  prove F64(n) + F64(1) == F64(n + 1)
+}

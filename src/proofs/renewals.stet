@@ -79,7 +79,7 @@ proof fn rounded_down_from(x: F64, n: Int) {
 }
 
 proof fn product_is_near(x: F64, a: Int, y: F64, b: Int) {
-  require 1 <= a <= most_usual, 1 <= b <= most_usual, x == F64(a), y == F64(b)
+  require 1 <= a <= most_usual + 1, 1 <= b <= most_usual, x == F64(a), y == F64(b)
   claim is_near(x * y, a * b)
 }
 
@@ -170,4 +170,131 @@ proof fn row_is_exact(
 
   prove inputs.prices(row) == prices
   lane_is_exact(premium, inputs.new_details[row], inputs.full[row], prices, steps)
+}
+
+spec fn Renewals.is_countable(self, row: Row) -> Bool {
+  @usual[row] != 0
+    and 1 <= @amount(:new_premium, row) <= most_usual
+    and 1 <= @amount(:full_price, row) <= most_usual
+}
+
+type Lanes = [[F64; 8]; groups]
+
+spec fn Renewals.is_on_course(
+  self,
+  first: Int,
+  at: Int,
+  steps: Steps,
+  paid: Lanes,
+  goals: Lanes,
+  by: Lanes,
+  years: Lanes,
+) -> Bool {
+  require 0 <= first <= batch_size - side_by_side, 0 <= at < side_by_side
+
+  (group, k, row) = (at / 8, at % 8, first + at)
+  lane = Lane {
+    paid: paid[group][k],
+    goal: goals[group][k],
+    by: by[group][k],
+    years: years[group][k],
+  }
+
+  not @is_countable(row)
+    or lane.is_on_course(@amount(:new_premium, row), @amount(:full_price, row), steps)
+}
+
+// Whether a lane has what the premium comes to after its years, and hasn't counted too many.
+spec fn Lane.is_on_course(self, premium: Premium, price: Premium, steps: Steps) -> Bool {
+  opaque
+
+  if steps.limits.is_stuck(premium, price) {
+    return not @is_behind() and @years == F64(never_there)
+  }
+
+  years = whole(@years)
+  due = steps.limits.after(years, premium, price)
+  is_whole(@years)
+    and 0 <= years <= (due - premium).abs()
+    and min(premium, price) <= due <= max(premium, price)
+    and (every earlier in 0..years { steps.limits.after(earlier, premium, price) != price })
+    and if due == price {
+      not @is_behind()
+    } else if premium < price {
+      @paid == F64(due) and @goal == F64(price) and identical(@by, steps.rise)
+    } else {
+      @paid == F64(-due) and @goal == F64(-price) and identical(@by, steps.fall)
+    }
+}
+
+proof fn is_under_a_cent(x: F64, cents: Int, limit: Int) {
+  require 1 <= cents <= most_usual + 1, x == F64(cents), 0 <= limit <= caps.max_increase
+  claim (x * F64(limit) < F64(one) - 0.5) == (cents * limit < one)
+
+  if limit > 0 {
+    product_is_near(x, cents, F64(limit), limit)
+    near_one(x * F64(limit), cents * limit)
+  } else {
+    prove x * F64(limit) < 1.0
+  }
+}
+
+proof fn near_one(product: F64, exact: Int) {
+  require is_near(product, exact)
+  claim if exact < one { product < F64(one) - 0.5 } else { product > F64(one) - 0.5 }
+}
+
+proof fn keeps_course(lane: Lane, premium: Premium, price: Premium, steps: Steps) {
+  require premium <= most_usual, price <= most_usual, lane.is_on_course(premium, price, steps)
+  claim lane.next().is_on_course(premium, price, steps)
+
+  unfold lane.is_on_course(premium, price, steps)
+  unfold lane.next().is_on_course(premium, price, steps)
+  if not lane.is_behind() {
+    prove identical(lane.next(), lane)
+    return
+  }
+
+  spec limits = steps.limits
+  spec years = whole(lane.years)
+  spec due = limits.after(years, premium, price)
+  successor_is(lane.years, years)
+  whole_is(lane.next().years, years + 1)
+  prove limits.after(years + 1, premium, price) == limits.step(due, price)
+  caps.moves_on(limits, premium, due, price)
+  if premium < price {
+    scaling_is_exact(lane.paid, due, lane.by, one + limits.increase)
+    spec highest = due + due * limits.increase / one
+    prove (due * (one + limits.increase)).floor_div(one) == highest
+    prove limits.step(due, price) == min(highest, price)
+    prove lane.next().paid == F64(highest)
+    prove lane.next().is_behind() == (highest < price)
+  } else {
+    scaling_is_exact(lane.paid, -due, lane.by, one - limits.decrease)
+    spec lowest = due - due * limits.decrease / one
+    prove (-due * (one - limits.decrease)).floor_div(one) == -lowest
+    prove limits.step(due, price) == max(lowest, price)
+    prove lane.next().paid == F64(-lowest)
+    prove lane.next().is_behind() == (lowest > price)
+  }
+}
+
+proof fn has_arrived(lane: Lane, premium: Premium, price: Premium, steps: Steps) {
+  require premium <= most_usual, price <= most_usual, lane.is_on_course(premium, price, steps)
+  require not lane.is_behind()
+  claim is_the_wait(
+    lane.years.to_int_clamped(never_there, most_usual),
+    premium,
+    price,
+    steps.limits,
+  )
+
+  unfold lane.is_on_course(premium, price, steps)
+  if steps.limits.is_stuck(premium, price) {
+    caps.stuck_is_never(steps.limits, premium, price)
+    prove lane.years.to_int_clamped(never_there, most_usual) == never_there
+  } else {
+    prove steps.limits.after(whole(lane.years), premium, price) == price
+    prove lane.years.to_int_clamped(never_there, most_usual) == whole(lane.years)
+  }
 }

@@ -1,10 +1,31 @@
 // Prices a batch of policies at once, with one policy in each lane of a vector.
 import ./columns { Column, Row, batch_size }
 import ./money { Factor, Premium, max_premium, one }
+import ./quotes { Quote, times }
 import ./tables { Plan, Table, max_bands }
+import ./whole_floats { floor_is }
+
+part proofs/pricing
 
 // The work that it takes to price a batch under some plans.
-pub type Pricer { searches: List<Search> = [], recipes: List<Recipe> = [] }
+pub type Pricer {
+  pub readonly quotes: List<Quote>,
+  searches: List<Search>,
+  recipes: List<Recipe>,           // one for each quote
+  pub readonly needs: List<Need>,  // what each search was first needed for
+}
+  claim @recipes.size == @quotes.size and @needs.size == @searches.size
+  claim every number in 0..@quotes.size { @recipes[number].is_for(@quotes[number], @searches) }
+  claim every number in 0..@needs.size { @needs[number].is_met_by(@searches[number], @quotes) }
+
+// One table of one quote, by their numbers.
+pub data Need { quote: Size, at: Size }
+
+spec fn Need.is_met_by(self, search: Search, quotes: [Quote]) -> Bool {
+  quotes.get(@quote) is some(quote)
+    and @at < quote.columns.size
+    and search.is_of(quote.plan.tables[@at], quote.columns[@at])
+}
 
 // Sorts one column's values into a table's bands. Plans share a search if only their factors
 // differ. An unused slot begins above every value, so nothing is sorted into it.
@@ -15,32 +36,62 @@ type Recipe { base: F64, steps: List<Step> }
 // `may_overflow` is false if even the highest factors so far leave a price in range.
 type Step { search: Size, multipliers: [F64; max_bands], may_overflow: Bool }
 
-pub fn Pricer.new() -> Pricer { Pricer {} }
+pub fn Pricer.new(take quotes: List<Quote>) -> Pricer {
+  claim identical(result.quotes, quotes)
 
-// Adds a price to work out, where `columns` has the column to use for each of the plan's tables.
-// Returns the number of each table's search. New searches are numbered in the order they're added.
-pub fn Pricer.add(edit self, plan: Plan, columns: [Size]) -> List<Size> {
-  require columns.size == plan.tables.size
+  var searches = List<Search>(), needs = List<Need>(), recipes = List<Recipe>()
+  for number, quote in quotes {
+    invariant recipes.size == number and needs.size == searches.size
+    invariant every done in 0..number { recipes[done].is_for(quotes[done], searches) }
+    invariant every n in 0..needs.size { needs[n].is_met_by(searches[n], quotes) }
 
-  var steps = List<Step>(), highest = F64(plan.base)
-  for at, each in plan.tables {
-    search = Search.of(each, columns[at])
-    number = @searches.find(search) else @searches.size
-    if number == @searches.size { @searches.push(search) }
+    var steps = List<Step>(), highest = quote.plan.base
+    for at, each in quote.plan.tables {
+      invariant steps.size == at and needs.size == searches.size
+      invariant highest == highest_after(quote.plan, at)
+      invariant are_steps_of(steps, quote, searches)
+      invariant every done in 0..number { recipes[done].is_for(quotes[done], searches) }
+      invariant every n in 0..needs.size { needs[n].is_met_by(searches[n], quotes) }
 
-    var multipliers = [0.0; max_bands]
-    for slot, band in each.bands { multipliers[slot] = multiplier(band.factor) }
-    highest = multiply(highest, multiplier(each.bands.map(band => band.factor).max() else one))
-    steps.push(Step { search: number, multipliers, may_overflow: highest > F64(max_premium) })
-    highest = min(highest, F64(max_premium))
+      search = Search.of(each, quote.columns[at])
+      found = searches.find(search) else searches.size
+      if found == searches.size {
+        searches.push(search)
+        needs.push(Need { quote: number, at })
+      }
+
+      prove searches[found].is_of(each, quote.columns[at])
+      next = (i128(highest) * each.highest_factor() + one / 2) / one
+      step = Step {
+        search: found,
+        multipliers: multipliers_of(each),
+        may_overflow: next > max_premium,
+      }
+
+      prove step.is_for(quote.plan, at)
+      steps.push(step)
+      highest = Int(max(1, min(next, max_premium)))
+    }
+
+    recipes.push(Recipe { base: F64(quote.plan.base), steps })
   }
 
-  numbers = steps.map(step => step.search)
-  @recipes.push(Recipe { base: F64(plan.base), steps })
-  numbers
+  Pricer { quotes, searches, recipes, needs }
+}
+
+fn multipliers_of(source: Table) -> [F64; max_bands] {
+  claim every slot in 0..source.bands.size {
+    identical(result[slot], multiplier(source.bands[slot].factor))
+  }
+
+  var multipliers = [0.0; max_bands]
+  for slot, band in source.bands { multipliers[slot] = multiplier(band.factor) }
+  multipliers
 }
 
 fn Search.of(source: Table, column: Size) -> Search {
+  claim result.is_of(source, column)
+
   var search = Search {
     column,
     size: source.bands.size,
@@ -63,7 +114,7 @@ pub type PriceList {
   // The first search that found no band for a policy, or `all_inside`.
   pub readonly first_outside: Column<u32>,
 
-  // Whole numbers of cents, for each plan that was added. A price that went out of range after any
+  // Whole numbers of cents, for each quote. A price that went out of range after any
   // factor is 0, which no later factor can change. They mean nothing if a search found no band.
   pub readonly cents: List<Column<F64>>,
 }
@@ -85,11 +136,37 @@ pub inline fn PriceList.price_of(self, plan: Size, policy: Row) -> Premium? {
   Premium.of(@cents[plan][policy].to_int() else panic("a price is a whole number of cents"))
 }
 
+// Whether a policy has each quote's exact price, or else is outside the table that's named.
+pub spec fn PriceList.is_right(self, pricer: Pricer, details: [Column<i32>], policy: Row) -> Bool {
+  if @first_outside[policy] != all_inside {
+    return pricer.needs.get(Int(@first_outside[policy])) is some(need)
+      and pricer.quotes[need.quote].factor(need.at, details, policy) is none
+  }
+
+  pricer.quotes.size <= @cents.size and every number in 0..pricer.quotes.size {
+    pricer.quotes[number].covers(details, policy)
+      and @cents[number][policy] == F64(pricer.quotes[number].price(details, policy) else 0)
+  }
+}
+
 // Multiplies each base price by its tables' factors in turn, and rounds half up to a cent each
 // time.
 pub simd fn PriceList.fill(edit self, pricer: Pricer, details: [Column<i32>]) {
+  require pricer.needs.size < all_inside
+  claim every policy in 0..batch_size { @is_right(pricer, details, policy) }
+
   @first_outside = [all_inside; batch_size]
   for number, search in reverse pricer.searches {
+    invariant every row in 0..batch_size {
+      if @first_outside[row] == all_inside {
+        every done in number..pricer.searches.size {
+          is_found(pricer.searches, done, @slots, details, row)
+        }
+      } else {
+        is_missed(pricer.searches, Int(@first_outside[row]), details, row)
+      }
+    }
+
     sort_into_bands(
       search,
       u32(number),
@@ -99,7 +176,49 @@ pub simd fn PriceList.fill(edit self, pricer: Pricer, details: [Column<i32>]) {
     )
   }
 
-  for number, recipe in pricer.recipes { follow(recipe, @slots, edit @cents[number]) }
+  for number, recipe in pricer.recipes {
+    invariant number <= @cents.size
+    invariant every done in 0..number {
+      every row in 0..batch_size {
+        identical(
+          @cents[done][row],
+          pricer.recipes[done].lane_after(pricer.recipes[done].steps.size, @slots, row),
+        )
+      }
+    }
+
+    follow(recipe, @slots, edit @cents[number])
+  }
+
+  prove every policy in 0..batch_size { @is_right(pricer, details, policy) } by {
+    if @first_outside[policy] == all_inside {
+      prove every number in 0..pricer.quotes.size {
+        pricer.quotes[number].covers(details, policy)
+          and @cents[number][policy] == F64(pricer.quotes[number].price(details, policy) else 0)
+      } by {
+        spec quote = pricer.quotes[number]
+        lane_is_exact(
+          pricer.recipes[number],
+          quote,
+          pricer.searches,
+          quote.columns.size,
+          @slots,
+          details,
+          policy,
+        )
+      }
+    } else {
+      spec number = Int(@first_outside[policy])
+      spec need = pricer.needs[number]
+      spec search = pricer.searches[number]
+      prove need.is_met_by(search, pricer.quotes)
+      search_is_exact(
+        search,
+        pricer.quotes[need.quote].plan.tables[need.at],
+        details[search.column][policy],
+      )
+    }
+  }
 }
 
 // Each step of a search or a price waits for the one before. So these loops take a step in eight
@@ -111,6 +230,12 @@ inline fn sort_into_bands(
   edit found: Column<u8>,
   edit first_outside: Column<u32>,
 ) {
+  claim every row in 0..batch_size {
+    found[row] == search.slot(details[row])
+      and first_outside[row]
+        == if search.finds(details[row]) { (old first_outside)[row] } else { number }
+  }
+
   lows = search.lows
   highs = search.highs
 
@@ -118,28 +243,66 @@ inline fn sort_into_bands(
   // and their masks change no slot, but spare them a guard.
   var slots = [[u32(0); 16]; batch_size / 16]
   for level in 0..4 {
+    invariant every row in 0..batch_size {
+      slots[row / 16][row % 16] == search.slot_after(level, details[row])
+    }
+
     step = u32(8) >> level
     if Int(step) >= search.size { continue }
 
     var ahead = [i32(0); max_bands]
     for slot in 0..max_bands { ahead[slot] = lows[slot | Int(step)] }
     for group in 0..batch_size / 16 {
+      invariant every row in 0..batch_size {
+        slots[row / 16][row % 16] == search.slot_after(level + Int(row < 16 * group), details[row])
+      }
+
       for k in 0..16 {
+        invariant every row in 0..batch_size {
+          slots[row / 16][row % 16]
+            == search.slot_after(level + Int(row < 16 * group + k), details[row])
+        }
+
         slot = slots[group][k]
+        prove slot == search.slot_after(level, details[16 * group + k])
+        prove (Int(slot & 15) | Int(step)) == Int(slot | step)
         slots[group][k] = if details[16 * group + k] >= ahead[Int(slot & 15)] {
           slot | step
         } else {
           slot
         }
+
+        prove slots[group][k] == search.slot_after(level + 1, details[16 * group + k])
       }
     }
   }
 
   lowest = lows[0]
   for group in 0..batch_size / 16 {
+    invariant every row in 0..16 * group { found[row] == search.slot(details[row]) }
+    invariant every row in 0..batch_size {
+      first_outside[row]
+        == if row >= 16 * group or search.finds(details[row]) {
+          (old first_outside)[row]
+        } else {
+          number
+        }
+    }
+
     for k in 0..16 {
+      invariant every row in 0..16 * group + k { found[row] == search.slot(details[row]) }
+      invariant every row in 0..batch_size {
+        first_outside[row]
+          == if row >= 16 * group + k or search.finds(details[row]) {
+            (old first_outside)[row]
+          } else {
+            number
+          }
+      }
+
       row = 16 * group + k
       slot = slots[group][k] & 15
+      prove slots[group][k] == search.slot_after(4, details[row])
       found[row] = u8(slot)
       is_inside = (details[row] >= lowest) & (details[row] <= highs[Int(slot)])
       first_outside[row] = if is_inside { first_outside[row] } else { number }
@@ -147,43 +310,118 @@ inline fn sort_into_bands(
   }
 }
 
-// Lane k of group g has the row 8k + g, so that one shift brings a group's slots into its lanes.
+// The prices of 64 rows. Lane k of group g has the row 8k + g, so that one shift brings a group's
+// slots into its lanes.
+type Lanes = [[F64; 8]; 8]
+
 inline fn follow(recipe: Recipe, all_slots: [Column<u8>], edit prices: Column<F64>) {
-  for first in 0..batch_size by 64 {
+  claim every row in 0..batch_size {
+    identical(prices[row], recipe.lane_after(recipe.steps.size, all_slots, row))
+  }
+
+  for half in 0..batch_size / 64 {
+    invariant every row in 0..64 * half {
+      identical(prices[row], recipe.lane_after(recipe.steps.size, all_slots, row))
+    }
+
+    first = 64 * half
     var cents = [[recipe.base; 8]; 8]
-    for step in recipe.steps {
-      var slots = [u64(0); 8]
-      for k in 0..8 { slots[k] = all_slots[step.search].load_le64(first + 8 * k) }
-      multipliers = step.multipliers
-      for group in 0..8 {
-        for k in 0..8 {
-          cents[group][k] =
-            multiply(cents[group][k], multipliers[Int((slots[k] >> (8 * group)) & 15)])
+    for count, step in recipe.steps {
+      invariant every g in 0..8 {
+        every j in 0..8 {
+          identical(cents[g][j], recipe.lane_after(count, all_slots, first + 8 * j + g))
         }
       }
 
-      if step.may_overflow {
-        for group in 0..8 {
-          for k in 0..8 {
-            cents[group][k] = if cents[group][k] > F64(max_premium) { 0.0 } else { cents[group][k] }
-          }
-        }
-      }
+      multiply_all(edit cents, step, all_slots[step.search], first)
+      if step.may_overflow { drop_overflows(edit cents) }
     }
 
     for group in 0..8 {
-      for k in 0..8 { prices[first + 8 * group + k] = cents[k][group] }
+      invariant every row in 0..first + 8 * group {
+        identical(prices[row], recipe.lane_after(recipe.steps.size, all_slots, row))
+      }
+
+      for k in 0..8 {
+        invariant every row in 0..first + 8 * group + k {
+          identical(prices[row], recipe.lane_after(recipe.steps.size, all_slots, row))
+        }
+
+        prices[first + 8 * group + k] = cents[k][group]
+      }
     }
   }
 }
 
-// Returns a float that's above the factor, by between 5 and 30 parts in 10^17. That lifts a product
-// which ends in exactly half a cent, so that it rounds up. A price is below 10^11, so the product
-// moves by under 0.00003, which can't lift a fraction of 0.4999 that far.
-fn multiplier(factor: Factor) -> F64 { F64(factor) * 0.000_100_000_000_000_000_018 }
+inline fn multiply_all(edit cents: Lanes, step: Step, found: Column<u8>, first: Size) {
+  require first + 64 <= batch_size
+  claim every g in 0..8 {
+    every j in 0..8 {
+      identical(
+        cents[g][j],
+        multiply((old cents)[g][j], step.multipliers[Int(found[first + 8 * j + g] & 15)]),
+      )
+    }
+  }
 
-// A float from 2^52 to 2^53 has no fraction, so adding this rounds to the nearest cent.
-const no_fraction = 4_503_599_627_370_496.0
+  var slots = [u64(0); 8]
+  for k in 0..8 { slots[k] = found.load_le64(first + 8 * k) }
+  multipliers = step.multipliers
+  for group in 0..8 {
+    invariant every g in 0..8 {
+      every j in 0..8 {
+        identical(
+          cents[g][j],
+          if g < group {
+            multiply((old cents)[g][j], multipliers[Int(found[first + 8 * j + g] & 15)])
+          } else {
+            (old cents)[g][j]
+          },
+        )
+      }
+    }
 
-// `mul_add` adds to the exact product, so there's only one rounding.
-inline fn multiply(cents: F64, by: F64) -> F64 { cents.mul_add(by, no_fraction) - no_fraction }
+    for k in 0..8 {
+      invariant every g in 0..8 {
+        every j in 0..8 {
+          identical(
+            cents[g][j],
+            if g < group or (g == group and j < k) {
+              multiply((old cents)[g][j], multipliers[Int(found[first + 8 * j + g] & 15)])
+            } else {
+              (old cents)[g][j]
+            },
+          )
+        }
+      }
+
+      proof slot_is_in_word(found, first + 8 * k, group)
+      cents[group][k] = multiply(cents[group][k], multipliers[Int((slots[k] >> (8 * group)) & 15)])
+    }
+  }
+}
+
+inline fn drop_overflows(edit cents: Lanes) {
+  claim every g in 0..8 {
+    every j in 0..8 {
+      identical(
+        cents[g][j],
+        if (old cents)[g][j] > F64(max_premium) { 0.0 } else { (old cents)[g][j] },
+      )
+    }
+  }
+
+  for group in 0..8 {
+    for k in 0..8 {
+      cents[group][k] = if cents[group][k] > F64(max_premium) { 0.0 } else { cents[group][k] }
+    }
+  }
+}
+
+fn multiplier(factor: Factor) -> F64 { F64(factor) * 0.000_1 }
+
+// Half a cent, and half of the least that two products can differ by. A price is below 10^11, so a
+// product's error is less than that.
+const half_up = 0.500_05
+
+inline fn multiply(cents: F64, by: F64) -> F64 { cents.mul_add(by, half_up).floor() }

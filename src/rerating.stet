@@ -3,6 +3,7 @@ import ./book { Batch, Layout, Version }
 import ./caps { Limits }
 import ./columns { Row }
 import ./pricing { PriceList, Pricer }
+import ./quotes { Quote }
 import ./rates { Rates }
 import ./renewal { Prices, Renewal }
 import ./renewals { Inputs, Renewals }
@@ -19,26 +20,15 @@ table Basis   | version: Version | year: Str {
 }
 
 // All that can be worked out once for a book, given its header.
-pub type Rerater {
-  pub readonly terms: Terms,
-  pub readonly layout: Layout,
-  pricer: Pricer,
-  searches: List<Search>,  // what each of the pricer's searches was first needed for
-}
-
-type Search { name: Text, basis: Basis }
+pub type Rerater { pub readonly terms: Terms, pub readonly layout: Layout, pricer: Pricer }
 
 pub fn Rerater.new(take terms: Terms, take layout: Layout) -> Rerater {
-  var pricer = Pricer(), searches = List<Search>()
-  for basis in Basis.all {
+  quotes = Basis.all.map(basis => {
     plan = if basis is :old_rates { terms.rates.old_plan } else { terms.rates.new_plan }
-    numbers = pricer.add(plan, plan.tables.map(each => layout.column(each.name, basis.version)))
-    for at, number in numbers {
-      if number == searches.size { searches.push(Search { name: plan.tables[at].name, basis }) }
-    }
-  }
+    Quote { plan, columns: plan.tables.map(each => layout.column(each.name, basis.version)) }
+  })
 
-  Rerater { terms, layout, pricer, searches }
+  Rerater { terms, layout, pricer: Pricer(quotes) }
 }
 
 // Calls `work` on each batch of a piece of the book, once its usual policies are renewed.
@@ -92,7 +82,9 @@ fn Rerating.why_unpriced(self, policy: Row) -> Text {
   number = @prices.first_outside[policy]
   if number == pricing.all_inside { return "a price from the tables is out of range" }
 
-  Search { name, basis } = @rerater.searches[Int(number)]
+  need = @rerater.pricer.needs[Int(number)]
+  basis = Basis.all[need.quote]
+  name = @rerater.pricer.quotes[need.quote].plan.tables[need.at].name
   spelling = @batch.spelling(policy, name, basis.version)
   "{basis.version.prefix}{name} '{spelling}' is outside the {basis.year} tables"
 }

@@ -31,8 +31,9 @@ pub fn Table.add(edit self, band: Band) {
   @bands.insert(at, band)
 }
 
-// Looks up one value, to explain a price. Whole books go through pricing.stet.
-pub fn Table.factor_for(self, value: Value) -> Factor? {
+// Looks up one value, to explain a price. Whole books go through pricing.stet, which is proved to
+// find the same factors.
+pub fn Table.factor_for(self, value: i32) -> Factor? {
   claim every band in @bands {
     if band.low <= value <= band.high { result == band.factor }
   }
@@ -40,6 +41,15 @@ pub fn Table.factor_for(self, value: Value) -> Factor? {
   claim (result is none) == every band in @bands { value < band.low or value > band.high }
 
   @bands.first_where(band => band.low <= value <= band.high)?.factor
+}
+
+pub fn Table.highest_factor(self) -> Factor {
+  claim never panics
+  claim every band in @bands { band.factor <= result }
+
+  var highest: Factor = 1
+  for band in @bands { highest = max(highest, band.factor) }
+  highest
 }
 
 // The tables are in the order that their factors are applied.

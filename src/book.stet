@@ -76,7 +76,11 @@ fn in_header(message: Str) -> Mistake { Mistake { line: 1, message } }
 
 // Returns the column that has this version of a detail, or else the latest version before it.
 pub fn Layout.column(self, name: Str, version: Version) -> Size {
-  found = @details.get(name) else panic("the header has a column for every table")
+  @find_column(name, version) else panic("the header has a column for every table")
+}
+
+pub fn Layout.find_column(self, name: Str, version: Version) -> Size? {
+  found = try @details.get(name)
   match version {
     :last_year => found.last_year
     :updated => found.updated else found.last_year

@@ -132,6 +132,13 @@ pub fn PriceList.new(pricer: Pricer) -> PriceList {
 // Returns none if one of the policy's details is outside any plan's table, or if this price went
 // out of range.
 pub inline fn PriceList.price_of(self, plan: Size, policy: Row) -> Premium? {
+  claim if @first_outside[policy] != all_inside { result is none }
+  claim every cents in 0..=max_premium {
+    if @first_outside[policy] == all_inside and @cents[plan][policy] == F64(cents) {
+      result == Premium.of(cents)
+    }
+  }
+
   if @first_outside[policy] != all_inside { return none }
   Premium.of(@cents[plan][policy].to_int() else panic("a price is a whole number of cents"))
 }

@@ -35,3 +35,17 @@ pub spec fn Quote.price_after(self, count: Int, details: [Column<i32>], policy: 
 pub spec fn Quote.price(self, details: [Column<i32>], policy: Row) -> Premium? {
   @price_after(@columns.size, details, policy)
 }
+
+// Nobody guesses a price for a detail that's outside a table.
+pub proof fn outside_has_no_price(
+  quote: Quote,
+  at: Int,
+  count: Int,
+  details: [Column<i32>],
+  policy: Row,
+) {
+  require 0 <= at < count <= quote.columns.size, quote.factor(at, details, policy) is none
+  claim quote.price_after(count, details, policy) is none
+
+  if at < count - 1 { outside_has_no_price(quote, at, count - 1, details, policy) }
+}

@@ -68,10 +68,11 @@ type Steps { limits: Limits, rise: F64, fall: F64 }
 inline fn ratio(parts: Int) -> F64 { F64(parts) / F64(one) }
 
 pub spec fn Inputs.are_whole(self, row: Row) -> Bool {
-  is_whole(@old_rates[row])
-    and is_whole(@new_rates[row])
-    and is_whole(@new_details[row])
-    and is_whole(@full[row])
+  @first_outside[row] != pricing.all_inside
+    or (is_whole(@old_rates[row])
+      and is_whole(@new_rates[row])
+      and is_whole(@new_details[row])
+      and is_whole(@full[row]))
 }
 
 // Returns none if the policy lacks any of its four prices.
@@ -103,7 +104,7 @@ pub spec fn Renewals.is_small(self, row: Row) -> Bool {
 }
 
 // Whether a row has the amounts that renewal.stet gives, and they're usual ones.
-spec fn Renewals.is_renewed(self, row: Row, inputs: Inputs, limits: Limits) -> Bool {
+pub spec fn Renewals.is_renewed(self, row: Row, inputs: Inputs, limits: Limits) -> Bool {
   inputs.prices(row) is some(prices)
     and renewal.renew(inputs.premiums[row], prices, limits) is some(it)
     and @has(row, it)

@@ -1,12 +1,16 @@
 // Decides what happens to each policy of a batch: it's renewed, or referred to a person.
 import ./book { Batch, Layout, Version }
 import ./caps { Limits }
-import ./columns { Row }
+import ./columns { Row, batch_size }
 import ./pricing { PriceList, Pricer }
 import ./quotes { Quote }
 import ./rates { Rates }
 import ./renewal { Prices, Renewal }
 import ./renewals { Inputs, Renewals }
+import ./tables { Plan }
+import ./whole_floats { whole_is }
+
+part proofs/rerating
 
 // What the administrator supplies, apart from the book.
 pub data Terms { rates: Rates, limits: Limits }
@@ -21,48 +25,124 @@ table Basis   | version: Version | year: Str {
 
 // All that can be worked out once for a book, given its header.
 pub type Rerater { pub readonly terms: Terms, pub readonly layout: Layout, pricer: Pricer }
+  claim @pricer.quotes.size == 4
+  claim is_quote(@pricer.quotes[0], @terms.rates.old_plan, :last_year, @layout)
+  claim is_quote(@pricer.quotes[1], @terms.rates.new_plan, :last_year, @layout)
+  claim is_quote(@pricer.quotes[2], @terms.rates.new_plan, :updated, @layout)
+  claim is_quote(@pricer.quotes[3], @terms.rates.new_plan, :requested, @layout)
 
 pub fn Rerater.new(take terms: Terms, take layout: Layout) -> Rerater {
-  quotes = Basis.all.map(basis => {
-    plan = if basis is :old_rates { terms.rates.old_plan } else { terms.rates.new_plan }
-    Quote { plan, columns: plan.tables.map(each => layout.column(each.name, basis.version)) }
-  })
+  claim identical(result.terms, terms) and identical(result.layout, layout)
 
-  Rerater { terms, layout, pricer: Pricer(quotes) }
+  wanted: List<Quote> = [
+    quote_for(:old_rates, terms.rates, layout),
+    quote_for(:new_rates, terms.rates, layout),
+    quote_for(:new_details, terms.rates, layout),
+    quote_for(:full, terms.rates, layout),
+  ]
+  Rerater { terms, layout, pricer: Pricer(wanted) }
+}
+
+fn quote_for(basis: Basis, rates: Rates, layout: Layout) -> Quote {
+  claim is_quote(
+    result,
+    if basis is :old_rates { rates.old_plan } else { rates.new_plan },
+    basis.version,
+    layout,
+  )
+
+  plan = if basis is :old_rates { rates.old_plan } else { rates.new_plan }
+  Quote { plan, columns: plan.tables.map(each => layout.column(each.name, basis.version)) }
+}
+
+// Whether a quote is for this plan, and looks each table up in that version of its detail.
+spec fn is_quote(quote: Quote, plan: Plan, version: Version, layout: Layout) -> Bool {
+  identical(quote.plan, plan) and every at in 0..plan.tables.size {
+    layout.find_column(plan.tables[at].name, version) == quote.columns[at]
+  }
+}
+
+// A policy's four prices, worked out by hand from the tables.
+pub spec fn Rerater.prices_by_hand(self, batch: Batch, policy: Row) -> Prices? {
+  Prices {
+    old_rates: try @pricer.quotes[0].price(batch.details, policy),
+    new_rates: try @pricer.quotes[1].price(batch.details, policy),
+    new_details: try @pricer.quotes[2].price(batch.details, policy),
+    full: try @pricer.quotes[3].price(batch.details, policy),
+  }
+}
+
+// The renewal that a policy should get, or none if it should be referred.
+pub spec fn Rerater.by_hand(self, batch: Batch, policy: Row) -> Renewal? {
+  renewal.renew(batch.premiums[policy], try @prices_by_hand(batch, policy), @terms.limits)
+}
+
+// Whether a usual policy's amounts and years are the ones that it should get.
+pub spec fn Rerater.agrees_with(self, renewed: Renewals, batch: Batch, policy: Row) -> Bool {
+  policy < batch.size
+    and @by_hand(batch, policy) is some(it)
+    and renewed.has(policy, it)
+    and renewed.is_small(policy)
+    and renewed.is_counted(policy, @terms.limits)
 }
 
 // Calls `work` on each batch of a piece of the book, once its usual policies are renewed.
 pub fn Rerater.for_each_batch(self, piece: [u8], work: fn(Rerating)) {
   var prices = PriceList(@pricer), renewed = Renewals()
   book.for_each_batch(piece, @layout, @terms.rates.names, batch => {
-    prices.fill(@pricer, batch.details)
-    inputs = Inputs {
-      size: batch.size,
-      premiums: batch.premiums,
-      first_outside: prices.first_outside,
-      old_rates: prices.cents[Int(Basis.old_rates)],
-      new_rates: prices.cents[Int(Basis.new_rates)],
-      new_details: prices.cents[Int(Basis.new_details)],
-      full: prices.cents[Int(Basis.full)],
-    }
-
-    renewed.fill(inputs, @terms.limits)
+    @rerate(batch, edit prices, edit renewed)
     work(Rerating { rerater: self, batch, prices, renewals: renewed })
   })
 }
 
+inline fn Rerater.rerate(self, batch: Batch, edit prices: PriceList, edit renewed: Renewals) {
+  claim every policy in 0..batch_size { prices.is_right(@pricer, batch.details, policy) }
+  claim every policy in 0..batch_size {
+    if renewed.usual[policy] != 0 { @agrees_with(renewed, batch, policy) }
+  }
+
+  prices.fill(@pricer, batch.details)
+  inputs = Inputs {
+    size: batch.size,
+    premiums: batch.premiums,
+    first_outside: prices.first_outside,
+    old_rates: prices.cents[Int(Basis.old_rates)],
+    new_rates: prices.cents[Int(Basis.new_rates)],
+    new_details: prices.cents[Int(Basis.new_details)],
+    full: prices.cents[Int(Basis.full)],
+  }
+
+  renewed.fill(inputs, @terms.limits)
+  prove every policy in 0..batch_size {
+    if renewed.usual[policy] != 0 { @agrees_with(renewed, batch, policy) }
+  } by {
+    inputs_are_by_hand(self, batch, prices, inputs, policy)
+  }
+}
+
+// A batch that has been rerated. Every row, letter and total is written from one of these.
 pub type Rerating {
-  rerater: read Rerater,
+  pub readonly rerater: read Rerater,
   pub readonly batch: read Batch,
   prices: read PriceList,
   pub readonly renewals: read Renewals,
 }
+  claim every policy in 0..batch_size { @prices.is_right(@rerater.pricer, @batch.details, policy) }
+  // A usual policy has the renewal that it would get by hand, and the right number of years.
+  claim every policy in 0..batch_size {
+    if @renewals.usual[policy] != 0 { @rerater.agrees_with(@renewals, @batch, policy) }
+  }
 
 // A referral has no price, only its reason.
 pub type Outcome = renewed(Renewal) | referred(Text)
 
 // Works out one policy by itself, whether or not it's a usual one.
 pub inline fn Rerating.outcome(self, policy: Row) -> Outcome {
+  claim match result {
+    :renewed(it) => @rerater.by_hand(@batch, policy) == it
+    :referred(_) => @rerater.by_hand(@batch, policy) is none
+  }
+
   prices = @prices_of(policy) else return :referred(@why_unpriced(policy))
   renewed = renewal.renew(@batch.premiums[policy], prices, @rerater.terms.limits)
     else return :referred("the premium would be out of range")
@@ -70,6 +150,9 @@ pub inline fn Rerating.outcome(self, policy: Row) -> Outcome {
 }
 
 inline fn Rerating.prices_of(self, policy: Row) -> Prices? {
+  claim result == @rerater.prices_by_hand(@batch, policy)
+
+  proof prices_are_by_hand(@rerater, @batch, @prices, policy)
   Prices {
     old_rates: try @prices.price_of(Int(Basis.old_rates), policy),
     new_rates: try @prices.price_of(Int(Basis.new_rates), policy),
@@ -87,4 +170,54 @@ fn Rerating.why_unpriced(self, policy: Row) -> Text {
   name = @rerater.pricer.quotes[need.quote].plan.tables[need.at].name
   spelling = @batch.spelling(policy, name, basis.version)
   "{basis.version.prefix}{name} '{spelling}' is outside the {basis.year} tables"
+}
+
+// The harms that must never happen. These are worded from the customer's side, about the numbers
+// that a usual row is written from. `renewal.renew` has the same claims for the other rows.
+pub proof fn usual_rows_keep_the_rules(rerated: Rerating, policy: Row) {
+  require rerated.renewals.usual[policy] != 0
+
+  spec row = rerated.renewals
+  spec paid = Int(row.amount(:old_premium, policy))
+  spec due = Int(row.amount(:new_premium, policy))
+  spec requested = row.amount(:requested, policy)
+  spec full_price = row.amount(:full_price, policy)
+
+  // What the policy would cost with no cap and no request.
+  spec price = paid
+    + row.amount(:earlier_caps, policy)
+    + row.amount(:rates, policy)
+    + row.amount(:details, policy)
+
+  claim paid == rerated.batch.premiums[policy] and row.amount(:change, policy) == due - paid
+  claim price + row.amount(:cap, policy) + requested == due
+  claim rerated.rerater.terms.limits.allow(paid, due - requested)
+  claim min(paid, price) <= due - requested <= max(paid, price)
+  claim Int(requested).sign() == (full_price - price).sign()
+  claim (due * price - (due - requested) * full_price).abs() < price
+
+  spec prices = rerated.rerater.prices_by_hand(rerated.batch, policy) else never
+  spec limits = rerated.rerater.terms.limits
+  spec it = renewal.renew(rerated.batch.premiums[policy], prices, limits) else never
+  prove price == prices.new_details and full_price == prices.full and due == it.new_premium
+  prove due - requested == limits.step(it.old_premium, prices.new_details)
+}
+
+// If a detail is in none of its table's bands, the policy is referred, and gets no usual row.
+pub proof fn outside_is_referred(rerated: Rerating, policy: Row, basis: Int, at: Int) {
+  require 0 <= basis < 4
+
+  spec quote = rerated.rerater.pricer.quotes[basis]
+
+  require 0 <= at < quote.columns.size, quote.columns[at] < rerated.batch.details.size
+
+  spec value = rerated.batch.details[quote.columns[at]][policy]
+
+  require every band in quote.plan.tables[at].bands { value < band.low or value > band.high }
+
+  claim rerated.renewals.usual[policy] == 0
+  claim if rerated.outcome(policy) returns outcome { outcome is :referred(_) }
+
+  quotes.outside_has_no_price(quote, at, quote.columns.size, rerated.batch.details, policy)
+  prove rerated.rerater.by_hand(rerated.batch, policy) is none by { cases basis }
 }

@@ -1,6 +1,8 @@
 // Amounts, factors and percentages. Each is a whole number of its smallest unit, so none is ever
 // rounded by accident.
 
+part proofs/money
+
 pub const max_premium = 99_999_999_999
 
 // A factor of 1, and also 100%.
@@ -36,8 +38,17 @@ inline fn parse_fixed(text: [u8], places: Places) -> Int? {
   units.checked_add((try digits.parse_digits(10)) * powers_of_ten[places - digits.size])
 }
 
-// Writes -1205 as "-12.05".
+// What an amount's text should be, such as "-12.05" for -1205.
+pub spec fn spelled(cents: Int) -> [u8] {
+  size = cents.abs()
+  (if cents < 0 { "-" } else { "" })
+    + decimal(size / 100)
+    + ['.', u8('0' + size / 10 % 10), u8('0' + size % 10)]
+}
+
 pub fn cents_text(cents: i128) -> Text {
+  claim result == spelled(cents)
+
   sign = if cents < 0 { "-" } else { "" }
   "{sign}{cents.abs() / 100}.{Int(cents.abs() % 100).zero_pad(2)}"
 }
@@ -66,27 +77,54 @@ const last_digits = List<u32>.filled_by(1000, n => cents_text(n).bytes.load_le32
 pub inline fn store_cents(edit out: [u8], start: Size, cents: Amount) -> Size {
   require start + max_amount_size <= out.size
   claim start < result <= start + max_amount_size
+  claim out[start..result] == spelled(cents)
+  claim out[..start] == (old out)[..start]
 
+  proof spelling_has_bytes(cents)
   out[start] = '-'
   at = start + Int(cents < 0)
   size = u64(cents.abs())
   if size < 10_000_000 {
-    return store_without_zeros(edit out, at, last_eight(size), 8)
+    word = last_eight(size)
+    prove zeros_in(word) == 8 - spelled_size(size)
+    end = store_without_zeros(edit out, at, word, 8)
+    prove every i in at..end { out[i] == byte_before(size, end - 1 - i) }
+    return end
   }
 
-  next = store_without_zeros(edit out, at, four_digits[Int(size / 10_000_000)], 4)
-  out.store_le64(next, last_eight(size % 10_000_000))
+  high = four_digits[Int(size / 10_000_000)]
+  low = last_eight(size % 10_000_000)
+  proof tables_have_digits(Int(size / 10_000_000), 0)
+  prove every k in 0..4 { byte_of(high, k) == byte_before(size, 11 - k) } by { cases k }
+  prove every k in 0..8 { byte_of(low, k) == byte_before(size, 7 - k) } by { cases k }
+  prove zeros_in(high) == 12 - spelled_size(size)
+  next = store_without_zeros(edit out, at, high, 4)
+  out.store_le64(next, low)
+  prove every i in next..next + 8 { out[i] == byte_of(low, i - next) }
+  prove every i in at..next + 8 { out[i] == byte_before(size, next + 7 - i) }
   next + 8
 }
 
 // Returns the bytes of "00000.00" to "99999.99".
 inline fn last_eight(cents: u64) -> u64 {
+  proved require cents < 10_000_000
+  claim every k in 0..8 { byte_of(result, k) == byte_before(cents, 7 - k) } by { cases k }
+
+  proof tables_have_digits(Int(cents / 1000), Int(cents % 1000))
   u64(four_digits[Int(cents / 1000)]) | (u64(last_digits[Int(cents % 1000)]) << 32)
 }
 
 // Stores the `size` bytes of a word, apart from any zeros that its first four begin with.
 inline fn store_without_zeros(edit out: [u8], at: Size, word: u64, size: Size) -> Size {
+  proved require 4 <= size <= 8, at + 8 <= out.size
+  claim result == at + size - zeros_in(word)
+  claim every i in at..result { out[i] == byte_of(word, size - (result - i)) }
+  claim every i in 0..at { out[i] == (old out)[i] }
+
   zeros = (u32.wrap(word) ^ 0x3030_3030).trailing_zeros() / 8
+  proof zeros_are_counted(word)
+  proof shift_moves_bytes(word, zeros)
   out.store_le64(at, word >> (8 * zeros))
+  prove every i in at..at + 8 { out[i] == byte_of(word >> (8 * zeros), i - at) }
   at + size - zeros
 }

@@ -6,8 +6,11 @@
 // excess.
 import masks
 import ./columns { Column, Row, RowCount, batch_size }
-import ./renewals { Renewals, amount_count, never_there }
+import ./money { byte_before, spelled_size }
+import ./renewals { Renewals, amount_count, least_usual, most_usual, never_there }
 import ./unquoted { Unquoted, padding, text_size }
+
+part proofs/usual_rows
 
 pub type UsualRows {
   words: [[u8; 8 * batch_size]; amount_count] = [[0; 8 * batch_size]; amount_count],
@@ -107,47 +110,143 @@ fn pairs_at(at: Size) -> [u16; 16] {
 // usual gives nonsense, which is why the arithmetic wraps.
 inline fn spell(cents: [i32], edit words: [u8]) -> [u16; lanes] {
   require cents.size == lanes, words.size == 8 * lanes
+  claim every k in 0..lanes {
+    if is_usual(cents[k]) {
+      has_word(words, k, cents[k]) and result[k] == spelled_size(cents[k])
+    }
+  }
 
   var tens = [u16(0); lanes], rest = [u16(0); lanes], signs = [u16(0); lanes]
   for k in 0..lanes {
-    // This divides by 1000 in narrow lanes. The guess is either right or one too low.
-    size = u32.wrap(max(cents[k], 0 -% cents[k]))
-    guess = multiply_high(u16.wrap(size >> 8), 16_777)
-    left = u16.wrap(size) -% guess *% 1000
-    tens[k] = if left >= 1000 { guess + 1 } else { guess }
-    rest[k] = if left >= 1000 { left - 1000 } else { left }
+    invariant every j in 0..k {
+      if is_usual(cents[j]) {
+        tens[j] == Int(cents[j]).abs() / 1000
+          and rest[j] == Int(cents[j]).abs() % 1000
+          and signs[j] == Int(cents[j] < 0)
+      }
+    }
+
+    (tens[k], rest[k]) = split_at_ten(cents[k])
     signs[k] = u16(cents[k] < 0)
   }
 
   var pairs = [[u16(0); lanes]; 4], sizes = [u16(0); lanes]
   for k in 0..lanes {
-    digits = u16(tens[k] >= 1) + u16(tens[k] >= 10) + u16(tens[k] >= 100) + u16(tens[k] >= 1000)
-    prefix = Int((digits +% 5 *% signs[k]) & 15)
-    thousands = hundreds_in(tens[k])
-    units = hundreds_in(rest[k])
-    pairs[0][k] = two_digits(thousands) +% first_pairs[prefix]
-    pairs[1][k] = two_digits(tens[k] -% 100 *% thousands) +% second_pairs[prefix]
-    pairs[2][k] = units +% "0.".bytes.load_le16(0)
-    pairs[3][k] = two_digits(rest[k] -% 100 *% units) +% "00".bytes.load_le16(0)
-    sizes[k] = digits +% signs[k] +% 4
+    invariant every j in 0..k {
+      if is_usual(cents[j]) {
+        has_pairs([pairs[0][j], pairs[1][j], pairs[2][j], pairs[3][j]], cents[j])
+          and sizes[j] == spelled_size(cents[j])
+      }
+    }
+
+    (four, size) = pairs_for(tens[k], rest[k], signs[k], proof_only(cents[k]))
+    (pairs[0][k], pairs[1][k], pairs[2][k], pairs[3][k]) = (four[0], four[1], four[2], four[3])
+    sizes[k] = size
   }
 
-  for part in 0..4 {
-    var in_order = [u16(0); lanes]
-    for k in 0..lanes { in_order[k] = pairs[k % 4][8 * part + k / 4] }
-    for k in 0..lanes { words.store_le16(2 * (lanes * part + k), in_order[k]) }
+  interleave(pairs, edit words)
+  prove every k in 0..lanes {
+    if is_usual(cents[k]) { has_word(words, k, cents[k]) }
+  } by {
+    prove every at in 8 * k..8 * k + 8 { words[at] == padded_byte(cents[k], at - 8 * k) } by {
+      spec part = at / 2 % 4
+      prove pairs[part][k] == [pairs[0][k], pairs[1][k], pairs[2][k], pairs[3][k]][part]
+      prove words[at] == byte_in(pairs, at)
+    }
   }
 
   sizes
 }
 
+// Returns an amount's size in tens, and the cents that are left.
+inline fn split_at_ten(cents: i32) -> (u16, u16) {
+  claim if is_usual(cents) {
+    result.0 == Int(cents).abs() / 1000 and result.1 == Int(cents).abs() % 1000
+  }
+
+  // This divides by 1000 in narrow lanes. The guess is either right or one too low.
+  size = u32.wrap(max(cents, 0 -% cents))
+  guess = multiply_high(u16.wrap(size >> 8), 16_777)
+  left = u16.wrap(size) -% guess *% 1000
+  prove if is_usual(cents) {
+    size == Int(cents).abs() and guess == Int(size) / 256 * 16_777 / 65_536
+  }
+
+  prove if is_usual(cents) { 0 <= size - 1000 * guess < 2000 }
+  prove if is_usual(cents) { left == size - 1000 * guess }
+  (if left >= 1000 { guess + 1 } else { guess }, if left >= 1000 { left - 1000 } else { left })
+}
+
+// Returns an amount's word as four pairs of bytes, and the size of its text.
+inline fn pairs_for(tens: u16, rest: u16, sign: u16, cents: ProofOnly<i32>) -> ([u16; 4], u16) {
+  spec is_split = is_usual(cents)
+    and tens == Int(cents).abs() / 1000
+    and rest == Int(cents).abs() % 1000
+    and sign == Int(cents < 0)
+  claim if is_split {
+    has_pairs(result.0, cents) and result.1 == spelled_size(cents)
+  }
+
+  digits = u16(tens >= 1) + u16(tens >= 10) + u16(tens >= 100) + u16(tens >= 1000)
+  prefix = Int((digits +% 5 *% sign) & 15)
+  thousands = hundreds_in(tens)
+  units = hundreds_in(rest)
+  pairs = [
+    two_digits(thousands) +% first_pairs[prefix],
+    two_digits(tens -% 100 *% thousands) +% second_pairs[prefix],
+    units +% "0.".bytes.load_le16(0),
+    two_digits(rest -% 100 *% units) +% "00".bytes.load_le16(0),
+  ]
+  proof if is_split {
+    spec size = Int(cents).abs()
+    prove prefix == digits + 5 * sign and digits + sign + 4 == spelled_size(cents) and prefix <= 8
+    prove thousands == size / 100_000 and tens -% 100 *% thousands == size / 1000 % 100
+    prove units == size / 100 % 10 and rest -% 100 *% units == size % 100
+    prove two_digits(thousands) == size / 1_000_000 + 256 * (size / 100_000 % 10)
+    prove two_digits(tens -% 100 *% thousands) == size / 10_000 % 10 + 256 * (size / 1000 % 10)
+    prove two_digits(rest -% 100 *% units) == size / 10 % 10 + 256 * (size % 10)
+    prove pairs[0] == padded_byte(cents, 0) + 256 * padded_byte(cents, 1) by { cases prefix }
+    prove pairs[1] == padded_byte(cents, 2) + 256 * padded_byte(cents, 3) by { cases prefix }
+    prove pairs[2] == padded_byte(cents, 4) + 256 * padded_byte(cents, 5)
+    prove pairs[3] == padded_byte(cents, 6) + 256 * padded_byte(cents, 7)
+  }
+
+  (pairs, digits +% sign +% 4)
+}
+
+// Stores each lane's four pairs together.
+inline fn interleave(pairs: [[u16; lanes]; 4], edit words: [u8]) {
+  require words.size == 8 * lanes
+  claim every at in 0..8 * lanes { words[at] == byte_in(pairs, at) }
+
+  for part in 0..4 {
+    invariant every at in 0..2 * lanes * part { words[at] == byte_in(pairs, at) }
+
+    var in_order = [u16(0); lanes]
+    for k in 0..lanes { in_order[k] = pairs[k % 4][8 * part + k / 4] }
+    for k in 0..lanes {
+      invariant every at in 0..2 * (lanes * part + k) { words[at] == byte_in(pairs, at) }
+
+      spec first = 2 * (lanes * part + k)
+      prove byte_in(pairs, first) == in_order[k] % 256
+        and byte_in(pairs, first + 1) == in_order[k] / 256
+      words.store_le16(2 * (lanes * part + k), in_order[k])
+    }
+  }
+}
+
 inline fn multiply_high(a: u16, b: u16) -> u16 { u16((u32(a) * u32(b)) >> 16) }
 
-// This is exact for any number below 43,699.
-inline fn hundreds_in(number: u16) -> u16 { multiply_high(number, 5243) >> 3 }
+inline fn hundreds_in(number: u16) -> u16 {
+  claim if number < 10_000 { result == number / 100 }
+
+  multiply_high(number, 5243) >> 3
+}
 
 // Returns the tens of a number below 100 in the low byte, and its units in the high one.
 inline fn two_digits(number: u16) -> u16 {
+  claim if number < 100 { result == number / 10 + 256 * (number % 10) }
+
   tens = multiply_high(number, 6554)
   (number <<% 8) -% tens *% (10 * 256 - 1)
 }

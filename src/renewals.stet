@@ -46,6 +46,9 @@ pub inline fn Renewals.amount(self, which: Amount, policy: Row) -> i32 {
 
 // Returns the first row from `first` on that isn't a usual policy.
 pub inline fn Renewals.end_of_usual(self, first: Row) -> RowCount {
+  claim first <= result and every row in first..result { @usual[row] != 0 }
+  claim result == batch_size or @usual[result] == 0
+
   first + @usual[first..].find_or_end(0)
 }
 
@@ -97,6 +100,13 @@ pub spec fn Renewals.has(self, row: Row, it: Renewal) -> Bool {
     and @amount(:cap, row) == it.cap
     and @amount(:requested, row) == it.requested
     and @amount(:full_price, row) == it.full_price
+}
+
+pub spec fn Renewals.amounts_of(self, row: Row) -> [Int] {
+  claim result.size == amount_count
+  claim every which in 0..amount_count { result[which] == @amounts[which][row] }
+
+  @amounts.map(column => Int(column[row]))
 }
 
 pub spec fn Renewals.is_small(self, row: Row) -> Bool {

@@ -1,5 +1,4 @@
 // Writes the renewals as CSV, with one row for each row of the book.
-import ./caps { Limits }
 import ./columns { Row }
 import ./money
 import ./renewal { Renewal }
@@ -15,37 +14,38 @@ pub data Rows { csv: List<u8>, totals: Summary }
 pub fn rows(piece: [u8], rerater: Rerater) -> Rows {
   var made = Rows { csv: [], totals: Summary() }, usual = UsualRows()
   made.csv.reserve(piece.size + piece.size / 8)
-  rerater.for_each_batch(piece, rerated => {
-    batch = rerated.batch
-    renewed = rerated.renewals
-    usual.fill(renewed, batch.size)
-    made.totals.add_usual(renewed)
-    var policy: Size = 0
-    while policy < batch.size {
-      end = renewed.end_of_usual(policy)
-      if end == policy {
-        made.add(rerated, policy, rerater.terms.limits)
-        policy += 1
-      } else if batch.unquoted_cells() is some(cells) {
-        usual.write_all(edit made.csv, policy, end, cells, rerater.layout.id)
-        policy = end
-      } else {
-        write_cell(edit made.csv, batch.id(policy))
-        usual.write_tail(edit made.csv, policy)
-        policy += 1
-      }
-    }
-  })
-
+  rerater.for_each_batch(piece, rerated => made.add_batch(rerated, edit usual))
   made
 }
 
+inline fn Rows.add_batch(edit self, rerated: Rerating, edit usual: UsualRows) {
+  batch = rerated.batch
+  renewed = rerated.renewals
+  usual.fill(renewed, batch.size)
+  @totals.add_usual(renewed)
+  var policy: Size = 0
+  while policy < batch.size {
+    end = renewed.end_of_usual(policy)
+    if end == policy {
+      @add(rerated, policy)
+      policy += 1
+    } else if batch.unquoted_cells() is some(cells) {
+      usual.write_all(edit @csv, policy, end, cells, rerated.rerater.layout.id, proof_only(renewed))
+      policy = end
+    } else {
+      write_cell(edit @csv, batch.id(policy))
+      usual.write_tail(edit @csv, policy, proof_only(renewed))
+      policy += 1
+    }
+  }
+}
+
 // Works out and writes one policy by itself.
-fn Rows.add(edit self, rerated: Rerating, policy: Row, limits: Limits) {
+fn Rows.add(edit self, rerated: Rerating, policy: Row) {
   write_cell(edit @csv, rerated.batch.id(policy))
   match rerated.outcome(policy) {
     :renewed(renewed) => {
-      years = limits.years_to_reach(renewed.new_premium, renewed.full_price)
+      years = rerated.rerater.terms.limits.years_to_reach(renewed.new_premium, renewed.full_price)
       write_renewal(edit @csv, renewed, years)
       @totals.add_renewal(renewed, years)
     }

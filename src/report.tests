@@ -1,14 +1,16 @@
 import sim
 import ./book { Layout }
+import ./caps { Limits }
 import ./rerating { Terms }
 import ./samples
 import ./rates
+import ./renewals
 
 // Has every policy written by itself, through the proved functions.
 fn rows_one_by_one(piece: [u8], rerater: Rerater) -> Rows {
   var made = Rows { csv: [], totals: Summary() }
   rerater.for_each_batch(piece, rerated => {
-    for policy in 0..rerated.batch.size { made.add(rerated, policy, rerater.terms.limits) }
+    for policy in 0..rerated.batch.size { made.add(rerated, policy) }
   })
 
   made
@@ -45,4 +47,11 @@ test "rows are the same whether they're written together or one by one" (
 test "a wait of five digits fits in its word" {
   dear = samples.rates_from(samples.old_rates, samples.new_rates.replace("520.00", "7999.99"))
   expect_same_rows("a,100,1,,north,500,\n", Limits { increase: 1, decrease: 1 }, dear)
+}
+
+test "the longest waits of all fit too" {
+  slowest = Limits { increase: 1, decrease: 1 }
+  for (from, to) in [(100_00, renewals.most_usual), (renewals.most_usual, 99_99)] {
+    expect slowest.years_to_reach(from, to) is some(years) and years < 100_000
+  }
 }

@@ -39,6 +39,11 @@ pub fn Unquoted.new(width: Size) -> Unquoted {
   Unquoted { starts: List.filled(width + 1, [u16(0); batch_size]) }
 }
 
+// A cell, given where it and the next one start.
+pub spec fn cell_between(text: [u8; text_size], start: u16, next: u16) -> [u8] {
+  if start < next { text[padding + start..padding + next - 1] } else { [] }
+}
+
 pub inline fn Unquoted.cell(self, row: Row, column: Size) -> [u8] {
   @text[padding + Int(@starts[column][row])..padding + Int(@starts[column + 1][row]) - 1]
 }

@@ -6,9 +6,10 @@
 // excess.
 import masks
 import ./columns { Column, Row, RowCount, batch_size }
-import ./money { byte_before, spelled_size }
+import ./money { byte_before, spelled, spelled_size }
 import ./renewals { Renewals, amount_count, least_usual, most_usual, never_there }
-import ./unquoted { Unquoted, padding, text_size }
+import ./row_text
+import ./unquoted { Unquoted, cell_between, padding, text_size }
 
 part proofs/usual_rows
 
@@ -31,52 +32,200 @@ const reach = 256 + 16
 
 const lanes = 32
 
+// Whether a policy's amounts and years are ones that this module can write.
+pub spec fn can_write(batch: Renewals, row: Row) -> Bool {
+  batch.is_small(row) and batch.years[row] >= never_there
+}
+
+// Whether the words for a policy's row have been made.
+pub spec fn UsualRows.is_ready(self, batch: Renewals, row: Row) -> Bool {
+  can_write(batch, row)
+    and has_cells(@words, @offsets, batch, amount_count, row)
+    and has_tail(@endings, @tail_sizes, @offsets[amount_count - 1], batch.years[row], row)
+}
+
 pub simd fn UsualRows.fill(edit self, batch: Renewals, size: RowCount) {
+  claim every row in 0..size {
+    if can_write(batch, row) { @is_ready(batch, row) }
+  }
+
   for group in 0..size.ceil_div(lanes) {
-    first = lanes * group
-    var offsets = [u16(status.size - 8); lanes], which: Size = 0
-    while which < amount_count {
-      sizes = spell(
-        batch.amounts[which][first..first + lanes],
-        edit @words[which][8 * first..][..8 * lanes],
-      )
-      for k in 0..lanes { offsets[k] +%= sizes[k] +% 1 }
-      edit column = @offsets[which]
-      for k in 0..lanes { column[first + k] = u8.wrap(offsets[k]) }
-      which += 1
+    invariant every row in 0..lanes * group {
+      if can_write(batch, row) { @is_ready(batch, row) }
     }
 
-    var ending_sizes = [u8(0); lanes]
+    @spell_amounts(batch, lanes * group)
+    @spell_years(batch.years, lanes * group)
+  }
+}
+
+inline fn UsualRows.spell_amounts(edit self, batch: Renewals, first: Size) {
+  require first + lanes <= batch_size
+  proved require every row in 0..first {
+    if can_write(batch, row) { has_cells(@words, @offsets, batch, amount_count, row) }
+  }
+
+  claim every row in 0..first + lanes {
+    if can_write(batch, row) { has_cells(@words, @offsets, batch, amount_count, row) }
+  }
+
+  claim every row in 0..first {
+    @offsets[amount_count - 1][row] == (old @offsets)[amount_count - 1][row]
+  }
+
+  var offsets = [u16(status.size - 8); lanes], which: Size = 0
+  while which < amount_count {
+    invariant which <= amount_count
+    invariant every w in 0..amount_count {
+      every at in 0..8 * first { @words[w][at] == (old @words)[w][at] }
+    }
+
+    invariant every w in 0..amount_count {
+      every row in 0..first { @offsets[w][row] == (old @offsets)[w][row] }
+    }
+
+    invariant every row in first..first + lanes {
+      if can_write(batch, row) {
+        has_cells(@words, @offsets, batch, which, row)
+          and offsets[row - first] == cells_size(batch, which, row)
+      }
+    }
+
+    spec before = self
+    sizes = spell(
+      batch.amounts[which][first..first + lanes],
+      edit @words[which][8 * first..][..8 * lanes],
+    )
+    spec earlier = offsets
     for k in 0..lanes {
-      // A longer wait gets the wrong entry here, and is put right below.
-      entry = Int((batch.years[first + k] -% never_there) & 15)
-      @endings[first + k] = short_waits.words[entry]
-      ending_sizes[k] = short_waits.sizes[entry]
+      invariant every j in 0..lanes {
+        offsets[j] == if j < k { earlier[j] +% (sizes[j] +% 1) } else { earlier[j] }
+      }
+
+      offsets[k] +%= sizes[k] +% 1
     }
 
-    for k in 0..lanes {
-      @tail_sizes[first + k] = u8.wrap(offsets[k]) +% 8 +% ending_sizes[k]
+    store_offsets(edit @offsets[which], first, offsets)
+    prove every row in first..first + lanes {
+      if can_write(batch, row) {
+        has_cells(@words, @offsets, batch, which + 1, row)
+          and offsets[row - first] == cells_size(batch, which + 1, row)
+      }
+    } by {
+      spec cents = batch.amounts[which][row]
+      prove is_usual(cents)
+        and has_word(@words[which][8 * first..][..8 * lanes], row - first, cents)
+      prove every at in 8 * row..8 * row + 8 {
+        @words[which][at] == padded_byte(cents, at - 8 * row)
+      } by {
+        prove @words[which][at] == @words[which][8 * first..][..8 * lanes][at - 8 * first]
+      }
+
+      prove offsets[row - first] == cells_size(batch, which + 1, row)
+      prove @offsets[which][row] == u8.wrap(offsets[row - first])
+      prove has_cells(before.words, before.offsets, batch, which, row)
+      prove every w in 0..which { @offsets[w][row] == before.offsets[w][row] }
     }
 
-    var long_waits = u64(masks.bitmask_x32(k => batch.years[first + k] - never_there > 15))
-    while long_waits != 0 {
-      row = first + masks.first_set_bit(long_waits)
-      (word, size_of_ending) = ending_for(batch.years[row])
-      @endings[row] = word
-      @tail_sizes[row] = @offsets[amount_count - 1][row] +% 8 +% size_of_ending
-      long_waits = masks.clear_first_set_bit(long_waits)
+    which += 1
+  }
+}
+
+inline fn store_offsets(edit column: Column<u8>, first: Size, offsets: [u16; lanes]) {
+  require first + lanes <= batch_size
+  claim every row in 0..first { column[row] == (old column)[row] }
+  claim every row in first..first + lanes { column[row] == u8.wrap(offsets[row - first]) }
+
+  for k in 0..lanes { column[first + k] = u8.wrap(offsets[k]) }
+}
+
+inline fn UsualRows.spell_years(edit self, years: Column<i32>, first: Size) {
+  require first + lanes <= batch_size
+  claim every row in 0..first {
+    @endings[row] == (old @endings)[row] and @tail_sizes[row] == (old @tail_sizes)[row]
+  }
+
+  claim every row in first..first + lanes {
+    if years[row] >= never_there {
+      has_tail(@endings, @tail_sizes, @offsets[amount_count - 1], years[row], row)
     }
+  }
+
+  var ending_sizes = [u8(0); lanes]
+  for k in 0..lanes {
+    invariant every row in 0..first { @endings[row] == (old @endings)[row] }
+    invariant every row in first..first + k {
+      if never_there <= years[row] < 15 {
+        is_ending(@endings[row], ending_sizes[row - first], years[row])
+      }
+    }
+
+    // A longer wait gets the wrong entry here, and is put right below.
+    entry = Int((years[first + k] -% never_there) & 15)
+    proof short_waits_are_right(entry)
+    prove if never_there <= years[first + k] < 15 { entry == years[first + k] + 1 }
+    @endings[first + k] = short_waits.words[entry]
+    ending_sizes[k] = short_waits.sizes[entry]
+  }
+
+  for k in 0..lanes {
+    invariant every row in 0..first { @tail_sizes[row] == (old @tail_sizes)[row] }
+    invariant every row in first..first + k {
+      @tail_sizes[row] == @offsets[amount_count - 1][row] +% 8 +% ending_sizes[row - first]
+    }
+
+    @tail_sizes[first + k] = @offsets[amount_count - 1][first + k] +% 8 +% ending_sizes[k]
+  }
+
+  var long_waits = u64(masks.bitmask_x32(k => years[first + k] >= 15))
+  while long_waits != 0 {
+    invariant every k in lanes..64 { not has_bit(long_waits, k) }
+    invariant every row in 0..first {
+      @endings[row] == (old @endings)[row] and @tail_sizes[row] == (old @tail_sizes)[row]
+    }
+
+    invariant every row in first..first + lanes {
+      if years[row] >= never_there and not has_bit(long_waits, row - first) {
+        has_tail(@endings, @tail_sizes, @offsets[amount_count - 1], years[row], row)
+      }
+    }
+
+    row = first + masks.first_set_bit(long_waits)
+    (word, size_of_ending) = ending_for(years[row])
+    @endings[row] = word
+    @tail_sizes[row] = @offsets[amount_count - 1][row] +% 8 +% size_of_ending
+    long_waits = masks.clear_first_set_bit(long_waits)
   }
 }
 
 // Returns a word that begins with the years and the empty reason, and their size. The rest of it is
-// commas. No usual policy takes 100,000 years, so they fit.
+// commas.
 fn ending_for(years: i32) -> (u64, u8) {
-  if years == never_there { return (",never,\n".bytes.load_le64(0), 8) }
+  require never_there <= years < 100_000  // No usual policy takes that long.
+  claim is_ending(result.0, result.1, years)
+
+  if years == never_there {
+    proof short_waits_are_right(0)
+    return (",never,\n".bytes.load_le64(0), 8)
+  }
+
   var word = ",\n,,,,,,".bytes.load_le64(0), size: u8 = 3, left = u32(years)
+  spec var done: [u8] = ",\n"
   loop {
+    invariant decimal(years) + ",\n" == decimal(left) + done
+    invariant size == done.size + 1
+      and 3 <= size <= 7
+      and left < [100_000, 10_000, 1000, 100, 10][size - 3]
+    invariant starts_word(word, done)
+
+    proof byte_goes_in_front(word, done, u8('0' + left % 10))
+    spec done = [u8('0' + left % 10)] + done
     (word, size, left) = ((word <<% 8) | ('0' + left % 10), size + 1, left / 10)
-    if left == 0 { return ((word <<% 8) | ',', size) }
+    if left == 0 {
+      proof byte_goes_in_front(word, done, ',')
+      prove row_text.ending(years) == [','] + done
+      return ((word <<% 8) | ',', size)
+    }
   }
 }
 
@@ -251,6 +400,27 @@ inline fn two_digits(number: u16) -> u16 {
   (number <<% 8) -% tens *% (10 * 256 - 1)
 }
 
+// The rows of the policies from `first` to `end`.
+pub spec fn rows_text(
+  batch: Renewals,
+  first: Row,
+  end: Int,
+  text: [u8; text_size],
+  id_starts: Column<u16>,
+  id_ends: Column<u16>,
+) -> [u8] {
+  require first <= end <= batch_size
+
+  if end == first { return [] }
+  rows_text(batch, first, end - 1, text, id_starts, id_ends)
+    + cell_between(text, id_starts[end - 1], id_ends[end - 1])
+    + tail_of(batch, end - 1)
+}
+
+pub spec fn tail_of(batch: Renewals, row: Row) -> [u8] {
+  row_text.renewed(batch.amounts_of(row), batch.years[row])
+}
+
 // Adds the rows of these policies, which all have to be usual.
 pub simd fn UsualRows.write_all(
   self,
@@ -259,7 +429,20 @@ pub simd fn UsualRows.write_all(
   end: RowCount,
   cells: Unquoted,
   id_column: Size,
+  batch: ProofOnly<Renewals>,
 ) {
+  require first <= end, id_column + 1 < cells.starts.size
+  proved require every row in first..end { @is_ready(batch, row) }
+  claim out
+    == old out + rows_text(
+      batch,
+      first,
+      end,
+      cells.text,
+      cells.starts[id_column],
+      cells.starts[id_column + 1],
+    )
+
   starts = cells.starts[id_column]
   ends = cells.starts[id_column + 1]
   var longest: u16 = 0
@@ -267,7 +450,7 @@ pub simd fn UsualRows.write_all(
 
   start = out.size
   out.grow_by((end - first) * (Int(longest) + max_tail) + 16 + reach, ',')
-  size = @store_rows(edit out[start..], first, end, cells.text, starts, ends)
+  size = @store_rows(edit out[start..], first, end, cells.text, starts, ends, batch)
   out.truncate(start + size)
 }
 
@@ -279,43 +462,110 @@ fn UsualRows.store_rows(
   text: [u8; text_size],
   id_starts: Column<u16>,
   id_ends: Column<u16>,
+  batch: ProofOnly<Renewals>,
 ) -> Size {
+  proved require first <= end, every row in first..end { @is_ready(batch, row) }
+  proved require every at in 0..room.size { room[at] == ',' }
+  claim result <= room.size
+    and room[..result] == rows_text(batch, first, end, text, id_starts, id_ends)
+
   var at: Size = 0
   for row in first..end {
+    invariant at <= room.size
+      and room[..at] == rows_text(batch, first, row, text, id_starts, id_ends)
+    invariant every i in at..room.size { room[i] == ',' }
+
+    spec done = room[..at]
     start = padding + Int(id_starts[row])
-    size = Int(id_ends[row] -% id_starts[row]) - 1
-    room[at..at + 16].copy_from(text[start..start + 16])
-    var copied = 16
-    while copied < size {
-      room[at + copied..][..16].copy_from(text[start + copied..][..16])
-      copied += 16
+    size = Size(Int(id_ends[row]) - Int(id_starts[row]) - 1)
+    copy_id(edit room, at, text, start, size)
+    at += size
+    spec with_id = room[..at]
+    prove with_id == done + text[start..start + size]
+    tail = @store_tail(edit room[at..at + reach], row, batch)
+    prove room[..at] == with_id and room[at..at + tail] == tail_of(batch, row)
+    prove room[..at + tail] == with_id + tail_of(batch, row)
+    prove every i in at + tail..at + reach { room[i] == ',' } by {
+      prove room[i] == room[at..at + reach][i - at]
     }
 
-    at += size
-    at += @store_tail(edit room[at..at + reach], row)
+    at += tail
   }
 
   at
 }
 
-// Adds what follows the id in one usual policy's row.
-pub fn UsualRows.write_tail(self, edit out: List<u8>, row: Row) {
-  at = out.size
-  out.grow_by(reach, ',')
-  out.truncate(at + @store_tail(edit out[at..], row))
+// Copies an id sixteen bytes at a time, so up to sixteen after it are overwritten too.
+inline fn copy_id(edit room: [u8], at: Size, text: [u8; text_size], start: Size, size: Size) {
+  claim at + size <= room.size and start + size <= text_size
+  claim every i in at..at + size { room[i] == text[start + i - at] }
+  claim every i in 0..room.size {
+    if i < at or i >= at + size + 16 { room[i] == (old room)[i] }
+  }
+
+  room[at..at + 16].copy_from(text[start..start + 16])
+  var copied = 16
+  while copied < size {
+    invariant 16 <= copied <= size + 16 and at + copied <= room.size and start + copied <= text_size
+    invariant every i in 0..room.size {
+      room[i] == if at <= i < at + copied { text[start + i - at] } else { (old room)[i] }
+    }
+
+    room[at + copied..][..16].copy_from(text[start + copied..][..16])
+    copied += 16
+  }
 }
 
-// Returns the size of the tail. All but the first 16 bytes of `room` have to be commas, and all
-// those after the tail still are.
-inline fn UsualRows.store_tail(self, edit room: [u8], row: Row) -> Size {
-  require room.size == reach
+// Adds what follows the id in one usual policy's row.
+pub fn UsualRows.write_tail(self, edit out: List<u8>, row: Row, batch: ProofOnly<Renewals>) {
+  proved require @is_ready(batch, row)
+  claim out == old out + tail_of(batch, row)
 
+  at = out.size
+  out.grow_by(reach, ',')
+  out.truncate(at + @store_tail(edit out[at..], row, batch))
+}
+
+// Returns the size of the tail.
+inline fn UsualRows.store_tail(
+  self,
+  edit room: [u8],
+  row: Row,
+  batch: ProofOnly<Renewals>,
+) -> Size {
+  require room.size == reach
+  proved require @is_ready(batch, row), every at in 16..reach { room[at] == ',' }
+  claim result <= reach and room[..result] == tail_of(batch, row)
+  claim every at in result..reach { room[at] == ',' }
+
+  spec text = row_text.cells(batch.amounts_of(row), amount_count)
+  proof cells_have_size(batch, amount_count, row)
   room[..16].fill(',')
   for which in reverse 0..amount_count {
+    invariant every at in 0..reach {
+      room[at]
+        == if 8 + cells_size(batch, which, row) <= at < 8 + text.size { text[at - 8] } else { ',' }
+    }
+
+    spec offset = cells_size(batch, which + 1, row)
+    proof cell_has_bytes(batch, which, amount_count, row)
+    prove @offsets[which][row] == offset and has_word(@words[which], row, batch.amounts[which][row])
     room.store_le64(Int(@offsets[which][row]), @words[which].load_le64(8 * row))
+    proof loaded_word_has_bytes(@words[which], 8 * row)
+    prove every at in offset..offset + 8 {
+      room[at] == padded_byte(batch.amounts[which][row], at - offset)
+    } by {
+      prove room[at] == @words[which][8 * row + at - offset]
+    }
   }
 
   room.store_le64(0, status.bytes.load_le64(0))
+  prove room[..8] == ",renewed"
   room.store_le64(Int(@offsets[amount_count - 1][row]) + 8, @endings[row])
+  spec ending = row_text.ending(batch.years[row])
+  spec end = 8 + text.size
+  prove every at in end..end + 8 { room[at] == byte_of(@endings[row], at - end) }
+  prove @tail_sizes[row] == end + ending.size
+  prove room[..8] == ",renewed" and room[8..end] == text and room[end..end + ending.size] == ending
   Int(@tail_sizes[row])
 }

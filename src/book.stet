@@ -181,7 +181,17 @@ simd fn Batch.fill_in_changes(edit self) {
   }
 }
 
+pub spec fn Batch.text_of(self, policy: Row, column: Size) -> [u8] {
+  if @other_cells is some(found) {
+    found.text_of(policy, column)
+  } else {
+    @unquoted.text_of(policy, column)
+  }
+}
+
 pub inline fn Batch.cell(self, policy: Row, column: Size) -> [u8] {
+  claim result == @text_of(policy, column)
+
   if @other_cells is some(found) {
     found.cell(policy, column)
   } else {

@@ -49,12 +49,14 @@ pub spec fn Limits.never_reaches(self, premium: Premium, price: Premium) -> Bool
 // never will, because the limit allows less than a cent a year.
 pub fn Limits.years_to_reach(self, premium: Premium, price: Premium) -> Size? {
   claim terminates
+  claim never panics
   claim if result is some(years) { @reaches_in(years, premium, price) }
   claim if result is none { @never_reaches(premium, price) }
 
   var years: Size = 0, paid = premium
   while paid != price {
     invariant paid == @after(years, premium, price)
+    invariant years + (price - paid).abs() <= money.max_premium
     decreases (price - paid).abs()
 
     next = @step(paid, price)
@@ -71,6 +73,15 @@ pub fn Limits.years_to_reach(self, premium: Premium, price: Premium) -> Size? {
   }
 
   years
+}
+
+// There's only one right answer.
+pub proof fn years_are_unique(limits: Limits, years: Int, premium: Premium, price: Premium) {
+  claim if limits.reaches_in(years, premium, price) and years <= money.max_premium {
+    limits.years_to_reach(premium, price) == years
+  }
+
+  claim if limits.never_reaches(premium, price) { limits.years_to_reach(premium, price) is none }
 }
 
 // A premium that doesn't move in one year doesn't move in any later one.

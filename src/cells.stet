@@ -12,7 +12,18 @@ pub type Cells {
 
 pub inline fn Cells.row_count(self) -> Size { @lines.size }
 
+pub spec fn Cells.text_of(self, row: Size, column: Size) -> [u8] {
+  at = row * @width + column
+  if at + 1 < @starts.size and @starts[at] < @starts[at + 1] <= @text.size + 1 {
+    @text[@starts[at]..@starts[at + 1] - 1]
+  } else {
+    []
+  }
+}
+
 pub inline fn Cells.cell(self, row: Size, column: Size) -> [u8] {
+  claim result == @text_of(row, column)
+
   at = row * @width + column
   @text[@starts[at]..@starts[at + 1] - 1]
 }

@@ -140,13 +140,15 @@ pub type Outcome = renewed(Renewal) | referred(Text)
 pub inline fn Rerating.outcome(self, policy: Row) -> Outcome {
   claim match result {
     :renewed(it) => @rerater.by_hand(@batch, policy) == it
-    :referred(_) => @rerater.by_hand(@batch, policy) is none
+    :referred(reason) => @rerater.by_hand(@batch, policy) is none and @reason(policy) == reason
   }
 
-  prices = @prices_of(policy) else return :referred(@why_unpriced(policy))
-  renewed = renewal.renew(@batch.premiums[policy], prices, @rerater.terms.limits)
-    else return :referred("the premium would be out of range")
-  :renewed(renewed)
+  if @prices_of(policy) is some(prices)
+      and renewal.renew(@batch.premiums[policy], prices, @rerater.terms.limits) is some(it) {
+    return :renewed(it)
+  }
+
+  :referred(@reason(policy))
 }
 
 inline fn Rerating.prices_of(self, policy: Row) -> Prices? {
@@ -161,7 +163,10 @@ inline fn Rerating.prices_of(self, policy: Row) -> Prices? {
   }
 }
 
-fn Rerating.why_unpriced(self, policy: Row) -> Text {
+// Why a policy is referred, if it is.
+pub fn Rerating.reason(self, policy: Row) -> Text {
+  if @prices_of(policy) is not none { return "the premium would be out of range" }
+
   number = @prices.first_outside[policy]
   if number == pricing.all_inside { return "a price from the tables is out of range" }
 

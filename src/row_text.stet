@@ -37,3 +37,16 @@ pub spec fn ending(years: Int) -> [u8] {
 pub spec fn renewed(amounts: [Int], years: Int) -> [u8] {
   ",renewed" + cells(amounts, amounts.size) + ending(years)
 }
+
+// A referral has no price.
+pub spec fn referred(premium: Int, reason: [u8]) -> [u8] {
+  ",referred," + spelled(premium) + ",,,,,,,,,," + csv_cell(reason) + "\n"
+}
+
+pub spec fn csv_cell(text: [u8]) -> [u8] {
+  if any byte in text { byte is ',' | '"' | '\r' | '\n' } {
+    "\"" + text.replace("\"", "\"\"") + "\""
+  } else {
+    text
+  }
+}

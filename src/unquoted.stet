@@ -44,7 +44,17 @@ pub spec fn cell_between(text: [u8; text_size], start: u16, next: u16) -> [u8] {
   if start < next { text[padding + start..padding + next - 1] } else { [] }
 }
 
+pub spec fn Unquoted.text_of(self, row: Row, column: Size) -> [u8] {
+  if column + 1 < @starts.size {
+    cell_between(@text, @starts[column][row], @starts[column + 1][row])
+  } else {
+    []
+  }
+}
+
 pub inline fn Unquoted.cell(self, row: Row, column: Size) -> [u8] {
+  claim result == @text_of(row, column)
+
   @text[padding + Int(@starts[column][row])..padding + Int(@starts[column + 1][row]) - 1]
 }
 

@@ -1,6 +1,9 @@
 // Reads a cell from a window, which is the last few bytes before the cell's end. These functions
 // take no branch, so that a vector loop can run them on many rows at once.
-import ./values
+import ./money
+import ./values { Names }
+
+part proofs/windows
 
 // Words of four bytes, beginning with the one nearest to the end. A word's last byte is its
 // highest.
@@ -70,6 +73,11 @@ pub inline fn premium(window: Window<4>, separator: u8) -> Cell {
 type Digits { number: u32, size: u32, is_separated: Bool }
 
 inline fn last_digits(word: u32, separator: u8) -> Digits {
+  claim 1 <= result.size <= 4 and result.number < 1000
+  claim result.is_separated == (byte_of(word, 4 - result.size) == separator)
+  claim every k in 5 - result.size..4 { is_digit(byte_of(word, k)) }
+  claim result.number == last_number(word, result.size - 1)
+
   bits = (non_digits(word) | 0x80).leading_zeros() & 24
   Digits {
     number: to_number((word ^ zeros) & ~(u32.max_value() >> bits)),
@@ -93,4 +101,86 @@ inline fn non_digits(word: u32) -> u32 {
 inline fn to_number(digits: u32) -> u32 {
   pairs = ((digits *% (10 * 256 + 1)) >> 8) & 0x00ff_00ff
   (pairs *% (100 * 65_536 + 1)) >> 16
+}
+
+// Whether a window has the bytes of the text that are just before `end`.
+pub spec fn is_window_at<n>(window: Window<n>, text: [u8], end: Int) -> Bool {
+  every word in 0..n { is_word_at(window[word], text, end - 4 * word) }
+}
+
+// Whether a cell's separator is where its size says.
+pub spec fn Cell.is_after(self, separator: u8, text: [u8], end: Int) -> Bool {
+  1 <= @size <= end <= text.size and text[end - @size] == separator
+}
+
+pub spec fn Cell.text(self, text: [u8], end: Int) -> [u8] {
+  require 1 <= @size <= end <= text.size
+
+  text[end - @size + 1..end]
+}
+
+// A cell that's read from a window has the value that the plain reader gives its text.
+pub proof fn short_number_is_right(
+  window: Window<1>,
+  separator: u8,
+  text: [u8],
+  end: Int,
+  names: Names,
+) {
+  require is_window_at(window, text, end)
+
+  spec cell = short_number(window, separator)
+  claim if cell.value != unread {
+    cell.is_after(separator, text, end) and names.detail_of(cell.text(text, end)) == cell.value
+  }
+
+  last_digits_are_read(window[0], separator, text, end)
+  if cell.value != unread { detail_is_read(text, end, cell, separator, names) }
+}
+
+pub proof fn long_number_is_right(
+  window: Window<2>,
+  separator: u8,
+  text: [u8],
+  end: Int,
+  names: Names,
+) {
+  require is_window_at(window, text, end)
+
+  spec cell = long_number(window, separator)
+  claim if cell.value != unread {
+    cell.is_after(separator, text, end) and names.detail_of(cell.text(text, end)) == cell.value
+  }
+
+  long_number_ends_text(window, separator, text, end)
+  if cell.value != unread { detail_is_read(text, end, cell, separator, names) }
+}
+
+pub proof fn premium_is_right(window: Window<4>, separator: u8, text: [u8], end: Int) {
+  require is_window_at(window, text, end)
+
+  spec cell = premium(window, separator)
+  claim if cell.value != unread {
+    cell.is_after(separator, text, end)
+      and money.parse_premium(cell.text(text, end)) is some(cents)
+      and cents == cell.value
+  }
+
+  if cell.value == unread { return }
+  spec word = window[0]
+  spec tens = long_number([window[1], window[2]], separator)
+  long_number_ends_text([window[1], window[2]], separator, text, end - 4)
+  last_word_is_read(word)
+  four_digits_are_joined((word & 0xffff_0000) | ((word & 0xff) << 8) | 0x30)
+  prove is_word_at(word, text, end) and text[end - 3] == '.' and cell.size == tens.size + 4
+  prove is_digit(text[end - 4]) and is_digit(text[end - 2]) and is_digit(text[end - 1])
+  spec units = 10 * max(tens.value, 0) + text[end - 4] - '0'
+  spec fraction = 10 * (text[end - 2] - '0') + text[end - 1] - '0'
+  prove cell.value == 100 * units + fraction
+  one_more_digit(text, end - 4, tens.size - 1, max(tens.value, 0))
+  one_more_digit(text, end - 2, 0, 0)
+  one_more_digit(text, end - 1, 1, text[end - 2] - '0')
+  spec digits = text[end - cell.size + 1..end - 3]
+  prove cell.text(text, end) == digits + "." + text[end - 2..end]
+  money.two_places_are_read(cell.text(text, end), digits, text[end - 2..end])
 }

@@ -114,3 +114,19 @@ spec fn zeros_in(word: u64) -> Int {
 proof fn zeros_are_counted(word: u64) {
   claim (u32.wrap(word) ^ 0x3030_3030).trailing_zeros() / 8 == zeros_in(word) by bits
 }
+
+pub proof fn two_places_are_read(text: [u8], whole: [u8], fraction: [u8]) {
+  require text == whole + "." + fraction, 1 <= whole.size <= 9, fraction.size == 2
+  require every byte in whole { '0' <= byte <= '9' }, every byte in fraction { '0' <= byte <= '9' }
+
+  spec cents = 100 * value_of_digits(whole, 10) + value_of_digits(fraction, 10)
+
+  require 1 <= cents <= max_premium
+
+  claim parse_premium(text) == cents
+
+  prove text.find('.') == whole.size
+  prove text.cut('.').0 == whole and text.cut('.').1 == fraction
+  prove whole.parse_digits(10) == value_of_digits(whole, 10)
+  prove fraction.parse_digits(10) == value_of_digits(fraction, 10)
+}

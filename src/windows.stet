@@ -18,6 +18,14 @@ pub const lanes = 16
 pub type Windows<n> = [[u32; lanes]; n]
 pub data Cells { values: [i32; lanes] = [0; lanes], sizes: [u32; lanes] = [0; lanes] }
 
+// One row's window.
+pub spec fn lane<n, width>(windows: [[u32; width]; n], k: Int) -> [u32] {
+  require 0 <= k < width
+  claim result.size == n and every word in 0..n { result[word] == windows[word][k] }
+
+  windows.map(words => words[k])
+}
+
 pub inline fn read_each<n>(windows: Windows<n>, read: fn(Window<n>) -> Cell) -> Cells {
   var cells = Cells {}
   for k in 0..lanes {

@@ -1,5 +1,6 @@
 // Recognizes a table's names in windows, by a hash table that's small enough for vector registers.
-import ./windows { Cells, Window, Windows, lane, lanes, unread }
+import ./values { Names }
+import ./windows { Cell, Cells, Window, Windows, lane, lanes, unread }
 
 part proofs/spellings
 
@@ -120,6 +121,43 @@ fn slot_of(key: Window<max_words>, multipliers: [u32; max_words]) -> Int {
 pub spec fn Spellings.finds(self, window: [u32], value: i32, size: u32) -> Bool {
   any entry in @listed {
     entry.1 == value and entry.0.size + 1 == size and ends_in(window, @separator, entry.0)
+  }
+}
+
+pub spec fn Spellings.agrees_with(self, names: Names) -> Bool {
+  every entry in @listed { names.detail_of(entry.0) == entry.1 }
+}
+
+// A name that's recognized has the value that the plain reader gives its text.
+pub proof fn found_is_right(
+  known: Spellings,
+  window: [u32],
+  cell: Cell,
+  text: [u8],
+  end: Int,
+  names: Names,
+) {
+  require windows.is_window_at(window, text, end), window.size <= max_words
+  require known.finds(window, cell.value, cell.size), known.agrees_with(names)
+  claim cell.is_after(known.separator, text, end)
+    and names.detail_of(cell.text(text, end)) == cell.value
+
+  prove every after in 0..4 * window.size {
+    after < end and byte_in(window, after) == text[end - 1 - after]
+  } by {
+    prove windows.is_word_at(window[after / 4], text, end - 4 * (after / 4))
+    cases after % 4
+  }
+
+  prove every entry in known.listed {
+    if entry.0.size + 1 == cell.size and ends_in(window, known.separator, entry.0) {
+      cell.is_after(known.separator, text, end) and cell.text(text, end) == entry.0
+    }
+  } by {
+    prove byte_in(window, entry.0.size) == text[end - cell.size]
+    prove every at in 0..entry.0.size { text[end - entry.0.size + at] == entry.0[at] } by {
+      prove byte_in(window, entry.0.size - 1 - at) == entry.0[at]
+    }
   }
 }
 

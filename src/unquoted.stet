@@ -7,10 +7,12 @@
 import masks
 import ./columns { Column, Row, RowCount, batch_size }
 import ./money { Premium }
-import ./spellings { Spellings }
+import ./spellings { Spellings, found_is_right }
 import ./tables { Band }
 import ./values { Names }
-import ./windows { Cells, Windows, lanes }
+import ./windows { Cell, Cells, Windows, lane, lanes, window_in }
+
+part proofs/unquoted
 
 // The bytes around the rows, so that no window and no copy of an id can leave the text.
 pub const padding = 64
@@ -155,12 +157,31 @@ pub simd fn Unquoted.read_ids(edit self, column: Size) -> Bool {
   shortest > 1
 }
 
+// Whether a cell starts before the next one does. That it always does is only tested.
+spec fn Unquoted.is_placed(self, row: Row, column: Size) -> Bool {
+  column + 1 < @starts.size and @starts[column][row] < @starts[column + 1][row]
+}
+
+// Whether this is the value that the plain reader gives a cell's text.
+spec fn Unquoted.has_premium(self, row: Row, column: Size, cents: Int) -> Bool {
+  not @is_placed(row, column)
+    or (money.parse_premium(@text_of(row, column)) is some(found) and found == cents)
+}
+
+spec fn Unquoted.has_detail(self, row: Row, column: Size, value: i32, names: Names) -> Bool {
+  not @is_placed(row, column) or names.detail_of(@text_of(row, column)) == value
+}
+
 // Returns false if a row has too few cells, or a premium that isn't one.
 pub simd fn Unquoted.read_premiums(
   edit self,
   column: Size,
   edit premiums: Column<Premium>,
 ) -> Bool {
+  claim if result {
+    every row in 0..batch_size { @has_premium(row, column, premiums[row]) }
+  }
+
   separator = separator_before(column)
   var cents: Column<i32> = [0; batch_size]
   is_done = @read_windows<4>(
@@ -168,20 +189,41 @@ pub simd fn Unquoted.read_premiums(
     edit cents,
     all => windows.read_each(all, window => windows.premium(window, separator)),
   )
+  prove every row in 0..batch_size {
+    cents[row] == windows.unread or (cents[row] >= 1 and @has_premium(row, column, cents[row]))
+  } by {
+    spec window = window_in(@windows_for<4>(row), row % lanes)
+    windows.premium_is_right(window, separator, @text, @end_of(row, column))
+    if cents[row] != windows.unread and @is_placed(row, column) {
+      cell_is_placed(self, row, column, windows.premium(window, separator))
+    }
+  }
+
   for k in 0..batch_size { premiums[k] = max(Int(cents[k]), 1) }
-  is_done or @read_singly(column, edit cents, (row, cell, _) => {
-    premiums[row] = money.parse_premium(cell) else return false
-    true
-  })
+  is_done
+    or @read_singly(column, unread_in(cents), edit premiums, cell => money.parse_premium(cell))
 }
 
 // What a column's details are expected to look like. Any that don't are read one at a time.
 pub type Form = short_numbers | long_numbers | names(Spellings)
 
+spec fn Form.agrees_with(self, names: Names) -> Bool {
+  if self is :names(spellings) { spellings.agrees_with(names) } else { true }
+}
+
 pub fn Form.of(bands: [Band], names: Names, column: Size) -> Form {
-  listed = names.entries().filter(((_, value)) => bands.any(band => band.low == value))
+  claim result.agrees_with(names)
+
+  var listed = List<(List<u8>, i32)>()
+  for (name, value) in names.entries() {
+    invariant every entry in listed { names.detail_of(entry.0) == entry.1 }
+
+    if bands.any(band => band.low == value) { listed.push((name, names.detail_of(name))) }
+  }
+
   if not listed.is_empty() {
-    return :names(Spellings(listed + [([], values.blank)], separator_before(column)))
+    listed.push(([], values.blank))
+    return :names(Spellings(listed, separator_before(column)))
   }
 
   is_short = bands.all(band => band.low < 1000 and (band.high < 1000 or band.high == values.huge))
@@ -196,25 +238,94 @@ pub simd fn Unquoted.read_details(
   names: Names,
   edit details: Column<i32>,
 ) -> Bool {
-  separator = separator_before(column)
-  is_done = match form {
-    :short_numbers => @read_windows<1>(
-      column,
-      edit details,
-      all => windows.read_each(all, window => windows.short_number(window, separator)),
-    )
-    :long_numbers => @read_windows<2>(
-      column,
-      edit details,
-      all => windows.read_each(all, window => windows.long_number(window, separator)),
-    )
-    :names(spellings) => @read_names(column, spellings, edit details)
+  claim if result and form.agrees_with(names) {
+    every row in 0..batch_size { @has_detail(row, column, details[row], names) }
   }
 
-  is_done or @read_singly(column, edit details, (_, cell, edit value) => {
-    value = names.detail_of(cell)
-    true
-  })
+  is_done = match form {
+    :short_numbers => @read_short_numbers(column, edit details, proof_only(names))
+    :long_numbers => @read_long_numbers(column, edit details, proof_only(names))
+    :names(spellings) => @read_names(column, spellings, edit details, proof_only(names))
+  }
+
+  is_done
+    or @read_singly(
+      column,
+      unread_in(details),
+      edit details,
+      cell => some(i32(names.detail_of(cell))),
+    )
+}
+
+// Whether each of a column's details is right, or else was left unread and `is_done` is false.
+spec fn Unquoted.has_details(
+  self,
+  column: Size,
+  details: Column<i32>,
+  is_done: Bool,
+  names: Names,
+) -> Bool {
+  every row in 0..batch_size {
+    if details[row] == windows.unread {
+      not is_done
+    } else {
+      @has_detail(row, column, details[row], names)
+    }
+  }
+}
+
+inline fn Unquoted.read_short_numbers(
+  edit self,
+  column: Size,
+  edit details: Column<i32>,
+  names: ProofOnly<Names>,
+) -> Bool {
+  claim @has_details(column, details, result, names)
+
+  separator = separator_before(column)
+  is_done = @read_windows<1>(
+    column,
+    edit details,
+    all => windows.read_each(all, window => windows.short_number(window, separator)),
+  )
+  prove every row in 0..batch_size {
+    details[row] == windows.unread or @has_detail(row, column, details[row], names)
+  } by {
+    spec window = window_in(@windows_for<1>(row), row % lanes)
+    windows.short_number_is_right(window, separator, @text, @end_of(row, column), names)
+    if details[row] != windows.unread and @is_placed(row, column) {
+      cell_is_placed(self, row, column, windows.short_number(window, separator))
+    }
+  }
+
+  is_done
+}
+
+inline fn Unquoted.read_long_numbers(
+  edit self,
+  column: Size,
+  edit details: Column<i32>,
+  names: ProofOnly<Names>,
+) -> Bool {
+  claim @has_details(column, details, result, names)
+
+  separator = separator_before(column)
+  is_done = @read_windows<2>(
+    column,
+    edit details,
+    all => windows.read_each(all, window => windows.long_number(window, separator)),
+  )
+  prove every row in 0..batch_size {
+    details[row] == windows.unread or @has_detail(row, column, details[row], names)
+  } by {
+    spec window = window_in(@windows_for<2>(row), row % lanes)
+    windows.long_number_is_right(window, separator, @text, @end_of(row, column), names)
+    if details[row] != windows.unread and @is_placed(row, column) {
+      cell_is_placed(self, row, column, windows.long_number(window, separator))
+    }
+  }
+
+  is_done
 }
 
 simd fn Unquoted.read_names(
@@ -222,12 +333,46 @@ simd fn Unquoted.read_names(
   column: Size,
   spellings: Spellings,
   edit details: Column<i32>,
+  names: ProofOnly<Names>,
 ) -> Bool {
+  claim if spellings.agrees_with(names) { @has_details(column, details, result, names) }
+
   match spellings.words {
-    2 => @read_windows<2>(column, edit details, all => spellings.read(all))
-    4 => @read_windows<4>(column, edit details, all => spellings.read(all))
-    else => @read_windows<8>(column, edit details, all => spellings.read(all))
+    2 => @read_names_in<2>(column, spellings, edit details, names)
+    4 => @read_names_in<4>(column, spellings, edit details, names)
+    else => @read_names_in<8>(column, spellings, edit details, names)
   }
+}
+
+inline fn Unquoted.read_names_in<n>(
+  edit self,
+  column: Size,
+  spellings: Spellings,
+  edit details: Column<i32>,
+  names: ProofOnly<Names>,
+) -> Bool {
+  proved require n == spellings.words
+  claim if spellings.agrees_with(names) { @has_details(column, details, result, names) }
+
+  is_done = @read_windows<n>(column, edit details, all => spellings.read(all))
+  prove every row in 0..batch_size {
+    if spellings.agrees_with(names) and details[row] != windows.unread {
+      @has_detail(row, column, details[row], names)
+    }
+  } by {
+    spec all = @windows_for<n>(row)
+    name_is_read(
+      self,
+      row,
+      column,
+      lane(all, row % lanes),
+      spellings.read(all).cell(row % lanes),
+      spellings,
+      names,
+    )
+  }
+
+  is_done
 }
 
 inline fn separator_before(column: Size) -> u8 {
@@ -241,19 +386,62 @@ inline fn Unquoted.read_windows<n>(
   edit found: Column<i32>,
   read: fn(Windows<n>) -> Cells,
 ) -> Bool {
+  claim every row in 0..batch_size {
+    @has_read<n>(row, column, found[row], read(@windows_for<n>(row)))
+  }
+
+  claim if result {
+    every row in 0..batch_size { found[row] != windows.unread }
+  }
+
   edit bounds = @starts[column..column + 2]
   gather<n>(@text, bounds[1], edit @windows)
 
   var least = [i32(0); lanes], first: Size = 0
+  spec ends = bounds[1]
   while first + lanes <= batch_size {
+    invariant first % lanes == 0 and first <= batch_size and bounds.size == 2 and bounds[1] == ends
+    invariant every row in 0..first {
+      found[row] == read(windows_of<n>(@windows, row / lanes * lanes)).values[row % lanes]
+        and bounds[0][row]
+          == ends[row]
+            -% u16.wrap(read(windows_of<n>(@windows, row / lanes * lanes)).sizes[row % lanes])
+        and least[row % lanes] <= found[row]
+    }
+
     cells = read(windows_of<n>(@windows, first))
     for k in 0..lanes { found[first + k] = cells.values[k] }
+    spec earlier = bounds[0]
     for k in 0..lanes {
+      invariant bounds.size == 2 and bounds[1] == ends
+      invariant every row in 0..first + k {
+        bounds[0][row]
+          == if row < first {
+            earlier[row]
+          } else {
+            ends[row] -% u16.wrap(cells.sizes[row - first])
+          }
+      }
+
       bounds[0][first + k] = bounds[1][first + k] -% u16.wrap(cells.sizes[k])
     }
 
-    for k in 0..lanes { least[k] = min(least[k], cells.values[k]) }
+    spec was = least
+    for k in 0..lanes {
+      invariant every j in 0..lanes {
+        least[j] == if j < k { min(was[j], cells.values[j]) } else { was[j] }
+      }
+
+      least[k] = min(least[k], cells.values[k])
+    }
+
     first += lanes
+  }
+
+  prove every row in 0..batch_size {
+    windows.is_window_at(lane(@windows_for<n>(row), row % lanes), @text, padding + ends[row] - 1)
+  } by {
+    window_is_gathered<n>(@windows, @text, ends, row)
   }
 
   not least.any(value => value == windows.unread)
@@ -261,15 +449,46 @@ inline fn Unquoted.read_windows<n>(
 
 // Moves the gathered words of some rows into lanes.
 inline fn windows_of<n>(words: [u8; 32 * batch_size], first: Size) -> Windows<n> {
+  require first + lanes <= batch_size
+  claim every word in 0..n {
+    every k in 0..lanes {
+      result[word][k] == words.load_le32(4 * (n * (first + k + 1) - 1 - word))
+    }
+  }
+
   var in_order = [[u32(0); lanes]; n], by_word = [[u32(0); lanes]; n]
   for part in 0..n {
+    invariant every at in 0..lanes * part {
+      in_order[at / lanes][at % lanes] == words.load_le32(4 * (n * first + at))
+    }
+
     for k in 0..lanes {
+      invariant every at in 0..lanes * part + k {
+        in_order[at / lanes][at % lanes] == words.load_le32(4 * (n * first + at))
+      }
+
       in_order[part][k] = words.load_le32(4 * (n * first + lanes * part + k))
     }
   }
 
   for word in 0..n {
+    invariant every w in 0..word {
+      every j in 0..lanes {
+        by_word[w][j] == words.load_le32(4 * (n * (first + j + 1) - 1 - w))
+      }
+    }
+
     for k in 0..lanes {
+      invariant every w in 0..word {
+        every j in 0..lanes {
+          by_word[w][j] == words.load_le32(4 * (n * (first + j + 1) - 1 - w))
+        }
+      }
+
+      invariant every j in 0..k {
+        by_word[word][j] == words.load_le32(4 * (n * (first + j + 1) - 1 - word))
+      }
+
       at = n * k + (n - 1 - word)
       by_word[word][k] = in_order[at / lanes][at % lanes]
     }
@@ -280,8 +499,14 @@ inline fn windows_of<n>(words: [u8; 32 * batch_size], first: Size) -> Windows<n>
 
 // Copies the n words before each row's separator. Separate loads are faster than a vector's gather.
 fn gather<n>(text: [u8; text_size], ends: Column<u16>, edit words: [u8; 32 * batch_size]) {
+  claim are_gathered<n>(words, text, ends, batch_size)
+
   for group in 0..batch_size / 8 {
+    invariant are_gathered<n>(words, text, ends, 8 * group)
+
     for k in 0..8 {
+      invariant are_gathered<n>(words, text, ends, 8 * group + k)
+
       row = 8 * group + k
       start = padding + Int(ends[row]) - 1 - 4 * n
       words[4 * n * row..4 * n * (row + 1)].copy_from(text[start..start + 4 * n])
@@ -289,23 +514,75 @@ fn gather<n>(text: [u8; text_size], ends: Column<u16>, edit words: [u8; 32 * bat
   }
 }
 
-// Calls `read` on each cell that was left unread. Returns false if it does, or if a cell is
-// missing.
-inline fn Unquoted.read_singly(
+// A bit for each row.
+type RowSet = [u64; batch_size / 64]
+
+inline fn unread_in(found: Column<i32>) -> RowSet {
+  claim every row in 0..batch_size { has_row(result, row) == (found[row] == windows.unread) }
+
+  [
+    masks.bitmask_x64(k => found[k] == windows.unread),
+    masks.bitmask_x64(k => found[64 + k] == windows.unread),
+  ]
+}
+
+// Calls `read` on the cells of these rows. Returns false if it refuses one, or if one is missing.
+inline fn Unquoted.read_singly<T: Plain + Equal>(
   edit self,
   column: Size,
-  edit found: Column<i32>,
-  read: fn(Row, [u8], edit i32) -> Bool,
+  rows: RowSet,
+  edit found: Column<T>,
+  read: fn([u8]) -> T?,
 ) -> Bool {
+  claim if result {
+    every row in 0..batch_size {
+      if has_row(rows, row) {
+        read(@text_of(row, column)) == found[row]
+      } else {
+        found[row] == (old found)[row] and @keeps_row(old self, row, column)
+      }
+    }
+  }
+
   for block in 0..batch_size / 64 {
-    var unread = masks.bitmask_x64(k => found[64 * block + k] == windows.unread)
+    invariant every row in 0..batch_size {
+      if row < 64 * block and has_row(rows, row) {
+        read(@text_of(row, column)) == found[row]
+      } else {
+        found[row] == (old found)[row] and @keeps_row(old self, row, column)
+      }
+    }
+
+    var unread = rows[block]
+    spec var next = 64 * block
     while unread != 0 {
-      row = 64 * block + masks.first_set_bit(unread)
-      if not @find_start(row, column) or not read(row, @cell(row, column), edit found[row]) {
-        return false
+      invariant 64 * block <= next <= 64 * block + 64
+      invariant every k in 0..64 {
+        has_bit(unread, k) == (64 * block + k >= next and has_bit(rows[block], k))
       }
 
+      invariant every row in 0..batch_size {
+        if row < next and has_row(rows, row) {
+          read(@text_of(row, column)) == found[row]
+        } else {
+          found[row] == (old found)[row] and @keeps_row(old self, row, column)
+        }
+      }
+
+      row = 64 * block + masks.first_set_bit(unread)
+      prove has_row(rows, row) and row >= next
+      prove every other in next..row { not has_row(rows, other) } by {
+        prove not has_bit(unread, other - 64 * block)
+      }
+
+      if not @find_start(row, column) { return false }
+      found[row] = read(@cell(row, column)) else return false
       unread = masks.clear_first_set_bit(unread)
+      spec next = row + 1
+    }
+
+    prove every other in next..64 * block + 64 { not has_row(rows, other) } by {
+      prove not has_bit(unread, other - 64 * block)
     }
   }
 
@@ -315,6 +592,8 @@ inline fn Unquoted.read_singly(
 // Finds where one cell starts, once the next has been found. Returns false if there's no comma
 // left.
 fn Unquoted.find_start(edit self, row: Row, column: Size) -> Bool {
+  claim every other in 0..batch_size { other == row or @keeps_row(old self, other, column) }
+
   line_start = Int(@line_starts[row])
   @starts[column][row] = @line_starts[row]
   if column == 0 { return true }

@@ -27,16 +27,33 @@ pub spec fn lane<n, width>(windows: [[u32; width]; n], k: Int) -> [u32] {
 }
 
 pub inline fn read_each<n>(windows: Windows<n>, read: fn(Window<n>) -> Cell) -> Cells {
+  claim every k in 0..lanes { result.cell(k) == read(window_in(windows, k)) }
+
   var cells = Cells {}
   for k in 0..lanes {
-    var window = [u32(0); n]
-    for word in 0..n { window[word] = windows[word][k] }
-    cell = read(window)
+    invariant every j in 0..k { cells.cell(j) == read(window_in(windows, j)) }
+
+    cell = read(window_in(windows, k))
     cells.values[k] = cell.value
     cells.sizes[k] = cell.size
   }
 
   cells
+}
+
+pub inline fn window_in<n>(windows: Windows<n>, k: Int) -> Window<n> {
+  require 0 <= k < lanes
+  claim result == lane(windows, k)
+
+  var window = [u32(0); n]
+  for word in 0..n { window[word] = windows[word][k] }
+  window
+}
+
+pub spec fn Cells.cell(self, k: Int) -> Cell {
+  require 0 <= k < lanes
+
+  Cell { value: @values[k], size: @sizes[k] }
 }
 
 // A cell that isn't of the expected form, or doesn't fit in its window with its separator.
@@ -112,13 +129,13 @@ inline fn to_number(digits: u32) -> u32 {
 }
 
 // Whether a window has the bytes of the text that are just before `end`.
-pub spec fn is_window_at<n>(window: Window<n>, text: [u8], end: Int) -> Bool {
-  every word in 0..n { is_word_at(window[word], text, end - 4 * word) }
+pub spec fn is_window_at(window: [u32], text: [u8], end: Int) -> Bool {
+  every word in 0..window.size { is_word_at(window[word], text, end - 4 * word) }
 }
 
 // Whether a cell's separator is where its size says.
 pub spec fn Cell.is_after(self, separator: u8, text: [u8], end: Int) -> Bool {
-  1 <= @size <= end <= text.size and text[end - @size] == separator
+  1 <= @size <= min(end, 32) and end <= text.size and text[end - @size] == separator
 }
 
 pub spec fn Cell.text(self, text: [u8], end: Int) -> [u8] {

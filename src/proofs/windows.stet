@@ -24,7 +24,7 @@ proof fn four_digits_are_joined(word: u32) {
 }
 
 // Whether a word has these bytes, which end at `end`.
-spec fn is_word_at(word: u32, text: [u8], end: Int) -> Bool {
+pub spec fn is_word_at(word: u32, text: [u8], end: Int) -> Bool {
   4 <= end <= text.size
     and byte_of(word, 0) == text[end - 4]
     and byte_of(word, 1) == text[end - 3]

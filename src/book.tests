@@ -174,3 +174,31 @@ test "the fast path reads any cells in any order of columns" (rows: u8, has_crlf
 
   expect is_read_fast(piece, names.join(","))
 }
+
+// No proof covers where the fast reader finds the cells, so this tries to mislead it about that.
+test "the fast path gives up on damaged rows, or reads them as the CSV library does" (
+  rows: u8,
+  has_crlf: Bool,
+) {
+  var names = samples.header.split(',').list()
+  for at in 1..names.size { names.swap(at, Sim.below(at + 1)) }
+  var piece = List<u8>()
+  for _ in 0..=rows % 8 {
+    piece.extend(names.map(any_cell).join(",") + if has_crlf { "\r\n" } else { "\n" })
+  }
+
+  layout = Layout.from_header(names.join(","), samples.rates_from())
+  known = samples.rates_from().names
+  var fast = Batch(layout), general = Batch(layout)
+  for _ in 0..20 {
+    // A byte that's moved leaves as many commas and lines as there should be.
+    var damaged = copy piece
+    marks = List.filled_by(piece.size, at => at).filter(at => piece[at] is ',' | '\n' | '\r')
+    moved = damaged.remove(marks[Sim.below(marks.size)])
+    stray: u8 = sim.one_of([moved, moved, moved, moved, '"', '\r', 0, 0xc3, 0xff])
+    damaged.insert(Sim.below(damaged.size + 1), stray)
+    taken = fast.read_unquoted(damaged, known) else continue
+    expect general.read_any(damaged[..taken], known) == taken
+    expect fast.contents() == general.contents()
+  }
+}

@@ -115,13 +115,7 @@ proof fn stays_short(limits: Limits, years: Int, premium: Premium, price: Premiu
   claim if premium < price { limits.after(years, premium, price) == premium }
   claim if premium > price { limits.after(years, premium, price) > price }
 
-  if years > 0 {
-    stays_short(limits, years - 1, premium, price)
-    spec paid = limits.after(years - 1, premium, price)
-    prove if premium > price {
-      (paid - price - 1) * limits.decrease <= (paid - price - 1) * one
-    }
-  }
+  if years > 0 { stays_short(limits, years - 1, premium, price) }
 }
 
 // Otherwise every year on the way brings the premium at least a cent nearer.
@@ -129,7 +123,4 @@ pub proof fn moves_on(limits: Limits, premium: Premium, paid: Premium, price: Pr
   require not limits.is_stuck(premium, price)
   claim if premium <= paid < price { limits.step(paid, price) > paid }
   claim if price < paid <= premium { limits.step(paid, price) < paid }
-
-  prove if premium <= paid { premium * limits.increase <= paid * limits.increase }
-  prove if price < paid { (price + 1) * limits.decrease <= paid * limits.decrease }
 }

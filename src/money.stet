@@ -86,29 +86,24 @@ pub inline fn store_cents(edit out: [u8], start: Size, cents: Amount) -> Size {
   size = u64(cents.abs())
   if size < 10_000_000 {
     word = last_eight(size)
-    prove zeros_in(word) == 8 - spelled_size(size)
     end = store_without_zeros(edit out, at, word, 8)
-    prove every i in at..end { out[i] == byte_before(size, end - 1 - i) }
     return end
   }
 
   high = four_digits[Int(size / 10_000_000)]
   low = last_eight(size % 10_000_000)
   proof tables_have_digits(Int(size / 10_000_000), 0)
-  prove every k in 0..4 { byte_of(high, k) == byte_before(size, 11 - k) } by { cases k }
-  prove every k in 0..8 { byte_of(low, k) == byte_before(size, 7 - k) } by { cases k }
-  prove zeros_in(high) == 12 - spelled_size(size)
+  prove every k in 0..8 { byte_of(low, k) == byte_before(size, 7 - k) }
   next = store_without_zeros(edit out, at, high, 4)
   out.store_le64(next, low)
   prove every i in next..next + 8 { out[i] == byte_of(low, i - next) }
-  prove every i in at..next + 8 { out[i] == byte_before(size, next + 7 - i) }
   next + 8
 }
 
 // Returns the bytes of "00000.00" to "99999.99".
 inline fn last_eight(cents: u64) -> u64 {
   proved require cents < 10_000_000
-  claim every k in 0..8 { byte_of(result, k) == byte_before(cents, 7 - k) } by { cases k }
+  claim every k in 0..8 { byte_of(result, k) == byte_before(cents, 7 - k) }
 
   proof tables_have_digits(Int(cents / 1000), Int(cents % 1000))
   u64(four_digits[Int(cents / 1000)]) | (u64(last_digits[Int(cents % 1000)]) << 32)
@@ -122,9 +117,7 @@ inline fn store_without_zeros(edit out: [u8], at: Size, word: u64, size: Size) -
   claim every i in 0..at { out[i] == (old out)[i] }
 
   zeros = (u32.wrap(word) ^ 0x3030_3030).trailing_zeros() / 8
-  proof zeros_are_counted(word)
   proof shift_moves_bytes(word, zeros)
   out.store_le64(at, word >> (8 * zeros))
-  prove every i in at..at + 8 { out[i] == byte_of(word >> (8 * zeros), i - at) }
   at + size - zeros
 }

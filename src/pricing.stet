@@ -42,8 +42,6 @@ pub fn Pricer.new(take quotes: List<Quote>) -> Pricer {
   var searches = List<Search>(), needs = List<Need>(), recipes = List<Recipe>()
   for number, quote in quotes {
     invariant recipes.size == number and needs.size == searches.size
-    invariant every done in 0..number { recipes[done].is_for(quotes[done], searches) }
-    invariant every n in 0..needs.size { needs[n].is_met_by(searches[n], quotes) }
 
     var steps = List<Step>(), highest = quote.plan.base
     for at, each in quote.plan.tables {
@@ -60,7 +58,6 @@ pub fn Pricer.new(take quotes: List<Quote>) -> Pricer {
         needs.push(Need { quote: number, at })
       }
 
-      prove searches[found].is_of(each, quote.columns[at])
       next = (i128(highest) * each.highest_factor() + one / 2) / one
       step = Step {
         search: found,
@@ -68,7 +65,6 @@ pub fn Pricer.new(take quotes: List<Quote>) -> Pricer {
         may_overflow: next > max_premium,
       }
 
-      prove step.is_for(quote.plan, at)
       steps.push(step)
       highest = Int(max(1, min(next, max_premium)))
     }
@@ -185,14 +181,6 @@ pub simd fn PriceList.fill(edit self, pricer: Pricer, details: [Column<i32>]) {
 
   for number, recipe in pricer.recipes {
     invariant number <= @cents.size
-    invariant every done in 0..number {
-      every row in 0..batch_size {
-        identical(
-          @cents[done][row],
-          pricer.recipes[done].lane_after(pricer.recipes[done].steps.size, @slots, row),
-        )
-      }
-    }
 
     follow(recipe, @slots, edit @cents[number])
   }
@@ -218,7 +206,6 @@ pub simd fn PriceList.fill(edit self, pricer: Pricer, details: [Column<i32>]) {
       spec number = Int(@first_outside[policy])
       spec need = pricer.needs[number]
       spec search = pricer.searches[number]
-      prove need.is_met_by(search, pricer.quotes)
       search_is_exact(
         search,
         pricer.quotes[need.quote].plan.tables[need.at],
@@ -250,20 +237,12 @@ inline fn sort_into_bands(
   // and their masks change no slot, but spare them a guard.
   var slots = [[u32(0); 16]; batch_size / 16]
   for level in 0..4 {
-    invariant every row in 0..batch_size {
-      slots[row / 16][row % 16] == search.slot_after(level, details[row])
-    }
-
     step = u32(8) >> level
     if Int(step) >= search.size { continue }
 
     var ahead = [i32(0); max_bands]
     for slot in 0..max_bands { ahead[slot] = lows[slot | Int(step)] }
     for group in 0..batch_size / 16 {
-      invariant every row in 0..batch_size {
-        slots[row / 16][row % 16] == search.slot_after(level + Int(row < 16 * group), details[row])
-      }
-
       for k in 0..16 {
         invariant every row in 0..batch_size {
           slots[row / 16][row % 16]
@@ -278,8 +257,6 @@ inline fn sort_into_bands(
         } else {
           slot
         }
-
-        prove slots[group][k] == search.slot_after(level + 1, details[16 * group + k])
       }
     }
   }
@@ -297,19 +274,8 @@ inline fn sort_into_bands(
     }
 
     for k in 0..16 {
-      invariant every row in 0..16 * group + k { found[row] == search.slot(details[row]) }
-      invariant every row in 0..batch_size {
-        first_outside[row]
-          == if row >= 16 * group + k or search.finds(details[row]) {
-            (old first_outside)[row]
-          } else {
-            number
-          }
-      }
-
       row = 16 * group + k
       slot = slots[group][k] & 15
-      prove slots[group][k] == search.slot_after(4, details[row])
       found[row] = u8(slot)
       is_inside = (details[row] >= lowest) & (details[row] <= highs[Int(slot)])
       first_outside[row] = if is_inside { first_outside[row] } else { number }
@@ -327,10 +293,6 @@ inline fn follow(recipe: Recipe, all_slots: [Column<u8>], edit prices: Column<F6
   }
 
   for half in 0..batch_size / 64 {
-    invariant every row in 0..64 * half {
-      identical(prices[row], recipe.lane_after(recipe.steps.size, all_slots, row))
-    }
-
     first = 64 * half
     var cents = [[recipe.base; 8]; 8]
     for count, step in recipe.steps {
@@ -349,13 +311,7 @@ inline fn follow(recipe: Recipe, all_slots: [Column<u8>], edit prices: Column<F6
         identical(prices[row], recipe.lane_after(recipe.steps.size, all_slots, row))
       }
 
-      for k in 0..8 {
-        invariant every row in 0..first + 8 * group + k {
-          identical(prices[row], recipe.lane_after(recipe.steps.size, all_slots, row))
-        }
-
-        prices[first + 8 * group + k] = cents[k][group]
-      }
+      for k in 0..8 { prices[first + 8 * group + k] = cents[k][group] }
     }
   }
 }
@@ -375,19 +331,6 @@ inline fn multiply_all(edit cents: Lanes, step: Step, found: Column<u8>, first: 
   for k in 0..8 { slots[k] = found.load_le64(first + 8 * k) }
   multipliers = step.multipliers
   for group in 0..8 {
-    invariant every g in 0..8 {
-      every j in 0..8 {
-        identical(
-          cents[g][j],
-          if g < group {
-            multiply((old cents)[g][j], multipliers[Int(found[first + 8 * j + g] & 15)])
-          } else {
-            (old cents)[g][j]
-          },
-        )
-      }
-    }
-
     for k in 0..8 {
       invariant every g in 0..8 {
         every j in 0..8 {

@@ -1,11 +1,12 @@
 // Renews the usual policies of a batch, with one in each lane of a vector. The rules are those of
-// renewal.stet and caps.stet, which have to be used for any policy that isn't usual.
+// renewal.stet and caps.stet, and it's proved to give their answers. They have to be used for any
+// policy that isn't usual.
 import ./caps { Limits }
 import ./columns { Column, Row, RowCount, batch_size }
 import ./money { Premium, one }
 import ./pricing
 import ./renewal { Prices, Renewal }
-import ./whole_floats { floor_is, is_whole, negation_is, successor_is, whole, whole_is }
+import ./whole_floats { floor_is, is_whole, negation_is, successor_is, whole }
 
 part proofs/renewals
 
@@ -70,6 +71,7 @@ type Steps { limits: Limits, rise: F64, fall: F64 }
 
 inline fn ratio(parts: Int) -> F64 { F64(parts) / F64(one) }
 
+// Whether the prices that a policy has are whole numbers of cents, as a `PriceList`'s are.
 pub spec fn Inputs.are_whole(self, row: Row) -> Bool {
   @first_outside[row] != pricing.all_inside
     or (is_whole(@old_rates[row])
@@ -190,15 +192,6 @@ inline fn Renewals.renew(edit self, first: Size, inputs: Inputs, steps: Steps) {
 
   var premiums = [0.0; lanes], capped = [0.0; lanes], asked = [0.0; lanes]
   for k in 0..lanes {
-    invariant every j in 0..k {
-      identical(premiums[j], F64(inputs.premiums[first + j]))
-        and identical(capped[j], cap(premiums[j], inputs.new_details[first + j], steps))
-        and identical(
-          asked[j],
-          with_requests(capped[j], inputs.new_details[first + j], inputs.full[first + j]),
-        )
-    }
-
     premiums[k] = F64(inputs.premiums[first + k])
     capped[k] = cap(premiums[k], inputs.new_details[first + k], steps)
     asked[k] = with_requests(capped[k], inputs.new_details[first + k], inputs.full[first + k])
@@ -258,7 +251,6 @@ inline fn Renewals.store_all(
 
   var deepest = copy changes
   for stage in 0..5 {
-    invariant @keeps_rows_before(first, old self)
     invariant every k in 0..lanes {
       @amount(:old_premium, first + k) == stages[0][k]
         and @amount(:new_premium, first + k) == stages[5][k]
@@ -276,16 +268,7 @@ inline fn Renewals.store_all(
 
     var parts = [i32(0); lanes]
     for k in 0..lanes { parts[k] = stages[stage + 1][k] -% stages[stage][k] }
-    spec was = deepest
-    for k in 0..lanes {
-      invariant every j in 0..lanes {
-        deepest[j] == if j < k { min(was[j], parts[j]) } else { was[j] }
-      }
-
-      deepest[k] = min(deepest[k], parts[k])
-    }
-
-    prove Int(Amount.all[Int(Amount.earlier_caps) + stage]) == 3 + stage by { cases stage }
+    for k in 0..lanes { deepest[k] = min(deepest[k], parts[k]) }
     @store(Amount.all[Int(Amount.earlier_caps) + stage], first, parts)
   }
 
@@ -296,20 +279,12 @@ inline fn Renewals.store_all(
     }
 
     for k in 0..lanes {
-      invariant every j in 0..lanes { lowest[j] <= full_prices[j] <= highest[j] }
-      invariant every j in 0..lanes {
-        every done in 0..stage { lowest[j] <= stages[done][j] <= highest[j] }
-      }
-
-      invariant every j in 0..k { lowest[j] <= stages[stage][j] <= highest[j] }
-
       lowest[k] = min(lowest[k], stages[stage][k])
       highest[k] = max(highest[k], stages[stage][k])
     }
   }
 
   for k in 0..lanes {
-    invariant every row in 0..first { @usual[row] == (old @usual)[row] }
     invariant every j in 0..k {
       if @usual[first + j] != 0 {
         first_outside[first + j] == pricing.all_inside
@@ -321,19 +296,6 @@ inline fn Renewals.store_all(
 
     is_priced = (first_outside[first + k] == pricing.all_inside) & (lowest[k] >= 1)
     @usual[first + k] = u8(is_priced & (highest[k] <= most_usual) & (deepest[k] >= least_usual))
-  }
-
-  prove every k in 0..lanes {
-    if @usual[first + k] != 0 {
-      @passes_through(first + k, lane_of(stages, k), full_prices[k])
-    }
-  } by {
-    prove every stage in 0..6 { 1 <= stages[stage][k] <= most_usual }
-    prove every done in 0..5 {
-      @amounts[3 + done][first + k] == stages[done + 1][k] - stages[done][k]
-    }
-
-    prove every done in 0..5 { @amounts[3 + done][first + k] >= least_usual }
   }
 }
 
@@ -405,14 +367,6 @@ inline fn Renewals.count_years(edit self, first: Size, steps: Steps) {
 
     var behind = [u64(0); 8]
     for group in 0..groups {
-      invariant every at in 0..side_by_side {
-        @is_on_course(first, at, steps, paid, goals, by, years)
-      }
-
-      invariant every at in 0..8 * group {
-        if paid[at / 8][at % 8] < goals[at / 8][at % 8] { behind[at % 8] != 0 }
-      }
-
       for k in 0..8 {
         invariant every at in 0..side_by_side {
           @is_on_course(first, at, steps, paid, goals, by, years)
@@ -447,18 +401,9 @@ inline fn Renewals.count_years(edit self, first: Size, steps: Steps) {
   prove every at in 0..side_by_side { not (paid[at / 8][at % 8] < goals[at / 8][at % 8]) }
   for group in 0..groups {
     invariant every row in 0..first { @years[row] == (old @years)[row] }
-    invariant every row in first..first + 8 * group {
-      if @is_countable(row) { @is_counted(row, steps.limits) }
-    }
 
     for k in 0..8 {
-      invariant every row in 0..first { @years[row] == (old @years)[row] }
-      invariant every row in first..first + 8 * group + k {
-        if @is_countable(row) { @is_counted(row, steps.limits) }
-      }
-
       row = first + 8 * group + k
-      prove @is_on_course(first, 8 * group + k, steps, paid, goals, by, years)
       proof if @is_countable(row) {
         spec lane = Lane {
           paid: paid[group][k],
@@ -496,14 +441,8 @@ inline fn Lane.new(new_premium: i32, full_price: i32, steps: Steps) -> Lane {
 
   is_stuck = (premium != price) & (smallest < F64(one) - 0.5)
   proof if 1 <= new_premium <= most_usual and 1 <= full_price <= most_usual {
-    prove premium == F64(Int(new_premium)) and price == F64(Int(full_price))
     prove price + 1.0 == F64(full_price + 1)
     is_under_a_cent(premium, new_premium, steps.limits.increase)
-    is_under_a_cent(price + 1.0, full_price + 1, steps.limits.decrease)
-    prove is_stuck == steps.limits.is_stuck(new_premium, full_price)
-    negation_is(premium, new_premium)
-    negation_is(price, full_price)
-    prove whole(0.0) == 0
   }
 
   goal = if is_rising { price } else { -price }
@@ -517,6 +456,8 @@ inline fn Lane.new(new_premium: i32, full_price: i32, steps: Steps) -> Lane {
 
 inline fn Lane.is_behind(self) -> Bool { @paid < @goal }
 
+// A premium stops once it has reached its price. Otherwise it could grow to infinity while it waits
+// for the other lanes, and the proof can't follow that.
 inline fn Lane.next(self) -> Lane {
   paid = scale_down(@paid, @by)
   Lane {

@@ -2,10 +2,10 @@
 import ./caps
 import ./columns { Row, batch_size }
 import ./money { Premium }
-import ./renewals { never_there }
-import ./row_text
 import ./renewal { Renewal }
+import ./renewals { never_there }
 import ./rerating { Rerater, Rerating }
+import ./row_text
 import ./summary { Summary }
 import ./unquoted { Unquoted }
 import ./usual_rows { UsualRows }
@@ -75,7 +75,6 @@ inline fn Rows.add_batch(edit self, rerated: Rerating, edit usual: UsualRows) {
       write_cell(edit @csv, batch.cell(policy, rerated.rerater.layout.id))
       usual.write_tail(edit @csv, policy, proof_only(renewed))
       proof usual_tail_is_right(rerated, policy)
-      proof unfold row_for(rerated, policy)
       policy += 1
     }
   }
@@ -123,16 +122,12 @@ fn write_renewal(edit out: List<u8>, renewed: Renewal, years: Size?) {
     renewed.full_price,
   ]
   var cells = [u8(0); 9 * (money.max_amount_size + 1)], end: Size = 0
-  prove amounts == row_text.amounts_of(renewed)
   for done, amount in amounts {
-    invariant end <= done * (money.max_amount_size + 1)
     invariant "," + cells[..end] == row_text.cells(row_text.amounts_of(renewed), done) + ","
 
-    spec before = cells[..end]
     end = money.store_cents(edit cells, end, amount)
     cells[end] = ','
     end += 1
-    prove cells[..end] == before + money.spelled(amount) + ","
   }
 
   out.extend(",renewed,")

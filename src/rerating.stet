@@ -8,7 +8,6 @@ import ./rates { Rates }
 import ./renewal { Prices, Renewal }
 import ./renewals { Inputs, Renewals }
 import ./tables { Plan }
-import ./whole_floats { whole_is }
 
 part proofs/rerating
 
@@ -113,11 +112,6 @@ inline fn Rerater.rerate(self, batch: Batch, edit prices: PriceList, edit renewe
   }
 
   renewed.fill(inputs, @terms.limits)
-  prove every policy in 0..batch_size {
-    if renewed.usual[policy] != 0 { @agrees_with(renewed, batch, policy) }
-  } by {
-    inputs_are_by_hand(self, batch, prices, inputs, policy)
-  }
 }
 
 // A batch that has been rerated. Every row, letter and total is written from one of these.
@@ -224,5 +218,4 @@ pub proof fn outside_is_referred(rerated: Rerating, policy: Row, basis: Int, at:
   claim if rerated.outcome(policy) returns outcome { outcome is :referred(_) }
 
   quotes.outside_has_no_price(quote, at, quote.columns.size, rerated.batch.details, policy)
-  prove rerated.rerater.by_hand(rerated.batch, policy) is none by { cases basis }
 }

@@ -102,10 +102,7 @@ fn key_of(name: [u8], separator: u8) -> Window<max_words> {
   var key = [u32(0); max_words]
   for word in 0..max_words { key[word] = bytes.load_le32(bytes.size - 4 * (word + 1)) }
   prove bytes.size == 32 and bytes[31 - name.size] == separator and bytes[32 - name.size..] == name
-  prove every after in 0..4 * max_words { byte_in(key, after) == bytes[31 - after] } by {
-    prove key[after / 4] == bytes.load_le32(28 - 4 * (after / 4))
-    cases after % 4
-  }
+  prove every after in 0..4 * max_words { byte_in(key, after) == bytes[31 - after] }
 
   key
 }
@@ -142,22 +139,12 @@ pub proof fn found_is_right(
   claim cell.is_after(known.separator, text, end)
     and names.detail_of(cell.text(text, end)) == cell.value
 
-  prove every after in 0..4 * window.size {
-    after < end and byte_in(window, after) == text[end - 1 - after]
-  } by {
-    prove windows.is_word_at(window[after / 4], text, end - 4 * (after / 4))
-    cases after % 4
-  }
-
   prove every entry in known.listed {
     if entry.0.size + 1 == cell.size and ends_in(window, known.separator, entry.0) {
       cell.is_after(known.separator, text, end) and cell.text(text, end) == entry.0
     }
   } by {
-    prove byte_in(window, entry.0.size) == text[end - cell.size]
-    prove every at in 0..entry.0.size { text[end - entry.0.size + at] == entry.0[at] } by {
-      prove byte_in(window, entry.0.size - 1 - at) == entry.0[at]
-    }
+    prove every at in 0..entry.0.size { text[end - entry.0.size + at] == entry.0[at] }
   }
 }
 
@@ -180,30 +167,17 @@ pub inline fn Spellings.read<n>(self, windows: Windows<n>) -> Cells {
 
     expected = @keys[word]
     for k in 0..lanes {
-      invariant every j in 0..lanes {
-        every w in 0..word + Int(j < k) {
-          if differences[j] == 0 { keys[w][j] == @keys[w][Int(hashes[j] >> 27)] }
-        }
-      }
-
       differences[k] |= keys[word][k] ^ expected[Int(hashes[k] >> 27)]
     }
   }
 
   var cells = Cells {}
   for k in 0..lanes {
-    invariant every j in 0..k {
-      if n == @words and cells.values[j] != unread {
-        @finds(lane(windows, j), cells.values[j], cells.sizes[j])
-      }
-    }
-
     slot = Int(hashes[k] >> 27)
     value = @values[slot]
     proof if n == @words and differences[k] == 0 and value != unread {
       spec entry = @listed[@origins[slot]]
       match_has_name(lane(windows, k), lane(keys, k), lane(@keys, slot), @separator, entry.0)
-      prove @finds(lane(windows, k), value, @sizes[slot])
     }
 
     cells.values[k] = if differences[k] == 0 { value } else { unread }
@@ -238,10 +212,6 @@ inline fn Spellings.keys_in<n>(self, windows: Windows<n>) -> (Windows<n>, [u32; 
       passed[k] |= separators
       hashes[k] +%= keys[word][k] *% @multipliers[word]
     }
-  }
-
-  prove every k in 0..lanes { is_end_of(lane(keys, k), lane(windows, k), n) } by {
-    prove every w in 0..n { is_masked(keys, windows, w, k) }
   }
 
   (keys, hashes)

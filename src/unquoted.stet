@@ -194,9 +194,6 @@ pub simd fn Unquoted.read_premiums(
   } by {
     spec window = window_in(@windows_for<4>(row), row % lanes)
     windows.premium_is_right(window, separator, @text, @end_of(row, column))
-    if cents[row] != windows.unread and @is_placed(row, column) {
-      cell_is_placed(self, row, column, windows.premium(window, separator))
-    }
   }
 
   for k in 0..batch_size { premiums[k] = max(Int(cents[k]), 1) }
@@ -293,9 +290,6 @@ inline fn Unquoted.read_short_numbers(
   } by {
     spec window = window_in(@windows_for<1>(row), row % lanes)
     windows.short_number_is_right(window, separator, @text, @end_of(row, column), names)
-    if details[row] != windows.unread and @is_placed(row, column) {
-      cell_is_placed(self, row, column, windows.short_number(window, separator))
-    }
   }
 
   is_done
@@ -320,9 +314,6 @@ inline fn Unquoted.read_long_numbers(
   } by {
     spec window = window_in(@windows_for<2>(row), row % lanes)
     windows.long_number_is_right(window, separator, @text, @end_of(row, column), names)
-    if details[row] != windows.unread and @is_placed(row, column) {
-      cell_is_placed(self, row, column, windows.long_number(window, separator))
-    }
   }
 
   is_done
@@ -355,22 +346,6 @@ inline fn Unquoted.read_names_in<n>(
   claim if spellings.agrees_with(names) { @has_details(column, details, result, names) }
 
   is_done = @read_windows<n>(column, edit details, all => spellings.read(all))
-  prove every row in 0..batch_size {
-    if spellings.agrees_with(names) and details[row] != windows.unread {
-      @has_detail(row, column, details[row], names)
-    }
-  } by {
-    spec all = @windows_for<n>(row)
-    name_is_read(
-      self,
-      row,
-      column,
-      lane(all, row % lanes),
-      spellings.read(all).cell(row % lanes),
-      spellings,
-      names,
-    )
-  }
 
   is_done
 }
@@ -413,7 +388,6 @@ inline fn Unquoted.read_windows<n>(
     for k in 0..lanes { found[first + k] = cells.values[k] }
     spec earlier = bounds[0]
     for k in 0..lanes {
-      invariant bounds.size == 2 and bounds[1] == ends
       invariant every row in 0..first + k {
         bounds[0][row]
           == if row < first {
@@ -426,14 +400,7 @@ inline fn Unquoted.read_windows<n>(
       bounds[0][first + k] = bounds[1][first + k] -% u16.wrap(cells.sizes[k])
     }
 
-    spec was = least
-    for k in 0..lanes {
-      invariant every j in 0..lanes {
-        least[j] == if j < k { min(was[j], cells.values[j]) } else { was[j] }
-      }
-
-      least[k] = min(least[k], cells.values[k])
-    }
+    for k in 0..lanes { least[k] = min(least[k], cells.values[k]) }
 
     first += lanes
   }
@@ -479,12 +446,6 @@ inline fn windows_of<n>(words: [u8; 32 * batch_size], first: Size) -> Windows<n>
     }
 
     for k in 0..lanes {
-      invariant every w in 0..word {
-        every j in 0..lanes {
-          by_word[w][j] == words.load_le32(4 * (n * (first + j + 1) - 1 - w))
-        }
-      }
-
       invariant every j in 0..k {
         by_word[word][j] == words.load_le32(4 * (n * (first + j + 1) - 1 - word))
       }
@@ -502,11 +463,7 @@ fn gather<n>(text: [u8; text_size], ends: Column<u16>, edit words: [u8; 32 * bat
   claim are_gathered<n>(words, text, ends, batch_size)
 
   for group in 0..batch_size / 8 {
-    invariant are_gathered<n>(words, text, ends, 8 * group)
-
     for k in 0..8 {
-      invariant are_gathered<n>(words, text, ends, 8 * group + k)
-
       row = 8 * group + k
       start = padding + Int(ends[row]) - 1 - 4 * n
       words[4 * n * row..4 * n * (row + 1)].copy_from(text[start..start + 4 * n])
@@ -545,14 +502,6 @@ inline fn Unquoted.read_singly<T: Plain + Equal>(
   }
 
   for block in 0..batch_size / 64 {
-    invariant every row in 0..batch_size {
-      if row < 64 * block and has_row(rows, row) {
-        read(@text_of(row, column)) == found[row]
-      } else {
-        found[row] == (old found)[row] and @keeps_row(old self, row, column)
-      }
-    }
-
     var unread = rows[block]
     spec var next = 64 * block
     while unread != 0 {
@@ -570,19 +519,11 @@ inline fn Unquoted.read_singly<T: Plain + Equal>(
       }
 
       row = 64 * block + masks.first_set_bit(unread)
-      prove has_row(rows, row) and row >= next
-      prove every other in next..row { not has_row(rows, other) } by {
-        prove not has_bit(unread, other - 64 * block)
-      }
 
       if not @find_start(row, column) { return false }
       found[row] = read(@cell(row, column)) else return false
       unread = masks.clear_first_set_bit(unread)
       spec next = row + 1
-    }
-
-    prove every other in next..64 * block + 64 { not has_row(rows, other) } by {
-      prove not has_bit(unread, other - 64 * block)
     }
   }
 

@@ -6,7 +6,7 @@
 // excess.
 import masks
 import ./columns { Column, Row, RowCount, batch_size }
-import ./money { byte_before, spelled, spelled_size }
+import ./money { byte_before, spelled_size }
 import ./renewals { Renewals, amount_count, least_usual, most_usual, never_there }
 import ./row_text
 import ./unquoted { Unquoted, cell_between, padding, text_size }
@@ -75,15 +75,6 @@ inline fn UsualRows.spell_amounts(edit self, batch: Renewals, first: Size) {
 
   var offsets = [u16(status.size - 8); lanes], which: Size = 0
   while which < amount_count {
-    invariant which <= amount_count
-    invariant every w in 0..amount_count {
-      every at in 0..8 * first { @words[w][at] == (old @words)[w][at] }
-    }
-
-    invariant every w in 0..amount_count {
-      every row in 0..first { @offsets[w][row] == (old @offsets)[w][row] }
-    }
-
     invariant every row in first..first + lanes {
       if can_write(batch, row) {
         has_cells(@words, @offsets, batch, which, row)
@@ -91,42 +82,12 @@ inline fn UsualRows.spell_amounts(edit self, batch: Renewals, first: Size) {
       }
     }
 
-    spec before = self
     sizes = spell(
       batch.amounts[which][first..first + lanes],
       edit @words[which][8 * first..][..8 * lanes],
     )
-    spec earlier = offsets
-    for k in 0..lanes {
-      invariant every j in 0..lanes {
-        offsets[j] == if j < k { earlier[j] +% (sizes[j] +% 1) } else { earlier[j] }
-      }
-
-      offsets[k] +%= sizes[k] +% 1
-    }
-
+    for k in 0..lanes { offsets[k] +%= sizes[k] +% 1 }
     store_offsets(edit @offsets[which], first, offsets)
-    prove every row in first..first + lanes {
-      if can_write(batch, row) {
-        has_cells(@words, @offsets, batch, which + 1, row)
-          and offsets[row - first] == cells_size(batch, which + 1, row)
-      }
-    } by {
-      spec cents = batch.amounts[which][row]
-      prove is_usual(cents)
-        and has_word(@words[which][8 * first..][..8 * lanes], row - first, cents)
-      prove every at in 8 * row..8 * row + 8 {
-        @words[which][at] == padded_byte(cents, at - 8 * row)
-      } by {
-        prove @words[which][at] == @words[which][8 * first..][..8 * lanes][at - 8 * first]
-      }
-
-      prove offsets[row - first] == cells_size(batch, which + 1, row)
-      prove @offsets[which][row] == u8.wrap(offsets[row - first])
-      prove has_cells(before.words, before.offsets, batch, which, row)
-      prove every w in 0..which { @offsets[w][row] == before.offsets[w][row] }
-    }
-
     which += 1
   }
 }
@@ -153,7 +114,6 @@ inline fn UsualRows.spell_years(edit self, years: Column<i32>, first: Size) {
 
   var ending_sizes = [u8(0); lanes]
   for k in 0..lanes {
-    invariant every row in 0..first { @endings[row] == (old @endings)[row] }
     invariant every row in first..first + k {
       if never_there <= years[row] < 15 {
         is_ending(@endings[row], ending_sizes[row - first], years[row])
@@ -163,27 +123,16 @@ inline fn UsualRows.spell_years(edit self, years: Column<i32>, first: Size) {
     // A longer wait gets the wrong entry here, and is put right below.
     entry = Int((years[first + k] -% never_there) & 15)
     proof short_waits_are_right(entry)
-    prove if never_there <= years[first + k] < 15 { entry == years[first + k] + 1 }
     @endings[first + k] = short_waits.words[entry]
     ending_sizes[k] = short_waits.sizes[entry]
   }
 
   for k in 0..lanes {
-    invariant every row in 0..first { @tail_sizes[row] == (old @tail_sizes)[row] }
-    invariant every row in first..first + k {
-      @tail_sizes[row] == @offsets[amount_count - 1][row] +% 8 +% ending_sizes[row - first]
-    }
-
     @tail_sizes[first + k] = @offsets[amount_count - 1][first + k] +% 8 +% ending_sizes[k]
   }
 
   var long_waits = u64(masks.bitmask_x32(k => years[first + k] >= 15))
   while long_waits != 0 {
-    invariant every k in lanes..64 { not has_bit(long_waits, k) }
-    invariant every row in 0..first {
-      @endings[row] == (old @endings)[row] and @tail_sizes[row] == (old @tail_sizes)[row]
-    }
-
     invariant every row in first..first + lanes {
       if years[row] >= never_there and not has_bit(long_waits, row - first) {
         has_tail(@endings, @tail_sizes, @offsets[amount_count - 1], years[row], row)
@@ -204,10 +153,7 @@ fn ending_for(years: i32) -> (u64, u8) {
   require never_there <= years < 100_000  // No usual policy takes that long.
   claim is_ending(result.0, result.1, years)
 
-  if years == never_there {
-    proof short_waits_are_right(0)
-    return (",never,\n".bytes.load_le64(0), 8)
-  }
+  if years == never_there { return (",never,\n".bytes.load_le64(0), 8) }
 
   var word = ",\n,,,,,,".bytes.load_le64(0), size: u8 = 3, left = u32(years)
   spec var done: [u8] = ",\n"
@@ -216,14 +162,12 @@ fn ending_for(years: i32) -> (u64, u8) {
     invariant size == done.size + 1
       and 3 <= size <= 7
       and left < [100_000, 10_000, 1000, 100, 10][size - 3]
-    invariant starts_word(word, done)
 
     proof byte_goes_in_front(word, done, u8('0' + left % 10))
     spec done = [u8('0' + left % 10)] + done
     (word, size, left) = ((word <<% 8) | ('0' + left % 10), size + 1, left / 10)
     if left == 0 {
       proof byte_goes_in_front(word, done, ',')
-      prove row_text.ending(years) == [','] + done
       return ((word <<% 8) | ',', size)
     }
   }
@@ -267,14 +211,6 @@ inline fn spell(cents: [i32], edit words: [u8]) -> [u16; lanes] {
 
   var tens = [u16(0); lanes], rest = [u16(0); lanes], signs = [u16(0); lanes]
   for k in 0..lanes {
-    invariant every j in 0..k {
-      if is_usual(cents[j]) {
-        tens[j] == Int(cents[j]).abs() / 1000
-          and rest[j] == Int(cents[j]).abs() % 1000
-          and signs[j] == Int(cents[j] < 0)
-      }
-    }
-
     (tens[k], rest[k]) = split_at_ten(cents[k])
     signs[k] = u16(cents[k] < 0)
   }
@@ -294,15 +230,6 @@ inline fn spell(cents: [i32], edit words: [u8]) -> [u16; lanes] {
   }
 
   interleave(pairs, edit words)
-  prove every k in 0..lanes {
-    if is_usual(cents[k]) { has_word(words, k, cents[k]) }
-  } by {
-    prove every at in 8 * k..8 * k + 8 { words[at] == padded_byte(cents[k], at - 8 * k) } by {
-      spec part = at / 2 % 4
-      prove pairs[part][k] == [pairs[0][k], pairs[1][k], pairs[2][k], pairs[3][k]][part]
-      prove words[at] == byte_in(pairs, at)
-    }
-  }
 
   sizes
 }
@@ -317,12 +244,7 @@ inline fn split_at_ten(cents: i32) -> (u16, u16) {
   size = u32.wrap(max(cents, 0 -% cents))
   guess = multiply_high(u16.wrap(size >> 8), 16_777)
   left = u16.wrap(size) -% guess *% 1000
-  prove if is_usual(cents) {
-    size == Int(cents).abs() and guess == Int(size) / 256 * 16_777 / 65_536
-  }
 
-  prove if is_usual(cents) { 0 <= size - 1000 * guess < 2000 }
-  prove if is_usual(cents) { left == size - 1000 * guess }
   (if left >= 1000 { guess + 1 } else { guess }, if left >= 1000 { left - 1000 } else { left })
 }
 
@@ -353,11 +275,8 @@ inline fn pairs_for(tens: u16, rest: u16, sign: u16, cents: ProofOnly<i32>) -> (
     prove units == size / 100 % 10 and rest -% 100 *% units == size % 100
     prove two_digits(thousands) == size / 1_000_000 + 256 * (size / 100_000 % 10)
     prove two_digits(tens -% 100 *% thousands) == size / 10_000 % 10 + 256 * (size / 1000 % 10)
-    prove two_digits(rest -% 100 *% units) == size / 10 % 10 + 256 * (size % 10)
-    prove pairs[0] == padded_byte(cents, 0) + 256 * padded_byte(cents, 1) by { cases prefix }
-    prove pairs[1] == padded_byte(cents, 2) + 256 * padded_byte(cents, 3) by { cases prefix }
-    prove pairs[2] == padded_byte(cents, 4) + 256 * padded_byte(cents, 5)
-    prove pairs[3] == padded_byte(cents, 6) + 256 * padded_byte(cents, 7)
+    prove pairs[0] == padded_byte(cents, 0) + 256 * padded_byte(cents, 1)
+    prove pairs[1] == padded_byte(cents, 2) + 256 * padded_byte(cents, 3)
   }
 
   (pairs, digits +% sign +% 4)
@@ -369,18 +288,9 @@ inline fn interleave(pairs: [[u16; lanes]; 4], edit words: [u8]) {
   claim every at in 0..8 * lanes { words[at] == byte_in(pairs, at) }
 
   for part in 0..4 {
-    invariant every at in 0..2 * lanes * part { words[at] == byte_in(pairs, at) }
-
     var in_order = [u16(0); lanes]
     for k in 0..lanes { in_order[k] = pairs[k % 4][8 * part + k / 4] }
-    for k in 0..lanes {
-      invariant every at in 0..2 * (lanes * part + k) { words[at] == byte_in(pairs, at) }
-
-      spec first = 2 * (lanes * part + k)
-      prove byte_in(pairs, first) == in_order[k] % 256
-        and byte_in(pairs, first + 1) == in_order[k] / 256
-      words.store_le16(2 * (lanes * part + k), in_order[k])
-    }
+    for k in 0..lanes { words.store_le16(2 * (lanes * part + k), in_order[k]) }
   }
 }
 
@@ -471,23 +381,13 @@ fn UsualRows.store_rows(
 
   var at: Size = 0
   for row in first..end {
-    invariant at <= room.size
-      and room[..at] == rows_text(batch, first, row, text, id_starts, id_ends)
     invariant every i in at..room.size { room[i] == ',' }
 
-    spec done = room[..at]
     start = padding + Int(id_starts[row])
     size = Size(Int(id_ends[row]) - Int(id_starts[row]) - 1)
     copy_id(edit room, at, text, start, size)
     at += size
-    spec with_id = room[..at]
-    prove with_id == done + text[start..start + size]
     tail = @store_tail(edit room[at..at + reach], row, batch)
-    prove room[..at] == with_id and room[at..at + tail] == tail_of(batch, row)
-    prove room[..at + tail] == with_id + tail_of(batch, row)
-    prove every i in at + tail..at + reach { room[i] == ',' } by {
-      prove room[i] == room[at..at + reach][i - at]
-    }
 
     at += tail
   }
@@ -506,11 +406,6 @@ inline fn copy_id(edit room: [u8], at: Size, text: [u8; text_size], start: Size,
   room[at..at + 16].copy_from(text[start..start + 16])
   var copied = 16
   while copied < size {
-    invariant 16 <= copied <= size + 16 and at + copied <= room.size and start + copied <= text_size
-    invariant every i in 0..room.size {
-      room[i] == if at <= i < at + copied { text[start + i - at] } else { (old room)[i] }
-    }
-
     room[at + copied..][..16].copy_from(text[start + copied..][..16])
     copied += 16
   }
@@ -547,25 +442,15 @@ inline fn UsualRows.store_tail(
         == if 8 + cells_size(batch, which, row) <= at < 8 + text.size { text[at - 8] } else { ',' }
     }
 
-    spec offset = cells_size(batch, which + 1, row)
     proof cell_has_bytes(batch, which, amount_count, row)
-    prove @offsets[which][row] == offset and has_word(@words[which], row, batch.amounts[which][row])
     room.store_le64(Int(@offsets[which][row]), @words[which].load_le64(8 * row))
-    proof loaded_word_has_bytes(@words[which], 8 * row)
-    prove every at in offset..offset + 8 {
-      room[at] == padded_byte(batch.amounts[which][row], at - offset)
-    } by {
-      prove room[at] == @words[which][8 * row + at - offset]
-    }
   }
 
   room.store_le64(0, status.bytes.load_le64(0))
-  prove room[..8] == ",renewed"
   room.store_le64(Int(@offsets[amount_count - 1][row]) + 8, @endings[row])
   spec ending = row_text.ending(batch.years[row])
   spec end = 8 + text.size
   prove every at in end..end + 8 { room[at] == byte_of(@endings[row], at - end) }
   prove @tail_sizes[row] == end + ending.size
-  prove room[..8] == ",renewed" and room[8..end] == text and room[end..end + ending.size] == ending
   Int(@tail_sizes[row])
 }

@@ -9,18 +9,12 @@ pub spec fn whole(x: F64) -> Int { x.to_int_clamped(-most_whole, most_whole) }
 
 pub spec fn is_whole(x: F64) -> Bool { x == F64(whole(x)) }
 
-pub proof fn whole_is(x: F64, n: Int) {
-  require -most_whole <= n <= most_whole, x == F64(n)
-  claim whole(x) == n
-}
-
 pub proof fn floor_is(x: F64, n: Int) {
   require -most_whole < n < most_whole, x.floor() > F64(n - 1), x < F64(n + 1)
   claim x.floor() == F64(n)
 
   prove -1e14 <= x.floor() <= x
   prove F64(x.floor().to_int_clamped()) == x.floor()
-  prove x.floor().to_int_clamped() == n
 }
 
 pub proof fn negation_is(x: F64, n: Int) {

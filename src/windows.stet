@@ -31,8 +31,6 @@ pub inline fn read_each<n>(windows: Windows<n>, read: fn(Window<n>) -> Cell) -> 
 
   var cells = Cells {}
   for k in 0..lanes {
-    invariant every j in 0..k { cells.cell(j) == read(window_in(windows, j)) }
-
     cell = read(window_in(windows, k))
     cells.values[k] = cell.value
     cells.sizes[k] = cell.size
@@ -160,7 +158,6 @@ pub proof fn short_number_is_right(
   }
 
   last_digits_are_read(window[0], separator, text, end)
-  if cell.value != unread { detail_is_read(text, end, cell, separator, names) }
 }
 
 pub proof fn long_number_is_right(
@@ -178,7 +175,6 @@ pub proof fn long_number_is_right(
   }
 
   long_number_ends_text(window, separator, text, end)
-  if cell.value != unread { detail_is_read(text, end, cell, separator, names) }
 }
 
 pub proof fn premium_is_right(window: Window<4>, separator: u8, text: [u8], end: Int) {
@@ -203,7 +199,6 @@ pub proof fn premium_is_right(window: Window<4>, separator: u8, text: [u8], end:
   spec fraction = 10 * (text[end - 2] - '0') + text[end - 1] - '0'
   prove cell.value == 100 * units + fraction
   one_more_digit(text, end - 4, tens.size - 1, max(tens.value, 0))
-  one_more_digit(text, end - 2, 0, 0)
   one_more_digit(text, end - 1, 1, text[end - 2] - '0')
   spec digits = text[end - cell.size + 1..end - 3]
   prove cell.text(text, end) == digits + "." + text[end - 2..end]

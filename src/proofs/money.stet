@@ -69,12 +69,7 @@ proof fn whole_part_has_bytes(size: Int, after: Int) {
   claim every at in 0..text.size { text[at] == byte_before(size, spelled_size(size) - 1 - at) }
 
   spec number = leading(size, after)
-  prove byte_before(size, after) == '0' + number % 10 by { cases after }
-  prove (number >= 10) == (after + 1 < spelled_size(size)) by { cases after }
-  if number >= 10 {
-    prove leading(size, after + 1) == number / 10 by { cases after }
-    whole_part_has_bytes(size, after + 1)
-  }
+  if number >= 10 { whole_part_has_bytes(size, after + 1) }
 }
 
 spec fn has_four_digits(word: u32, n: Int) -> Bool {
@@ -99,8 +94,6 @@ proof fn tables_have_digits(four: Int, last: Int) {
 proof fn shift_moves_bytes(word: u64, by: Int) {
   require 0 <= by <= 4
   claim every k in 0..8 - by { byte_of(word >> (8 * by), k) == byte_of(word, k + by) }
-
-  cases by
 }
 
 // The number of zeros that a word's first four bytes begin with.
@@ -109,10 +102,6 @@ spec fn zeros_in(word: u64) -> Int {
   if byte_of(word, 1) != '0' { return 1 }
   if byte_of(word, 2) != '0' { return 2 }
   if byte_of(word, 3) != '0' { 3 } else { 4 }
-}
-
-proof fn zeros_are_counted(word: u64) {
-  claim (u32.wrap(word) ^ 0x3030_3030).trailing_zeros() / 8 == zeros_in(word) by bits
 }
 
 pub proof fn two_places_are_read(text: [u8], whole: [u8], fraction: [u8]) {
@@ -124,9 +113,4 @@ pub proof fn two_places_are_read(text: [u8], whole: [u8], fraction: [u8]) {
   require 1 <= cents <= max_premium
 
   claim parse_premium(text) == cents
-
-  prove text.find('.') == whole.size
-  prove text.cut('.').0 == whole and text.cut('.').1 == fraction
-  prove whole.parse_digits(10) == value_of_digits(whole, 10)
-  prove fraction.parse_digits(10) == value_of_digits(fraction, 10)
 }

@@ -45,8 +45,7 @@ proof fn search_narrows(search: Search, levels: Int, value: i32) {
   if levels > 0 {
     search_narrows(search, levels - 1, value)
     spec before = search.slot_after(levels - 1, value)
-    prove Int(before | (u32(8) >> (levels - 1))) == before + width by { cases levels }
-    cases levels
+    prove Int(before | (u32(8) >> (levels - 1))) == before + width
   }
 }
 
@@ -61,16 +60,10 @@ proof fn search_is_exact(search: Search, source: Table, value: i32) {
   }
 
   search_narrows(search, 4, value)
-  prove every at in 0..source.bands.size {
-    if source.bands[at].low <= value <= source.bands[at].high { at == slot and search.finds(value) }
-  } by {
-    prove search.lows[0] <= source.bands[at].low
-    prove if at > slot { search.lows[slot + 1] <= source.bands[at].low }
-    prove if at < slot { source.bands[at].high < search.lows[slot] }
-  }
 
-  prove if search.finds(value) {
-    slot < source.bands.size and source.bands[slot].low <= value <= source.bands[slot].high
+  // The bands rise and don't overlap, so any band that holds the value is the one that was reached.
+  prove every at in 0..source.bands.size {
+    if source.bands[at].low <= value <= source.bands[at].high { at == slot }
   }
 }
 
@@ -84,18 +77,12 @@ proof fn product_is_exact(x: F64, cents: Int, factor: Factor) {
   claim if exact > max_premium { multiply(x, multiplier(factor)) > F64(max_premium) }
 
   if exact <= max_premium + 1 {
-    product_rounds_to(x, cents, factor, exact)
+    // On the largest prices, the prover's bound on the error only just fits on each side of
+    // `half_up`. So a change to that or to `multiplier` may lose this proof and still be right.
     floor_is(x.mul_add(multiplier(factor), half_up), exact)
   } else {
     product_is_too_large(x, cents, factor, exact)
   }
-}
-
-proof fn product_rounds_to(x: F64, cents: Int, factor: Factor, exact: Int) {
-  require 0 <= cents <= max_premium, x == F64(cents), 0 <= exact <= max_premium + 1
-  require exact * one <= cents * factor + 5000 < exact * one + one
-  claim x.mul_add(multiplier(factor), half_up).floor() > F64(exact - 1)
-  claim x.mul_add(multiplier(factor), half_up) < F64(exact + 1)
 }
 
 proof fn product_is_too_large(x: F64, cents: Int, factor: Factor, exact: Int) {
@@ -105,9 +92,7 @@ proof fn product_is_too_large(x: F64, cents: Int, factor: Factor, exact: Int) {
   claim multiply(x, multiplier(factor)) > F64(max_premium)
 
   spec product = x.mul_add(multiplier(factor), half_up)
-  prove product <= 2e16
   prove product >= F64(exact) * 0.999_999_999_999
-  prove product > 100_000_000_000.5
 }
 
 // No policy's price is above this after the first `count` factors.
@@ -208,19 +193,13 @@ proof fn lane_is_exact(
   lane_is_exact(recipe, quote, searches, at, all_slots, details, row)
   spec step = recipe.steps[at]
   spec source = quote.plan.tables[at]
-  prove is_found(searches, step.search, all_slots, details, row)
   spec value = details[quote.columns[at]][row]
   search_is_exact(searches[step.search], source, value)
   spec slot = searches[step.search].slot(value)
-  prove Int(all_slots[step.search][row] & 15) == slot
   spec factor = source.bands[slot].factor
-  prove quote.factor(at, details, row) == factor
-  prove identical(step.multipliers[slot], multiplier(factor))
   spec before = quote.price_after(at, details, row) else 0
-  prove factor <= source.highest_factor()
   times_rises(before, factor, highest_after(quote.plan, at), source.highest_factor())
   step_is_exact(recipe.lane_after(at, all_slots, row), before, factor, step.may_overflow)
-  prove cents == if times(before, factor) <= max_premium { times(before, factor) } else { 0 }
 }
 
 proof fn step_is_exact(x: F64, cents: Int, factor: Factor, may_overflow: Bool) {
@@ -239,14 +218,9 @@ proof fn step_is_exact(x: F64, cents: Int, factor: Factor, may_overflow: Bool) {
 proof fn times_rises(cents: Int, factor: Int, more_cents: Int, higher_factor: Int) {
   require 0 <= cents <= more_cents, 0 <= factor <= higher_factor
   claim 0 <= times(cents, factor) <= times(more_cents, higher_factor)
-
-  prove cents * factor <= more_cents * factor
-  prove more_cents * factor <= more_cents * higher_factor
 }
 
 proof fn slot_is_in_word(slots: Column<u8>, start: Int, group: Int) {
   require 0 <= start <= batch_size - 8, 0 <= group < 8
   claim Int((slots.load_le64(start) >> (8 * group)) & 15) == Int(slots[start + group] & 15)
-
-  cases group
 }

@@ -8,9 +8,9 @@ proof fn scaling_is_exact(x: F64, cents: Int, by: F64, parts: Int) {
 
   spec exact = (cents * parts).floor_div(one)
   prove exact * one <= cents * parts < exact * one + one
-  prove -2_000_000_000 <= exact <= 2_000_000_000
-  prove x.mul_add(by, 0.000_05) > F64(exact)
-  prove x.mul_add(by, 0.000_05) < F64(exact + 1)
+
+  // What's added is more than the float's error, and too little to reach the next cent.
+  prove F64(exact) < x.mul_add(by, 0.000_05) < F64(exact + 1)
   floor_is(x.mul_add(by, 0.000_05), exact)
 }
 
@@ -21,13 +21,6 @@ proof fn cap_is_exact(x: F64, premium: Premium, y: F64, price: Premium, steps: S
   scaling_is_exact(x, premium, steps.rise, one + steps.limits.increase)
   negation_is(x, premium)
   scaling_is_exact(-x, -premium, steps.fall, one - steps.limits.decrease)
-  spec highest = premium + premium * steps.limits.increase / one
-  spec lowest = premium - premium * steps.limits.decrease / one
-  prove (premium * (one + steps.limits.increase)).floor_div(one) == highest
-  prove (-premium * (one - steps.limits.decrease)).floor_div(one) == -lowest
-  prove scale_down(x, steps.rise) == F64(highest)
-  negation_is(scale_down(-x, steps.fall), -lowest)
-  prove -scale_down(-x, steps.fall) == F64(lowest)
 }
 
 // Whether a float is as near to a product as one rounding leaves it.
@@ -43,7 +36,6 @@ proof fn quotient_rounds_up(product: F64, exact: Int, y: F64, price: Int, asked:
   claim (asked - 1) * price < exact <= asked * price
 
   spec x = product / y - nudge
-  prove -1.0 <= x <= 1e15
   rounded_up_from(x, asked)
   prove if exact <= (asked - 1) * price { x < F64(asked - 1) }
   prove if exact > asked * price { x > F64(asked) }
@@ -64,7 +56,6 @@ proof fn quotient_rounds_down(product: F64, exact: Int, y: F64, price: Int, aske
   claim asked * price <= exact < (asked + 1) * price
 
   spec x = product / y + nudge
-  prove -1.0 <= x <= 1e15
   rounded_down_from(x, asked)
   prove if exact < asked * price { x < F64(asked) }
   prove if exact >= (asked + 1) * price { x - 0.000_000_01 > F64(asked + 1) }
@@ -75,7 +66,6 @@ proof fn rounded_down_from(x: F64, n: Int) {
   claim F64(n) <= x, x - 0.000_000_01 <= F64(n + 1)
 
   prove F64(x.floor().to_int_clamped()) == x.floor()
-  prove x.floor() == F64(n)
 }
 
 proof fn product_is_near(x: F64, a: Int, y: F64, b: Int) {
@@ -130,11 +120,6 @@ spec fn Renewals.passes_through(self, row: Row, stages: [i32; 6], full_price: i3
     and @is_small(row)
 }
 
-proof fn narrowing_is_exact(x: F64) {
-  require is_whole(x), 1 <= narrowed(x) <= most_usual
-  claim narrowed(x) == whole(x), x == F64(Int(narrowed(x)))
-}
-
 proof fn row_is_exact(
   batch: Renewals,
   row: Row,
@@ -156,11 +141,6 @@ proof fn row_is_exact(
 
   claim batch.is_renewed(row, inputs, steps.limits)
 
-  prove stages[0] == premium
-  narrowing_is_exact(inputs.old_rates[row])
-  narrowing_is_exact(inputs.new_rates[row])
-  narrowing_is_exact(inputs.new_details[row])
-  narrowing_is_exact(inputs.full[row])
   spec prices = Prices {
     old_rates: stages[1],
     new_rates: stages[2],
@@ -168,7 +148,6 @@ proof fn row_is_exact(
     full: full_price,
   }
 
-  prove inputs.prices(row) == prices
   lane_is_exact(premium, inputs.new_details[row], inputs.full[row], prices, steps)
 }
 
@@ -231,12 +210,7 @@ proof fn is_under_a_cent(x: F64, cents: Int, limit: Int) {
   require 1 <= cents <= most_usual + 1, x == F64(cents), 0 <= limit <= caps.max_increase
   claim (x * F64(limit) < F64(one) - 0.5) == (cents * limit < one)
 
-  if limit > 0 {
-    product_is_near(x, cents, F64(limit), limit)
-    near_one(x * F64(limit), cents * limit)
-  } else {
-    prove x * F64(limit) < 1.0
-  }
+  if limit > 0 { near_one(x * F64(limit), cents * limit) }
 }
 
 proof fn near_one(product: F64, exact: Int) {
@@ -248,34 +222,23 @@ proof fn keeps_course(lane: Lane, premium: Premium, price: Premium, steps: Steps
   require premium <= most_usual, price <= most_usual, lane.is_on_course(premium, price, steps)
   claim lane.next().is_on_course(premium, price, steps)
 
-  unfold lane.is_on_course(premium, price, steps)
-  unfold lane.next().is_on_course(premium, price, steps)
-  if not lane.is_behind() {
-    prove identical(lane.next(), lane)
-    return
-  }
+  if not lane.is_behind() { return }
 
   spec limits = steps.limits
   spec years = whole(lane.years)
   spec due = limits.after(years, premium, price)
   successor_is(lane.years, years)
-  whole_is(lane.next().years, years + 1)
-  prove limits.after(years + 1, premium, price) == limits.step(due, price)
+
+  // Each year gains at least a cent, so the count stays small enough for a float to hold.
   caps.moves_on(limits, premium, due, price)
   if premium < price {
     scaling_is_exact(lane.paid, due, lane.by, one + limits.increase)
     spec highest = due + due * limits.increase / one
-    prove (due * (one + limits.increase)).floor_div(one) == highest
-    prove limits.step(due, price) == min(highest, price)
     prove lane.next().paid == F64(highest)
-    prove lane.next().is_behind() == (highest < price)
   } else {
     scaling_is_exact(lane.paid, -due, lane.by, one - limits.decrease)
     spec lowest = due - due * limits.decrease / one
-    prove (-due * (one - limits.decrease)).floor_div(one) == -lowest
-    prove limits.step(due, price) == max(lowest, price)
     prove lane.next().paid == F64(-lowest)
-    prove lane.next().is_behind() == (lowest > price)
   }
 }
 
@@ -289,12 +252,5 @@ proof fn has_arrived(lane: Lane, premium: Premium, price: Premium, steps: Steps)
     steps.limits,
   )
 
-  unfold lane.is_on_course(premium, price, steps)
-  if steps.limits.is_stuck(premium, price) {
-    caps.stuck_is_never(steps.limits, premium, price)
-    prove lane.years.to_int_clamped(never_there, most_usual) == never_there
-  } else {
-    prove steps.limits.after(whole(lane.years), premium, price) == price
-    prove lane.years.to_int_clamped(never_there, most_usual) == whole(lane.years)
-  }
+  if steps.limits.is_stuck(premium, price) { caps.stuck_is_never(steps.limits, premium, price) }
 }

@@ -4,13 +4,6 @@ part of report
 proof fn usual_tail_is_right(rerated: Rerating, policy: Row) {
   require rerated.renewals.usual[policy] != 0
   claim usual_rows.tail_of(rerated.renewals, policy) == tail_for(rerated, policy)
-
-  spec it = rerated.rerater.by_hand(rerated.batch, policy) else never
-  spec limits = rerated.rerater.terms.limits
-  spec years = rerated.renewals.years[policy]
-  prove rerated.renewals.amounts_of(policy) == row_text.amounts_of(it)
-  caps.years_are_unique(limits, years, it.new_premium, it.full_price)
-  prove years == (limits.years_to_reach(it.new_premium, it.full_price) else never_there)
 }
 
 proof fn usual_rows_are_right(rerated: Rerating, cells: Unquoted, first: Row, end: Int) {
@@ -34,6 +27,5 @@ proof fn usual_rows_are_right(rerated: Rerating, cells: Unquoted, first: Row, en
     usual_rows_are_right(rerated, cells, first, end - 1)
     usual_tail_is_right(rerated, end - 1)
     unfold row_for(rerated, end - 1)
-    prove row_for(rerated, end - 1) == cells.text_of(end - 1, column) + tail_for(rerated, end - 1)
   }
 }

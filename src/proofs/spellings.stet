@@ -43,26 +43,11 @@ spec fn keeps_end(key: u32, word: u32) -> Bool {
     or key == 0
 }
 
-proof fn kept_bytes_match(key: u32, word: u32, first: Int, at: Int) {
-  require keeps_end(key, word), 0 <= first <= at < 4, byte_of(key, first) != 0
-  claim key != 0 and byte_of(key, at) == byte_of(word, at)
-
-  cases first, at
-}
-
 proof fn match_has_name(window: [u32], key: [u32], stored: [u32], separator: u8, name: [u8]) {
   require key.size == window.size <= stored.size, is_end_of(key, window, window.size)
   require every word in 0..window.size { key[word] == stored[word] }
   require separator != 0, name.size < 4 * window.size, ends_in(stored, separator, name)
   claim ends_in(window, separator, name)
-
-  spec last = name.size / 4
-  kept_bytes_match(key[last], window[last], 3 - name.size % 4, 3)
-  prove every after in 0..=name.size { byte_in(window, after) == byte_in(stored, after) } by {
-    if after / 4 == last {
-      kept_bytes_match(key[last], window[last], 3 - name.size % 4, 3 - after % 4)
-    }
-  }
 }
 
 // `is_end_of`, for one word of one lane.

@@ -21,35 +21,6 @@ spec fn Unquoted.has_read<n>(self, row: Row, column: Size, value: i32, cells: Ce
     and @starts[column][row] == @starts[column + 1][row] -% u16.wrap(cells.sizes[row % lanes])
 }
 
-proof fn cell_is_placed(rows: Unquoted, row: Row, column: Size, cell: Cell) {
-  require column + 1 < rows.starts.size, 1 <= cell.size <= 32
-  require rows.starts[column][row] == rows.starts[column + 1][row] -% u16.wrap(cell.size)
-  require rows.is_placed(row, column)
-  claim rows.text_of(row, column) == cell.text(rows.text, rows.end_of(row, column))
-
-  prove rows.starts[column][row] == rows.starts[column + 1][row] - cell.size
-}
-
-proof fn name_is_read(
-  rows: Unquoted,
-  row: Row,
-  column: Size,
-  window: [u32],
-  cell: Cell,
-  spellings: Spellings,
-  names: Names,
-) {
-  require column + 1 < rows.starts.size, window.size <= 8
-  require windows.is_window_at(window, rows.text, rows.end_of(row, column))
-  require rows.starts[column][row] == rows.starts[column + 1][row] -% u16.wrap(cell.size)
-  require spellings.finds(window, cell.value, cell.size), spellings.agrees_with(names)
-  claim rows.has_detail(row, column, cell.value, names)
-
-  if not rows.is_placed(row, column) { return }
-  cell_is_placed(rows, row, column, cell)
-  found_is_right(spellings, window, cell, rows.text, rows.end_of(row, column), names)
-}
-
 spec fn are_gathered<n>(
   words: [u8; 32 * batch_size],
   text: [u8; text_size],
@@ -74,14 +45,6 @@ proof fn window_is_gathered<n>(
   spec window = lane(windows_of<n>(words, row / lanes * lanes), row % lanes)
   spec end = padding + ends[row] - 1
   claim windows.is_window_at(window, text, end)
-
-  prove every word in 0..n { windows.is_word_at(window[word], text, end - 4 * word) } by {
-    spec at = 4 * (n * (row + 1) - 1 - word)
-    prove window[word] == words.load_le32(at)
-    prove at / (4 * n) == row and (at + 3) / (4 * n) == row
-    prove words[at] == text[end - 4 * word - 4] and words[at + 1] == text[end - 4 * word - 3]
-    prove words[at + 2] == text[end - 4 * word - 2] and words[at + 3] == text[end - 4 * word - 1]
-  }
 }
 
 spec fn has_row(rows: RowSet, row: Row) -> Bool { has_bit(rows[row / 64], row % 64) }

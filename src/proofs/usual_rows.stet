@@ -89,31 +89,19 @@ proof fn byte_goes_in_front(word: u64, text: [u8], byte: u8) {
   require starts_word(word, text), text.size < 8
   claim starts_word((word <<% 8) | byte, [byte] + text)
 
-  prove byte_of((word <<% 8) | byte, 0) == byte
-  prove every k in 1..8 { byte_of((word <<% 8) | byte, k) == byte_of(word, k - 1) } by { cases k }
+  prove every k in 1..8 { byte_of((word <<% 8) | byte, k) == byte_of(word, k - 1) }
 }
 
 proof fn short_waits_are_right(entry: Int) {
   require 0 <= entry < 16
   claim is_ending(short_waits.words[entry], short_waits.sizes[entry], entry - 1)
-
-  spec years = entry - 1
-  prove if 0 <= years < 10 { row_text.ending(years) == [',', u8('0' + years), ',', '\n'] }
-  prove if years >= 10 {
-    row_text.ending(years) == [',', '1', u8('0' + years - 10), ',', '\n']
-  }
-
-  cases entry
 }
 
 proof fn cells_have_size(batch: Renewals, count: Int, row: Row) {
   require 0 <= count <= amount_count, batch.is_small(row)
   claim row_text.cells(batch.amounts_of(row), count).size == cells_size(batch, count, row)
 
-  if count > 0 {
-    cells_have_size(batch, count - 1, row)
-    money.spelling_has_bytes(batch.amounts[count - 1][row])
-  }
+  if count > 0 { cells_have_size(batch, count - 1, row) }
 }
 
 // Where one amount and its comma are in a row's text.
@@ -129,7 +117,6 @@ proof fn cell_has_bytes(batch: Renewals, which: Int, count: Int, row: Row) {
   }
 
   cells_have_size(batch, count - 1, row)
-  cells_have_size(batch, count, row)
   if which < count - 1 {
     cell_has_bytes(batch, which, count - 1, row)
   } else {

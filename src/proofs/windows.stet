@@ -42,8 +42,6 @@ spec fn ends_in_number(text: [u8], end: Int, count: Int, number: Int) -> Bool {
 proof fn one_more_digit(text: [u8], end: Int, count: Int, number: Int) {
   require ends_in_number(text, end, count, number), end < text.size, is_digit(text[end])
   claim ends_in_number(text, end + 1, count + 1, 10 * number + text[end] - '0')
-
-  prove text[end - count..end + 1][..count] == text[end - count..end]
 }
 
 // Adds the last `count` digits of a word to the number that's just before them.
@@ -52,15 +50,6 @@ proof fn word_adds_digits(word: u32, text: [u8], end: Int, count: Int, before: I
   require every k in 4 - count..4 { is_digit(byte_of(word, k)) }
   require ends_in_number(text, end - count, before, number)
   claim ends_in_number(text, end, before + count, 10_000 * number + last_number(word, count))
-
-  spec (a, b, c) = (text[end - 4] - '0', text[end - 3] - '0', text[end - 2] - '0')
-  spec first = if count >= 4 { 10 * number + a } else { 0 }
-  spec second = if count >= 3 { 10 * first + b } else { 0 }
-  spec third = if count >= 2 { 10 * second + c } else { 0 }
-  if count >= 4 { one_more_digit(text, end - 4, before, number) }
-  if count >= 3 { one_more_digit(text, end - 3, before + count - 3, first) }
-  if count >= 2 { one_more_digit(text, end - 2, before + count - 2, second) }
-  if count >= 1 { one_more_digit(text, end - 1, before + count - 1, third) }
 }
 
 proof fn last_digits_are_read(word: u32, separator: u8, text: [u8], end: Int) {
@@ -93,20 +82,10 @@ proof fn long_number_ends_text(window: Window<2>, separator: u8, text: [u8], end
 
   four_digits_are_joined(window[0])
   last_digits_are_read(window[0], separator, text, end)
-  last_digits_are_read(window[1], separator, text, end - 4)
   spec high = last_digits(window[1], separator)
   if has_four_digits(window[0]) and high.is_separated {
     word_adds_digits(window[0], text, end, 4, high.size - 1, high.number)
-    prove cell.value == 10_000 * high.number + last_number(window[0], 4)
-      and cell.size == high.size + 4
   }
-}
-
-proof fn detail_is_read(text: [u8], end: Int, cell: Cell, separator: u8, names: Names) {
-  require ends_in_detail(text, end, cell, separator)
-  claim names.detail_of(cell.text(text, end)) == cell.value
-
-  prove every byte in cell.text(text, end) { digit_of(byte) < 10 }
 }
 
 proof fn last_word_is_read(word: u32) {

@@ -89,6 +89,9 @@ cores of an AMD EPYC with AVX-512, and with the book in the file cache:
 | Printed into a pipe | 0.55 s | 13 MB |
 | Saved with `--out`, on a fast disk | 0.55 s | 12 MB |
 
+Those times are from before the loops were proved. On an Intel Xeon, the changes for the proofs cost
+about 2%, or a fifth with limits of 0.01%.
+
 Some books cost more:
 - A batch of rows with a quote, a blank line or mixed line endings takes about seven times as long.
 - A policy with an amount above 99,999.99 or below -9,999.99 is renewed and written by itself, which
@@ -97,7 +100,14 @@ Some books cost more:
 - After a stray quote, the rest of the book may be read into memory before the mistake is reported.
 
 ## What's proved, and what's tested
-Proved of the functions that renew one policy, for any old premium, four prices and limits:
+### Proved
+**Every row,** whether it comes from the vector loops or is worked out by itself. This starts from the
+tables, the limits, and a batch's premiums and details as they were read. It ends at the batch's text.
+- Each policy of a batch gets one row, in order, and each amount is spelled right and in its column.
+- Each price is the one that you'd get by hand from the tables, to the cent. Each detail gets the
+  factor of the one band that holds it.
+- A policy is referred, with no price, if a detail is in no band or an amount is out of range. No
+  other policy is.
 - The five parts add up exactly to the change in the premium.
 - Apart from requests, a premium stays within the limits, only moves toward its price, and is held
   back no more than the limits need.
@@ -105,12 +115,32 @@ Proved of the functions that renew one policy, for any old premium, four prices 
   same percentage to within a cent.
 - The years to catch up are exact, and `never` means never.
 
-It's also proved that a table never has over sixteen rows, or two that overlap.
+**A letter** is written from the same renewal as its policy's row, or the same referral. What it then
+says is only tested.
 
-Those functions work out every letter, but only the rows with a very large amount. **The other rows,
-which are nearly all of them, come from vector loops that are only tested** against those functions.
+**The fast reader** gives a premium, a number or a name the value that the slow reader gives the same
+text. That's proved of one column at a time, between the places where it takes each cell to start and
+end. Finding those places is only tested.
 
-The rest is only tested too: reading the files, the vector loops that work out the four prices,
-referrals, the summary, and writing the rows and letters. The rows are compared byte for byte with
-those of a plain version, test/plain.stet, on generated books, both in simulation and through the
-built program. Saving with `--out` is tested against kills, power cuts and failing disks.
+**A table** never has over sixteen rows, or two that overlap.
+
+The proofs are about runs that finish. They don't rule out a panic or a loop that never ends.
+src/quotes.stet says what a price should be, and src/row_text.stet what a row should be. The claim
+that joins them is on `Rows.add_batch`, in src/report.stet.
+
+### Checked as it runs
+A vector loop's count of years has to fit in five digits, and an id can't end before it starts.
+
+### Only tested
+- Reading the options, the rates files and the book's header, and the slow reader itself.
+- Cutting the book into pieces, batches and cells, and putting the pieces' rows back in order. So
+  that no policy is dropped from a whole book is only tested.
+- Which column each detail comes from, and filling in a change that was left blank.
+- That the fast reader leaves any id that needs quotes to the slow one.
+- The header of the output, the words of a referral's reason, the letters and the summary.
+- Saving with `--out`, which is tested against kills, power cuts and failing disks.
+
+The rows, the summary and the letters are compared byte for byte with those of a plain version,
+test/plain.stet and test/plain_letter.stet. That's done on generated books with their columns in any
+order, both in `stet test` and through the built program. Each generated letter is also set beside its
+policy's row, and the fast reader is compared with the slow one on damaged rows.

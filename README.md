@@ -115,12 +115,12 @@ tables, the limits, and a batch's premiums and details as they were read. It end
   same percentage to within a cent.
 - The years to catch up are exact, and `never` means never.
 
-**A letter** is written from the same renewal as its policy's row, or the same referral. What it then
-says is only tested.
+**For a letter,** working out one policy by itself gives the same renewal or referral as its row has.
+Putting that into words is only tested.
 
 **The fast reader** gives a premium, a number or a name the value that the slow reader gives the same
 text. That's proved of one column at a time, between the places where it takes each cell to start and
-end. Finding those places is only tested.
+end. Finding those places, and reading each column with its own table's names, is only tested.
 
 **A table** never has over sixteen rows, or two that overlap.
 

@@ -1,4 +1,5 @@
 import system { FakeDisk, FakeStdin }
+import tasks
 import ./cells
 
 with Fs, Disk, FileInfo, FileControl = FakeDisk.new(), Stdin = FakeStdin.new([])
@@ -88,6 +89,52 @@ test "a file that gets shorter as it's read isn't taken for a whole book" {
   io.open_to_write("book").resize(200)
   expect Pieces(file, input, 1, 50).for_each(first_cells, _ => {}) fails io.Error {
     reason: :busy,
+    ..,
+  }
+}
+
+// Returns the ids that are read from a book, which is edited once `turn` pieces have been added.
+fn ids_during_edit(
+  rows: Str,
+  piece_size: PieceSize,
+  way: Way,
+  turn: Size,
+  edit_book: concurrent fn(io.File),
+) -> List<Text> {
+  Fs.files["book"] = copy rows.bytes
+  _ = tasks.sleep(1s)  // An edit gets a later time than the book has.
+  file = io.open("book")
+  input = file.reader()
+  book = Pieces(file, input, 1, piece_size)
+  var found = List<List<Text>>()
+  if turn == 0 { edit_book(io.open_to_write("book")) }
+  if way is :file {
+    found = book.fold(found, first_cells, (edit all, take ids) => {
+      all.push(ids)
+      if all.size == turn { edit_book(io.open_to_write("book")) }
+    })
+  } else {
+    book.for_each(first_cells, ids => {
+      found.push(ids)
+      if found.size == turn { edit_book(io.open_to_write("book")) }
+    })
+  }
+
+  found.flat_map(ids => ids)
+}
+
+test "a file that's still being written isn't taken for a whole book" {
+  rows = "a,1\n".repeat(100)
+  expect ids_during_edit(rows, 8, :file, 1, book => book.add("b,2\n")) fails io.Error {
+    reason: :changed,
+    ..,
+  }
+}
+
+test "a file that's written over as it's read isn't taken for one book" {
+  (rows, other) = ("a,1\n".repeat(100), "b,2\n".repeat(100))
+  expect ids_during_edit(rows, 8, :file, 1, book => book.write_at(0, other)) fails io.Error {
+    reason: :changed,
     ..,
   }
 }

@@ -41,3 +41,10 @@ code=0
 rerate book.csv > /dev/full 2> err || code=$?
 test "$code" = 2
 grep -q 'the disk is full' err
+
+# A policy is added to the book during a run, which is held up until its rows are read.
+awk 'BEGIN { print "policy,premium,age"; for (i = 0; i < 100000; i++) print "a,100,49" }' > long.csv
+{ rerate long.csv 2> err || echo $? > failed; } |
+  { read -r _; echo 'b,100,49' >> long.csv; cat > /dev/null; }
+test "$(cat failed)" = 2
+grep -q 'changed' err

@@ -138,3 +138,34 @@ test "a file that's written over as it's read isn't taken for one book" {
     ..,
   }
 }
+
+// What another program may do to a book. A place is in 256ths of its size.
+type Edit = nothing | add(Row) | add_part_of(Row) | cut(place: u8) | write_over(place: u8, Row)
+
+fn Edit.apply(self, book: io.File) {
+  match self {
+    :nothing => {}
+    :add(row) => book.add(row.text)
+    :add_part_of(row) => book.add(row.text[..1])
+    :cut(place) => book.resize(book.size() * place / 256)
+    :write_over(place, row) => book.write_at(book.size() * place / 256, row.text)
+  }
+}
+
+test "whatever is done to a book, a run has the rows that it ends up with, or says it changed" (
+  pattern: List<Row>,
+  piece: Small,
+  is_in_turns: Bool,
+  turn: u8,
+  change: Edit,
+) {
+  rows = repeated(pattern).first_items(60).map(row => row.text).join("")
+  way: Way = if is_in_turns { :file_in_turns } else { :file }
+  ids = ids_during_edit(rows, piece.pow(3), way, turn % 4, book => change.apply(book)) catch e {
+    // The book had no mistake, so none is to blame.
+    expect e is io.Error { reason: :changed, .. } and change != :nothing
+    return
+  }
+
+  expect ids == first_cells(io.read("book"))
+}

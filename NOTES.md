@@ -26,6 +26,8 @@
 ## Other rules
 - A malformed row, a blank id or an impossible premium stops the run, and isn't a referral. Rows that
   were already printed stay printed, so without `--out`, only the exit code shows that it's incomplete.
+- A book that's written to during a run fails it, with exit code 2. That goes by the file's size and
+  time, so a writer that pauses for the whole run is missed, and so is a pipe that ends early.
 - If a book has several mistakes close together, the one that's reported may not be the first.
 - A byte-order mark is dropped from before the header and the first row. Elsewhere it's part of a cell.
 - Ids are copied as they are, and needn't be unique. `--explain` writes a letter for each row that

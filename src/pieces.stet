@@ -16,8 +16,9 @@ const margin = 1024
 
 type PieceSize = Size where it > 0
 
-// The rest of a file, from the start of a row.
-pub type Pieces { file: io.File, source: Source }
+// The rest of a file, from the start of a row. `at_first` is how a regular file was when its reader
+// was made.
+pub type Pieces { file: io.File, at_first: io.Stat?, source: Source }
 
 type Source { input: io.Reader, piece_size: PieceSize, at: Size, line: Int }
 
@@ -36,12 +37,20 @@ pub fn Pieces.new(
   piece_size: PieceSize = usual_size,
 ) -> Pieces {
   at = input.position()
-  Pieces { file, source: Source { input, piece_size, at, line } }
+  at_first: io.Stat? = if input.size() is some(size) {
+    io.Stat { ..file.stat(), size }
+  } else {
+    none
+  }
+
+  Pieces { file, at_first, source: Source { input, piece_size, at, line } }
 }
 
 // Calls `work` on pieces of whole rows, and gives the results to `add` in the file's order. The
 // line of a mistake that `work` finds is changed to count from the start of the file. `work` has to
 // find one in a piece that ends inside a quoted cell.
+//
+// Fails with `changed` if the file was written to meanwhile, even after every result was added.
 pub fn Pieces.fold<T: Owned + Copy, S: Owned, E: Copy>(
   take self,
   take initial: S,
@@ -55,7 +64,7 @@ pub fn Pieces.fold<T: Owned + Copy, S: Owned, E: Copy>(
     return total
   }
 
-  Pieces { file, source } = take self
+  Pieces { file, at_first, source } = take self
   start = source.at
   ((total, _), _) = cores.fold_stream(
     source,
@@ -66,8 +75,12 @@ pub fn Pieces.fold<T: Owned + Copy, S: Owned, E: Copy>(
     (edit state, take done) => {
       if settle(done, edit state.1, file, work) is some(result) { add(edit state.0, result) }
     },
-  )
+  ) catch failure {
+    refuse_if_changed(file, at_first)
+    fail failure
+  }
 
+  refuse_if_changed(file, at_first)
   total
 }
 
@@ -77,7 +90,21 @@ pub fn Pieces.for_each<T: Owned + Copy, E>(
   work: pure fn([u8]) -> T fails Mistake,
   finish: fn(T) fails E,
 ) {
-  Pieces { file, source } = take self
+  Pieces { file, at_first, source } = take self
+  run_in_turns(source, file, work, finish) catch failure {
+    refuse_if_changed(file, at_first)
+    fail failure
+  }
+
+  refuse_if_changed(file, at_first)
+}
+
+fn run_in_turns<T: Owned + Copy, E>(
+  take source: Source,
+  file: io.File,
+  work: pure fn([u8]) -> T fails Mistake,
+  finish: fn(T) fails E,
+) {
   var rest = source
   var reached = rest.at
   loop {
@@ -89,6 +116,11 @@ pub fn Pieces.for_each<T: Owned + Copy, E>(
       if settle(done, edit reached, file, work) is some(result) { finish(result) }
     }
   }
+}
+
+// The pieces of a file that has changed may lack rows, mix old and new ones, or end inside one.
+fn refuse_if_changed(file: io.File, at_first: io.Stat?) {
+  if at_first is some(stat) and file.stat() != stat { fail file.error(:changed) }
 }
 
 fn Source.next(edit self) -> Job? {
@@ -137,7 +169,7 @@ fn guess<T: Owned>(part: Part, file: io.File, work: pure fn([u8]) -> T fails Mis
   last = part.end - 1 - from
   var wanted = last + margin
   loop {
-    bytes = file.read_exact(from, min(wanted, part.file_size - from)) else fail file.error(:busy)
+    bytes = file.read_exact(from, min(wanted, part.file_size - from)) else fail file.error(:changed)
     start = if part.is_first { 0 } else { bytes[..last].find_or_end('\n') + 1 }
     if start > last { return :guessed(Part { ..part, start: 0, end: 0 }, none) }
 
@@ -173,7 +205,7 @@ fn settle<T: Owned>(
 
       var input = file.reader(start, part.file_size - start)
       rows = read_rows(edit input, part.end - start)
-      if start + rows.size < part.end { fail file.error(:busy) }
+      if start + rows.size < part.end { fail file.error(:changed) }
       reached += rows.size
       work(rows) catch found { fail found.counted_from(line_at(file, start)) }
     }

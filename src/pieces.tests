@@ -88,7 +88,7 @@ test "a file that gets shorter as it's read isn't taken for a whole book" {
   input = file.reader()
   io.open_to_write("book").resize(200)
   expect Pieces(file, input, 1, 50).for_each(first_cells, _ => {}) fails io.Error {
-    reason: :busy,
+    reason: :changed,
     ..,
   }
 }

@@ -20,23 +20,36 @@ fn first_cells(piece: [u8]) -> List<Text> fails Mistake {
   List.filled_by(found.row_count(), row => found.cell(row, 0).utf8_lossy())
 }
 
-// Returns the first cell of each row, where the first row is on line 2.
-fn ids_in(rows: Str, piece_size: PieceSize, way: Way) -> List<Text> {
-  text = "id,number\n{rows}"
-  Fs.files["book"] = copy text.bytes
+// Returns the first cell of each row, where the first row is on line 2. A piece that has over
+// `most` bytes counts as a mistake.
+fn ids_in(rows: [u8], piece_size: PieceSize, way: Way, most: Size = 1 << 30) -> List<Text> {
+  text = concat(["id,number\n", rows])
+  Fs.files["book"] = text
   file = io.open("book")
-  if way is :pipe { Stdin.input = copy text.bytes }
+  if way is :pipe { Stdin.input = text }
   var input = if way is :pipe { io.stdin() } else { file.reader() }
   _ = input.read_line()
 
   book = Pieces(file, input, 2, piece_size)
   if way is not :file_in_turns {
-    return book.fold(List<Text>(), first_cells, (edit all, take found) => all.append(found))
+    return book.fold(
+      List<Text>(),
+      piece => first_cells_within(most, piece),
+      (edit all, take found) => all.append(found),
+    )
   }
 
   var ids = List<Text>()
-  book.for_each(first_cells, found => ids.extend(found))
+  book.for_each(piece => first_cells_within(most, piece), found => ids.extend(found))
   ids
+}
+
+fn first_cells_within(most: Size, piece: [u8]) -> List<Text> fails Mistake {
+  if piece.size > most {
+    fail Mistake { line: 1, message: "too much was read at once" }
+  }
+
+  first_cells(piece)
 }
 
 // A reader takes at least 4 KB at a time, so the rows are repeated to need several reads.
@@ -69,6 +82,14 @@ test "a mistake's line counts from the start of the file" (
   }
 
   expect false
+}
+
+test "a stray quote is reported without taking in the rest of the file" {
+  rows = "a,1\nO\"Brien,2\n" + "a,1\n".repeat(100_000)
+  expect ids_in(rows, 500, each(Way.all), most: 200_000) fails Mistake {
+    line: 3,
+    message: "an unquoted cell contains a quote",
+  }
 }
 
 test "a row can be longer than many reads" {

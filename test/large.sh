@@ -49,3 +49,11 @@ rerate book.csv --out saved 2> err || code=$?
 test "$code" = 1
 grep -q 'line 5000002: the premium' err
 cksum < saved | diff expected -
+
+# A stray quote is reported at once, so the book's writer is cut off long before it has finished.
+code=0
+{ book 1; echo 'O"Brien,500,1,,n,'; book 5000 | tail -n +2 && touch finished; } 2> /dev/null |
+  rerate /dev/stdin > /dev/null 2> err || code=$?
+test "$code" = 1
+grep -q 'line 1002: an unquoted cell contains a quote' err
+test ! -e finished

@@ -92,6 +92,28 @@ test "a stray quote is reported without taking in the rest of the file" {
   }
 }
 
+type Reading = ids(List<Text>) | mistake(Mistake)
+type FewRows = List<Row> where 1 <= it.size <= 8
+
+test "a damaged file is read as it would be whole, and in short pieces unless a quote never closes" (
+  pattern: FewRows,
+  place: u8,
+  adds_quote: Bool,
+  way: Way,
+) {
+  var rows = concat([repeated(pattern).map(row => row.text).join("").repeat(2)])
+  if adds_quote { rows.insert(place, '"') } else { _ = rows.remove(place) }
+
+  whole: Reading = Reading.ids(first_cells(rows)) catch found { :mistake(found.counted_from(2)) }
+  is_unclosed = whole is :mistake(found) and found.message == "a quote isn't closed"
+  most = if is_unclosed { rows.size } else { 5000 }
+  in_pieces: Reading = Reading.ids(ids_in(rows, 500, way, most)) catch Mistake(other) {
+    :mistake(other)
+  }
+
+  expect in_pieces == whole
+}
+
 test "a row can be longer than many reads" {
   id = "x".repeat(50_000)
   expect ids_in("a,1\n{id},2\nb,3\n", 500, each(Way.all)) == ["a", id, "b"]

@@ -97,7 +97,9 @@ Some books cost more:
 - A policy with an amount above 99,999.99 or below -9,999.99 is renewed and written by itself, which
   is several times slower too.
 - Catching up is counted a year at a time, so with limits of 0.01% that book takes about 4 seconds.
-- After a stray quote, the rest of the book may be read into memory before the mistake is reported.
+- A row is held in memory whole, at about three times its size. A quote that opens a cell takes in
+  everything up to the next quote, and lines that end in CR alone are all one row. So either mistake
+  can have the rest of the book read into memory before it's reported.
 
 ## What's proved, and what's tested
 ### Proved

@@ -4,6 +4,7 @@
 // piece. It has to guess that the lines at its edges aren't inside quoted cells, and the guess is
 // checked when the piece's turn comes.
 import cores
+import csv
 import io
 import csv/split
 import ./mistake { Mistake }
@@ -48,7 +49,7 @@ pub fn Pieces.new(
 
 // Calls `work` on pieces of whole rows, and gives the results to `add` in the file's order. The
 // line of a mistake that `work` finds is changed to count from the start of the file. `work` has to
-// find one in a piece that ends inside a quoted cell.
+// find one in a piece that isn't CSV in UTF-8, as when it ends inside a quoted cell.
 //
 // Fails with `changed` if the file was written to meanwhile, even after every result was added.
 pub fn Pieces.fold<T: Owned + Copy, S: Owned, E: Copy>(
@@ -138,13 +139,14 @@ fn Source.next(edit self) -> Job? {
   :rows(rows, line)
 }
 
-// Reads `size` bytes and the rest of the row that they end in, or all that's left.
+// Reads `size` bytes and the rest of the row that they end in, or all that's left. After a stray
+// quote no row may ever end, so it also stops once it has lines with a mistake in them.
 fn read_rows(edit input: io.Reader, size: Size) -> List<u8> {
   var wanted = size + margin
   loop {
     is_last = input.fill(wanted) < wanted
-    bytes = input.buffered()
-    found = split.split_offsets(bytes, max(size - 1, 1)).first()
+    bytes = input.buffered().first_items(wanted)
+    found = split.split_offsets(bytes, max(size - 1, 1)).first() else end_of_bad_lines(bytes, size)
     if found is none and not is_last {
       wanted = 2 * bytes.size
       continue
@@ -153,6 +155,23 @@ fn read_rows(edit input: io.Reader, size: Size) -> List<u8> {
     rows = copy bytes[..found else bytes.size]
     input.skip(rows.size)
     return rows
+  }
+}
+
+// Returns where the whole lines end, if they cover `size` bytes and have a mistake that no later
+// bytes could mend.
+fn end_of_bad_lines(bytes: [u8], size: Size) -> Size? {
+  end = (try bytes.find_last('\n')) + 1
+  if end < size { return none }
+
+  text = bytes[..end].utf8() else return end
+  var reader = csv.reader(text, ',')
+  loop {
+    has_row = reader.next() catch error {
+      return if error.kind is :unclosed_quote { none } else { end }
+    }
+
+    if not has_row { return none }
   }
 }
 

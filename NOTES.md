@@ -1,6 +1,12 @@
 # Notes
 
 ## Open questions about the spec
+- **May a request cost a customer more than the tables say it's worth?** It can today, while a cap is
+  slowing a fall. Someone pays 1000.00, their price falls to 700.00, and the cap holds them at 950.00.
+  They ask for 30% more cover, which makes their full price 910.00. We add 30% of 950.00, so they pay
+  1235.00, and the 250.00 that they were overpaying grows to 325.00. The alternative is to add no more
+  than the 210.00 that the request adds to the price, which gives 1160.00. Either is over the full
+  price and the old premium, since holding them at 950.00 would hide the request.
 - **Which changes did the customer ask for?** A building gets older without being asked. So the book
   says who made each change: a `requested:` column is never capped, and a `new:` column is capped
   together with the rates.
@@ -12,13 +18,19 @@
 - **What if the new tables drop a value that a customer is leaving?** Then the change in rates can't
   be told from the change in details, so the policy is referred. To avoid that, keep the old row for
   a year.
+- **What if a customer changes a detail whose whole table was dropped?** No new price depends on it, so
+  we renew the policy, even if the value is in no table, and its letter doesn't mention the change. A
+  table that's left out of the new rates by mistake would lose every request for it in this way. The
+  alternative is to refer those policies.
+- **How long may a row be?** There's no limit, so a quote that's never closed can take three times the
+  book's size in memory. A limit such as 1 MB would have that reported at once.
 
 ## Rules that must always hold
 1. The parts of my explanation add up exactly to the change in my premium.
 2. My price is the one that I'd get by hand from the tables, to the cent.
 3. If one of my details is outside the tables, a person looks at my policy. Nobody guesses a price.
 4. Apart from what I asked for, my premium moves no further than the yearly limits allow, and only
-   toward my full price.
+   toward the price that I'd have if I hadn't asked.
 5. A cap never hides a change that I asked for.
 6. I reach my full price in the number of years that I was told, if nothing else changes.
 7. No policy is dropped from the book, and a run that fails never leaves a half-written `--out` file.
@@ -40,3 +52,5 @@
 - Both limits have to be given. `--max-decrease 100` lets a premium fall at once.
 - Any gap between the old premium and the old price counts as `earlier_caps`, whatever its cause.
 - `--out` may not be one of the input files.
+- A run that's killed or interrupted leaves `--out` as it was, and a hidden `.saving~` file beside it
+  with the rows so far.

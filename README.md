@@ -35,7 +35,8 @@ Add `--explain H-102` to get one customer's letter instead:
     Your full price is 746.24. If nothing else changes, you'll reach it in 5 years.
 
 The exit code is 0 even if policies were referred, 1 for a mistake in a file or a policy that isn't
-in the book, and 2 for a wrong option or a file that can't be read or written.
+in the book, and 2 for a wrong option, a file that can't be read or written, or a book that changes
+during the run.
 
 ## The files
 **A rates file** is CSV with the header `table,value,factor`. One row gives the base price, as in
@@ -48,7 +49,7 @@ leave gaps, but may not overlap. Factors have up to four decimal places.
 | Column | Holds |
 |-|-|
 | `policy` | The policy's id |
-| `premium` | What the customer pays now |
+| `premium` | What the customer pays now, with up to two decimal places |
 | Each table's name | The detail as it was last year |
 | `new:TABLE`, optional | A change that the customer didn't ask for, such as the building's age |
 | `requested:TABLE`, optional | A change that the customer asked for |
@@ -109,12 +110,13 @@ tables, the limits, and a batch's premiums and details as they were read. It end
 - Each price is the one that you'd get by hand from the tables, to the cent. Each detail gets the
   factor of the one band that holds it.
 - A policy is referred, with no price, if a detail is in no band or an amount is out of range. No
-  other policy is.
+  other policy is. A change to a detail that the new rates have no table for isn't looked at.
 - The five parts add up exactly to the change in the premium.
-- Apart from requests, a premium stays within the limits, only moves toward its price, and is held
-  back no more than the limits need.
+- Apart from requests, a premium stays within the limits, only moves toward its price without them,
+  and is held back no more than the limits need.
 - Whatever the limits, requests move the premium the same way as they move the price, and by the
-  same percentage to within a cent.
+  same percentage to within a cent. So while a cap is slowing a fall, a request can take a premium
+  further above its full price.
 - The years to catch up are exact, and `never` means never.
 
 **For a letter,** working out one policy by itself gives the same renewal or referral as its row has.
@@ -136,7 +138,7 @@ A vector loop's count of years has to fit in five digits, and an id can't end be
 ### Only tested
 - Reading the options, the rates files and the book's header, and the slow reader itself.
 - Cutting the book into pieces, batches and cells, and putting the pieces' rows back in order. So
-  that no policy is dropped from a whole book is only tested.
+  that no policy is dropped from a whole book is only tested, and so is noticing that it changed.
 - Which column each detail comes from, and filling in a change that was left blank.
 - That the fast reader leaves any id that needs quotes to the slow one.
 - The header of the output, the words of a referral's reason, the letters and the summary.

@@ -25,6 +25,11 @@ test "a discount isn't swallowed by a capped rise" {
   expect renew(100_00, prices_of(200_00, 180_00), usual)?.new_premium == 99_00
 }
 
+// NOTES.md asks the owner whether this is wanted.
+test "a request also scales what a cap holds above the price" {
+  expect renew(1000_00, prices_of(700_00, 910_00), usual)?.new_premium == 1235_00
+}
+
 test "a request isn't capped in either direction" {
   expect renew(100_00, prices_of(100_00, 300_00), usual)?.new_premium == 300_00
   expect renew(100_00, prices_of(100_00, 40_00), usual)?.new_premium == 40_00

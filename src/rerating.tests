@@ -55,6 +55,16 @@ test "adding or dropping a table is a change in rates" {
     == [0, 10_00, 0, 0, 0]
 }
 
+// NOTES.md asks the owner whether this is wanted.
+test "a change to a detail whose table was dropped isn't looked at" {
+  both = samples.rates_from(
+    "table,value,factor\nbase,,100\nroof,flat,1",
+    "table,value,factor\nbase,,100",
+  )
+  expect parts_of(outcome_of("a,100,flat,thatch", both, "policy,premium,roof,requested:roof"))
+    == [0, 0, 0, 0, 0]
+}
+
 test "a price or a premium that's out of range is referred" {
   text = "table,value,factor\nbase,,100000\nsize,1,1\nsize,2,10000\nsize,3,0.5"
   both = samples.rates_from(text, text)

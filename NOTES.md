@@ -3,7 +3,7 @@
 ## Open questions about the spec
 - **May a request cost a customer more than the tables say it's worth?** It can today, while a cap is
   slowing a fall. Someone pays 1000.00, their price falls to 700.00, and the cap holds them at 950.00.
-  They ask for 30% more cover, which makes their full price 910.00. We add 30% of 950.00, so they pay
+  They ask for a change worth 30%, so their full price is 910.00. We add 30% of 950.00, so they pay
   1235.00, and the 250.00 that they were overpaying grows to 325.00. The alternative is to add no more
   than the 210.00 that the request adds to the price, which gives 1160.00. Either is over the full
   price and the old premium, since holding them at 950.00 would hide the request.

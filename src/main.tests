@@ -62,6 +62,76 @@ test "--explain writes one policy's letter" with scenarios {
   })
 }
 
+test "a request costs the smaller of its percentage and what it adds to the price" with scenarios {
+  covers = "cover,lean,0.8\ncover,basic,1\ncover,wide,1.3\n"
+  with_tool(() => {
+    write_file("old.csv", "table,value,factor\nbase,,1000.00\n{covers}")
+    write_file("new.csv", "table,value,factor\nbase,,700.00\n{covers}")
+    write_file(
+      "book.csv",
+      """
+        policy,premium,cover,requested:cover
+        A,1000.00,basic,wide
+        B,1000.00,basic,lean
+        C,500.00,basic,wide
+        D,500.00,basic,lean
+        E,736.85,basic,wide
+        F,736.84,basic,wide
+        G,1000.00,basic,
+        """,
+    )
+    expect run_command(usual).stdout == report.header + """
+      A,renewed,1000.00,1160.00,160.00,0.00,-300.00,0.00,250.00,210.00,910.00,5,
+      B,renewed,1000.00,760.00,-240.00,0.00,-300.00,0.00,250.00,-190.00,560.00,6,
+      C,renewed,500.00,715.00,215.00,500.00,-300.00,0.00,-150.00,165.00,910.00,3,
+      D,renewed,500.00,440.00,-60.00,500.00,-300.00,0.00,-150.00,-110.00,560.00,3,
+      E,renewed,736.85,910.01,173.16,263.15,-300.00,0.00,0.01,210.00,910.00,1,
+      F,renewed,736.84,910.00,173.16,263.16,-300.00,0.00,0.00,210.00,910.00,0,
+      G,renewed,1000.00,950.00,-50.00,0.00,-300.00,0.00,250.00,0.00,700.00,6,
+
+      """
+    expect run_command("{usual} --explain A").stdout == """
+      Policy A
+
+      Last year's premium                                1000.00
+        Changes in our rates                             -300.00
+          base price 1000.00 to 700.00
+        Held back by the cap                             +250.00
+          a fall is limited to 5% a year
+        Changes that you asked for                       +210.00
+          cover basic to wide: factor 1 to 1.3
+      New premium                                        1160.00
+
+      Your full price is 910.00. If nothing else changes, you'll reach it in 5 years.
+
+      """
+  })
+}
+
+test "a large premium's request costs no more either, and that decides its referral"
+    with scenarios {
+  sizes = "table,value,factor\nbase,,1000.00\nsize,1,1\nsize,2,1.9999\nsize,3,2\n"
+  with_tool(() => {
+    write_file("old.csv", sizes)
+    write_file("new.csv", sizes)
+    write_file(
+      "book.csv",
+      """
+        policy,premium,size,requested:size
+        A,200000.00,1,3
+        B,999999000.09,1,2
+        C,999999000.10,1,2
+        """,
+    )
+    expect run_command("{files} --max-increase 10 --max-decrease 0").stdout == report.header + """
+      A,renewed,200000.00,201000.00,1000.00,-199000.00,0.00,0.00,199000.00,1000.00,2000.00,never,
+      B,renewed,999999000.09,999999999.99,999.90,-999998000.09,0.00,0.00,999998000.09,999.90,1999.90,never,
+      C,referred,999999000.10,,,,,,,,,,the premium would be out of range
+
+      """
+  })
+}
+
 test "a limit of zero never catches up" with scenarios {
   with_tool(() => {
     printed = run_command("{files} --max-increase 0 --max-decrease 0").stdout

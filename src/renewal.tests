@@ -25,9 +25,8 @@ test "a discount isn't swallowed by a capped rise" {
   expect renew(100_00, prices_of(200_00, 180_00), usual)?.new_premium == 99_00
 }
 
-// NOTES.md asks the owner whether this is wanted.
-test "a request also scales what a cap holds above the price" {
-  expect renew(1000_00, prices_of(700_00, 910_00), usual)?.new_premium == 1235_00
+test "a request costs no more than it adds to the price, while a cap is slowing a fall" {
+  expect renew(1000_00, prices_of(700_00, 910_00), usual)?.new_premium == 1160_00
 }
 
 test "a request isn't capped in either direction" {

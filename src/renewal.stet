@@ -52,6 +52,11 @@ pub fn renew(premium: Premium, prices: Prices, limits: Limits) -> Renewal? {
         < prices.new_details
   }
 
+  // What I ask for never raises my premium by more than it raises my price.
+  claim if result is some(renewal) {
+    renewal.requested <= max(prices.full - prices.new_details, 0)
+  }
+
   // Nobody pays more than the full price, unless a cap is slowing a fall in their premium. Nobody
   // pays less, unless one is slowing a rise.
   claim if result is some(renewal) and renewal.new_premium > prices.full {

@@ -101,7 +101,7 @@ pub fn renewal(terms: Terms, policy: Policy) -> Renewed {
 
   capped = one_year_on(terms, policy.premium, updated)
   size = ((i128(capped) * (full - updated)).abs() + updated - 1) / updated
-  exact = if full > updated { capped + size } else { capped - size }
+  exact = if full > updated { capped + min(size, full - updated) } else { capped - size }
   if not is_in_range(exact) {
     fail Referred { reason: "the premium would be out of range" }
   }

@@ -1,12 +1,6 @@
 # Notes
 
 ## Open questions about the spec
-- **May a request cost a customer more than the tables say it's worth?** It can today, while a cap is
-  slowing a fall. Someone pays 1000.00, their price falls to 700.00, and the cap holds them at 950.00.
-  They ask for a change worth 30%, so their full price is 910.00. We add 30% of 950.00, so they pay
-  1235.00, and the 250.00 that they were overpaying grows to 325.00. The alternative is to add no more
-  than the 210.00 that the request adds to the price, which gives 1160.00. Either is over the full
-  price and the old premium, since holding them at 950.00 would hide the request.
 - **Which changes did the customer ask for?** A building gets older without being asked. So the book
   says who made each change: a `requested:` column is never capped, and a `new:` column is capped
   together with the rates.
@@ -31,7 +25,7 @@
 3. If one of my details is outside the tables, a person looks at my policy. Nobody guesses a price.
 4. Apart from what I asked for, my premium moves no further than the yearly limits allow, and only
    toward the price that I'd have if I hadn't asked.
-5. A cap never hides a change that I asked for.
+5. What I ask for never raises my premium by more than it raises my price, and a cap never hides it.
 6. I reach my full price in the number of years that I was told, if nothing else changes.
 7. No policy is dropped from the book, and a run that fails never leaves a half-written `--out` file.
 

@@ -68,9 +68,11 @@ them, rounded half up to the cent after each. The five parts of a change are the
 | `cap` | The nearest amount to that which the limits allow, measured from the old premium |
 | `requested` | That amount, moved by the same percentage as the `requested:` changes move the price |
 
-The last step is rounded in the direction of the request, so a request that moves the price is always
-worth at least a cent. `full_price` is the price with every change and no cap. `years_to_catch_up`
-counts the further renewals until the premium reaches it if nothing else changes, or is `never`.
+The last step takes a policy's requests together, and never adds more than they add to the price. It's
+rounded in their direction, so a request that moves the price is always worth at least a cent.
+
+`full_price` is the price with every change and no cap. `years_to_catch_up` counts the further
+renewals until the premium reaches it if nothing else changes, or is `never`.
 
 A policy is referred, with no price, if last year's details are outside either year's tables, or a
 changed detail is outside the new ones. It's also referred if a price after any factor, or the new
@@ -114,9 +116,10 @@ tables, the limits, and a batch's premiums and details as they were read. It end
 - The five parts add up exactly to the change in the premium.
 - Apart from requests, a premium stays within the limits, only moves toward its price without them,
   and is held back no more than the limits need.
-- Whatever the limits, requests move the premium the same way as they move the price, and by the
-  same percentage to within a cent. So while a cap is slowing a fall, a request can take a premium
-  further above its full price.
+- Whatever the limits, requests move the premium the same way as they move the price, and never raise
+  it by more than they raise the price.
+- They move it by the same percentage, to within a cent. But if a cap is holding it above its price,
+  requests that raise the price cost exactly what they add to it.
 - The years to catch up are exact, and `never` means never.
 
 **For a letter,** working out one policy by itself gives the same renewal or referral as its row has.

@@ -44,12 +44,18 @@ pub fn renew(premium: Premium, prices: Prices, limits: Limits) -> Renewal? {
     limits.allow(premium, renewal.new_premium - renewal.requested)
   }
 
-  // Whatever the limits, a request moves the premium the same way as it moves the price, and by the
-  // same percentage, to within a cent.
+  // Whatever the limits, a request moves the premium the same way as it moves the price.
   claim if result is some(renewal) {
     renewal.requested.sign() == (prices.full - prices.new_details).sign()
-      and (renewal.new_premium * prices.new_details - allowed * prices.full).abs()
-        < prices.new_details
+  }
+
+  // It moves it by the same percentage, to within a cent, unless that would overcharge.
+  claim if result is some(renewal) {
+    if percentage_overcharges(allowed, prices) {
+      renewal.requested == prices.full - prices.new_details
+    } else {
+      (renewal.new_premium * prices.new_details - allowed * prices.full).abs() < prices.new_details
+    }
   }
 
   // What I ask for never raises my premium by more than it raises my price.
@@ -81,16 +87,31 @@ pub fn renew(premium: Premium, prices: Prices, limits: Limits) -> Renewal? {
   }
 }
 
+// Whether the requests raise the price, and the same percentage of `capped` is more than they add.
+pub spec fn percentage_overcharges(capped: Int, prices: Prices) -> Bool {
+  added = prices.full - prices.new_details
+  added > 0 and capped * added > prices.new_details * added
+}
+
 // Whether the exact premium, with the customer's requests, is under a cent or over the maximum.
 spec fn is_out_of_range(capped: Int, prices: Prices) -> Bool {
+  if percentage_overcharges(capped, prices) {
+    return capped + prices.full - prices.new_details > max_premium
+  }
+
   capped * prices.full < prices.new_details
     or capped * prices.full > max_premium * prices.new_details
 }
 
 // Scales a capped premium by what the customer's requests do to the price. It rounds in the
-// direction of the change, so that even the smallest request is worth a cent.
+// direction of the change, so that even the smallest request is worth a cent. A rise isn't scaled
+// up for a premium that's held above its price, since it would cost more than the tables say.
 fn with_requests(capped: Premium, prices: Prices) -> Premium? {
   if prices.full == prices.new_details { return capped }
+  if prices.full > prices.new_details and capped > prices.new_details {
+    return Premium.of(capped + prices.full - prices.new_details)
+  }
+
   rounding: Round = if prices.full > prices.new_details { :ceiling } else { :floor }
   Premium.of(try capped.mul_div(prices.full, prices.new_details, rounding))
 }
@@ -102,8 +123,10 @@ pub proof fn is_rounded_toward_the_request(
   limits: Limits,
   asked: Premium,
 ) {
-  spec exact = limits.step(premium, prices.new_details) * prices.full
+  spec capped = limits.step(premium, prices.new_details)
+  spec exact = capped * prices.full
 
+  require not percentage_overcharges(capped, prices)
   require if prices.full > prices.new_details {
     (asked - 1) * prices.new_details < exact <= asked * prices.new_details
   } else {

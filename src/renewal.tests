@@ -29,6 +29,10 @@ test "a request costs no more than it adds to the price, while a cap is slowing 
   expect renew(1000_00, prices_of(700_00, 910_00), usual)?.new_premium == 1160_00
 }
 
+test "a request is charged even if its percentage would be too large to work out" {
+  expect renew(200_000_000_00, prices_of(1, 500_000_000_01), usual)?.new_premium == 690_000_000_00
+}
+
 test "a request isn't capped in either direction" {
   expect renew(100_00, prices_of(100_00, 300_00), usual)?.new_premium == 300_00
   expect renew(100_00, prices_of(100_00, 40_00), usual)?.new_premium == 40_00
@@ -41,6 +45,6 @@ test "a request that's worth a cent of the price still shows under a deep cap" {
 
 test "a request can't take a premium to zero or past the maximum" {
   expect renew(1, prices_of(100_00, 99_00), usual) is none
-  expect renew(max_premium, prices_of(100_00, 200_00), usual) is none
+  expect renew(max_premium, prices_of(100_00, 200_00), Limits { ..usual, decrease: 0 }) is none
   expect renew(max_premium, prices_of(1, max_premium), usual) is none
 }

@@ -6,7 +6,9 @@ import ./columns { Column, Row, RowCount, batch_size }
 import ./money { Premium, one }
 import ./pricing
 import ./renewal { Prices, Renewal }
-import ./whole_floats { floor_is, is_whole, negation_is, successor_is, whole }
+import ./whole_floats {
+  difference_is, floor_is, is_whole, negation_is, successor_is, sum_is, whole,
+}
 
 part proofs/renewals
 
@@ -178,7 +180,8 @@ const nudge = 0.000_000_05
 
 inline fn with_requests(capped: F64, price: F64, full: F64) -> F64 {
   quotient = capped * full / price
-  if full > price { (quotient - nudge).ceil() } else { (quotient + nudge).floor() }
+  raised = if capped > price { capped + (full - price) } else { (quotient - nudge).ceil() }
+  if full > price { raised } else { (quotient + nudge).floor() }
 }
 
 const lanes = 16

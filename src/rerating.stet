@@ -194,7 +194,11 @@ pub proof fn usual_rows_keep_the_rules(rerated: Rerating, policy: Row) {
   claim min(paid, price) <= due - requested <= max(paid, price)
   claim Int(requested).sign() == (full_price - price).sign()
   claim requested <= max(full_price - price, 0)
-  claim (due * price - (due - requested) * full_price).abs() < price
+  claim if price < full_price and price < due - requested {
+    requested == full_price - price
+  } else {
+    (due * price - (due - requested) * full_price).abs() < price
+  }
 
   spec prices = rerated.rerater.prices_by_hand(rerated.batch, policy) else never
   spec limits = rerated.rerater.terms.limits

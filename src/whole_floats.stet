@@ -30,3 +30,17 @@ pub proof fn successor_is(x: F64, n: Int) {
 
   prove F64(n) + F64(1) == F64(n + 1)
 }
+
+pub proof fn sum_is(x: F64, m: Int, y: F64, n: Int) {
+  require -most_whole <= m <= most_whole, -most_whole <= n <= most_whole, x == F64(m), y == F64(n)
+  claim x + y == F64(m + n)
+
+  prove F64(m) + F64(n) == F64(m + n)
+}
+
+pub proof fn difference_is(x: F64, m: Int, y: F64, n: Int) {
+  require -most_whole <= m <= most_whole, -most_whole <= n <= most_whole, x == F64(m), y == F64(n)
+  claim x - y == F64(m - n)
+
+  prove F64(m) - F64(n) == F64(m - n)
+}

@@ -88,6 +88,12 @@ proof fn lane_is_exact(premium: Premium, price: F64, full: F64, prices: Prices, 
 
   spec allowed = steps.limits.step(premium, prices.new_details)
   cap_is_exact(F64(premium), premium, price, prices.new_details, steps)
+  if renewal.percentage_overcharges(allowed, prices) {
+    difference_is(full, prices.full, price, prices.new_details)
+    sum_is(capped, allowed, full - price, prices.full - prices.new_details)
+    return
+  }
+
   product_is_near(capped, allowed, full, prices.full)
   if prices.full > prices.new_details {
     quotient_rounds_up(capped * full, allowed * prices.full, price, prices.new_details, asked)

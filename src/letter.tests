@@ -81,6 +81,49 @@ test "tables that are added, dropped or reordered are reasons too" {
   ]
 }
 
+test "a change to a detail that's no longer rated is listed, after the part's other reasons" {
+  covers = "cover,basic,1\ncover,wide,1.3\n"
+  both = samples.rates_from(
+    "table,value,factor\nbase,,500.00\nroof,flat,1.1\nroof,tile,1\nage,0..9,1\nage,10..,1.2\n"
+      + "{covers}alarm,none,1\nalarm,local,0.9\n",
+    "table,value,factor\nbase,,500.00\n{covers}",
+  )
+  terms = Terms { rates: both, limits: Limits { increase: 1000, decrease: 1000 } }
+  book = """
+    policy,premium,alarm,cover,age,roof,new:age,requested:alarm,requested:cover,requested:roof
+    A,550.00,none,basic,9,flat,10,local,wide,thatch
+    B,500.00,none,basic,3,tile,,local,,tile
+    """
+  expect letters_in(book, "A", terms).join("") == """
+    Policy A
+
+    Last year's premium                                 550.00
+      Changes in our rates                              -50.00
+        roof flat: factor 1.1 to 1
+      Changes in your details                             0.00
+        age 9 to 10: no longer affects the price
+      Changes that you asked for                       +150.00
+        cover basic to wide: factor 1 to 1.3
+        roof flat to thatch: no longer affects the price
+        alarm none to local: no longer affects the price
+    New premium                                         650.00
+
+    This is your full price.
+
+    """
+  expect letters_in(book, "B", terms).join("") == """
+    Policy B
+
+    Last year's premium                                 500.00
+      Changes that you asked for                          0.00
+        alarm none to local: no longer affects the price
+    New premium                                         500.00
+
+    This is your full price.
+
+    """
+}
+
 fn printed_cents(line: Str) -> Int {
   (line.words().last() else "").replace(".", "").to_int() else panic("a line ends in its amount")
 }

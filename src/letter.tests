@@ -168,6 +168,41 @@ test "each letter matches the plain version's" (seed: u32, style: Style) {
   }
 }
 
+// Returns what each reason under a part is about, which comes before its colon.
+fn subjects_under(label: Str, letter: Str) -> List<Text> {
+  lines = letter.lines()
+  at = lines.find_where(line => line.starts_with("  {label}")) else return []
+  reasons = lines[at + 1..]
+  count = reasons.find_where(line => not line.starts_with("    ")) else reasons.size
+  reasons[..count].map(line => "{line.trim_start().cut(':').0}")
+}
+
+// This goes by the book, and doesn't look at the tables.
+test "a renewed policy's letter lists every change to its details, under its part" (
+  seed: u32,
+  style: Style,
+) {
+  case = Case(seed, style, 12)
+  (piece, rerater) = open(case)
+  parts = [
+    ("Changes in your details", "", "new:"),
+    ("Changes that you asked for", "new:", "requested:"),
+  ]
+  for policy in case.policies {
+    letter = letters_for(policy.id, piece, rerater).join("")
+    if letter.contains("referred") { continue }
+    for (label, from, to) in parts {
+      var changes = List<Text>()
+      for name, _ in policy.details {
+        (was, now) = (policy.detail(name, from), policy.detail(name, to))
+        if was != now { changes.push("{name} {was.spelling()} to {now.spelling()}") }
+      }
+
+      expect subjects_under(label, letter).sorted() == changes.sorted()
+    }
+  }
+}
+
 // Returns the amount on the line that has this label. A part that's left out is worth nothing.
 fn amount_in(letter: Str, label: Str) -> Text {
   line = letter.lines().first_where(line => line.starts_with(label)) else return "0.00"

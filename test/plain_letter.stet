@@ -21,8 +21,8 @@ fn explanation(terms: Terms, policy: Policy, it: Renewed) -> Text {
     held_back.push("a fall is limited to {short(terms.max_decrease, 2)}% a year")
   }
 
-  updates = detail_changes(terms.new_plan, policy, "", "new:")
-  requests = detail_changes(terms.new_plan, policy, "new:", "requested:")
+  updates = detail_changes(terms, policy, "", "new:")
+  requests = detail_changes(terms, policy, "new:", "requested:")
   line("Last year's premium", fixed(policy.premium, 2))
     + part("Left over from earlier years", it.at_old_rates - policy.premium, left_over)
     + part("Changes in our rates", it.at_new_rates - it.at_old_rates, rate_changes(terms, policy))
@@ -75,7 +75,8 @@ fn rate_changes(terms: Terms, policy: Policy) -> List<Text> {
   reasons
 }
 
-fn detail_changes(plan: Plan, policy: Policy, from: Str, to: Str) -> List<Text> {
+fn detail_changes(terms: Terms, policy: Policy, from: Str, to: Str) -> List<Text> {
+  plan = terms.new_plan
   var reasons = List<Text>()
   for each in plan.tables {
     (was, now) = (policy.detail(each.name, from), policy.detail(each.name, to))
@@ -83,6 +84,12 @@ fn detail_changes(plan: Plan, policy: Policy, from: Str, to: Str) -> List<Text> 
     change =
       factor_change(factor(plan, each.name, policy, from), factor(plan, each.name, policy, to))
     reasons.push("{each.name} {was.spelling()} to {now.spelling()}: {change}")
+  }
+
+  for each in terms.old_plan.tables {
+    (was, now) = (policy.detail(each.name, from), policy.detail(each.name, to))
+    if was == now or plan.tables.any(kept => kept.name == each.name) { continue }
+    reasons.push("{each.name} {was.spelling()} to {now.spelling()}: no longer affects the price")
   }
 
   reasons

@@ -12,10 +12,6 @@
 - **What if the new tables drop a value that a customer is leaving?** Then the change in rates can't
   be told from the change in details, so the policy is referred. To avoid that, keep the old row for
   a year.
-- **What if a customer changes a detail whose whole table was dropped?** No new price depends on it, so
-  we renew the policy, even if the value is in no table, and its letter doesn't mention the change. A
-  table that's left out of the new rates by mistake would lose every request for it in this way. The
-  alternative is to refer those policies.
 - **How long may a row be?** There's no limit, so a quote that's never closed can take three times the
   book's size in memory. A limit such as 1 MB would have that reported at once.
 
@@ -28,6 +24,7 @@
 5. What I ask for never raises my premium by more than it raises my price, and a cap never hides it.
 6. I reach my full price in the number of years that I was told, if nothing else changes.
 7. No policy is dropped from the book, and a run that fails never leaves a half-written `--out` file.
+8. If I'm renewed, my letter lists every change to my details.
 
 ## Other rules
 - A malformed row, a blank id or an impossible premium stops the run, and isn't a referral. Rows that
@@ -43,6 +40,8 @@
 - A number in a table has at most nine digits, but an open range covers numbers of any size.
 - A table can't be named `base`, `policy` or `premium`, or have a colon in its name.
 - A table may be in only one of the two years. Adding or dropping it is a change in rates.
+- A change to a detail whose table was dropped "no longer affects the price". A letter says so after
+  its part's other reasons, in the old tables' order. The policy is renewed, whatever the new value is.
 - Both limits have to be given. `--max-decrease 100` lets a premium fall at once.
 - Any gap between the old premium and the old price counts as `earlier_caps`, whatever its cause.
 - `--out` may not be one of the input files.

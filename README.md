@@ -75,7 +75,7 @@ rounded in their direction, so a request that moves the price is always worth at
 renewals until the premium reaches it if nothing else changes, or is `never`.
 
 A policy is referred, with no price, if last year's details are outside either year's tables, or a
-changed detail is outside the new ones. It's also referred if a price after any factor, or the new
+changed detail is outside its new table. It's also referred if a price after any factor, or the new
 premium, would be outside 0.01 to 999,999,999.99.
 
 ## Speed
@@ -112,7 +112,7 @@ tables, the limits, and a batch's premiums and details as they were read. It end
 - Each price is the one that you'd get by hand from the tables, to the cent. Each detail gets the
   factor of the one band that holds it.
 - A policy is referred, with no price, if a detail is in no band or an amount is out of range. No
-  other policy is. A change to a detail that the new rates have no table for isn't looked at.
+  other policy is. A change to a detail that the new rates have no table for affects no price.
 - The five parts add up exactly to the change in the premium.
 - Apart from requests, a premium stays within the limits, only moves toward its price without them,
   and is held back no more than the limits need.
@@ -150,4 +150,5 @@ A vector loop's count of years has to fit in five digits, and an id can't end be
 The rows, the summary and the letters are compared byte for byte with those of a plain version,
 test/plain.stet and test/plain_letter.stet. That's done on generated books with their columns in any
 order, both in `stet test` and through the built program. Each generated letter is also set beside its
-policy's row, and the fast reader is compared with the slow one on damaged rows.
+policy's row and its changes in the book, and the fast reader is compared with the slow one on damaged
+rows.

@@ -29,7 +29,7 @@ pub fn letters_for(id: Str, piece: [u8], rerater: Rerater) -> List<Text> {
   letters
 }
 
-// A policy that was renewed, so each of its details has a factor.
+// A policy that was renewed, so each detail that went into a price has a factor.
 type Subject { batch: read Batch, terms: read Terms, policy: Row }
 
 type Part { label: Text, amount: Int, reasons: List<Text> }
@@ -105,9 +105,7 @@ fn Subject.rate_changes(self) -> List<Text> {
   }
 
   // A plan that lacks a table prices as if its factor were 1.
-  var names = new_plan.table_names()
-  for name in old_plan.table_names() { names.push_unique(name) }
-  for name in names {
+  for name in all_tables(@terms.rates) {
     before = @factor(old_plan, name, :last_year)
     after = @factor(new_plan, name, :last_year)
     if before != after {
@@ -122,6 +120,13 @@ fn Subject.rate_changes(self) -> List<Text> {
   reasons
 }
 
+// The names of the new tables, and then of those that were dropped.
+fn all_tables(rates: Rates) -> List<Text> {
+  var names = rates.new_plan.table_names()
+  for name in rates.old_plan.table_names() { names.push_unique(name) }
+  names
+}
+
 // The names of the tables that both plans have, in the first one's order.
 fn shared_tables(first: Plan, second: Plan) -> List<Text> {
   first.table_names().filter(name => second.table_named(name) is not none)
@@ -129,9 +134,14 @@ fn shared_tables(first: Plan, second: Plan) -> List<Text> {
 
 fn Subject.detail_changes(self, from: Version, to: Version) -> List<Text> {
   plan = @terms.rates.new_plan
-  plan.table_names().filter_map(name => {
+  all_tables(@terms.rates).filter_map(name => {
     if @spelling(name, from) == @spelling(name, to) { return none }
-    change = factor_change(@factor(plan, name, from), @factor(plan, name, to))
+    change = if plan.table_named(name) is none {
+      "no longer affects the price"
+    } else {
+      factor_change(@factor(plan, name, from), @factor(plan, name, to))
+    }
+
     "{name} {@spelling(name, from)} to {@spelling(name, to)}: {change}"
   })
 }

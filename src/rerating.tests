@@ -55,7 +55,6 @@ test "adding or dropping a table is a change in rates" {
     == [0, 10_00, 0, 0, 0]
 }
 
-// NOTES.md asks the owner whether this is wanted.
 test "a change to a detail whose table was dropped isn't looked at" {
   both = samples.rates_from(
     "table,value,factor\nbase,,100\nroof,flat,1",

@@ -173,6 +173,21 @@ test "a mistake names its file and line, and leaves the last result alone" with 
   })
 }
 
+test "an amount with three decimal places is told how many it may have" with scenarios {
+  rule = "from 0.01 to 999999999.99, with at most two decimal places"
+  with_tool(() => {
+    write_file("old.csv", "table,value,factor\nbase,,500.00\n")
+    write_file("new.csv", "table,value,factor\nbase,,500.00\n")
+    write_file("book.csv", "policy,premium\nA,500.000\n")
+    expect run_command("{usual} --explain A")
+      == refusal(1, "book.csv, line 2: the premium must be {rule}")
+
+    write_file("new.csv", "table,value,factor\nbase,,500.000\n")
+    expect run_command(usual)
+      == refusal(1, "new.csv, line 2: the base price must have no value, and be {rule}")
+  })
+}
+
 test "a wrong command line exits with 2" with scenarios {
   with_tool(() => {
     expect run_command("{files} --max-increase 10").exit_code == 2

@@ -188,6 +188,39 @@ test "an amount with three decimal places is told how many it may have" with sce
   })
 }
 
+// Each number that a user writes with a fraction.
+table Number | places: Size | in_words: Str {
+  premium    | 2            | "two"
+  base       | 2            | "two"
+  factor     | 4            | "four"
+  increase   | 2            | "two"
+  decrease   | 2            | "two"
+}
+
+test "any number that's in range is accepted, or is told how many decimal places it may have" (
+  which: Number,
+  fraction: u32,
+  length: u8,
+) with scenarios {
+  digits = fraction.zero_pad(10).last_bytes(1 + length % 8)
+  [premium, base, factor, increase, decrease] = Number.all.map(number => if number == which {
+    "5.{digits}"
+  } else {
+    "5"
+  }) else panic("there are five")
+
+  with_tool(() => {
+    write_file("old.csv", "table,value,factor\nbase,,5\n")
+    write_file("new.csv", "table,value,factor\nbase,,{base}\nage,1,{factor}\n")
+    write_file("book.csv", "policy,premium,age\nA,{premium},1\n")
+    result = run_command("{files} --max-increase {increase} --max-decrease {decrease}")
+    expect (result.exit_code == 0) == (digits.size <= which.places)
+    if result.exit_code != 0 {
+      expect result.stderr.ends_with(", with at most {which.in_words} decimal places\n")
+    }
+  })
+}
+
 test "a wrong command line exits with 2" with scenarios {
   with_tool(() => {
     expect run_command("{files} --max-increase 10").exit_code == 2

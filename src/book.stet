@@ -154,7 +154,7 @@ fn Batch.read_any(edit self, piece: [u8], names: Names) -> Size {
     }
 
     @premiums[row] = money.parse_premium(found.cell(row, @layout.premium))
-      else fail Mistake { line, message: "the premium must be from 0.01 to 999999999.99" }
+      else fail Mistake { line, message: "the premium must be {money.premium_rule}" }
     for at, holds in @layout.holds {
       if holds is :details(_) { @details[at][row] = names.detail_of(found.cell(row, at)) }
     }

@@ -32,6 +32,8 @@ const totals = """
 const files = "book.csv --old old.csv --new new.csv"
 const usual = "{files} --max-increase 10% --max-decrease 5"
 
+const amount_rule = "from 0.01 to 999999999.99, with at most two decimal places"
+
 fn with_tool(scene: fn()) {
   inputs: [(Str, [u8])] = [
     ("old.csv", samples.old_rates),
@@ -162,7 +164,7 @@ test "a mistake names its file and line, and leaves the last result alone" with 
     write_file("out.csv", "last time")
     write_file("book.csv", "{book_text}late,free,1,,north,500,\n")
     expect run_command("{usual} --out out.csv")
-      == refusal(1, "book.csv, line 5: the premium must be from 0.01 to 999999999.99")
+      == refusal(1, "book.csv, line 5: the premium must be {amount_rule}")
     expect read_file("out.csv") == "last time"
 
     write_file("book.csv", "")
@@ -174,17 +176,16 @@ test "a mistake names its file and line, and leaves the last result alone" with 
 }
 
 test "an amount with three decimal places is told how many it may have" with scenarios {
-  rule = "from 0.01 to 999999999.99, with at most two decimal places"
   with_tool(() => {
     write_file("old.csv", "table,value,factor\nbase,,500.00\n")
     write_file("new.csv", "table,value,factor\nbase,,500.00\n")
     write_file("book.csv", "policy,premium\nA,500.000\n")
     expect run_command("{usual} --explain A")
-      == refusal(1, "book.csv, line 2: the premium must be {rule}")
+      == refusal(1, "book.csv, line 2: the premium must be {amount_rule}")
 
     write_file("new.csv", "table,value,factor\nbase,,500.000\n")
     expect run_command(usual)
-      == refusal(1, "new.csv, line 2: the base price must have no value, and be {rule}")
+      == refusal(1, "new.csv, line 2: the base price must have no value, and be {amount_rule}")
   })
 }
 

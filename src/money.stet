@@ -17,6 +17,9 @@ pub type Change = Int where -max_premium < it < max_premium
 // In ten-thousandths, from 0.0001 to 99,999.9999.
 pub type Factor = Int where 1 <= it <= 999_999_999
 
+// What `parse_premium` accepts, in words for a message.
+pub const premium_rule = "from 0.01 to 999999999.99, with at most two decimal places"
+
 pub fn parse_premium(text: [u8]) -> Premium? { Premium.of(try parse_fixed(text, 2)) }
 
 pub fn parse_factor(text: [u8]) -> Factor? { Factor.of(try parse_fixed(text, 4)) }

@@ -23,7 +23,7 @@ pub fn Rates.bands_of(self, name: Str) -> List<Band> {
 
 table Problem | message: Str {
   bad_header  | "the header must be table,value,factor"
-  bad_base    | "the base price must have no value, and be from 0.01 to 999999999.99"
+  bad_base    | "the base price must have no value, and be {money.premium_rule}"
   second_base | "there's already a base price"
   no_base     | "there's no base price, such as base,,500.00"
   bad_name    | "a table needs a name that has no colon, and isn't policy or premium"

@@ -222,6 +222,27 @@ test "any number that's in range is accepted, or is told how many decimal places
   })
 }
 
+test "a header may have 1,000,000 bytes, apart from a byte-order mark and its ending"
+    with scenarios {
+  (mark, ending) = (each("", "\u{feff}"), each("\r\n", ""))
+  name = "x".repeat(1_000_000 - "policy,premium,".size)
+  with_tool(() => {
+    write_file("old.csv", "table,value,factor\nbase,,5\n")
+    write_file("new.csv", "table,value,factor\nbase,,5\n{name},1,1\n")
+    write_file("book.csv", "{mark}policy,premium,{name}{ending}")
+    expect run_command(usual).exit_code == 0
+
+    write_file("book.csv", "{mark}policy,premium,{name}x{ending}")
+    expect run_command(usual) == refusal(1, "book.csv, line 1: {samples.too_long}")
+
+    write_file("book.csv", "{mark}policy,premium,{name[1..]}\rx{ending}")
+    expect run_command(usual) == refusal(1, "book.csv, line 1: a CR isn't followed by an LF")
+
+    write_file("book.csv", "{mark}policy,premium,{name}\rx{ending}")
+    expect run_command(usual) == refusal(1, "book.csv, line 1: {samples.too_long}")
+  })
+}
+
 test "a wrong command line exits with 2" with scenarios {
   with_tool(() => {
     expect run_command("{files} --max-increase 10").exit_code == 2

@@ -1,6 +1,7 @@
 import system { FakeDisk, FakeStdin }
 import tasks
 import ./cells
+import ./samples
 
 with Fs, Disk, FileInfo, FileControl = FakeDisk.new(), Stdin = FakeStdin.new([])
 
@@ -112,6 +113,63 @@ test "a damaged file is read as it would be whole, and in short pieces unless a 
   }
 
   expect in_pieces == whole
+}
+
+// What can make a row's id long.
+table Filler | text: Str                 | quote: Str {
+  letters    | "x"                       | ""
+  accents    | "é"                       | ""
+  lines      | "a line of text, and 1\n" | "\""
+  crlf_lines | "\r\n"                    | "\""
+  cr_lines   | "x,1\r"                   | "\""
+}
+
+// How far a row is past the limit.
+table Excess | bytes: Int {
+  under      | -1
+  at_limit   | 0
+  one        | 1
+  two        | 2
+  three      | 3
+  runaway    | 3_000_000
+}
+
+table Ending  | text: Str {
+  lf          | "\nb,2\n"
+  crlf        | "\r\nb,2\n"
+  end_of_file | ""
+}
+
+type Shift = Int where -2 <= it <= 2
+
+test "a row of up to 1,000,000 bytes is read, and a longer one is refused without reading on" (
+  pattern: FewRows,
+  filler: Filler,
+  excess: Excess,
+  ending: Ending,
+  shift: Shift,
+  way: Way,
+) {
+  set_time_limit(120s)
+  rows = repeated(pattern)
+  before = rows.map(row => row.text).join("")
+  size = 1_000_000 + excess.bytes - 2 * filler.quote.size - ",1".size
+  id = "x".repeat(size % filler.text.size) + filler.text.repeat(size / filler.text.size)
+  book = "{before}{filler.quote}{id}{filler.quote},1{ending.text}"
+
+  // The long row starts at a piece's edge, or just beside it.
+  found: Reading = Reading.ids(
+    ids_in(book, before.size + shift, way, most: 2_100_000)
+  ) catch Mistake(other) {
+    :mistake(other)
+  }
+
+  if excess.bytes > 0 {
+    expect found == :mistake(Mistake { line: 2 + before.count("\n"), message: samples.too_long })
+  } else {
+    after: List<Text> = if ending is :end_of_file { [] } else { ["b"] }
+    expect found == :ids(rows.map(row => "{row.id}") + [id] + after)
+  }
 }
 
 test "a row can be longer than many reads" {

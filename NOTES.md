@@ -12,8 +12,6 @@
 - **What if the new tables drop a value that a customer is leaving?** Then the change in rates can't
   be told from the change in details, so the policy is referred. To avoid that, keep the old row for
   a year.
-- **How long may a row be?** There's no limit, so a quote that's never closed can take three times the
-  book's size in memory. A limit such as 1 MB would have that reported at once.
 
 ## Rules that must always hold
 1. The parts of my explanation add up exactly to the change in my premium.
@@ -25,14 +23,18 @@
 6. I reach my full price in the number of years that I was told, if nothing else changes.
 7. No policy is dropped from the book, and a run that fails never leaves a half-written `--out` file.
 8. If I'm renewed, my letter lists every change to my details.
+9. A damaged book is refused in memory that doesn't grow with its size.
 
 ## Other rules
 - A malformed row, a blank id or an impossible premium stops the run, and isn't a referral. Rows that
   were already printed stay printed, so without `--out`, only the exit code shows that it's incomplete.
 - A book that's written to during a run fails it, with exit code 2. That goes by the file's size and
   time, so a writer that pauses for the whole run is missed, and so is a pipe that ends early.
+- A row that's too long is reported at the line where it starts. But if its first 1,000,000 bytes have
+  a CR alone, a misplaced quote or bytes that aren't UTF-8, that's reported instead.
 - If a book has several mistakes close together, the one that's reported may not be the first.
-- A byte-order mark is dropped from before the header and the first row. Elsewhere it's part of a cell.
+- A byte-order mark is dropped from before the header and the first row, and doesn't count toward
+  their size. Elsewhere it's part of a cell.
 - Ids are copied as they are, and needn't be unique. `--explain` writes a letter for each row that
   has the id.
 - Names must match exactly, including case and spaces. A cell that's all digits is a number, so `007`

@@ -54,7 +54,8 @@ leave gaps, but may not overlap. Factors have up to four decimal places.
 | `new:TABLE`, optional | A change that the customer didn't ask for, such as the building's age |
 | `requested:TABLE`, optional | A change that the customer asked for |
 
-A blank change means that there's none. If a detail has both changes, the request comes last.
+A blank change means that there's none. If a detail has both changes, the request comes last. A row,
+or the header, may have up to 1,000,000 bytes, not counting its line ending.
 
 ## How a premium is worked out
 A price is the base price times a factor from each table, in the order that the file first mentions
@@ -100,9 +101,6 @@ Some books cost more:
 - A policy with an amount above 99,999.99 or below -9,999.99 is renewed and written by itself, which
   is several times slower too.
 - Catching up is counted a year at a time, so with limits of 0.01% that book takes about 4 seconds.
-- A row is held in memory whole, at about three times its size. A quote that opens a cell takes in
-  everything up to the next quote, and lines that end in CR alone are all one row. So either mistake
-  can have the rest of the book read into memory before it's reported.
 
 ## What's proved, and what's tested
 ### Proved
@@ -142,6 +140,8 @@ A vector loop's count of years has to fit in five digits, and an id can't end be
 - Reading the options, the rates files and the book's header, and the slow reader itself.
 - Cutting the book into pieces, batches and cells, and putting the pieces' rows back in order. So
   that no policy is dropped from a whole book is only tested, and so is noticing that it changed.
+- The limit on a row's size, and that a damaged book is refused without reading on. The memory that
+  this takes is only measured by hand: about 11 MB for an unclosed quote in a book of 880 MB.
 - Which column each detail comes from, and filling in a change that was left blank.
 - That the fast reader leaves any id that needs quotes to the slow one.
 - The header of the output, the words of a referral's reason, the letters and the summary.

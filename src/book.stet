@@ -34,6 +34,7 @@ pub type Layout {
 type Holds = ids | premiums | details(Form)
 
 pub fn Layout.from_header(line: [u8], rates: Rates) -> Layout {
+  if line.size > cells.max_row_size { fail cells.mistake_in_long_row(line) }
   rows = csv.rows(mistake.as_text(line), ',') catch csv.ParseError(e) { fail mistake.in_csv(e) }
   header = rows.first() else fail in_header("expected a header")
   var layout = Layout {

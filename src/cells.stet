@@ -3,6 +3,13 @@
 import csv
 import ./mistake { Mistake }
 
+// In bytes, apart from its line ending. Without a limit, a quote that's never closed would have the
+// rest of the book read into memory.
+pub const max_row_size = 1_000_000
+
+// A row that hasn't ended in this many bytes is too long, even if the last two are a CR and an LF.
+pub const runaway_size = max_row_size + 3
+
 pub type Cells {
   text: List<u8>,      // the cells, without quotes, and with one byte after each
   starts: List<Size>,  // where each cell starts, and then where the next one would
@@ -43,9 +50,10 @@ pub fn first_rows(piece: [u8], count: Size) -> [u8] {
 
 pub fn split(piece: [u8], width: Size) -> Cells {
   var cells = Cells { text: [], starts: [0], width, lines: [] }
+  end = find_long_row(piece) else piece.size
 
   // A blank line 0 keeps the reader from dropping a byte-order mark, which here is part of a cell.
-  text = "\n{mistake.as_text(piece)}"
+  text = "\n{mistake.as_text(piece[..end])}"
   var reader = csv.reader(text, ',')
   while reader.next() catch error { fail mistake.in_csv(error).counted_from(0) } {
     line = reader.line - 1
@@ -63,5 +71,41 @@ pub fn split(piece: [u8], width: Size) -> Cells {
     cells.lines.push(line)
   }
 
+  if end < piece.size {
+    fail mistake_in_long_row(piece[end..])
+      .counted_from(1 + piece[..end].count(byte => byte == '\n'))
+  }
+
   cells
+}
+
+// Returns where the first row that's too long starts.
+fn find_long_row(piece: [u8]) -> Size? {
+  var start: Size = 0
+  while piece.size - start > max_row_size {
+    row = first_rows(piece[start..], 1)
+    if (row.strip_suffix("\r\n") else row.strip_suffix("\n") else row).size > max_row_size {
+      return start
+    }
+
+    start += row.size
+  }
+
+  none
+}
+
+// A stray quote or a CR alone can be why a row doesn't end, so a mistake within the limit comes
+// first. The bytes past it aren't looked at, since they may not all have been read.
+pub fn mistake_in_long_row(row: [u8]) -> Mistake {
+  text = mistake.as_text(row[..max_row_size].trim_partial_char()) catch found { return found }
+  var reader = csv.reader_with_blank_lines(text, ',')
+  _ = reader.next() catch error {
+    if error.kind is not :unclosed_quote { return mistake.in_csv(error) }
+  }
+
+  limit = max_row_size.with_commas()
+  Mistake {
+    line: 1,
+    message: "this row is too long, at over {limit} bytes, so it may have an unclosed quote",
+  }
 }

@@ -1,3 +1,5 @@
+import ./samples
+
 fn Cells.rows(self, width: Size) -> List<List<Text>> {
   List.filled_by(@row_count(), row => List.filled_by(width, at => @cell(row, at).utf8_lossy()))
 }
@@ -17,4 +19,26 @@ test "a malformed row is reported with its line" {
   row = each("b", "b,2,3", "\"b,2", "b\",2", "b\r,2", "b\nc,2,3")
   expect split("a,1\n{row}\n", 2) fails Mistake { line: 2, .. }
   expect split(concat(["a,1\nb,", [0xff], "\n"]), 2) fails Mistake { line: 2, .. }
+}
+
+fn mistake_in(piece: [u8]) -> Mistake? {
+  _ = split(piece, 2) catch found { return found }
+  none
+}
+
+test "a row that's too long is reported by any mistake that's within the limit" {
+  filler = "x".repeat(max_row_size - 1)
+  (row, message) = each(
+    ("{filler}\rx", "a CR isn't followed by an LF"),
+    ("{filler}x\rx", samples.too_long),
+    ("{filler}\"x", "an unquoted cell contains a quote"),
+    ("{filler}x\"x", samples.too_long),
+    ("\"\r{filler}", samples.too_long),
+  )
+  expect mistake_in("a,1\n\n{row},2\n") == Mistake { line: 3, message }
+}
+
+test "a stray quote is reported, and not the long row that it seems to leave" {
+  rows = "O\"Brien,1\n\"two\nlines\",2\n" + "a,1\n".repeat(max_row_size / 2)
+  expect split(rows, 2) fails Mistake { line: 1, message: "an unquoted cell contains a quote" }
 }

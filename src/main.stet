@@ -4,6 +4,7 @@ import io
 import system
 import ./book { Layout }
 import ./caps { Limits }
+import ./cells
 import ./letter
 import ./mistake { Mistake }
 import ./money
@@ -76,14 +77,25 @@ fn refuse_to_overwrite_input(options: Options) {
   }
 }
 
+const byte_order_mark = "\u{feff}"
+
+// Returns the book's first line, or enough of it to show that it's too long.
+fn read_header(edit input: io.Reader) -> List<u8> {
+  most = byte_order_mark.size + cells.runaway_size
+  (input.read_line(most) else []) catch io.Error { reason: :too_large, .. } {
+    _ = input.fill(most)
+    copy (input.buffered().strip_prefix(byte_order_mark) else input.buffered())
+  }
+}
+
 // Returns the book's rows, and what rerates them.
 fn open_book(name: cli.File, terms: Terms) -> (Pieces, Rerater) {
   file = io.open(name.path())
   var input = file.reader()
-  layout = Layout.from_header(input.read_line() else [], terms.rates)
+  layout = Layout.from_header(read_header(edit input), terms.rates)
 
   // The rows may have been a file of their own, which was joined to a header.
-  if input.fill(3) >= 3 and input.buffered().starts_with("\u{feff}") { input.skip(3) }
+  if input.fill(3) >= 3 and input.buffered().starts_with(byte_order_mark) { input.skip(3) }
   (Pieces(file, input, 2), Rerater(terms, layout))  // The header is line 1.
 }
 

@@ -7,6 +7,7 @@ import cores
 import csv
 import io
 import csv/split
+import ./cells { runaway_size }
 import ./mistake { Mistake }
 
 // In bytes. A piece and its result should fit in one core's cache.
@@ -21,7 +22,13 @@ type PieceSize = Size where it > 0
 // was made.
 pub type Pieces { file: io.File, at_first: io.Stat?, source: Source }
 
-type Source { input: io.Reader, piece_size: PieceSize, at: Size, line: Int }
+type Source {
+  input: io.Reader,
+  piece_size: PieceSize,
+  at: Size,
+  line: Int,
+  has_run_away: Bool = false,
+}
 
 // A job is either the lines that begin in a part of a regular file, or rows that came from a pipe.
 type Job = part(Part) | rows(List<u8>, Int)
@@ -49,7 +56,8 @@ pub fn Pieces.new(
 
 // Calls `work` on pieces of whole rows, and gives the results to `add` in the file's order. The
 // line of a mistake that `work` finds is changed to count from the start of the file. `work` has to
-// find one in a piece that isn't CSV in UTF-8, as when it ends inside a quoted cell.
+// find one in a piece that isn't CSV in UTF-8, as when it ends inside a quoted cell, and in one
+// with a row that's too long, which may have been cut short.
 //
 // Fails with `changed` if the file was written to meanwhile, even after every result was added.
 pub fn Pieces.fold<T: Owned + Copy, S: Owned, E: Copy>(
@@ -132,23 +140,28 @@ fn Source.next(edit self) -> Job? {
     return :part(Part { start, end: @at, is_first: start == @input.position(), file_size })
   }
 
+  // A row that was cut short fails its piece, so the other cores needn't read the rest of it.
+  if @has_run_away { return none }
   rows = read_rows(edit @input, @piece_size)
   if rows.is_empty() { return none }
+  @has_run_away = rows.size == @piece_size + runaway_size
   line = @line
   @line += count_lines(rows)
   :rows(rows, line)
 }
 
 // Reads `size` bytes and the rest of the row that they end in, or all that's left. After a stray
-// quote no row may ever end, so it also stops once it has lines with a mistake in them.
+// quote no row may ever end, so it also stops once it has lines with a mistake in them, or a row
+// that's too long.
 fn read_rows(edit input: io.Reader, size: Size) -> List<u8> {
+  most = size + runaway_size
   var wanted = size + margin
   loop {
     is_last = input.fill(wanted) < wanted
     bytes = input.buffered().first_items(wanted)
     found = split.split_offsets(bytes, max(size - 1, 1)).first() else end_of_bad_lines(bytes, size)
-    if found is none and not is_last {
-      wanted = 2 * bytes.size
+    if found is none and not is_last and wanted < most {
+      wanted = min(2 * wanted, most)
       continue
     }
 
@@ -186,6 +199,7 @@ fn run<T: Owned>(job: Job, file: io.File, work: pure fn([u8]) -> T fails Mistake
 fn guess<T: Owned>(part: Part, file: io.File, work: pure fn([u8]) -> T fails Mistake) -> Done<T> {
   from = if part.is_first { part.start } else { part.start - 1 }
   last = part.end - 1 - from
+  most = last + runaway_size
   var wanted = last + margin
   loop {
     bytes = file.read_exact(from, min(wanted, part.file_size - from)) else fail file.error(:changed)
@@ -193,8 +207,8 @@ fn guess<T: Owned>(part: Part, file: io.File, work: pure fn([u8]) -> T fails Mis
     if start > last { return :guessed(Part { ..part, start: 0, end: 0 }, none) }
 
     end = last + bytes[last..].find_or_end('\n') + 1
-    if end > bytes.size and from + bytes.size < part.file_size {
-      wanted = 2 * bytes.size
+    if end > bytes.size and from + bytes.size < part.file_size and wanted < most {
+      wanted = min(2 * wanted, most)
       continue
     }
 

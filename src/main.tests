@@ -1,7 +1,8 @@
 // These tests run the real main on a simulated machine.
 import server/scenarios {
-  CommandResult, check_all_or_nothing, read_file, run_command, start_command, write_file,
+  CommandResult, check_all_or_nothing, main_host, read_file, run_command, start_command, write_file,
 }
+import unix
 import /test/cases { Case, Style }
 import /test/plain
 import ./samples
@@ -261,6 +262,33 @@ test "whatever fails, the saved result is the old one or the new one" with scena
   with_tool(() => {
     write_file("out.csv", "last time")
     check_all_or_nothing("{usual} --out out.csv")
+  })
+}
+
+fn file_names() -> List<Text> { main_host().edit_disk(disk => disk.files.keys().sorted()) }
+
+test "whenever a signal comes, it ends the run, and leaves the files as they were" with scenarios {
+  signal: unix.SignalKind = each(:int, :term, :hup)
+  command = "{usual} {each("", "--explain asked")} --out out.csv"
+  with_tool(() => {
+    var delay = 0ms
+    loop {
+      write_file("out.csv", "last time")
+      names = file_names()
+      process = start_command(command)
+      if process.wait_for_exit(delay) is some(code) {
+        expect code == 0 and delay > 0ms
+        return
+      }
+
+      // This is the new result only if that has already been saved.
+      result = read_file("out.csv")
+      process.signal(signal)
+      expect process.wait_for_exit(100ms) == signal.exit_code()
+      expect file_names() == names
+      expect read_file("out.csv") == result
+      delay += 500us
+    }
   })
 }
 

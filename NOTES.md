@@ -47,5 +47,6 @@
 - Both limits have to be given. `--max-decrease 100` lets a premium fall at once.
 - Any gap between the old premium and the old price counts as `earlier_caps`, whatever its cause.
 - `--out` may not be one of the input files.
-- A run that's killed or interrupted leaves `--out` as it was, and a hidden `.saving~` file beside it
-  with the rows so far.
+- Ctrl-C, SIGTERM or SIGHUP ends a run by that signal, and leaves `--out` as it was, unless the whole
+  result was already in place. The hidden `.saving~` file with the rows so far is removed. SIGKILL
+  leaves it, and so does a second Ctrl-C or a disk that takes over 5 seconds to remove it.

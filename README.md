@@ -145,7 +145,7 @@ A vector loop's count of years has to fit in five digits, and an id can't end be
 - Which column each detail comes from, and filling in a change that was left blank.
 - That the fast reader leaves any id that needs quotes to the slow one.
 - The header of the output, the words of a referral's reason, the letters and the summary.
-- Saving with `--out`, which is tested against kills, power cuts and failing disks.
+- Saving with `--out`, which is tested against signals, kills, power cuts and failing disks.
 
 The rows, the summary and the letters are compared byte for byte with those of a plain version,
 test/plain.stet and test/plain_letter.stet. That's done on generated books with their columns in any

@@ -68,7 +68,8 @@ fn Draft.finish(self) {
   match Disk.sync_yielding(@file, false) {
     :done => {}
     :failed(reason) => fail io.Error { path: @name, reason }
-    :timed_out | :canceled | :malformed => fail io.Error { path: @name, reason: :other }
+    :canceled => fail io.Error { path: @name, reason: :canceled }
+    :timed_out | :malformed => fail io.Error { path: @name, reason: :other }
   }
 
   if @reserved > 0 and Disk.resize(@file, @size) is :failed(reason) {

@@ -116,7 +116,8 @@ fn explain_policy(id: Str, options: Options, terms: Terms) {
     fail Stop.bad_input("{options.book.text()} has no policy \"{id}\"")
   }
 
-  io.save_or_print(options.out?.path(), add => add(letters.join("\n")))
+  out = options.out?.path()
+  output.cancel_at_signal(out, () => io.save_or_print(out, add => add(letters.join("\n"))))
 }
 
 fn run(options: Options) {
@@ -140,6 +141,8 @@ fn main() -> u8 {
     return match e {
       Stop(:bad_input(message)) => complain(1, message)
       Stop(:bad_usage(message)) => complain(2, message)
+      // The signal ends the program, in place of this code.
+      io.Error { reason: :canceled, .. } => 2
       io.Error(error) => complain(2, "{error}")
       ReaderLeft(_) => 141  // as if by SIGPIPE
     }

@@ -271,23 +271,24 @@ test "whenever a signal comes, it ends the run, and leaves the files as they wer
   signal: unix.SignalKind = each(:int, :term, :hup)
   command = "{usual} {each("", "--explain asked")} --out out.csv"
   with_tool(() => {
-    var delay = 0ms
+    // Each file operation takes 1 ms, so a signal comes in the middle of every one.
+    var delay = 500us, left: Text? = "last time"
     loop {
       write_file("out.csv", "last time")
       names = file_names()
       process = start_command(command)
       if process.wait_for_exit(delay) is some(code) {
-        expect code == 0 and delay > 0ms
+        expect code == 0 and left != "last time"
         return
       }
 
-      // This is the new result only if that has already been saved.
-      result = read_file("out.csv")
+      // The last signal left a new result only if the rename was done or under way by then.
+      expect read_file("out.csv") == left
       process.signal(signal)
       expect process.wait_for_exit(100ms) == signal.exit_code()
       expect file_names() == names
-      expect read_file("out.csv") == result
-      delay += 500us
+      left = read_file("out.csv")
+      delay += 1ms
     }
   })
 }

@@ -1,5 +1,6 @@
 // Sends a book's rows to where they were asked for, while the rest are still being worked out.
 import io
+import sockets { Signals }
 import ./drafts { Draft }
 import ./mistake { Mistake }
 import ./pieces { Pieces }
@@ -13,8 +14,29 @@ pub data ReaderLeft {}
 pub fn write(out: Path?, take book: Pieces, work: pure fn([u8]) -> Rows fails Mistake) -> Summary {
   path = out else return print(book, work)
   var unread: Pieces? = book
-  drafts.save(path, draft => fill(draft, take_book(edit unread), work))
-    else write_in_turns(path, edit unread, work)
+  cancel_at_signal(path, () => {
+    drafts.save(path, draft => fill(draft, take_book(edit unread), work))
+      else write_in_turns(path, edit unread, work)
+  })
+}
+
+// If a save hasn't removed its hidden file by then, the signal ends the program anyway.
+const cleanup_time = 5s
+
+// A file is saved by way of a hidden one, which a signal would leave behind. So the signal cancels
+// `save`, which then fails with `canceled`, and only ends the program once main has returned.
+pub fn cancel_at_signal<R, E>(out: Path?, save: fn() -> R fails E) -> R {
+  if not is_saved_as_file(out) { return save() }
+  (result, received) = sockets.until_signal([:int, :term, :hup], cleanup_time, save)
+  if received is some(signal) { Signals.exit_with_signal(signal) }
+  result
+}
+
+// A pipe or a device has no hidden file, and a write to it may be stuck where a cancel can't reach.
+fn is_saved_as_file(out: Path?) -> Bool {
+  path = out else return false
+  found = io.stat(path) catch _ { return false }
+  (found?.kind else :file) == :file
 }
 
 fn print(take book: Pieces, work: pure fn([u8]) -> Rows fails Mistake) -> Summary {

@@ -6,6 +6,7 @@
 import cores
 import csv
 import io
+import tasks
 import csv/split
 import ./cells { runaway_size }
 import ./mistake { Mistake }
@@ -59,7 +60,8 @@ pub fn Pieces.new(
 // find one in a piece that isn't CSV in UTF-8, as when it ends inside a quoted cell, and in one
 // with a row that's too long, which may have been cut short.
 //
-// Fails with `changed` if the file was written to meanwhile, even after every result was added.
+// Fails with `changed` if the file was written to meanwhile, even after every result was added,
+// and with `canceled` if its task is.
 pub fn Pieces.fold<T: Owned + Copy, S: Owned, E: Copy>(
   take self,
   take initial: S,
@@ -189,6 +191,8 @@ fn end_of_bad_lines(bytes: [u8], size: Size) -> Size? {
 }
 
 fn run<T: Owned>(job: Job, file: io.File, work: pure fn([u8]) -> T fails Mistake) -> Done<T> {
+  // Reading a regular file never waits, so nothing else would notice a cancel.
+  if not tasks.yield_now() { fail file.error(:canceled) }
   match job {
     :part(part) => guess(part, file, work)
     :rows(rows, line) => :sure(work(rows) catch found { fail found.counted_from(line) })

@@ -240,6 +240,21 @@ test "a file that's written over as it's read isn't taken for one book" {
   }
 }
 
+test "a run that's canceled stops, long before the end of its file" {
+  Fs.files["book"] = copy "a,1\n".repeat(1000).bytes
+  file = io.open("book")
+  input = file.reader()
+  var book: Pieces? = Pieces(file, input, 1, 4), count = 0
+  expect tasks.cancel_when(
+    () => (book.take() else panic("it's run once")).for_each(first_cells, _ => {
+      count += 1
+      _ = tasks.sleep(1ms)
+    }),
+    () => { _ = tasks.sleep(10ms) },
+  ) fails io.Error { reason: :canceled, .. }
+  expect count < 500
+}
+
 // What another program may do to a book. A place is in 256ths of its size.
 type Edit = nothing | add(Row) | add_part_of(Row) | cut(place: u8) | write_over(place: u8, Row)
 

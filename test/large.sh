@@ -50,6 +50,12 @@ test "$code" = 1
 grep -q 'line 5000002: the premium' err
 cksum < saved | diff expected -
 
+# Letters don't pile up in memory until the book ends, so a reader that leaves cuts off its writer.
+{ echo 'policy,premium,age,zone'; yes 'same,500,1,n' | head -n 3000000 && touch finished; } |
+  STET_CORES=2 rerate /dev/stdin --explain same | head -n 1 > first
+grep -qx 'Policy same' first
+test ! -e finished
+
 # A stray quote is reported at once, so the book's writer is cut off long before it has finished.
 code=0
 { book 1; echo 'O"Brien,500,1,,n,'; book 5000 | tail -n +2 && touch finished; } 2> /dev/null |

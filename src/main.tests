@@ -65,6 +65,32 @@ test "--explain writes one policy's letter" with scenarios {
   })
 }
 
+test "a few letters wait for the whole book, and many are printed as it's read" with scenarios {
+  (count, is_damaged) = (each(2, 600, 12_000), each(false, true))
+  row = "same,400.00,5,6,south,500,\n"
+  command = "{usual} --explain same"
+  with_tool(() => {
+    write_file("book.csv", "{samples.header}\n{row}")
+    letters = List<Text>.filled(count, run_command(command).stdout).join("\n")
+
+    // The damage is a few pieces after the last letter.
+    rest = row.replace("same", "other").repeat(20_000) + if is_damaged { "\"" } else { "" }
+    write_file("book.csv", "{samples.header}\n{row.repeat(count)}{rest}")
+    write_file("out.csv", "last time")
+    result = run_command(command)
+    expect result.exit_code == Int(is_damaged)
+    expect run_command("{command} --out out.csv").exit_code == Int(is_damaged)
+    if not is_damaged {
+      expect result.stdout == letters and read_file("out.csv") == letters
+      return
+    }
+
+    expect read_file("out.csv") == "last time" and letters.starts_with(result.stdout)
+    expect letters.size - result.stdout.size <= 1_100_000
+    if letters.size <= 1_000_000 { expect result.stdout == "" }
+  })
+}
+
 test "a request costs the smaller of its percentage and what it adds to the price" with scenarios {
   covers = "cover,lean,0.8\ncover,basic,1\ncover,wide,1.3\n"
   with_tool(() => {

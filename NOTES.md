@@ -36,7 +36,7 @@
 - A byte-order mark is dropped from before the header and the first row, and doesn't count toward
   their size. Elsewhere it's part of a cell.
 - Ids are copied as they are, and needn't be unique. `--explain` writes a letter for each row that
-  has the id.
+  has the id. A damaged book prints none, unless over 1 MB of letters came before the damage.
 - Names must match exactly, including case and spaces. A cell that's all digits is a number, so `007`
   is 7. Anything else is a name, including `-1` and `2.5`. A blank detail is outside every table.
 - A number in a table has at most nine digits, but an open range covers numbers of any size.

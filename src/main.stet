@@ -8,7 +8,7 @@ import ./cells
 import ./letter
 import ./mistake { Mistake }
 import ./money
-import ./output { ReaderLeft }
+import ./output { NoLetters, ReaderLeft }
 import ./pieces { Pieces }
 import ./rates { Rates }
 import ./report
@@ -107,17 +107,14 @@ fn renew_book(options: Options, terms: Terms) {
 
 fn explain_policy(id: Str, options: Options, terms: Terms) {
   (policies, rerater) = open_book(options.book, terms)
-  letters = policies.fold(
-    List<Text>(),
+  out = options.out?.path()
+  output.write_letters(
+    out,
+    policies,
     piece => letter.letters_for(id, piece, rerater),
-    (edit all, take found) => all.append(found),
-  )
-  if letters.is_empty() {
+  ) catch NoLetters(_) {
     fail Stop.bad_input("{options.book.text()} has no policy \"{id}\"")
   }
-
-  out = options.out?.path()
-  output.cancel_at_signal(out, () => io.save_or_print(out, add => add(letters.join("\n"))))
 }
 
 fn run(options: Options) {

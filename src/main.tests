@@ -62,6 +62,8 @@ test "--explain writes one policy's letter" with scenarios {
     expect result.exit_code == 0 and result.stderr == ""
     expect result.stdout.starts_with("Policy asked\n") and result.stdout.count("New premium") == 1
     expect run_command("{usual} --explain ask") == refusal(1, `book.csv has no policy "ask"`)
+    expect run_command("{usual} --explain ask --out out.csv").exit_code == 1
+    expect read_file("out.csv") is none
   })
 }
 

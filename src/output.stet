@@ -1,4 +1,4 @@
-// Sends a book's rows to where they were asked for, while the rest are still being worked out.
+// Sends a book's rows or letters to where they were asked for, while the rest are being worked out.
 import io
 import sockets { Signals }
 import ./drafts { Draft }
@@ -20,12 +20,40 @@ pub fn write(out: Path?, take book: Pieces, work: pure fn([u8]) -> Rows fails Mi
   })
 }
 
+pub data NoLetters {}
+
+// In bytes. Letters wait for the end of the book, so that a damaged one prints none. But any number
+// of rows can share an id, so they can't all wait.
+const most_held = 1_000_000
+
+// Prints the letters with a blank line between them, or saves them in `out`.
+pub fn write_letters(
+  out: Path?,
+  take book: Pieces,
+  work: pure fn([u8]) -> List<Text> fails Mistake,
+) {
+  var unread: Pieces? = book, held = "", has_any = false
+  cancel_at_signal(out, () => io.save_or_print(out, add => {
+    take_book(edit unread).for_each(work, letters => {
+      for letter in letters {
+        held.add(if has_any { "\n{letter}" } else { letter })
+        has_any = true
+      }
+
+      if held.size > most_held { add(replace(edit held, "")) }
+    })
+
+    if not has_any { fail NoLetters {} }
+    add(held)
+  }))
+}
+
 // If a save hasn't removed its hidden file by then, the signal ends the program anyway.
 const cleanup_time = 5s
 
 // A file is saved by way of a hidden one, which a signal would leave behind. So the signal cancels
 // `save`, which then fails with `canceled`, and only ends the program once main has returned.
-pub fn cancel_at_signal<R, E>(out: Path?, save: fn() -> R fails E) -> R {
+fn cancel_at_signal<R, E>(out: Path?, save: fn() -> R fails E) -> R {
   if not is_saved_as_file(out) { return save() }
   (result, received) = sockets.until_signal([:int, :term, :hup], cleanup_time, save)
   if received is some(signal) { Signals.exit_with_signal(signal) }

@@ -1,17 +1,7 @@
 # Notes
 
 ## Open questions about the spec
-- **Which changes did the customer ask for?** A building gets older without being asked. So the book
-  says who made each change: a `requested:` column is never capped, and a `new:` column is capped
-  together with the rates.
-- **What is a request worth to a capped customer?** We cap first, and then move the premium by the
-  percentage that the request is worth at the new rates. Taking off the same amount of money instead
-  could make a premium negative, and using the old rates would hide a discount that's new this year.
-- **What is the prescribed rounding?** The spec doesn't give it. We round to the cent, half up, after
-  each factor, in the order of the tables in the rates file.
-- **What if the new tables drop a value that a customer is leaving?** Then the change in rates can't
-  be told from the change in details, so the policy is referred. To avoid that, keep the old row for
-  a year.
+None.
 
 ## Rules that must always hold
 1. The parts of my explanation add up exactly to the change in my premium.
@@ -26,13 +16,21 @@
 9. A damaged book is refused in memory that doesn't grow with its size.
 
 ## Other rules
+- The book says who asked for a change. A `requested:` column is never capped, and a `new:` column is
+  capped together with the rates.
+- We cap first, and then apply a policy's requests together, at the new rates. If they lower the price,
+  the premium falls by the same percentage. If they raise it, they cost the smaller of that percentage
+  and what they add to the price.
+- A price is rounded to the cent, half up, after each factor, in the order of the rates file's tables.
+- A policy is referred if the new tables drop its value, even if the customer is leaving that value. To
+  avoid that, keep the old row for a year.
 - A malformed row, a blank id or an impossible premium stops the run, and isn't a referral. Rows that
   were already printed stay printed, so without `--out`, only the exit code shows that it's incomplete.
 - A book that's written to during a run fails it, with exit code 2. That goes by the file's size and
   time, so a writer that pauses for the whole run is missed, and so is a pipe that ends early.
 - A row that's too long is reported at the line where it starts. But if its first 1,000,000 bytes have
   a CR alone, a misplaced quote or bytes that aren't UTF-8, that's reported instead.
-- If a book has several mistakes close together, the one that's reported may not be the first.
+- If a book has several mistakes close together, any of them may be the one that's reported.
 - A byte-order mark is dropped from before the header and the first row, and doesn't count toward
   their size. Elsewhere it's part of a cell.
 - Ids are copied as they are, and needn't be unique. `--explain` writes a letter for each row that

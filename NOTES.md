@@ -6,7 +6,8 @@ None.
 ## Rules that must always hold
 1. The parts of my explanation add up exactly to the change in my premium.
 2. My price is the one that I'd get by hand from the tables, to the cent.
-3. If one of my details is outside the tables, a person looks at my policy. Nobody guesses a price.
+3. If a detail that I'm priced on is outside the tables, a person looks at my policy. Nobody guesses a
+   price.
 4. Apart from what I asked for, my premium moves no further than the yearly limits allow, and only
    toward the price that I'd have if I hadn't asked.
 5. What I ask for never raises my premium by more than it raises my price, and a cap never hides it.

@@ -15,6 +15,9 @@ None.
 7. No policy is dropped from the book, and a run that fails never leaves a half-written `--out` file.
 8. If I'm renewed, my letter lists every change to my details.
 9. A damaged book is refused in memory that doesn't grow with its size.
+10. Next year's book has every policy once, in order, and can be renewed as it stands.
+11. Each forecast year is, to the cent, what renewing the next books year after year really gives.
+12. While my referral is uncleared, I get no price.
 
 ## Other rules
 - The book says who asked for a change. A `requested:` column is never capped, and a `new:` column is
@@ -45,7 +48,14 @@ None.
   its part's other reasons, in the old tables' order. The policy is renewed, whatever the new value is.
 - Both limits have to be given. `--max-decrease 100` lets a premium fall at once.
 - Any gap between the old premium and the old price counts as `earlier_caps`, whatever its cause.
-- `--out` may not be one of the input files.
+- Only an empty `referred:reason` is cleared. A space in it keeps the policy referred.
+- A referred policy doesn't age. Whoever clears its referral brings its details up to date.
+- Naming a table twice with `--ages` is the same as naming it once.
+- A row or a header that would be too long for a later year's book stops a forecast too, if it needs
+  that book. The line that's reported is the one in this year's book.
+- In the next book, a row's first cell is quoted if it begins with a byte-order mark, so that the
+  mark isn't dropped when the book is read.
+- `--out` may not be one of the input files, so the next book can't replace this year's.
 - Ctrl-C, SIGTERM or SIGHUP ends a run by that signal, and leaves `--out` as it was, unless the whole
   result was already in place. The hidden `.saving~` file with the rows so far is removed. SIGKILL
   leaves it, and so does a second Ctrl-C or a disk that takes over 5 seconds to remove it.

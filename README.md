@@ -53,6 +53,7 @@ leave gaps, but may not overlap. Factors have up to four decimal places.
 | Each table's name | The detail as it was last year |
 | `new:TABLE`, optional | A change that the customer didn't ask for, such as the building's age |
 | `requested:TABLE`, optional | A change that the customer asked for |
+| `referred:reason`, optional | Why the policy was referred, until a person clears it |
 
 A blank change means that there's none. If a detail has both changes, the request comes last. A row,
 or the header, may have up to 1,000,000 bytes, not counting its line ending.
@@ -78,6 +79,9 @@ renewals until the premium reaches it if nothing else changes, or is `never`.
 A policy is referred, with no price, if last year's details are outside either year's tables, or a
 changed detail is outside its new table. It's also referred if a price after any factor, or the new
 premium, would be outside 0.01 to 999,999,999.99.
+
+A policy with anything under `referred:reason` is referred with that text as its reason, ahead of any
+other. That lasts until a person brings its row up to date and clears the cell.
 
 ## Speed
 Each core takes a piece of the book, and works on 128 policies at a time with one in each lane of a

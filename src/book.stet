@@ -19,6 +19,9 @@ pub table Version | prefix: Str {
   requested       | "requested:"
 }
 
+// A policy with anything in this column stays referred, until a person clears it.
+pub const referral_column = "referred:reason"
+
 // Where one detail's versions are in a row.
 type DetailColumns { last_year: Size, updated: Size?, requested: Size? }
 
@@ -26,12 +29,13 @@ type DetailColumns { last_year: Size, updated: Size?, requested: Size? }
 pub type Layout {
   pub readonly id: Size,
   premium: Size,
+  referral: Size?,
   details: Map<Text, DetailColumns>,
   holds: List<Holds>,
 }
 
 // What a column holds.
-type Holds = ids | premiums | details(Form)
+type Holds = ids | premiums | referrals | details(Form)
 
 pub fn Layout.from_header(line: [u8], rates: Rates) -> Layout {
   if line.size > cells.max_row_size { fail cells.mistake_in_long_row(line) }
@@ -40,11 +44,12 @@ pub fn Layout.from_header(line: [u8], rates: Rates) -> Layout {
   var layout = Layout {
     id: required_column(header, "policy"),
     premium: required_column(header, "premium"),
+    referral: header.find(referral_column),
     details: Map(),
     holds: [],
   }
 
-  var known: List<Text> = ["policy", "premium"]
+  var known: List<Text> = ["policy", "premium", referral_column]
   for each in rates.old_plan.tables + rates.new_plan.tables {
     layout.details[each.name] = DetailColumns {
       last_year: required_column(header, each.name),
@@ -62,6 +67,7 @@ pub fn Layout.from_header(line: [u8], rates: Rates) -> Layout {
     layout.holds.push(match name[..] {
       "policy" => :ids
       "premium" => :premiums
+      book.referral_column => :referrals
       else => :details(Form.of(rates.bands_of(name.cut_last(':').1 else name), rates.names, at))
     })
   }
@@ -135,6 +141,7 @@ fn Batch.read_unquoted(edit self, piece: [u8], names: Names) -> Size? {
     is_read = match holds {
       :ids => @unquoted.read_ids(at)
       :premiums => @unquoted.read_premiums(at, edit @premiums)
+      :referrals => @unquoted.read_text(at)
       :details(form) => @unquoted.read_details(at, form, names, edit @details[at])
     }
 
@@ -206,6 +213,19 @@ pub inline fn Batch.unquoted_cells(self) -> read Unquoted? {
 }
 
 pub inline fn Batch.id(self, policy: Row) -> [u8] { @cell(policy, @layout.id) }
+
+pub inline fn Batch.may_have_referrals(self) -> Bool { @layout.referral is not none }
+
+// The reason for an earlier referral, which is empty if there was none or it has been cleared.
+pub spec fn Batch.referral_of(self, policy: Row) -> [u8] {
+  if @layout.referral is some(column) { @text_of(policy, column) } else { [] }
+}
+
+pub inline fn Batch.referral(self, policy: Row) -> [u8] {
+  claim result == @referral_of(policy)
+
+  if @layout.referral is some(column) { @cell(policy, column) } else { [] }
+}
 
 pub fn Batch.detail(self, policy: Row, name: Str, version: Version) -> Value {
   @details[@layout.column(name, version)][policy]

@@ -33,6 +33,9 @@ test "each version of a detail falls back on the one before" {
 
 test "a header needs each table's column once, and has no others" {
   expect header_mistake(samples.header) is none
+  expect header_mistake("referred:reason,{samples.header}") is none
+  expect header_mistake("{samples.header},referred:age")
+    == `the column "referred:age" matches no table`
   expect header_mistake("") == "expected a header"
   expect header_mistake("policy,age,zone,deductible") == `there's no "premium" column`
   expect header_mistake("policy,premium,new:age,zone,deductible") == `there's no "age" column`
@@ -154,6 +157,7 @@ fn any_number() -> Text {
 fn any_cell(name: Str) -> Text {
   match name {
     "policy" => "{any_number()}#"
+    "referred:reason" => if Sim.below(2) == 0 { "" } else { any_number() }
     "premium" =>
       "{1 + Sim.below(10.pow(Sim.below(9)))}{sim.one_of(["", ".5", ".00", ".07", ".99"])}"
     else => if Sim.below(3) == 0 {
@@ -164,9 +168,15 @@ fn any_cell(name: Str) -> Text {
   }
 }
 
-test "the fast path reads any cells in any order of columns" (rows: u8, has_crlf: Bool) {
+fn any_header() -> List<Str> {
   var names = samples.header.split(',').list()
+  if Sim.below(2) == 0 { names.push(referral_column) }
   for at in 1..names.size { names.swap(at, Sim.below(at + 1)) }
+  names
+}
+
+test "the fast path reads any cells in any order of columns" (rows: u8, has_crlf: Bool) {
+  names = any_header()
   var piece = ""
   for _ in 0..=rows {
     piece += names.map(any_cell).join(",") + if has_crlf { "\r\n" } else { "\n" }
@@ -180,8 +190,7 @@ test "the fast path gives up on damaged rows, or reads them as the CSV library d
   rows: u8,
   has_crlf: Bool,
 ) {
-  var names = samples.header.split(',').list()
-  for at in 1..names.size { names.swap(at, Sim.below(at + 1)) }
+  names = any_header()
   var piece = List<u8>()
   for _ in 0..=rows % 8 {
     piece.extend(names.map(any_cell).join(",") + if has_crlf { "\r\n" } else { "\n" })

@@ -163,6 +163,25 @@ test "a large premium's request costs no more either, and that decides its refer
   })
 }
 
+test "a policy with an uncleared referral gets no price in its row, letter or totals"
+    with scenarios {
+  header = "referred:reason,{samples.header}"
+  with_tool(() => {
+    write_file("book.csv", "{header}\n\"survey,\ndue\",a,400,5,6,south,500,\n")
+    expect run_command(usual) == CommandResult {
+      stdout: report.header + "a,referred,400.00,,,,,,,,,,\"survey,\ndue\"\n",
+      stderr: "0 renewed, 1 referred\nRenewed premiums go from 0.00 to 0.00 in all\n",
+    }
+
+    expect run_command("{usual} --explain a").stdout
+      == "Policy a\n\nThis policy is referred to a person, because survey,\u{fffd}due.\n"
+
+    write_file("book.csv", "{header}\nsurvey due,a,free,5,6,south,500,\n")
+    expect run_command(usual).stderr
+      == "rerate: book.csv, line 2: the premium must be {amount_rule}\n"
+  })
+}
+
 test "a limit of zero never catches up" with scenarios {
   with_tool(() => {
     printed = run_command("{files} --max-increase 0 --max-decrease 0").stdout

@@ -55,6 +55,9 @@ pub inline fn Renewals.end_of_usual(self, first: Row) -> RowCount {
   first + @usual[first..].find_or_end(0)
 }
 
+// Leaves a policy to be worked out by itself.
+pub inline fn Renewals.set_aside(edit self, policy: Row) { @usual[policy] = 0 }
+
 // What a batch's renewals are worked out from. The prices are those of a `PriceList`.
 pub data Inputs {
   size: RowCount,

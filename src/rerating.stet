@@ -73,6 +73,7 @@ pub spec fn Rerater.prices_by_hand(self, batch: Batch, policy: Row) -> Prices? {
 
 // The renewal that a policy should get, or none if it should be referred.
 pub spec fn Rerater.by_hand(self, batch: Batch, policy: Row) -> Renewal? {
+  if batch.referral_of(policy).size > 0 { return none }
   renewal.renew(batch.premiums[policy], try @prices_by_hand(batch, policy), @terms.limits)
 }
 
@@ -112,6 +113,10 @@ inline fn Rerater.rerate(self, batch: Batch, edit prices: PriceList, edit renewe
   }
 
   renewed.fill(inputs, @terms.limits)
+  if not batch.may_have_referrals() { return }
+  for policy in 0..batch.size {
+    if not batch.referral(policy).is_empty() { renewed.set_aside(policy) }
+  }
 }
 
 // A batch that has been rerated. Every row, letter and total is written from one of these.
@@ -137,7 +142,8 @@ pub inline fn Rerating.outcome(self, policy: Row) -> Outcome {
     :referred(reason) => @rerater.by_hand(@batch, policy) is none and @reason(policy) == reason
   }
 
-  if @prices_of(policy) is some(prices)
+  if @batch.referral(policy).is_empty()
+      and @prices_of(policy) is some(prices)
       and renewal.renew(@batch.premiums[policy], prices, @rerater.terms.limits) is some(it) {
     return :renewed(it)
   }
@@ -159,6 +165,8 @@ inline fn Rerating.prices_of(self, policy: Row) -> Prices? {
 
 // Why a policy is referred, if it is.
 pub fn Rerating.reason(self, policy: Row) -> Text {
+  uncleared = @batch.referral(policy)
+  if not uncleared.is_empty() { return uncleared.utf8_lossy() }
   if @prices_of(policy) is not none { return "the premium would be out of range" }
 
   number = @prices.first_outside[policy]

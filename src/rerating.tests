@@ -92,3 +92,20 @@ test "a batch's summary is the same as that of its policies one by one" (seed: u
 
   expect together.text() == singly.text()
 }
+
+test "an uncleared referral keeps its reason, ahead of any other" {
+  header = "{samples.header},referred:reason"
+  reason = each("survey due", " ", "0")
+  row = each("a,480,29,30,north,500,1000", "a,480,29,30,marsh,500,", "a,999999999,1,,north,500,")
+  both = samples.rates_from()
+  expect outcome_of("{row},{reason}\n", both, header) == :referred(reason)
+  expect outcome_of("{row},{each("", `""`)}\n", both, header) == outcome_of(row)
+}
+
+test "a table may be called referred, or reason" {
+  text = "table,value,factor\nbase,,100\nreferred,no,1\nreason,x,1"
+  both = samples.rates_from(text, text)
+  header = "policy,premium,referred,reason,referred:reason"
+  expect outcome_of("a,100,no,x,\n", both, header) is :renewed(_)
+  expect outcome_of("a,100,no,x,x\n", both, header) == :referred("x")
+}

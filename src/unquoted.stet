@@ -140,8 +140,8 @@ inline fn Unquoted.scan(edit self, piece: [u8]) -> Scanned {
   Scanned { size: min(at, piece.size), lines, commas, has_rare_byte }
 }
 
-// Returns false if a row has too few cells, or no id.
-pub simd fn Unquoted.read_ids(edit self, column: Size) -> Bool {
+// Finds a column whose cells may hold anything. Returns false if a row has too few cells.
+pub inline fn Unquoted.read_text(edit self, column: Size) -> Bool {
   if column == 0 {
     @starts[0] = @line_starts
   } else {
@@ -150,6 +150,12 @@ pub simd fn Unquoted.read_ids(edit self, column: Size) -> Bool {
     }
   }
 
+  true
+}
+
+// Returns false if a row has too few cells, or no id.
+pub simd fn Unquoted.read_ids(edit self, column: Size) -> Bool {
+  if not @read_text(column) { return false }
   starts = @starts[column]
   ends = @starts[column + 1]
   var shortest = u16.max_value()

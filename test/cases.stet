@@ -22,7 +22,7 @@ pub fn Case.new(seed: Int, style: Style, size: Size) -> Case {
     max_decrease: limits[rng.below(4)],
   }
 
-  columns = any_columns(edit rng, terms)
+  var columns = any_columns(edit rng, terms)
   var policies = List<Policy>()
   for number in 0..size {
     var details = Map<Text, History>()
@@ -47,7 +47,19 @@ pub fn Case.new(seed: Int, style: Style, size: Size) -> Case {
     policies.push(Policy { id, premium: any_amount(edit rng, style), details })
   }
 
+  if rng.below(3) == 0 {
+    columns.insert(rng.below(columns.size + 1), "referred:reason")
+    for edit policy in policies {
+      if rng.below(10) == 0 { policy.referral = any_reason(edit rng, style) }
+    }
+  }
+
   Case { terms, columns, policies }
+}
+
+fn any_reason(edit rng: Rng, style: Style) -> Text {
+  reasons: List<Text> = ["survey due", " ", "0", "south", "see \"file\", page 2"]
+  reasons[rng.below(if style is :extreme { 5 } else { 4 })]
 }
 
 // Most changes have a column. The id and the premium are read in their own ways, and so is the
@@ -163,6 +175,7 @@ pub fn Case.book_file(self, line_end: Str) -> Text {
 
 fn cell(policy: Policy, column: Str) -> Text {
   if column == "policy" { return policy.id }
+  if column == "referred:reason" { return policy.referral }
   if column == "premium" {
     // Some premiums are written as a spreadsheet would, with no zeros at the end.
     text = fixed(policy.premium, 2)

@@ -12,7 +12,9 @@ pub data Plan { base: Int, tables: List<Table> }
 pub data Terms { old_plan: Plan, new_plan: Plan, max_increase: Int, max_decrease: Int }
 
 pub data History { last_year: Detail, updated: Detail?, requested: Detail? }
-pub data Policy { id: Text, premium: Int, details: Map<Text, History> }
+
+// `referral` is the policy's cell under referred:reason.
+pub data Policy { id: Text, premium: Int, details: Map<Text, History>, referral: Text = "" }
 
 pub data Referred { reason: Text }
 
@@ -90,6 +92,7 @@ pub fn in_years(count: Int) -> Text {
 }
 
 pub fn renewal(terms: Terms, policy: Policy) -> Renewed {
+  if policy.referral != "" { fail Referred { reason: policy.referral } }
   old_factors = factors(terms.old_plan, policy, "", "old")
   new_factors = factors(terms.new_plan, policy, "", "new")
   updated_factors = factors(terms.new_plan, policy, "new:", "new")

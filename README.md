@@ -83,6 +83,13 @@ premium, would be outside 0.01 to 999,999,999.99.
 A policy with anything under `referred:reason` is referred with that text as its reason, ahead of any
 other. That lasts until a person brings its row up to date and clears the cell.
 
+## Later years
+**`--next-book`** writes next year's book instead of the rows, with this year's summary. It has the
+book's columns, without those of dropped tables, and then `referred:reason` if the book lacks it.
+- A renewed policy has its new premium and each detail as it stands after its changes, which are blank.
+- A referred policy keeps its cells as they are, and has its reason under `referred:reason`.
+- A row that would be too long for a book stops the run, with exit code 1.
+
 ## Speed
 Each core takes a piece of the book, and works on 128 policies at a time with one in each lane of a
 vector. The vector loops read the cells, sort them into bands, look up their factors and multiply,

@@ -23,14 +23,15 @@ pub table Version | prefix: Str {
 pub const referral_column = "referred:reason"
 
 // Where one detail's versions are in a row.
-type DetailColumns { last_year: Size, updated: Size?, requested: Size? }
+pub data DetailColumns { last_year: Size, updated: Size?, requested: Size? }
 
 // Where everything is in a row. Each detail has the name of its table.
 pub type Layout {
+  pub readonly header: List<Text>,
   pub readonly id: Size,
   premium: Size,
   referral: Size?,
-  details: Map<Text, DetailColumns>,
+  pub readonly details: Map<Text, DetailColumns>,
   holds: List<Holds>,
 }
 
@@ -40,8 +41,12 @@ type Holds = ids | premiums | referrals | details(Form)
 pub fn Layout.from_header(line: [u8], rates: Rates) -> Layout {
   if line.size > cells.max_row_size { fail cells.mistake_in_long_row(line) }
   rows = csv.rows(mistake.as_text(line), ',') catch csv.ParseError(e) { fail mistake.in_csv(e) }
-  header = rows.first() else fail in_header("expected a header")
+  Layout.of(rows.first() else fail in_header("expected a header"), rates)
+}
+
+pub fn Layout.of(header: [Text], rates: Rates) -> Layout {
   var layout = Layout {
+    header,
     id: required_column(header, "policy"),
     premium: required_column(header, "premium"),
     referral: header.find(referral_column),
@@ -98,6 +103,7 @@ pub fn Layout.find_column(self, name: Str, version: Version) -> Size? {
 // Some of the book's policies, which are numbered from 0.
 pub type Batch {
   layout: read Layout,
+  before: [u8],  // the rows of its piece that come first
   unquoted: Unquoted,
   other_cells: Cells?,  // only if `unquoted` gave up on these rows
   pub readonly size: RowCount,
@@ -110,6 +116,7 @@ pub type Batch {
 fn Batch.new(layout: Layout) -> Batch {
   Batch {
     layout,
+    before: [],
     unquoted: Unquoted(layout.holds.size),
     other_cells: none,
     size: 0,
@@ -120,13 +127,13 @@ fn Batch.new(layout: Layout) -> Batch {
 
 // Reads whole rows from after the header, and calls `work` on each batch of them. A mistake's line
 // counts from the start of `piece`.
-pub fn for_each_batch(piece: [u8], layout: Layout, names: Names, work: fn(Batch)) {
+pub fn for_each_batch<E>(piece: [u8], layout: Layout, names: Names, work: fn(Batch) fails E) {
   var batch = Batch(layout), start: Size = 0
   while start < piece.size {
     rest = piece[start..]
-    size = batch.read_unquoted(rest, names) else (batch.read_any(rest, names) catch found {
-      fail found.counted_from(1 + piece[..start].count(byte => byte == '\n'))
-    })
+    batch.before = piece[..start]
+    size = batch.read_unquoted(rest, names)
+      else (batch.read_any(rest, names) catch found { fail found.counted_from(batch.first_line()) })
 
     batch.fill_in_changes()
     work(batch)
@@ -189,6 +196,13 @@ simd fn Batch.fill_in_changes(edit self) {
   }
 }
 
+fn Batch.first_line(self) -> Int { 1 + @before.count(byte => byte == '\n') }
+
+// Returns the line of the piece that a policy starts on. It's slow, so it's only for a mistake.
+pub fn Batch.line(self, policy: Row) -> Int {
+  @first_line() + if @other_cells is some(found) { found.lines[policy] - 1 } else { policy }
+}
+
 pub spec fn Batch.text_of(self, policy: Row, column: Size) -> [u8] {
   if @other_cells is some(found) {
     found.text_of(policy, column)
@@ -229,6 +243,16 @@ pub inline fn Batch.referral(self, policy: Row) -> [u8] {
 
 pub fn Batch.detail(self, policy: Row, name: Str, version: Version) -> Value {
   @details[@layout.column(name, version)][policy]
+}
+
+// Returns a detail as it stands after its changes.
+pub inline fn Batch.latest(self, policy: Row, detail: DetailColumns) -> [u8] {
+  for change in [detail.requested, detail.updated] {
+    cell = @cell(policy, change else continue)
+    if not cell.is_empty() { return cell }
+  }
+
+  @cell(policy, detail.last_year)
 }
 
 // Returns a detail as the book spells it.

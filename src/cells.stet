@@ -10,6 +10,9 @@ pub const max_row_size = 1_000_000
 // A row that hasn't ended in this many bytes is too long, even if the last two are a CR and an LF.
 pub const runaway_size = max_row_size + 3
 
+// It's dropped from before a book's header and its first row.
+pub const byte_order_mark = "\u{feff}"
+
 pub type Cells {
   text: List<u8>,      // the cells, without quotes, and with one byte after each
   starts: List<Size>,  // where each cell starts, and then where the next one would

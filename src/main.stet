@@ -4,10 +4,11 @@ import io
 import system
 import ./book { Layout }
 import ./caps { Limits }
-import ./cells
+import ./cells { byte_order_mark }
 import ./letter
 import ./mistake { Mistake }
 import ./money
+import ./next_book { NextBook }
 import ./output { NoLetters, ReaderLeft }
 import ./pieces { Pieces }
 import ./rates { Rates }
@@ -24,6 +25,7 @@ data Options {
   max_increase: Text,   // the most that a premium may rise in a year, from 0 to 10000%
   max_decrease: Text,   // the most that a premium may fall in a year, from 0 to 100%
   explain: Text?,       // write a letter about this policy, instead of the CSV
+  next_book: Bool,      // write next year's book, instead of the rows
   out: cli.File?,       // save the result here, instead of printing it
 }
 
@@ -41,6 +43,12 @@ type Stop = bad_input(Text) | bad_usage(Text)
 
 fn in_file(file: cli.File, found: Mistake) -> Stop {
   :bad_input("{file.text()}, line {found.line}: {found.message}")
+}
+
+fn refuse_clashing_options(options: Options) {
+  if options.next_book and options.explain is not none {
+    fail Stop.bad_usage("--next-book can't be used with --explain")
+  }
 }
 
 fn read_percent(option: Str, text: Str, highest: Int) -> Int {
@@ -77,8 +85,6 @@ fn refuse_to_overwrite_input(options: Options) {
   }
 }
 
-const byte_order_mark = "\u{feff}"
-
 // Returns the book's first line, or enough of it to show that it's too long.
 fn read_header(edit input: io.Reader) -> List<u8> {
   most = byte_order_mark.size + cells.runaway_size
@@ -101,7 +107,16 @@ fn open_book(name: cli.File, terms: Terms) -> (Pieces, Rerater) {
 
 fn renew_book(options: Options, terms: Terms) {
   (policies, rerater) = open_book(options.book, terms)
-  totals = output.write(options.out?.path(), policies, piece => report.rows(piece, rerater))
+  totals =
+    output.write(options.out?.path(), report.header, policies, piece => report.rows(piece, rerater))
+  io.print_error(totals.text())
+}
+
+fn write_next_book(options: Options, terms: Terms) {
+  (policies, rerater) = open_book(options.book, terms)
+  next = NextBook(rerater)
+  out = options.out?.path()
+  totals = output.write(out, next.header_line(), policies, piece => next.rows(piece, rerater))
   io.print_error(totals.text())
 }
 
@@ -118,10 +133,12 @@ fn explain_policy(id: Str, options: Options, terms: Terms) {
 }
 
 fn run(options: Options) {
+  refuse_clashing_options(options)
   terms = read_terms(options)
   refuse_to_overwrite_input(options)
   match options.explain {
     some(id) => explain_policy(id, options, terms)
+    none if options.next_book => write_next_book(options, terms)
     none => renew_book(options, terms)
   } catch Mistake(found) {
     fail in_file(options.book, found)

@@ -299,6 +299,8 @@ test "a wrong command line exits with 2" with scenarios {
     expect run_command("{files} --max-increase 10 --max-decrease 100.01")
       == refusal(2, "--max-decrease must be from 0 to 100%, with at most two decimal places")
     expect run_command(usual.replace("old.csv", "x")) == refusal(2, `"x": no such file or folder`)
+    expect run_command("{usual} --next-book --explain asked")
+      == refusal(2, "--next-book can't be used with --explain")
     for input in ["book.csv", "old.csv", "./new.csv"] {
       expect run_command("{usual} --out {input}") == refusal(2, "--out is one of the inputs")
     }
@@ -308,7 +310,7 @@ test "a wrong command line exits with 2" with scenarios {
 test "whatever fails, the saved result is the old one or the new one" with scenarios {
   with_tool(() => {
     write_file("out.csv", "last time")
-    check_all_or_nothing("{usual} --out out.csv")
+    check_all_or_nothing("{usual} {each("", "--next-book")} --out out.csv")
   })
 }
 
@@ -316,7 +318,7 @@ fn file_names() -> List<Text> { main_host().edit_disk(disk => disk.files.keys().
 
 test "whenever a signal comes, it ends the run, and leaves the files as they were" with scenarios {
   signal: unix.SignalKind = each(:int, :term, :hup)
-  command = "{usual} {each("", "--explain asked")} --out out.csv"
+  command = "{usual} {each("", "--explain asked", "--next-book")} --out out.csv"
   with_tool(() => {
     // Each file operation takes 1 ms, so a signal comes in the middle of every one.
     var delay = 500us, left: Text? = "last time"
@@ -390,5 +392,50 @@ test "renewing year after year reaches the full price when the first renewal sai
       row = "a,{new_premium},30,,{zone},1000,"
       write_file("old.csv", samples.new_rates)
     }
+  })
+}
+
+test "--next-book writes a book that can be renewed, with this year's summary" with scenarios {
+  next = """
+    {samples.header},referred:reason
+    steady,380.00,6,,south,500,,
+    asked,475.20,30,,north,1000,,
+    "Ng, ""A"" ",500,5,,"north, upper",500,,"zone 'north, upper' is outside the old tables"
+
+    """
+  with_tool(() => {
+    expect run_command("{usual} --next-book") == CommandResult { stdout: next, stderr: totals }
+    expect run_command("{usual} --next-book --out next.csv") == CommandResult { stderr: totals }
+    expect read_file("next.csv") == next
+
+    write_file("old.csv", samples.new_rates)
+    expect run_command(usual.replace("book.csv", "next.csv")).stdout == report.header + """
+      steady,renewed,380.00,361.00,-19.00,-68.00,0.00,0.00,49.00,0.00,312.00,3,
+      asked,renewed,475.20,522.72,47.52,226.80,0.00,0.00,-179.28,0.00,702.00,4,
+      "Ng, ""A"" ",referred,500.00,,,,,,,,,,"zone 'north, upper' is outside the old tables"
+
+      """
+  })
+}
+
+test "a row that would be too long stops the next book at its line" with scenarios {
+  with_tool(() => {
+    write_file("out.csv", "last time")
+    write_file("book.csv", "{book_text}late,1,1,,{"x".repeat(500_000)},500,\n")
+    expect run_command("{usual} --next-book --out out.csv") == refusal(
+      1,
+      "book.csv, line 5: this row would be too long for a later book, at over 1,000,000 bytes",
+    )
+    expect read_file("out.csv") == "last time"
+  })
+}
+
+test "a byte-order mark that begins a row of the next book is still there when it's read"
+    with scenarios {
+  with_tool(() => {
+    write_file("book.csv", "referred:reason,{samples.header}\n\"\u{feff}\",a,400,5,6,south,500,\n")
+    expect run_command("{usual} --next-book --out next.csv").exit_code == 0
+    expect run_command(usual.replace("book.csv", "next.csv")).stdout
+      == report.header + "a,referred,400.00,,,,,,,,,,\u{feff}\n"
   })
 }

@@ -10,13 +10,18 @@ import ./summary { Summary }
 // Whatever was reading the printed rows has stopped, as `head` does.
 pub data ReaderLeft {}
 
-// Prints the rows, or saves them in `out`, and returns their totals.
-pub fn write(out: Path?, take book: Pieces, work: pure fn([u8]) -> Rows fails Mistake) -> Summary {
-  path = out else return print(book, work)
+// Prints the header and the rows, or saves them in `out`, and returns their totals.
+pub fn write(
+  out: Path?,
+  header: [u8],
+  take book: Pieces,
+  work: pure fn([u8]) -> Rows fails Mistake,
+) -> Summary {
+  path = out else return print(header, book, work)
   var unread: Pieces? = book
   cancel_at_signal(path, () => {
-    drafts.save(path, draft => fill(draft, take_book(edit unread), work))
-      else write_in_turns(path, edit unread, work)
+    drafts.save(path, draft => fill(draft, header, take_book(edit unread), work))
+      else write_in_turns(path, header, edit unread, work)
   })
 }
 
@@ -67,8 +72,8 @@ fn is_saved_as_file(out: Path?) -> Bool {
   (found?.kind else :file) == :file
 }
 
-fn print(take book: Pieces, work: pure fn([u8]) -> Rows fails Mistake) -> Summary {
-  print_bytes(report.header)
+fn print(header: [u8], take book: Pieces, work: pure fn([u8]) -> Rows fails Mistake) -> Summary {
+  print_bytes(header)
   book.fold(Summary(), work, (edit totals, take rows) => {
     print_bytes(rows.csv)
     totals.add_all(rows.totals)
@@ -81,10 +86,11 @@ fn print_bytes(bytes: [u8]) {
 
 fn fill(
   take draft: Draft,
+  header: [u8],
   take book: Pieces,
   work: pure fn([u8]) -> Rows fails Mistake,
 ) -> (Draft, Summary) {
-  draft.add(report.header)
+  draft.add(header)
   book.fold((draft, Summary()), work, (edit saved, take rows) => {
     saved.0.add(rows.csv)
     saved.1.add_all(rows.totals)
@@ -94,12 +100,13 @@ fn fill(
 // Only this core can write to a link, a pipe or a device.
 fn write_in_turns(
   path: Path,
+  header: [u8],
   edit unread: Pieces?,
   work: pure fn([u8]) -> Rows fails Mistake,
 ) -> Summary {
   var totals = Summary()
   io.save_or_print(path, add => {
-    add(report.header)
+    add(header)
     take_book(edit unread).for_each(work, rows => {
       add(rows.csv)
       totals.add_all(rows.totals)

@@ -138,10 +138,14 @@ fn write_renewal(edit out: List<u8>, renewed: Renewal, years: Size?) {
 
 const needs_quotes = ascii_set(",\"\r\n")
 
-fn write_cell(edit out: List<u8>, cell: [u8]) {
+pub fn write_cell(edit out: List<u8>, cell: [u8]) {
   claim out == old out + row_text.csv_cell(cell)
 
   if cell.find_in(needs_quotes) is none { return out.extend(cell) }
+  write_quoted(edit out, cell)
+}
+
+pub fn write_quoted(edit out: List<u8>, cell: [u8]) {
   out.push('"')
   out.extend(cell.replace("\"", "\"\""))
   out.push('"')

@@ -87,7 +87,7 @@ pub spec fn Rerater.agrees_with(self, renewed: Renewals, batch: Batch, policy: R
 }
 
 // Calls `work` on each batch of a piece of the book, once its usual policies are renewed.
-pub fn Rerater.for_each_batch(self, piece: [u8], work: fn(Rerating)) {
+pub fn Rerater.for_each_batch<E>(self, piece: [u8], work: fn(Rerating) fails E) {
   var prices = PriceList(@pricer), renewed = Renewals()
   book.for_each_batch(piece, @layout, @terms.rates.names, batch => {
     @rerate(batch, edit prices, edit renewed)

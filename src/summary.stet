@@ -4,6 +4,7 @@ import ./columns { Column, batch_size }
 import ./money { cents_text }
 import ./renewal { Renewal }
 import ./renewals { Renewals }
+import ./rerating { Rerating }
 
 // Policies that take longer than this to catch up are counted together.
 const years_listed = 10
@@ -30,6 +31,18 @@ pub inline fn Summary.add_renewal(edit self, renewed: Renewal, years: Size?) {
     some(count) if count <= years_listed => @by_years[count] += 1
     some(_) => @later += 1
     none => @stuck += 1
+  }
+}
+
+pub fn Summary.add_batch(edit self, rerated: Rerating) {
+  limits = rerated.rerater.terms.limits
+  @add_usual(rerated.renewals)
+  for policy in 0..rerated.batch.size {
+    if rerated.renewals.usual[policy] != 0 { continue }
+    match rerated.outcome(policy) {
+      :renewed(it) => @add_renewal(it, limits.years_to_reach(it.new_premium, it.full_price))
+      :referred(_) => @add_referral()
+    }
   }
 }
 

@@ -1,0 +1,69 @@
+import ./book { Layout }
+import ./caps { Limits }
+import ./rerating { Terms }
+import ./samples
+
+const roofs = "table,value,factor\nbase,,100\nroof,0..,1\nroof,\"flat, tar\",1"
+
+fn next_book_of(book_text: Str, old_rates: Str = roofs, new_rates: Str = roofs) -> Text {
+  both = samples.rates_from(old_rates, new_rates)
+  (header, rows) = book_text.cut('\n')
+  terms = Terms { rates: both, limits: Limits { increase: 1000, decrease: 500 } }
+  rerater = Rerater(terms, Layout.from_header(header, both))
+  next = NextBook(rerater)
+  (next.header_line() + next.rows(rows else "", rerater).csv).utf8_lossy()
+}
+
+test "a renewed policy has each detail as it stands, spelled as the book spelled it" {
+  book_text = """
+    requested:roof,policy,roof,premium,new:roof
+    ,a,007,50,
+    ,b,1,100.5,02
+    "flat, tar","c",1,200.00,2
+    """
+  expect next_book_of(book_text) == """
+    requested:roof,policy,roof,premium,new:roof,referred:reason
+    ,a,007,55.00,,
+    ,b,02,100.00,,
+    ,c,"flat, tar",190.00,,
+
+    """
+}
+
+test "a referred policy keeps its cells, apart from those of dropped tables" {
+  book_text = """
+    policy,new:alarm,referred:reason,premium,roof,alarm,requested:roof
+    a,bell,,050.5,1,none,thatch
+    b,,"see ""file""",70,1,none,2
+    """
+  expect next_book_of(book_text, "{roofs}\nalarm,none,1") == """
+    policy,referred:reason,premium,roof,requested:roof
+    a,requested:roof 'thatch' is outside the new tables,050.5,1,thatch
+    b,"see ""file""",70,1,2
+
+    """
+}
+
+test "a row may grow to 1,000,000 bytes, and a longer one is reported at its line" {
+  (before, line) = each(("", 1), ("a,1,1\n".repeat(200), 201), ("\n\"a\nb\",1,1\r\n", 4))
+  header = "policy,premium,roof\n"
+  id = "x".repeat(max_row_size - ",100.00,1,".size)
+  expect next_book_of("{header}{before}{id},100,1\n").ends_with("\n{id},100.00,1,\n")
+  _ = next_book_of("{header}{before}x{id},100,1\n") catch Mistake(found) {
+    expect found == too_long(line)
+    return
+  }
+
+  expect false
+}
+
+test "a header may grow to 1,000,000 bytes too" {
+  extra = each(0, 1)
+  name = "x".repeat(max_row_size - "policy,premium,,referred:reason".size + extra)
+  rates = "table,value,factor\nbase,,5\n{name},1,1"
+  if extra == 0 {
+    expect next_book_of("policy,premium,{name}", rates, rates).size == max_row_size + 1
+  } else {
+    expect next_book_of("policy,premium,{name}", rates, rates) fails Mistake { line: 1, .. }
+  }
+}

@@ -84,9 +84,14 @@ A policy with anything under `referred:reason` is referred with that text as its
 other. That lasts until a person brings its row up to date and clears the cell.
 
 ## Later years
+**`--ages TABLE`**, which may be repeated, names a table of the new rates whose detail goes up by one
+each later year. Numbers of any size age, and names don't. This year's renewal is unaffected.
+
 **`--next-book`** writes next year's book instead of the rows, with this year's summary. It has the
-book's columns, without those of dropped tables, and then `referred:reason` if the book lacks it.
-- A renewed policy has its new premium and each detail as it stands after its changes, which are blank.
+book's columns, without those of dropped tables. Then come any that it lacks of `new:TABLE` for each
+ageing table, and `referred:reason`.
+- A renewed policy has its new premium, and each detail as it stands after its changes. Its changes
+  are blank, except that an ageing number's `new:` cell is one more than the detail.
 - A referred policy keeps its cells as they are, and has its reason under `referred:reason`.
 - A row that would be too long for a book stops the run, with exit code 1.
 

@@ -26,6 +26,7 @@ data Options {
   max_decrease: Text,   // the most that a premium may fall in a year, from 0 to 100%
   explain: Text?,       // write a letter about this policy, instead of the CSV
   next_book: Bool,      // write next year's book, instead of the rows
+  ages: List<Text>,     // a table whose detail goes up by one each later year
   out: cli.File?,       // save the result here, instead of printing it
 }
 
@@ -35,7 +36,8 @@ Options is cli.Cli {
   new_rates as "--new FILE",
   max_increase as "--max-increase PERCENT",
   max_decrease as "--max-decrease PERCENT",
-  explain as "--explain POLICY"
+  explain as "--explain POLICY",
+  ages as "--ages TABLE"
 }
 
 // Why a run ended early, in words for its user.
@@ -48,6 +50,10 @@ fn in_file(file: cli.File, found: Mistake) -> Stop {
 fn refuse_clashing_options(options: Options) {
   if options.next_book and options.explain is not none {
     fail Stop.bad_usage("--next-book can't be used with --explain")
+  }
+
+  if not options.ages.is_empty() and not options.next_book {
+    fail Stop.bad_usage("--ages needs --next-book")
   }
 }
 
@@ -73,6 +79,10 @@ fn read_terms(options: Options) -> Terms {
   var names = Names.new()
   old_plan = read_plan(options.old_rates, edit names)
   new_plan = read_plan(options.new_rates, edit names)
+  if options.ages.first_where(name => new_plan.table_named(name) is none) is some(name) {
+    fail Stop.bad_usage("--ages names \"{name}\", which isn't a table of the new rates")
+  }
+
   Terms { rates: Rates { old_plan, new_plan, names }, limits }
 }
 
@@ -114,7 +124,7 @@ fn renew_book(options: Options, terms: Terms) {
 
 fn write_next_book(options: Options, terms: Terms) {
   (policies, rerater) = open_book(options.book, terms)
-  next = NextBook(rerater)
+  next = NextBook(rerater, options.ages)
   out = options.out?.path()
   totals = output.write(out, next.header_line(), policies, piece => next.rows(piece, rerater))
   io.print_error(totals.text())

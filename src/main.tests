@@ -5,6 +5,7 @@ import server/scenarios {
 import unix
 import /test/cases { Case, Style }
 import /test/plain
+import /test/plain_later
 import ./samples
 
 const book_text = """
@@ -301,6 +302,8 @@ test "a wrong command line exits with 2" with scenarios {
     expect run_command(usual.replace("old.csv", "x")) == refusal(2, `"x": no such file or folder`)
     expect run_command("{usual} --next-book --explain asked")
       == refusal(2, "--next-book can't be used with --explain")
+    expect run_command("{usual} --ages age {each("", "--explain asked")}")
+      == refusal(2, "--ages needs --next-book")
     for input in ["book.csv", "old.csv", "./new.csv"] {
       expect run_command("{usual} --out {input}") == refusal(2, "--out is one of the inputs")
     }
@@ -352,6 +355,16 @@ test "a reader that goes away ends the tool with 141" with scenarios {
 
 type BookSize = Int where 0 <= it <= 40
 
+// Writes a generated case's files, and returns the command that renews it.
+fn set_up(case: Case, line_end: Str = "\n") -> Text {
+  write_file("old.csv", cases.rates_file(case.terms.old_plan))
+  write_file("new.csv", cases.rates_file(case.terms.new_plan))
+  write_file("book.csv", case.book_file(line_end))
+  increase = plain.fixed(case.terms.max_increase, 2)
+  decrease = plain.fixed(case.terms.max_decrease, 2)
+  "{files} --max-increase {increase} --max-decrease {decrease}"
+}
+
 test "the whole output matches the plain version's" (
   seed: u32,
   style: Style,
@@ -359,13 +372,8 @@ test "the whole output matches the plain version's" (
   has_crlf: Bool,
 ) with scenarios {
   case = Case(seed, style, size)
-  increase = plain.fixed(case.terms.max_increase, 2)
-  decrease = plain.fixed(case.terms.max_decrease, 2)
   with_tool(() => {
-    write_file("old.csv", cases.rates_file(case.terms.old_plan))
-    write_file("new.csv", cases.rates_file(case.terms.new_plan))
-    write_file("book.csv", case.book_file(if has_crlf { "\r\n" } else { "\n" }))
-    result = run_command("{files} --max-increase {increase} --max-decrease {decrease}")
+    result = run_command(set_up(case, if has_crlf { "\r\n" } else { "\n" }))
     expect result.exit_code == 0
     expect result.stdout == plain.renewals(case.terms, case.policies)
     expect result.stderr == plain.summary(case.terms, case.policies)
@@ -437,5 +445,104 @@ test "a byte-order mark that begins a row of the next book is still there when i
     expect run_command("{usual} --next-book --out next.csv").exit_code == 0
     expect run_command(usual.replace("book.csv", "next.csv")).stdout
       == report.header + "a,referred,400.00,,,,,,,,,,\u{feff}\n"
+  })
+}
+
+fn ages_of(case: Case) -> Text { case.ages.map(name => "--ages {name}").join(" ") }
+
+test "the next book matches the plain version's" (
+  seed: u32,
+  style: Style,
+  size: BookSize,
+  has_crlf: Bool,
+) with scenarios {
+  case = Case(seed, style, size)
+  with_tool(() => {
+    command = set_up(case, if has_crlf { "\r\n" } else { "\n" })
+    expect run_command("{command} --next-book {ages_of(case)}") == CommandResult {
+      stdout: plain_later.next_year(case).book_file("\n"),
+      stderr: plain.summary(case.terms, case.policies),
+    }
+  })
+}
+
+// A book whose alarm table is dropped, and whose age table ends at 31.
+fn with_homes(scene: fn()) {
+  shared = "age,0..9,1\nage,10..29,1.1\nage,30..31,1.3\ndeductible,500,1\ndeductible,1000,0.9\n"
+  with_tool(() => {
+    write_file(
+      "old.csv",
+      "table,value,factor\nbase,,500.00\n{shared}alarm,none,1\nalarm,local,0.9\n",
+    )
+    write_file("new.csv", "table,value,factor\nbase,,600.00\n{shared}deductible,2500,0.8\n")
+    write_file(
+      "book.csv",
+      """
+        policy,premium,age,new:age,alarm,requested:alarm,deductible,requested:deductible
+        A,500.00,27,28,local,,500,
+        "B,2",500,8,9,none,local,500,1000
+        C,800.00,3,4,none,,500,
+        D,400,5,6,none,,2500,1000
+        """,
+    )
+    scene()
+  })
+}
+
+test "a referral lasts into next year, when the tables would cover the policy" with scenarios {
+  with_homes(() => {
+    next = run_command("{usual} --next-book --ages age").stdout
+    expect next == """
+      policy,premium,age,new:age,deductible,requested:deductible,referred:reason
+      A,550.00,28,29,500,,
+      "B,2",495.00,9,10,1000,,
+      C,760.00,4,5,500,,
+      D,400,5,6,2500,1000,deductible '2500' is outside the old tables
+
+      """
+
+    write_file("book.csv", next)
+    expect run_command(usual.replace("old.csv", "new.csv")).stdout == report.header + """
+      A,renewed,550.00,605.00,55.00,110.00,0.00,0.00,-55.00,0.00,660.00,1,
+      "B,2",renewed,495.00,544.50,49.50,45.00,0.00,54.00,-49.50,0.00,594.00,1,
+      C,renewed,760.00,722.00,-38.00,-160.00,0.00,0.00,122.00,0.00,600.00,4,
+      D,referred,400.00,,,,,,,,,,deductible '2500' is outside the old tables
+
+      """
+  })
+}
+
+test "only a table of the new rates can age" with scenarios {
+  name = each("alarm", "base", "new:age", "Age")
+  with_homes(() => {
+    expect run_command("{usual} --next-book --ages age --ages {name}")
+      == refusal(2, "--ages names \"{name}\", which isn't a table of the new rates")
+  })
+}
+
+test "the columns for ageing that a book lacks come last, in the new rates' order" with scenarios {
+  tables =
+    "table,value,factor\nbase,,100.00\nroof,0..9,1\nroof,10..,1.5\nroof,unknown,2\ntenure,0..,1"
+  with_tool(() => {
+    write_file("old.csv", tables)
+    write_file("new.csv", tables)
+    write_file(
+      "book.csv",
+      """
+        tenure,referred:reason,roof,requested:roof,premium,policy
+        007,,25,0,150.00,A
+        99999999999999999999,,unknown,,200.00,B
+        1,"survey due, see file",thatch,3,120.5,C
+        2,,,4,90.00,D
+        """,
+    )
+    expect run_command("{usual} --next-book --ages tenure --ages roof").stdout == """
+      tenure,referred:reason,roof,requested:roof,premium,policy,new:roof,new:tenure
+      007,,0,,100.00,A,1,8
+      99999999999999999999,,unknown,,200.00,B,,100000000000000000000
+      1,"survey due, see file",thatch,3,120.5,C,,
+      2,roof '' is outside the old tables,,4,90.00,D,,
+
+      """
   })
 }

@@ -1,5 +1,6 @@
 // Writes next year's book, which has each policy as this year's renewal leaves it.
-import ./book { Batch, DetailColumns, referral_column }
+import ./ageing
+import ./book { Batch, DetailColumns, Version, referral_column }
 import ./cells { byte_order_mark, max_row_size }
 import ./columns { Row }
 import ./mistake { Mistake }
@@ -12,17 +13,27 @@ import ./summary { Summary }
 type Column { name: Text, was: Size?, holds: Holds }
 
 // What a column holds for a policy that's renewed.
-type Holds = id | premium | detail(DetailColumns) | no_change | no_referral
+type Holds =
+  | id
+  | premium
+  | detail(DetailColumns)
+  | next_age(DetailColumns)
+  | no_change
+  | no_referral
 
 pub type NextBook { columns: List<Column> }
 
-// Fails if the header would be too long.
-pub fn NextBook.new(rerater: Rerater) -> NextBook {
+// `ages` names the tables whose details age. Fails if the header would be too long.
+pub fn NextBook.new(rerater: Rerater, ages: [Text]) -> NextBook {
   layout = rerater.layout
   var names = copy layout.header
+  for each in rerater.terms.rates.new_plan.tables {
+    if ages.has(each.name) { names.push_unique(Version.updated.prefix + each.name) }
+  }
+
   names.push_unique(referral_column)
   columns = names.filter_map(name => {
-    Column { name, was: layout.header.find(name), holds: try holds_of(name, rerater) }
+    Column { name, was: layout.header.find(name), holds: try holds_of(name, rerater, ages) }
   })
 
   next = NextBook { columns }
@@ -31,7 +42,7 @@ pub fn NextBook.new(rerater: Rerater) -> NextBook {
 }
 
 // Returns none for the columns of a table that was dropped.
-fn holds_of(column: Text, rerater: Rerater) -> Holds? {
+fn holds_of(column: Text, rerater: Rerater, ages: [Text]) -> Holds? {
   if column == "policy" { return :id }
   if column == "premium" { return :premium }
   if column == referral_column { return :no_referral }
@@ -39,7 +50,12 @@ fn holds_of(column: Text, rerater: Rerater) -> Holds? {
   name = column.cut(':').1 else column
   if rerater.terms.rates.new_plan.table_named(name) is none { return none }
   detail = rerater.layout.details.get(name) else panic("the header has a column for every table")
-  if column == name { :detail(detail) } else { :no_change }
+  if column == name { return :detail(detail) }
+  if column == Version.updated.prefix + name and ages.has(name) {
+    :next_age(detail)
+  } else {
+    :no_change
+  }
 }
 
 pub fn NextBook.header_line(self) -> List<u8> {
@@ -97,6 +113,8 @@ inline fn Column.write_renewed(
     :id => write_cell(edit out, at, batch.id(policy))
     :premium => write_cell(edit out, at, money.cents_text(premium))
     :detail(detail) => write_cell(edit out, at, batch.latest(policy, detail))
+    :next_age(detail) =>
+      write_cell(edit out, at, ageing.one_year_older(batch.latest(policy, detail)))
     :no_change | :no_referral => write_cell(edit out, at, "")
   }
 }

@@ -5,12 +5,17 @@ import ./samples
 
 const roofs = "table,value,factor\nbase,,100\nroof,0..,1\nroof,\"flat, tar\",1"
 
-fn next_book_of(book_text: Str, old_rates: Str = roofs, new_rates: Str = roofs) -> Text {
+fn next_book_of(
+  book_text: Str,
+  old_rates: Str = roofs,
+  new_rates: Str = roofs,
+  ages: [Text] = [],
+) -> Text {
   both = samples.rates_from(old_rates, new_rates)
   (header, rows) = book_text.cut('\n')
   terms = Terms { rates: both, limits: Limits { increase: 1000, decrease: 500 } }
   rerater = Rerater(terms, Layout.from_header(header, both))
-  next = NextBook(rerater)
+  next = NextBook(rerater, ages)
   (next.header_line() + next.rows(rows else "", rerater).csv).utf8_lossy()
 }
 
@@ -40,6 +45,26 @@ test "a referred policy keeps its cells, apart from those of dropped tables" {
     policy,referred:reason,premium,roof,requested:roof
     a,requested:roof 'thatch' is outside the new tables,050.5,1,thatch
     b,"see ""file""",70,1,2
+
+    """
+}
+
+test "a renewed policy's number ages from where its changes leave it, and nothing else does" {
+  book_text = """
+    policy,premium,new:roof,roof,requested:roof
+    a,100,,9,
+    b,100,10,9,
+    c,100,10,9,00
+    d,100,,9,"flat, tar"
+    e,100,10,9,thatch
+    """
+  expect next_book_of(book_text, ages: ["roof", "roof"]) == """
+    policy,premium,new:roof,roof,requested:roof,referred:reason
+    a,100.00,10,9,,
+    b,100.00,11,10,,
+    c,100.00,1,00,,
+    d,100.00,,"flat, tar",,
+    e,100,10,9,thatch,requested:roof 'thatch' is outside the new tables
 
     """
 }

@@ -6,8 +6,8 @@ import ./plain { Cover, Detail, History, Plan, Policy, Table, Terms, fixed, quot
 // has no quotes, but amounts and cells on both sides of the sizes that the vector loops handle.
 pub type Style = everyday | varied | extreme
 
-// `columns` is the book's header.
-pub data Case { terms: Terms, columns: List<Text>, policies: List<Policy> }
+// `columns` is the book's header, and `ages` is the tables for --ages.
+pub data Case { terms: Terms, columns: List<Text>, policies: List<Policy>, ages: List<Text> }
 
 const table_names: List<Text> = ["age", "district", "deductible", "roof", "claims"]
 const districts: List<Text> = ["n", "south", "1A", "Zürich", "harborside-east", "harborside-west"]
@@ -44,7 +44,9 @@ pub fn Case.new(seed: Int, style: Style, size: Size) -> Case {
       "P{number}"
     }
 
-    policies.push(Policy { id, premium: any_amount(edit rng, style), details })
+    // Some premiums are written as a spreadsheet would, with no zeros at the end.
+    premium = any_amount(edit rng, style)
+    policies.push(Policy { id, premium, details, is_trimmed: premium % 3 == 0 })
   }
 
   if rng.below(3) == 0 {
@@ -54,7 +56,13 @@ pub fn Case.new(seed: Int, style: Style, size: Size) -> Case {
     }
   }
 
-  Case { terms, columns, policies }
+  var ages = List<Text>()
+  for name in table_names {
+    is_rated = terms.new_plan.tables.any(each => each.name == name)
+    if is_rated and rng.below(2) == 0 { ages.push(name) }
+  }
+
+  Case { terms, columns, policies, ages }
 }
 
 fn any_reason(edit rng: Rng, style: Style) -> Text {
@@ -177,9 +185,8 @@ fn cell(policy: Policy, column: Str) -> Text {
   if column == "policy" { return policy.id }
   if column == "referred:reason" { return policy.referral }
   if column == "premium" {
-    // Some premiums are written as a spreadsheet would, with no zeros at the end.
     text = fixed(policy.premium, 2)
-    return if policy.premium % 3 == 0 { text.without_trailing_zeros() } else { text }
+    return if policy.is_trimmed { text.without_trailing_zeros() } else { text }
   }
 
   (version, name) = column.cut(':')

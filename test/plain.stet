@@ -13,8 +13,13 @@ pub data Terms { old_plan: Plan, new_plan: Plan, max_increase: Int, max_decrease
 
 pub data History { last_year: Detail, updated: Detail?, requested: Detail? }
 
-// `referral` is the policy's cell under referred:reason.
-pub data Policy { id: Text, premium: Int, details: Map<Text, History>, referral: Text = "" }
+pub data Policy {
+  id: Text,
+  premium: Int,
+  details: Map<Text, History>,
+  is_trimmed: Bool = false,  // whether the book leaves the zeros off the end of the premium
+  referral: Text = "",       // its cell under referred:reason
+}
 
 pub data Referred { reason: Text }
 

@@ -1,0 +1,34 @@
+// The plain version of later years. Like the rest of the plain version, it shares no code with
+// src/.
+import ./cases { Case }
+import ./plain { Detail, History, Policy, Terms }
+
+// Returns next year's book, with the new rates as both old and new.
+pub fn next_year(case: Case) -> Case {
+  kept = case.terms.new_plan.tables.map(each => each.name)
+  dropped = case.terms.old_plan.tables.map(each => each.name).filter(name => not kept.has(name))
+  gone = dropped.flat_map(name => [name, "new:{name}", "requested:{name}"])
+  needed = kept.filter(name => case.ages.has(name)).map(name => "new:{name}") + ["referred:reason"]
+  Case {
+    terms: Terms { ..case.terms, old_plan: case.terms.new_plan },
+    columns: case.columns.filter(column => not gone.has(column))
+      + needed.filter(column => not case.columns.has(column)),
+    policies: case.policies.map(policy => carried(case, policy)),
+    ages: case.ages,
+  }
+}
+
+fn carried(case: Case, policy: Policy) -> Policy {
+  it = plain.renewal(case.terms, policy) catch referred {
+    return Policy { ..policy, referral: referred.reason }
+  }
+
+  var details = Map<Text, History>()
+  for name, _ in policy.details {
+    now = policy.detail(name, "requested:")
+    updated: Detail? = if case.ages.has(name) and now is :number(n) { :number(n + 1) } else { none }
+    details[name] = History { last_year: now, updated, requested: none }
+  }
+
+  Policy { id: policy.id, premium: it.premium, details }
+}

@@ -95,6 +95,20 @@ ageing table, and `referred:reason`.
 - A referred policy keeps its cells as they are, and has its reason under `referred:reason`.
 - A row that would be too long for a book stops the run, with exit code 1.
 
+**`--forecast YEARS`**, from 1 to 30, writes a table instead of the rows, with this year's summary.
+For the example, `--forecast 3 --ages building_age` gives:
+
+    year,renewed,referred,premiums,full_prices,below,shortfall,above,excess
+    0,3,1,1510.02,1704.30,1,241.34,1,47.06
+    1,3,1,1538.58,1704.30,1,190.85,1,25.13
+    2,3,1,1573.28,1704.30,1,135.32,1,4.30
+    3,3,1,1630.07,1704.30,1,74.23,0,0.00
+
+Year 0 is this renewal. Each later year renews the next book of the year before, with the new rates as
+both old and new, so a policy that ages out of its table is referred from then on. `premiums` and
+`full_prices` are the totals of renewed policies. `below` counts those that pay less than their full
+price, and `shortfall` is by how much in all. `above` and `excess` are for those that pay more.
+
 ## Speed
 Each core takes a piece of the book, and works on 128 policies at a time with one in each lane of a
 vector. The vector loops read the cells, sort them into bands, look up their factors and multiply,

@@ -5,6 +5,8 @@ import system
 import ./book { Layout }
 import ./caps { Limits }
 import ./cells { byte_order_mark }
+import ./forecast { Forecast }
+import ./future { Future, Years }
 import ./letter
 import ./mistake { Mistake }
 import ./money
@@ -26,6 +28,7 @@ data Options {
   max_decrease: Text,   // the most that a premium may fall in a year, from 0 to 100%
   explain: Text?,       // write a letter about this policy, instead of the CSV
   next_book: Bool,      // write next year's book, instead of the rows
+  forecast: Text?,      // write the totals for each year up to this many ahead, from 1 to 30
   ages: List<Text>,     // a table whose detail goes up by one each later year
   out: cli.File?,       // save the result here, instead of printing it
 }
@@ -37,6 +40,7 @@ Options is cli.Cli {
   max_increase as "--max-increase PERCENT",
   max_decrease as "--max-decrease PERCENT",
   explain as "--explain POLICY",
+  forecast as "--forecast YEARS",
   ages as "--ages TABLE"
 }
 
@@ -52,9 +56,18 @@ fn refuse_clashing_options(options: Options) {
     fail Stop.bad_usage("--next-book can't be used with --explain")
   }
 
-  if not options.ages.is_empty() and not options.next_book {
-    fail Stop.bad_usage("--ages needs --next-book")
+  if options.next_book and options.forecast is not none {
+    fail Stop.bad_usage("--next-book can't be used with --forecast")
   }
+
+  if not options.ages.is_empty() and not options.next_book and options.forecast is none {
+    fail Stop.bad_usage("--ages needs --next-book or --forecast")
+  }
+}
+
+fn read_years(text: Str) -> Years {
+  if text.parse_digits(10) is some(number) and Years.of(number) is some(years) { return years }
+  fail Stop.bad_usage("--forecast must be a whole number of years from 1 to {future.max_years}")
 }
 
 fn read_percent(option: Str, text: Str, highest: Int) -> Int {
@@ -130,6 +143,14 @@ fn write_next_book(options: Options, terms: Terms) {
   io.print_error(totals.text())
 }
 
+fn forecast_book(years: Years, options: Options, terms: Terms) {
+  (policies, rerater) = open_book(options.book, terms)
+  ahead = Future(rerater, options.ages, years)
+  out = options.out?.path()
+  totals = output.write_forecast(out, years, policies, piece => Forecast.of(piece, rerater, ahead))
+  io.print_error(totals.text())
+}
+
 fn explain_policy(id: Str, options: Options, terms: Terms) {
   (policies, rerater) = open_book(options.book, terms)
   out = options.out?.path()
@@ -144,11 +165,13 @@ fn explain_policy(id: Str, options: Options, terms: Terms) {
 
 fn run(options: Options) {
   refuse_clashing_options(options)
+  years = options.forecast.map(text => read_years(text))
   terms = read_terms(options)
   refuse_to_overwrite_input(options)
   match options.explain {
     some(id) => explain_policy(id, options, terms)
     none if options.next_book => write_next_book(options, terms)
+    none if years is some(count) => forecast_book(count, options, terms)
     none => renew_book(options, terms)
   } catch Mistake(found) {
     fail in_file(options.book, found)

@@ -1,4 +1,5 @@
 // These tests run the real main on a simulated machine.
+import csv
 import server/scenarios {
   CommandResult, check_all_or_nothing, main_host, read_file, run_command, start_command, write_file,
 }
@@ -303,7 +304,14 @@ test "a wrong command line exits with 2" with scenarios {
     expect run_command("{usual} --next-book --explain asked")
       == refusal(2, "--next-book can't be used with --explain")
     expect run_command("{usual} --ages age {each("", "--explain asked")}")
-      == refusal(2, "--ages needs --next-book")
+      == refusal(2, "--ages needs --next-book or --forecast")
+    expect run_command("{usual} --next-book --forecast 3")
+      == refusal(2, "--next-book can't be used with --forecast")
+    for years in ["0", "31", "-1", "+3", "2.0", "two", "", "99999999999999999999"] {
+      expect run_command("{usual} --forecast={years}")
+        == refusal(2, "--forecast must be a whole number of years from 1 to 30")
+    }
+
     for input in ["book.csv", "old.csv", "./new.csv"] {
       expect run_command("{usual} --out {input}") == refusal(2, "--out is one of the inputs")
     }
@@ -313,7 +321,7 @@ test "a wrong command line exits with 2" with scenarios {
 test "whatever fails, the saved result is the old one or the new one" with scenarios {
   with_tool(() => {
     write_file("out.csv", "last time")
-    check_all_or_nothing("{usual} {each("", "--next-book")} --out out.csv")
+    check_all_or_nothing("{usual} {each("", "--next-book", "--forecast 2")} --out out.csv")
   })
 }
 
@@ -321,7 +329,7 @@ fn file_names() -> List<Text> { main_host().edit_disk(disk => disk.files.keys().
 
 test "whenever a signal comes, it ends the run, and leaves the files as they were" with scenarios {
   signal: unix.SignalKind = each(:int, :term, :hup)
-  command = "{usual} {each("", "--explain asked", "--next-book")} --out out.csv"
+  command = "{usual} {each("", "--explain asked", "--next-book", "--forecast 2")} --out out.csv"
   with_tool(() => {
     // Each file operation takes 1 ms, so a signal comes in the middle of every one.
     var delay = 500us, left: Text? = "last time"
@@ -426,11 +434,11 @@ test "--next-book writes a book that can be renewed, with this year's summary" w
   })
 }
 
-test "a row that would be too long stops the next book at its line" with scenarios {
+test "a row that would be too long stops the next book, or a forecast, at its line" with scenarios {
   with_tool(() => {
     write_file("out.csv", "last time")
     write_file("book.csv", "{book_text}late,1,1,,{"x".repeat(500_000)},500,\n")
-    expect run_command("{usual} --next-book --out out.csv") == refusal(
+    expect run_command("{usual} {each("--next-book", "--forecast 1")} --out out.csv") == refusal(
       1,
       "book.csv, line 5: this row would be too long for a later book, at over 1,000,000 bytes",
     )
@@ -515,7 +523,7 @@ test "a referral lasts into next year, when the tables would cover the policy" w
 test "only a table of the new rates can age" with scenarios {
   name = each("alarm", "base", "new:age", "Age")
   with_homes(() => {
-    expect run_command("{usual} --next-book --ages age --ages {name}")
+    expect run_command("{usual} {each("--next-book", "--forecast 1")} --ages age --ages {name}")
       == refusal(2, "--ages names \"{name}\", which isn't a table of the new rates")
   })
 }
@@ -544,5 +552,115 @@ test "the columns for ageing that a book lacks come last, in the new rates' orde
       2,roof '' is outside the old tables,,4,90.00,D,,
 
       """
+  })
+}
+
+const forecast_header = "year,renewed,referred,premiums,full_prices,below,shortfall,above,excess\n"
+
+test "--forecast writes each year's totals, and a policy that ages out is referred" with scenarios {
+  table_text = forecast_header + """
+    0,3,1,1805.00,1800.00,2,155.00,1,160.00
+    1,3,1,1871.50,1854.00,2,104.50,1,122.00
+    2,3,1,1945.40,1974.00,1,114.50,1,85.90
+    3,3,1,1977.66,1974.00,1,47.95,1,51.61
+    4,2,2,1213.03,1194.00,0,0.00,1,19.03
+
+    """
+  command = "{usual} --forecast 4 --ages age"
+  with_homes(() => {
+    summary = run_command(usual).stderr
+    expect run_command(command) == CommandResult { stdout: table_text, stderr: summary }
+    expect run_command("{command} --out out.csv") == CommandResult { stderr: summary }
+    expect read_file("out.csv") == table_text
+  })
+}
+
+test "a forecast needs no ageing, and a premium that can't fall stays above" with scenarios {
+  with_homes(() => {
+    expect run_command("{files} --max-increase 10 --max-decrease 0 --forecast 2").stdout
+      == forecast_header + """
+        0,3,1,1845.00,1800.00,2,155.00,1,200.00
+        1,3,1,1945.00,1800.00,1,55.00,1,200.00
+        2,3,1,2000.00,1800.00,0,0.00,1,200.00
+
+        """
+  })
+}
+
+test "a book with no policies has a forecast of nothing" with scenarios {
+  with_tool(() => {
+    write_file("book.csv", samples.header)
+    expect run_command("{usual} --forecast 30").stdout
+      == forecast_header
+        + List.filled_by(31, year => "{year},0,0,0.00,0.00,0,0.00,0,0.00\n").join("")
+  })
+}
+
+test "a row that grows too long in a later year is reported at its line in this year's book"
+    with scenarios {
+  // The row fills next year's book exactly, and then its age gains a digit.
+  id = "x".repeat(1_000_000 - ",650.00,8,9,north,500,,".size)
+  with_tool(() => {
+    write_file("book.csv", "{book_text}\n{id},650,8,,north,500,\n")
+    expect run_command("{usual} --ages age --forecast 1").exit_code == 0
+    expect run_command("{usual} --ages age --forecast 2") == refusal(
+      1,
+      "book.csv, line 6: this row would be too long for a later book, at over 1,000,000 bytes",
+    )
+  })
+}
+
+type FewPolicies = Int where 0 <= it <= 12
+
+test "the forecast matches the plain version's" (
+  seed: u32,
+  style: Style,
+  size: FewPolicies,
+  years: Years,
+) with scenarios {
+  case = Case(seed, style, size)
+  with_tool(() => {
+    expect run_command("{set_up(case)} --forecast {years} {ages_of(case)}") == CommandResult {
+      stdout: plain_later.forecast(case, years),
+      stderr: plain.summary(case.terms, case.policies),
+    }
+  })
+}
+
+// Adds up a renewal's printed rows, as a forecast's cells after the year.
+fn added_up(rows: [List<Text>]) -> Text {
+  cents = rows
+    .filter(row => row[1] == "renewed")
+    .map(row => [row[3], row[10]].map(cell => money.parse_premium(cell) else panic("it's priced")))
+  gaps = cents.map(pair => pair[0] - pair[1])
+  (below, above) = (gaps.filter(gap => gap < 0), gaps.filter(gap => gap > 0))
+  "{cents.size},{rows.size - cents.size},{plain.fixed(cents.sum(pair => pair[0]), 2)},"
+    + "{plain.fixed(cents.sum(pair => pair[1]), 2)},{below.size},{plain.fixed(-below.sum(), 2)},"
+    + "{above.size},{plain.fixed(above.sum(), 2)}"
+}
+
+// This goes by what the program prints, and doesn't use the plain version's rules.
+test "renewing the next books gives the forecast, loses no policy and forgets no referral" (
+  seed: u32,
+  style: Style,
+  size: FewPolicies,
+) with scenarios {
+  case = Case(seed, style, size)
+  with_tool(() => {
+    command = set_up(case)
+    table_rows = run_command("{command} --forecast 3 {ages_of(case)}").stdout.lines()[1..]
+    var reasons = case.policies.map(policy => policy.referral)
+    for year in 0..=3 {
+      rows = csv.rows(run_command(command).stdout, ',')[1..]
+      expect rows.map(row => row[0]) == case.policies.map(policy => policy.id)
+      expect table_rows[year] == "{year},{added_up(rows)}"
+      for at, row in rows {
+        if reasons[at] != "" { expect row[3] == "" and row[12] == reasons[at] }
+        reasons[at] = row[12]
+      }
+
+      write_file("book.csv", run_command("{command} --next-book {ages_of(case)}").stdout)
+      write_file("old.csv", cases.rates_file(case.terms.new_plan))
+    }
   })
 }

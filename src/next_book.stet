@@ -58,6 +58,8 @@ fn holds_of(column: Text, rerater: Rerater, ages: [Text]) -> Holds? {
   }
 }
 
+pub fn NextBook.header(self) -> List<Text> { @columns.map(column => column.name) }
+
 pub fn NextBook.header_line(self) -> List<u8> {
   var line = List<u8>()
   for at, column in @columns { write_cell(edit line, at, column.name) }
@@ -82,7 +84,7 @@ pub fn NextBook.rows(self, piece: [u8], rerater: Rerater) -> Rows {
 }
 
 // Returns false if the row is too long for a book.
-fn NextBook.write_row(
+pub fn NextBook.write_row(
   self,
   edit out: List<u8>,
   batch: Batch,
@@ -145,7 +147,7 @@ inline fn write_cell(edit out: List<u8>, at: Size, cell: [u8]) {
 // The LF that ends a line doesn't count toward its size.
 fn fits(line: [u8]) -> Bool { line.size - 1 <= max_row_size }
 
-fn too_long(line: Int) -> Mistake {
+pub fn too_long(line: Int) -> Mistake {
   limit = max_row_size.with_commas()
   Mistake { line, message: "this row would be too long for a later book, at over {limit} bytes" }
 }

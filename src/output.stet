@@ -1,7 +1,9 @@
-// Sends a book's rows or letters to where they were asked for, while the rest are being worked out.
+// Sends a book's rows, letters or forecast to where they were asked for, as they're worked out.
 import io
 import sockets { Signals }
 import ./drafts { Draft }
+import ./forecast { Forecast }
+import ./future { Years }
 import ./mistake { Mistake }
 import ./pieces { Pieces }
 import ./report { Rows }
@@ -51,6 +53,23 @@ pub fn write_letters(
     if not has_any { fail NoLetters {} }
     add(held)
   }))
+}
+
+// Prints the table, or saves it in `out`, and returns this year's totals.
+pub fn write_forecast(
+  out: Path?,
+  years: Years,
+  take book: Pieces,
+  work: pure fn([u8]) -> Forecast fails Mistake,
+) -> Summary {
+  var unread: Pieces? = book, whole = Forecast(years)
+  cancel_at_signal(out, () => io.save_or_print(out, add => {
+    whole =
+      take_book(edit unread).fold(Forecast(years), work, (edit all, take part) => all.add_all(part))
+    add(whole.text())
+  }))
+
+  whole.totals
 }
 
 // If a save hasn't removed its hidden file by then, the signal ends the program anyway.

@@ -1,7 +1,7 @@
 // The plain version of later years. Like the rest of the plain version, it shares no code with
 // src/.
 import ./cases { Case }
-import ./plain { Detail, History, Policy, Terms }
+import ./plain { Detail, History, Policy, Renewed, Terms, fixed }
 
 // Returns next year's book, with the new rates as both old and new.
 pub fn next_year(case: Case) -> Case {
@@ -31,4 +31,25 @@ fn carried(case: Case, policy: Policy) -> Policy {
   }
 
   Policy { id: policy.id, premium: it.premium, details }
+}
+
+// Returns the table for --forecast.
+pub fn forecast(case: Case, years: Int) -> Text {
+  var out = "year,renewed,referred,premiums,full_prices,below,shortfall,above,excess\n", book = case
+  for year in 0..=years {
+    var all = List<Renewed>()
+    for policy in book.policies {
+      all.push(plain.renewal(book.terms, policy) catch _ { continue })
+    }
+
+    below = all.filter(it => it.premium < it.full)
+    above = all.filter(it => it.premium > it.full)
+    out += "{year},{all.size},{book.policies.size - all.size},"
+    out += "{fixed(all.sum(it => it.premium), 2)},{fixed(all.sum(it => it.full), 2)},"
+    out += "{below.size},{fixed(below.sum(it => it.full - it.premium), 2)},"
+    out += "{above.size},{fixed(above.sum(it => it.premium - it.full), 2)}\n"
+    book = next_year(book)
+  }
+
+  out
 }

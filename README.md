@@ -109,6 +109,19 @@ both old and new, so a policy that ages out of its table is referred from then o
 `full_prices` are the totals of renewed policies. `below` counts those that pay less than their full
 price, and `shortfall` is by how much in all. `above` and `excess` are for those that pay more.
 
+With `--explain`, `--forecast` instead adds the customer's own years to a renewed policy's letter. Each
+lists the ageing details whose factors change then, and a referral ends the list:
+
+    Looking ahead, at these rates and limits:
+      In 1 year: 605.00 (full price 660.00)
+      In 2 years: 665.50 (full price 780.00)
+        age 29 to 30: factor 1.1 to 1.3
+      In 3 years: 732.05 (full price 780.00)
+      In 4 years: referred to a person, because new:age '32' is outside the new tables
+
+`--next-book` can't be used with `--forecast` or `--explain`, and `--ages` needs `--next-book` or
+`--forecast`.
+
 ## Speed
 Each core takes a piece of the book, and works on 128 policies at a time with one in each lane of a
 vector. The vector loops read the cells, sort them into bands, look up their factors and multiply,

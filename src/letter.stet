@@ -3,21 +3,23 @@ import printf
 import ./book { Batch, Version }
 import ./caps { Limits }
 import ./columns { Row }
+import ./future { Future }
 import ./money { Factor, cents_text, factor_text, percent_text }
 import ./rates { Rates }
 import ./renewal { Renewal }
-import ./rerating { Rerater, Terms }
+import ./rerating { Rerater, Rerating, Terms }
 import ./tables { Plan }
 
-// Returns a letter for each row that has this id.
-pub fn letters_for(id: Str, piece: [u8], rerater: Rerater) -> List<Text> {
+// Returns a letter for each row that has this id. With `ahead`, a renewed one has its later years.
+pub fn letters_for(id: Str, piece: [u8], rerater: Rerater, ahead: Future? = none) -> List<Text> {
   var letters = List<Text>()
   rerater.for_each_batch(piece, rerated => {
     batch = rerated.batch
     for policy in 0..batch.size {
       if batch.id(policy) != id.bytes { continue }
       body: List<Text> = match rerated.outcome(policy) {
-        :renewed(renewed) => explanation(renewed, Subject { batch, terms: rerater.terms, policy })
+        :renewed(renewed) => explanation(renewed, Subject.of(rerated, policy))
+          + if ahead is some(later) { looking_ahead(later, rerated, policy) } else { [] }
         :referred(reason) => ["This policy is referred to a person, because {reason}."]
       }
 
@@ -31,6 +33,10 @@ pub fn letters_for(id: Str, piece: [u8], rerater: Rerater) -> List<Text> {
 
 // A policy that was renewed, so each detail that went into a price has a factor.
 type Subject { batch: read Batch, terms: read Terms, policy: Row }
+
+fn Subject.of(rerated: Rerating, policy: Row) -> Subject {
+  Subject { batch: rerated.batch, terms: rerated.rerater.terms, policy }
+}
 
 type Part { label: Text, amount: Int, reasons: List<Text> }
 
@@ -97,6 +103,34 @@ fn outlook(renewed: Renewal, limits: Limits) -> Text {
   }
 }
 
+fn looking_ahead(ahead: Future, this_year: Rerating, policy: Row) -> List<Text> {
+  var lines: List<Text> = ["", "Looking ahead, at these rates and limits:"]
+  ahead.follow(this_year, policy, policy + 1, (year, later, row, outcome) => {
+    // An earlier year's referral has ended the list.
+    if not later.batch.referral(row).is_empty() { return }
+    when = "  In {year.with_noun("year", "years")}"
+    match outcome {
+      :renewed(it) => {
+        lines.push("{when}: {cents_text(it.new_premium)} (full price {cents_text(it.full_price)})")
+        for reason in Subject.of(later, row).ageing_changes() { lines.push("    {reason}") }
+      }
+      :referred(reason) => lines.push("{when}: referred to a person, because {reason}")
+    }
+  })
+
+  lines
+}
+
+// In a later year, ageing is the only change to a detail. It's only listed if it moves a factor.
+fn Subject.ageing_changes(self) -> List<Text> {
+  plan = @terms.rates.new_plan
+  plan.tables.filter_map(each => {
+    (before, after) = (@factor(plan, each.name, :last_year), @factor(plan, each.name, :updated))
+    if before == after { return none }
+    "{@spelled_change(each.name, :last_year, :updated)}: {factor_change(before, after)}"
+  })
+}
+
 fn Subject.rate_changes(self) -> List<Text> {
   Rates { old_plan, new_plan, .. } = @terms.rates
   var reasons = List<Text>()
@@ -142,8 +176,12 @@ fn Subject.detail_changes(self, from: Version, to: Version) -> List<Text> {
       factor_change(@factor(plan, name, from), @factor(plan, name, to))
     }
 
-    "{name} {@spelling(name, from)} to {@spelling(name, to)}: {change}"
+    "{@spelled_change(name, from, to)}: {change}"
   })
+}
+
+fn Subject.spelled_change(self, name: Str, from: Version, to: Version) -> Text {
+  "{name} {@spelling(name, from)} to {@spelling(name, to)}"
 }
 
 fn Subject.spelling(self, name: Str, version: Version) -> Text {

@@ -1,7 +1,9 @@
 import csv
 import /test/cases { Case, Style }
+import /test/plain_later
 import /test/plain_letter
 import ./book { Layout }
+import ./future { Years }
 import ./report
 import ./samples
 
@@ -165,6 +167,16 @@ test "each letter matches the plain version's" (seed: u32, style: Style) {
   (piece, rerater) = open(case)
   for policy in case.policies {
     expect letters_for(policy.id, piece, rerater) == [plain_letter.letter(case.terms, policy)]
+  }
+}
+
+test "each letter's later years match the plain version's" (seed: u32, style: Style, years: Years) {
+  case = Case(seed, style, 4)
+  (piece, rerater) = open(case)
+  ahead = Future(rerater, case.ages, years)
+  for policy in case.policies {
+    expect letters_for(policy.id, piece, rerater, ahead)
+      == [plain_later.letter(case, policy, years)]
   }
 }
 

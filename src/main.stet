@@ -28,7 +28,7 @@ data Options {
   max_decrease: Text,   // the most that a premium may fall in a year, from 0 to 100%
   explain: Text?,       // write a letter about this policy, instead of the CSV
   next_book: Bool,      // write next year's book, instead of the rows
-  forecast: Text?,      // write the totals for each year up to this many ahead, from 1 to 30
+  forecast: Text?,      // look 1 to 30 years ahead, in the letter or else in a table of totals
   ages: List<Text>,     // a table whose detail goes up by one each later year
   out: cli.File?,       // save the result here, instead of printing it
 }
@@ -151,13 +151,14 @@ fn forecast_book(years: Years, options: Options, terms: Terms) {
   io.print_error(totals.text())
 }
 
-fn explain_policy(id: Str, options: Options, terms: Terms) {
+fn explain_policy(id: Str, years: Years?, options: Options, terms: Terms) {
   (policies, rerater) = open_book(options.book, terms)
+  ahead = years.map(count => Future(rerater, options.ages, count))
   out = options.out?.path()
   output.write_letters(
     out,
     policies,
-    piece => letter.letters_for(id, piece, rerater),
+    piece => letter.letters_for(id, piece, rerater, ahead),
   ) catch NoLetters(_) {
     fail Stop.bad_input("{options.book.text()} has no policy \"{id}\"")
   }
@@ -169,7 +170,7 @@ fn run(options: Options) {
   terms = read_terms(options)
   refuse_to_overwrite_input(options)
   match options.explain {
-    some(id) => explain_policy(id, options, terms)
+    some(id) => explain_policy(id, years, options, terms)
     none if options.next_book => write_next_book(options, terms)
     none if years is some(count) => forecast_book(count, options, terms)
     none => renew_book(options, terms)

@@ -664,3 +664,38 @@ test "renewing the next books gives the forecast, loses no policy and forgets no
     }
   })
 }
+
+test "with --explain, a forecast is the customer's own years, up to a referral" with scenarios {
+  ahead = "--forecast 6 --ages age"
+  with_homes(() => {
+    expect run_command("{usual} --explain A {ahead}") == CommandResult {
+      stdout: """
+        Policy A
+
+        Last year's premium                                 500.00
+          Left over from earlier years                       -5.00
+            last year's full price was 495.00
+          Changes in our rates                             +165.00
+            base price 500.00 to 600.00
+            alarm local: factor 0.9 to 1
+          Changes in your details                             0.00
+            age 27 to 28: factor stays at 1.1
+          Held back by the cap                             -110.00
+            a rise is limited to 10% a year
+        New premium                                         550.00
+
+        Your full price is 660.00. If nothing else changes, you'll reach it in 2 years.
+
+        Looking ahead, at these rates and limits:
+          In 1 year: 605.00 (full price 660.00)
+          In 2 years: 665.50 (full price 780.00)
+            age 29 to 30: factor 1.1 to 1.3
+          In 3 years: 732.05 (full price 780.00)
+          In 4 years: referred to a person, because new:age '32' is outside the new tables
+
+        """,
+    }
+
+    expect run_command("{usual} --explain D {ahead}") == run_command("{usual} --explain D")
+  })
+}

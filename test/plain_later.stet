@@ -2,6 +2,7 @@
 // src/.
 import ./cases { Case }
 import ./plain { Detail, History, Policy, Renewed, Terms, fixed }
+import ./plain_letter
 
 // Returns next year's book, with the new rates as both old and new.
 pub fn next_year(case: Case) -> Case {
@@ -49,6 +50,32 @@ pub fn forecast(case: Case, years: Int) -> Text {
     out += "{below.size},{fixed(below.sum(it => it.full - it.premium), 2)},"
     out += "{above.size},{fixed(above.sum(it => it.premium - it.full), 2)}\n"
     book = next_year(book)
+  }
+
+  out
+}
+
+// Returns one policy's letter, with its later years.
+pub fn letter(case: Case, policy: Policy, years: Int) -> Text {
+  var out = plain_letter.letter(case.terms, policy), book = Case { ..case, policies: [policy] }
+  _ = plain.renewal(case.terms, policy) catch _ { return out }
+  out += "\nLooking ahead, at these rates and limits:\n"
+  for year in 1..=years {
+    book = next_year(book)
+    then = book.policies[0]
+    out += "  In {plain.in_years(year)}: "
+    it = plain.renewal(book.terms, then) catch referred {
+      return out + "referred to a person, because {referred.reason}\n"
+    }
+
+    out += "{fixed(it.premium, 2)} (full price {fixed(it.full, 2)})\n"
+    for each in book.terms.new_plan.tables {
+      (was, now) = (then.detail(each.name, ""), then.detail(each.name, "new:"))
+      (some(before), some(after)) = (each.factor(was), each.factor(now)) else panic("it's renewed")
+      if not case.ages.has(each.name) or before == after { continue }
+      change = plain_letter.factor_change(before, after)
+      out += "    {each.name} {was.spelling()} to {now.spelling()}: {change}\n"
+    }
   }
 
   out

@@ -101,7 +101,7 @@ fn factor(plan: Plan, name: Str, policy: Policy, version: Str) -> Int {
   found.factor(policy.detail(name, version)) else panic("a renewed policy is inside every table")
 }
 
-fn factor_change(before: Int, after: Int) -> Text {
+pub fn factor_change(before: Int, after: Int) -> Text {
   if before == after { return "factor stays at {short(before, 4)}" }
   "factor {short(before, 4)} to {short(after, 4)}"
 }

@@ -11,11 +11,11 @@ pub fn next_year(case: Case) -> Case {
   gone = dropped.flat_map(name => [name, "new:{name}", "requested:{name}"])
   needed = kept.filter(name => case.ages.has(name)).map(name => "new:{name}") + ["referred:reason"]
   Case {
-    terms: Terms { ..case.terms, old_plan: case.terms.new_plan },
+    terms: Terms { ..copy case.terms, old_plan: copy case.terms.new_plan },
     columns: case.columns.filter(column => not gone.has(column))
       + needed.filter(column => not case.columns.has(column)),
     policies: case.policies.map(policy => carried(case, policy)),
-    ages: case.ages,
+    ages: copy case.ages,
   }
 }
 

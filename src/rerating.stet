@@ -232,3 +232,15 @@ pub proof fn outside_is_referred(rerated: Rerating, policy: Row, basis: Int, at:
 
   quotes.outside_has_no_price(quote, at, quote.columns.size, rerated.batch.details, policy)
 }
+
+// While my referral is uncleared, I get no price, and its reason comes ahead of any other.
+pub proof fn uncleared_is_referred(rerated: Rerating, policy: Row) {
+  spec cell = rerated.batch.referral_of(policy)
+
+  require cell.size > 0
+
+  claim rerated.renewals.usual[policy] == 0
+  claim if rerated.outcome(policy) returns outcome {
+    outcome is :referred(reason) and reason == cell.utf8_lossy()
+  }
+}

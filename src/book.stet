@@ -245,8 +245,16 @@ pub fn Batch.detail(self, policy: Row, name: Str, version: Version) -> Value {
   @details[@layout.column(name, version)][policy]
 }
 
-// Returns a detail as it stands after its changes.
+// A detail as it stands after its changes.
+pub spec fn Batch.latest_of(self, policy: Row, detail: DetailColumns) -> [u8] {
+  if detail.requested is some(at) and @text_of(policy, at).size > 0 { return @text_of(policy, at) }
+  if detail.updated is some(at) and @text_of(policy, at).size > 0 { return @text_of(policy, at) }
+  @text_of(policy, detail.last_year)
+}
+
 pub inline fn Batch.latest(self, policy: Row, detail: DetailColumns) -> [u8] {
+  claim result == @latest_of(policy, detail)
+
   for change in [detail.requested, detail.updated] {
     cell = @cell(policy, change else continue)
     if not cell.is_empty() { return cell }

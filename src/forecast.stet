@@ -1,7 +1,7 @@
 // Adds up what a book will pay in each year, and how far that is from its full prices.
 import ./future { Future, Years }
 import ./money { cents_text }
-import ./rerating { Outcome, Rerater }
+import ./rerating { Outcome, Rerater, Rerating }
 import ./summary { Summary }
 
 const header = "year,renewed,referred,premiums,full_prices,below,shortfall,above,excess\n"
@@ -16,6 +16,10 @@ type Year {
   shortfall: i128 = 0,
   above: Size = 0,
   excess: i128 = 0,
+}
+
+fn Year.add_batch(edit self, rerated: Rerating) {
+  for policy in 0..rerated.batch.size { @add(rerated.outcome(policy)) }
 }
 
 inline fn Year.add(edit self, outcome: Outcome) {
@@ -62,10 +66,9 @@ pub fn Forecast.new(years: Years) -> Forecast {
 pub fn Forecast.of(piece: [u8], rerater: Rerater, ahead: Future) -> Forecast {
   var made = Forecast(ahead.years)
   rerater.for_each_batch(piece, rerated => {
-    size = rerated.batch.size
     made.totals.add_batch(rerated)
-    for policy in 0..size { made.years[0].add(rerated.outcome(policy)) }
-    ahead.follow(rerated, 0, size, (year, _, _, outcome) => made.years[year].add(outcome))
+    made.years[0].add_batch(rerated)
+    ahead.follow(rerated, 0, rerated.batch.size, (year, later) => made.years[year].add_batch(later))
   })
 
   made

@@ -1,10 +1,10 @@
 // Follows policies into later years. It really writes their rows of each year's book, and renews
 // those as it would any others, so there are no second rules for a forecast to get wrong.
 import ./book { Batch, Layout }
-import ./columns { Row, RowCount }
-import ./next_book { NextBook }
+import ./columns { RowCount }
+import ./next_book { NextBook, TooLong }
 import ./rates { Rates }
-import ./rerating { Outcome, Rerater, Rerating, Terms }
+import ./rerating { Rerater, Rerating, Terms }
 
 pub const max_years = 30
 
@@ -27,35 +27,32 @@ pub fn Future.new(this_year: Rerater, ages: [Text], years: Years) -> Future {
   Future { years, from_this_year, rerater, from_later_year: NextBook(rerater, ages) }
 }
 
-// Calls `work` on what happens in each later year to a batch's policies from `first` up to `end`.
+// Calls `work` on each later year's batches of the policies from `first` up to `end`.
 // Fails if one of their rows would be too long for a book that's needed.
 pub fn Future.follow(
   self,
   this_year: Rerating,
-  first: Size,
+  first: RowCount,
   end: RowCount,
-  work: fn(Years, Rerating, Row, Outcome),
+  work: fn(Years, Rerating),
 ) {
-  batch = this_year.batch
   var rows = List<u8>()
-  for policy in first..end {
-    if not @from_this_year.write_row(edit rows, batch, policy, this_year.outcome(policy)) {
-      fail next_book.too_long(batch.line(policy))
-    }
+  @from_this_year.write_rows(edit rows, this_year, first, end) catch TooLong { policy } {
+    fail next_book.too_long(this_year.batch.line(policy))
   }
 
   for year in 1..=@years {
-    var policy = first
+    // Long rows take several batches, so this is where each one starts in this year's.
+    var start: Size = first
     @rerater.for_each_batch(replace(edit rows, []), later => {
-      for row in 0..later.batch.size {
-        outcome = later.outcome(row)
-        work(year, later, row, outcome)
-        if year < @years and not @from_later_year.write_row(edit rows, later.batch, row, outcome) {
-          fail next_book.too_long(batch.line(policy))
-        }
-
-        policy += 1
+      work(year, later)
+      if year < @years {
+        @from_later_year.write_rows(edit rows, later, 0, later.batch.size)
       }
-    })
+
+      start += later.batch.size
+    }) catch TooLong { policy } {
+      fail next_book.too_long(this_year.batch.line(start + policy))
+    }
   }
 }

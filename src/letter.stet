@@ -105,14 +105,14 @@ fn outlook(renewed: Renewal, limits: Limits) -> Text {
 
 fn looking_ahead(ahead: Future, this_year: Rerating, policy: Row) -> List<Text> {
   var lines: List<Text> = ["", "Looking ahead, at these rates and limits:"]
-  ahead.follow(this_year, policy, policy + 1, (year, later, row, outcome) => {
+  ahead.follow(this_year, policy, policy + 1, (year, later) => {
     // An earlier year's referral has ended the list.
-    if not later.batch.referral(row).is_empty() { return }
+    if not later.batch.referral(0).is_empty() { return }
     when = "  In {year.with_noun("year", "years")}"
-    match outcome {
+    match later.outcome(0) {
       :renewed(it) => {
         lines.push("{when}: {cents_text(it.new_premium)} (full price {cents_text(it.full_price)})")
-        for reason in Subject.of(later, row).ageing_changes() { lines.push("    {reason}") }
+        for reason in Subject.of(later, 0).ageing_changes() { lines.push("    {reason}") }
       }
       :referred(reason) => lines.push("{when}: referred to a person, because {reason}")
     }

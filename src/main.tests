@@ -600,8 +600,11 @@ test "a row that grows too long in a later year is reported at its line in this 
     with scenarios {
   // The row fills next year's book exactly, and then its age gains a digit.
   id = "x".repeat(1_000_000 - ",650.00,8,9,north,500,,".size)
+
+  // Without their needless quotes, the second rows get a batch of their own next year.
+  before = each(book_text, samples.header + "\n" + "\"a\",650,8,,north,500,\n".repeat(3))
   with_tool(() => {
-    write_file("book.csv", "{book_text}\n{id},650,8,,north,500,\n")
+    write_file("book.csv", "{before}\n{id},650,8,,north,500,\n")
     expect run_command("{usual} --ages age --forecast 1").exit_code == 0
     expect run_command("{usual} --ages age --forecast 2") == refusal(
       1,

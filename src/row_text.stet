@@ -44,9 +44,7 @@ pub spec fn referred(premium: Int, reason: [u8]) -> [u8] {
 }
 
 pub spec fn csv_cell(text: [u8]) -> [u8] {
-  if any byte in text { byte is ',' | '"' | '\r' | '\n' } {
-    "\"" + text.replace("\"", "\"\"") + "\""
-  } else {
-    text
-  }
+  if any byte in text { byte is ',' | '"' | '\r' | '\n' } { quoted(text) } else { text }
 }
+
+pub spec fn quoted(text: [u8]) -> [u8] { "\"" + text.replace("\"", "\"\"") + "\"" }

@@ -17,12 +17,24 @@ type Year {
   above: Size = 0,
   excess: i128 = 0,
 }
+  claim @premiums + @shortfall - @excess == @full_prices
+  claim @below + @above <= @renewed
 
 fn Year.add_batch(edit self, rerated: Rerating) {
-  for policy in 0..rerated.batch.size { @add(rerated.outcome(policy)) }
+  // Every policy is counted once.
+  claim @renewed + @referred == old @renewed + old @referred + rerated.batch.size
+
+  for policy in 0..rerated.batch.size {
+    invariant @renewed + @referred == old @renewed + old @referred + policy
+
+    @add(rerated.outcome(policy))
+  }
 }
 
 inline fn Year.add(edit self, outcome: Outcome) {
+  // A referral adds to no amount.
+  claim if outcome is :referred(_) { self == Year { ..old self, referred: @referred } }
+
   :renewed(it) = outcome else {
     @referred += 1
     return

@@ -37,6 +37,23 @@ cksum < saved | diff expected -
 grep -qx '4945000 renewed, 55000 referred' summary
 rerate book.csv --out /dev/stdout 2> summary | cksum | diff expected -
 
+# Next year's book has every block too.
+book 1 | rerate /dev/stdin --next-book --ages age 2> summary |
+  awk 'NR == 1 { print; next } { block = block $0 "\n" }
+    END { for (i = 0; i < 5000; i++) printf "%s", block }' | cksum > expected_next
+rerate book.csv --next-book --ages age --out next.csv 2> summary
+cksum < next.csv | diff expected_next -
+grep -qx '4945000 renewed, 55000 referred' summary
+rm next.csv
+
+# The longest forecast of a million policies is a thousand times that of one block.
+book 1 | rerate /dev/stdin --forecast 30 --ages age 2> summary |
+  awk -F , -v OFS=, 'NR > 1 {
+    for (i = 2; i <= NF; i++) $i = sprintf($i ~ /\./ ? "%.2f" : "%d", 1000 * $i)
+  } { print }' > expected_table
+book 1000 | rerate /dev/stdin --forecast 30 --ages age 2> summary | diff expected_table -
+grep -q '^30,659000,341000,' expected_table
+
 # A mistake on the last line is still reported with its number.
 code=0
 (book 5000; echo 'last,free,1,,n,') | rerate /dev/stdin > /dev/null 2> err || code=$?

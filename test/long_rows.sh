@@ -21,10 +21,10 @@ expect_refusal() {
 
 # The book is far longer than a row may be, so its writer has to be cut off.
 expect_early_refusal() {
-  for explain in '' '--explain a'; do
-    expect_refusal "$1" rerate book.csv $explain
+  for mode in '' '--explain a' --next-book '--forecast 30'; do
+    expect_refusal "$1" rerate book.csv $mode
     { cat book.csv && touch finished; } 2> /dev/null |
-      expect_refusal "$1" rerate /dev/stdin $explain
+      expect_refusal "$1" rerate /dev/stdin $mode
     test ! -e finished || { echo "the whole book was read, to say: $1"; exit 1; }
   done
 }

@@ -6,6 +6,7 @@ import io
 import system
 import ./cases { Case, Style }
 import ./plain
+import ./plain_later
 import ./plain_letter
 
 // Returns the number of policies that were renewed.
@@ -36,7 +37,34 @@ fn compare(seed: Int, style: Style, size: Size) -> Int {
     }
   }
 
+  if seed % 4 == 0 or size > 1000 { compare_later_years(case, seed, style) }
   rows.count(",renewed,")
+}
+
+// The case's files have to be saved already.
+fn compare_later_years(case: Case, seed: Int, style: Style) {
+  program = Env.get("PROGRAM") else fail error.other("PROGRAM isn't set")
+  increase = exec.any_argument(plain.fixed(case.terms.max_increase, 2))
+  decrease = exec.any_argument(plain.fixed(case.terms.max_decrease, 2))
+  ages = exec.any_argument(case.ages)
+  next_book: Command = "{program} book.csv --old old.csv --new new.csv --max-increase {increase} --max-decrease {decrease} --ages={ages} --next-book"
+  printed = exec.output(next_book, timeout: 2m, max_output_bytes: 1 << 30)
+  if printed != plain_later.next_year(case).book_file("\n") {
+    fail differs("next books", seed, style)
+  }
+
+  years = if case.policies.size > 1000 { 2 } else { 1 + seed % 30 }
+  forecast: Command = "{program} book.csv --old old.csv --new new.csv --max-increase {increase} --max-decrease {decrease} --ages={ages} --forecast {years}"
+  if exec.output(forecast, timeout: 2m) != plain_later.forecast(case, years) {
+    fail differs("forecasts", seed, style)
+  }
+
+  policy = case.policies[seed]
+  id = exec.any_argument(policy.id)
+  explain: Command = "{program} book.csv --old old.csv --new new.csv --max-increase {increase} --max-decrease {decrease} --ages={ages} --forecast {years} --explain {id}"
+  if exec.output(explain, timeout: 2m) != plain_later.letter(case, policy, years) {
+    fail differs("letters' later years", seed, style)
+  }
 }
 
 fn differs(what: Str, seed: Int, style: Style) -> error.Error {

@@ -37,10 +37,16 @@ rerate book.csv --out /dev/stdout > printed
 diff expected printed
 rerate book.csv --out /dev/null
 
-code=0
-rerate book.csv > /dev/full 2> err || code=$?
-test "$code" = 2
-grep -q 'the disk is full' err
+for mode in '' --next-book '--forecast 1'; do
+  code=0
+  rerate book.csv $mode > /dev/full 2> err || code=$?
+  test "$code" = 2
+  grep -q 'the disk is full' err
+
+  rerate book.csv $mode > printed
+  rerate book.csv $mode --out out-link
+  diff printed linked
+done
 
 # A policy is added to the book during a run, which is held up until its rows are read.
 awk 'BEGIN { print "policy,premium,age"; for (i = 0; i < 100000; i++) print "a,100,49" }' > long.csv

@@ -11,7 +11,7 @@ ln -s out/r.csv link
 start() {
   echo 'last time' > out/r.csv
   env "$1" "$PROGRAM" book.csv --old rates.csv --new rates.csv \
-    --max-increase 10 --max-decrease 5 --out "$2" 2> err &
+    --max-increase 10 --max-decrease 5 --out "$2" ${3:-} 2> err &
   exec 3> book.csv
   { echo 'policy,premium'; yes 'a,100' | head -n 500000; } >&3
   test "$(ls -A out | wc -l)" = 2
@@ -19,8 +19,8 @@ start() {
 
 # A shell gives 128 and the signal's number.
 for case in INT:130 TERM:143 HUP:129; do
-  for out in out/r.csv link; do
-    start --default-signal "$out"
+  for out in out/r.csv link 'out/r.csv --next-book' 'out/r.csv --forecast=30'; do
+    start --default-signal $out
     began=$(date +%s)
     kill -s "${case%:*}" $!
     code=0

@@ -24,11 +24,7 @@ fn Year.add_batch(edit self, rerated: Rerating) {
   // Every policy is counted once.
   claim @renewed + @referred == old @renewed + old @referred + rerated.batch.size
 
-  for policy in 0..rerated.batch.size {
-    invariant @renewed + @referred == old @renewed + old @referred + policy
-
-    @add(rerated.outcome(policy))
-  }
+  for policy in 0..rerated.batch.size { @add(rerated.outcome(policy)) }
 }
 
 inline fn Year.add(edit self, outcome: Outcome) {

@@ -142,9 +142,6 @@ pub fn NextBook.write_rows(
   claim succeeds == every policy in first..end { @row_for(rerated, policy).size <= max_row_size }
 
   for policy in first..end {
-    invariant out == old out + @rows_for(rerated, first, policy)
-    invariant every done in first..policy { @row_for(rerated, done).size <= max_row_size }
-
     start = out.size
     @write_row(edit out, rerated, policy)
     if out.size - start > max_row_size { fail TooLong { policy } }

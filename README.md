@@ -145,6 +145,11 @@ Some books cost more:
   is several times slower too.
 - Catching up is counted a year at a time, so with limits of 0.01% that book takes about 4 seconds.
 
+The next book is written a policy at a time, and a forecast writes and renews one for each year. For a
+million of that book's policies, `--next-book` takes 0.2 s and `--forecast 30` about 3.5 s. Both took
+under 20 MB, at one million and at ten. That forecast takes twice as long if every id needs quotes, and
+four times with limits of 0.01%.
+
 ## What's proved, and what's tested
 ### Proved
 **Every row,** whether it comes from the vector loops or is worked out by itself. This starts from the
@@ -152,8 +157,9 @@ tables, the limits, and a batch's premiums and details as they were read. It end
 - Each policy of a batch gets one row, in order, and each amount is spelled right and in its column.
 - Each price is the one that you'd get by hand from the tables, to the cent. Each detail gets the
   factor of the one band that holds it.
-- A policy is referred, with no price, if a detail is in no band or an amount is out of range. No
-  other policy is. A change to a detail that the new rates have no table for affects no price.
+- A policy is referred, with no price, if its referral is uncleared, a detail is in no band or an
+  amount is out of range. No other policy is. An uncleared referral's text is its reason.
+- A change to a detail that the new rates have no table for affects no price.
 - The five parts add up exactly to the change in the premium.
 - Apart from requests, a premium stays within the limits, only moves toward its price without them,
   and is held back no more than the limits need.
@@ -165,6 +171,17 @@ tables, the limits, and a batch's premiums and details as they were read. It end
 
 **For a letter,** working out one policy by itself gives the same renewal or referral as its row has.
 Putting that into words is only tested.
+
+**The next book's rows,** from a batch as it was read. Which columns there are, and what each of them
+is for, is only tested. So is that the rows read back as they were written.
+- Each policy of a batch gets one row, in order. If it's renewed, that has the premium that it would
+  get by hand and its details after their changes. Otherwise it has its old cells and its reason.
+- An ageing number of any size goes up by exactly one, and a name doesn't age.
+- A batch is refused if one of its rows would be over 1,000,000 bytes, and not otherwise.
+
+**A forecast's year** counts each policy of a batch once, and a referral adds to no amount. Its
+premiums and shortfall, less its excess, come to its full prices. That those are the right totals, and
+the ones that renewing the next books gives, is only tested.
 
 **The fast reader** gives a premium, a number or a name the value that the slow reader gives the same
 text. That's proved of one column at a time, between the places where it takes each cell to start and
@@ -185,13 +202,15 @@ A vector loop's count of years has to fit in five digits, and an id can't end be
   that no policy is dropped from a whole book is only tested, and so is noticing that it changed.
 - The limit on a row's size, and that a damaged book is refused without reading on. The memory that
   this takes is only measured by hand: about 11 MB for an unclosed quote in a book of 880 MB.
-- Which column each detail comes from, and filling in a change that was left blank.
+- Which column each detail and referral comes from, and filling in a change that was left blank.
 - That the fast reader leaves any id that needs quotes to the slow one.
-- The header of the output, the words of a referral's reason, the letters and the summary.
+- The header of the output, the words of a referral's reason, the letters, the summary and the
+  forecast's text.
 - Saving with `--out`, which is tested against signals, kills, power cuts and failing disks.
 
-The rows, the summary and the letters are compared byte for byte with those of a plain version,
-test/plain.stet and test/plain_letter.stet. That's done on generated books with their columns in any
-order, both in `stet test` and through the built program. Each generated letter is also set beside its
-policy's row and its changes in the book, and the fast reader is compared with the slow one on damaged
+The rows, the summary, the letters, the next book and the forecast are compared byte for byte with those
+of a plain version, in test/plain.stet, test/plain_letter.stet and test/plain_later.stet. That's done on
+generated books with their columns in any order, both in `stet test` and through the built program. Each
+generated letter is also set beside its policy's row and its changes in the book, and forecasts beside
+the rows from renewing the next books in turn. The fast reader is compared with the slow one on damaged
 rows.

@@ -1,16 +1,22 @@
 # Notes
 
 ## Open questions about the spec
-None.
+- **May the minimum premium override the limit on a rise?** Its ticket says that a renewed policy pays
+  at least the new minimum, but rule 4 forbids that if the limit can't get it there. Rule 4 is kept:
+  with a minimum of 100.00 and a limit of 10%, a premium of 50.00 goes to 55.00, and catches up later.
+- **Should a discount save anything while the capped premium is at or under the minimum?** It saves
+  nothing, since the ticket stops discounts at the minimum. We take that to be the minimum's doing, and
+  not a cap hiding a request (rule 5). The letter lists the request, and names the minimum.
 
 ## Rules that must always hold
 1. The parts of my explanation add up exactly to the change in my premium.
-2. My price is the one that I'd get by hand from the tables, to the cent.
+2. My price is the one that I'd get by hand from the tables and their minimum, to the cent.
 3. If a detail that I'm priced on is outside the tables, a person looks at my policy. Nobody guesses a
    price.
 4. Apart from what I asked for, my premium moves no further than the yearly limits allow, and only
    toward the price that I'd have if I hadn't asked.
 5. What I ask for never raises my premium by more than it raises my price, and a cap never hides it.
+   Only the minimum premium may cut a discount short.
 6. I reach my full price in the number of years that I was told, if nothing else changes.
 7. No policy is dropped from the book, and a run that fails never leaves a half-written `--out` file.
 8. If I'm renewed, my letter lists every change to my details.
@@ -18,13 +24,19 @@ None.
 10. Next year's book has every policy once, in order, and can be renewed as it stands.
 11. Each forecast year is, to the cent, what renewing the next books year after year really gives.
 12. While my referral is uncleared, I get no price.
+13. My full price is never under the new minimum.
+14. With no minimum in either rates file, a minimum plays no part in any answer.
 
 ## Other rules
 - The book says who asked for a change. A `requested:` column is never capped, and a `new:` column is
   capped together with the rates.
 - We cap first, and then apply a policy's requests together, at the new rates. If they lower the price,
-  the premium falls by the same percentage. If they raise it, they cost the smaller of that percentage
-  and what they add to the price.
+  the premium falls by the same percentage, but not below the new minimum. If they raise it, they cost
+  the smaller of that percentage and what they add to the price, even if that leaves it under the minimum.
+- A renewed policy pays at least the new minimum, unless the limit on a rise holds it lower.
+- A discount that would take a premium under a cent is referred only if the new rates have no minimum.
+- A price that's exactly the minimum wasn't raised by it, and a discount that ends exactly there wasn't
+  cut short. So neither puts the minimum in a letter.
 - A price is rounded to the cent, half up, after each factor, in the order of the rates file's tables.
 - A policy is referred if the new tables drop its value, even if the customer is leaving that value. To
   avoid that, keep the old row for a year.

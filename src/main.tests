@@ -702,3 +702,90 @@ test "with --explain, a forecast is the customer's own years, up to a referral" 
     expect run_command("{usual} --explain D {ahead}") == run_command("{usual} --explain D")
   })
 }
+
+const districts = """
+  district,farm,0.6
+  district,town,1
+  district,city,1.5
+  deductible,500,1
+  deductible,1000,0.8
+
+  """
+
+const district_header = "policy,premium,district,new:district,deductible,requested:deductible"
+
+// The minimum premium goes from 95.00 to 100.00.
+fn with_minimums(scene: fn()) {
+  with_tool(() => {
+    write_file("old.csv", "table,value,factor\nminimum,,95\nbase,,120.00\n{districts}")
+    write_file("new.csv", "table,value,factor\nbase,,125.00\n{districts}minimum,,100.00\n")
+    scene()
+  })
+}
+
+test "a second minimum, or a bad one, is refused at its line" with scenarios {
+  with_minimums(() => {
+    write_file("book.csv", "{district_header}\nG,180.00,city,,500,\n")
+    write_file(
+      "new.csv",
+      "table,value,factor\nbase,,125.00\n{districts}{"minimum,,100.00\n".repeat(2)}",
+    )
+    expect run_command(usual) == refusal(1, "new.csv, line 9: there's already a minimum premium")
+    write_file("old.csv", "table,value,factor\nbase,,120.00\nminimum,,99.995\n{districts}")
+    expect run_command(usual)
+      == refusal(1, "old.csv, line 3: the minimum premium must be {amount_rule}")
+  })
+}
+
+test "the next book has the minimum premium, beside a table of that name" with scenarios {
+  text = """
+    table,value,factor
+    base,,100.00
+    minimum,low,0.5
+    minimum,high,1
+    minimum,,90.5
+    alarm,no,1
+    alarm,yes,1.9
+
+    """
+  with_tool(() => {
+    write_file("old.csv", text)
+    write_file("new.csv", text)
+    write_file(
+      "book.csv",
+      "policy,premium,minimum,alarm\nJ,90.50,low,no\nK,95.00,low,yes\nL,93.00,low,no\n",
+    )
+    expect run_command("{usual} --next-book").stdout == """
+      policy,premium,minimum,alarm,referred:reason
+      J,90.50,low,no,
+      K,95.00,low,yes,
+      L,90.50,low,no,
+
+      """
+  })
+}
+
+const faster_rises = "{files} --max-increase 25 --max-decrease 5 --ages age"
+
+// Only the new rates have a minimum, which is above the price at ages 2 and 3.
+fn with_new_minimum(scene: fn()) {
+  text = "table,value,factor\nbase,,200.00\nage,0..1,0.56\nage,2..3,0.4\nage,4..,0.7\n"
+  with_tool(() => {
+    write_file("old.csv", text)
+    write_file("new.csv", "{text}minimum,,100\n")
+    write_file("book.csv", "policy,premium,age,new:age\nY,112.00,1,2\nZ,80.00,2,3\n")
+    scene()
+  })
+}
+
+test "later years use the new minimum" with scenarios {
+  with_new_minimum(() => {
+    expect run_command("{faster_rises} --forecast 3").stdout == forecast_header + """
+      0,2,0,206.40,200.00,0,0.00,1,6.40
+      1,2,0,226.08,240.00,1,15.00,1,1.08
+      2,2,0,266.35,280.00,1,13.65,0,0.00
+      3,2,0,280.00,280.00,0,0.00,0,0.00
+
+      """
+  })
+}

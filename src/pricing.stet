@@ -148,7 +148,7 @@ pub spec fn PriceList.is_right(self, pricer: Pricer, details: [Column<i32>], pol
 
   pricer.quotes.size <= @cents.size and every number in 0..pricer.quotes.size {
     pricer.quotes[number].covers(details, policy)
-      and @cents[number][policy] == F64(pricer.quotes[number].price(details, policy) else 0)
+      and @cents[number][policy] == F64(pricer.quotes[number].table_price(details, policy) else 0)
   }
 }
 
@@ -189,7 +189,8 @@ pub simd fn PriceList.fill(edit self, pricer: Pricer, details: [Column<i32>]) {
     if @first_outside[policy] == all_inside {
       prove every number in 0..pricer.quotes.size {
         pricer.quotes[number].covers(details, policy)
-          and @cents[number][policy] == F64(pricer.quotes[number].price(details, policy) else 0)
+          and @cents[number][policy]
+            == F64(pricer.quotes[number].table_price(details, policy) else 0)
       } by {
         spec quote = pricer.quotes[number]
         lane_is_exact(

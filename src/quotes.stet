@@ -1,5 +1,5 @@
 // What a price should be: the method of README.md, in exact whole numbers. The vector loops in
-// pricing.stet are proved to give these answers.
+// pricing.stet are proved to give the tables' prices, and rerating.stet to apply the minimum.
 import ./columns { Column, Row }
 import ./money { Factor, Premium, max_premium, one }
 import ./tables { Plan }
@@ -32,8 +32,14 @@ pub spec fn Quote.price_after(self, count: Int, details: [Column<i32>], policy: 
   if 1 <= cents <= max_premium { cents } else { none }
 }
 
-pub spec fn Quote.price(self, details: [Column<i32>], policy: Row) -> Premium? {
+pub spec fn Quote.table_price(self, details: [Column<i32>], policy: Row) -> Premium? {
   @price_after(@columns.size, details, policy)
+}
+
+// A price that's under the minimum after the last factor becomes the minimum.
+pub spec fn Quote.price(self, details: [Column<i32>], policy: Row) -> Premium? {
+  cents = try @table_price(details, policy)
+  if @plan.minimum is some(minimum) and cents < minimum { minimum } else { cents }
 }
 
 // Nobody guesses a price for a detail that's outside a table.

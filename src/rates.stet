@@ -1,7 +1,9 @@
-// Reads a rates file, which is CSV with a base price and a row for each band of each table:
+// Reads a rates file, which is CSV with a base price, perhaps a minimum premium, and a row for each
+// band of each table:
 //
 //   table,value,factor
 //   base,,500.00
+//   minimum,,100.00
 //   building_age,0..9,0.9
 //   building_age,10..,1.1
 //   district,north,1.05
@@ -21,16 +23,18 @@ pub fn Rates.bands_of(self, name: Str) -> List<Band> {
     .flat_map(each => each.bands)
 }
 
-table Problem | message: Str {
-  bad_header  | "the header must be table,value,factor"
-  bad_base    | "the base price must have no value, and be {money.premium_rule}"
-  second_base | "there's already a base price"
-  no_base     | "there's no base price, such as base,,500.00"
-  bad_name    | "a table needs a name that has no colon, and isn't policy or premium"
-  bad_value   | "the value must be a name, a number of up to 9 digits, or a range like 0..9 or 10.."
-  bad_factor  | "the factor must be from 0.0001 to 99999.9999, with at most four decimal places"
-  overlap     | "this overlaps an earlier row of its table"
-  too_many    | "a table has at most 16 rows"
+table Problem    | message: Str {
+  bad_header     | "the header must be table,value,factor"
+  bad_base       | "the base price must have no value, and be {money.premium_rule}"
+  second_base    | "there's already a base price"
+  no_base        | "there's no base price, such as base,,500.00"
+  bad_minimum    | "the minimum premium must be {money.premium_rule}"
+  second_minimum | "there's already a minimum premium"
+  bad_name       | "a table needs a name that has no colon, and isn't policy or premium"
+  bad_value      | "the value must be a name, a number of up to 9 digits, or a range like 0..9 or 10.."
+  bad_factor     | "the factor must be from 0.0001 to 99999.9999, with at most four decimal places"
+  overlap        | "this overlaps an earlier row of its table"
+  too_many       | "a table has at most 16 rows"
 }
 
 // The tables come in the order that they're first mentioned.
@@ -40,19 +44,22 @@ pub fn parse_plan(bytes: [u8], edit names: Names) -> Plan {
     var reader = csv.named_reader(mistake.as_text(bytes), ',')
     if reader.names != ["table", "value", "factor"] { fail Problem.bad_header }
 
-    var base: Premium? = none, found = List<Table>()
+    var base: Premium? = none, minimum: Premium? = none, found = List<Table>()
     while reader.next() {
       line = reader.line
       [name, value, factor] = reader.row else panic("each row is as long as the header")
       if name == "base" {
         if base is not none { fail Problem.second_base }
         base = parse_base(value, factor)
+      } else if name == "minimum" and value.is_empty() {
+        if minimum is not none { fail Problem.second_minimum }
+        minimum = money.parse_premium(factor) else fail Problem.bad_minimum
       } else {
         add_band(edit found, name, parse_band(value, factor, edit names))
       }
     }
 
-    Plan { base: base else fail Problem.no_base, tables: found }
+    Plan { base: base else fail Problem.no_base, tables: found, minimum }
   } catch e {
     match e {
       Problem(problem) => fail Mistake { line, message: problem.message }

@@ -40,6 +40,23 @@ test "each mistake is reported with its line" {
   expect mistake_in("age,1")?.line == 3
 }
 
+test "a file may have one minimum, anywhere, which is written as a base price is" {
+  expect with_rows("age,1,1").minimum is none
+  expect with_rows("age,1,1\nminimum,,{each("90.5", "90.50")}\nage,2,1").minimum == 90_50
+  expect plan_of("table,value,factor\nminimum,,95\nbase,,1\n")
+    == Plan { base: 1_00, tables: [], minimum: 95_00 }
+  expect mistake_in("minimum,,100\nage,1,1\nminimum,,100") == at_line(5, :second_minimum)
+  expect mistake_in("minimum,,{each("", "0", "-1", "99.995", "1000000000", "none")}")
+    == at_line(3, :bad_minimum)
+}
+
+test "a minimum row that has a value belongs to a table" {
+  plan = with_rows("minimum,1,0.5\nminimum,,90.5\nminimum,2,1")
+  expect plan.minimum == 90_50 and plan.table_named("minimum")?.factor_for(1) == 5000
+  expect with_rows("minimum,low,0.5").minimum is none
+  expect mistake_in("minimum, ,100") == at_line(3, :bad_value)
+}
+
 test "a malformed value is refused" {
   value = each("", " ", "9..0", "..9", "a..b", "0...9", "-5..5", "1000000000", "0..1000000000")
   expect mistake_in("age,{value},1") == at_line(3, :bad_value)

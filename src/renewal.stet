@@ -2,7 +2,8 @@
 import ./caps { Limits }
 import ./money { Change, Premium, max_premium }
 
-// What the tables give for one policy, before any cap. Each price adds one kind of change.
+// What the tables and their minimums give for one policy, before any cap. Each price adds one kind
+// of change.
 pub data Prices {
   old_rates: Premium,    // last year's details, at the old rates
   new_rates: Premium,    // last year's details, at the new rates

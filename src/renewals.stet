@@ -13,7 +13,8 @@ import ./whole_floats {
 part proofs/renewals
 
 // A usual policy has all four prices, and each of its amounts is from -9999.99 to 99999.99. So an
-// amount's text fits in eight bytes, and an F64 holds the product of any two exactly.
+// amount's text fits in eight bytes, and an F64 holds the product of any two exactly. No minimum
+// premium affects it.
 pub const least_usual = -999_999
 pub const most_usual = 9_999_999
 
@@ -57,6 +58,22 @@ pub inline fn Renewals.end_of_usual(self, first: Row) -> RowCount {
 
 // Leaves a policy to be worked out by itself.
 pub inline fn Renewals.set_aside(edit self, policy: Row) { @usual[policy] = 0 }
+
+// Whether a row's renewal, which took no account of the minimums, is the same with them.
+pub inline fn Renewals.clears(self, row: Row, old_minimum: Int, new_minimum: Int) -> Bool {
+  old_rates = Int(@amount(:old_premium, row)) + @amount(:earlier_caps, row)
+  new_rates = old_rates + @amount(:rates, row)
+  new_details = new_rates + @amount(:details, row)
+  lowest = min(min(new_rates, new_details), Int(@amount(:full_price, row)))
+  (old_rates >= old_minimum) & (lowest >= new_minimum)
+}
+
+// Leaves each policy that a minimum affects to be worked out by itself.
+pub simd fn Renewals.set_aside_under(edit self, old_minimum: Int, new_minimum: Int) {
+  for row in 0..batch_size {
+    @usual[row] = if @clears(row, old_minimum, new_minimum) { @usual[row] } else { 0 }
+  }
+}
 
 // What a batch's renewals are worked out from. The prices are those of a `PriceList`.
 pub data Inputs {

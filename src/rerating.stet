@@ -2,6 +2,7 @@
 import ./book { Batch, Layout, Version }
 import ./caps { Limits }
 import ./columns { Row, batch_size }
+import ./money { Premium }
 import ./pricing { PriceList, Pricer }
 import ./quotes { Quote }
 import ./rates { Rates }
@@ -61,7 +62,7 @@ spec fn is_quote(quote: Quote, plan: Plan, version: Version, layout: Layout) -> 
   }
 }
 
-// A policy's four prices, worked out by hand from the tables.
+// A policy's four prices, worked out by hand from the tables and their minimums.
 pub spec fn Rerater.prices_by_hand(self, batch: Batch, policy: Row) -> Prices? {
   Prices {
     old_rates: try @pricer.quotes[0].price(batch.details, policy),
@@ -113,6 +114,11 @@ inline fn Rerater.rerate(self, batch: Batch, edit prices: PriceList, edit renewe
   }
 
   renewed.fill(inputs, @terms.limits)
+  Rates { old_plan, new_plan, .. } = @terms.rates
+  if old_plan.minimum is not none or new_plan.minimum is not none {
+    renewed.set_aside_under(old_plan.minimum else 0, new_plan.minimum else 0)
+  }
+
   if not batch.may_have_referrals() { return }
   for policy in 0..batch.size {
     if not batch.referral(policy).is_empty() { renewed.set_aside(policy) }
@@ -155,13 +161,16 @@ inline fn Rerating.prices_of(self, policy: Row) -> Prices? {
   claim result == @rerater.prices_by_hand(@batch, policy)
 
   proof prices_are_by_hand(@rerater, @batch, @prices, policy)
+  Rates { old_plan, new_plan, .. } = @rerater.terms.rates
   Prices {
-    old_rates: try @prices.price_of(Int(Basis.old_rates), policy),
-    new_rates: try @prices.price_of(Int(Basis.new_rates), policy),
-    new_details: try @prices.price_of(Int(Basis.new_details), policy),
-    full: try @prices.price_of(Int(Basis.full), policy),
+    old_rates: at_least(old_plan.minimum, try @prices.price_of(Int(Basis.old_rates), policy)),
+    new_rates: at_least(new_plan.minimum, try @prices.price_of(Int(Basis.new_rates), policy)),
+    new_details: at_least(new_plan.minimum, try @prices.price_of(Int(Basis.new_details), policy)),
+    full: at_least(new_plan.minimum, try @prices.price_of(Int(Basis.full), policy)),
   }
 }
+
+inline fn at_least(minimum: Premium?, price: Premium) -> Premium { max(price, minimum else price) }
 
 // Why a policy is referred, if it is.
 pub fn Rerating.reason(self, policy: Row) -> Text {

@@ -109,3 +109,36 @@ test "a table may be called referred, or reason" {
   expect outcome_of("a,100,no,x,\n", both, header) is :renewed(_)
   expect outcome_of("a,100,no,x,x\n", both, header) == :referred("x")
 }
+
+// The tables' prices are 100.00 times the size's factor, in both years.
+fn with_minimums(row: Str, old_minimum: Str, new_minimum: Str) -> Outcome {
+  text = "table,value,factor\nbase,,100\nsize,0,0.5\nsize,1,1\nsize,2,2\nsize,3,2.1\n"
+  [old_text, new_text] = [old_minimum, new_minimum].map(amount => {
+    if amount == "" { text } else { "{text}minimum,,{amount}" }
+  }) else panic("there are two years")
+
+  both = samples.rates_from(old_text, new_text)
+  outcome_of(row, both, "policy,premium,size,new:size,requested:size")
+}
+
+test "each price is raised to its own file's minimum" {
+  expect parts_of(with_minimums("a,95,0,,", "95", "100")) == [0, 5_00, 0, 0, 0]
+  expect parts_of(with_minimums("a,95,0,,", "95", "")) == [0, -45_00, 0, 40_25, 0]
+  expect parts_of(with_minimums("a,95,0,,", "", "100")) == [-45_00, 50_00, 0, 0, 0]
+  expect parts_of(with_minimums("a,100,1,0,", "", "98")) == [0, 0, -2_00, 0, 0]
+  expect parts_of(with_minimums("a,100,1,,0", "", "98")) == [0, 0, 0, 0, -2_00]
+  expect parts_of(with_minimums("a,90,0,,1", "90", "90")) == [0, 0, 0, 0, 10_00]
+}
+
+test "a rise to the minimum is capped like any other" {
+  expect parts_of(with_minimums("a,50,0,,", "", "100")) == [0, 50_00, 0, -45_00, 0]
+}
+
+test "a minimum applies after the last factor, and doesn't rescue a price that's out of range" {
+  text = "table,value,factor\nbase,,10\nminimum,,8\nx,1,0.5\nx,2,0.0001\ny,1,2"
+  both = samples.rates_from(text, text)
+  header = "policy,premium,x,y"
+  expect parts_of(outcome_of("a,10,1,1", both, header)) == [0, 0, 0, 0, 0]
+  expect outcome_of("a,10,2,1", both, header)
+    == :referred("a price from the tables is out of range")
+}

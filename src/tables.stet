@@ -53,7 +53,7 @@ pub fn Table.highest_factor(self) -> Factor {
 }
 
 // The tables are in the order that their factors are applied.
-pub data Plan { base: Premium, tables: List<Table> }
+pub data Plan { base: Premium, tables: List<Table>, minimum: Premium? = none }
 
 pub fn Plan.table_named(self, name: Str) -> read Table? {
   @tables.first_where(each => each.name == name)

@@ -4,7 +4,7 @@ part of rerating
 spec fn Rerater.cents_by_hand(self, basis: Int, batch: Batch, policy: Row) -> Int {
   require 0 <= basis < 4
 
-  @pricer.quotes[basis].price(batch.details, policy) else 0
+  @pricer.quotes[basis].table_price(batch.details, policy) else 0
 }
 
 proof fn prices_are_by_hand(rerater: Rerater, batch: Batch, prices: PriceList, policy: Row) {

@@ -723,6 +723,61 @@ fn with_minimums(scene: fn()) {
   })
 }
 
+test "prices are raised to the minimum, and discounts stop there" with scenarios {
+  with_minimums(() => {
+    write_file(
+      "book.csv",
+      """
+        {district_header}
+        A,95.00,farm,,500,
+        B,120.00,town,,500,1000
+        C,96.00,town,,1000,500
+        D,95.00,farm,,500,1000
+        E,100.00,city,,500,1000
+        F,120.00,town,farm,500,
+        G,180.00,city,,500,
+        H,95.00,moor,,500,
+
+        """,
+    )
+    expect run_command(usual).stdout == report.header + """
+      A,renewed,95.00,100.00,5.00,0.00,5.00,0.00,0.00,0.00,100.00,0,
+      B,renewed,120.00,100.00,-20.00,0.00,5.00,0.00,0.00,-25.00,100.00,0,
+      C,renewed,96.00,125.00,29.00,0.00,4.00,0.00,0.00,25.00,125.00,0,
+      D,renewed,95.00,100.00,5.00,0.00,5.00,0.00,0.00,0.00,100.00,0,
+      E,renewed,100.00,100.00,0.00,80.00,7.50,0.00,-77.50,-10.00,150.00,5,
+      F,renewed,120.00,114.00,-6.00,0.00,5.00,-25.00,14.00,0.00,100.00,3,
+      G,renewed,180.00,187.50,7.50,0.00,7.50,0.00,0.00,0.00,187.50,0,
+      H,referred,95.00,,,,,,,,,,district 'moor' is outside the old tables
+
+      """
+  })
+}
+
+test "a premium that's far under the minimum rises within the limit" with scenarios {
+  with_minimums(() => {
+    write_file(
+      "book.csv",
+      """
+        {district_header}
+        A,50.00,farm,,500,
+        B,50.00,city,,500,1000
+        C,50.00,town,,1000,500
+        D,90.90,farm,,500,
+        E,90.91,farm,,500,
+        """,
+    )
+    expect run_command(usual).stdout == report.header + """
+      A,renewed,50.00,55.00,5.00,45.00,5.00,0.00,-45.00,0.00,100.00,7,
+      B,renewed,50.00,55.00,5.00,130.00,7.50,0.00,-132.50,0.00,150.00,11,
+      C,renewed,50.00,68.75,18.75,46.00,4.00,0.00,-45.00,13.75,125.00,7,
+      D,renewed,90.90,99.99,9.09,4.10,5.00,0.00,-0.01,0.00,100.00,1,
+      E,renewed,90.91,100.00,9.09,4.09,5.00,0.00,0.00,0.00,100.00,0,
+
+      """
+  })
+}
+
 test "a second minimum, or a bad one, is refused at its line" with scenarios {
   with_minimums(() => {
     write_file("book.csv", "{district_header}\nG,180.00,city,,500,\n")

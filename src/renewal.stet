@@ -25,10 +25,17 @@ pub type Renewal {
 }
   claim @earlier_caps + @rates + @details + @cap + @requested == @new_premium - @old_premium
 
-// Returns none if the customer's requests would take a capped premium out of range.
-pub fn renew(premium: Premium, prices: Prices, limits: Limits) -> Renewal? {
+// Returns none if the customer's requests would take a capped premium out of range. `minimum` is
+// that of the new rates.
+pub fn renew(
+  premium: Premium,
+  prices: Prices,
+  limits: Limits,
+  minimum: Premium? = none,
+) -> Renewal? {
   spec allowed = limits.step(premium, prices.new_details)
-  claim (result is none) == is_out_of_range(allowed, prices)
+  spec is_cut_short = minimum is some(least) and would_go_under(least, allowed, prices)
+  claim (result is none) == (is_out_of_range(allowed, prices) and not is_cut_short)
 
   // Each part has its own cause.
   claim if result is some(renewal) {
@@ -45,13 +52,25 @@ pub fn renew(premium: Premium, prices: Prices, limits: Limits) -> Renewal? {
     limits.allow(premium, renewal.new_premium - renewal.requested)
   }
 
-  // Whatever the limits, a request moves the premium the same way as it moves the price.
-  claim if result is some(renewal) {
+  // A discount stops at the minimum, and saves nothing if a cap has left the premium under that.
+  claim if is_cut_short and result is some(renewal) and minimum is some(least) {
+    renewal.new_premium == min(least, allowed)
+  }
+
+  // Nobody pays less than the minimum, unless the limit on a rise doesn't let them get there.
+  claim if result is some(renewal) and minimum is some(least) and least <= prices.new_details {
+    renewal.new_premium >= least
+      or (premium < least and not limits.allow(premium, least) and renewal.requested >= 0)
+  }
+
+  // Whatever the limits, a request moves the premium the same way as it moves the price, unless
+  // it's a discount and the premium has no room above the minimum.
+  claim if result is some(renewal) and not (is_cut_short and allowed <= (minimum else 0)) {
     renewal.requested.sign() == (prices.full - prices.new_details).sign()
   }
 
   // It moves it by the same percentage, to within a cent, unless that would overcharge.
-  claim if result is some(renewal) {
+  claim if result is some(renewal) and not is_cut_short {
     if percentage_overcharges(allowed, prices) {
       renewal.requested == prices.full - prices.new_details
     } else {
@@ -66,7 +85,7 @@ pub fn renew(premium: Premium, prices: Prices, limits: Limits) -> Renewal? {
 
   // Nobody pays more than the full price, unless a cap is slowing a fall in their premium. Nobody
   // pays less, unless one is slowing a rise.
-  claim if result is some(renewal) and renewal.new_premium > prices.full {
+  claim if result is some(renewal) and renewal.new_premium > max(prices.full, minimum else 0) {
     prices.new_details < premium and not limits.allow(premium, prices.new_details)
   }
 
@@ -75,7 +94,7 @@ pub fn renew(premium: Premium, prices: Prices, limits: Limits) -> Renewal? {
   }
 
   capped = limits.step(premium, prices.new_details)
-  new_premium = try with_requests(capped, prices)
+  new_premium = try with_requests(capped, prices, minimum)
   Renewal {
     old_premium: premium,
     new_premium,
@@ -94,6 +113,11 @@ pub spec fn percentage_overcharges(capped: Int, prices: Prices) -> Bool {
   added > 0 and capped * added > prices.new_details * added
 }
 
+// Whether the requests lower the price, and the same percentage off `capped` is under `minimum`.
+spec fn would_go_under(minimum: Int, capped: Int, prices: Prices) -> Bool {
+  prices.full < prices.new_details and capped * prices.full < minimum * prices.new_details
+}
+
 // Whether the exact premium, with the customer's requests, is under a cent or over the maximum.
 spec fn is_out_of_range(capped: Int, prices: Prices) -> Bool {
   if percentage_overcharges(capped, prices) {
@@ -107,14 +131,18 @@ spec fn is_out_of_range(capped: Int, prices: Prices) -> Bool {
 // Scales a capped premium by what the customer's requests do to the price. It rounds in the
 // direction of the change, so that even the smallest request is worth a cent. A rise isn't scaled
 // up for a premium that's held above its price, since it would cost more than the tables say.
-fn with_requests(capped: Premium, prices: Prices) -> Premium? {
+//
+// A discount stops at the minimum. But a premium that a cap holds under the minimum isn't lifted to
+// it, since that would break the limit on a rise.
+fn with_requests(capped: Premium, prices: Prices, minimum: Premium?) -> Premium? {
   if prices.full == prices.new_details { return capped }
   if prices.full > prices.new_details and capped > prices.new_details {
     return Premium.of(capped + prices.full - prices.new_details)
   }
 
   rounding: Round = if prices.full > prices.new_details { :ceiling } else { :floor }
-  Premium.of(try capped.mul_div(prices.full, prices.new_details, rounding))
+  scaled = try capped.mul_div(prices.full, prices.new_details, rounding)
+  Premium.of(max(scaled, min(minimum else 0, capped)))
 }
 
 // Only one premium is within a cent of the exact one, on the side that the request moves it to.

@@ -48,3 +48,22 @@ test "a request can't take a premium to zero or past the maximum" {
   expect renew(max_premium, prices_of(100_00, 200_00), Limits { ..usual, decrease: 0 }) is none
   expect renew(max_premium, prices_of(1, max_premium), usual) is none
 }
+
+test "a discount stops at the minimum, and shows what it really saved" {
+  // The premium is capped at 110.00, and the whole discount would take it to 88.00.
+  prices = prices_of(200_00, 160_00)
+  expect renew(100_00, prices, usual, each(1, 88_00)) == renew(100_00, prices, usual)
+  expect renew(100_00, prices, usual, 88_01)?.requested == -21_99
+  expect renew(100_00, prices, usual, 109_99)?.requested == -1
+  expect renew(100_00, prices, usual, 110_00)?.requested == 0
+}
+
+test "the minimum doesn't lift a premium past the limit on a rise, whatever was asked for" {
+  expect renew(50_00, prices_of(200_00, each(200_00, 160_00)), usual, 100_00)?.new_premium == 55_00
+  expect renew(50_00, prices_of(200_00, 400_00), usual, 120_00)?.new_premium == 110_00
+}
+
+test "a discount that would leave less than a cent stops at the minimum, if there is one" {
+  expect renew(1_00, prices_of(9000_00, 50), usual) is none
+  expect renew(1_00, prices_of(9000_00, 50), usual, 50)?.new_premium == 50
+}

@@ -65,7 +65,8 @@ pub inline fn Renewals.clears(self, row: Row, old_minimum: Int, new_minimum: Int
   new_rates = old_rates + @amount(:rates, row)
   new_details = new_rates + @amount(:details, row)
   lowest = min(min(new_rates, new_details), Int(@amount(:full_price, row)))
-  (old_rates >= old_minimum) & (lowest >= new_minimum)
+  is_cut_short = (@amount(:requested, row) < 0) & (@amount(:new_premium, row) < new_minimum)
+  (old_rates >= old_minimum) & (lowest >= new_minimum) & (not is_cut_short)
 }
 
 // Leaves each policy that a minimum affects to be worked out by itself.

@@ -75,7 +75,8 @@ pub spec fn Rerater.prices_by_hand(self, batch: Batch, policy: Row) -> Prices? {
 // The renewal that a policy should get, or none if it should be referred.
 pub spec fn Rerater.by_hand(self, batch: Batch, policy: Row) -> Renewal? {
   if batch.referral_of(policy).size > 0 { return none }
-  renewal.renew(batch.premiums[policy], try @prices_by_hand(batch, policy), @terms.limits)
+  prices = try @prices_by_hand(batch, policy)
+  renewal.renew(batch.premiums[policy], prices, @terms.limits, @terms.rates.new_plan.minimum)
 }
 
 // Whether a usual policy's amounts and years are the ones that it should get.
@@ -148,9 +149,11 @@ pub inline fn Rerating.outcome(self, policy: Row) -> Outcome {
     :referred(reason) => @rerater.by_hand(@batch, policy) is none and @reason(policy) == reason
   }
 
+  minimum = @rerater.terms.rates.new_plan.minimum
   if @batch.referral(policy).is_empty()
       and @prices_of(policy) is some(prices)
-      and renewal.renew(@batch.premiums[policy], prices, @rerater.terms.limits) is some(it) {
+      and renewal.renew(@batch.premiums[policy], prices, @rerater.terms.limits, minimum)
+        is some(it) {
     return :renewed(it)
   }
 

@@ -15,7 +15,7 @@ const districts: List<Text> = ["n", "south", "1A", "Zürich", "harborside-east",
 pub fn Case.new(seed: Int, style: Style, size: Size) -> Case {
   var rng = random.new(seed)
   limits = if style is :everyday { [250, 500, 1000, 1525] } else { [0, 300, 1000, 10_000] }
-  terms = Terms {
+  var terms = Terms {
     old_plan: any_plan(edit rng, style),
     new_plan: any_plan(edit rng, style),
     max_increase: limits[rng.below(4)],
@@ -62,7 +62,22 @@ pub fn Case.new(seed: Int, style: Style, size: Size) -> Case {
     if is_rated and rng.below(2) == 0 { ages.push(name) }
   }
 
+  if rng.below(2) == 0 {
+    terms.old_plan.minimum = any_minimum(edit rng, style, terms.old_plan)
+    terms.new_plan.minimum = any_minimum(edit rng, style, terms.new_plan)
+    if rng.below(4) == 0 { terms.old_plan.minimum = terms.new_plan.minimum }
+  }
+
   Case { terms, columns, policies, ages }
+}
+
+// Most are near the base price, so that they affect some of a batch's policies and not others.
+fn any_minimum(edit rng: Rng, style: Style, plan: Plan) -> Int? {
+  match rng.below(4) {
+    0 => none
+    1 => any_amount(edit rng, style)
+    else => max(plan.base * (6 + rng.below(5)) / 10, 1)
+  }
 }
 
 fn any_reason(edit rng: Rng, style: Style) -> Text {
@@ -157,6 +172,7 @@ fn any_covers(edit rng: Rng, name: Str, width: Int) -> List<Cover> {
 
 pub fn rates_file(plan: Plan) -> Text {
   var out = "table,value,factor\nbase,,{fixed(plan.base, 2)}\n"
+  if plan.minimum is some(minimum) { out += "minimum,,{fixed(minimum, 2)}\n" }
   for each in plan.tables {
     for (cover, factor) in each.rows {
       value = match cover {

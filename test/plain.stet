@@ -8,7 +8,7 @@ pub type Cover = only(Detail) | between(Int, Int) | from(Int)
 
 // Amounts are in cents, factors in ten-thousandths, and limits in hundredths of a percent.
 pub data Table { name: Text, rows: List<(Cover, Int)> }
-pub data Plan { base: Int, tables: List<Table> }
+pub data Plan { base: Int, tables: List<Table>, minimum: Int? = none }
 pub data Terms { old_plan: Plan, new_plan: Plan, max_increase: Int, max_decrease: Int }
 
 pub data History { last_year: Detail, updated: Detail?, requested: Detail? }
@@ -102,14 +102,15 @@ pub fn renewal(terms: Terms, policy: Policy) -> Renewed {
   new_factors = factors(terms.new_plan, policy, "", "new")
   updated_factors = factors(terms.new_plan, policy, "new:", "new")
   requested_factors = factors(terms.new_plan, policy, "requested:", "new")
-  at_old_rates = price(terms.old_plan.base, old_factors)
-  at_new_rates = price(terms.new_plan.base, new_factors)
-  updated = price(terms.new_plan.base, updated_factors)
-  full = price(terms.new_plan.base, requested_factors)
+  at_old_rates = raised(terms.old_plan, price(terms.old_plan.base, old_factors))
+  at_new_rates = raised(terms.new_plan, price(terms.new_plan.base, new_factors))
+  updated = raised(terms.new_plan, price(terms.new_plan.base, updated_factors))
+  full = raised(terms.new_plan, price(terms.new_plan.base, requested_factors))
 
   capped = one_year_on(terms, policy.premium, updated)
   size = ((i128(capped) * (full - updated)).abs() + updated - 1) / updated
-  exact = if full > updated { capped + min(size, full - updated) } else { capped - size }
+  room = if terms.new_plan.minimum is some(minimum) { max(capped - minimum, 0) } else { size }
+  exact = if full > updated { capped + min(size, full - updated) } else { capped - min(size, room) }
   if not is_in_range(exact) {
     fail Referred { reason: "the premium would be out of range" }
   }
@@ -163,6 +164,10 @@ fn price(base: Int, all_factors: [Int]) -> Int {
   }
 
   Int(cents)
+}
+
+fn raised(plan: Plan, cents: Int) -> Int {
+  if plan.minimum is some(minimum) and cents < minimum { minimum } else { cents }
 }
 
 fn is_in_range(cents: i128) -> Bool { 1 <= cents <= 999_999_999_99 }

@@ -1,5 +1,5 @@
 // What a price should be: the method of README.md, in exact whole numbers. The vector loops in
-// pricing.stet are proved to give the tables' prices, and rerating.stet to apply the minimum.
+// pricing.stet are proved to give the tables' prices.
 import ./columns { Column, Row }
 import ./money { Factor, Premium, max_premium, one }
 import ./tables { Plan }

@@ -13,8 +13,7 @@ import ./whole_floats {
 part proofs/renewals
 
 // A usual policy has all four prices, and each of its amounts is from -9999.99 to 99999.99. So an
-// amount's text fits in eight bytes, and an F64 holds the product of any two exactly. No minimum
-// premium affects it.
+// amount's text fits in eight bytes, and an F64 holds the product of any two exactly.
 pub const least_usual = -999_999
 pub const most_usual = 9_999_999
 
@@ -59,24 +58,8 @@ pub inline fn Renewals.end_of_usual(self, first: Row) -> RowCount {
 // Leaves a policy to be worked out by itself.
 pub inline fn Renewals.set_aside(edit self, policy: Row) { @usual[policy] = 0 }
 
-// Whether a row's renewal, which took no account of the minimums, is the same with them.
-pub inline fn Renewals.clears(self, row: Row, old_minimum: Int, new_minimum: Int) -> Bool {
-  old_rates = Int(@amount(:old_premium, row)) + @amount(:earlier_caps, row)
-  new_rates = old_rates + @amount(:rates, row)
-  new_details = new_rates + @amount(:details, row)
-  lowest = min(min(new_rates, new_details), Int(@amount(:full_price, row)))
-  is_cut_short = (@amount(:requested, row) < 0) & (@amount(:new_premium, row) < new_minimum)
-  (old_rates >= old_minimum) & (lowest >= new_minimum) & (not is_cut_short)
-}
-
-// Leaves each policy that a minimum affects to be worked out by itself.
-pub simd fn Renewals.set_aside_under(edit self, old_minimum: Int, new_minimum: Int) {
-  for row in 0..batch_size {
-    @usual[row] = if @clears(row, old_minimum, new_minimum) { @usual[row] } else { 0 }
-  }
-}
-
-// What a batch's renewals are worked out from. The prices are those of a `PriceList`.
+// What a batch's renewals are worked out from. The prices are those of a `PriceList`, which
+// haven't been raised to the minimums.
 pub data Inputs {
   size: RowCount,
   premiums: read Column<Premium>,
@@ -85,6 +68,8 @@ pub data Inputs {
   new_rates: read Column<F64>,
   new_details: read Column<F64>,
   full: read Column<F64>,
+  old_minimum: Premium? = none,
+  new_minimum: Premium? = none,
 }
 
 // The limits, and what a premium is multiplied by to get to each of them.
@@ -107,11 +92,16 @@ pub spec fn Inputs.are_whole(self, row: Row) -> Bool {
 pub spec fn Inputs.prices(self, row: Row) -> Prices? {
   if @first_outside[row] != pricing.all_inside { return none }
   Prices {
-    old_rates: try Premium.of(whole(@old_rates[row])),
-    new_rates: try Premium.of(whole(@new_rates[row])),
-    new_details: try Premium.of(whole(@new_details[row])),
-    full: try Premium.of(whole(@full[row])),
+    old_rates: try price_in(@old_rates[row], @old_minimum),
+    new_rates: try price_in(@new_rates[row], @new_minimum),
+    new_details: try price_in(@new_details[row], @new_minimum),
+    full: try price_in(@full[row], @new_minimum),
   }
+}
+
+spec fn price_in(cents: F64, minimum: Premium?) -> Premium? {
+  price = try Premium.of(whole(cents))
+  max(price, minimum else price)
 }
 
 // Whether a row has the amounts of this renewal.
@@ -141,7 +131,7 @@ pub spec fn Renewals.is_small(self, row: Row) -> Bool {
 // Whether a row has the amounts that renewal.stet gives, and they're usual ones.
 pub spec fn Renewals.is_renewed(self, row: Row, inputs: Inputs, limits: Limits) -> Bool {
   inputs.prices(row) is some(prices)
-    and renewal.renew(inputs.premiums[row], prices, limits) is some(it)
+    and renewal.renew(inputs.premiums[row], prices, limits, inputs.new_minimum) is some(it)
     and @has(row, it)
     and @is_small(row)
 }
@@ -188,6 +178,12 @@ pub simd fn Renewals.fill(edit self, inputs: Inputs, limits: Limits) {
   }
 }
 
+// A price that went out of range stays 0.
+inline fn raised(cents: F64, minimum: Premium?) -> F64 {
+  least = F64(minimum else 0)
+  if (cents > 0.0) & (cents < least) { least } else { cents }
+}
+
 inline fn cap(premium: F64, price: F64, steps: Steps) -> F64 {
   ceiling = scale_down(premium, steps.rise)
   floor = -scale_down(-premium, steps.fall)
@@ -201,8 +197,14 @@ const nudge = 0.000_000_05
 
 inline fn with_requests(capped: F64, price: F64, full: F64) -> F64 {
   quotient = capped * full / price
-  raised = if capped > price { capped + (full - price) } else { (quotient - nudge).ceil() }
-  if full > price { raised } else { (quotient + nudge).floor() }
+  higher = if capped > price { capped + (full - price) } else { (quotient - nudge).ceil() }
+  if full > price { higher } else { (quotient + nudge).floor() }
+}
+
+// A discount that leaves less than a cent stays 0, and so makes its policy unusual.
+inline fn stopped(asked: i32, capped: i32, minimum: Premium?) -> i32 {
+  least = i32(min(minimum else 0, most_usual))
+  if asked == 0 { 0 } else { max(asked, min(least, capped)) }
 }
 
 const lanes = 16
@@ -214,22 +216,26 @@ inline fn Renewals.renew(edit self, first: Size, inputs: Inputs, steps: Steps) {
     if @usual[row] != 0 and inputs.are_whole(row) { @is_renewed(row, inputs, steps.limits) }
   }
 
+  old_rates = raise_all(inputs.old_rates[first..first + lanes], inputs.old_minimum)
+  new_rates = raise_all(inputs.new_rates[first..first + lanes], inputs.new_minimum)
+  new_details = raise_all(inputs.new_details[first..first + lanes], inputs.new_minimum)
+  full = raise_all(inputs.full[first..first + lanes], inputs.new_minimum)
   var premiums = [0.0; lanes], capped = [0.0; lanes], asked = [0.0; lanes]
   for k in 0..lanes {
     premiums[k] = F64(inputs.premiums[first + k])
-    capped[k] = cap(premiums[k], inputs.new_details[first + k], steps)
-    asked[k] = with_requests(capped[k], inputs.new_details[first + k], inputs.full[first + k])
+    capped[k] = cap(premiums[k], new_details[k], steps)
+    asked[k] = with_requests(capped[k], new_details[k], full[k])
   }
 
   stages = [
     narrow(premiums),
-    narrow(inputs.old_rates[first..first + lanes]),
-    narrow(inputs.new_rates[first..first + lanes]),
-    narrow(inputs.new_details[first..first + lanes]),
+    narrow(old_rates),
+    narrow(new_rates),
+    narrow(new_details),
     narrow(capped),
-    narrow(asked),
+    stop_all(narrow(asked), narrow(capped), inputs.new_minimum),
   ]
-  full_prices = narrow(inputs.full[first..first + lanes])
+  full_prices = narrow(full)
   @store_all(first, stages, full_prices, inputs.first_outside)
   prove every row in first..first + lanes {
     if @usual[row] != 0 and inputs.are_whole(row) { @is_renewed(row, inputs, steps.limits) }
@@ -237,6 +243,23 @@ inline fn Renewals.renew(edit self, first: Size, inputs: Inputs, steps: Steps) {
     spec k = row - first
     row_is_exact(self, row, inputs, steps, lane_of(stages, k), full_prices[k])
   }
+}
+
+inline fn raise_all(cents: [F64], minimum: Premium?) -> [F64; lanes] {
+  require cents.size == lanes
+  claim every k in 0..lanes { identical(result[k], raised(cents[k], minimum)) }
+
+  var row = [0.0; lanes]
+  for k in 0..lanes { row[k] = raised(cents[k], minimum) }
+  row
+}
+
+inline fn stop_all(asked: [i32; lanes], capped: [i32; lanes], minimum: Premium?) -> [i32; lanes] {
+  claim every k in 0..lanes { result[k] == stopped(asked[k], capped[k], minimum) }
+
+  var row = [i32(0); lanes]
+  for k in 0..lanes { row[k] = stopped(asked[k], capped[k], minimum) }
+  row
 }
 
 spec fn Renewals.keeps_rows_before(self, first: Row, before: Renewals) -> Bool {

@@ -1,9 +1,27 @@
 import sim
 import ./renewal { Prices }
 
+// The old rates' and the new rates'.
+type Minimums = (Premium?, Premium?)
+
 // What the proved functions give, or none if the policy isn't a usual one.
-fn proved_answer(premium: Premium, prices: Prices, limits: Limits) -> (List<Int>, Int)? {
-  it = try renewal.renew(premium, prices, limits)
+fn proved_answer(
+  premium: Premium,
+  tables: Prices,
+  limits: Limits,
+  minimums: Minimums,
+) -> (List<Int>, Int)? {
+  (old_minimum, new_minimum) = minimums
+  prices = Prices {
+    old_rates: max(tables.old_rates, old_minimum else 1),
+    new_rates: max(tables.new_rates, new_minimum else 1),
+    new_details: max(tables.new_details, new_minimum else 1),
+    full: max(tables.full, new_minimum else 1),
+  }
+
+  // A discount that would leave less than a cent isn't usual, even if a minimum stops it.
+  _ = try renewal.renew(premium, prices, limits)
+  it = try renewal.renew(premium, prices, limits, new_minimum)
   amounts: List<Int> = [
     it.old_premium,
     it.new_premium,
@@ -20,7 +38,7 @@ fn proved_answer(premium: Premium, prices: Prices, limits: Limits) -> (List<Int>
   (amounts, limits.years_to_reach(it.new_premium, it.full_price) else never_there)
 }
 
-fn compare(policies: [(Premium, Prices)], limits: Limits) {
+fn compare(policies: [(Premium, Prices)], limits: Limits, minimums: Minimums = (none, none)) {
   var premiums: Column<Premium> = [1; batch_size], cents = [[1.0; batch_size]; 4]
   for row, (premium, prices) in policies {
     premiums[row] = premium
@@ -38,6 +56,8 @@ fn compare(policies: [(Premium, Prices)], limits: Limits) {
     new_rates: cents[1],
     new_details: cents[2],
     full: cents[3],
+    old_minimum: minimums.0,
+    new_minimum: minimums.1,
   }
 
   var batch = Renewals()
@@ -45,7 +65,7 @@ fn compare(policies: [(Premium, Prices)], limits: Limits) {
   expect batch.usual[policies.size..].all(flag => flag == 0)
   for row, (premium, prices) in policies {
     found = (Amount.all.map(which => Int(batch.amount(which, row))), Int(batch.years[row]))
-    expect proved_answer(premium, prices, limits)
+    expect proved_answer(premium, prices, limits, minimums)
       == if batch.usual[row] == 1 { found } else { none }
   }
 }
@@ -77,6 +97,27 @@ test "a policy is usual if its amounts are small enough, and then matches the pr
   })
 
   compare(policies, limits)
+  if policies.first() is some((premium, _)) {
+    compare(policies, limits, (near(premium), near(premium)))
+  }
+}
+
+test "prices and discounts that are at the minimums, or a cent to either side" {
+  limits = Limits { increase: each(0, 1000), decrease: 500 }
+  minimums: Minimums = (each(none, 100_00), each(none, 100_00, 100_01, most_usual + 1))
+  amounts = [50_00, 99_99, 100_00, 100_01, 200_00]
+  for premium in amounts {
+    var policies = List<(Premium, Prices)>()
+    for last_year in amounts {
+      for new_details in amounts {
+        for full in amounts {
+          policies.push((premium, Prices { ..steady(last_year), new_details, full }))
+        }
+      }
+    }
+
+    compare(policies, limits, minimums)
+  }
 }
 
 test "a cap is exact at every remainder, on the largest usual premiums" {

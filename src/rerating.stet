@@ -112,14 +112,11 @@ inline fn Rerater.rerate(self, batch: Batch, edit prices: PriceList, edit renewe
     new_rates: prices.cents[Int(Basis.new_rates)],
     new_details: prices.cents[Int(Basis.new_details)],
     full: prices.cents[Int(Basis.full)],
+    old_minimum: @terms.rates.old_plan.minimum,
+    new_minimum: @terms.rates.new_plan.minimum,
   }
 
   renewed.fill(inputs, @terms.limits)
-  Rates { old_plan, new_plan, .. } = @terms.rates
-  if old_plan.minimum is not none or new_plan.minimum is not none {
-    renewed.set_aside_under(old_plan.minimum else 0, new_plan.minimum else 0)
-  }
-
   if not batch.may_have_referrals() { return }
   for policy in 0..batch.size {
     if not batch.referral(policy).is_empty() { renewed.set_aside(policy) }

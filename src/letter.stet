@@ -4,7 +4,7 @@ import ./book { Batch, Version }
 import ./caps { Limits }
 import ./columns { Row }
 import ./future { Future }
-import ./money { Factor, cents_text, factor_text, percent_text }
+import ./money { Factor, Premium, cents_text, factor_text, percent_text }
 import ./rates { Rates }
 import ./renewal { Renewal }
 import ./rerating { Rerater, Rerating, Terms }
@@ -18,7 +18,7 @@ pub fn letters_for(id: Str, piece: [u8], rerater: Rerater, ahead: Future? = none
     for policy in 0..batch.size {
       if batch.id(policy) != id.bytes { continue }
       body: List<Text> = match rerated.outcome(policy) {
-        :renewed(renewed) => explanation(renewed, Subject.of(rerated, policy))
+        :renewed(renewed) => explanation(renewed, rerated, policy)
           + if ahead is some(later) { looking_ahead(later, rerated, policy) } else { [] }
         :referred(reason) => ["This policy is referred to a person, because {reason}."]
       }
@@ -40,7 +40,8 @@ fn Subject.of(rerated: Rerating, policy: Row) -> Subject {
 
 type Part { label: Text, amount: Int, reasons: List<Text> }
 
-fn explanation(renewed: Renewal, subject: Subject) -> List<Text> {
+fn explanation(renewed: Renewal, rerated: Rerating, policy: Row) -> List<Text> {
+  subject = Subject.of(rerated, policy)
   limits = subject.terms.limits
   price_then = cents_text(renewed.old_premium + renewed.earlier_caps)
   parts = [
@@ -53,7 +54,11 @@ fn explanation(renewed: Renewal, subject: Subject) -> List<Text> {
         ["last year's full price was {price_then}"]
       },
     },
-    Part { label: "Changes in our rates", amount: renewed.rates, reasons: subject.rate_changes() },
+    Part {
+      label: "Changes in our rates",
+      amount: renewed.rates,
+      reasons: subject.rate_changes() + minimum_change(rerated, policy),
+    },
     Part {
       label: "Changes in your details",
       amount: renewed.details,
@@ -81,6 +86,25 @@ fn explanation(renewed: Renewal, subject: Subject) -> List<Text> {
 
   lines
     + [amount_line("New premium", cents_text(renewed.new_premium)), "", outlook(renewed, limits)]
+    + minimum_note(rerated, policy)
+}
+
+fn minimum_change(rerated: Rerating, policy: Row) -> List<Text> {
+  Rates { old_plan, new_plan, .. } = rerated.rerater.terms.rates
+  if old_plan.minimum == new_plan.minimum or not rerated.minimum_raised_last_year(policy) {
+    return []
+  }
+
+  ["minimum premium {minimum_text(old_plan.minimum)} to {minimum_text(new_plan.minimum)}"]
+}
+
+fn minimum_note(rerated: Rerating, policy: Row) -> List<Text> {
+  if not rerated.new_minimum_applied(policy) { return [] }
+  ["Our minimum premium is {minimum_text(rerated.rerater.terms.rates.new_plan.minimum)}."]
+}
+
+fn minimum_text(minimum: Premium?) -> Text {
+  if minimum is some(cents) { cents_text(cents) } else { "none" }
 }
 
 fn amount_line(label: Str, amount: Str) -> Text { label.pad_end(44) + amount.pad_start(14) }

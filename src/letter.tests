@@ -130,6 +130,11 @@ fn printed_cents(line: Str) -> Int {
   (line.words().last() else "").replace(".", "").to_int() else panic("a line ends in its amount")
 }
 
+// The line about the full price is a letter's last, apart from one about the minimum.
+fn outlook_at(lines: [Str]) -> Int {
+  lines.size - if lines[lines.size - 1].starts_with("Our minimum premium is ") { 2 } else { 1 }
+}
+
 test "the printed parts add up, and each has a reason" (seed: u32, style: Style) {
   case = Case(seed, style, 4)
   both =
@@ -148,7 +153,7 @@ test "the printed parts add up, and each has a reason" (seed: u32, style: Style)
       }
     }
 
-    expect printed_cents(lines[lines.size - 3]) == total
+    expect printed_cents(lines[outlook_at(lines) - 2]) == total
   }
 }
 
@@ -245,7 +250,8 @@ test "each letter says what its policy's row says" (seed: u32, style: Style) {
     expect amount_in(letter, "Last year's premium") == old_premium
     expect amount_in(letter, "New premium") == new_premium
     price = "Your full price is {full_price}."
-    expect letter.lines().last() == match years[..] {
+    lines = letter.lines()
+    expect lines[outlook_at(lines)] == match years[..] {
       "0" => "This is your full price."
       "1" => "{price} If nothing else changes, you'll reach it in 1 year."
       "never" => "{price} Under these limits, you'll never reach it."
@@ -258,4 +264,34 @@ test "each row that has the id gets its own letter, in any batch" {
   others = "b,1,1,,north,500,\n".repeat(each(0, 126, 127, 200))
   (first, second) = ("a,480,29,30,north,500,1000\n", "a,400,5,6,south,500,\n")
   expect letter_for(first + others + second) == letter_for(first) + letter_for(second)
+}
+
+// The tables' prices are 100.00 times the size's factor, and the premium can rise by 10%.
+fn lines_about_minimum(row: Str, old_row: Str, new_row: Str) -> List<Text> {
+  text = "table,value,factor\nbase,,100\nsize,0,0.5\nsize,1,1\nsize,2,2\nsize,3,4\n"
+  terms = Terms { rates: samples.rates_from(text + old_row, text + new_row), limits: usual }
+  letter = letters_in("policy,premium,size,new:size,requested:size\n{row}", "a", terms).join("")
+  letter.lines().filter(line => line.contains("minimum")).map(line => "{line.trim()}")
+}
+
+test "a letter only mentions a minimum that made a difference" {
+  (lower, higher) = ("minimum,,55", "minimum,,100")
+  (change, note) = ("minimum premium 55.00 to 100.00", "Our minimum premium is 100.00.")
+  expect lines_about_minimum("a,100,0,,", lower, higher) == [change, note]
+  expect lines_about_minimum("a,100,0,2,", lower, higher) == [change, note]
+  expect lines_about_minimum("a,100,0,,", higher, higher) == [note]
+  expect lines_about_minimum("a,100,0,,", higher, "minimum,,50")
+    == ["minimum premium 100.00 to 50.00"]
+  expect lines_about_minimum(each("a,100,1,0,", "a,100,1,,0", "a,100,1,0,1"), lower, higher)
+    == [note]
+
+  // The price is exactly the minimum, or it's only a cap that holds the premium under it.
+  expect lines_about_minimum(each("a,100,1,,", "a,50,2,,"), lower, higher).is_empty()
+
+  // Half of 200.00 is exactly the minimum, and half of anything less is cut short.
+  expect lines_about_minimum("a,181.82,3,,2", lower, higher).is_empty()
+  expect lines_about_minimum(each("a,181.81,3,,2", "a,50,3,,2"), lower, higher) == [note]
+
+  // This one is referred.
+  expect lines_about_minimum("a,100,0,9,", lower, higher).is_empty()
 }

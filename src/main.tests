@@ -778,6 +778,87 @@ test "a premium that's far under the minimum rises within the limit" with scenar
   })
 }
 
+test "a letter names the minimum if it raised a price or cut a discount short" with scenarios {
+  with_minimums(() => {
+    write_file(
+      "book.csv",
+      """
+        {district_header}
+        A,95.00,farm,,500,1000
+        A,100.00,city,,500,1000
+        A,180.00,city,,500,
+        """,
+    )
+    expect run_command("{usual} --explain A").stdout == """
+      Policy A
+
+      Last year's premium                                  95.00
+        Changes in our rates                               +5.00
+          base price 120.00 to 125.00
+          minimum premium 95.00 to 100.00
+        Changes that you asked for                          0.00
+          deductible 500 to 1000: factor 1 to 0.8
+      New premium                                         100.00
+
+      This is your full price.
+      Our minimum premium is 100.00.
+
+      Policy A
+
+      Last year's premium                                 100.00
+        Left over from earlier years                      +80.00
+          last year's full price was 180.00
+        Changes in our rates                               +7.50
+          base price 120.00 to 125.00
+        Held back by the cap                              -77.50
+          a rise is limited to 10% a year
+        Changes that you asked for                        -10.00
+          deductible 500 to 1000: factor 1 to 0.8
+      New premium                                         100.00
+
+      Your full price is 150.00. If nothing else changes, you'll reach it in 5 years.
+      Our minimum premium is 100.00.
+
+      Policy A
+
+      Last year's premium                                 180.00
+        Changes in our rates                               +7.50
+          base price 120.00 to 125.00
+      New premium                                         187.50
+
+      This is your full price.
+
+      """
+  })
+}
+
+test "a minimum that's dropped is a change in rates, for a policy that it raised" with scenarios {
+  with_minimums(() => {
+    write_file("new.csv", "table,value,factor\nbase,,120.00\n{districts}")
+    write_file("book.csv", "{district_header}\nA,95.00,farm,,500,\nA,120.00,town,,500,\n")
+    expect run_command("{usual} --explain A").stdout == """
+      Policy A
+
+      Last year's premium                                  95.00
+        Changes in our rates                              -23.00
+          minimum premium 95.00 to none
+        Held back by the cap                              +18.25
+          a fall is limited to 5% a year
+      New premium                                          90.25
+
+      Your full price is 72.00. If nothing else changes, you'll reach it in 5 years.
+
+      Policy A
+
+      Last year's premium                                 120.00
+      New premium                                         120.00
+
+      This is your full price.
+
+      """
+  })
+}
+
 test "a second minimum, or a bad one, is refused at its line" with scenarios {
   with_minimums(() => {
     write_file("book.csv", "{district_header}\nG,180.00,city,,500,\n")
@@ -840,6 +921,30 @@ test "later years use the new minimum" with scenarios {
       1,2,0,226.08,240.00,1,15.00,1,1.08
       2,2,0,266.35,280.00,1,13.65,0,0.00
       3,2,0,280.00,280.00,0,0.00,0,0.00
+
+      """
+  })
+}
+
+test "a letter names the minimum before it looks ahead" with scenarios {
+  with_new_minimum(() => {
+    expect run_command("{faster_rises} --explain Z --forecast 2").stdout == """
+      Policy Z
+
+      Last year's premium                                  80.00
+        Changes in our rates                              +20.00
+          minimum premium none to 100.00
+        Changes in your details                             0.00
+          age 2 to 3: factor stays at 0.4
+      New premium                                         100.00
+
+      This is your full price.
+      Our minimum premium is 100.00.
+
+      Looking ahead, at these rates and limits:
+        In 1 year: 125.00 (full price 140.00)
+          age 3 to 4: factor 0.4 to 0.7
+        In 2 years: 140.00 (full price 140.00)
 
       """
   })

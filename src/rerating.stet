@@ -172,6 +172,28 @@ inline fn Rerating.prices_of(self, policy: Row) -> Prices? {
 
 inline fn at_least(minimum: Premium?, price: Premium) -> Premium { max(price, minimum else price) }
 
+// Whether either year's minimum raised a price of last year's details.
+pub fn Rerating.minimum_raised_last_year(self, policy: Row) -> Bool {
+  @is_raised(:old_rates, policy) or @is_raised(:new_rates, policy)
+}
+
+// Whether the new minimum raised any of a policy's prices, or cut its discount short.
+pub fn Rerating.new_minimum_applied(self, policy: Row) -> Bool {
+  minimum = @rerater.terms.rates.new_plan.minimum else return false
+  prices = @prices_of(policy) else return false
+  (premium, limits) = (@batch.premiums[policy], @rerater.terms.limits)
+  @is_raised(:new_rates, policy)
+    or @is_raised(:new_details, policy)
+    or @is_raised(:full, policy)
+    or renewal.renew(premium, prices, limits, minimum) != renewal.renew(premium, prices, limits)
+}
+
+fn Rerating.is_raised(self, basis: Basis, policy: Row) -> Bool {
+  @rerater.pricer.quotes[Int(basis)].plan.minimum is some(minimum)
+    and @prices.price_of(Int(basis), policy) is some(price)
+    and price < minimum
+}
+
 // Why a policy is referred, if it is.
 pub fn Rerating.reason(self, policy: Row) -> Text {
   uncleared = @batch.referral(policy)

@@ -32,6 +32,8 @@ pub data Renewed {
   capped: Int,
   premium: Int,
   years: Int?,
+  is_last_year_raised: Bool,  // by either minimum
+  is_at_minimum: Bool,        // whether the new one raised a price, or cut a discount short
 }
 
 // Returns what the program should print.
@@ -124,6 +126,12 @@ pub fn renewal(terms: Terms, policy: Policy) -> Renewed {
     capped,
     premium,
     years: years(terms, premium, full),
+    is_last_year_raised: at_old_rates > price(terms.old_plan.base, old_factors)
+      or at_new_rates > price(terms.new_plan.base, new_factors),
+    is_at_minimum: at_new_rates > price(terms.new_plan.base, new_factors)
+      or updated > price(terms.new_plan.base, updated_factors)
+      or full > price(terms.new_plan.base, requested_factors)
+      or (full < updated and room < size),
   }
 }
 

@@ -21,16 +21,23 @@ fn explanation(terms: Terms, policy: Policy, it: Renewed) -> Text {
     held_back.push("a fall is limited to {short(terms.max_decrease, 2)}% a year")
   }
 
+  var rates = rate_changes(terms, policy), note = ""
+  [was, now] = [terms.old_plan, terms.new_plan].map(
+    plan => plan.minimum.map(cents => fixed(cents, 2)) else "none"
+  ) else panic("there are two years")
+  if was != now and it.is_last_year_raised { rates.push("minimum premium {was} to {now}") }
+  if it.is_at_minimum { note = "Our minimum premium is {now}.\n" }
+
   updates = detail_changes(terms, policy, "", "new:")
   requests = detail_changes(terms, policy, "new:", "requested:")
   line("Last year's premium", fixed(policy.premium, 2))
     + part("Left over from earlier years", it.at_old_rates - policy.premium, left_over)
-    + part("Changes in our rates", it.at_new_rates - it.at_old_rates, rate_changes(terms, policy))
+    + part("Changes in our rates", it.at_new_rates - it.at_old_rates, rates)
     + part("Changes in your details", it.updated - it.at_new_rates, updates)
     + part("Held back by the cap", it.capped - it.updated, held_back)
     + part("Changes that you asked for", it.premium - it.capped, requests)
     + line("New premium", fixed(it.premium, 2))
-    + "\n{outlook(it)}\n"
+    + "\n{outlook(it)}\n{note}"
 }
 
 fn part(label: Str, cents: Int, reasons: [Text]) -> Text {

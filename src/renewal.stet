@@ -164,3 +164,17 @@ pub proof fn is_rounded_toward_the_request(
 
   claim renew(premium, prices, limits) is some(it) and it.new_premium == asked
 }
+
+// All that the minimum does to a renewal is to stop its discount.
+pub proof fn minimum_stops_the_discount(
+  premium: Premium,
+  prices: Prices,
+  limits: Limits,
+  minimum: Premium?,
+) {
+  spec least = min(minimum else 0, limits.step(premium, prices.new_details))
+  claim if renew(premium, prices, limits) is some(without) {
+    renew(premium, prices, limits, minimum) is some(it)
+      and it.new_premium == max(without.new_premium, least)
+  }
+}

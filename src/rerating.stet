@@ -227,23 +227,48 @@ pub proof fn usual_rows_keep_the_rules(rerated: Rerating, policy: Row) {
     + row.amount(:rates, policy)
     + row.amount(:details, policy)
 
+  // Whether the same percentage off the capped premium would have gone under the minimum.
+  spec minimum = rerated.rerater.terms.rates.new_plan.minimum else 0
+  spec is_cut_short = full_price < price and (due - requested) * full_price < minimum * price
+
   claim paid == rerated.batch.premiums[policy] and row.amount(:change, policy) == due - paid
   claim price + row.amount(:cap, policy) + requested == due
   claim rerated.rerater.terms.limits.allow(paid, due - requested)
   claim min(paid, price) <= due - requested <= max(paid, price)
   claim Int(requested).sign() == (full_price - price).sign()
+    or (is_cut_short and requested == 0 and due <= minimum)
   claim requested <= max(full_price - price, 0)
   claim if price < full_price and price < due - requested {
     requested == full_price - price
+  } else if is_cut_short {
+    due == min(minimum, due - requested)
   } else {
     (due * price - (due - requested) * full_price).abs() < price
   }
 
   spec prices = rerated.rerater.prices_by_hand(rerated.batch, policy) else never
   spec limits = rerated.rerater.terms.limits
-  spec it = renewal.renew(rerated.batch.premiums[policy], prices, limits) else never
+  spec it = renewal.renew(
+    rerated.batch.premiums[policy],
+    prices,
+    limits,
+    rerated.rerater.terms.rates.new_plan.minimum,
+  ) else never
   prove price == prices.new_details and full_price == prices.full and due == it.new_premium
   prove due - requested == limits.step(it.old_premium, prices.new_details)
+}
+
+// Every row and letter has the renewal that `by_hand` gives, so this is about all of them.
+pub proof fn minimum_is_kept(rerater: Rerater, batch: Batch, policy: Row) {
+  spec minimum = rerater.terms.rates.new_plan.minimum else 0
+
+  // My full price is never under the new minimum.
+  claim if rerater.by_hand(batch, policy) is some(it) { it.full_price >= minimum }
+
+  // Nor is my premium, unless the limit on a rise can't get it there. Then it doesn't fall.
+  claim if rerater.by_hand(batch, policy) is some(it) and it.new_premium < minimum {
+    it.old_premium <= it.new_premium and not rerater.terms.limits.allow(it.old_premium, minimum)
+  }
 }
 
 // If a detail is in none of its table's bands, the policy is referred, and gets no usual row.

@@ -73,7 +73,15 @@ proof fn product_is_near(x: F64, a: Int, y: F64, b: Int) {
   claim is_near(x * y, a * b)
 }
 
-// One lane of `Renewals.renew`, if none of its amounts is too large.
+proof fn raising_is_exact(cents: F64, minimum: Premium?) {
+  spec price = narrowed(raised(cents, minimum))
+
+  require is_whole(cents), 1 <= price <= most_usual
+
+  claim raised(cents, minimum) == F64(price) and price_in(cents, minimum) == price
+}
+
+// One lane of `Renewals.renew` before its discount is stopped, if none of its amounts is too large.
 proof fn lane_is_exact(premium: Premium, price: F64, full: F64, prices: Prices, steps: Steps) {
   require premium <= most_usual, prices.new_details <= most_usual, prices.full <= most_usual
   require price == F64(prices.new_details), full == F64(prices.full)
@@ -135,15 +143,18 @@ proof fn row_is_exact(
   full_price: i32,
 ) {
   spec premium = inputs.premiums[row]
-  spec capped = cap(F64(premium), inputs.new_details[row], steps)
+  spec price = raised(inputs.new_details[row], inputs.new_minimum)
+  spec full = raised(inputs.full[row], inputs.new_minimum)
+  spec capped = cap(F64(premium), price, steps)
+  spec asked = narrowed(with_requests(capped, price, full))
 
   require inputs.are_whole(row), inputs.first_outside[row] == pricing.all_inside
   require batch.passes_through(row, stages, full_price)
-  require stages[0] == narrowed(F64(premium)), stages[1] == narrowed(inputs.old_rates[row])
-  require stages[2] == narrowed(inputs.new_rates[row]),
-    stages[3] == narrowed(inputs.new_details[row])
-  require stages[4] == narrowed(capped), full_price == narrowed(inputs.full[row])
-  require stages[5] == narrowed(with_requests(capped, inputs.new_details[row], inputs.full[row]))
+  require stages[0] == narrowed(F64(premium))
+  require stages[1] == narrowed(raised(inputs.old_rates[row], inputs.old_minimum))
+  require stages[2] == narrowed(raised(inputs.new_rates[row], inputs.new_minimum))
+  require stages[3] == narrowed(price), stages[4] == narrowed(capped), full_price == narrowed(full)
+  require stages[5] == stopped(asked, stages[4], inputs.new_minimum)
 
   claim batch.is_renewed(row, inputs, steps.limits)
 
@@ -154,7 +165,12 @@ proof fn row_is_exact(
     full: full_price,
   }
 
-  lane_is_exact(premium, inputs.new_details[row], inputs.full[row], prices, steps)
+  raising_is_exact(inputs.old_rates[row], inputs.old_minimum)
+  raising_is_exact(inputs.new_rates[row], inputs.new_minimum)
+  raising_is_exact(inputs.new_details[row], inputs.new_minimum)
+  raising_is_exact(inputs.full[row], inputs.new_minimum)
+  lane_is_exact(premium, price, full, prices, steps)
+  renewal.minimum_stops_the_discount(premium, prices, steps.limits, inputs.new_minimum)
 }
 
 spec fn Renewals.is_countable(self, row: Row) -> Bool {

@@ -54,6 +54,17 @@ book 1 | rerate /dev/stdin --forecast 30 --ages age 2> summary |
 book 1000 | rerate /dev/stdin --forecast 30 --ages age 2> summary | diff expected_table -
 grep -q '^30,659000,341000,' expected_table
 
+# With a minimum, which raises the south's prices, every block still gets the same answers.
+cp new.csv no_minimum.csv
+echo 'minimum,,450' >> new.csv
+book 1 | rerate /dev/stdin > one 2> summary
+grep -qx 'P0,renewed,400.00,440.00,40.00,50.00,0.00,0.00,-10.00,0.00,450.00,1,' one
+grep -qx 'P70,renewed,470.70,450.00,-20.70,79.30,198.80,0.00,-231.03,-67.77,450.00,0,' one
+awk 'NR == 1 { print; next } { block = block $0 "\n" }
+  END { for (i = 0; i < 5000; i++) printf "%s", block }' one | cksum > expected_raised
+rerate book.csv 2> summary | cksum | diff expected_raised -
+mv no_minimum.csv new.csv
+
 # A mistake on the last line is still reported with its number.
 code=0
 (book 5000; echo 'last,free,1,,n,') | rerate /dev/stdin > /dev/null 2> err || code=$?

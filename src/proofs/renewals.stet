@@ -165,6 +165,7 @@ proof fn row_is_exact(
     full: full_price,
   }
 
+  // Once all four prices are raised, the lane goes on as it would with no minimum.
   raising_is_exact(inputs.old_rates[row], inputs.old_minimum)
   raising_is_exact(inputs.new_rates[row], inputs.new_minimum)
   raising_is_exact(inputs.new_details[row], inputs.new_minimum)

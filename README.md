@@ -44,6 +44,9 @@ during the run.
 (`500`), a range that includes both ends (`10..29`), or an open range (`60..`). A table's rows may
 leave gaps, but may not overlap. Factors have up to four decimal places.
 
+Either file may also have one minimum premium, as in `minimum,,100.00`, anywhere after the header. A
+`minimum` row that has a value is a row of a table with that name.
+
 **The book** is CSV with these columns, in any order, and no others:
 
 | Column | Holds |
@@ -60,7 +63,8 @@ or the header, may have up to 1,000,000 bytes, not counting its line ending.
 
 ## How a premium is worked out
 A price is the base price times a factor from each table, in the order that the file first mentions
-them, rounded half up to the cent after each. The five parts of a change are these steps:
+them, rounded half up to the cent after each. If it's then under its file's minimum, it becomes that
+minimum. The five parts of a change are these steps:
 
 | Part | Goes to |
 |-|-|
@@ -71,14 +75,24 @@ them, rounded half up to the cent after each. The five parts of a change are the
 | `requested` | That amount, moved by the same percentage as the `requested:` changes move the price |
 
 The last step takes a policy's requests together, and never adds more than they add to the price. It's
-rounded in their direction, so a request that moves the price is always worth at least a cent.
+rounded in their direction, so a request that moves the price is worth at least a cent. But a
+discount stops at the new minimum, and `requested` shows what it really saved.
+
+So a renewed policy pays at least the new minimum, unless the limit on a rise can't get it there. Then
+it catches up like any other, and a discount saves nothing in that renewal. With a minimum
+of 100.00 and a limit of 10%, a premium of 50.00 goes to 55.00.
+
+If the files' minimums differ, and either raised a price of last year's details, a letter's last reason
+for the change in rates is like `minimum premium 80.00 to 100.00`, with `none` for a file that has none.
+If the new minimum raised any of the policy's prices or cut its discount short,
+`Our minimum premium is 100.00.` follows the line about the full price.
 
 `full_price` is the price with every change and no cap. `years_to_catch_up` counts the further
 renewals until the premium reaches it if nothing else changes, or is `never`.
 
 A policy is referred, with no price, if last year's details are outside either year's tables, or a
 changed detail is outside its new table. It's also referred if a price after any factor, or the new
-premium, would be outside 0.01 to 999,999,999.99.
+premium, would be outside 0.01 to 999,999,999.99. A minimum doesn't rescue such a price.
 
 A policy with anything under `referred:reason` is referred with that text as its reason, ahead of any
 other. That lasts until a person brings its row up to date and clears the cell.
@@ -104,10 +118,11 @@ For the example, `--forecast 3 --ages building_age` gives:
     2,3,1,1573.28,1704.30,1,135.32,1,4.30
     3,3,1,1630.07,1704.30,1,74.23,0,0.00
 
-Year 0 is this renewal. Each later year renews the next book of the year before, with the new rates as
-both old and new, so a policy that ages out of its table is referred from then on. `premiums` and
-`full_prices` are the totals of renewed policies. `below` counts those that pay less than their full
-price, and `shortfall` is by how much in all. `above` and `excess` are for those that pay more.
+Year 0 is this renewal. Each later year renews the next book of the year before, with the new rates and
+their minimum as both old and new, so a policy that ages out of its table is referred from then on.
+`premiums` and `full_prices` are the totals of renewed policies. `below` counts those that pay less than
+their full price, and `shortfall` is by how much in all. `above` and `excess` are for those that pay
+more.
 
 With `--explain`, `--forecast` instead adds the customer's own years to a renewed policy's letter. Each
 lists the ageing details whose factors change then, and a referral ends the list:
@@ -125,7 +140,7 @@ lists the ageing details whose factors change then, and a referral ends the list
 ## Speed
 Each core takes a piece of the book, and works on 128 policies at a time with one in each lane of a
 vector. The vector loops read the cells, sort them into bands, look up their factors and multiply,
-apply the caps, count the years, and turn the amounts into text.
+apply the minimums and the caps, count the years, and turn the amounts into text.
 
 slow/home_book.sh writes a book of 30 million policies and twelve tables, which is 2.7 GB. On four
 cores of an AMD EPYC with AVX-512, and with the book in the file cache:
@@ -137,7 +152,7 @@ cores of an AMD EPYC with AVX-512, and with the book in the file cache:
 | Saved with `--out`, on a fast disk | 0.55 s | 12 MB |
 
 Those times are from before the loops were proved. On an Intel Xeon, the changes for the proofs cost
-about 2%, or a fifth with limits of 0.01%.
+about 2%, or a fifth with limits of 0.01%. A minimum premium adds about 5% if it raises every price.
 
 Some books cost more:
 - A batch of rows with a quote, a blank line or mixed line endings takes about seven times as long.
@@ -153,10 +168,13 @@ four times with limits of 0.01%.
 ## What's proved, and what's tested
 ### Proved
 **Every row,** whether it comes from the vector loops or is worked out by itself. This starts from the
-tables, the limits, and a batch's premiums and details as they were read. It ends at the batch's text.
+tables, their minimums, the limits, and a batch's premiums and details as they were read. It ends at the
+batch's text.
 - Each policy of a batch gets one row, in order, and each amount is spelled right and in its column.
-- Each price is the one that you'd get by hand from the tables, to the cent. Each detail gets the
-  factor of the one band that holds it.
+- Each price is the one that you'd get by hand from the tables, to the cent, raised to its own
+  file's minimum if it's under that. Each detail gets the factor of the one band that holds it.
+- A full price is never under the new minimum. Nor is a new premium, unless the limit on a rise can't
+  get it there, and then it doesn't fall.
 - A policy is referred, with no price, if its referral is uncleared, a detail is in no band or an
   amount is out of range. No other policy is. An uncleared referral's text is its reason.
 - A change to a detail that the new rates have no table for affects no price.
@@ -167,10 +185,12 @@ tables, the limits, and a batch's premiums and details as they were read. It end
   it by more than they raise the price.
 - They move it by the same percentage, to within a cent. But if a cap is holding it above its price,
   requests that raise the price cost exactly what they add to it.
+- The one exception to those two is a discount that would go under the new minimum. It stops exactly
+  there, or saves nothing if the capped premium is already at or under it.
 - The years to catch up are exact, and `never` means never.
 
 **For a letter,** working out one policy by itself gives the same renewal or referral as its row has.
-Putting that into words is only tested.
+Putting that into words is only tested, and so is when it mentions a minimum.
 
 **The next book's rows,** from a batch as it was read. Which columns there are, and what each of them
 is for, is only tested. So is that the rows read back as they were written.

@@ -167,66 +167,71 @@ four times with limits of 0.01%.
 
 ## What's proved, and what's tested
 ### Proved
-**Every row,** whether it comes from the vector loops or is worked out by itself. This starts from the
-tables, their minimums, the limits, and a batch's premiums and details as they were read. It ends at the
-batch's text.
-- Each policy of a batch gets one row, in order, and each amount is spelled right and in its column.
-- Each price is the one that you'd get by hand from the tables, to the cent, raised to its own
-  file's minimum if it's under that. Each detail gets the factor of the one band that holds it.
-- A full price is never under the new minimum. Nor is a new premium, unless the limit on a rise can't
-  get it there, and then it doesn't fall.
-- A policy is referred, with no price, if its referral is uncleared, a detail is in no band or an
-  amount is out of range. No other policy is. An uncleared referral's text is its reason.
+The program works through a book in batches of up to 128 policies. The proofs are about one batch, and
+take the rates, the limits and the policies as they were read. They don't rule out a crash, or a run that
+never ends.
+
+**The rows.** Here a price is one that has already been raised to its minimum, and a policy's requests
+are taken together.
+- Each policy gets one row, in order, with each amount written correctly and in its column.
+- Each price is the one that you'd get by hand from the tables and their minimum, to the cent.
 - A change to a detail that the new rates have no table for affects no price.
+- A policy is referred, with no price, if a detail that it's priced on is outside its table, an amount is
+  out of range, or an earlier referral is uncleared. No other policy is. An uncleared referral keeps its
+  reason.
 - The five parts add up exactly to the change in the premium.
-- Apart from requests, a premium stays within the limits, only moves toward its price without them,
-  and is held back no more than the limits need.
-- Whatever the limits, requests move the premium the same way as they move the price, and never raise
-  it by more than they raise the price.
-- They move it by the same percentage, to within a cent. But if a cap is holding it above its price,
-  requests that raise the price cost exactly what they add to it.
-- The one exception to those two is a discount that would go under the new minimum. It stops exactly
-  there, or saves nothing if the capped premium is already at or under it.
-- The years to catch up are exact, and `never` means never.
+- A full price is never under the new minimum. A new premium is under it only if the limit on a rise
+  can't get it there, and then it's no lower than the old premium.
+- Before requests, a premium moves toward its price as far as the limits allow, and no further.
+- Requests that raise the price raise the premium, whatever the limits. They cost the same percentage,
+  to within a cent, or what they add to the price if that's less.
+- Requests that lower the price lower the premium by the same percentage, to within a cent, but stop
+  exactly at the new minimum. They save nothing if the capped premium is already at or under it.
+- Requests that don't move the price don't move the premium. So a discount saves nothing if the price is
+  already at the minimum, even when the premium is well above it.
+- If the full price and the limits stay as they are, the years to catch up are exact, and `never` means
+  never.
 
-**For a letter,** working out one policy by itself gives the same renewal or referral as its row has.
-Putting that into words is only tested, and so is when it mentions a minimum.
+**A letter** starts from the same amounts, or the same referral, as its policy's row.
 
-**The next book's rows,** from a batch as it was read. Which columns there are, and what each of them
-is for, is only tested. So is that the rows read back as they were written.
-- Each policy of a batch gets one row, in order. If it's renewed, that has the premium that it would
-  get by hand and its details after their changes. Otherwise it has its old cells and its reason.
+**The next book**
+- Each policy gets one row, in order. A renewed policy has its new premium, and its details after their
+  changes. A referred one has its old cells and its reason.
 - An ageing number of any size goes up by exactly one, and a name doesn't age.
 - A batch is refused if one of its rows would be over 1,000,000 bytes, and not otherwise.
 
-**A forecast's year** counts each policy of a batch once, and a referral adds to no amount. Its
-premiums and shortfall, less its excess, come to its full prices. That those are the right totals, and
-the ones that renewing the next books gives, is only tested.
-
-**The fast reader** gives a premium, a number or a name the value that the slow reader gives the same
-text. That's proved of one column at a time, between the places where it takes each cell to start and
-end. Finding those places, and reading each column with its own table's names, is only tested.
+**A forecast's year** counts each policy that it's given once, and a referral adds to no amount. Its
+premiums and shortfall, less its excess, come to its full prices.
 
 **A table** never has over sixteen rows, or two that overlap.
 
-The proofs are about runs that finish. They don't rule out a panic or a loop that never ends.
+**Reading a cell.** A fast reader takes ordinary rows, and a slow one takes the rest. Given
+the same cell, they read the same premium, number or name.
+
 src/quotes.stet says what a price should be, and src/row_text.stet what a row should be. The claim
 that joins them is on `Rows.add_batch`, in src/report.stet.
 
 ### Checked as it runs
-A vector loop's count of years has to fit in five digits, and an id can't end before it starts.
+The fast way of writing rows stops the program if a wait is 100,000 years or more, or if an id ends before
+it starts. No input is known to cause either.
 
 ### Only tested
-- Reading the options, the rates files and the book's header, and the slow reader itself.
-- Cutting the book into pieces, batches and cells, and putting the pieces' rows back in order. So
-  that no policy is dropped from a whole book is only tested, and so is noticing that it changed.
-- The limit on a row's size, and that a damaged book is refused without reading on. The memory that
-  this takes is only measured by hand: about 11 MB for an unclosed quote in a book of 880 MB.
-- Which column each detail and referral comes from, and filling in a change that was left blank.
-- That the fast reader leaves any id that needs quotes to the slow one.
-- The header of the output, the words of a referral's reason, the letters, the summary and the
-  forecast's text.
-- Saving with `--out`, which is tested against signals, kills, power cuts and failing disks.
+- **Reading:** the options, the rates files with their minimums, the book's header, and the slow reader.
+  Also finding where each cell starts and ends, matching columns to tables, filling in a change that was
+  left blank, and leaving an id that needs quotes to the slow reader.
+- **That no policy is dropped from a whole book.** That takes cutting it into batches, putting their rows
+  back in order, and noticing if it changed during the run.
+- **Damaged books:** the limit on a row's size, and that a damaged book is refused without reading on.
+  The memory that this takes is only measured by hand: about 11 MB for an unclosed quote in 880 MB.
+- **All that a letter says,** including its amounts as they're printed, that it lists every change, when
+  it mentions a minimum, and its later years.
+- **The next book's columns:** which there are, which details age, and that its rows read back as they
+  were written.
+- **That a forecast's totals are right:** that every policy reaches every year, that later years use the
+  new rates and their minimum, and that renewing the next books in turn gives the same totals.
+- **Other text:** the header of the output, the words of a referral's reason, the summary, and the
+  forecast's table as it's printed.
+- **Saving with `--out`,** which is tested against signals, kills, power cuts and failing disks.
 
 The rows, the summary, the letters, the next book and the forecast are compared byte for byte with those
 of a plain version, in test/plain.stet, test/plain_letter.stet and test/plain_later.stet. That's done on

@@ -40,3 +40,64 @@ NOTES.md or README.md allows each of these, but it could hurt someone. The first
    `2`, the policy is renewed at 2.20 with exit code 0. A book cut between rows just loses the rest.
    Should a last line with no line ending be refused?
 6. **A row that's in the book twice is renewed twice,** and counts twice in the summary, with no warning.
+
+## 2027-01-09, of ae99929: two small bugs
+Neither gives a wrong price or loses data. This review looked where the one above didn't.
+
+### Bugs, worst first
+1. **Ctrl-C during a slow forecast takes 5 seconds, and leaves the hidden file.**
+
+       printf 'table,value,factor\nbase,,1000\n' > rates.csv
+       (echo policy,premium; seq -f 'P%g,100.00' 100000) > book.csv
+       timeout -s INT 0.2 rerate book.csv --old rates.csv --new rates.csv \
+         --max-increase 0.01 --max-decrease 0.01 --forecast 30 --out r.csv
+
+   - **Right:** it ends promptly and removes its `.saving~` file. NOTES.md lets that stay only after
+     SIGKILL, a second Ctrl-C or a slow disk, and this has none of them.
+   - **Seen:** it ran on for over 5 seconds, printed "stopped: the grace period after a signal ran out"
+     with 25 lines of stack traces, and left an empty `.r.csv.….saving~`. SIGTERM and SIGHUP do the same.
+     `r.csv` was unchanged, and the next whole run to it removed the hidden file.
+   - **How far it goes:** it took limits of 0.01%, which someone who means 1% could type, and premiums
+     far from their price. One such policy in thirty is enough. With a price of 900,000,000.00, plain
+     rows and `--next-book` do it too. With limits of 0.02%, or premiums of 300.00, it ended cleanly in
+     2 seconds, so a slower machine may fail there as well. Left alone, a million such policies take
+     44 s on four cores, against 0.9 s with limits of 10% and 5%.
+2. **A header with a line break in a quoted name is refused, for a mistake that it doesn't have.** A
+   spreadsheet writes that for a heading on two lines.
+
+       printf 'table,value,factor\nbase,,100\n"roof\nage",0..,1\n' > rates.csv
+       printf 'policy,premium,"roof\nage"\nA,100,1\n' > book.csv
+       rerate book.csv --old rates.csv --new rates.csv --max-increase 10 --max-decrease 5
+
+   - **Right:** A is renewed at 100.00, as it is with a space in the name. The book is valid CSV, the
+     rates file is accepted, and NOTES.md's rule on tables' names doesn't forbid this one.
+   - **Seen:** exit code 1, with `book.csv, line 1: a quote isn't closed`. The quote is closed.
+
+### What else was tried
+All of it went through the built program, and showed no other bug.
+- **Whole letters, summaries and the lines of mistakes,** against a new Python model, on 2,000 random
+  books. About 390,000 letters matched byte for byte, with their reasons and later years. So did the
+  summary in all three modes. Each of about 8,000 bad rows was reported at its own line. The books came
+  from files and pipes, on 1 to 9 cores, with odd names and ids that look like rows.
+- **Where two pieces meet:** rows of 1,000,000 bytes and one more, and over a megabyte of blank lines,
+  at ten offsets around the edge.
+- **The surroundings:** closed standard streams, `--out` as a stream, a hard link or an odd or very long
+  name, a reader that stalls for 40 s (under 9 MB of memory), and a writer that stalls for 70 s. Under
+  valgrind, which has no AVX-512, rows, next books and forecasts were the same.
+- **The wrong file:** a book as the rates, rows as the book, two books joined, and UTF-16 were all refused.
+
+### For the owner to decide
+These go on from the six above. Each has exit code 0 and no warning.
+
+7. **Forgetting `--ages` for one year leaves ages a year behind for good.** Take example/new.csv as both
+   years' rates, limits of 10% and 5%, and a policy at 566.50 whose `building_age` goes from 28 to 29
+   (center, deductible 500). Without `--ages`, `--next-book` leaves `new:building_age` blank, and the
+   next renewal is 566.50 instead of 623.15. Should the summary say which tables were aged?
+8. **Two stray quotes can swallow the policies between them.** If row A's `referred:reason` is typed as
+   `"check roof` and row C's as `gap is 5"`, that's one valid cell. B and C become part of A's reason,
+   and get no rows and no place in the summary. Should a reason be refused if it has a line break?
+9. **A mistyped premium is explained to the customer as an earlier cap.** With the example's rates and
+   5.50 for H-101's 550.00, the letter has "Left over from earlier years +544.50", a new premium of 6.05,
+   and 48 years to catch up. Should a premium that far from last year's price be referred?
+10. **Only the last of a repeated option counts.** `--explain H-101 --explain H-102` writes just H-102's
+    letter, and a second `--max-increase` replaces the first. Should a repeat be refused?

@@ -225,6 +225,73 @@ test "a mistake names its file and line, and leaves the last result alone" with 
   })
 }
 
+const flat_rates = "table,value,factor\nbase,,200.00\n"
+
+fn with_rates(old_rates: Str, new_rates: Str, scene: fn()) {
+  with_tool(() => {
+    write_file("old.csv", old_rates)
+    write_file("new.csv", new_rates)
+    scene()
+  })
+}
+
+test "two stray quotes are refused at the first" with scenarios {
+  with_rates(flat_rates, flat_rates, () => {
+    write_file(
+      "book.csv",
+      """
+        policy,premium,referred:reason
+        A,200.00,"check roof
+        B,200.00,
+        C,200.00,gap is 5"
+        D,200.00,
+
+        """,
+    )
+    expect run_command("{usual} --out r.csv") == refusal(1, "book.csv, line 2: {samples.unclosed}")
+
+    write_file("book.csv", "policy,premium\r\nA,200.00\r\n\"B,200.00\r\nC,200.00\r\nD\",200.00\r\n")
+    expect run_command("{usual} --forecast 2 --out r.csv")
+      == refusal(1, "book.csv, line 3: {samples.unclosed}")
+    expect read_file("r.csv") is none
+  })
+}
+
+test "a heading on two lines is refused, in the rates and in the book" with scenarios {
+  with_rates(flat_rates, flat_rates, () => {
+    write_file("book.csv", "policy,premium,\"roof\nage\"\nA,100,1\n")
+    expect run_command(usual) == refusal(1, "book.csv, line 1: {samples.unclosed}")
+
+    for file in ["new.csv", "old.csv"] {
+      write_file(file, "{flat_rates}\"roof\nage\",0..,1\n")
+      expect run_command(usual) == refusal(1, "{file}, line 3: {samples.unclosed}")
+    }
+  })
+}
+
+test "quoted commas, doubled quotes and CR LF endings are read" with scenarios {
+  text = "{flat_rates}age,0..9,1\nage,10..,1.2\ntenure,1..,1"
+  lines = [
+    "policy,premium,age,tenure,referred:reason",
+    `"A,1",200.00,4,1,`,
+    "",
+    `B,190.00,9,2,"gap is 5"", see file"`,
+    `"C""3",150.00,9,2,`,
+  ]
+  with_rates(text, text, () => {
+    write_file("book.csv", lines.join("\r\n"))
+    result = run_command("{usual} --next-book --ages age --ages tenure")
+    expect result.exit_code == 0 and result.stderr.starts_with("2 renewed, 1 referred\n")
+    expect result.stdout == """
+      policy,premium,age,tenure,referred:reason,new:age,new:tenure
+      "A,1",200.00,4,1,,5,2
+      B,190.00,9,2,"gap is 5"", see file",,
+      "C""3",165.00,9,2,,10,3
+
+      """
+  })
+}
+
 test "an amount with three decimal places is told how many it may have" with scenarios {
   with_tool(() => {
     write_file("old.csv", "table,value,factor\nbase,,500.00\n")

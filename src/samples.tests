@@ -33,6 +33,8 @@ pub const header = "policy,premium,age,new:age,zone,deductible,requested:deducti
 pub const too_long =
   "this row is too long, at over 1,000,000 bytes, so it may have an unclosed quote"
 
+pub const unclosed = "a quote isn't closed on this line, and a cell can't have a line break"
+
 pub fn rates_from(old_text: Str = old_rates, new_text: Str = new_rates) -> Rates {
   var names = Names.new()
   old_plan = rates.parse_plan(old_text, edit names)

@@ -3,6 +3,7 @@ import csv
 import server/scenarios {
   CommandResult, check_all_or_nothing, main_host, read_file, run_command, start_command, write_file,
 }
+import sim
 import unix
 import /test/cases { Case, Style }
 import /test/plain
@@ -266,6 +267,88 @@ test "a heading on two lines is refused, in the rates and in the book" with scen
       write_file(file, "{flat_rates}\"roof\nage\",0..,1\n")
       expect run_command(usual) == refusal(1, "{file}, line 3: {samples.unclosed}")
     }
+  })
+}
+
+// What a line of the book may be, and the message if it's refused.
+table Line      | text: Str               | refused_as: Str {
+  bare          | "a,200,"                | ""
+  blank         | ""                      | ""
+  quoted        | `"a,""1",200,"x"""`     | ""
+  opens_id      | `"a,200,`               | samples.unclosed
+  opens_reason  | `a,200,"check roof`     | samples.unclosed
+  opens_again   | `"a",200,"gap is 5""`   | samples.unclosed
+  quoted_cr     | "a,200,\"check\rroof\"" | samples.unclosed
+  closes_id     | `a",200,`               | "an unquoted cell contains a quote"
+  closes_reason | `a,200,gap is 5"`       | "an unquoted cell contains a quote"
+  bare_cr       | "a,200,\ra,200,"        | "a CR isn't followed by an LF"
+}
+
+// How many lines come after each drawn one. The longest gap puts the next in another piece.
+table Gap  | lines: Size {
+  adjacent | 0
+  near     | 1
+  batch    | 127
+  piece    | 300
+}
+
+table Output | option: Str {
+  rows       | ""
+  next_book  | "--next-book"
+  forecast   | "--forecast 1"
+  letters    | "--explain other"
+}
+
+type FewLines = List<Line> where it.size <= 4
+
+test "each line that isn't blank is one policy, or else the first bad one is reported" (
+  drawn: FewLines,
+  gap: Gap,
+  has_crlf: Bool,
+  kind: Output,
+) with scenarios {
+  filler = List<Text>.filled(gap.lines, "other,200,{"x".repeat(1000)}")
+  lines = drawn.flat_map(line => [Text(line.text)] + filler) + ["other,200,"]
+  text = (["policy,premium,referred:reason"] + lines).join(if has_crlf { "\r\n" } else { "\n" })
+  with_rates(flat_rates, flat_rates, () => {
+    write_file("book.csv", text)
+    result = run_command("{usual} {kind.option}")
+    if drawn.find_where(line => line.refused_as != "") is some(at) {
+      message = "book.csv, line {2 + at * (1 + gap.lines)}: {drawn[at].refused_as}"
+      expect result.exit_code == 1 and result.stderr == "rerate: {message}\n"
+      return
+    }
+
+    expect result.exit_code == 0
+    if kind is :letters {
+      expect result.stdout.count("Policy other\n") == lines.count(line => line.starts_with("other"))
+      return
+    }
+
+    policies = lines.count(line => line != "")
+    expect result.stderr.lines()[0].words().filter_map(word => word.to_int()).sum() == policies
+    if kind is not :forecast { expect result.stdout.lines().size == 1 + policies }
+  })
+}
+
+test "a line break in any quoted cell of any file is refused at its line" (
+  place: u16,
+  is_closed: Bool,
+) with scenarios {
+  (name, text) = each(
+    ("old.csv", samples.old_rates),
+    ("new.csv", samples.new_rates),
+    ("book.csv", "{samples.header}\na,400.00,5,6,south,500,\nb,480.00,29,30,north,500,1000"),
+  )
+  var rows = csv.rows(text, ',')
+  line = place % rows.size
+  edit cell = rows[line][place / rows.size % rows[0].size]
+  cell.insert(Sim.below(cell.size + 1), each("\n", "\r\n", "\r"))
+  cell = "\"{cell}{if is_closed { "\"" } else { "" }}"
+  with_tool(() => {
+    write_file(name, rows.map(row => row.join(",")).join("\n"))
+    expect run_command("{usual} --out out.csv")
+      == refusal(1, "{name}, line {line + 1}: {samples.unclosed}")
   })
 }
 

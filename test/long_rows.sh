@@ -1,9 +1,10 @@
 #!/bin/sh
-# Tries the limit on a row's size with the built program, from files and pipes.
+# Tries rows that are too long, or that run over a line, with the built program, from files and pipes.
 set -eu
 
 printf 'table,value,factor\nbase,,100\n' > rates.csv
 too_long='this row is too long, at over 1,000,000 bytes, so it may have an unclosed quote'
+unclosed="a quote isn't closed on this line, and a cell can't have a line break"
 lone_cr="a CR isn't followed by an LF"
 
 rerate() {
@@ -32,7 +33,16 @@ expect_early_refusal() {
 rows() { yes 'a,100' | head -n 10000000; }
 
 { printf 'policy,premium\na,100\n"'; rows; } > book.csv
-expect_early_refusal "line 3: $too_long"
+expect_early_refusal "line 3: $unclosed"
+
+# The second quote is on the next line, in the next batch, or in a later piece.
+for gap in 0 200 50000 100000; do
+  { printf 'policy,premium\na,100\n"b,100\n'; rows | head -n $gap; echo 'c",100'; rows; } > book.csv
+  expect_early_refusal "line 3: $unclosed"
+done
+
+{ printf 'policy,"pre\nmium"\n'; rows; } > book.csv
+expect_early_refusal "line 1: $unclosed"
 
 { echo 'policy,premium'; rows; } | tr '\n' '\r' > book.csv
 expect_early_refusal "line 1: $lone_cr"

@@ -26,6 +26,8 @@
 12. While my referral is uncleared, I get no price.
 13. My full price is never under the new minimum.
 14. With no minimum in either rates file, a minimum plays no part in any answer.
+15. If a run succeeds, every line of my book, except the header and blank lines, counts as exactly one
+    policy.
 
 ## Other rules
 - The book says who asked for a change. A `requested:` column is never capped, and a `new:` column is
@@ -44,8 +46,10 @@
   were already printed stay printed, so without `--out`, only the exit code shows that it's incomplete.
 - A book that's written to during a run fails it, with exit code 2. That goes by the file's size and
   time, so a writer that pauses for the whole run is missed, and so is a pipe that ends early.
-- A row that's too long is reported at the line where it starts. But if its first 1,000,000 bytes have
-  a CR alone, a misplaced quote or bytes that aren't UTF-8, that's reported instead.
+- A line that's too long is reported as that, even if it has an unclosed quote. But if its first
+  1,000,000 bytes have a CR alone, a misplaced quote or bytes that aren't UTF-8, that's reported instead.
+- A CR between quotes gets the message for an unclosed quote. A quote in the middle of an unquoted cell
+  opens nothing, and has its own message.
 - If a book has several mistakes close together, any of them may be the one that's reported.
 - A byte-order mark is dropped from before the header and the first row, and doesn't count toward
   their size. Elsewhere it's part of a cell.

@@ -61,6 +61,10 @@ Either file may also have one minimum premium, as in `minimum,,100.00`, anywhere
 A blank change means that there's none. If a detail has both changes, the request comes last. A row,
 or the header, may have up to 1,000,000 bytes, not counting its line ending.
 
+**In both kinds of file,** each row is one line, which ends in LF or CR LF. A quoted cell may have commas
+and doubled quotes, but no cell may have a CR or an LF in it. So a quote that isn't closed on its own
+line stops the run, with exit code 1.
+
 ## How a premium is worked out
 A price is the base price times a factor from each table, in the order that the file first mentions
 them, rounded half up to the cent after each. If it's then under its file's minimum, it becomes that

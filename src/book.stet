@@ -40,7 +40,7 @@ type Holds = ids | premiums | referrals | details(Form)
 
 pub fn Layout.from_header(line: [u8], rates: Rates) -> Layout {
   if line.size > cells.max_row_size { fail cells.mistake_in_long_row(line) }
-  rows = csv.rows(mistake.as_text(line), ',') catch csv.ParseError(e) { fail mistake.in_csv(e) }
+  rows = csv.rows(mistake.csv_text(line), ',') catch csv.ParseError(e) { fail mistake.in_csv(e) }
   Layout.of(rows.first() else fail in_header("expected a header"), rates)
 }
 
@@ -161,7 +161,7 @@ fn Batch.read_unquoted(edit self, piece: [u8], names: Names) -> Size? {
 }
 
 fn Batch.read_any(edit self, piece: [u8], names: Names) -> Size {
-  rows = cells.first_rows(piece, batch_size)
+  rows = cells.first_lines(piece, batch_size)
   found = cells.split(rows, @layout.holds.size)
   for row, line in found.lines {
     if found.cell(row, @layout.id).is_empty() {
@@ -198,7 +198,7 @@ simd fn Batch.fill_in_changes(edit self) {
 
 fn Batch.first_line(self) -> Int { 1 + @before.count(byte => byte == '\n') }
 
-// Returns the line of the piece that a policy starts on. It's slow, so it's only for a mistake.
+// Returns the line of the piece that a policy is on. It's slow, so it's only for a mistake.
 pub fn Batch.line(self, policy: Row) -> Int {
   @first_line() + if @other_cells is some(found) { found.lines[policy] - 1 } else { policy }
 }

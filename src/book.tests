@@ -59,7 +59,7 @@ test "every row is in one batch, whatever is at a batch's edge" {
   both = samples.rates_from()
   layout = Layout.from_header(samples.header, both)
   (written, id) =
-    each(("b", "b"), ("\n\nb", "b"), ("\"\nb\n\"", "\nb\n"), ("\u{feff}b", "\u{feff}b"))
+    each(("b", "b"), ("\n\nb", "b"), ("\"\"\"b,\"", "\"b,"), ("\u{feff}b", "\u{feff}b"))
   before = each(batch_size - 2..=batch_size + 1)
   rest = ",500,1,,north,500,\n"
   var ids = List<Text>()

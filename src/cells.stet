@@ -1,9 +1,9 @@
-// Finds the cells in any CSV whose rows all have the same number of them. The usual rows are read
-// much faster by unquoted.stet.
+// Finds the cells in any CSV whose rows are one line each, and all have the same number of them.
+// The usual rows are read much faster by unquoted.stet.
 import csv
 import ./mistake { Mistake }
 
-// In bytes, apart from its line ending. Without a limit, a quote that's never closed would have the
+// In bytes, apart from its line ending. Without a limit, a line that never ends would have the
 // rest of the book read into memory.
 pub const max_row_size = 1_000_000
 
@@ -17,7 +17,7 @@ pub type Cells {
   text: List<u8>,      // the cells, without quotes, and with one byte after each
   starts: List<Size>,  // where each cell starts, and then where the next one would
   width: Size,
-  pub readonly lines: List<Size>,  // the line of the piece that each row starts on
+  pub readonly lines: List<Size>,  // the line of the piece that each row is on
 }
 
 pub inline fn Cells.row_count(self) -> Size { @lines.size }
@@ -38,14 +38,11 @@ pub inline fn Cells.cell(self, row: Size, column: Size) -> [u8] {
   @text[@starts[at]..@starts[at + 1] - 1]
 }
 
-// Returns the first `count` rows, or all of them. A blank line counts as a row.
-pub fn first_rows(piece: [u8], count: Size) -> [u8] {
-  var end: Size = 0, rows = 0, quotes = 0
-  while end < piece.size and rows < count {
-    line = piece[end..].cut('\n').0
-    if line.has('"') { quotes += line.count(byte => byte == '"') }
-    rows += Int(quotes % 2 == 0)
-    end = min(end + line.size + 1, piece.size)
+// Returns the first `count` lines, or all of them.
+pub fn first_lines(piece: [u8], count: Size) -> [u8] {
+  var end: Size = 0
+  for _ in 0..count {
+    end = min(end + piece[end..].find_or_end('\n') + 1, piece.size)
   }
 
   piece[..end]
@@ -56,7 +53,7 @@ pub fn split(piece: [u8], width: Size) -> Cells {
   end = find_long_row(piece) else piece.size
 
   // A blank line 0 keeps the reader from dropping a byte-order mark, which here is part of a cell.
-  text = "\n{mistake.as_text(piece[..end])}"
+  text = "\n{mistake.csv_text(piece[..end])}"
   var reader = csv.reader(text, ',')
   while reader.next() catch error { fail mistake.in_csv(error).counted_from(0) } {
     line = reader.line - 1
@@ -86,7 +83,7 @@ pub fn split(piece: [u8], width: Size) -> Cells {
 fn find_long_row(piece: [u8]) -> Size? {
   var start: Size = 0
   while piece.size - start > max_row_size {
-    row = first_rows(piece[start..], 1)
+    row = first_lines(piece[start..], 1)
     if (row.strip_suffix("\r\n") else row.strip_suffix("\n") else row).size > max_row_size {
       return start
     }
@@ -97,13 +94,14 @@ fn find_long_row(piece: [u8]) -> Size? {
   none
 }
 
-// A stray quote or a CR alone can be why a row doesn't end, so a mistake within the limit comes
-// first. The bytes past it aren't looked at, since they may not all have been read.
+// A CR alone can be why a row doesn't end, so a mistake within the limit comes first. The bytes
+// past it aren't looked at, since they may not all have been read, and they may close a quote.
 pub fn mistake_in_long_row(row: [u8]) -> Mistake {
-  text = mistake.as_text(row[..max_row_size].trim_partial_char()) catch found { return found }
+  within = row[..max_row_size].trim_partial_char()
+  text = mistake.csv_text(within) catch found { return found }
   var reader = csv.reader_with_blank_lines(text, ',')
   _ = reader.next() catch error {
-    if error.kind is not :unclosed_quote { return mistake.in_csv(error) }
+    if error.kind is not :unclosed_quote or text.size < within.size { return mistake.in_csv(error) }
   }
 
   limit = max_row_size.with_commas()

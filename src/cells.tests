@@ -10,9 +10,9 @@ test "either line ending, and none after the last row" {
 }
 
 test "quotes and blank lines" {
-  cells = split("\"a,\n\"\"b\",1\n\nc,2\n", 2)
-  expect cells.rows(2) == [["a,\n\"b", "1"], ["c", "2"]]
-  expect cells.lines == [1, 4]
+  cells = split("\"a,\"\"b\",1\n\nc,2\n", 2)
+  expect cells.rows(2) == [["a,\"b", "1"], ["c", "2"]]
+  expect cells.lines == [1, 3]
 }
 
 test "a malformed row is reported with its line" {
@@ -33,9 +33,18 @@ test "a row that's too long is reported by any mistake that's within the limit" 
     ("{filler}x\rx", samples.too_long),
     ("{filler}\"x", "an unquoted cell contains a quote"),
     ("{filler}x\"x", samples.too_long),
-    ("\"\r{filler}", samples.too_long),
+    ("\"{filler[1..]}\rx\"", samples.unclosed),
+    ("\"{filler}\rx\"", samples.too_long),
+    ("\"\r{filler}", samples.unclosed),
+    ("\"x{filler}", samples.too_long),
   )
   expect mistake_in("a,1\n\n{row},2\n") == Mistake { line: 3, message }
+}
+
+test "an unclosed quote is reported, whatever comes after its line" {
+  after = each("", "c\",3\n", "\"c\",3\n", "c\n", "x".repeat(max_row_size + 1))
+  piece = concat(["a,1\n\"b,2\n", after, [each(u8('c'), 0xff)]])
+  expect mistake_in(piece) == Mistake { line: 2, message: samples.unclosed }
 }
 
 test "a stray quote is reported, and not the long row that it seems to leave" {

@@ -170,9 +170,9 @@ test "a policy with an uncleared referral gets no price in its row, letter or to
     with scenarios {
   header = "referred:reason,{samples.header}"
   with_tool(() => {
-    write_file("book.csv", "{header}\n\"survey,\ndue\",a,400,5,6,south,500,\n")
+    write_file("book.csv", "{header}\n\"survey,\u{1b}due\",a,400,5,6,south,500,\n")
     expect run_command(usual) == CommandResult {
-      stdout: report.header + "a,referred,400.00,,,,,,,,,,\"survey,\ndue\"\n",
+      stdout: report.header + "a,referred,400.00,,,,,,,,,,\"survey,\u{1b}due\"\n",
       stderr: "0 renewed, 1 referred\nRenewed premiums go from 0.00 to 0.00 in all\n",
     }
 

@@ -70,7 +70,7 @@ test "a renewed policy's number ages from where its changes leave it, and nothin
 }
 
 test "a row may grow to 1,000,000 bytes, and a longer one is reported at its line" {
-  (before, line) = each(("", 1), ("a,1,1\n".repeat(200), 201), ("\n\"a\nb\",1,1\r\n", 4))
+  (before, line) = each(("", 1), ("a,1,1\n".repeat(200), 201), ("\n\"a,b\",1,1\r\n\n", 4))
   header = "policy,premium,roof\n"
   id = "x".repeat(max_row_size - ",100.00,1,".size)
   expect next_book_of("{header}{before}{id},100,1\n").ends_with("\n{id},100.00,1,\n")

@@ -12,8 +12,8 @@ type Way = file | file_in_turns | pipe
 table Row | text: Str                  | id: Str {
   short   | "a,1\n"                    | "a"
   long    | "a rather long id,12345\n" | "a rather long id"
-  quoted  | "\"b\n\"\"\n\",2\r\n"      | "b\n\"\n"
-  nested  | "\"\nc,3\nd,4\n\",5\n"     | "\nc,3\nd,4\n"
+  quoted  | "\"b\"\"\",2\r\n"          | "b\""
+  nested  | "\"c,3,\"\"d\"\",4\",5\n"  | "c,3,\"d\",4"
 }
 
 fn first_cells(piece: [u8]) -> List<Text> fails Mistake {
@@ -106,7 +106,7 @@ test "a damaged file is read as it would be whole, and in short pieces unless a 
   if adds_quote { rows.insert(place, '"') } else { _ = rows.remove(place) }
 
   whole: Reading = Reading.ids(first_cells(rows)) catch found { :mistake(found.counted_from(2)) }
-  is_unclosed = whole is :mistake(found) and found.message == "a quote isn't closed"
+  is_unclosed = whole is :mistake(found) and found.message == samples.unclosed
   most = if is_unclosed { rows.size } else { 5000 }
   in_pieces: Reading = Reading.ids(ids_in(rows, 500, way, most)) catch Mistake(other) {
     :mistake(other)
@@ -119,6 +119,7 @@ test "a damaged file is read as it would be whole, and in short pieces unless a 
 table Filler | text: Str                 | quote: Str {
   letters    | "x"                       | ""
   accents    | "é"                       | ""
+  commas     | "x,1"                     | "\""
   lines      | "a line of text, and 1\n" | "\""
   crlf_lines | "\r\n"                    | "\""
   cr_lines   | "x,1\r"                   | "\""
@@ -164,8 +165,11 @@ test "a row of up to 1,000,000 bytes is read, and a longer one is refused withou
     :mistake(other)
   }
 
-  if excess.bytes > 0 {
-    expect found == :mistake(Mistake { line: 2 + before.count("\n"), message: samples.too_long })
+  line = 2 + before.count("\n")
+  if filler is :lines | :crlf_lines | :cr_lines {
+    expect found == :mistake(Mistake { line, message: samples.unclosed })
+  } else if excess.bytes > 0 {
+    expect found == :mistake(Mistake { line, message: samples.too_long })
   } else {
     after: List<Text> = if ending is :end_of_file { [] } else { ["b"] }
     expect found == :ids(rows.map(row => "{row.id}") + [id] + after)

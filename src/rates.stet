@@ -41,7 +41,7 @@ table Problem    | message: Str {
 pub fn parse_plan(bytes: [u8], edit names: Names) -> Plan {
   var line = 1
   {
-    var reader = csv.named_reader(mistake.as_text(bytes), ',')
+    var reader = csv.named_reader(mistake.csv_text(bytes), ',')
     if reader.names != ["table", "value", "factor"] { fail Problem.bad_header }
 
     var base: Premium? = none, minimum: Premium? = none, found = List<Table>()

@@ -37,7 +37,7 @@ pub fn Case.new(seed: Int, style: Style, size: Size) -> Case {
     }
 
     id = if style is :extreme and rng.below(40) == 0 {
-      "\"P\",\n{number}"
+      "\"P\",\u{1b}{number}"
     } else if style is :varied {
       "{"P".repeat(rng.below(40))}{number}"
     } else {

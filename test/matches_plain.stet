@@ -80,7 +80,7 @@ fn main() {
     }
   }
 
-  // These books are too long to be read at once, and the last has line breaks inside its ids.
+  // These books are too long to be read at once, and the last has quotes inside its ids.
   _ = compare(100, :everyday, 120_000)
   _ = compare(101, :varied, 30_000)
   _ = compare(102, :extreme, 30_000)

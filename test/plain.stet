@@ -213,6 +213,6 @@ pub fn fixed(units: Int, places: Size) -> Text {
 }
 
 pub fn quoted(cell: Str) -> Text {
-  is_special = cell.has(',') or cell.has('"') or cell.has('\n')
+  is_special = cell.has(',') or cell.has('"')
   if is_special { "\"{cell.replace("\"", "\"\"")}\"" } else { cell }
 }

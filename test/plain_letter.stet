@@ -6,7 +6,7 @@ pub fn letter(terms: Terms, policy: Policy) -> Text {
     "This policy is referred to a person, because {referred.reason}.\n"
   }
 
-  "Policy {policy.id.replace("\n", "\u{fffd}")}\n\n{body}"
+  "Policy {policy.id.replace("\u{1b}", "\u{fffd}")}\n\n{body}"
 }
 
 fn explanation(terms: Terms, policy: Policy, it: Renewed) -> Text {

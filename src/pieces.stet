@@ -1,13 +1,10 @@
 // Works through a long CSV file on every core, with only a few pieces of it in memory.
 //
 // A pipe is read by one core at a time. A regular file is faster, because each core reads its own
-// piece. It has to guess that the lines at its edges aren't inside quoted cells, and the guess is
-// checked when the piece's turn comes.
+// piece. Each row is one line, so a piece can end at any LF.
 import cores
-import csv
 import io
 import tasks
-import csv/split
 import ./cells { runaway_size }
 import ./mistake { Mistake }
 
@@ -35,8 +32,12 @@ type Source {
 type Job = part(Part) | rows(List<u8>, Int)
 type Part { start: Size, end: Size, is_first: Bool, file_size: Size }
 
-// A guess has no result if its lines had a mistake, which may only be that they were badly cut.
-type Done<T> = guessed(Part, T?) | sure(T)
+// A mistake waits for its turn as a result does, so that the file's first is the one that's
+// reported. A part in the middle of a long line has no rows.
+type Done<T> = no_rows | worked(T) | refused(Mistake, Start)
+
+// Where a piece begins. A regular file's lines are only counted if there's a mistake.
+type Start = line(Int) | offset(Size)
 
 // `input` reads `file`, and has reached `line`.
 pub fn Pieces.new(
@@ -57,8 +58,7 @@ pub fn Pieces.new(
 
 // Calls `work` on pieces of whole rows, and gives the results to `add` in the file's order. The
 // line of a mistake that `work` finds is changed to count from the start of the file. `work` has to
-// find one in a piece that isn't CSV in UTF-8, as when it ends inside a quoted cell, and in one
-// with a row that's too long, which may have been cut short.
+// find one in a piece with a row that's too long, which may have been cut short.
 //
 // Fails with `changed` if the file was written to meanwhile, even after every result was added,
 // and with `canceled` if its task is.
@@ -76,15 +76,14 @@ pub fn Pieces.fold<T: Owned + Copy, S: Owned, E: Copy>(
   }
 
   Pieces { file, at_first, source } = take self
-  start = source.at
-  ((total, _), _) = cores.fold_stream(
+  (total, _) = cores.fold_stream(
     source,
     Source.next,
     :in_order,
-    (initial, start),
+    initial,
     job => run(job, file, work),
-    (edit state, take done) => {
-      if settle(done, edit state.1, file, work) is some(result) { add(edit state.0, result) }
+    (edit so_far, take done) => {
+      if settle(done, file) is some(result) { add(edit so_far, result) }
     },
   ) catch failure {
     refuse_if_changed(file, at_first)
@@ -117,14 +116,13 @@ fn run_in_turns<T: Owned + Copy, E>(
   finish: fn(T) fails E,
 ) {
   var rest = source
-  var reached = rest.at
   loop {
     var jobs = List<Job>()
     while jobs.size < 4 * cores.count() and rest.next() is some(job) { jobs.push(job) }
     if jobs.is_empty() { return }
 
     for done in take cores.map(jobs, job => run(job, file, work)) {
-      if settle(done, edit reached, file, work) is some(result) { finish(result) }
+      if settle(done, file) is some(result) { finish(result) }
     }
   }
 }
@@ -152,41 +150,24 @@ fn Source.next(edit self) -> Job? {
   :rows(rows, line)
 }
 
-// Reads `size` bytes and the rest of the row that they end in, or all that's left. After a stray
-// quote no row may ever end, so it also stops once it has lines with a mistake in them, or a row
-// that's too long.
-fn read_rows(edit input: io.Reader, size: Size) -> List<u8> {
+// Reads `size` bytes and the rest of the row that they end in, or all that's left. It stops early
+// in a row that's too long.
+fn read_rows(edit input: io.Reader, size: PieceSize) -> List<u8> {
   most = size + runaway_size
   var wanted = size + margin
   loop {
     is_last = input.fill(wanted) < wanted
     bytes = input.buffered().first_items(wanted)
-    found = split.split_offsets(bytes, max(size - 1, 1)).first() else end_of_bad_lines(bytes, size)
-    if found is none and not is_last and wanted < most {
+    last = min(size - 1, bytes.size)
+    end = last + bytes[last..].find_or_end('\n') + 1
+    if end > bytes.size and not is_last and wanted < most {
       wanted = min(2 * wanted, most)
       continue
     }
 
-    rows = copy bytes[..found else bytes.size]
+    rows = copy bytes.first_items(end)
     input.skip(rows.size)
     return rows
-  }
-}
-
-// Returns where the whole lines end, if they cover `size` bytes and have a mistake that no later
-// bytes could mend.
-fn end_of_bad_lines(bytes: [u8], size: Size) -> Size? {
-  end = (try bytes.find_last('\n')) + 1
-  if end < size { return none }
-
-  text = bytes[..end].utf8() else return end
-  var reader = csv.reader(text, ',')
-  loop {
-    has_row = reader.next() catch error {
-      return if error.kind is :unclosed_quote { none } else { end }
-    }
-
-    if not has_row { return none }
   }
 }
 
@@ -194,13 +175,17 @@ fn run<T: Owned>(job: Job, file: io.File, work: pure fn([u8]) -> T fails Mistake
   // Reading a regular file never waits, so nothing else would notice a cancel.
   if not tasks.yield_now() { fail file.error(:canceled) }
   match job {
-    :part(part) => guess(part, file, work)
-    :rows(rows, line) => :sure(work(rows) catch found { fail found.counted_from(line) })
+    :part(part) => run_part(part, file, work)
+    :rows(rows, line) => attempt(rows, :line(line), work)
   }
 }
 
-// Works on the lines that begin in `part`, and returns the part that they cover.
-fn guess<T: Owned>(part: Part, file: io.File, work: pure fn([u8]) -> T fails Mistake) -> Done<T> {
+// Works on the lines that begin in `part`.
+fn run_part<T: Owned>(
+  part: Part,
+  file: io.File,
+  work: pure fn([u8]) -> T fails Mistake,
+) -> Done<T> {
   from = if part.is_first { part.start } else { part.start - 1 }
   last = part.end - 1 - from
   most = last + runaway_size
@@ -208,7 +193,7 @@ fn guess<T: Owned>(part: Part, file: io.File, work: pure fn([u8]) -> T fails Mis
   loop {
     bytes = file.read_exact(from, min(wanted, part.file_size - from)) else fail file.error(:changed)
     start = if part.is_first { 0 } else { bytes[..last].find_or_end('\n') + 1 }
-    if start > last { return :guessed(Part { ..part, start: 0, end: 0 }, none) }
+    if start > last { return :no_rows }
 
     end = last + bytes[last..].find_or_end('\n') + 1
     if end > bytes.size and from + bytes.size < part.file_size and wanted < most {
@@ -216,36 +201,21 @@ fn guess<T: Owned>(part: Part, file: io.File, work: pure fn([u8]) -> T fails Mis
       continue
     }
 
-    lines = bytes[start..min(end, bytes.size)]
-    result: T? = work(lines) catch _ { none }
-    return :guessed(Part { ..part, start: from + start, end: from + start + lines.size }, result)
+    return attempt(bytes[start..min(end, bytes.size)], :offset(from + start), work)
   }
 }
 
-// Returns the result for the rows after `reached`, and moves that past them. If the guess was
-// wrong, those rows are read again. Returns none if an earlier piece turned out to cover them all.
-fn settle<T: Owned>(
-  take done: Done<T>,
-  edit reached: Size,
-  file: io.File,
-  work: pure fn([u8]) -> T fails Mistake,
-) -> T? {
-  match take done {
-    :sure(result) => result
-    :guessed(part, result) => {
-      start = reached
-      if part.end <= start { return none }
-      if part.start == start and result is not none {
-        reached = part.end
-        return result
-      }
+fn attempt<T: Owned>(rows: [u8], start: Start, work: pure fn([u8]) -> T fails Mistake) -> Done<T> {
+  :worked(work(rows) catch found { return :refused(found, start) })
+}
 
-      var input = file.reader(start, part.file_size - start)
-      rows = read_rows(edit input, part.end - start)
-      if start + rows.size < part.end { fail file.error(:changed) }
-      reached += rows.size
-      work(rows) catch found { fail found.counted_from(line_at(file, start)) }
-    }
+// Returns a piece's result if it has rows, or fails with its mistake.
+fn settle<T: Owned>(take done: Done<T>, file: io.File) -> T? {
+  match take done {
+    :no_rows => none
+    :worked(result) => result
+    :refused(found, :line(line)) => fail found.counted_from(line)
+    :refused(found, :offset(offset)) => fail found.counted_from(line_at(file, offset))
   }
 }
 

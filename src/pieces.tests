@@ -96,7 +96,7 @@ test "a stray quote is reported without taking in the rest of the file" {
 type Reading = ids(List<Text>) | mistake(Mistake)
 type FewRows = List<Row> where 1 <= it.size <= 8
 
-test "a damaged file is read as it would be whole, and in short pieces unless a quote never closes" (
+test "a damaged file is read as it would be whole, and in short pieces" (
   pattern: FewRows,
   place: u8,
   adds_quote: Bool,
@@ -106,9 +106,7 @@ test "a damaged file is read as it would be whole, and in short pieces unless a 
   if adds_quote { rows.insert(place, '"') } else { _ = rows.remove(place) }
 
   whole: Reading = Reading.ids(first_cells(rows)) catch found { :mistake(found.counted_from(2)) }
-  is_unclosed = whole is :mistake(found) and found.message == samples.unclosed
-  most = if is_unclosed { rows.size } else { 5000 }
-  in_pieces: Reading = Reading.ids(ids_in(rows, 500, way, most)) catch Mistake(other) {
+  in_pieces: Reading = Reading.ids(ids_in(rows, 500, way, most: 5000)) catch Mistake(other) {
     :mistake(other)
   }
 
@@ -181,7 +179,7 @@ test "a row can be longer than many reads" {
   expect ids_in("a,1\n{id},2\nb,3\n", 500, each(Way.all)) == ["a", id, "b"]
 }
 
-test "rows that are read again end where the next guess begins" {
+test "a pipe's piece ends with the row that has its last byte" {
   Fs.files["book"] = copy "a,1\nb,2\nc,3\n".bytes
   var input = io.reader("book")
   expect read_rows(edit input, each(5..=8)) == "a,1\nb,2\n".bytes

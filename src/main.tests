@@ -1147,3 +1147,27 @@ test "lost tables are named in the old rates' order, and then a lost minimum" wi
     }
   })
 }
+
+test "whichever rows the new rates lose, every summary says what's gone, even for an empty book"
+    with scenarios {
+  // The last row's table is named minimum, and isn't the minimum premium.
+  rows = [
+    ("roof,tile,1\n", "The new rates have no table for roof\n"),
+    ("alarm,local,0.9\n", "The new rates have no table for alarm\n"),
+    ("minimum,low,1\n", "The new rates have no table for minimum\n"),
+    ("minimum,,50\n", "The new rates have no minimum premium\n"),
+  ]
+  var old_rates: Text = flat_rates, new_rates: Text = flat_rates
+  var expected = "0 renewed, 0 referred\nRenewed premiums go from 0.00 to 0.00 in all\n"
+  for (row, line) in rows {
+    old_rates += row
+    if each(false, true) { new_rates += row } else { expected += line }
+  }
+
+  command = "{usual} {each("", "--next-book", "--forecast 1")} {each("", "--out out.csv")}"
+  with_rates(old_rates, new_rates, () => {
+    write_file("book.csv", "policy,premium,minimum,alarm,roof\n")
+    result = run_command(command)
+    expect result.exit_code == 0 and result.stderr == expected
+  })
+}

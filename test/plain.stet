@@ -91,6 +91,15 @@ pub fn summary(terms: Terms, policies: [Policy]) -> Text {
     if count > 0 { out += "{label}: {count}\n" }
   }
 
+  for each in terms.old_plan.tables {
+    if terms.new_plan.tables.any(other => other.name == each.name) { continue }
+    out += "The new rates have no table for {each.name}\n"
+  }
+
+  if terms.old_plan.minimum is not none and terms.new_plan.minimum is none {
+    out += "The new rates have no minimum premium\n"
+  }
+
   out
 }
 

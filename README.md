@@ -65,6 +65,13 @@ or the header, may have up to 1,000,000 bytes, not counting its line ending.
 and doubled quotes, but no cell may have a CR or an LF in it. So a quote that isn't closed on its own
 line stops the run, with exit code 1.
 
+A file's last line needs no line ending, so **a file that's cut short can pass unnoticed.** The new rates
+may drop a table or the minimum, but the summary then ends with a line for each table that only the old
+rates have, in their order, and a last one for the minimum. `--explain` prints no summary.
+
+    The new rates have no table for deductible
+    The new rates have no minimum premium
+
 ## How a premium is worked out
 A price is the base price times a factor from each table, in the order that the file first mentions
 them, rounded half up to the cent after each. If it's then under its file's minimum, it becomes that

@@ -16,6 +16,7 @@ import ./pieces { Pieces }
 import ./rates { Rates }
 import ./report
 import ./rerating { Rerater, Terms }
+import ./summary { Summary }
 import ./tables { Plan }
 import ./values { Names }
 
@@ -128,11 +129,15 @@ fn open_book(name: cli.File, terms: Terms) -> (Pieces, Rerater) {
   (Pieces(file, input, 2), Rerater(terms, layout))  // The header is line 1.
 }
 
+fn print_summary(totals: Summary, terms: Terms) {
+  io.print_error(([totals.text()] + summary.what_was_dropped(terms.rates)).join("\n"))
+}
+
 fn renew_book(options: Options, terms: Terms) {
   (policies, rerater) = open_book(options.book, terms)
   totals =
     output.write(options.out?.path(), report.header, policies, piece => report.rows(piece, rerater))
-  io.print_error(totals.text())
+  print_summary(totals, terms)
 }
 
 fn write_next_book(options: Options, terms: Terms) {
@@ -140,7 +145,7 @@ fn write_next_book(options: Options, terms: Terms) {
   next = NextBook(rerater, options.ages)
   out = options.out?.path()
   totals = output.write(out, next.header_line(), policies, piece => next.rows(piece, rerater))
-  io.print_error(totals.text())
+  print_summary(totals, terms)
 }
 
 fn forecast_book(years: Years, options: Options, terms: Terms) {
@@ -148,7 +153,7 @@ fn forecast_book(years: Years, options: Options, terms: Terms) {
   ahead = Future(rerater, options.ages, years)
   out = options.out?.path()
   totals = output.write_forecast(out, years, policies, piece => Forecast.of(piece, rerater, ahead))
-  io.print_error(totals.text())
+  print_summary(totals, terms)
 }
 
 fn explain_policy(id: Str, years: Years?, options: Options, terms: Terms) {

@@ -2,6 +2,7 @@
 import masks
 import ./columns { Column, batch_size }
 import ./money { cents_text }
+import ./rates { Rates }
 import ./renewal { Renewal }
 import ./renewals { Renewals }
 import ./rerating { Rerating }
@@ -101,4 +102,18 @@ pub fn Summary.text(self) -> Text {
 
   if @stuck > 0 { lines.push("Never at the full price: {@stuck}") }
   lines.join("\n")
+}
+
+// The lines that end a whole book's summary. A rates file that was cut short looks just like one
+// that drops a table on purpose, so its author has to judge.
+pub fn what_was_dropped(rates: Rates) -> List<Text> {
+  Rates { old_plan, new_plan, .. } = rates
+  var lines = old_plan.tables
+    .filter(each => new_plan.table_named(each.name) is none)
+    .map(each => "The new rates have no table for {each.name}")
+  if old_plan.minimum is not none and new_plan.minimum is none {
+    lines.push("The new rates have no minimum premium")
+  }
+
+  lines
 }

@@ -468,6 +468,33 @@ test "a wrong command line exits with 2" with scenarios {
   })
 }
 
+test "an option that takes a value is refused if it's given twice" with scenarios {
+  (option, value, other) = each(
+    ("--old", "old.csv", "new.csv"),
+    ("--new", "new.csv", "old.csv"),
+    ("--max-increase", "10", "50"),
+    ("--max-decrease", "5", "1"),
+    ("--explain", "steady", "asked"),
+    ("--forecast", "2", "3"),
+    ("--out", "out.csv", "other.csv"),
+  )
+  once = "{files} --max-increase 10 --max-decrease 5 --explain steady --forecast 2 --out out.csv"
+  with_tool(() => {
+    names = file_names()
+    expect run_command("{once} {option}{each(" ", "=")}{each(value, other)}")
+      == refusal(2, "{option} was given twice")
+    expect file_names() == names
+  })
+}
+
+test "--ages may be repeated, and so may --next-book, which takes no value" with scenarios {
+  once = "{usual} --next-book --ages age"
+  with_tool(() => {
+    result = run_command("{once} {each("--ages age", "--ages=age", "--next-book")}")
+    expect result.exit_code == 0 and result == run_command(once)
+  })
+}
+
 test "whatever fails, the saved result is the old one or the new one" with scenarios {
   with_tool(() => {
     write_file("out.csv", "last time")

@@ -36,7 +36,7 @@ Add `--explain H-102` to get one customer's letter instead:
 
 The exit code is 0 even if policies were referred, 1 for a mistake in a file or a policy that isn't
 in the book, and 2 for a wrong option, a file that can't be read or written, or a book that changes
-during the run.
+during the run. Giving an option that takes a value twice is wrong too, except for `--ages`.
 
 ## The files
 **A rates file** is CSV with the header `table,value,factor`. One row gives the base price, as in

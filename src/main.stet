@@ -189,7 +189,7 @@ fn complain(exit_code: u8, message: Str) -> u8 {
 }
 
 fn main() -> u8 {
-  options = cli.read<Options>("rerate") catch e { return cli.report(e) }
+  options = cli.read<Options>("rerate", reject_repeats: true) catch e { return cli.report(e) }
   run(options) catch e {
     return match e {
       Stop(:bad_input(message)) => complain(1, message)

@@ -482,7 +482,7 @@ test "an option that takes a value is refused if it's given twice" with scenario
   with_tool(() => {
     names = file_names()
     expect run_command("{once} {option}{each(" ", "=")}{each(value, other)}")
-      == refusal(2, "{option} was given twice")
+      == refusal(2, "{option} was given twice (see --help)")
     expect file_names() == names
   })
 }

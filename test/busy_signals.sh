@@ -5,10 +5,10 @@ set -eu
 
 mkdir out
 
-# Takes a base price, a premium and a policy's id, in which %g is its number.
+# Takes a base price, a premium and the number of policies, which all have the same id.
 write_files() {
   printf 'table,value,factor\nbase,,%s\n' "$1" > rates.csv
-  { echo 'policy,premium'; seq -f "$3,$2" 100000; } > book.csv
+  { echo 'policy,premium'; yes "P,$2" | head -n "$3"; } > book.csv
 }
 
 now_in_ms() { date +%s%3N; }
@@ -35,9 +35,22 @@ interrupt() {
 }
 
 for signal in INT:130 TERM:143 HUP:129; do
-  write_files 1000 100.00 P%g
+  write_files 1000 100.00 100000
   interrupt $signal --forecast 30
-  write_files 900000000 100.00 P%g
+  write_files 900000000 100.00 100000
   interrupt $signal
   interrupt $signal --next-book
+done
+
+# A policy costs more the longer it takes to catch up. These are a long rise and fall that the vector
+# loop counts, and then the longest of all. Each row gets a letter, and with one core there's no other
+# thread to notice the signal.
+for amounts in '99999.99 100.00' '99.99 10099.00' '999999999.99 100.00' '99.99 999999999.99'; do
+  write_files $amounts 3000000
+  for cores in 1 4; do
+    export STET_CORES=$cores
+    for mode in '' --next-book '--forecast 30' '--explain P' '--explain P --forecast 30'; do
+      interrupt INT:130 $mode
+    done
+  done
 done

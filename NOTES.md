@@ -28,6 +28,8 @@
 14. With no minimum in either rates file, a minimum plays no part in any answer.
 15. If a run succeeds, every line of my book, except the header and blank lines, counts as exactly one
     policy.
+16. Ctrl-C, SIGTERM or SIGHUP ends a run promptly and removes its hidden file, whatever the prices and
+    limits.
 
 ## Other rules
 - The book says who asked for a change. A `requested:` column is never capped, and a `new:` column is
@@ -72,6 +74,7 @@
 - In the next book, a row's first cell is quoted if it begins with a byte-order mark, so that the
   mark isn't dropped when the book is read.
 - `--out` may not be one of the input files, so the next book can't replace this year's.
-- Ctrl-C, SIGTERM or SIGHUP ends a run by that signal, and leaves `--out` as it was, unless the whole
-  result was already in place. The hidden `.saving~` file with the rows so far is removed. SIGKILL
-  leaves it, and so does a second Ctrl-C or a disk that takes over 5 seconds to remove it.
+- Ctrl-C, SIGTERM or SIGHUP ends a run by that signal within a second, and leaves `--out` as it was,
+  unless the whole result was already in place. The hidden `.saving~` file with the rows so far is
+  removed. Other signals, such as SIGQUIT and SIGKILL, may leave it, and so may a second Ctrl-C or a disk
+  that takes over 5 seconds to remove it.

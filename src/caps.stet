@@ -75,6 +75,11 @@ pub fn Limits.years_to_reach(self, premium: Premium, price: Premium) -> Size? {
   years
 }
 
+// Whether `years_to_reach` can be slow. With limits of 0, or 1% and up, it takes under 3,000 steps.
+pub inline fn Limits.are_tight(self) -> Bool {
+  0 < @increase < one / 100 or 0 < @decrease < one / 100
+}
+
 // There's only one right answer.
 pub proof fn years_are_unique(limits: Limits, years: Int, premium: Premium, price: Premium) {
   claim if limits.reaches_in(years, premium, price) and years <= money.max_premium {

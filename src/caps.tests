@@ -36,3 +36,12 @@ test "the extremes" {
   slowest = Limits { increase: 1, decrease: 1 }
   expect slowest.years_to_reach(100_00, money.max_premium) is some(years) and years > 160_000
 }
+
+test "the longest waits are short, unless a limit is tight" {
+  limits = Limits { increase: 100, decrease: 100 }
+  (premium, price) = each((1_00, money.max_premium), (money.max_premium, 99))
+  expect limits.years_to_reach(premium, price) is some(years) and years < 3000
+  expect not limits.are_tight() and not Limits { increase: 0, decrease: 0 }.are_tight()
+  expect Limits { ..limits, increase: 99 }.are_tight()
+    and Limits { ..limits, decrease: 1 }.are_tight()
+}

@@ -1,6 +1,7 @@
 // Explains one policy's renewal in words, with the factors behind each part of the change.
 import printf
 import ./book { Batch, Version }
+import ./cancel { stop_if_canceled }
 import ./caps { Limits }
 import ./columns { Row }
 import ./future { Future }
@@ -17,6 +18,7 @@ pub fn letters_for(id: Str, piece: [u8], rerater: Rerater, ahead: Future? = none
     batch = rerated.batch
     for policy in 0..batch.size {
       if batch.id(policy) != id.bytes { continue }
+      stop_if_canceled()
       body: List<Text> = match rerated.outcome(policy) {
         :renewed(renewed) => explanation(renewed, rerated, policy)
           + if ahead is some(later) { looking_ahead(later, rerated, policy) } else { [] }

@@ -17,7 +17,7 @@ pub fn write(
   out: Path?,
   header: [u8],
   take book: Pieces,
-  work: pure fn([u8]) -> Rows fails Mistake,
+  work: concurrent fn([u8]) -> Rows fails Mistake | io.Error,
 ) -> Summary {
   path = out else return print(header, book, work)
   var unread: Pieces? = book
@@ -37,7 +37,7 @@ const most_held = 1_000_000
 pub fn write_letters(
   out: Path?,
   take book: Pieces,
-  work: pure fn([u8]) -> List<Text> fails Mistake,
+  work: concurrent fn([u8]) -> List<Text> fails Mistake | io.Error,
 ) {
   var unread: Pieces? = book, held = "", has_any = false
   cancel_at_signal(out, () => io.save_or_print(out, add => {
@@ -60,7 +60,7 @@ pub fn write_forecast(
   out: Path?,
   years: Years,
   take book: Pieces,
-  work: pure fn([u8]) -> Forecast fails Mistake,
+  work: concurrent fn([u8]) -> Forecast fails Mistake | io.Error,
 ) -> Summary {
   var unread: Pieces? = book, whole = Forecast(years)
   cancel_at_signal(out, () => io.save_or_print(out, add => {
@@ -91,7 +91,11 @@ fn is_saved_as_file(out: Path?) -> Bool {
   (found?.kind else :file) == :file
 }
 
-fn print(header: [u8], take book: Pieces, work: pure fn([u8]) -> Rows fails Mistake) -> Summary {
+fn print(
+  header: [u8],
+  take book: Pieces,
+  work: concurrent fn([u8]) -> Rows fails Mistake | io.Error,
+) -> Summary {
   print_bytes(header)
   book.fold(Summary(), work, (edit totals, take rows) => {
     print_bytes(rows.csv)
@@ -107,7 +111,7 @@ fn fill(
   take draft: Draft,
   header: [u8],
   take book: Pieces,
-  work: pure fn([u8]) -> Rows fails Mistake,
+  work: concurrent fn([u8]) -> Rows fails Mistake | io.Error,
 ) -> (Draft, Summary) {
   draft.add(header)
   book.fold((draft, Summary()), work, (edit saved, take rows) => {
@@ -121,7 +125,7 @@ fn write_in_turns(
   path: Path,
   header: [u8],
   edit unread: Pieces?,
-  work: pure fn([u8]) -> Rows fails Mistake,
+  work: concurrent fn([u8]) -> Rows fails Mistake | io.Error,
 ) -> Summary {
   var totals = Summary()
   io.save_or_print(path, add => {

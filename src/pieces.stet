@@ -4,7 +4,7 @@
 // piece. Each row is one line, so a piece can end at any LF.
 import cores
 import io
-import tasks
+import ./cancel { stop_if_canceled }
 import ./cells { runaway_size }
 import ./mistake { Mistake }
 
@@ -61,11 +61,12 @@ pub fn Pieces.new(
 // find one in a piece with a row that's too long, which may have been cut short.
 //
 // Fails with `changed` if the file was written to meanwhile, even after every result was added,
-// and with `canceled` if its task is.
+// and with `canceled` if its task is. That's noticed between pieces, so a `work` that can be slow
+// has to look for it too.
 pub fn Pieces.fold<T: Owned + Copy, S: Owned, E: Copy>(
   take self,
   take initial: S,
-  work: pure fn([u8]) -> T fails Mistake,
+  work: concurrent fn([u8]) -> T fails Mistake | io.Error,
   add: concurrent fn(edit S, take T) fails E,
 ) -> S {
   // Starting the other cores would take longer than one piece does.
@@ -97,7 +98,7 @@ pub fn Pieces.fold<T: Owned + Copy, S: Owned, E: Copy>(
 // Like `fold`, for a `finish` that has to stay on this core. The others wait while it runs.
 pub fn Pieces.for_each<T: Owned + Copy, E>(
   take self,
-  work: pure fn([u8]) -> T fails Mistake,
+  work: concurrent fn([u8]) -> T fails Mistake | io.Error,
   finish: fn(T) fails E,
 ) {
   Pieces { file, at_first, source } = take self
@@ -112,7 +113,7 @@ pub fn Pieces.for_each<T: Owned + Copy, E>(
 fn run_in_turns<T: Owned + Copy, E>(
   take source: Source,
   file: io.File,
-  work: pure fn([u8]) -> T fails Mistake,
+  work: concurrent fn([u8]) -> T fails Mistake | io.Error,
   finish: fn(T) fails E,
 ) {
   var rest = source
@@ -171,9 +172,12 @@ fn read_rows(edit input: io.Reader, size: PieceSize) -> List<u8> {
   }
 }
 
-fn run<T: Owned>(job: Job, file: io.File, work: pure fn([u8]) -> T fails Mistake) -> Done<T> {
-  // Reading a regular file never waits, so nothing else would notice a cancel.
-  if not tasks.yield_now() { fail file.error(:canceled) }
+fn run<T: Owned>(
+  job: Job,
+  file: io.File,
+  work: concurrent fn([u8]) -> T fails Mistake | io.Error,
+) -> Done<T> {
+  stop_if_canceled()
   match job {
     :part(part) => run_part(part, file, work)
     :rows(rows, line) => attempt(rows, :line(line), work)
@@ -184,7 +188,7 @@ fn run<T: Owned>(job: Job, file: io.File, work: pure fn([u8]) -> T fails Mistake
 fn run_part<T: Owned>(
   part: Part,
   file: io.File,
-  work: pure fn([u8]) -> T fails Mistake,
+  work: concurrent fn([u8]) -> T fails Mistake | io.Error,
 ) -> Done<T> {
   from = if part.is_first { part.start } else { part.start - 1 }
   last = part.end - 1 - from
@@ -205,8 +209,12 @@ fn run_part<T: Owned>(
   }
 }
 
-fn attempt<T: Owned>(rows: [u8], start: Start, work: pure fn([u8]) -> T fails Mistake) -> Done<T> {
-  :worked(work(rows) catch found { return :refused(found, start) })
+fn attempt<T: Owned>(
+  rows: [u8],
+  start: Start,
+  work: concurrent fn([u8]) -> T fails Mistake | io.Error,
+) -> Done<T> {
+  :worked(work(rows) catch Mistake(found) { return :refused(found, start) })
 }
 
 // Returns a piece's result if it has rows, or fails with its mistake.
@@ -221,7 +229,11 @@ fn settle<T: Owned>(take done: Done<T>, file: io.File) -> T? {
 
 fn line_at(file: io.File, offset: Size) -> Int {
   var line = 1
-  file.read_with(max_bytes: offset, chunk => { line += count_lines(chunk) })
+  file.read_with(max_bytes: offset, chunk => {
+    stop_if_canceled()
+    line += count_lines(chunk)
+  })
+
   line
 }
 

@@ -1,4 +1,5 @@
 // Writes the renewals as CSV, with one row for each row of the book.
+import ./cancel { stop_if_canceled }
 import ./caps
 import ./columns { Row, batch_size }
 import ./money { Premium }
@@ -50,7 +51,10 @@ spec fn rows_for(rerated: Rerating, count: Int) -> [u8] {
 
 inline fn Rows.add_batch(edit self, rerated: Rerating, edit usual: UsualRows) {
   // Each policy gets one row, in order, with the numbers that it would get by hand.
-  claim @csv == old @csv + rows_for(rerated, rerated.batch.size)
+  claim if succeeds { @csv == old @csv + rows_for(rerated, rerated.batch.size) }
+
+  // Only a cancel can stop it.
+  claim if fails { stop_if_canceled failed _ }
 
   batch = rerated.batch
   renewed = rerated.renewals
@@ -62,6 +66,7 @@ inline fn Rows.add_batch(edit self, rerated: Rerating, edit usual: UsualRows) {
 
     end = renewed.end_of_usual(policy)
     if end == policy {
+      if rerated.rerater.terms.limits.are_tight() { stop_if_canceled() }
       @add(rerated, policy)
       prove rows_for(rerated, policy + 1) == rows_for(rerated, policy) + row_for(rerated, policy)
       proof unfold row_for(rerated, policy)

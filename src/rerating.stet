@@ -1,5 +1,6 @@
 // Decides what happens to each policy of a batch: it's renewed, or referred to a person.
 import ./book { Batch, Layout, Version }
+import ./cancel { stop_if_canceled }
 import ./caps { Limits }
 import ./columns { Row, batch_size }
 import ./money { Premium }
@@ -89,9 +90,13 @@ pub spec fn Rerater.agrees_with(self, renewed: Renewals, batch: Batch, policy: R
 }
 
 // Calls `work` on each batch of a piece of the book, once its usual policies are renewed.
+//
+// Each batch looks for a cancel, in this year and in every later one, since a piece can take a
+// minute. If the limits are tight, `work` should too, before it counts one policy's years.
 pub fn Rerater.for_each_batch<E>(self, piece: [u8], work: fn(Rerating) fails E) {
   var prices = PriceList(@pricer), renewed = Renewals()
   book.for_each_batch(piece, @layout, @terms.rates.names, batch => {
+    stop_if_canceled()
     @rerate(batch, edit prices, edit renewed)
     work(Rerating { rerater: self, batch, prices, renewals: renewed })
   })

@@ -1,5 +1,6 @@
 // Totals for a whole book, or for a part of one.
 import masks
+import ./cancel { stop_if_canceled }
 import ./columns { Column, batch_size }
 import ./money { cents_text }
 import ./rates { Rates }
@@ -41,7 +42,10 @@ pub fn Summary.add_batch(edit self, rerated: Rerating) {
   for policy in 0..rerated.batch.size {
     if rerated.renewals.usual[policy] != 0 { continue }
     match rerated.outcome(policy) {
-      :renewed(it) => @add_renewal(it, limits.years_to_reach(it.new_premium, it.full_price))
+      :renewed(it) => {
+        if limits.are_tight() { stop_if_canceled() }
+        @add_renewal(it, limits.years_to_reach(it.new_premium, it.full_price))
+      }
       :referred(_) => @add_referral()
     }
   }

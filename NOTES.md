@@ -1,12 +1,7 @@
 # Notes
 
 ## Open questions about the spec
-- **May the minimum premium override the limit on a rise?** Its ticket says that a renewed policy pays
-  at least the new minimum, but rule 4 forbids that if the limit can't get it there. Rule 4 is kept:
-  with a minimum of 100.00 and a limit of 10%, a premium of 50.00 goes to 55.00, and catches up later.
-- **Should a discount save anything while the capped premium is at or under the minimum?** It saves
-  nothing, since the ticket stops discounts at the minimum. We take that to be the minimum's doing, and
-  not a cap hiding a request (rule 5). The letter lists the request, and names the minimum.
+There are none.
 
 ## Rules that must always hold
 1. The parts of my explanation add up exactly to the change in my premium.
@@ -30,6 +25,9 @@
     policy.
 16. Ctrl-C, SIGTERM or SIGHUP ends a run promptly and removes its hidden file, whatever the prices and
     limits.
+17. The minimum never overrides the limit on a rise.
+18. A discount saves nothing while my capped premium is at or under the minimum, or my price is already
+    at it.
 
 ## Other rules
 - The book says who asked for a change. A `requested:` column is never capped, and a `new:` column is
@@ -38,6 +36,7 @@
   the premium falls by the same percentage, but not below the new minimum. If they raise it, they cost
   the smaller of that percentage and what they add to the price, even if that leaves it under the minimum.
 - A renewed policy pays at least the new minimum, unless the limit on a rise holds it lower.
+- If the minimum leaves a discount with nothing to save, the letter still lists it, and names the minimum.
 - A discount that would take a premium under a cent is referred only if the new rates have no minimum.
 - A price that's exactly the minimum wasn't raised by it, and a discount that ends exactly there wasn't
   cut short. So neither puts the minimum in a letter.

@@ -180,7 +180,7 @@ four times with limits of 0.01%.
 ### Proved
 The program works through a book in batches of up to 128 policies. The proofs are about one batch, and
 take the rates, the limits and the policies as they were read. They don't rule out a crash, or a run that
-never ends.
+never ends, and a signal may stop a batch partway.
 
 **The rows.** Here a price is one that has already been raised to its minimum, and a policy's requests
 are taken together.
@@ -230,19 +230,21 @@ it starts. No input is known to cause either.
 - **Reading:** the options, the rates files with their minimums, the book's header, and the slow reader.
   Also finding where each cell starts and ends, matching columns to tables, filling in a change that was
   left blank, and leaving an id that needs quotes to the slow reader.
-- **That no policy is dropped from a whole book.** That takes cutting it into batches, putting their rows
-  back in order, and noticing if it changed during the run.
-- **Damaged books:** the limit on a row's size, and that a damaged book is refused without reading on.
-  The memory that this takes is only measured by hand: about 11 MB for an unclosed quote in 880 MB.
+- **That no policy is dropped from a whole book.** That takes counting each line as one policy, cutting the
+  book into batches, putting their rows back in order, and noticing if it changed during the run.
+- **Damaged books:** the limit on a row's size, that a line break in a cell is refused in any file, and
+  that a damaged book is refused without reading on. The memory that this takes is only measured by hand:
+  under 20 MB for an unclosed quote, or a line that never ends, in 880 MB.
 - **All that a letter says,** including its amounts as they're printed, that it lists every change, when
   it mentions a minimum, and its later years.
 - **The next book's columns:** which there are, which details age, and that its rows read back as they
   were written.
 - **That a forecast's totals are right:** that every policy reaches every year, that later years use the
   new rates and their minimum, and that renewing the next books in turn gives the same totals.
-- **Other text:** the header of the output, the words of a referral's reason, the summary, and the
-  forecast's table as it's printed.
-- **Saving with `--out`,** which is tested against signals, kills, power cuts and failing disks.
+- **Other text:** the header of the output, the words of a referral's reason, the summary with its
+  lines for what was dropped, and the forecast's table as it's printed.
+- **Saving with `--out`,** which is tested against signals, kills, power cuts and failing disks. That a
+  signal ends it within a second is tested on the built program, with the longest waits to catch up.
 
 The rows, the summary, the letters, the next book and the forecast are compared byte for byte with those
 of a plain version, in test/plain.stet, test/plain_letter.stet and test/plain_later.stet. That's done on

@@ -38,14 +38,15 @@ const usual = "{files} --max-increase 10% --max-decrease 5"
 
 const amount_rule = "from 0.01 to 999999999.99, with at most two decimal places"
 
-fn with_tool(scene: fn()) {
-  inputs: [(Str, [u8])] = [
-    ("old.csv", samples.old_rates),
-    ("new.csv", samples.new_rates),
-    ("book.csv", book_text),
-  ]
+const flat_rates = "table,value,factor\nbase,,200.00\n"
+
+// The machine starts with these rates, and with `book_text`.
+fn with_rates(old_rates: Str, new_rates: Str, scene: fn()) {
+  inputs: [(Str, [u8])] = [("old.csv", old_rates), ("new.csv", new_rates), ("book.csv", book_text)]
   scenarios.run(main, autostart: false, files: inputs, scene)
 }
+
+fn with_tool(scene: fn()) { with_rates(samples.old_rates, samples.new_rates, scene) }
 
 fn refusal(exit_code: u8, message: Str) -> CommandResult {
   CommandResult { exit_code, stderr: "rerate: {message}\n" }
@@ -98,9 +99,8 @@ test "a few letters wait for the whole book, and many are printed as it's read" 
 
 test "a request costs the smaller of its percentage and what it adds to the price" with scenarios {
   covers = "cover,lean,0.8\ncover,basic,1\ncover,wide,1.3\n"
-  with_tool(() => {
-    write_file("old.csv", "table,value,factor\nbase,,1000.00\n{covers}")
-    write_file("new.csv", "table,value,factor\nbase,,700.00\n{covers}")
+  old_rates = "table,value,factor\nbase,,1000.00\n{covers}"
+  with_rates(old_rates, "table,value,factor\nbase,,700.00\n{covers}", () => {
     write_file(
       "book.csv",
       """
@@ -145,9 +145,7 @@ test "a request costs the smaller of its percentage and what it adds to the pric
 test "a large premium's request costs no more either, and that decides its referral"
     with scenarios {
   sizes = "table,value,factor\nbase,,1000.00\nsize,1,1\nsize,2,1.9999\nsize,3,2\n"
-  with_tool(() => {
-    write_file("old.csv", sizes)
-    write_file("new.csv", sizes)
+  with_rates(sizes, sizes, () => {
     write_file(
       "book.csv",
       """
@@ -223,16 +221,6 @@ test "a mistake names its file and line, and leaves the last result alone" with 
     write_file("new.csv", "{samples.new_rates}\nage,99,1")
     expect run_command(usual)
       == refusal(1, "new.csv, line 11: this overlaps an earlier row of its table")
-  })
-}
-
-const flat_rates = "table,value,factor\nbase,,200.00\n"
-
-fn with_rates(old_rates: Str, new_rates: Str, scene: fn()) {
-  with_tool(() => {
-    write_file("old.csv", old_rates)
-    write_file("new.csv", new_rates)
-    scene()
   })
 }
 
@@ -376,9 +364,8 @@ test "quoted commas, doubled quotes and CR LF endings are read" with scenarios {
 }
 
 test "an amount with three decimal places is told how many it may have" with scenarios {
-  with_tool(() => {
-    write_file("old.csv", "table,value,factor\nbase,,500.00\n")
-    write_file("new.csv", "table,value,factor\nbase,,500.00\n")
+  text = "table,value,factor\nbase,,500.00\n"
+  with_rates(text, text, () => {
     write_file("book.csv", "policy,premium\nA,500.000\n")
     expect run_command("{usual} --explain A")
       == refusal(1, "book.csv, line 2: the premium must be {amount_rule}")
@@ -410,9 +397,8 @@ test "any number that's in range is accepted, or is told how many decimal places
     "5"
   }) else panic("there are five")
 
-  with_tool(() => {
-    write_file("old.csv", "table,value,factor\nbase,,5\n")
-    write_file("new.csv", "table,value,factor\nbase,,{base}\nage,1,{factor}\n")
+  new_rates = "table,value,factor\nbase,,{base}\nage,1,{factor}\n"
+  with_rates("table,value,factor\nbase,,5\n", new_rates, () => {
     write_file("book.csv", "policy,premium,age\nA,{premium},1\n")
     result = run_command("{files} --max-increase {increase} --max-decrease {decrease}")
     expect (result.exit_code == 0) == (digits.size <= which.places)
@@ -426,9 +412,8 @@ test "a header may have 1,000,000 bytes, apart from a byte-order mark and its en
     with scenarios {
   (mark, ending) = (each("", "\u{feff}"), each("\r\n", ""))
   name = "x".repeat(1_000_000 - "policy,premium,".size)
-  with_tool(() => {
-    write_file("old.csv", "table,value,factor\nbase,,5\n")
-    write_file("new.csv", "table,value,factor\nbase,,5\n{name},1,1\n")
+  old_rates = "table,value,factor\nbase,,5\n"
+  with_rates(old_rates, "{old_rates}{name},1,1\n", () => {
     write_file("book.csv", "{mark}policy,premium,{name}{ending}")
     expect run_command(usual).exit_code == 0
 
@@ -654,12 +639,9 @@ test "the next book matches the plain version's" (
 // A book whose alarm table is dropped, and whose age table ends at 31.
 fn with_homes(scene: fn()) {
   shared = "age,0..9,1\nage,10..29,1.1\nage,30..31,1.3\ndeductible,500,1\ndeductible,1000,0.9\n"
-  with_tool(() => {
-    write_file(
-      "old.csv",
-      "table,value,factor\nbase,,500.00\n{shared}alarm,none,1\nalarm,local,0.9\n",
-    )
-    write_file("new.csv", "table,value,factor\nbase,,600.00\n{shared}deductible,2500,0.8\n")
+  old_rates = "table,value,factor\nbase,,500.00\n{shared}alarm,none,1\nalarm,local,0.9\n"
+  new_rates = "table,value,factor\nbase,,600.00\n{shared}deductible,2500,0.8\n"
+  with_rates(old_rates, new_rates, () => {
     write_file(
       "book.csv",
       """
@@ -708,9 +690,7 @@ test "only a table of the new rates can age" with scenarios {
 test "the columns for ageing that a book lacks come last, in the new rates' order" with scenarios {
   tables =
     "table,value,factor\nbase,,100.00\nroof,0..9,1\nroof,10..,1.5\nroof,unknown,2\ntenure,0..,1"
-  with_tool(() => {
-    write_file("old.csv", tables)
-    write_file("new.csv", tables)
+  with_rates(tables, tables, () => {
     write_file(
       "book.csv",
       """
@@ -893,11 +873,8 @@ const district_header = "policy,premium,district,new:district,deductible,request
 
 // The minimum premium goes from 95.00 to 100.00.
 fn with_minimums(scene: fn()) {
-  with_tool(() => {
-    write_file("old.csv", "table,value,factor\nminimum,,95\nbase,,120.00\n{districts}")
-    write_file("new.csv", "table,value,factor\nbase,,125.00\n{districts}minimum,,100.00\n")
-    scene()
-  })
+  old_rates = "table,value,factor\nminimum,,95\nbase,,120.00\n{districts}"
+  with_rates(old_rates, "table,value,factor\nbase,,125.00\n{districts}minimum,,100.00\n", scene)
 }
 
 test "prices are raised to the minimum, and discounts stop there" with scenarios {
@@ -1061,9 +1038,7 @@ test "the next book has the minimum premium, beside a table of that name" with s
     alarm,yes,1.9
 
     """
-  with_tool(() => {
-    write_file("old.csv", text)
-    write_file("new.csv", text)
+  with_rates(text, text, () => {
     write_file(
       "book.csv",
       "policy,premium,minimum,alarm\nJ,90.50,low,no\nK,95.00,low,yes\nL,93.00,low,no\n",
@@ -1083,9 +1058,7 @@ const faster_rises = "{files} --max-increase 25 --max-decrease 5 --ages age"
 // Only the new rates have a minimum, which is above the price at ages 2 and 3.
 fn with_new_minimum(scene: fn()) {
   text = "table,value,factor\nbase,,200.00\nage,0..1,0.56\nage,2..3,0.4\nage,4..,0.7\n"
-  with_tool(() => {
-    write_file("old.csv", text)
-    write_file("new.csv", "{text}minimum,,100\n")
+  with_rates(text, "{text}minimum,,100\n", () => {
     write_file("book.csv", "policy,premium,age,new:age\nY,112.00,1,2\nZ,80.00,2,3\n")
     scene()
   })

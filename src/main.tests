@@ -1,16 +1,14 @@
-// These tests run the real main on a simulated machine.
+// The fixtures that the tests in runs/ share. Those run the real main on a simulated machine, and
+// have a file for each subject.
 import csv
-import server/scenarios {
-  CommandResult, check_all_or_nothing, main_host, read_file, run_command, start_command, write_file,
-}
 import sim
-import unix
+import server/scenarios { CommandResult, main_host, read_file, run_command, write_file }
 import /test/cases { Case, Style }
 import /test/plain
 import /test/plain_later
 import ./samples
 
-const book_text = """
+pub const book_text = """
   {samples.header}
   steady,400.00,5,6,south,500,
   asked,480.00,29,30,north,500,1000
@@ -18,14 +16,14 @@ const book_text = """
 
   """
 
-const renewals = report.header + """
+pub const renewals = report.header + """
   steady,renewed,400.00,380.00,-20.00,0.00,-88.00,0.00,68.00,0.00,312.00,4,
   asked,renewed,480.00,475.20,-4.80,20.00,150.00,130.00,-252.00,-52.80,702.00,5,
   "Ng, ""A"" ",referred,500.00,,,,,,,,,,"zone 'north, upper' is outside the old tables"
 
   """
 
-const totals = """
+pub const totals = """
   2 renewed, 1 referred
   Renewed premiums go from 880.00 to 855.20 in all
   At the full price in 4 years: 1
@@ -33,24 +31,63 @@ const totals = """
 
   """
 
-const files = "book.csv --old old.csv --new new.csv"
-const usual = "{files} --max-increase 10% --max-decrease 5"
+pub const forecast_header =
+  "year,renewed,referred,premiums,full_prices,below,shortfall,above,excess\n"
 
-const amount_rule = "from 0.01 to 999999999.99, with at most two decimal places"
+pub const files = "book.csv --old old.csv --new new.csv"
+pub const usual = "{files} --max-increase 10% --max-decrease 5"
 
-const flat_rates = "table,value,factor\nbase,,200.00\n"
+pub const amount_rule = "from 0.01 to 999999999.99, with at most two decimal places"
+
+pub const flat_rates = "table,value,factor\nbase,,200.00\n"
 
 // The machine starts with these rates, and with `book_text`.
-fn with_rates(old_rates: Str, new_rates: Str, scene: fn()) {
+pub fn with_rates(old_rates: Str, new_rates: Str, scene: fn()) {
   inputs: [(Str, [u8])] = [("old.csv", old_rates), ("new.csv", new_rates), ("book.csv", book_text)]
   scenarios.run(main, autostart: false, files: inputs, scene)
 }
 
-fn with_tool(scene: fn()) { with_rates(samples.old_rates, samples.new_rates, scene) }
+pub fn with_tool(scene: fn()) { with_rates(samples.old_rates, samples.new_rates, scene) }
 
-fn refusal(exit_code: u8, message: Str) -> CommandResult {
+// A book whose alarm table is dropped, and whose age table ends at 31.
+pub fn with_homes(scene: fn()) {
+  shared = "age,0..9,1\nage,10..29,1.1\nage,30..31,1.3\ndeductible,500,1\ndeductible,1000,0.9\n"
+  old_rates = "table,value,factor\nbase,,500.00\n{shared}alarm,none,1\nalarm,local,0.9\n"
+  new_rates = "table,value,factor\nbase,,600.00\n{shared}deductible,2500,0.8\n"
+  with_rates(old_rates, new_rates, () => {
+    write_file(
+      "book.csv",
+      """
+        policy,premium,age,new:age,alarm,requested:alarm,deductible,requested:deductible
+        A,500.00,27,28,local,,500,
+        "B,2",500,8,9,none,local,500,1000
+        C,800.00,3,4,none,,500,
+        D,400,5,6,none,,2500,1000
+        """,
+    )
+    scene()
+  })
+}
+
+pub type BookSize = Int where 0 <= it <= 40
+
+// Writes a generated case's files, and returns the command that renews it.
+pub fn set_up(case: Case, line_end: Str = "\n") -> Text {
+  write_file("old.csv", cases.rates_file(case.terms.old_plan))
+  write_file("new.csv", cases.rates_file(case.terms.new_plan))
+  write_file("book.csv", case.book_file(line_end))
+  increase = plain.fixed(case.terms.max_increase, 2)
+  decrease = plain.fixed(case.terms.max_decrease, 2)
+  "{files} --max-increase {increase} --max-decrease {decrease}"
+}
+
+pub fn ages_of(case: Case) -> Text { case.ages.map(name => "--ages {name}").join(" ") }
+
+pub fn refusal(exit_code: u8, message: Str) -> CommandResult {
   CommandResult { exit_code, stderr: "rerate: {message}\n" }
 }
+
+pub fn file_names() -> List<Text> { main_host().edit_disk(disk => disk.files.keys().sorted()) }
 
 test "a small book, worked by hand" with scenarios {
   with_tool(() => {
@@ -428,113 +465,6 @@ test "a header may have 1,000,000 bytes, apart from a byte-order mark and its en
   })
 }
 
-test "a wrong command line exits with 2" with scenarios {
-  with_tool(() => {
-    expect run_command("{files} --max-increase 10").exit_code == 2
-    expect run_command("{files} --max-increase ten --max-decrease 5")
-      == refusal(2, "--max-increase must be from 0 to 10000%, with at most two decimal places")
-    expect run_command("{files} --max-increase 10 --max-decrease 100.01")
-      == refusal(2, "--max-decrease must be from 0 to 100%, with at most two decimal places")
-    expect run_command(usual.replace("old.csv", "x")) == refusal(2, `"x": no such file or folder`)
-    expect run_command("{usual} --next-book --explain asked")
-      == refusal(2, "--next-book can't be used with --explain")
-    expect run_command("{usual} --ages age {each("", "--explain asked")}")
-      == refusal(2, "--ages needs --next-book or --forecast")
-    expect run_command("{usual} --next-book --forecast 3")
-      == refusal(2, "--next-book can't be used with --forecast")
-    for years in ["0", "31", "-1", "+3", "2.0", "two", "", "99999999999999999999"] {
-      expect run_command("{usual} --forecast={years}")
-        == refusal(2, "--forecast must be a whole number of years from 1 to 30")
-    }
-
-    for input in ["book.csv", "old.csv", "./new.csv"] {
-      expect run_command("{usual} --out {input}") == refusal(2, "--out is one of the inputs")
-    }
-  })
-}
-
-test "an option that takes a value is refused if it's given twice" with scenarios {
-  (option, value, other) = each(
-    ("--old", "old.csv", "new.csv"),
-    ("--new", "new.csv", "old.csv"),
-    ("--max-increase", "10", "50"),
-    ("--max-decrease", "5", "1"),
-    ("--explain", "steady", "asked"),
-    ("--forecast", "2", "3"),
-    ("--out", "out.csv", "other.csv"),
-  )
-  once = "{files} --max-increase 10 --max-decrease 5 --explain steady --forecast 2 --out out.csv"
-  with_tool(() => {
-    names = file_names()
-    expect run_command("{once} {option}{each(" ", "=")}{each(value, other)}")
-      == refusal(2, "{option} was given twice (see --help)")
-    expect file_names() == names
-  })
-}
-
-test "--ages may be repeated, and so may --next-book, which takes no value" with scenarios {
-  once = "{usual} --next-book --ages age"
-  with_tool(() => {
-    result = run_command("{once} {each("--ages age", "--ages=age", "--next-book")}")
-    expect result.exit_code == 0 and result == run_command(once)
-  })
-}
-
-test "whatever fails, the saved result is the old one or the new one" with scenarios {
-  with_tool(() => {
-    write_file("out.csv", "last time")
-    check_all_or_nothing("{usual} {each("", "--next-book", "--forecast 2")} --out out.csv")
-  })
-}
-
-fn file_names() -> List<Text> { main_host().edit_disk(disk => disk.files.keys().sorted()) }
-
-test "whenever a signal comes, it ends the run, and leaves the files as they were" with scenarios {
-  signal: unix.SignalKind = each(:int, :term, :hup)
-  command = "{usual} {each("", "--explain asked", "--next-book", "--forecast 2")} --out out.csv"
-  with_tool(() => {
-    // Each file operation takes 1 ms, so a signal comes in the middle of every one.
-    var delay = 500us, left: Text? = "last time"
-    loop {
-      write_file("out.csv", "last time")
-      names = file_names()
-      process = start_command(command)
-      if process.wait_for_exit(delay) is some(code) {
-        expect code == 0 and left != "last time"
-        return
-      }
-
-      // The last signal left a new result only if the rename was done or under way by then.
-      expect read_file("out.csv") == left
-      process.signal(signal)
-      expect process.wait_for_exit(100ms) == signal.exit_code()
-      expect file_names() == names
-      left = read_file("out.csv")
-      delay += 1ms
-    }
-  })
-}
-
-test "a reader that goes away ends the tool with 141" with scenarios {
-  with_tool(() => {
-    process = start_command(usual)
-    process.close_output()
-    expect process.wait_for_exit(1m) == 141
-  })
-}
-
-type BookSize = Int where 0 <= it <= 40
-
-// Writes a generated case's files, and returns the command that renews it.
-fn set_up(case: Case, line_end: Str = "\n") -> Text {
-  write_file("old.csv", cases.rates_file(case.terms.old_plan))
-  write_file("new.csv", cases.rates_file(case.terms.new_plan))
-  write_file("book.csv", case.book_file(line_end))
-  increase = plain.fixed(case.terms.max_increase, 2)
-  decrease = plain.fixed(case.terms.max_decrease, 2)
-  "{files} --max-increase {increase} --max-decrease {decrease}"
-}
-
 test "the whole output matches the plain version's" (
   seed: u32,
   style: Style,
@@ -618,8 +548,6 @@ test "a byte-order mark that begins a row of the next book is still there when i
   })
 }
 
-fn ages_of(case: Case) -> Text { case.ages.map(name => "--ages {name}").join(" ") }
-
 test "the next book matches the plain version's" (
   seed: u32,
   style: Style,
@@ -633,26 +561,6 @@ test "the next book matches the plain version's" (
       stdout: plain_later.next_year(case).book_file("\n"),
       stderr: plain.summary(case.terms, case.policies),
     }
-  })
-}
-
-// A book whose alarm table is dropped, and whose age table ends at 31.
-fn with_homes(scene: fn()) {
-  shared = "age,0..9,1\nage,10..29,1.1\nage,30..31,1.3\ndeductible,500,1\ndeductible,1000,0.9\n"
-  old_rates = "table,value,factor\nbase,,500.00\n{shared}alarm,none,1\nalarm,local,0.9\n"
-  new_rates = "table,value,factor\nbase,,600.00\n{shared}deductible,2500,0.8\n"
-  with_rates(old_rates, new_rates, () => {
-    write_file(
-      "book.csv",
-      """
-        policy,premium,age,new:age,alarm,requested:alarm,deductible,requested:deductible
-        A,500.00,27,28,local,,500,
-        "B,2",500,8,9,none,local,500,1000
-        C,800.00,3,4,none,,500,
-        D,400,5,6,none,,2500,1000
-        """,
-    )
-    scene()
   })
 }
 
@@ -676,14 +584,6 @@ test "a referral lasts into next year, when the tables would cover the policy" w
       D,referred,400.00,,,,,,,,,,deductible '2500' is outside the old tables
 
       """
-  })
-}
-
-test "only a table of the new rates can age" with scenarios {
-  name = each("alarm", "base", "new:age", "Age")
-  with_homes(() => {
-    expect run_command("{usual} {each("--next-book", "--forecast 1")} --ages age --ages {name}")
-      == refusal(2, "--ages names \"{name}\", which isn't a table of the new rates")
   })
 }
 
@@ -711,8 +611,6 @@ test "the columns for ageing that a book lacks come last, in the new rates' orde
       """
   })
 }
-
-const forecast_header = "year,renewed,referred,premiums,full_prices,below,shortfall,above,excess\n"
 
 test "--forecast writes each year's totals, and a policy that ages out is referred" with scenarios {
   table_text = forecast_header + """

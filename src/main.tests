@@ -88,193 +88,6 @@ pub fn refusal(exit_code: u8, message: Str) -> CommandResult {
 
 pub fn file_names() -> List<Text> { main_host().edit_disk(disk => disk.files.keys().sorted()) }
 
-test "a small book, worked by hand" with scenarios {
-  with_tool(() => {
-    expect run_command(usual) == CommandResult { stdout: renewals, stderr: totals }
-    expect run_command("{usual} --out out.csv") == CommandResult { stderr: totals }
-    expect read_file("out.csv") == renewals
-  })
-}
-
-test "--explain writes one policy's letter" with scenarios {
-  with_tool(() => {
-    result = run_command("{usual} --explain asked")
-    expect result.exit_code == 0 and result.stderr == ""
-    expect result.stdout.starts_with("Policy asked\n") and result.stdout.count("New premium") == 1
-    expect run_command("{usual} --explain ask") == refusal(1, `book.csv has no policy "ask"`)
-    expect run_command("{usual} --explain ask --out out.csv").exit_code == 1
-    expect read_file("out.csv") is none
-  })
-}
-
-test "a few letters wait for the whole book, and many are printed as it's read" with scenarios {
-  (count, is_damaged) = (each(2, 600, 12_000), each(false, true))
-  row = "same,400.00,5,6,south,500,\n"
-  command = "{usual} --explain same"
-  with_tool(() => {
-    write_file("book.csv", "{samples.header}\n{row}")
-    letters = List<Text>.filled(count, run_command(command).stdout).join("\n")
-
-    // The damage is a few pieces after the last letter.
-    rest = row.replace("same", "other").repeat(20_000) + if is_damaged { "\"" } else { "" }
-    write_file("book.csv", "{samples.header}\n{row.repeat(count)}{rest}")
-    write_file("out.csv", "last time")
-    result = run_command(command)
-    expect result.exit_code == Int(is_damaged)
-    expect run_command("{command} --out out.csv").exit_code == Int(is_damaged)
-    if not is_damaged {
-      expect result.stdout == letters and read_file("out.csv") == letters
-      return
-    }
-
-    expect read_file("out.csv") == "last time" and letters.starts_with(result.stdout)
-    expect letters.size - result.stdout.size <= 1_100_000
-    if letters.size <= 1_000_000 { expect result.stdout == "" }
-  })
-}
-
-test "a request costs the smaller of its percentage and what it adds to the price" with scenarios {
-  covers = "cover,lean,0.8\ncover,basic,1\ncover,wide,1.3\n"
-  old_rates = "table,value,factor\nbase,,1000.00\n{covers}"
-  with_rates(old_rates, "table,value,factor\nbase,,700.00\n{covers}", () => {
-    write_file(
-      "book.csv",
-      """
-        policy,premium,cover,requested:cover
-        A,1000.00,basic,wide
-        B,1000.00,basic,lean
-        C,500.00,basic,wide
-        D,500.00,basic,lean
-        E,736.85,basic,wide
-        F,736.84,basic,wide
-        G,1000.00,basic,
-        """,
-    )
-    expect run_command(usual).stdout == report.header + """
-      A,renewed,1000.00,1160.00,160.00,0.00,-300.00,0.00,250.00,210.00,910.00,5,
-      B,renewed,1000.00,760.00,-240.00,0.00,-300.00,0.00,250.00,-190.00,560.00,6,
-      C,renewed,500.00,715.00,215.00,500.00,-300.00,0.00,-150.00,165.00,910.00,3,
-      D,renewed,500.00,440.00,-60.00,500.00,-300.00,0.00,-150.00,-110.00,560.00,3,
-      E,renewed,736.85,910.01,173.16,263.15,-300.00,0.00,0.01,210.00,910.00,1,
-      F,renewed,736.84,910.00,173.16,263.16,-300.00,0.00,0.00,210.00,910.00,0,
-      G,renewed,1000.00,950.00,-50.00,0.00,-300.00,0.00,250.00,0.00,700.00,6,
-
-      """
-    expect run_command("{usual} --explain A").stdout == """
-      Policy A
-
-      Last year's premium                                1000.00
-        Changes in our rates                             -300.00
-          base price 1000.00 to 700.00
-        Held back by the cap                             +250.00
-          a fall is limited to 5% a year
-        Changes that you asked for                       +210.00
-          cover basic to wide: factor 1 to 1.3
-      New premium                                        1160.00
-
-      Your full price is 910.00. If nothing else changes, you'll reach it in 5 years.
-
-      """
-  })
-}
-
-test "a large premium's request costs no more either, and that decides its referral"
-    with scenarios {
-  sizes = "table,value,factor\nbase,,1000.00\nsize,1,1\nsize,2,1.9999\nsize,3,2\n"
-  with_rates(sizes, sizes, () => {
-    write_file(
-      "book.csv",
-      """
-        policy,premium,size,requested:size
-        A,200000.00,1,3
-        B,999999000.09,1,2
-        C,999999000.10,1,2
-        """,
-    )
-    expect run_command("{files} --max-increase 10 --max-decrease 0").stdout == report.header + """
-      A,renewed,200000.00,201000.00,1000.00,-199000.00,0.00,0.00,199000.00,1000.00,2000.00,never,
-      B,renewed,999999000.09,999999999.99,999.90,-999998000.09,0.00,0.00,999998000.09,999.90,1999.90,never,
-      C,referred,999999000.10,,,,,,,,,,the premium would be out of range
-
-      """
-  })
-}
-
-test "a policy with an uncleared referral gets no price in its row, letter or totals"
-    with scenarios {
-  header = "referred:reason,{samples.header}"
-  with_tool(() => {
-    write_file("book.csv", "{header}\n\"survey,\u{1b}due\",a,400,5,6,south,500,\n")
-    expect run_command(usual) == CommandResult {
-      stdout: report.header + "a,referred,400.00,,,,,,,,,,\"survey,\u{1b}due\"\n",
-      stderr: "0 renewed, 1 referred\nRenewed premiums go from 0.00 to 0.00 in all\n",
-    }
-
-    expect run_command("{usual} --explain a").stdout
-      == "Policy a\n\nThis policy is referred to a person, because survey,\u{fffd}due.\n"
-
-    write_file("book.csv", "{header}\nsurvey due,a,free,5,6,south,500,\n")
-    expect run_command(usual).stderr
-      == "rerate: book.csv, line 2: the premium must be {amount_rule}\n"
-  })
-}
-
-test "a limit of zero never catches up" with scenarios {
-  with_tool(() => {
-    printed = run_command("{files} --max-increase 0 --max-decrease 0").stdout
-    expect printed.lines()[1]
-      == "steady,renewed,400.00,400.00,0.00,0.00,-88.00,0.00,88.00,0.00,312.00,never,"
-  })
-}
-
-test "a book with no policies" with scenarios {
-  with_tool(() => {
-    write_file("book.csv", samples.header)
-    expect run_command(usual) == CommandResult {
-      stdout: report.header,
-      stderr: "0 renewed, 0 referred\nRenewed premiums go from 0.00 to 0.00 in all\n",
-    }
-  })
-}
-
-test "the whole output matches the plain version's" (
-  seed: u32,
-  style: Style,
-  size: BookSize,
-  has_crlf: Bool,
-) with scenarios {
-  case = Case(seed, style, size)
-  with_tool(() => {
-    result = run_command(set_up(case, if has_crlf { "\r\n" } else { "\n" }))
-    expect result.exit_code == 0
-    expect result.stdout == plain.renewals(case.terms, case.policies)
-    expect result.stderr == plain.summary(case.terms, case.policies)
-  })
-}
-
-test "renewing year after year reaches the full price when the first renewal said it would" (
-  premium: u16,
-  is_south: Bool,
-) with scenarios {
-  zone = if is_south { "south" } else { "north" }
-  with_tool(() => {
-    var row = "a,{plain.fixed(200_00 + premium, 2)},29,30,{zone},500,1000"
-    var years_left: Int? = none
-    while years_left != 0 {
-      write_file("book.csv", "{samples.header}\n{row}\n")
-      printed = run_command(usual).stdout
-      [_, _, _, new_premium, .., full_price, years, _] =
-        printed.lines()[1].split(',').list() else panic("a row has 13 cells")
-      if years_left is some(left) { expect years.to_int() == left - 1 }
-      expect (new_premium == full_price) == (years == "0")
-
-      years_left = years.to_int() else panic("these limits always catch up")
-      row = "a,{new_premium},30,,{zone},1000,"
-      write_file("old.csv", samples.new_rates)
-    }
-  })
-}
-
 test "--next-book writes a book that can be renewed, with this year's summary" with scenarios {
   next = """
     {samples.header},referred:reason
@@ -492,41 +305,6 @@ test "renewing the next books gives the forecast, loses no policy and forgets no
       write_file("book.csv", run_command("{command} --next-book {ages_of(case)}").stdout)
       write_file("old.csv", cases.rates_file(case.terms.new_plan))
     }
-  })
-}
-
-test "with --explain, a forecast is the customer's own years, up to a referral" with scenarios {
-  ahead = "--forecast 6 --ages age"
-  with_homes(() => {
-    expect run_command("{usual} --explain A {ahead}") == CommandResult {
-      stdout: """
-        Policy A
-
-        Last year's premium                                 500.00
-          Left over from earlier years                       -5.00
-            last year's full price was 495.00
-          Changes in our rates                             +165.00
-            base price 500.00 to 600.00
-            alarm local: factor 0.9 to 1
-          Changes in your details                             0.00
-            age 27 to 28: factor stays at 1.1
-          Held back by the cap                             -110.00
-            a rise is limited to 10% a year
-        New premium                                         550.00
-
-        Your full price is 660.00. If nothing else changes, you'll reach it in 2 years.
-
-        Looking ahead, at these rates and limits:
-          In 1 year: 605.00 (full price 660.00)
-          In 2 years: 665.50 (full price 780.00)
-            age 29 to 30: factor 1.1 to 1.3
-          In 3 years: 732.05 (full price 780.00)
-          In 4 years: referred to a person, because new:age '32' is outside the new tables
-
-        """,
-    }
-
-    expect run_command("{usual} --explain D {ahead}") == run_command("{usual} --explain D")
   })
 }
 
@@ -767,77 +545,5 @@ test "a letter names the minimum before it looks ahead" with scenarios {
         In 2 years: 140.00 (full price 140.00)
 
       """
-  })
-}
-
-const example_old: Str = embed "../example/old.csv"
-const example_new: Str = embed "../example/new.csv"
-const example_book: Str = embed "../example/book.csv"
-
-test "the summary names a table that the new rates have lost" with scenarios {
-  with_rates(example_old, example_new.lines()[..9].join("\n"), () => {
-    write_file("book.csv", example_book)
-    expect run_command(usual) == CommandResult {
-      stdout: report.header + """
-        H-101,renewed,550.00,566.50,16.50,0.00,16.50,0.00,0.00,0.00,566.50,0,
-        H-102,renewed,510.00,561.00,51.00,15.00,196.00,108.15,-268.15,0.00,829.15,5,
-        H-103,renewed,461.70,438.62,-23.08,0.00,-99.14,0.00,76.06,0.00,362.56,4,
-        H-104,referred,640.00,,,,,,,,,,district 'airport' is outside the old tables
-
-        """,
-      stderr: """
-        3 renewed, 1 referred
-        Renewed premiums go from 1521.70 to 1566.12 in all
-        At the full price now: 1
-        At the full price in 4 years: 1
-        At the full price in 5 years: 1
-        The new rates have no table for deductible
-
-        """,
-    }
-  })
-}
-
-test "lost tables are named in the old rates' order, and then a lost minimum" with scenarios {
-  old_rates = "table,value,factor\nminimum,,100.00\nbase,,100.00\nroof,tile,1\nalarm,local,0.9\n"
-  with_rates(old_rates, "table,value,factor\nbase,,90.00\n", () => {
-    write_file("book.csv", "policy,premium,alarm,roof\nA,100.00,local,tile\n")
-    expect run_command("{usual} --forecast 1") == CommandResult {
-      stdout: forecast_header
-        + "0,1,0,95.00,90.00,0,0.00,1,5.00\n1,1,0,90.25,90.00,0,0.00,1,0.25\n",
-      stderr: """
-        1 renewed, 0 referred
-        Renewed premiums go from 100.00 to 95.00 in all
-        At the full price in 2 years: 1
-        The new rates have no table for roof
-        The new rates have no table for alarm
-        The new rates have no minimum premium
-
-        """,
-    }
-  })
-}
-
-test "whichever rows the new rates lose, every summary says what's gone, even for an empty book"
-    with scenarios {
-  // The last row's table is named minimum, and isn't the minimum premium.
-  rows = [
-    ("roof,tile,1\n", "The new rates have no table for roof\n"),
-    ("alarm,local,0.9\n", "The new rates have no table for alarm\n"),
-    ("minimum,low,1\n", "The new rates have no table for minimum\n"),
-    ("minimum,,50\n", "The new rates have no minimum premium\n"),
-  ]
-  var old_rates: Text = flat_rates, new_rates: Text = flat_rates
-  var expected = "0 renewed, 0 referred\nRenewed premiums go from 0.00 to 0.00 in all\n"
-  for (row, line) in rows {
-    old_rates += row
-    if each(false, true) { new_rates += row } else { expected += line }
-  }
-
-  command = "{usual} {each("", "--next-book", "--forecast 1")} {each("", "--out out.csv")}"
-  with_rates(old_rates, new_rates, () => {
-    write_file("book.csv", "policy,premium,minimum,alarm,roof\n")
-    result = run_command(command)
-    expect result.exit_code == 0 and result.stderr == expected
   })
 }

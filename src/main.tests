@@ -1,10 +1,8 @@
 // The fixtures that the tests in runs/ share. Those run the real main on a simulated machine, and
 // have a file for each subject.
-import csv
-import server/scenarios { CommandResult, main_host, read_file, run_command, write_file }
-import /test/cases { Case, Style }
+import server/scenarios { CommandResult, main_host, run_command, write_file }
+import /test/cases { Case }
 import /test/plain
-import /test/plain_later
 import ./samples
 
 pub const book_text = """
@@ -87,226 +85,6 @@ pub fn refusal(exit_code: u8, message: Str) -> CommandResult {
 }
 
 pub fn file_names() -> List<Text> { main_host().edit_disk(disk => disk.files.keys().sorted()) }
-
-test "--next-book writes a book that can be renewed, with this year's summary" with scenarios {
-  next = """
-    {samples.header},referred:reason
-    steady,380.00,6,,south,500,,
-    asked,475.20,30,,north,1000,,
-    "Ng, ""A"" ",500,5,,"north, upper",500,,"zone 'north, upper' is outside the old tables"
-
-    """
-  with_tool(() => {
-    expect run_command("{usual} --next-book") == CommandResult { stdout: next, stderr: totals }
-    expect run_command("{usual} --next-book --out next.csv") == CommandResult { stderr: totals }
-    expect read_file("next.csv") == next
-
-    write_file("old.csv", samples.new_rates)
-    expect run_command(usual.replace("book.csv", "next.csv")).stdout == report.header + """
-      steady,renewed,380.00,361.00,-19.00,-68.00,0.00,0.00,49.00,0.00,312.00,3,
-      asked,renewed,475.20,522.72,47.52,226.80,0.00,0.00,-179.28,0.00,702.00,4,
-      "Ng, ""A"" ",referred,500.00,,,,,,,,,,"zone 'north, upper' is outside the old tables"
-
-      """
-  })
-}
-
-test "a row that would be too long stops the next book, or a forecast, at its line" with scenarios {
-  with_tool(() => {
-    write_file("out.csv", "last time")
-    write_file("book.csv", "{book_text}late,1,1,,{"x".repeat(500_000)},500,\n")
-    expect run_command("{usual} {each("--next-book", "--forecast 1")} --out out.csv") == refusal(
-      1,
-      "book.csv, line 5: this row would be too long for a later book, at over 1,000,000 bytes",
-    )
-    expect read_file("out.csv") == "last time"
-  })
-}
-
-test "a byte-order mark that begins a row of the next book is still there when it's read"
-    with scenarios {
-  with_tool(() => {
-    write_file("book.csv", "referred:reason,{samples.header}\n\"\u{feff}\",a,400,5,6,south,500,\n")
-    expect run_command("{usual} --next-book --out next.csv").exit_code == 0
-    expect run_command(usual.replace("book.csv", "next.csv")).stdout
-      == report.header + "a,referred,400.00,,,,,,,,,,\u{feff}\n"
-  })
-}
-
-test "the next book matches the plain version's" (
-  seed: u32,
-  style: Style,
-  size: BookSize,
-  has_crlf: Bool,
-) with scenarios {
-  case = Case(seed, style, size)
-  with_tool(() => {
-    command = set_up(case, if has_crlf { "\r\n" } else { "\n" })
-    expect run_command("{command} --next-book {ages_of(case)}") == CommandResult {
-      stdout: plain_later.next_year(case).book_file("\n"),
-      stderr: plain.summary(case.terms, case.policies),
-    }
-  })
-}
-
-test "a referral lasts into next year, when the tables would cover the policy" with scenarios {
-  with_homes(() => {
-    next = run_command("{usual} --next-book --ages age").stdout
-    expect next == """
-      policy,premium,age,new:age,deductible,requested:deductible,referred:reason
-      A,550.00,28,29,500,,
-      "B,2",495.00,9,10,1000,,
-      C,760.00,4,5,500,,
-      D,400,5,6,2500,1000,deductible '2500' is outside the old tables
-
-      """
-
-    write_file("book.csv", next)
-    expect run_command(usual.replace("old.csv", "new.csv")).stdout == report.header + """
-      A,renewed,550.00,605.00,55.00,110.00,0.00,0.00,-55.00,0.00,660.00,1,
-      "B,2",renewed,495.00,544.50,49.50,45.00,0.00,54.00,-49.50,0.00,594.00,1,
-      C,renewed,760.00,722.00,-38.00,-160.00,0.00,0.00,122.00,0.00,600.00,4,
-      D,referred,400.00,,,,,,,,,,deductible '2500' is outside the old tables
-
-      """
-  })
-}
-
-test "the columns for ageing that a book lacks come last, in the new rates' order" with scenarios {
-  tables =
-    "table,value,factor\nbase,,100.00\nroof,0..9,1\nroof,10..,1.5\nroof,unknown,2\ntenure,0..,1"
-  with_rates(tables, tables, () => {
-    write_file(
-      "book.csv",
-      """
-        tenure,referred:reason,roof,requested:roof,premium,policy
-        007,,25,0,150.00,A
-        99999999999999999999,,unknown,,200.00,B
-        1,"survey due, see file",thatch,3,120.5,C
-        2,,,4,90.00,D
-        """,
-    )
-    expect run_command("{usual} --next-book --ages tenure --ages roof").stdout == """
-      tenure,referred:reason,roof,requested:roof,premium,policy,new:roof,new:tenure
-      007,,0,,100.00,A,1,8
-      99999999999999999999,,unknown,,200.00,B,,100000000000000000000
-      1,"survey due, see file",thatch,3,120.5,C,,
-      2,roof '' is outside the old tables,,4,90.00,D,,
-
-      """
-  })
-}
-
-test "--forecast writes each year's totals, and a policy that ages out is referred" with scenarios {
-  table_text = forecast_header + """
-    0,3,1,1805.00,1800.00,2,155.00,1,160.00
-    1,3,1,1871.50,1854.00,2,104.50,1,122.00
-    2,3,1,1945.40,1974.00,1,114.50,1,85.90
-    3,3,1,1977.66,1974.00,1,47.95,1,51.61
-    4,2,2,1213.03,1194.00,0,0.00,1,19.03
-
-    """
-  command = "{usual} --forecast 4 --ages age"
-  with_homes(() => {
-    summary = run_command(usual).stderr
-    expect run_command(command) == CommandResult { stdout: table_text, stderr: summary }
-    expect run_command("{command} --out out.csv") == CommandResult { stderr: summary }
-    expect read_file("out.csv") == table_text
-  })
-}
-
-test "a forecast needs no ageing, and a premium that can't fall stays above" with scenarios {
-  with_homes(() => {
-    expect run_command("{files} --max-increase 10 --max-decrease 0 --forecast 2").stdout
-      == forecast_header + """
-        0,3,1,1845.00,1800.00,2,155.00,1,200.00
-        1,3,1,1945.00,1800.00,1,55.00,1,200.00
-        2,3,1,2000.00,1800.00,0,0.00,1,200.00
-
-        """
-  })
-}
-
-test "a book with no policies has a forecast of nothing" with scenarios {
-  with_tool(() => {
-    write_file("book.csv", samples.header)
-    expect run_command("{usual} --forecast 30").stdout
-      == forecast_header
-        + List.filled_by(31, year => "{year},0,0,0.00,0.00,0,0.00,0,0.00\n").join("")
-  })
-}
-
-test "a row that grows too long in a later year is reported at its line in this year's book"
-    with scenarios {
-  // The row fills next year's book exactly, and then its age gains a digit.
-  id = "x".repeat(1_000_000 - ",650.00,8,9,north,500,,".size)
-
-  // Without their needless quotes, the second rows get a batch of their own next year.
-  before = each(book_text, samples.header + "\n" + "\"a\",650,8,,north,500,\n".repeat(3))
-  with_tool(() => {
-    write_file("book.csv", "{before}\n{id},650,8,,north,500,\n")
-    expect run_command("{usual} --ages age --forecast 1").exit_code == 0
-    expect run_command("{usual} --ages age --forecast 2") == refusal(
-      1,
-      "book.csv, line 6: this row would be too long for a later book, at over 1,000,000 bytes",
-    )
-  })
-}
-
-type FewPolicies = Int where 0 <= it <= 12
-
-test "the forecast matches the plain version's" (
-  seed: u32,
-  style: Style,
-  size: FewPolicies,
-  years: Years,
-) with scenarios {
-  case = Case(seed, style, size)
-  with_tool(() => {
-    expect run_command("{set_up(case)} --forecast {years} {ages_of(case)}") == CommandResult {
-      stdout: plain_later.forecast(case, years),
-      stderr: plain.summary(case.terms, case.policies),
-    }
-  })
-}
-
-// Adds up a renewal's printed rows, as a forecast's cells after the year.
-fn added_up(rows: [List<Text>]) -> Text {
-  cents = rows
-    .filter(row => row[1] == "renewed")
-    .map(row => [row[3], row[10]].map(cell => money.parse_premium(cell) else panic("it's priced")))
-  gaps = cents.map(pair => pair[0] - pair[1])
-  (below, above) = (gaps.filter(gap => gap < 0), gaps.filter(gap => gap > 0))
-  "{cents.size},{rows.size - cents.size},{plain.fixed(cents.sum(pair => pair[0]), 2)},"
-    + "{plain.fixed(cents.sum(pair => pair[1]), 2)},{below.size},{plain.fixed(-below.sum(), 2)},"
-    + "{above.size},{plain.fixed(above.sum(), 2)}"
-}
-
-// This goes by what the program prints, and doesn't use the plain version's rules.
-test "renewing the next books gives the forecast, loses no policy and forgets no referral" (
-  seed: u32,
-  style: Style,
-  size: FewPolicies,
-) with scenarios {
-  case = Case(seed, style, size)
-  with_tool(() => {
-    command = set_up(case)
-    table_rows = run_command("{command} --forecast 3 {ages_of(case)}").stdout.lines()[1..]
-    var reasons = case.policies.map(policy => policy.referral)
-    for year in 0..=3 {
-      rows = csv.rows(run_command(command).stdout, ',')[1..]
-      expect rows.map(row => row[0]) == case.policies.map(policy => policy.id)
-      expect table_rows[year] == "{year},{added_up(rows)}"
-      for at, row in rows {
-        if reasons[at] != "" { expect row[3] == "" and row[12] == reasons[at] }
-        reasons[at] = row[12]
-      }
-
-      write_file("book.csv", run_command("{command} --next-book {ages_of(case)}").stdout)
-      write_file("old.csv", cases.rates_file(case.terms.new_plan))
-    }
-  })
-}
 
 const districts = """
   district,farm,0.6

@@ -66,6 +66,16 @@ pub fn with_homes(scene: fn()) {
   })
 }
 
+// A book with one home that's about to age into the next band, and one whose age is a name.
+pub fn with_young_homes(scene: fn()) {
+  ages = "age,0..9,1\nage,10..,1.25\n"
+  old_rates = "table,value,factor\nbase,,300.00\n{ages}"
+  with_rates(old_rates, "table,value,factor\nbase,,320.00\n{ages}", () => {
+    write_file("book.csv", "policy,premium,age,new:age\nA,300.00,8,9\nB,300.00,new,\n")
+    scene()
+  })
+}
+
 pub type BookSize = Int where 0 <= it <= 40
 
 // Writes a generated case's files, and returns the command that renews it.

@@ -4,6 +4,7 @@ import sim
 import server/scenarios { read_file, run_command, write_file }
 import ../main {
   amount_rule, book_text, files, flat_rates, refusal, renewals, usual, with_rates, with_tool,
+  with_young_homes,
 }
 import ../samples
 
@@ -60,6 +61,14 @@ test "a mistake names its file and line, and leaves the last result alone" with 
     write_file("new.csv", "{samples.new_rates}\nage,99,1")
     expect run_command(usual)
       == refusal(1, "new.csv, line 11: this overlaps an earlier row of its table")
+  })
+}
+
+test "a misspelled column is refused before anything is printed" with scenarios {
+  with_young_homes(() => {
+    write_file("book.csv", "policy,premium,age,requsted:age\nA,300.00,8,9\nB,300.00,new,\n")
+    expect run_command(usual)
+      == refusal(1, `book.csv, line 1: the column "requsted:age" matches no table`)
   })
 }
 

@@ -1,6 +1,6 @@
 // The letters that --explain writes. What they say is tested further in ../letter.tests.
 import server/scenarios { CommandResult, read_file, run_command, write_file }
-import ../main { refusal, usual, with_homes, with_tool }
+import ../main { files, refusal, usual, with_homes, with_rates, with_tool, with_young_homes }
 import ../samples
 
 test "--explain writes one policy's letter" with scenarios {
@@ -11,6 +11,50 @@ test "--explain writes one policy's letter" with scenarios {
     expect run_command("{usual} --explain ask") == refusal(1, `book.csv has no policy "ask"`)
     expect run_command("{usual} --explain ask --out out.csv").exit_code == 1
     expect read_file("out.csv") is none
+  })
+}
+
+test "an id has to match exactly" with scenarios {
+  with_young_homes(() => {
+    expect run_command("{usual} --explain a") == refusal(1, `book.csv has no policy "a"`)
+  })
+}
+
+test "rows that share an id each get a letter, and a new order of factors is a reason"
+    with scenarios {
+  old_rates = "table,value,factor\nbase,,100.01\nalarm,yes,0.5\nroof,flat,2\n"
+  new_rates = "table,value,factor\nbase,,100.01\nroof,flat,2\nalarm,yes,0.5\n"
+  with_rates(old_rates, new_rates, () => {
+    write_file(
+      "book.csv",
+      """
+        policy,premium,alarm,roof
+        A,100.02,yes,flat
+        B,100.02,yes,flat
+        A,90.00,no,flat
+
+        """,
+    )
+    expect run_command("{files} --max-increase 7.5% --max-decrease 0 --explain A")
+      == CommandResult {
+        stdout: """
+          Policy A
+
+          Last year's premium                                 100.02
+            Changes in our rates                               -0.01
+              the factors are applied in a new order, which can change the rounding
+            Held back by the cap                               +0.01
+              a fall is limited to 0% a year
+          New premium                                         100.02
+
+          Your full price is 100.01. Under these limits, you'll never reach it.
+
+          Policy A
+
+          This policy is referred to a person, because alarm 'no' is outside the old tables.
+
+          """,
+      }
   })
 }
 

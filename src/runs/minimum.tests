@@ -1,5 +1,5 @@
 // The minimum premium, in every kind of output.
-import server/scenarios { run_command, write_file }
+import server/scenarios { CommandResult, run_command, write_file }
 import ../main { amount_rule, files, forecast_header, refusal, usual, with_rates }
 import ../report
 
@@ -137,6 +137,47 @@ test "a letter names the minimum if it raised a price or cut a discount short" w
       This is your full price.
 
       """
+  })
+}
+
+test "a discount that ends exactly at the minimum wasn't cut short" with scenarios {
+  covers = "table,value,factor\nbase,,400.00\nminimum,,100.00\ncover,full,1\ncover,half,0.5\n"
+  with_rates(covers, covers, () => {
+    write_file(
+      "book.csv",
+      "policy,premium,cover,requested:cover\nA,181.82,full,half\nA,181.81,full,half\n",
+    )
+    expect run_command("{usual} --explain A") == CommandResult {
+      stdout: """
+        Policy A
+
+        Last year's premium                                 181.82
+          Left over from earlier years                     +218.18
+            last year's full price was 400.00
+          Held back by the cap                             -200.00
+            a rise is limited to 10% a year
+          Changes that you asked for                       -100.00
+            cover full to half: factor 1 to 0.5
+        New premium                                         100.00
+
+        Your full price is 200.00. If nothing else changes, you'll reach it in 8 years.
+
+        Policy A
+
+        Last year's premium                                 181.81
+          Left over from earlier years                     +218.19
+            last year's full price was 400.00
+          Held back by the cap                             -200.01
+            a rise is limited to 10% a year
+          Changes that you asked for                        -99.99
+            cover full to half: factor 1 to 0.5
+        New premium                                         100.00
+
+        Your full price is 200.00. If nothing else changes, you'll reach it in 8 years.
+        Our minimum premium is 100.00.
+
+        """,
+    }
   })
 }
 

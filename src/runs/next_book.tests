@@ -5,6 +5,7 @@ import /test/plain
 import /test/plain_later
 import ../main {
   BookSize, ages_of, book_text, refusal, set_up, totals, usual, with_homes, with_rates, with_tool,
+  with_young_homes,
 }
 import ../report
 import ../samples
@@ -99,6 +100,33 @@ test "a byte-order mark that begins a row of the next book is still there when i
     expect run_command("{usual} --next-book --out next.csv").exit_code == 0
     expect run_command(usual.replace("book.csv", "next.csv")).stdout
       == report.header + "a,referred,400.00,,,,,,,,,,\u{feff}\n"
+  })
+}
+
+test "the next book drops the byte-order marks, ages a number, and is renewed with its referral"
+    with scenarios {
+  with_young_homes(() => {
+    write_file(
+      "book.csv",
+      "\u{feff}policy,premium,age,new:age\n\u{feff}A,300.00,8,9\nB,300.00,new,\n",
+    )
+    saved = run_command("{usual} --next-book --ages age --out next.csv")
+    expect saved.exit_code == 0 and saved.stdout == ""
+    expect saved.stderr.starts_with("1 renewed, 1 referred\n")
+    expect read_file("next.csv") == """
+      policy,premium,age,new:age,referred:reason
+      A,320.00,9,10,
+      B,300.00,new,,age 'new' is outside the old tables
+
+      """
+
+    result = run_command(usual.replace("book.csv", "next.csv").replace("old.csv", "new.csv"))
+    expect result.exit_code == 0
+    expect result.stdout == report.header + """
+      A,renewed,320.00,352.00,32.00,0.00,0.00,80.00,-48.00,0.00,400.00,2,
+      B,referred,300.00,,,,,,,,,,age 'new' is outside the old tables
+
+      """
   })
 }
 

@@ -120,6 +120,76 @@ test "a limit of zero never catches up" with scenarios {
   })
 }
 
+test "a number may have any size or zeros in front, and a name has to match exactly"
+    with scenarios {
+  shared = "age,0..9,1\nage,10..19,1.1\nage,30..,1.5\nzone,north,1\n"
+  old_rates = "table,value,factor\nbase,,200.00\n{shared}zone,marsh,2\n"
+  with_rates(old_rates, "table,value,factor\nbase,,210.00\n{shared}zone,hills,0.9\n", () => {
+    write_file(
+      "book.csv",
+      """
+        policy,premium,age,new:age,zone,requested:zone
+        A,200.00,009,10,north,
+        B,220.00,19,20,north,
+        C,300.00,12345678901234567890,,north,hills
+        D,200.00,5,,North,
+        E,400.00,5,,marsh,north
+        F,200.00,5,,north,moor
+        G,200.00,-1,,north,
+
+        """,
+    )
+    result = run_command(usual)
+    expect result.exit_code == 0 and result.stderr.starts_with("2 renewed, 5 referred\n")
+    expect result.stdout == report.header + """
+      A,renewed,200.00,220.00,20.00,0.00,10.00,21.00,-11.00,0.00,231.00,1,
+      B,referred,220.00,,,,,,,,,,new:age '20' is outside the new tables
+      C,renewed,300.00,283.50,-16.50,0.00,15.00,0.00,0.00,-31.50,283.50,0,
+      D,referred,200.00,,,,,,,,,,zone 'North' is outside the old tables
+      E,referred,400.00,,,,,,,,,,zone 'marsh' is outside the new tables
+      F,referred,200.00,,,,,,,,,,requested:zone 'moor' is outside the new tables
+      G,referred,200.00,,,,,,,,,,age '-1' is outside the old tables
+
+      """
+  })
+}
+
+test "the smallest limits move a premium by a cent or more a year, or else never" with scenarios {
+  sizes = "table,value,factor\nbase,,100.05\nsize,1,1\nsize,2,2000\n"
+  with_rates(sizes, sizes, () => {
+    write_file(
+      "book.csv",
+      """
+        policy,premium,size
+        A,100.00,1
+        B,99.99,1
+        C,100.20,1
+        D,200000.00,2
+        E,201000.00,2
+
+        """,
+    )
+    expect run_command("{files} --max-increase 0.01 --max-decrease 0.01") == CommandResult {
+      stdout: report.header + """
+        A,renewed,100.00,100.01,0.01,0.05,0.00,0.00,-0.04,0.00,100.05,4,
+        B,renewed,99.99,99.99,0.00,0.06,0.00,0.00,-0.06,0.00,100.05,never,
+        C,renewed,100.20,100.19,-0.01,-0.15,0.00,0.00,0.14,0.00,100.05,14,
+        D,renewed,200000.00,200020.00,20.00,100.00,0.00,0.00,-80.00,0.00,200100.00,4,
+        E,renewed,201000.00,200979.90,-20.10,-900.00,0.00,0.00,879.90,0.00,200100.00,44,
+
+        """,
+      stderr: """
+        5 renewed, 0 referred
+        Renewed premiums go from 401300.19 to 401300.09 in all
+        At the full price in 4 years: 2
+        At the full price in over 10 years: 2
+        Never at the full price: 1
+
+        """,
+    }
+  })
+}
+
 test "the whole output matches the plain version's" (
   seed: u32,
   style: Style,

@@ -2,21 +2,17 @@ import csv
 import /test/cases { Case, Style }
 import /test/plain_later
 import /test/plain_letter
-import ./book { Layout }
 import ./future { Years }
 import ./report
-import ./samples
+import ./samples { usual_limits }
 
-const usual = Limits { increase: 1000, decrease: 500 }
-
-fn letters_in(book: Str, id: Str, terms: Terms) -> List<Text> {
-  (header, rows) = book.cut('\n')
-  layout = Layout.from_header(header, terms.rates)
-  letters_for(id, rows else "", Rerater(terms, layout))
+fn letters_in(book: Str, id: Str, both: Rates, limits: Limits = usual_limits) -> List<Text> {
+  (piece, rerater) = samples.open(book, both, limits)
+  letters_for(id, piece, rerater)
 }
 
-fn letter_for(row: Str, limits: Limits = usual) -> Text {
-  letters_in("{samples.header}\n{row}", "a", Terms { rates: samples.rates_from(), limits }).join("")
+fn letter_for(row: Str, limits: Limits = usual_limits) -> Text {
+  letters_in("{samples.header}\n{row}", "a", samples.rates_from(), limits).join("")
 }
 
 test "a letter with every part" {
@@ -72,7 +68,7 @@ test "tables that are added, dropped or reordered are reasons too" {
     "table,value,factor\nbase,,1.01\ny,1,2\nx,1,0.5\nalarm,no,1.5",
   )
   book = "policy,premium,x,y,roof,alarm\na,1.53,1,1,flat,no"
-  expect letters_in(book, "a", Terms { rates: both, limits: usual })[0].lines()[3..] == [
+  expect letters_in(book, "a", both)[0].lines()[3..] == [
     "  Changes in our rates                               -0.01",
     "    alarm no: factor 1 to 1.5",
     "    roof flat: factor 1.5 to 1",
@@ -90,13 +86,13 @@ test "a change to a detail that's no longer rated is listed, after the part's ot
       + "{covers}alarm,none,1\nalarm,local,0.9\n",
     "table,value,factor\nbase,,500.00\n{covers}",
   )
-  terms = Terms { rates: both, limits: Limits { increase: 1000, decrease: 1000 } }
+  limits = Limits { increase: 1000, decrease: 1000 }
   book = """
     policy,premium,alarm,cover,age,roof,new:age,requested:alarm,requested:cover,requested:roof
     A,550.00,none,basic,9,flat,10,local,wide,thatch
     B,500.00,none,basic,3,tile,,local,,tile
     """
-  expect letters_in(book, "A", terms).join("") == """
+  expect letters_in(book, "A", both, limits).join("") == """
     Policy A
 
     Last year's premium                                 550.00
@@ -113,7 +109,7 @@ test "a change to a detail that's no longer rated is listed, after the part's ot
     This is your full price.
 
     """
-  expect letters_in(book, "B", terms).join("") == """
+  expect letters_in(book, "B", both, limits).join("") == """
     Policy B
 
     Last year's premium                                 500.00
@@ -137,11 +133,9 @@ fn outlook_at(lines: [Str]) -> Int {
 
 test "the printed parts add up, and each has a reason" (seed: u32, style: Style) {
   case = Case(seed, style, 4)
-  both =
-    samples.rates_from(cases.rates_file(case.terms.old_plan), cases.rates_file(case.terms.new_plan))
+  (piece, rerater) = samples.open_case(case, usual_limits)
   for policy in case.policies {
-    [letter] = letters_in(case.book_file("\n"), policy.id, Terms { rates: both, limits: usual })
-      else panic("each id is in the book once")
+    [letter] = letters_for(policy.id, piece, rerater) else panic("each id is in the book once")
     if letter.contains("referred") { continue }
     var total = 0
     lines = letter.lines()
@@ -157,19 +151,9 @@ test "the printed parts add up, and each has a reason" (seed: u32, style: Style)
   }
 }
 
-// Returns a generated book's rows, and what rerates them.
-fn open(case: Case) -> (Text, Rerater) {
-  both =
-    samples.rates_from(cases.rates_file(case.terms.old_plan), cases.rates_file(case.terms.new_plan))
-  limits = Limits { increase: case.terms.max_increase, decrease: case.terms.max_decrease }
-  book_text = case.book_file("\n")
-  (header, rows) = book_text.cut('\n')
-  (rows else "", Rerater(Terms { rates: both, limits }, Layout.from_header(header, both)))
-}
-
 test "each letter matches the plain version's" (seed: u32, style: Style) {
   case = Case(seed, style, 12)
-  (piece, rerater) = open(case)
+  (piece, rerater) = samples.open_case(case)
   for policy in case.policies {
     expect letters_for(policy.id, piece, rerater) == [plain_letter.letter(case.terms, policy)]
   }
@@ -177,7 +161,7 @@ test "each letter matches the plain version's" (seed: u32, style: Style) {
 
 test "each letter's later years match the plain version's" (seed: u32, style: Style, years: Years) {
   case = Case(seed, style, 4)
-  (piece, rerater) = open(case)
+  (piece, rerater) = samples.open_case(case)
   ahead = Future(rerater, case.ages, years)
   for policy in case.policies {
     expect letters_for(policy.id, piece, rerater, ahead)
@@ -200,7 +184,7 @@ test "a renewed policy's letter lists every change to its details, under its par
   style: Style,
 ) {
   case = Case(seed, style, 12)
-  (piece, rerater) = open(case)
+  (piece, rerater) = samples.open_case(case)
   parts = [
     ("Changes in your details", "", "new:"),
     ("Changes that you asked for", "new:", "requested:"),
@@ -227,7 +211,7 @@ fn amount_in(letter: Str, label: Str) -> Text {
 }
 
 test "each letter says what its policy's row says" (seed: u32, style: Style) {
-  (piece, rerater) = open(Case(seed, style, 12))
+  (piece, rerater) = samples.open_case(Case(seed, style, 12))
   rows = csv.rows(report.rows(piece, rerater).csv.utf8_lossy(), ',')
   expect rows.size == 12
   for row in rows {
@@ -269,8 +253,8 @@ test "each row that has the id gets its own letter, in any batch" {
 // The tables' prices are 100.00 times the size's factor, and the premium can rise by 10%.
 fn lines_about_minimum(row: Str, old_row: Str, new_row: Str) -> List<Text> {
   text = "table,value,factor\nbase,,100\nsize,0,0.5\nsize,1,1\nsize,2,2\nsize,3,4\n"
-  terms = Terms { rates: samples.rates_from(text + old_row, text + new_row), limits: usual }
-  letter = letters_in("policy,premium,size,new:size,requested:size\n{row}", "a", terms).join("")
+  both = samples.rates_from(text + old_row, text + new_row)
+  letter = letters_in("policy,premium,size,new:size,requested:size\n{row}", "a", both).join("")
   letter.lines().filter(line => line.contains("minimum")).map(line => "{line.trim()}")
 }
 

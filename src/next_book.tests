@@ -1,6 +1,3 @@
-import ./book { Layout }
-import ./caps { Limits }
-import ./rerating { Terms }
 import ./samples
 
 const roofs = "table,value,factor\nbase,,100\nroof,0..,1\nroof,\"flat, tar\",1"
@@ -11,12 +8,9 @@ fn next_book_of(
   new_rates: Str = roofs,
   ages: [Text] = [],
 ) -> Text {
-  both = samples.rates_from(old_rates, new_rates)
-  (header, rows) = book_text.cut('\n')
-  terms = Terms { rates: both, limits: Limits { increase: 1000, decrease: 500 } }
-  rerater = Rerater(terms, Layout.from_header(header, both))
+  (piece, rerater) = samples.open(book_text, samples.rates_from(old_rates, new_rates))
   next = NextBook(rerater, ages)
-  (next.header_line() + next.rows(rows else "", rerater).csv).utf8_lossy()
+  (next.header_line() + next.rows(piece, rerater).csv).utf8_lossy()
 }
 
 test "a renewed policy has each detail as it stands, spelled as the book spelled it" {

@@ -1,7 +1,5 @@
 import sim
-import ./book { Layout }
 import ./caps { Limits }
-import ./rerating { Terms }
 import ./samples
 import ./rates
 import ./renewals
@@ -17,7 +15,7 @@ fn rows_one_by_one(piece: [u8], rerater: Rerater) -> Rows {
 }
 
 fn expect_same_rows(piece: Str, limits: Limits, both: rates.Rates = samples.rates_from()) {
-  rerater = Rerater(Terms { rates: both, limits }, Layout.from_header(samples.header, both))
+  (_, rerater) = samples.open(samples.header, both, limits)
   fast = rows(piece, rerater)
   plain = rows_one_by_one(piece, rerater)
   expect fast.csv.utf8_lossy() == plain.csv.utf8_lossy()

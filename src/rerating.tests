@@ -2,17 +2,14 @@ import /test/cases { Case, Style }
 import ./samples
 import ./summary { Summary }
 
-const usual = Limits { increase: 1000, decrease: 500 }
-
 fn outcome_of(
   row: Str,
   both: Rates = samples.rates_from(),
   header: Str = samples.header,
 ) -> Outcome {
-  terms = Terms { rates: both, limits: usual }
-  layout = Layout.from_header(header, both)
+  (piece, rerater) = samples.open("{header}\n{row}", both)
   var outcomes = List<Outcome>()
-  Rerater(terms, layout).for_each_batch(row, rerated => outcomes.push(rerated.outcome(0)))
+  rerater.for_each_batch(piece, rerated => outcomes.push(rerated.outcome(0)))
   outcomes[0]
 }
 
@@ -73,15 +70,10 @@ test "a price or a premium that's out of range is referred" {
 }
 
 test "a batch's summary is the same as that of its policies one by one" (seed: u32, style: Style) {
-  case = Case(seed, style, 60)
-  both =
-    samples.rates_from(cases.rates_file(case.terms.old_plan), cases.rates_file(case.terms.new_plan))
-  limits = Limits { increase: case.terms.max_increase, decrease: case.terms.max_decrease }
-  book_text = case.book_file("\n")
-  (header, rows) = book_text.cut('\n')
-  rerater = Rerater(Terms { rates: both, limits }, Layout.from_header(header, both))
+  (piece, rerater) = samples.open_case(Case(seed, style, 60))
+  limits = rerater.terms.limits
   var together = Summary(), singly = Summary()
-  rerater.for_each_batch(rows else "", rerated => {
+  rerater.for_each_batch(piece, rerated => {
     together.add_usual(rerated.renewals)
     for policy in 0..rerated.batch.size {
       if rerated.renewals.usual[policy] == 0 { continue }

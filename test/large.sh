@@ -21,11 +21,16 @@ rerate() {
   "$PROGRAM" --old old.csv --new new.csv --max-increase 10 --max-decrease 5 "$@"
 }
 
+# Reads the output for one block, and prints the checksum that the whole book's should have.
+checksum_of_every_block() {
+  awk 'NR == 1 { print; next } { block = block $0 "\n" }
+    END { for (i = 0; i < 5000; i++) printf "%s", block }' | cksum
+}
+
 book 1 | rerate /dev/stdin > one 2> summary
 grep -qx '989 renewed, 11 referred' summary
 
-awk 'NR == 1 { print; next } { block = block $0 "\n" }
-  END { for (i = 0; i < 5000; i++) printf "%s", block }' one | cksum > expected
+checksum_of_every_block < one > expected
 book 5000 | rerate /dev/stdin 2> summary | cksum > actual
 diff expected actual
 grep -qx '4945000 renewed, 55000 referred' summary
@@ -39,8 +44,7 @@ rerate book.csv --out /dev/stdout 2> summary | cksum | diff expected -
 
 # Next year's book has every block too.
 book 1 | rerate /dev/stdin --next-book --ages age 2> summary |
-  awk 'NR == 1 { print; next } { block = block $0 "\n" }
-    END { for (i = 0; i < 5000; i++) printf "%s", block }' | cksum > expected_next
+  checksum_of_every_block > expected_next
 rerate book.csv --next-book --ages age --out next.csv 2> summary
 cksum < next.csv | diff expected_next -
 grep -qx '4945000 renewed, 55000 referred' summary
@@ -60,8 +64,7 @@ echo 'minimum,,450' >> new.csv
 book 1 | rerate /dev/stdin > one 2> summary
 grep -qx 'P0,renewed,400.00,440.00,40.00,50.00,0.00,0.00,-10.00,0.00,450.00,1,' one
 grep -qx 'P70,renewed,470.70,450.00,-20.70,79.30,198.80,0.00,-231.03,-67.77,450.00,0,' one
-awk 'NR == 1 { print; next } { block = block $0 "\n" }
-  END { for (i = 0; i < 5000; i++) printf "%s", block }' one | cksum > expected_raised
+checksum_of_every_block < one > expected_raised
 rerate book.csv 2> summary | cksum | diff expected_raised -
 mv no_minimum.csv new.csv
 

@@ -9,6 +9,24 @@ import ./plain
 import ./plain_later
 import ./plain_letter
 
+// The command that renews a case's saved files, with these options as well.
+fn command_for(case: Case, options: [Text] = []) -> Command {
+  program = Env.get("PROGRAM") else fail error.other("PROGRAM isn't set")
+  usual: List<Text> = [
+    "{program}",
+    "book.csv",
+    "--old=old.csv",
+    "--new=new.csv",
+    "--max-increase={plain.fixed(case.terms.max_increase, 2)}",
+    "--max-decrease={plain.fixed(case.terms.max_decrease, 2)}",
+  ]
+  exec.any_command(usual + options)
+}
+
+fn output_of(case: Case, options: [Text]) -> Text {
+  exec.output(command_for(case, options), timeout: 2m, max_output_bytes: 1 << 30)
+}
+
 // Returns the number of policies that were renewed.
 fn compare(seed: Int, style: Style, size: Size) -> Int {
   case = Case(seed, style, size)
@@ -16,11 +34,7 @@ fn compare(seed: Int, style: Style, size: Size) -> Int {
   io.save("new.csv", cases.rates_file(case.terms.new_plan), durable: false)
   io.save("book.csv", case.book_file(if seed % 3 == 0 { "\r\n" } else { "\n" }), durable: false)
 
-  program = Env.get("PROGRAM") else fail error.other("PROGRAM isn't set")
-  increase = exec.any_argument(plain.fixed(case.terms.max_increase, 2))
-  decrease = exec.any_argument(plain.fixed(case.terms.max_decrease, 2))
-  command: Command = "{program} book.csv --old old.csv --new new.csv --max-increase {increase} --max-decrease {decrease}"
-  result = exec.run(command, timeout: 2m, max_output_bytes: 1 << 30)
+  result = exec.run(command_for(case), timeout: 2m, max_output_bytes: 1 << 30)
   printed = result.output_if_ok() else fail differs("exit codes", seed, style)
   rows = plain.renewals(case.terms, case.policies)
   if printed != rows.bytes { fail differs("rows", seed, style) }
@@ -30,9 +44,7 @@ fn compare(seed: Int, style: Style, size: Size) -> Int {
 
   // These policies are in different lanes, and the last is in a batch that isn't full.
   for policy in [case.policies[seed], case.policies[size - 1]] {
-    id = exec.any_argument(policy.id)
-    explain: Command = "{program} book.csv --old old.csv --new new.csv --max-increase {increase} --max-decrease {decrease} --explain {id}"
-    if exec.output(explain, timeout: 2m) != plain_letter.letter(case.terms, policy) {
+    if output_of(case, ["--explain", policy.id]) != plain_letter.letter(case.terms, policy) {
       fail differs("letters", seed, style)
     }
   }
@@ -43,26 +55,20 @@ fn compare(seed: Int, style: Style, size: Size) -> Int {
 
 // The case's files have to be saved already.
 fn compare_later_years(case: Case, seed: Int, style: Style) {
-  program = Env.get("PROGRAM") else fail error.other("PROGRAM isn't set")
-  increase = exec.any_argument(plain.fixed(case.terms.max_increase, 2))
-  decrease = exec.any_argument(plain.fixed(case.terms.max_decrease, 2))
-  ages = exec.any_argument(case.ages)
-  next_book: Command = "{program} book.csv --old old.csv --new new.csv --max-increase {increase} --max-decrease {decrease} --ages={ages} --next-book"
-  printed = exec.output(next_book, timeout: 2m, max_output_bytes: 1 << 30)
-  if printed != plain_later.next_year(case).book_file("\n") {
+  ages = case.ages.map(name => "--ages={name}")
+  if output_of(case, ages + ["--next-book"]) != plain_later.next_year(case).book_file("\n") {
     fail differs("next books", seed, style)
   }
 
   years = if case.policies.size > 1000 { 2 } else { 1 + seed % 30 }
-  forecast: Command = "{program} book.csv --old old.csv --new new.csv --max-increase {increase} --max-decrease {decrease} --ages={ages} --forecast {years}"
-  if exec.output(forecast, timeout: 2m) != plain_later.forecast(case, years) {
+  forecast = ages + ["--forecast", "{years}"]
+  if output_of(case, forecast) != plain_later.forecast(case, years) {
     fail differs("forecasts", seed, style)
   }
 
   policy = case.policies[seed]
-  id = exec.any_argument(policy.id)
-  explain: Command = "{program} book.csv --old old.csv --new new.csv --max-increase {increase} --max-decrease {decrease} --ages={ages} --forecast {years} --explain {id}"
-  if exec.output(explain, timeout: 2m) != plain_later.letter(case, policy, years) {
+  if output_of(case, forecast + ["--explain", policy.id])
+      != plain_later.letter(case, policy, years) {
     fail differs("letters' later years", seed, style)
   }
 }

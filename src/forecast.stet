@@ -1,6 +1,7 @@
 // Adds up what a book will pay in each year, and how far that is from its full prices.
 import ./future { Future, Years }
 import ./money { cents_text }
+import ./pieces { Pieces }
 import ./rerating { Outcome, Rerater, Rerating }
 import ./summary { Summary }
 
@@ -67,11 +68,19 @@ fn Year.text(self) -> Text {
 // For a whole book, or for a part of one. Year 0 is this renewal, which `totals` is about too.
 pub type Forecast { years: List<Year>, pub readonly totals: Summary }
 
-pub fn Forecast.new(years: Years) -> Forecast {
+fn Forecast.new(years: Years) -> Forecast {
   Forecast { years: List.filled(years + 1, Year {}), totals: Summary() }
 }
 
-pub fn Forecast.of(piece: [u8], rerater: Rerater, ahead: Future) -> Forecast {
+pub fn Forecast.of_book(edit book: Pieces, rerater: Rerater, ahead: Future) -> Forecast {
+  book.fold(
+    Forecast(ahead.years),
+    piece => Forecast.of_piece(piece, rerater, ahead),
+    (edit whole, take part) => whole.add_all(part),
+  )
+}
+
+fn Forecast.of_piece(piece: [u8], rerater: Rerater, ahead: Future) -> Forecast {
   var made = Forecast(ahead.years)
   rerater.for_each_batch(piece, rerated => {
     made.totals.add_batch(rerated)
@@ -82,7 +91,7 @@ pub fn Forecast.of(piece: [u8], rerater: Rerater, ahead: Future) -> Forecast {
   made
 }
 
-pub fn Forecast.add_all(edit self, other: Forecast) {
+fn Forecast.add_all(edit self, other: Forecast) {
   for number, year in other.years { @years[number].add_all(year) }
   @totals.add_all(other.totals)
 }

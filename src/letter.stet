@@ -1,4 +1,5 @@
 // Explains one policy's renewal in words, with the factors behind each part of the change.
+import io
 import printf
 import ./book { Batch, Version }
 import ./cancel { stop_if_canceled }
@@ -6,13 +7,46 @@ import ./caps { Limits }
 import ./columns { Row }
 import ./future { Future }
 import ./money { Factor, Premium, cents_text, factor_text, percent_text }
+import ./pieces { Pieces }
 import ./rates { Rates }
 import ./renewal { Renewal }
 import ./rerating { Rerater, Rerating, Terms }
 import ./tables { Plan }
 
+// No row of the book has the id.
+pub data NoLetters {}
+
+// In bytes. Letters wait for the end of the book, so that a damaged one prints none. But any number
+// of rows can share an id, so they can't all wait.
+const most_held = 1_000_000
+
+// Gives `add` a whole book's letters for this id, with a blank line between them.
+pub fn write_all(
+  id: Str,
+  edit book: Pieces,
+  rerater: Rerater,
+  ahead: Future?,
+  add: fn([u8]) fails io.Error,
+) {
+  var held = "", has_any = false
+  book.for_each(
+    piece => letters_for(id, piece, rerater, ahead),
+    letters => {
+      for letter in letters {
+        held.add(if has_any { "\n{letter}" } else { letter })
+        has_any = true
+      }
+
+      if held.size > most_held { add(replace(edit held, "")) }
+    },
+  )
+
+  if not has_any { fail NoLetters {} }
+  add(held)
+}
+
 // Returns a letter for each row that has this id. With `ahead`, a renewed one has its later years.
-pub fn letters_for(id: Str, piece: [u8], rerater: Rerater, ahead: Future? = none) -> List<Text> {
+fn letters_for(id: Str, piece: [u8], rerater: Rerater, ahead: Future? = none) -> List<Text> {
   var letters = List<Text>()
   rerater.for_each_batch(piece, rerated => {
     batch = rerated.batch

@@ -7,11 +7,11 @@ import ./caps { Limits }
 import ./cells { byte_order_mark }
 import ./forecast { Forecast }
 import ./future { Future, Years }
-import ./letter
+import ./letter { NoLetters }
 import ./mistake { Mistake }
 import ./money
 import ./next_book { NextBook }
-import ./output { NoLetters, ReaderLeft }
+import ./output { ReaderLeft }
 import ./pieces { Pieces }
 import ./rates { Rates }
 import ./report
@@ -129,43 +129,45 @@ fn open_book(name: cli.File, terms: Terms) -> (Pieces, Rerater) {
   (Pieces(file, input, 2), Rerater(terms, layout))  // The header is line 1.
 }
 
-fn print_summary(totals: Summary, terms: Terms) {
-  io.print_error(([totals.text()] + summary.what_was_dropped(terms.rates)).join("\n"))
-}
-
-fn renew_book(options: Options, terms: Terms) {
-  (policies, rerater) = open_book(options.book, terms)
-  totals =
-    output.write(options.out?.path(), report.header, policies, piece => report.rows(piece, rerater))
-  print_summary(totals, terms)
-}
-
-fn write_next_book(options: Options, terms: Terms) {
-  (policies, rerater) = open_book(options.book, terms)
-  next = NextBook(rerater, options.ages)
+// Writes the output that was asked for, and returns this year's totals.
+fn write_whole_book(
+  options: Options,
+  edit policies: Pieces,
+  rerater: Rerater,
+  ahead: Future?,
+) -> Summary {
   out = options.out?.path()
-  totals = output.write(out, next.header_line(), policies, piece => next.rows(piece, rerater))
-  print_summary(totals, terms)
+  if ahead is some(later) {
+    var totals = Summary()
+    output.write(out, add => {
+      whole = Forecast.of_book(edit policies, rerater, later)
+      add(whole.text())
+      totals = whole.totals
+    })
+
+    totals
+  } else if options.next_book {
+    next = NextBook(rerater, options.ages)
+    output.write_rows(out, next.header_line(), edit policies, piece => next.rows(piece, rerater))
+  } else {
+    output.write_rows(out, report.header, edit policies, piece => report.rows(piece, rerater))
+  }
 }
 
-fn forecast_book(years: Years, options: Options, terms: Terms) {
-  (policies, rerater) = open_book(options.book, terms)
-  ahead = Future(rerater, options.ages, years)
-  out = options.out?.path()
-  totals = output.write_forecast(out, years, policies, piece => Forecast.of(piece, rerater, ahead))
-  print_summary(totals, terms)
-}
-
-fn explain_policy(id: Str, years: Years?, options: Options, terms: Terms) {
-  (policies, rerater) = open_book(options.book, terms)
+fn rerate_book(options: Options, years: Years?, terms: Terms) {
+  var (policies, rerater) = open_book(options.book, terms)
   ahead = years.map(count => Future(rerater, options.ages, count))
-  out = options.out?.path()
-  output.write_letters(
-    out,
-    policies,
-    piece => letter.letters_for(id, piece, rerater, ahead),
-  ) catch NoLetters(_) {
-    fail Stop.bad_input("{options.book.text()} has no policy \"{id}\"")
+  if options.explain is some(id) {
+    out = options.out?.path()
+    output.write(
+      out,
+      add => letter.write_all(id, edit policies, rerater, ahead, add),
+    ) catch NoLetters(_) {
+      fail Stop.bad_input("{options.book.text()} has no policy \"{id}\"")
+    }
+  } else {
+    totals = write_whole_book(options, edit policies, rerater, ahead)
+    io.print_error(([totals.text()] + summary.what_was_dropped(terms.rates)).join("\n"))
   }
 }
 
@@ -174,14 +176,7 @@ fn run(options: Options) {
   years = options.forecast.map(text => read_years(text))
   terms = read_terms(options)
   refuse_to_overwrite_input(options)
-  match options.explain {
-    some(id) => explain_policy(id, years, options, terms)
-    none if options.next_book => write_next_book(options, terms)
-    none if years is some(count) => forecast_book(count, options, terms)
-    none => renew_book(options, terms)
-  } catch Mistake(found) {
-    fail in_file(options.book, found)
-  }
+  rerate_book(options, years, terms) catch Mistake(found) { fail in_file(options.book, found) }
 }
 
 fn complain(exit_code: u8, message: Str) -> u8 {

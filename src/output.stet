@@ -1,75 +1,63 @@
-// Sends a book's rows, letters or forecast to where they were asked for, as they're worked out.
+// Prints what a run makes, or saves it in the file that --out names, as it's worked out.
 import io
 import sockets { Signals }
 import ./drafts { Draft }
-import ./forecast { Forecast }
-import ./future { Years }
-import ./mistake { Mistake }
-import ./pieces { Pieces }
+import ./pieces { Pieces, Work }
 import ./report { Rows }
 import ./summary { Summary }
+
+// Prints what `fill` adds, or saves it in `out`, all or nothing.
+pub fn write<E>(out: Path?, fill: fn(fn([u8]) fails io.Error) fails E | io.Error) {
+  cancel_at_signal(out, () => io.save_or_print(out, fill))
+}
+
+// Like `write`, for a header and a row for each policy, and returns their totals. That's as long as
+// the book, so if it can be, it's written by the cores that work it out.
+pub fn write_rows(out: Path?, header: [u8], edit book: Pieces, work: Work<Rows>) -> Summary {
+  path = out else return from_any_core(Printer {}, Printer.add, header, edit book, work).1
+  cancel_at_signal(path, () => {
+    drafts.save(path, draft => from_any_core(draft, Draft.add, header, edit book, work))
+      else from_this_core(path, header, edit book, work)
+  })
+}
+
+// `target` goes from core to core, and is given back with the totals.
+fn from_any_core<T: Owned, E: Copy>(
+  take target: T,
+  add: concurrent fn(edit T, [u8]) fails E,
+  header: [u8],
+  edit book: Pieces,
+  work: Work<Rows>,
+) -> (T, Summary) {
+  add(edit target, header)
+  book.fold((target, Summary()), work, (edit written, take rows) => {
+    add(edit written.0, rows.csv)
+    written.1.add_all(rows.totals)
+  })
+}
+
+// Only this core can write to a link, a pipe or a device.
+fn from_this_core(path: Path, header: [u8], edit book: Pieces, work: Work<Rows>) -> Summary {
+  var totals = Summary()
+  io.save_or_print(path, add => {
+    add(header)
+    book.for_each(work, rows => {
+      add(rows.csv)
+      totals.add_all(rows.totals)
+    })
+  })
+
+  totals
+}
+
+// Standard output, with no buffer.
+type Printer {}
 
 // Whatever was reading the printed rows has stopped, as `head` does.
 pub data ReaderLeft {}
 
-// Prints the header and the rows, or saves them in `out`, and returns their totals.
-pub fn write(
-  out: Path?,
-  header: [u8],
-  take book: Pieces,
-  work: concurrent fn([u8]) -> Rows fails Mistake | io.Error,
-) -> Summary {
-  path = out else return print(header, book, work)
-  var unread: Pieces? = book
-  cancel_at_signal(path, () => {
-    drafts.save(path, draft => fill(draft, header, take_book(edit unread), work))
-      else write_in_turns(path, header, edit unread, work)
-  })
-}
-
-pub data NoLetters {}
-
-// In bytes. Letters wait for the end of the book, so that a damaged one prints none. But any number
-// of rows can share an id, so they can't all wait.
-const most_held = 1_000_000
-
-// Prints the letters with a blank line between them, or saves them in `out`.
-pub fn write_letters(
-  out: Path?,
-  take book: Pieces,
-  work: concurrent fn([u8]) -> List<Text> fails Mistake | io.Error,
-) {
-  var unread: Pieces? = book, held = "", has_any = false
-  cancel_at_signal(out, () => io.save_or_print(out, add => {
-    take_book(edit unread).for_each(work, letters => {
-      for letter in letters {
-        held.add(if has_any { "\n{letter}" } else { letter })
-        has_any = true
-      }
-
-      if held.size > most_held { add(replace(edit held, "")) }
-    })
-
-    if not has_any { fail NoLetters {} }
-    add(held)
-  }))
-}
-
-// Prints the table, or saves it in `out`, and returns this year's totals.
-pub fn write_forecast(
-  out: Path?,
-  years: Years,
-  take book: Pieces,
-  work: concurrent fn([u8]) -> Forecast fails Mistake | io.Error,
-) -> Summary {
-  var unread: Pieces? = book, whole = Forecast(years)
-  cancel_at_signal(out, () => io.save_or_print(out, add => {
-    whole =
-      take_book(edit unread).fold(Forecast(years), work, (edit all, take part) => all.add_all(part))
-    add(whole.text())
-  }))
-
-  whole.totals
+fn Printer.add(edit self, bytes: [u8]) {
+  io.write_stdout(bytes) catch io.Error { reason: :closed, .. } { fail ReaderLeft {} }
 }
 
 // If a save hasn't removed its hidden file by then, the signal ends the program anyway.
@@ -89,56 +77,4 @@ fn is_saved_as_file(out: Path?) -> Bool {
   path = out else return false
   found = io.stat(path) catch _ { return false }
   (found?.kind else :file) == :file
-}
-
-fn print(
-  header: [u8],
-  take book: Pieces,
-  work: concurrent fn([u8]) -> Rows fails Mistake | io.Error,
-) -> Summary {
-  print_bytes(header)
-  book.fold(Summary(), work, (edit totals, take rows) => {
-    print_bytes(rows.csv)
-    totals.add_all(rows.totals)
-  })
-}
-
-fn print_bytes(bytes: [u8]) {
-  io.write_stdout(bytes) catch io.Error { reason: :closed, .. } { fail ReaderLeft {} }
-}
-
-fn fill(
-  take draft: Draft,
-  header: [u8],
-  take book: Pieces,
-  work: concurrent fn([u8]) -> Rows fails Mistake | io.Error,
-) -> (Draft, Summary) {
-  draft.add(header)
-  book.fold((draft, Summary()), work, (edit saved, take rows) => {
-    saved.0.add(rows.csv)
-    saved.1.add_all(rows.totals)
-  })
-}
-
-// Only this core can write to a link, a pipe or a device.
-fn write_in_turns(
-  path: Path,
-  header: [u8],
-  edit unread: Pieces?,
-  work: concurrent fn([u8]) -> Rows fails Mistake | io.Error,
-) -> Summary {
-  var totals = Summary()
-  io.save_or_print(path, add => {
-    add(header)
-    take_book(edit unread).for_each(work, rows => {
-      add(rows.csv)
-      totals.add_all(rows.totals)
-    })
-  })
-
-  totals
-}
-
-fn take_book(edit unread: Pieces?) -> Pieces {
-  unread.take() else panic("the output is filled once")
 }

@@ -16,9 +16,18 @@ const margin = 1024
 
 type PieceSize = Size where it > 0
 
-// The rest of a file, from the start of a row. `at_first` is how a regular file was when its reader
-// was made.
-pub type Pieces { file: io.File, at_first: io.Stat?, source: Source }
+// Turns a piece of whole rows into a result, on any core.
+pub type Work<T> = concurrent fn([u8]) -> T fails Mistake | io.Error
+
+// The rest of a file, from the start of a row, which can be gone through once.
+pub type Pieces {
+  file: io.File,
+  at_first: io.Stat?,  // how a regular file was when its reader was made
+
+  // The cores have to own this, but a book is gone through inside the closures that save a file,
+  // which can't give away what they capture. So they edit the Pieces, and this is taken out of it.
+  unread: Source?,
+}
 
 type Source {
   input: io.Reader,
@@ -53,7 +62,7 @@ pub fn Pieces.new(
     none
   }
 
-  Pieces { file, at_first, source: Source { input, piece_size, at, line } }
+  Pieces { file, at_first, unread: Source { input, piece_size, at, line } }
 }
 
 // Calls `work` on pieces of whole rows, and gives the results to `add` in the file's order. The
@@ -64,56 +73,52 @@ pub fn Pieces.new(
 // and with `canceled` if its task is. That's noticed between pieces, so a `work` that can be slow
 // has to look for it too.
 pub fn Pieces.fold<T: Owned + Copy, S: Owned, E: Copy>(
-  take self,
+  edit self,
   take initial: S,
-  work: concurrent fn([u8]) -> T fails Mistake | io.Error,
+  work: Work<T>,
   add: concurrent fn(edit S, take T) fails E,
 ) -> S {
   // Starting the other cores would take longer than one piece does.
-  if @source.input.size() is some(size) and size <= @source.piece_size {
+  if @unread is some(source) and source.input.size() is some(size) and size <= source.piece_size {
     var total = initial
     @for_each(work, result => add(edit total, result))
     return total
   }
 
-  Pieces { file, at_first, source } = take self
   (total, _) = cores.fold_stream(
-    source,
+    @take_source(),
     Source.next,
     :in_order,
     initial,
-    job => run(job, file, work),
+    job => run(job, @file, work),
     (edit so_far, take done) => {
-      if settle(done, file) is some(result) { add(edit so_far, result) }
+      if settle(done, @file) is some(result) { add(edit so_far, result) }
     },
   ) catch failure {
-    refuse_if_changed(file, at_first)
+    @refuse_if_changed()
     fail failure
   }
 
-  refuse_if_changed(file, at_first)
+  @refuse_if_changed()
   total
 }
 
 // Like `fold`, for a `finish` that has to stay on this core. The others wait while it runs.
-pub fn Pieces.for_each<T: Owned + Copy, E>(
-  take self,
-  work: concurrent fn([u8]) -> T fails Mistake | io.Error,
-  finish: fn(T) fails E,
-) {
-  Pieces { file, at_first, source } = take self
-  run_in_turns(source, file, work, finish) catch failure {
-    refuse_if_changed(file, at_first)
+pub fn Pieces.for_each<T: Owned + Copy, E>(edit self, work: Work<T>, finish: fn(T) fails E) {
+  run_in_turns(@take_source(), @file, work, finish) catch failure {
+    @refuse_if_changed()
     fail failure
   }
 
-  refuse_if_changed(file, at_first)
+  @refuse_if_changed()
 }
+
+fn Pieces.take_source(edit self) -> Source { @unread.take() else panic("a book is read once") }
 
 fn run_in_turns<T: Owned + Copy, E>(
   take source: Source,
   file: io.File,
-  work: concurrent fn([u8]) -> T fails Mistake | io.Error,
+  work: Work<T>,
   finish: fn(T) fails E,
 ) {
   var rest = source
@@ -129,8 +134,8 @@ fn run_in_turns<T: Owned + Copy, E>(
 }
 
 // The pieces of a file that has changed may lack rows, mix old and new ones, or end inside one.
-fn refuse_if_changed(file: io.File, at_first: io.Stat?) {
-  if at_first is some(stat) and file.stat() != stat { fail file.error(:changed) }
+fn Pieces.refuse_if_changed(self) {
+  if @at_first is some(stat) and @file.stat() != stat { fail @file.error(:changed) }
 }
 
 fn Source.next(edit self) -> Job? {
@@ -172,11 +177,7 @@ fn read_rows(edit input: io.Reader, size: PieceSize) -> List<u8> {
   }
 }
 
-fn run<T: Owned>(
-  job: Job,
-  file: io.File,
-  work: concurrent fn([u8]) -> T fails Mistake | io.Error,
-) -> Done<T> {
+fn run<T: Owned>(job: Job, file: io.File, work: Work<T>) -> Done<T> {
   stop_if_canceled()
   match job {
     :part(part) => run_part(part, file, work)
@@ -185,11 +186,7 @@ fn run<T: Owned>(
 }
 
 // Works on the lines that begin in `part`.
-fn run_part<T: Owned>(
-  part: Part,
-  file: io.File,
-  work: concurrent fn([u8]) -> T fails Mistake | io.Error,
-) -> Done<T> {
+fn run_part<T: Owned>(part: Part, file: io.File, work: Work<T>) -> Done<T> {
   from = if part.is_first { part.start } else { part.start - 1 }
   last = part.end - 1 - from
   most = last + runaway_size
@@ -209,11 +206,7 @@ fn run_part<T: Owned>(
   }
 }
 
-fn attempt<T: Owned>(
-  rows: [u8],
-  start: Start,
-  work: concurrent fn([u8]) -> T fails Mistake | io.Error,
-) -> Done<T> {
+fn attempt<T: Owned>(rows: [u8], start: Start, work: Work<T>) -> Done<T> {
   :worked(work(rows) catch Mistake(found) { return :refused(found, start) })
 }
 

@@ -31,7 +31,7 @@ fn ids_in(rows: [u8], piece_size: PieceSize, way: Way, most: Size = 1 << 30) -> 
   var input = if way is :pipe { io.stdin() } else { file.reader() }
   _ = input.read_line()
 
-  book = Pieces(file, input, 2, piece_size)
+  var book = Pieces(file, input, 2, piece_size)
   if way is not :file_in_turns {
     return book.fold(
       List<Text>(),
@@ -190,10 +190,8 @@ test "a file that gets shorter as it's read isn't taken for a whole book" {
   file = io.open("book")
   input = file.reader()
   io.open_to_write("book").resize(200)
-  expect Pieces(file, input, 1, 50).for_each(first_cells, _ => {}) fails io.Error {
-    reason: :changed,
-    ..,
-  }
+  var book = Pieces(file, input, 1, 50)
+  expect book.for_each(first_cells, _ => {}) fails io.Error { reason: :changed, .. }
 }
 
 // Returns the ids that are read from a book, which is edited once `turn` pieces have been added.
@@ -208,7 +206,7 @@ fn ids_during_edit(
   _ = tasks.sleep(1s)  // An edit gets a later time than the book has.
   file = io.open("book")
   input = file.reader()
-  book = Pieces(file, input, 1, piece_size)
+  var book = Pieces(file, input, 1, piece_size)
   var found = List<List<Text>>()
   if turn == 0 { edit_book(io.open_to_write("book")) }
   if way is :file {
@@ -246,9 +244,9 @@ test "a run that's canceled stops, long before the end of its file" {
   Fs.files["book"] = copy "a,1\n".repeat(1000).bytes
   file = io.open("book")
   input = file.reader()
-  var book: Pieces? = Pieces(file, input, 1, 4), count = 0
+  var book = Pieces(file, input, 1, 4), count = 0
   expect tasks.cancel_when(
-    () => (book.take() else panic("it's run once")).for_each(first_cells, _ => {
+    () => book.for_each(first_cells, _ => {
       count += 1
       _ = tasks.sleep(1ms)
     }),

@@ -5,6 +5,7 @@
 import csv
 import ./cells { Cells }
 import ./columns { Column, Row, RowCount, batch_size }
+import ./lines
 import ./mistake { Mistake }
 import ./money { Premium }
 import ./rates { Rates }
@@ -39,8 +40,10 @@ pub type Layout {
 type Holds = ids | premiums | referrals | details(Form)
 
 pub fn Layout.from_header(line: [u8], rates: Rates) -> Layout {
-  if line.size > cells.max_row_size { fail cells.mistake_in_long_row(line) }
-  rows = csv.rows(mistake.csv_text(line), ',') catch csv.ParseError(e) { fail mistake.in_csv(e) }
+  rows = csv.rows(lines.csv_text(line), ',') catch csv.ParseError(e) {
+    fail lines.mistake_in_csv(e)
+  }
+
   Layout.of(rows.first() else fail in_header("expected a header"), rates)
 }
 
@@ -161,7 +164,7 @@ fn Batch.read_unquoted(edit self, piece: [u8], names: Names) -> Size? {
 }
 
 fn Batch.read_any(edit self, piece: [u8], names: Names) -> Size {
-  rows = cells.first_lines(piece, batch_size)
+  rows = lines.first(piece, batch_size)
   found = cells.split(rows, @layout.holds.size)
   for row, line in found.lines {
     if found.cell(row, @layout.id).is_empty() {
@@ -196,7 +199,7 @@ simd fn Batch.fill_in_changes(edit self) {
   }
 }
 
-fn Batch.first_line(self) -> Int { 1 + @before.count(byte => byte == '\n') }
+fn Batch.first_line(self) -> Int { lines.number_after(@before) }
 
 // Returns the line of the piece that a policy is on. It's slow, so it's only for a mistake.
 pub fn Batch.line(self, policy: Row) -> Int {

@@ -1,3 +1,4 @@
+import ./lines { max_row_size }
 import ./samples
 
 fn Cells.rows(self, width: Size) -> List<List<Text>> {

@@ -4,10 +4,10 @@ import io
 import system
 import ./book { Layout }
 import ./caps { Limits }
-import ./cells { byte_order_mark }
 import ./forecast { Forecast }
 import ./future { Future, Years }
 import ./letter { NoLetters }
+import ./lines
 import ./mistake { Mistake }
 import ./money
 import ./next_book { NextBook }
@@ -109,23 +109,12 @@ fn refuse_to_overwrite_input(options: Options) {
   }
 }
 
-// Returns the book's first line, or enough of it to show that it's too long.
-fn read_header(edit input: io.Reader) -> List<u8> {
-  most = byte_order_mark.size + cells.runaway_size
-  (input.read_line(most) else []) catch io.Error { reason: :too_large, .. } {
-    _ = input.fill(most)
-    copy (input.buffered().strip_prefix(byte_order_mark) else input.buffered())
-  }
-}
-
 // Returns the book's rows, and what rerates them.
 fn open_book(name: cli.File, terms: Terms) -> (Pieces, Rerater) {
   file = io.open(name.path())
   var input = file.reader()
-  layout = Layout.from_header(read_header(edit input), terms.rates)
-
-  // The rows may have been a file of their own, which was joined to a header.
-  if input.fill(3) >= 3 and input.buffered().starts_with(byte_order_mark) { input.skip(3) }
+  layout = Layout.from_header(lines.read_header(edit input), terms.rates)
+  lines.skip_mark_before_rows(edit input)
   (Pieces(file, input, 2), Rerater(terms, layout))  // The header is line 1.
 }
 

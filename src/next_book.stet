@@ -1,8 +1,8 @@
 // Writes next year's book, which has each policy as this year's renewal leaves it.
 import ./ageing
 import ./book { Batch, DetailColumns, Version, referral_column }
-import ./cells { byte_order_mark, max_row_size }
 import ./columns { Row, RowCount, batch_size }
+import ./lines { byte_order_mark, max_row_size }
 import ./mistake { Mistake }
 import ./money { Premium }
 import ./report { Rows }

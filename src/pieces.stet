@@ -5,7 +5,7 @@
 import cores
 import io
 import ./cancel { stop_if_canceled }
-import ./cells { runaway_size }
+import ./lines { runaway_size }
 import ./mistake { Mistake }
 
 // In bytes. A piece and its result should fit in one core's cache.
@@ -152,7 +152,7 @@ fn Source.next(edit self) -> Job? {
   if rows.is_empty() { return none }
   @has_run_away = rows.size == @piece_size + runaway_size
   line = @line
-  @line += count_lines(rows)
+  @line += lines.count(rows)
   :rows(rows, line)
 }
 
@@ -224,10 +224,8 @@ fn line_at(file: io.File, offset: Size) -> Int {
   var line = 1
   file.read_with(max_bytes: offset, chunk => {
     stop_if_canceled()
-    line += count_lines(chunk)
+    line += lines.count(chunk)
   })
 
   line
 }
-
-simd fn count_lines(bytes: [u8]) -> Int { bytes.count(byte => byte == '\n') }

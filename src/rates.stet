@@ -8,6 +8,7 @@
 //   building_age,10..,1.1
 //   district,north,1.05
 import csv
+import ./lines
 import ./mistake { Mistake }
 import ./money { Factor, Premium }
 import ./tables { Band, Plan, Table }
@@ -41,7 +42,7 @@ table Problem    | message: Str {
 pub fn parse_plan(bytes: [u8], edit names: Names) -> Plan {
   var line = 1
   {
-    var reader = csv.named_reader(mistake.csv_text(bytes), ',')
+    var reader = csv.named_reader(lines.csv_text(bytes), ',')
     if reader.names != ["table", "value", "factor"] { fail Problem.bad_header }
 
     var base: Premium? = none, minimum: Premium? = none, found = List<Table>()
@@ -63,7 +64,7 @@ pub fn parse_plan(bytes: [u8], edit names: Names) -> Plan {
   } catch e {
     match e {
       Problem(problem) => fail Mistake { line, message: problem.message }
-      csv.ParseError(error) => fail mistake.in_csv(error)
+      csv.ParseError(error) => fail lines.mistake_in_csv(error)
       Mistake(other) => fail other
     }
   }

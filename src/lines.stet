@@ -30,6 +30,26 @@ pub fn first(piece: [u8], wanted: Size) -> [u8] {
   piece[..end]
 }
 
+// The bytes that are read past a place at first, to find where its line ends.
+const margin = 1024
+
+// Returns all that's up to the end of the line that has the byte at `last`, or enough to show that
+// the line is too long. `read` returns the bytes between two offsets, or fewer if there are no
+// more.
+pub fn read_through(last: Size, read: fn(Size, Size) -> List<u8> fails io.Error) -> List<u8> {
+  var past = margin, bytes = read(0, last + margin)
+  loop {
+    if bytes.size > last and bytes[last..].find('\n') is some(at) {
+      bytes.truncate(last + at + 1)
+      return bytes
+    }
+
+    if bytes.size < last + past or past == runaway_size { return bytes }
+    past = min(2 * past, runaway_size)
+    bytes.append(read(bytes.size, last + past))
+  }
+}
+
 // Returns a book's first line, without a byte-order mark or its ending. Fails if it's too long.
 pub fn read_header(edit input: io.Reader) -> List<u8> {
   most = byte_order_mark.size + runaway_size

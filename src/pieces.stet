@@ -11,9 +11,6 @@ import ./mistake { Mistake }
 // In bytes. A piece and its result should fit in one core's cache.
 pub const usual_size = 256 << 10
 
-// The bytes that are read past a piece at first, to find where its last row ends.
-const margin = 1024
-
 type PieceSize = Size where it > 0
 
 // Turns a piece of whole rows into a result, on any core.
@@ -85,35 +82,48 @@ pub fn Pieces.fold<T: Owned + Copy, S: Owned, E: Copy>(
     return total
   }
 
-  (total, _) = cores.fold_stream(
-    @take_source(),
-    Source.next,
-    :in_order,
-    initial,
-    job => run(job, @file, work),
-    (edit so_far, take done) => {
-      if settle(done, @file) is some(result) { add(edit so_far, result) }
-    },
-  ) catch failure {
-    @refuse_if_changed()
-    fail failure
-  }
+  @read_unchanged(initial, (take source, file, take start) => {
+    (total, _) = cores.fold_stream(
+      source,
+      Source.next,
+      :in_order,
+      start,
+      job => run(job, file, work),
+      (edit so_far, take done) => {
+        if settle(done, file) is some(result) { add(edit so_far, result) }
+      },
+    )
 
-  @refuse_if_changed()
-  total
+    total
+  })
 }
 
 // Like `fold`, for a `finish` that has to stay on this core. The others wait while it runs.
 pub fn Pieces.for_each<T: Owned + Copy, E>(edit self, work: Work<T>, finish: fn(T) fails E) {
-  run_in_turns(@take_source(), @file, work, finish) catch failure {
+  @read_unchanged((), (take source, file, take _) => run_in_turns(source, file, work, finish))
+}
+
+// Lets `read` go through the file, from `initial` to its result. The pieces of a file that has
+// changed may lack rows, mix old and new ones, or end inside one. So that's reported in place of
+// whatever `read` made of them, even a mistake.
+fn Pieces.read_unchanged<S: Owned, E>(
+  edit self,
+  take initial: S,
+  read: fn(take Source, io.File, take S) -> S fails E,
+) -> S {
+  source = @unread.take() else panic("a book is read once")
+  result = read(source, @file, initial) catch failure {
     @refuse_if_changed()
     fail failure
   }
 
   @refuse_if_changed()
+  result
 }
 
-fn Pieces.take_source(edit self) -> Source { @unread.take() else panic("a book is read once") }
+fn Pieces.refuse_if_changed(self) {
+  if @at_first is some(stat) and @file.stat() != stat { fail @file.error(:changed) }
+}
 
 fn run_in_turns<T: Owned + Copy, E>(
   take source: Source,
@@ -133,11 +143,6 @@ fn run_in_turns<T: Owned + Copy, E>(
   }
 }
 
-// The pieces of a file that has changed may lack rows, mix old and new ones, or end inside one.
-fn Pieces.refuse_if_changed(self) {
-  if @at_first is some(stat) and @file.stat() != stat { fail @file.error(:changed) }
-}
-
 fn Source.next(edit self) -> Job? {
   start = @at
   if @input.size() is some(file_size) and file_size > @piece_size {
@@ -150,7 +155,7 @@ fn Source.next(edit self) -> Job? {
   if @has_run_away { return none }
   rows = read_rows(edit @input, @piece_size)
   if rows.is_empty() { return none }
-  @has_run_away = rows.size == @piece_size + runaway_size
+  @has_run_away = rows.size >= @piece_size - 1 + runaway_size
   line = @line
   @line += lines.count(rows)
   :rows(rows, line)
@@ -159,22 +164,13 @@ fn Source.next(edit self) -> Job? {
 // Reads `size` bytes and the rest of the row that they end in, or all that's left. It stops early
 // in a row that's too long.
 fn read_rows(edit input: io.Reader, size: PieceSize) -> List<u8> {
-  most = size + runaway_size
-  var wanted = size + margin
-  loop {
-    is_last = input.fill(wanted) < wanted
-    bytes = input.buffered().first_items(wanted)
-    last = min(size - 1, bytes.size)
-    end = last + bytes[last..].find_or_end('\n') + 1
-    if end > bytes.size and not is_last and wanted < most {
-      wanted = min(2 * wanted, most)
-      continue
-    }
+  rows = lines.read_through(size - 1, (start, end) => {
+    _ = input.fill(end)
+    copy input.buffered().first_items(end)[start..]
+  })
 
-    rows = copy bytes.first_items(end)
-    input.skip(rows.size)
-    return rows
-  }
+  input.skip(rows.size)
+  rows
 }
 
 fn run<T: Owned>(job: Job, file: io.File, work: Work<T>) -> Done<T> {
@@ -189,21 +185,18 @@ fn run<T: Owned>(job: Job, file: io.File, work: Work<T>) -> Done<T> {
 fn run_part<T: Owned>(part: Part, file: io.File, work: Work<T>) -> Done<T> {
   from = if part.is_first { part.start } else { part.start - 1 }
   last = part.end - 1 - from
-  most = last + runaway_size
-  var wanted = last + margin
-  loop {
-    bytes = file.read_exact(from, min(wanted, part.file_size - from)) else fail file.error(:changed)
-    start = if part.is_first { 0 } else { bytes[..last].find_or_end('\n') + 1 }
-    if start > last { return :no_rows }
+  var skipped: Size = 0
+  bytes = lines.read_through(last, (start, end) => {
+    read = file.read_exact(from + start, min(end, part.file_size - from) - start)
+      else fail file.error(:changed)
 
-    end = last + bytes[last..].find_or_end('\n') + 1
-    if end > bytes.size and from + bytes.size < part.file_size and wanted < most {
-      wanted = min(2 * wanted, most)
-      continue
-    }
+    // A line that began in an earlier part is that part's to read.
+    if start == 0 and not part.is_first { skipped = read[..last].find_or_end('\n') + 1 }
+    if skipped > last { [] } else { read }
+  })
 
-    return attempt(bytes[start..min(end, bytes.size)], :offset(from + start), work)
-  }
+  if bytes.is_empty() { return :no_rows }
+  attempt(bytes[skipped..], :offset(from + skipped), work)
 }
 
 fn attempt<T: Owned>(rows: [u8], start: Start, work: Work<T>) -> Done<T> {

@@ -58,18 +58,18 @@ pub inline fn Renewals.end_of_usual(self, first: Row) -> RowCount {
 // Leaves a policy to be worked out by itself.
 pub inline fn Renewals.set_aside(edit self, policy: Row) { @usual[policy] = 0 }
 
-// What a batch's renewals are worked out from. The prices are those of a `PriceList`, which
-// haven't been raised to the minimums.
+// One of each policy's four prices, as a `PriceList` has it, and the minimum to raise it to.
+pub data TablePrices { cents: read Column<F64>, minimum: Premium? }
+
+// What a batch's renewals are worked out from. A discount stops at the full price's minimum.
 pub data Inputs {
   size: RowCount,
   premiums: read Column<Premium>,
   first_outside: read Column<u32>,
-  old_rates: read Column<F64>,
-  new_rates: read Column<F64>,
-  new_details: read Column<F64>,
-  full: read Column<F64>,
-  old_minimum: Premium? = none,
-  new_minimum: Premium? = none,
+  old_rates: TablePrices,
+  new_rates: TablePrices,
+  new_details: TablePrices,
+  full: TablePrices,
 }
 
 // The limits, and what a premium is multiplied by to get to each of them.
@@ -82,20 +82,20 @@ inline fn ratio(parts: Int) -> F64 { F64(parts) / F64(one) }
 // Whether the prices that a policy has are whole numbers of cents, as a `PriceList`'s are.
 pub spec fn Inputs.are_whole(self, row: Row) -> Bool {
   @first_outside[row] != pricing.all_inside
-    or (is_whole(@old_rates[row])
-      and is_whole(@new_rates[row])
-      and is_whole(@new_details[row])
-      and is_whole(@full[row]))
+    or (is_whole(@old_rates.cents[row])
+      and is_whole(@new_rates.cents[row])
+      and is_whole(@new_details.cents[row])
+      and is_whole(@full.cents[row]))
 }
 
 // Returns none if the policy lacks any of its four prices.
 pub spec fn Inputs.prices(self, row: Row) -> Prices? {
   if @first_outside[row] != pricing.all_inside { return none }
   Prices {
-    old_rates: try price_in(@old_rates[row], @old_minimum),
-    new_rates: try price_in(@new_rates[row], @new_minimum),
-    new_details: try price_in(@new_details[row], @new_minimum),
-    full: try price_in(@full[row], @new_minimum),
+    old_rates: try price_in(@old_rates.cents[row], @old_rates.minimum),
+    new_rates: try price_in(@new_rates.cents[row], @new_rates.minimum),
+    new_details: try price_in(@new_details.cents[row], @new_details.minimum),
+    full: try price_in(@full.cents[row], @full.minimum),
   }
 }
 
@@ -131,7 +131,7 @@ pub spec fn Renewals.is_small(self, row: Row) -> Bool {
 // Whether a row has the amounts that renewal.stet gives, and they're usual ones.
 pub spec fn Renewals.is_renewed(self, row: Row, inputs: Inputs, limits: Limits) -> Bool {
   inputs.prices(row) is some(prices)
-    and renewal.renew(inputs.premiums[row], prices, limits, inputs.new_minimum) is some(it)
+    and renewal.renew(inputs.premiums[row], prices, limits, inputs.full.minimum) is some(it)
     and @has(row, it)
     and @is_small(row)
 }
@@ -216,10 +216,11 @@ inline fn Renewals.renew(edit self, first: Size, inputs: Inputs, steps: Steps) {
     if @usual[row] != 0 and inputs.are_whole(row) { @is_renewed(row, inputs, steps.limits) }
   }
 
-  old_rates = raise_all(inputs.old_rates[first..first + lanes], inputs.old_minimum)
-  new_rates = raise_all(inputs.new_rates[first..first + lanes], inputs.new_minimum)
-  new_details = raise_all(inputs.new_details[first..first + lanes], inputs.new_minimum)
-  full = raise_all(inputs.full[first..first + lanes], inputs.new_minimum)
+  old_rates = raise_all(inputs.old_rates.cents[first..first + lanes], inputs.old_rates.minimum)
+  new_rates = raise_all(inputs.new_rates.cents[first..first + lanes], inputs.new_rates.minimum)
+  new_details =
+    raise_all(inputs.new_details.cents[first..first + lanes], inputs.new_details.minimum)
+  full = raise_all(inputs.full.cents[first..first + lanes], inputs.full.minimum)
   var premiums = [0.0; lanes], capped = [0.0; lanes], asked = [0.0; lanes]
   for k in 0..lanes {
     premiums[k] = F64(inputs.premiums[first + k])
@@ -233,7 +234,7 @@ inline fn Renewals.renew(edit self, first: Size, inputs: Inputs, steps: Steps) {
     narrow(new_rates),
     narrow(new_details),
     narrow(capped),
-    stop_all(narrow(asked), narrow(capped), inputs.new_minimum),
+    stop_all(narrow(asked), narrow(capped), inputs.full.minimum),
   ]
   full_prices = narrow(full)
   @store_all(first, stages, full_prices, inputs.first_outside)

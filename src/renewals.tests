@@ -52,12 +52,10 @@ fn compare(policies: [(Premium, Prices)], limits: Limits, minimums: Minimums = (
     size: policies.size,
     premiums,
     first_outside,
-    old_rates: cents[0],
-    new_rates: cents[1],
-    new_details: cents[2],
-    full: cents[3],
-    old_minimum: minimums.0,
-    new_minimum: minimums.1,
+    old_rates: TablePrices { cents: cents[0], minimum: minimums.0 },
+    new_rates: TablePrices { cents: cents[1], minimum: minimums.1 },
+    new_details: TablePrices { cents: cents[2], minimum: minimums.1 },
+    full: TablePrices { cents: cents[3], minimum: minimums.1 },
   }
 
   var batch = Renewals()

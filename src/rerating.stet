@@ -1,4 +1,5 @@
 // Decides what happens to each policy of a batch: it's renewed, or referred to a person.
+import ./basis { Basis }
 import ./book { Batch, Layout, Version }
 import ./cancel { stop_if_canceled }
 import ./caps { Limits }
@@ -8,7 +9,7 @@ import ./pricing { PriceList, Pricer }
 import ./quotes { Quote }
 import ./rates { Rates }
 import ./renewal { Prices, Renewal }
-import ./renewals { Inputs, Renewals }
+import ./renewals { Inputs, Renewals, TablePrices }
 import ./tables { Plan }
 
 part proofs/rerating
@@ -16,43 +17,26 @@ part proofs/rerating
 // What the administrator supplies, apart from the book.
 pub data Terms { rates: Rates, limits: Limits }
 
-// A policy's four prices, which are the fields of `Prices`.
-table Basis   | version: Version | year: Str {
-  old_rates   | :last_year       | "old"
-  new_rates   | :last_year       | "new"
-  new_details | :updated         | "new"
-  full        | :requested       | "new"
-}
-
 // All that can be worked out once for a book, given its header.
 pub type Rerater { pub readonly terms: Terms, pub readonly layout: Layout, pricer: Pricer }
-  claim @pricer.quotes.size == 4
-  claim is_quote(@pricer.quotes[0], @terms.rates.old_plan, :last_year, @layout)
-  claim is_quote(@pricer.quotes[1], @terms.rates.new_plan, :last_year, @layout)
-  claim is_quote(@pricer.quotes[2], @terms.rates.new_plan, :updated, @layout)
-  claim is_quote(@pricer.quotes[3], @terms.rates.new_plan, :requested, @layout)
+  // These spell out what `Basis` should say, so that a slip there would be caught.
+  claim @pricer.quotes.size == Basis.all.size
+  claim is_quote(@pricer.quotes[Int(Basis.old_rates)], @terms.rates.old_plan, :last_year, @layout)
+  claim is_quote(@pricer.quotes[Int(Basis.new_rates)], @terms.rates.new_plan, :last_year, @layout)
+  claim is_quote(@pricer.quotes[Int(Basis.new_details)], @terms.rates.new_plan, :updated, @layout)
+  claim is_quote(@pricer.quotes[Int(Basis.full)], @terms.rates.new_plan, :requested, @layout)
 
 pub fn Rerater.new(take terms: Terms, take layout: Layout) -> Rerater {
   claim identical(result.terms, terms) and identical(result.layout, layout)
 
-  wanted: List<Quote> = [
-    quote_for(:old_rates, terms.rates, layout),
-    quote_for(:new_rates, terms.rates, layout),
-    quote_for(:new_details, terms.rates, layout),
-    quote_for(:full, terms.rates, layout),
-  ]
+  wanted = Basis.all.map(each => quote_for(each, terms.rates, layout))
   Rerater { terms, layout, pricer: Pricer(wanted) }
 }
 
 fn quote_for(basis: Basis, rates: Rates, layout: Layout) -> Quote {
-  claim is_quote(
-    result,
-    if basis is :old_rates { rates.old_plan } else { rates.new_plan },
-    basis.version,
-    layout,
-  )
+  claim is_quote(result, basis.plan(rates), basis.version, layout)
 
-  plan = if basis is :old_rates { rates.old_plan } else { rates.new_plan }
+  plan = basis.plan(rates)
   Quote { plan, columns: plan.tables.map(each => layout.column(each.name, basis.version)) }
 }
 
@@ -63,13 +47,15 @@ spec fn is_quote(quote: Quote, plan: Plan, version: Version, layout: Layout) -> 
   }
 }
 
+pub spec fn Rerater.quote(self, basis: Basis) -> Quote { @pricer.quotes[Int(basis)] }
+
 // A policy's four prices, worked out by hand from the tables and their minimums.
 pub spec fn Rerater.prices_by_hand(self, batch: Batch, policy: Row) -> Prices? {
   Prices {
-    old_rates: try @pricer.quotes[0].price(batch.details, policy),
-    new_rates: try @pricer.quotes[1].price(batch.details, policy),
-    new_details: try @pricer.quotes[2].price(batch.details, policy),
-    full: try @pricer.quotes[3].price(batch.details, policy),
+    old_rates: try @quote(:old_rates).price(batch.details, policy),
+    new_rates: try @quote(:new_rates).price(batch.details, policy),
+    new_details: try @quote(:new_details).price(batch.details, policy),
+    full: try @quote(:full).price(batch.details, policy),
   }
 }
 
@@ -113,12 +99,10 @@ inline fn Rerater.rerate(self, batch: Batch, edit prices: PriceList, edit renewe
     size: batch.size,
     premiums: batch.premiums,
     first_outside: prices.first_outside,
-    old_rates: prices.cents[Int(Basis.old_rates)],
-    new_rates: prices.cents[Int(Basis.new_rates)],
-    new_details: prices.cents[Int(Basis.new_details)],
-    full: prices.cents[Int(Basis.full)],
-    old_minimum: @terms.rates.old_plan.minimum,
-    new_minimum: @terms.rates.new_plan.minimum,
+    old_rates: @table_prices(:old_rates, prices),
+    new_rates: @table_prices(:new_rates, prices),
+    new_details: @table_prices(:new_details, prices),
+    full: @table_prices(:full, prices),
   }
 
   renewed.fill(inputs, @terms.limits)
@@ -126,6 +110,10 @@ inline fn Rerater.rerate(self, batch: Batch, edit prices: PriceList, edit renewe
   for policy in 0..batch.size {
     if not batch.referral(policy).is_empty() { renewed.set_aside(policy) }
   }
+}
+
+inline fn Rerater.table_prices(self, basis: Basis, prices: PriceList) -> TablePrices {
+  TablePrices { cents: prices.cents[Int(basis)], minimum: basis.plan(@terms.rates).minimum }
 }
 
 // A batch that has been rerated. Every row, letter and total is written from one of these.
@@ -166,16 +154,23 @@ inline fn Rerating.prices_of(self, policy: Row) -> Prices? {
   claim result == @rerater.prices_by_hand(@batch, policy)
 
   proof prices_are_by_hand(@rerater, @batch, @prices, policy)
-  Rates { old_plan, new_plan, .. } = @rerater.terms.rates
   Prices {
-    old_rates: at_least(old_plan.minimum, try @prices.price_of(Int(Basis.old_rates), policy)),
-    new_rates: at_least(new_plan.minimum, try @prices.price_of(Int(Basis.new_rates), policy)),
-    new_details: at_least(new_plan.minimum, try @prices.price_of(Int(Basis.new_details), policy)),
-    full: at_least(new_plan.minimum, try @prices.price_of(Int(Basis.full), policy)),
+    old_rates: try @price(:old_rates, policy),
+    new_rates: try @price(:new_rates, policy),
+    new_details: try @price(:new_details, policy),
+    full: try @price(:full, policy),
   }
 }
 
-inline fn at_least(minimum: Premium?, price: Premium) -> Premium { max(price, minimum else price) }
+inline fn Rerating.price(self, basis: Basis, policy: Row) -> Premium? {
+  cents = try @table_price(basis, policy)
+  max(cents, basis.plan(@rerater.terms.rates).minimum else cents)
+}
+
+// A price before it's raised to its minimum.
+pub inline fn Rerating.table_price(self, basis: Basis, policy: Row) -> Premium? {
+  @prices.price_of(Int(basis), policy)
+}
 
 // Whether either year's minimum raised a price of last year's details.
 pub fn Rerating.minimum_raised_last_year(self, policy: Row) -> Bool {
@@ -194,8 +189,8 @@ pub fn Rerating.new_minimum_applied(self, policy: Row) -> Bool {
 }
 
 fn Rerating.is_raised(self, basis: Basis, policy: Row) -> Bool {
-  @rerater.pricer.quotes[Int(basis)].plan.minimum is some(minimum)
-    and @prices.price_of(Int(basis), policy) is some(price)
+  basis.plan(@rerater.terms.rates).minimum is some(minimum)
+    and @table_price(basis, policy) is some(price)
     and price < minimum
 }
 
@@ -210,9 +205,10 @@ pub fn Rerating.reason(self, policy: Row) -> Text {
 
   need = @rerater.pricer.needs[Int(number)]
   basis = Basis.all[need.quote]
-  name = @rerater.pricer.quotes[need.quote].plan.tables[need.at].name
+  name = basis.plan(@rerater.terms.rates).tables[need.at].name
   spelling = @batch.spelling(policy, name, basis.version)
-  "{basis.version.prefix}{name} '{spelling}' is outside the {basis.year} tables"
+  year = if basis.has_old_plan { "old" } else { "new" }
+  "{basis.version.prefix}{name} '{spelling}' is outside the {year} tables"
 }
 
 // The harms that must never happen. These are worded from the customer's side, about the numbers
@@ -277,10 +273,8 @@ pub proof fn minimum_is_kept(rerater: Rerater, batch: Batch, policy: Row) {
 }
 
 // If a detail is in none of its table's bands, the policy is referred, and gets no usual row.
-pub proof fn outside_is_referred(rerated: Rerating, policy: Row, basis: Int, at: Int) {
-  require 0 <= basis < 4
-
-  spec quote = rerated.rerater.pricer.quotes[basis]
+pub proof fn outside_is_referred(rerated: Rerating, policy: Row, basis: Basis, at: Int) {
+  spec quote = rerated.rerater.quote(basis)
 
   require 0 <= at < quote.columns.size, quote.columns[at] < rerated.batch.details.size
 

@@ -143,18 +143,18 @@ proof fn row_is_exact(
   full_price: i32,
 ) {
   spec premium = inputs.premiums[row]
-  spec price = raised(inputs.new_details[row], inputs.new_minimum)
-  spec full = raised(inputs.full[row], inputs.new_minimum)
+  spec price = raised(inputs.new_details.cents[row], inputs.new_details.minimum)
+  spec full = raised(inputs.full.cents[row], inputs.full.minimum)
   spec capped = cap(F64(premium), price, steps)
   spec asked = narrowed(with_requests(capped, price, full))
 
   require inputs.are_whole(row), inputs.first_outside[row] == pricing.all_inside
   require batch.passes_through(row, stages, full_price)
   require stages[0] == narrowed(F64(premium))
-  require stages[1] == narrowed(raised(inputs.old_rates[row], inputs.old_minimum))
-  require stages[2] == narrowed(raised(inputs.new_rates[row], inputs.new_minimum))
+  require stages[1] == narrowed(raised(inputs.old_rates.cents[row], inputs.old_rates.minimum))
+  require stages[2] == narrowed(raised(inputs.new_rates.cents[row], inputs.new_rates.minimum))
   require stages[3] == narrowed(price), stages[4] == narrowed(capped), full_price == narrowed(full)
-  require stages[5] == stopped(asked, stages[4], inputs.new_minimum)
+  require stages[5] == stopped(asked, stages[4], inputs.full.minimum)
 
   claim batch.is_renewed(row, inputs, steps.limits)
 
@@ -166,12 +166,12 @@ proof fn row_is_exact(
   }
 
   // Once all four prices are raised, the lane goes on as it would with no minimum.
-  raising_is_exact(inputs.old_rates[row], inputs.old_minimum)
-  raising_is_exact(inputs.new_rates[row], inputs.new_minimum)
-  raising_is_exact(inputs.new_details[row], inputs.new_minimum)
-  raising_is_exact(inputs.full[row], inputs.new_minimum)
+  raising_is_exact(inputs.old_rates.cents[row], inputs.old_rates.minimum)
+  raising_is_exact(inputs.new_rates.cents[row], inputs.new_rates.minimum)
+  raising_is_exact(inputs.new_details.cents[row], inputs.new_details.minimum)
+  raising_is_exact(inputs.full.cents[row], inputs.full.minimum)
   lane_is_exact(premium, price, full, prices, steps)
-  renewal.minimum_stops_the_discount(premium, prices, steps.limits, inputs.new_minimum)
+  renewal.minimum_stops_the_discount(premium, prices, steps.limits, inputs.full.minimum)
 }
 
 spec fn Renewals.is_countable(self, row: Row) -> Bool {

@@ -1,6 +1,7 @@
 // Explains one policy's renewal in words, with the factors behind each part of the change.
 import io
 import printf
+import ./basis { Basis }
 import ./book { Batch, Version }
 import ./cancel { stop_if_canceled }
 import ./caps { Limits }
@@ -127,16 +128,26 @@ fn explanation(renewed: Renewal, rerated: Rerating, policy: Row) -> List<Text> {
 
 fn minimum_change(rerated: Rerating, policy: Row) -> List<Text> {
   Rates { old_plan, new_plan, .. } = rerated.rerater.terms.rates
-  if old_plan.minimum == new_plan.minimum or not rerated.minimum_raised_last_year(policy) {
-    return []
-  }
-
+  raised_either = is_raised(:old_rates, rerated, policy) or is_raised(:new_rates, rerated, policy)
+  if old_plan.minimum == new_plan.minimum or not raised_either { return [] }
   ["minimum premium {minimum_text(old_plan.minimum)} to {minimum_text(new_plan.minimum)}"]
 }
 
+// The new minimum is only named if it raised one of the policy's prices, or cut its discount short.
 fn minimum_note(rerated: Rerating, policy: Row) -> List<Text> {
-  if not rerated.new_minimum_applied(policy) { return [] }
-  ["Our minimum premium is {minimum_text(rerated.rerater.terms.rates.new_plan.minimum)}."]
+  Terms { rates, limits } = rerated.rerater.terms
+  minimum = rates.new_plan.minimum else return []
+  prices = rerated.prices_of(policy) else panic("it would have been referred")
+  has_applied = Basis.all.any(basis => not basis.has_old_plan and is_raised(basis, rerated, policy))
+    or renewal.cuts_discount_short(minimum, rerated.batch.premiums[policy], prices, limits)
+  if has_applied { ["Our minimum premium is {cents_text(minimum)}."] } else { [] }
+}
+
+// Whether the tables' price is under its minimum.
+fn is_raised(basis: Basis, rerated: Rerating, policy: Row) -> Bool {
+  basis.plan(rerated.rerater.terms.rates).minimum is some(minimum)
+    and rerated.table_price(basis, policy) is some(price)
+    and price < minimum
 }
 
 fn minimum_text(minimum: Premium?) -> Text {

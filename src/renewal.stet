@@ -107,6 +107,21 @@ pub fn renew(
   }
 }
 
+// Whether `minimum` keeps a discount from saving all that it would have.
+pub fn cuts_discount_short(
+  minimum: Premium,
+  premium: Premium,
+  prices: Prices,
+  limits: Limits,
+) -> Bool {
+  // That's just when the minimum makes a difference to a renewal.
+  claim result == (renew(premium, prices, limits, minimum) != renew(premium, prices, limits))
+
+  capped = limits.step(premium, prices.new_details)
+  prices.full < prices.new_details
+    and i128(capped) * prices.full < i128(minimum) * prices.new_details
+}
+
 // Whether the requests raise the price, and the same percentage of `capped` is more than they add.
 pub spec fn percentage_overcharges(capped: Int, prices: Prices) -> Bool {
   added = prices.full - prices.new_details

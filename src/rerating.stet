@@ -150,7 +150,8 @@ pub inline fn Rerating.outcome(self, policy: Row) -> Outcome {
   :referred(@reason(policy))
 }
 
-inline fn Rerating.prices_of(self, policy: Row) -> Prices? {
+// Returns none if the policy lacks any of its four prices.
+pub inline fn Rerating.prices_of(self, policy: Row) -> Prices? {
   claim result == @rerater.prices_by_hand(@batch, policy)
 
   proof prices_are_by_hand(@rerater, @batch, @prices, policy)
@@ -170,28 +171,6 @@ inline fn Rerating.price(self, basis: Basis, policy: Row) -> Premium? {
 // A price before it's raised to its minimum.
 pub inline fn Rerating.table_price(self, basis: Basis, policy: Row) -> Premium? {
   @prices.price_of(Int(basis), policy)
-}
-
-// Whether either year's minimum raised a price of last year's details.
-pub fn Rerating.minimum_raised_last_year(self, policy: Row) -> Bool {
-  @is_raised(:old_rates, policy) or @is_raised(:new_rates, policy)
-}
-
-// Whether the new minimum raised any of a policy's prices, or cut its discount short.
-pub fn Rerating.new_minimum_applied(self, policy: Row) -> Bool {
-  minimum = @rerater.terms.rates.new_plan.minimum else return false
-  prices = @prices_of(policy) else return false
-  (premium, limits) = (@batch.premiums[policy], @rerater.terms.limits)
-  @is_raised(:new_rates, policy)
-    or @is_raised(:new_details, policy)
-    or @is_raised(:full, policy)
-    or renewal.renew(premium, prices, limits, minimum) != renewal.renew(premium, prices, limits)
-}
-
-fn Rerating.is_raised(self, basis: Basis, policy: Row) -> Bool {
-  basis.plan(@rerater.terms.rates).minimum is some(minimum)
-    and @table_price(basis, policy) is some(price)
-    and price < minimum
 }
 
 // Why a policy is referred, if it is.

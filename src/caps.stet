@@ -46,7 +46,8 @@ pub spec fn Limits.never_reaches(self, premium: Premium, price: Premium) -> Bool
 }
 
 // Returns the number of renewals that it takes for `premium` to reach `price`. Returns none if it
-// never will, because the limit allows less than a cent a year.
+// never will, because the limit allows less than a cent a year. It can be slow, so the program
+// counts by way of `Rerating.counted_outcome`, which a signal can stop.
 pub fn Limits.years_to_reach(self, premium: Premium, price: Premium) -> Size? {
   claim terminates
   claim never panics

@@ -3,7 +3,6 @@ import io
 import printf
 import ./basis { Basis }
 import ./book { Batch, Version }
-import ./cancel { stop_if_canceled }
 import ./caps { Limits }
 import ./columns { Row }
 import ./future { Future }
@@ -49,20 +48,15 @@ pub fn write_all(
 // Returns a letter for each row that has this id. With `ahead`, a renewed one has its later years.
 fn letters_for(id: Str, piece: [u8], rerater: Rerater, ahead: Future? = none) -> List<Text> {
   var letters = List<Text>()
-  rerater.for_each_batch(piece, rerated => {
-    batch = rerated.batch
-    for policy in 0..batch.size {
-      if batch.id(policy) != id.bytes { continue }
-      stop_if_canceled()
-      body: List<Text> = match rerated.outcome(policy) {
-        :renewed(renewed) => explanation(renewed, rerated, policy)
-          + if ahead is some(later) { looking_ahead(later, rerated, policy) } else { [] }
-        :referred(reason) => ["This policy is referred to a person, because {reason}."]
-      }
-
-      lines = ["Policy {id}", ""] + body
-      letters.push(lines.map(line => "{printf.replace_control_chars(line)}\n").join(""))
+  rerater.for_each_with_id(id, piece, (rerated, policy) => {
+    body: List<Text> = match rerated.counted_outcome(policy) {
+      :renewed(renewed, years) => explanation(renewed, years, rerated, policy)
+        + if ahead is some(later) { looking_ahead(later, rerated, policy) } else { [] }
+      :referred(reason) => ["This policy is referred to a person, because {reason}."]
     }
+
+    lines = ["Policy {id}", ""] + body
+    letters.push(lines.map(line => "{printf.replace_control_chars(line)}\n").join(""))
   })
 
   letters
@@ -77,7 +71,7 @@ fn Subject.of(rerated: Rerating, policy: Row) -> Subject {
 
 type Part { label: Text, amount: Int, reasons: List<Text> }
 
-fn explanation(renewed: Renewal, rerated: Rerating, policy: Row) -> List<Text> {
+fn explanation(renewed: Renewal, years: Size?, rerated: Rerating, policy: Row) -> List<Text> {
   subject = Subject.of(rerated, policy)
   limits = subject.terms.limits
   price_then = cents_text(renewed.old_premium + renewed.earlier_caps)
@@ -122,7 +116,7 @@ fn explanation(renewed: Renewal, rerated: Rerating, policy: Row) -> List<Text> {
   }
 
   lines
-    + [amount_line("New premium", cents_text(renewed.new_premium)), "", outlook(renewed, limits)]
+    + [amount_line("New premium", cents_text(renewed.new_premium)), "", outlook(renewed, years)]
     + minimum_note(rerated, policy)
 }
 
@@ -164,9 +158,9 @@ fn cap_reasons(renewed: Renewal, limits: Limits) -> List<Text> {
   }
 }
 
-fn outlook(renewed: Renewal, limits: Limits) -> Text {
+fn outlook(renewed: Renewal, years_to_catch_up: Size?) -> Text {
   full_price = "Your full price is {cents_text(renewed.full_price)}."
-  match limits.years_to_reach(renewed.new_premium, renewed.full_price) {
+  match years_to_catch_up {
     some(0) => "This is your full price."
     some(years) =>
       "{full_price} If nothing else changes, you'll reach it in {years.with_noun("year", "years")}."

@@ -66,7 +66,6 @@ inline fn Rows.add_batch(edit self, rerated: Rerating, edit usual: UsualRows) {
 
     end = renewed.end_of_usual(policy)
     if end == policy {
-      if rerated.rerater.terms.limits.are_tight() { stop_if_canceled() }
       @add(rerated, policy)
       prove rows_for(rerated, policy + 1) == rows_for(rerated, policy) + row_for(rerated, policy)
       proof unfold row_for(rerated, policy)
@@ -88,19 +87,18 @@ inline fn Rows.add_batch(edit self, rerated: Rerating, edit usual: UsualRows) {
 // Works out and writes one policy by itself.
 fn Rows.add(edit self, rerated: Rerating, policy: Row) {
   spec id = rerated.batch.text_of(policy, rerated.rerater.layout.id)
-  claim @csv == old @csv + row_text.csv_cell(id) + tail_for(rerated, policy)
+  claim if succeeds {
+    @csv == old @csv + row_text.csv_cell(id) + tail_for(rerated, policy)
+  }
 
+  claim if fails { stop_if_canceled failed _ }
+
+  outcome = rerated.counted_outcome(policy)
+  @totals.add(outcome)
   write_cell(edit @csv, rerated.batch.cell(policy, rerated.rerater.layout.id))
-  match rerated.outcome(policy) {
-    :renewed(renewed) => {
-      years = rerated.rerater.terms.limits.years_to_reach(renewed.new_premium, renewed.full_price)
-      write_renewal(edit @csv, renewed, years)
-      @totals.add_renewal(renewed, years)
-    }
-    :referred(reason) => {
-      write_referral(edit @csv, rerated.batch.premiums[policy], reason)
-      @totals.add_referral()
-    }
+  match outcome {
+    :renewed(renewed, years) => write_renewal(edit @csv, renewed, years)
+    :referred(reason) => write_referral(edit @csv, rerated.batch.premiums[policy], reason)
   }
 }
 

@@ -1,4 +1,7 @@
 // Decides what happens to each policy of a batch: it's renewed, or referred to a person.
+//
+// A piece of the book can take a minute, so this module looks for a cancel ahead of each slow step:
+// a batch, a policy that's picked out, and a long count of years. Its callers don't have to.
 import ./basis { Basis }
 import ./book { Batch, Layout, Version }
 import ./cancel { stop_if_canceled }
@@ -77,15 +80,23 @@ pub spec fn Rerater.agrees_with(self, renewed: Renewals, batch: Batch, policy: R
 }
 
 // Calls `work` on each batch of a piece of the book, once its usual policies are renewed.
-//
-// Each batch looks for a cancel, in this year and in every later one, since a piece can take a
-// minute. If the limits are tight, `work` should too, before it counts one policy's years.
 pub fn Rerater.for_each_batch<E>(self, piece: [u8], work: fn(Rerating) fails E) {
   var prices = PriceList(@pricer), renewed = Renewals()
   book.for_each_batch(piece, @layout, @terms.rates.names, batch => {
     stop_if_canceled()
     @rerate(batch, edit prices, edit renewed)
     work(Rerating { rerater: self, batch, prices, renewals: renewed })
+  })
+}
+
+// Calls `work` on each policy that has this id.
+pub fn Rerater.for_each_with_id<E>(self, id: Str, piece: [u8], work: fn(Rerating, Row) fails E) {
+  @for_each_batch(piece, rerated => {
+    for policy in 0..rerated.batch.size {
+      if rerated.batch.id(policy) != id.bytes { continue }
+      stop_if_canceled()
+      work(rerated, policy)
+    }
   })
 }
 
@@ -149,6 +160,20 @@ pub inline fn Rerating.outcome(self, policy: Row) -> Outcome {
   }
 
   :referred(@reason(policy))
+}
+
+// An outcome, with the years that a renewal needs to catch up, or none if it never will.
+pub type CountedOutcome = renewed(Renewal, years: Size?) | referred(Text)
+
+pub inline fn Rerating.counted_outcome(self, policy: Row) -> CountedOutcome {
+  limits = @rerater.terms.limits
+  match take @outcome(policy) {
+    :renewed(it) => {
+      if limits.are_tight() { stop_if_canceled() }
+      :renewed(it, limits.years_to_reach(it.new_premium, it.full_price))
+    }
+    :referred(reason) => :referred(reason)
+  }
 }
 
 // Returns none if the policy lacks any of its four prices.

@@ -78,7 +78,7 @@ test "a batch's summary is the same as that of its policies one by one" (seed: u
     for policy in 0..rerated.batch.size {
       if rerated.renewals.usual[policy] == 0 { continue }
       :renewed(it) = rerated.outcome(policy) else panic("a usual policy is renewed")
-      singly.add_renewal(it, limits.years_to_reach(it.new_premium, it.full_price))
+      singly.add(:renewed(it, limits.years_to_reach(it.new_premium, it.full_price)))
     }
   })
 

@@ -1,12 +1,10 @@
 // Totals for a whole book, or for a part of one.
 import masks
-import ./cancel { stop_if_canceled }
 import ./columns { Column, batch_size }
 import ./money { cents_text }
 import ./rates { Rates }
-import ./renewal { Renewal }
 import ./renewals { Renewals }
-import ./rerating { Rerating }
+import ./rerating { CountedOutcome, Rerating }
 
 // Policies that take longer than this to catch up are counted together.
 const years_listed = 10
@@ -24,9 +22,12 @@ pub type Summary {
 
 pub fn Summary.new() -> Summary { Summary {} }
 
-pub fn Summary.add_referral(edit self) { @referred += 1 }
+pub inline fn Summary.add(edit self, outcome: CountedOutcome) {
+  :renewed(renewed, years) = outcome else {
+    @referred += 1
+    return
+  }
 
-pub inline fn Summary.add_renewal(edit self, renewed: Renewal, years: Size?) {
   @old_total += renewed.old_premium
   @new_total += renewed.new_premium
   match years {
@@ -37,17 +38,9 @@ pub inline fn Summary.add_renewal(edit self, renewed: Renewal, years: Size?) {
 }
 
 pub fn Summary.add_batch(edit self, rerated: Rerating) {
-  limits = rerated.rerater.terms.limits
   @add_usual(rerated.renewals)
   for policy in 0..rerated.batch.size {
-    if rerated.renewals.usual[policy] != 0 { continue }
-    match rerated.outcome(policy) {
-      :renewed(it) => {
-        if limits.are_tight() { stop_if_canceled() }
-        @add_renewal(it, limits.years_to_reach(it.new_premium, it.full_price))
-      }
-      :referred(_) => @add_referral()
-    }
+    if rerated.renewals.usual[policy] == 0 { @add(rerated.counted_outcome(policy)) }
   }
 }
 

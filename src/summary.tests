@@ -6,9 +6,9 @@ test "the summaries of a book's parts add up" {
   renewed = renewal.renew(100_00, prices, Limits { increase: 1000, decrease: 0 })
     else panic("it's in range")
   var part = Summary()
-  part.add_referral()
+  part.add(:referred("survey due"))
   all_years: List<Size?> = [0, 1, 1, 10, 11, none]
-  for years in all_years { part.add_renewal(renewed, years) }
+  for years in all_years { part.add(:renewed(renewed, years)) }
 
   var whole = Summary()
   whole.add_all(part)

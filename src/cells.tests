@@ -48,7 +48,7 @@ test "an unclosed quote is reported, whatever comes after its line" {
   expect mistake_in(piece) == Mistake { line: 2, message: samples.unclosed }
 }
 
-test "a stray quote is reported, and not the long row that it seems to leave" {
+test "a stray quote is reported at its own line, whatever quotes and rows follow it" {
   rows = "O\"Brien,1\n\"two\nlines\",2\n" + "a,1\n".repeat(max_row_size / 2)
   expect split(rows, 2) fails Mistake { line: 1, message: "an unquoted cell contains a quote" }
 }

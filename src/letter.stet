@@ -69,14 +69,14 @@ fn Subject.of(rerated: Rerating, policy: Row) -> Subject {
   Subject { batch: rerated.batch, terms: rerated.rerater.terms, policy }
 }
 
-type Part { label: Text, amount: Int, reasons: List<Text> }
+type ChangePart { label: Text, amount: Int, reasons: List<Text> }
 
 fn explanation(renewed: Renewal, years: Size?, rerated: Rerating, policy: Row) -> List<Text> {
   subject = Subject.of(rerated, policy)
   limits = subject.terms.limits
   price_then = cents_text(renewed.old_premium + renewed.earlier_caps)
   parts = [
-    Part {
+    ChangePart {
       label: "Left over from earlier years",
       amount: renewed.earlier_caps,
       reasons: if renewed.earlier_caps == 0 {
@@ -85,22 +85,22 @@ fn explanation(renewed: Renewal, years: Size?, rerated: Rerating, policy: Row) -
         ["last year's full price was {price_then}"]
       },
     },
-    Part {
+    ChangePart {
       label: "Changes in our rates",
       amount: renewed.rates,
       reasons: subject.rate_changes() + minimum_change(rerated, policy),
     },
-    Part {
+    ChangePart {
       label: "Changes in your details",
       amount: renewed.details,
       reasons: subject.detail_changes(:last_year, :updated),
     },
-    Part {
+    ChangePart {
       label: "Held back by the cap",
       amount: renewed.cap,
       reasons: cap_reasons(renewed, limits),
     },
-    Part {
+    ChangePart {
       label: "Changes that you asked for",
       amount: renewed.requested,
       reasons: subject.detail_changes(:updated, :requested),

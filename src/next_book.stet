@@ -11,10 +11,10 @@ import ./row_text
 import ./summary { Summary }
 
 // One column of next year's book. `was` is where it is in this year's, if that has it.
-type Column { name: Text, was: Size?, holds: Holds }
+type NextColumn { name: Text, was: Size?, holds: NextCell }
 
 // What a column holds for a policy that's renewed.
-type Holds =
+type NextCell =
   | id(Size)
   | premium
   | detail(DetailColumns)
@@ -22,7 +22,7 @@ type Holds =
   | no_change
   | no_referral
 
-pub type NextBook { columns: List<Column> }
+pub type NextBook { columns: List<NextColumn> }
 
 // `ages` names the tables whose details age. Fails if the header would be too long.
 pub fn NextBook.new(rerater: Rerater, ages: [Text]) -> NextBook {
@@ -34,7 +34,7 @@ pub fn NextBook.new(rerater: Rerater, ages: [Text]) -> NextBook {
 
   names.push_unique(referral_column)
   columns = names.filter_map(name => {
-    Column { name, was: layout.header.find(name), holds: try holds_of(name, rerater, ages) }
+    NextColumn { name, was: layout.header.find(name), holds: try holds_of(name, rerater, ages) }
   })
 
   next = NextBook { columns }
@@ -43,7 +43,7 @@ pub fn NextBook.new(rerater: Rerater, ages: [Text]) -> NextBook {
 }
 
 // Returns none for the columns of a table that was dropped.
-fn holds_of(column: Text, rerater: Rerater, ages: [Text]) -> Holds? {
+fn holds_of(column: Text, rerater: Rerater, ages: [Text]) -> NextCell? {
   if column == "policy" { return :id(rerater.layout.id) }
   if column == "premium" { return :premium }
   if column == referral_column { return :no_referral }
@@ -82,7 +82,7 @@ pub fn NextBook.rows(self, piece: [u8], rerater: Rerater) -> Rows {
 }
 
 // What a policy's cell should hold next year.
-spec fn Column.text_for(self, rerated: Rerating, policy: Row) -> [u8] {
+spec fn NextColumn.text_for(self, rerated: Rerating, policy: Row) -> [u8] {
   batch = rerated.batch
   if rerated.rerater.by_hand(batch, policy) is some(it) {
     return match @holds {
@@ -163,7 +163,7 @@ fn NextBook.write_row(self, edit out: List<u8>, rerated: Rerating, policy: Row) 
   }
 }
 
-inline fn Column.write_renewed(
+inline fn NextColumn.write_renewed(
   self,
   edit out: List<u8>,
   at: Size,
@@ -181,7 +181,7 @@ inline fn Column.write_renewed(
   }
 }
 
-fn Column.write_referred(
+fn NextColumn.write_referred(
   self,
   edit out: List<u8>,
   at: Size,

@@ -18,7 +18,7 @@ pub const least_usual = -999_999
 pub const most_usual = 9_999_999
 
 // A renewal's amounts, in the order that they're written.
-pub type Amount =
+pub type AmountColumn =
   | old_premium
   | new_premium
   | change
@@ -43,7 +43,7 @@ pub type Renewals {
 
 pub fn Renewals.new() -> Renewals { Renewals {} }
 
-pub inline fn Renewals.amount(self, which: Amount, policy: Row) -> i32 {
+pub inline fn Renewals.amount(self, which: AmountColumn, policy: Row) -> i32 {
   @amounts[Int(which)][policy]
 }
 
@@ -317,7 +317,7 @@ inline fn Renewals.store_all(
     var parts = [i32(0); lanes]
     for k in 0..lanes { parts[k] = stages[stage + 1][k] -% stages[stage][k] }
     for k in 0..lanes { deepest[k] = min(deepest[k], parts[k]) }
-    @store(Amount.all[Int(Amount.earlier_caps) + stage], first, parts)
+    @store(AmountColumn.all[Int(AmountColumn.earlier_caps) + stage], first, parts)
   }
 
   for stage in 0..6 {
@@ -347,7 +347,7 @@ inline fn Renewals.store_all(
   }
 }
 
-inline fn Renewals.store(edit self, which: Amount, first: Size, cents: [i32; lanes]) {
+inline fn Renewals.store(edit self, which: AmountColumn, first: Size, cents: [i32; lanes]) {
   require first + lanes <= batch_size
   claim every k in 0..lanes { @amounts[Int(which)][first + k] == cents[k] }
   claim every row in 0..first { @amounts[Int(which)][row] == (old @amounts)[Int(which)][row] }

@@ -62,7 +62,7 @@ fn compare(policies: [(Premium, Prices)], limits: Limits, minimums: Minimums = (
   batch.fill(inputs, limits)
   expect batch.usual[policies.size..].all(flag => flag == 0)
   for row, (premium, prices) in policies {
-    found = (Amount.all.map(which => Int(batch.amount(which, row))), Int(batch.years[row]))
+    found = (AmountColumn.all.map(which => Int(batch.amount(which, row))), Int(batch.years[row]))
     expect proved_answer(premium, prices, limits, minimums)
       == if batch.usual[row] == 1 { found } else { none }
   }

@@ -1,6 +1,6 @@
 // Recognizes a table's names in windows, by a hash table that's small enough for vector registers.
 import ./values { Names }
-import ./windows { Cell, Cells, Window, Windows, lane, lanes, unread }
+import ./windows { Cell, LaneCells, Window, Windows, lane, lanes, unread }
 
 part proofs/spellings
 
@@ -149,7 +149,7 @@ pub proof fn found_is_right(
 }
 
 // n has to be `words`.
-pub inline fn Spellings.read<n>(self, windows: Windows<n>) -> Cells {
+pub inline fn Spellings.read<n>(self, windows: Windows<n>) -> LaneCells {
   claim every k in 0..lanes {
     if n == @words and result.values[k] != unread {
       @finds(lane(windows, k), result.values[k], result.sizes[k])
@@ -171,7 +171,7 @@ pub inline fn Spellings.read<n>(self, windows: Windows<n>) -> Cells {
     }
   }
 
-  var cells = Cells {}
+  var cells = LaneCells {}
   for k in 0..lanes {
     slot = Int(hashes[k] >> 27)
     value = @values[slot]

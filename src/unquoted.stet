@@ -10,7 +10,7 @@ import ./money { Premium }
 import ./spellings { Spellings, found_is_right }
 import ./tables { Band }
 import ./values { Names }
-import ./windows { Cell, Cells, Windows, lane, lanes, window_in }
+import ./windows { Cell, LaneCells, Windows, lane, lanes, window_in }
 
 part proofs/unquoted
 
@@ -365,7 +365,7 @@ inline fn Unquoted.read_windows<n>(
   edit self,
   column: Size,
   edit found: Column<i32>,
-  read: fn(Windows<n>) -> Cells,
+  read: fn(Windows<n>) -> LaneCells,
 ) -> Bool {
   claim every row in 0..batch_size {
     @has_read<n>(row, column, found[row], read(@windows_for<n>(row)))

@@ -16,7 +16,7 @@ pub const lanes = 16
 
 // The windows of several rows, and what was read from them, with one row in each lane.
 pub type Windows<n> = [[u32; lanes]; n]
-pub data Cells { values: [i32; lanes] = [0; lanes], sizes: [u32; lanes] = [0; lanes] }
+pub data LaneCells { values: [i32; lanes] = [0; lanes], sizes: [u32; lanes] = [0; lanes] }
 
 // One row's window.
 pub spec fn lane<n, width>(windows: [[u32; width]; n], k: Int) -> [u32] {
@@ -26,10 +26,10 @@ pub spec fn lane<n, width>(windows: [[u32; width]; n], k: Int) -> [u32] {
   windows.map(words => words[k])
 }
 
-pub inline fn read_each<n>(windows: Windows<n>, read: fn(Window<n>) -> Cell) -> Cells {
+pub inline fn read_each<n>(windows: Windows<n>, read: fn(Window<n>) -> Cell) -> LaneCells {
   claim every k in 0..lanes { result.cell(k) == read(window_in(windows, k)) }
 
-  var cells = Cells {}
+  var cells = LaneCells {}
   for k in 0..lanes {
     cell = read(window_in(windows, k))
     cells.values[k] = cell.value
@@ -48,7 +48,7 @@ pub inline fn window_in<n>(windows: Windows<n>, k: Int) -> Window<n> {
   window
 }
 
-pub spec fn Cells.cell(self, k: Int) -> Cell {
+pub spec fn LaneCells.cell(self, k: Int) -> Cell {
   require 0 <= k < lanes
 
   Cell { value: @values[k], size: @sizes[k] }

@@ -180,17 +180,17 @@ spec fn Renewals.is_countable(self, row: Row) -> Bool {
     and 1 <= @amount(:full_price, row) <= most_usual
 }
 
-type Lanes = [[F64; 8]; groups]
+type LaneGroups = [[F64; 8]; groups]
 
 spec fn Renewals.is_on_course(
   self,
   first: Int,
   at: Int,
   steps: Steps,
-  paid: Lanes,
-  goals: Lanes,
-  by: Lanes,
-  years: Lanes,
+  paid: LaneGroups,
+  goals: LaneGroups,
+  by: LaneGroups,
+  years: LaneGroups,
 ) -> Bool {
   require 0 <= first <= batch_size - side_by_side, 0 <= at < side_by_side
 

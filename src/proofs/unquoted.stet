@@ -14,7 +14,7 @@ spec fn Unquoted.windows_for<n>(self, row: Row) -> Windows<n> {
 }
 
 // Whether a row's window is the end of its cell, and `cells` was read from it.
-spec fn Unquoted.has_read<n>(self, row: Row, column: Size, value: i32, cells: Cells) -> Bool {
+spec fn Unquoted.has_read<n>(self, row: Row, column: Size, value: i32, cells: LaneCells) -> Bool {
   column + 1 < @starts.size
     and windows.is_window_at(lane(@windows_for<n>(row), row % lanes), @text, @end_of(row, column))
     and value == cells.values[row % lanes]

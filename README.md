@@ -219,7 +219,7 @@ premiums and shortfall, less its excess, come to its full prices.
 **Reading a cell.** A fast reader takes ordinary rows, and a slow one takes the rest. Given
 the same cell, they read the same premium, number or name.
 
-src/quotes.stet says what a price should be, and src/row_text.stet what a row should be. The claim
+src/formulas.stet says what a price should be, and src/row_text.stet what a row should be. The claim
 that joins them is on `Rows.add_batch`, in src/report.stet.
 
 ### Checked as it runs

@@ -3,7 +3,7 @@
 import ./basis { Basis }
 import ./book { Batch }
 import ./columns { Row }
-import ./quotes
+import ./formulas
 import ./renewal
 import ./rerating { Rerater, Rerating }
 
@@ -70,18 +70,18 @@ pub proof fn minimum_is_kept(rerater: Rerater, batch: Batch, policy: Row) {
 
 // If a detail is in none of its table's bands, the policy is referred, and gets no usual row.
 pub proof fn outside_is_referred(rerated: Rerating, policy: Row, basis: Basis, at: Int) {
-  spec quote = rerated.rerater.quote(basis)
+  spec formula = rerated.rerater.formula(basis)
 
-  require 0 <= at < quote.columns.size, quote.columns[at] < rerated.batch.details.size
+  require 0 <= at < formula.columns.size, formula.columns[at] < rerated.batch.details.size
 
-  spec value = rerated.batch.details[quote.columns[at]][policy]
+  spec value = rerated.batch.details[formula.columns[at]][policy]
 
-  require every band in quote.plan.tables[at].bands { value < band.low or value > band.high }
+  require every band in formula.plan.tables[at].bands { value < band.low or value > band.high }
 
   claim rerated.renewals.usual[policy] == 0
   claim if rerated.outcome(policy) returns outcome { outcome is :referred(_) }
 
-  quotes.outside_has_no_price(quote, at, quote.columns.size, rerated.batch.details, policy)
+  formulas.outside_has_no_price(formula, at, formula.columns.size, rerated.batch.details, policy)
 }
 
 // While my referral is uncleared, I get no price, and its reason comes ahead of any other.

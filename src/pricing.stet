@@ -1,7 +1,7 @@
 // Prices a batch of policies at once, with one policy in each lane of a vector.
 import ./columns { Column, Row, batch_size }
 import ./money { Factor, Premium, max_premium, one }
-import ./quotes { Quote, times }
+import ./formulas { Formula, times }
 import ./tables { Plan, Table, max_bands }
 import ./whole_floats { floor_is }
 
@@ -9,22 +9,22 @@ part proofs/pricing
 
 // The work that it takes to price a batch under some plans.
 pub type Pricer {
-  pub readonly quotes: List<Quote>,
+  pub readonly formulas: List<Formula>,
   searches: List<Search>,
-  recipes: List<Recipe>,           // one for each quote
+  recipes: List<Recipe>,           // one for each formula
   pub readonly needs: List<Need>,  // what each search was first needed for
 }
-  claim @recipes.size == @quotes.size and @needs.size == @searches.size
-  claim every number in 0..@quotes.size { @recipes[number].is_for(@quotes[number], @searches) }
-  claim every number in 0..@needs.size { @needs[number].is_met_by(@searches[number], @quotes) }
+  claim @recipes.size == @formulas.size and @needs.size == @searches.size
+  claim every number in 0..@formulas.size { @recipes[number].is_for(@formulas[number], @searches) }
+  claim every number in 0..@needs.size { @needs[number].is_met_by(@searches[number], @formulas) }
 
-// One table of one quote, by their numbers.
-pub data Need { quote: Size, at: Size }
+// One table of one formula, by their numbers.
+pub data Need { formula: Size, at: Size }
 
-spec fn Need.is_met_by(self, search: Search, quotes: [Quote]) -> Bool {
-  quotes.get(@quote) is some(quote)
-    and @at < quote.columns.size
-    and search.is_of(quote.plan.tables[@at], quote.columns[@at])
+spec fn Need.is_met_by(self, search: Search, formulas: [Formula]) -> Bool {
+  formulas.get(@formula) is some(formula)
+    and @at < formula.columns.size
+    and search.is_of(formula.plan.tables[@at], formula.columns[@at])
 }
 
 // Sorts one column's values into a table's bands. Plans share a search if only their factors
@@ -36,26 +36,26 @@ type Recipe { base: F64, steps: List<Step> }
 // `may_overflow` is false if even the highest factors so far leave a price in range.
 type Step { search: Size, multipliers: [F64; max_bands], may_overflow: Bool }
 
-pub fn Pricer.new(take quotes: List<Quote>) -> Pricer {
-  claim identical(result.quotes, quotes)
+pub fn Pricer.new(take formulas: List<Formula>) -> Pricer {
+  claim identical(result.formulas, formulas)
 
   var searches = List<Search>(), needs = List<Need>(), recipes = List<Recipe>()
-  for number, quote in quotes {
+  for number, formula in formulas {
     invariant recipes.size == number and needs.size == searches.size
 
-    var steps = List<Step>(), highest = quote.plan.base
-    for at, each in quote.plan.tables {
+    var steps = List<Step>(), highest = formula.plan.base
+    for at, each in formula.plan.tables {
       invariant steps.size == at and needs.size == searches.size
-      invariant highest == highest_after(quote.plan, at)
-      invariant are_steps_of(steps, quote, searches)
-      invariant every done in 0..number { recipes[done].is_for(quotes[done], searches) }
-      invariant every n in 0..needs.size { needs[n].is_met_by(searches[n], quotes) }
+      invariant highest == highest_after(formula.plan, at)
+      invariant are_steps_of(steps, formula, searches)
+      invariant every done in 0..number { recipes[done].is_for(formulas[done], searches) }
+      invariant every n in 0..needs.size { needs[n].is_met_by(searches[n], formulas) }
 
-      search = Search.of(each, quote.columns[at])
+      search = Search.of(each, formula.columns[at])
       found = searches.find(search) else searches.size
       if found == searches.size {
         searches.push(search)
-        needs.push(Need { quote: number, at })
+        needs.push(Need { formula: number, at })
       }
 
       next = (i128(highest) * each.highest_factor() + one / 2) / one
@@ -69,10 +69,10 @@ pub fn Pricer.new(take quotes: List<Quote>) -> Pricer {
       highest = Int(max(1, min(next, max_premium)))
     }
 
-    recipes.push(Recipe { base: F64(quote.plan.base), steps })
+    recipes.push(Recipe { base: F64(formula.plan.base), steps })
   }
 
-  Pricer { quotes, searches, recipes, needs }
+  Pricer { formulas, searches, recipes, needs }
 }
 
 fn multipliers_of(source: Table) -> [F64; max_bands] {
@@ -110,7 +110,7 @@ pub type PriceList {
   // The first search that found no band for a policy, or `all_inside`.
   pub readonly first_outside: Column<u32>,
 
-  // Whole numbers of cents, for each quote. A price that went out of range after any
+  // Whole numbers of cents, for each formula. A price that went out of range after any
   // factor is 0, which no later factor can change. They mean nothing if a search found no band.
   pub readonly cents: List<Column<F64>>,
 }
@@ -139,16 +139,16 @@ pub inline fn PriceList.price_of(self, plan: Size, policy: Row) -> Premium? {
   Premium.of(@cents[plan][policy].to_int() else panic("a price is a whole number of cents"))
 }
 
-// Whether a policy has each quote's exact price, or else is outside the table that's named.
+// Whether a policy has each formula's exact price, or else is outside the table that's named.
 pub spec fn PriceList.is_right(self, pricer: Pricer, details: [Column<i32>], policy: Row) -> Bool {
   if @first_outside[policy] != all_inside {
     return pricer.needs.get(Int(@first_outside[policy])) is some(need)
-      and pricer.quotes[need.quote].factor(need.at, details, policy) is none
+      and pricer.formulas[need.formula].factor(need.at, details, policy) is none
   }
 
-  pricer.quotes.size <= @cents.size and every number in 0..pricer.quotes.size {
-    pricer.quotes[number].covers(details, policy)
-      and @cents[number][policy] == F64(pricer.quotes[number].table_price(details, policy) else 0)
+  pricer.formulas.size <= @cents.size and every number in 0..pricer.formulas.size {
+    pricer.formulas[number].covers(details, policy)
+      and @cents[number][policy] == F64(pricer.formulas[number].table_price(details, policy) else 0)
   }
 }
 
@@ -187,17 +187,17 @@ pub simd fn PriceList.fill(edit self, pricer: Pricer, details: [Column<i32>]) {
 
   prove every policy in 0..batch_size { @is_right(pricer, details, policy) } by {
     if @first_outside[policy] == all_inside {
-      prove every number in 0..pricer.quotes.size {
-        pricer.quotes[number].covers(details, policy)
+      prove every number in 0..pricer.formulas.size {
+        pricer.formulas[number].covers(details, policy)
           and @cents[number][policy]
-            == F64(pricer.quotes[number].table_price(details, policy) else 0)
+            == F64(pricer.formulas[number].table_price(details, policy) else 0)
       } by {
-        spec quote = pricer.quotes[number]
+        spec formula = pricer.formulas[number]
         lane_is_exact(
           pricer.recipes[number],
-          quote,
+          formula,
           pricer.searches,
-          quote.columns.size,
+          formula.columns.size,
           @slots,
           details,
           policy,
@@ -209,7 +209,7 @@ pub simd fn PriceList.fill(edit self, pricer: Pricer, details: [Column<i32>]) {
       spec search = pricer.searches[number]
       search_is_exact(
         search,
-        pricer.quotes[need.quote].plan.tables[need.at],
+        pricer.formulas[need.formula].plan.tables[need.at],
         details[search.column][policy],
       )
     }

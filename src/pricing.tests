@@ -18,7 +18,7 @@ fn plain_price(plan: Plan, details: [Column<i32>], policy: Row) -> Int? {
 
 // Each table's details are in the column that has its number.
 fn price(plan: Plan, details: [Column<i32>]) -> PriceList {
-  pricer = Pricer([Quote { plan, columns: List<Size>.filled_by(plan.tables.size, at => at) }])
+  pricer = Pricer([Formula { plan, columns: List<Size>.filled_by(plan.tables.size, at => at) }])
   var prices = PriceList(pricer)
   prices.fill(pricer, details)
   prices

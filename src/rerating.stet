@@ -9,7 +9,7 @@ import ./caps { Limits }
 import ./columns { Row, batch_size }
 import ./money { Premium }
 import ./pricing { PriceList, Pricer }
-import ./quotes { Quote }
+import ./formulas { Formula }
 import ./rates { Rates }
 import ./referral { Cause }
 import ./renewal { Prices, Renewal }
@@ -24,42 +24,57 @@ pub data Terms { rates: Rates, limits: Limits }
 // All that can be worked out once for a book, given its header.
 pub type Rerater { pub readonly terms: Terms, pub readonly layout: Layout, pricer: Pricer }
   // These spell out what `Basis` should say, so that a slip there would be caught.
-  claim @pricer.quotes.size == Basis.all.size
-  claim is_quote(@pricer.quotes[Int(Basis.old_rates)], @terms.rates.old_plan, :last_year, @layout)
-  claim is_quote(@pricer.quotes[Int(Basis.new_rates)], @terms.rates.new_plan, :last_year, @layout)
-  claim is_quote(@pricer.quotes[Int(Basis.new_details)], @terms.rates.new_plan, :updated, @layout)
-  claim is_quote(@pricer.quotes[Int(Basis.full)], @terms.rates.new_plan, :requested, @layout)
+  claim @pricer.formulas.size == Basis.all.size
+  claim is_formula(
+    @pricer.formulas[Int(Basis.old_rates)],
+    @terms.rates.old_plan,
+    :last_year,
+    @layout,
+  )
+  claim is_formula(
+    @pricer.formulas[Int(Basis.new_rates)],
+    @terms.rates.new_plan,
+    :last_year,
+    @layout,
+  )
+  claim is_formula(
+    @pricer.formulas[Int(Basis.new_details)],
+    @terms.rates.new_plan,
+    :updated,
+    @layout,
+  )
+  claim is_formula(@pricer.formulas[Int(Basis.full)], @terms.rates.new_plan, :requested, @layout)
 
 pub fn Rerater.new(take terms: Terms, take layout: Layout) -> Rerater {
   claim identical(result.terms, terms) and identical(result.layout, layout)
 
-  wanted = Basis.all.map(each => quote_for(each, terms.rates, layout))
+  wanted = Basis.all.map(each => formula_for(each, terms.rates, layout))
   Rerater { terms, layout, pricer: Pricer(wanted) }
 }
 
-fn quote_for(basis: Basis, rates: Rates, layout: Layout) -> Quote {
-  claim is_quote(result, basis.plan(rates), basis.version, layout)
+fn formula_for(basis: Basis, rates: Rates, layout: Layout) -> Formula {
+  claim is_formula(result, basis.plan(rates), basis.version, layout)
 
   plan = basis.plan(rates)
-  Quote { plan, columns: plan.tables.map(each => layout.column(each.name, basis.version)) }
+  Formula { plan, columns: plan.tables.map(each => layout.column(each.name, basis.version)) }
 }
 
-// Whether a quote is for this plan, and looks each table up in that version of its detail.
-spec fn is_quote(quote: Quote, plan: Plan, version: Version, layout: Layout) -> Bool {
-  identical(quote.plan, plan) and every at in 0..plan.tables.size {
-    layout.find_column(plan.tables[at].name, version) == quote.columns[at]
+// Whether a formula is for this plan, and looks each table up in that version of its detail.
+spec fn is_formula(formula: Formula, plan: Plan, version: Version, layout: Layout) -> Bool {
+  identical(formula.plan, plan) and every at in 0..plan.tables.size {
+    layout.find_column(plan.tables[at].name, version) == formula.columns[at]
   }
 }
 
-pub spec fn Rerater.quote(self, basis: Basis) -> Quote { @pricer.quotes[Int(basis)] }
+pub spec fn Rerater.formula(self, basis: Basis) -> Formula { @pricer.formulas[Int(basis)] }
 
 // A policy's four prices, worked out by hand from the tables and their minimums.
 pub spec fn Rerater.prices_by_hand(self, batch: Batch, policy: Row) -> Prices? {
   Prices {
-    old_rates: try @quote(:old_rates).price(batch.details, policy),
-    new_rates: try @quote(:new_rates).price(batch.details, policy),
-    new_details: try @quote(:new_details).price(batch.details, policy),
-    full: try @quote(:full).price(batch.details, policy),
+    old_rates: try @formula(:old_rates).price(batch.details, policy),
+    new_rates: try @formula(:new_rates).price(batch.details, policy),
+    new_details: try @formula(:new_details).price(batch.details, policy),
+    full: try @formula(:full).price(batch.details, policy),
   }
 }
 
@@ -212,5 +227,5 @@ fn Rerating.cause(self, policy: Row) -> Cause {
   if number == pricing.all_inside { return :price_out_of_range }
 
   need = @rerater.pricer.needs[Int(number)]
-  :outside(Basis.all[need.quote], need.at)
+  :outside(Basis.all[need.formula], need.at)
 }

@@ -1,4 +1,4 @@
-// Why the searches and the floats in pricing.stet give the prices of quotes.stet.
+// Why the searches and the floats in pricing.stet give the prices of formulas.stet.
 part of pricing
 
 // Searching
@@ -120,19 +120,19 @@ spec fn Step.is_for(self, plan: Plan, at: Int) -> Bool {
       or times(highest_after(plan, at), plan.tables[at].highest_factor()) <= max_premium)
 }
 
-// Whether these are the first steps of a quote.
-spec fn are_steps_of(steps: [Step], quote: Quote, searches: [Search]) -> Bool {
-  steps.size <= quote.columns.size and every at in 0..steps.size {
-    steps[at].is_for(quote.plan, at)
+// Whether these are the first steps of a formula.
+spec fn are_steps_of(steps: [Step], formula: Formula, searches: [Search]) -> Bool {
+  steps.size <= formula.columns.size and every at in 0..steps.size {
+    steps[at].is_for(formula.plan, at)
       and steps[at].search < searches.size
-      and searches[steps[at].search].is_of(quote.plan.tables[at], quote.columns[at])
+      and searches[steps[at].search].is_of(formula.plan.tables[at], formula.columns[at])
   }
 }
 
-spec fn Recipe.is_for(self, quote: Quote, searches: [Search]) -> Bool {
-  @base == F64(quote.plan.base)
-    and @steps.size == quote.columns.size
-    and are_steps_of(@steps, quote, searches)
+spec fn Recipe.is_for(self, formula: Formula, searches: [Search]) -> Bool {
+  @base == F64(formula.plan.base)
+    and @steps.size == formula.columns.size
+    and are_steps_of(@steps, formula, searches)
 }
 
 spec fn Step.product(self, cents: F64, all_slots: [Column<u8>], row: Row) -> F64 {
@@ -173,32 +173,32 @@ spec fn is_missed(searches: [Search], number: Int, details: [Column<i32>], row: 
 
 proof fn lane_is_exact(
   recipe: Recipe,
-  quote: Quote,
+  formula: Formula,
   searches: [Search],
   count: Int,
   all_slots: [Column<u8>],
   details: [Column<i32>],
   row: Row,
 ) {
-  require recipe.is_for(quote, searches), 0 <= count <= recipe.steps.size
+  require recipe.is_for(formula, searches), 0 <= count <= recipe.steps.size
   require every number in 0..searches.size { is_found(searches, number, all_slots, details, row) }
 
-  spec cents = quote.price_after(count, details, row) else 0
+  spec cents = formula.price_after(count, details, row) else 0
   claim recipe.lane_after(count, all_slots, row) == F64(cents)
-  claim cents <= highest_after(quote.plan, count)
-  claim every at in 0..count { quote.factor(at, details, row) is not none }
+  claim cents <= highest_after(formula.plan, count)
+  claim every at in 0..count { formula.factor(at, details, row) is not none }
 
   if count == 0 { return }
   spec at = count - 1
-  lane_is_exact(recipe, quote, searches, at, all_slots, details, row)
+  lane_is_exact(recipe, formula, searches, at, all_slots, details, row)
   spec step = recipe.steps[at]
-  spec source = quote.plan.tables[at]
-  spec value = details[quote.columns[at]][row]
+  spec source = formula.plan.tables[at]
+  spec value = details[formula.columns[at]][row]
   search_is_exact(searches[step.search], source, value)
   spec slot = searches[step.search].slot(value)
   spec factor = source.bands[slot].factor
-  spec before = quote.price_after(at, details, row) else 0
-  times_rises(before, factor, highest_after(quote.plan, at), source.highest_factor())
+  spec before = formula.price_after(at, details, row) else 0
+  times_rises(before, factor, highest_after(formula.plan, at), source.highest_factor())
   step_is_exact(recipe.lane_after(at, all_slots, row), before, factor, step.may_overflow)
 }
 

@@ -2,7 +2,7 @@
 part of rerating
 
 spec fn Rerater.cents_by_hand(self, basis: Basis, batch: Batch, policy: Row) -> Int {
-  @quote(basis).table_price(batch.details, policy) else 0
+  @formula(basis).table_price(batch.details, policy) else 0
 }
 
 proof fn prices_are_by_hand(rerater: Rerater, batch: Batch, prices: PriceList, policy: Row) {
@@ -18,7 +18,7 @@ proof fn prices_are_by_hand(rerater: Rerater, batch: Batch, prices: PriceList, p
 
   if not is_inside {
     spec need = rerater.pricer.needs[Int(prices.first_outside[policy])]
-    spec quote = rerater.pricer.quotes[need.quote]
-    quotes.outside_has_no_price(quote, need.at, quote.columns.size, batch.details, policy)
+    spec formula = rerater.pricer.formulas[need.formula]
+    formulas.outside_has_no_price(formula, need.at, formula.columns.size, batch.details, policy)
   }
 }

@@ -5,17 +5,17 @@ import ./money { Factor, Premium, max_premium, one }
 import ./tables { Plan }
 
 // A price to work out. `columns` says where the detail for each of the plan's tables is.
-pub data Quote { plan: Plan, columns: List<Size> } where columns.size == plan.tables.size
+pub data Formula { plan: Plan, columns: List<Size> } where columns.size == plan.tables.size
 
 // The factor that a policy gets from one table, or none if its detail is in none of the bands.
-pub spec fn Quote.factor(self, at: Int, details: [Column<i32>], policy: Row) -> Factor? {
+pub spec fn Formula.factor(self, at: Int, details: [Column<i32>], policy: Row) -> Factor? {
   require 0 <= at < @columns.size
 
   column = try details.get(@columns[at])
   @plan.tables[at].factor_for(column[policy])
 }
 
-pub spec fn Quote.covers(self, details: [Column<i32>], policy: Row) -> Bool {
+pub spec fn Formula.covers(self, details: [Column<i32>], policy: Row) -> Bool {
   every at in 0..@columns.size { @factor(at, details, policy) is not none }
 }
 
@@ -23,7 +23,7 @@ pub spec fn Quote.covers(self, details: [Column<i32>], policy: Row) -> Bool {
 pub spec fn times(cents: Int, factor: Int) -> Int { (cents * factor + one / 2) / one }
 
 // The price after the first `count` factors, or none if it has left the range on the way.
-pub spec fn Quote.price_after(self, count: Int, details: [Column<i32>], policy: Row) -> Premium? {
+pub spec fn Formula.price_after(self, count: Int, details: [Column<i32>], policy: Row) -> Premium? {
   require 0 <= count <= @columns.size
 
   if count == 0 { return @plan.base }
@@ -32,26 +32,28 @@ pub spec fn Quote.price_after(self, count: Int, details: [Column<i32>], policy: 
   if 1 <= cents <= max_premium { cents } else { none }
 }
 
-pub spec fn Quote.table_price(self, details: [Column<i32>], policy: Row) -> Premium? {
+pub spec fn Formula.table_price(self, details: [Column<i32>], policy: Row) -> Premium? {
   @price_after(@columns.size, details, policy)
 }
 
 // A price that's under the minimum after the last factor becomes the minimum.
-pub spec fn Quote.price(self, details: [Column<i32>], policy: Row) -> Premium? {
+pub spec fn Formula.price(self, details: [Column<i32>], policy: Row) -> Premium? {
   cents = try @table_price(details, policy)
   if @plan.minimum is some(minimum) and cents < minimum { minimum } else { cents }
 }
 
 // Nobody guesses a price for a detail that's outside a table.
 pub proof fn outside_has_no_price(
-  quote: Quote,
+  formula: Formula,
   at: Int,
   count: Int,
   details: [Column<i32>],
   policy: Row,
 ) {
-  require 0 <= at < count <= quote.columns.size, quote.factor(at, details, policy) is none
-  claim quote.price_after(count, details, policy) is none
+  require 0 <= at < count <= formula.columns.size, formula.factor(at, details, policy) is none
+  claim formula.price_after(count, details, policy) is none
 
-  if at < count - 1 { outside_has_no_price(quote, at, count - 1, details, policy) }
+  if at < count - 1 {
+    outside_has_no_price(formula, at, count - 1, details, policy)
+  }
 }

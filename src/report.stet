@@ -4,7 +4,7 @@ import ./caps
 import ./columns { Row, batch_size }
 import ./money { Premium }
 import ./renewal { Renewal }
-import ./renewals { never_there }
+import ./renewal_batch { never_there }
 import ./rerating { Rerater, Rerating }
 import ./row_text
 import ./summary { Summary }

@@ -2,7 +2,7 @@ import sim
 import ./caps { Limits }
 import ./samples
 import ./rates
-import ./renewals
+import ./renewal_batch
 
 // Has every policy written by itself, through the proved functions.
 fn rows_one_by_one(piece: [u8], rerater: Rerater) -> Rows {
@@ -49,7 +49,7 @@ test "a wait of five digits fits in its word" {
 
 test "the longest waits of all fit too" {
   slowest = Limits { increase: 1, decrease: 1 }
-  for (from, to) in [(100_00, renewals.most_usual), (renewals.most_usual, 99_99)] {
+  for (from, to) in [(100_00, renewal_batch.most_usual), (renewal_batch.most_usual, 99_99)] {
     expect slowest.years_to_reach(from, to) is some(years) and years < 100_000
   }
 }

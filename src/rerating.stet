@@ -13,7 +13,7 @@ import ./formulas { Formula }
 import ./rates { Rates }
 import ./referral { Cause }
 import ./renewal { Prices, Renewal }
-import ./renewals { Inputs, Renewals, TablePrices }
+import ./renewal_batch { Inputs, RenewalBatch, TablePrices }
 import ./tables { Plan }
 
 part proofs/rerating
@@ -86,7 +86,7 @@ pub spec fn Rerater.by_hand(self, batch: Batch, policy: Row) -> Renewal? {
 }
 
 // Whether a usual policy's amounts and years are the ones that it should get.
-pub spec fn Rerater.agrees_with(self, renewed: Renewals, batch: Batch, policy: Row) -> Bool {
+pub spec fn Rerater.agrees_with(self, renewed: RenewalBatch, batch: Batch, policy: Row) -> Bool {
   policy < batch.size
     and @by_hand(batch, policy) is some(it)
     and renewed.has(policy, it)
@@ -96,7 +96,7 @@ pub spec fn Rerater.agrees_with(self, renewed: Renewals, batch: Batch, policy: R
 
 // Calls `work` on each batch of a piece of the book, once its usual policies are renewed.
 pub fn Rerater.for_each_batch<E>(self, piece: [u8], work: fn(Rerating) fails E) {
-  var prices = PriceList(@pricer), renewed = Renewals()
+  var prices = PriceList(@pricer), renewed = RenewalBatch()
   book.for_each_batch(piece, @layout, @terms.rates.names, batch => {
     stop_if_canceled()
     @rerate(batch, edit prices, edit renewed)
@@ -115,7 +115,7 @@ pub fn Rerater.for_each_with_id<E>(self, id: Str, piece: [u8], work: fn(Rerating
   })
 }
 
-inline fn Rerater.rerate(self, batch: Batch, edit prices: PriceList, edit renewed: Renewals) {
+inline fn Rerater.rerate(self, batch: Batch, edit prices: PriceList, edit renewed: RenewalBatch) {
   claim every policy in 0..batch_size { prices.is_right(@pricer, batch.details, policy) }
   claim every policy in 0..batch_size {
     if renewed.usual[policy] != 0 { @agrees_with(renewed, batch, policy) }
@@ -148,7 +148,7 @@ pub type Rerating {
   pub readonly rerater: read Rerater,
   pub readonly batch: read Batch,
   prices: read PriceList,
-  pub readonly renewals: read Renewals,
+  pub readonly renewals: read RenewalBatch,
 }
   claim every policy in 0..batch_size { @prices.is_right(@rerater.pricer, @batch.details, policy) }
   // A usual policy has the renewal that it would get by hand, and the right number of years.

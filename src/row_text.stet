@@ -1,7 +1,7 @@
 // What should follow the id in a policy's row. The code that writes rows is proved to give this.
 import ./money { spelled }
 import ./renewal { Renewal }
-import ./renewals { never_there }
+import ./renewal_batch { never_there }
 
 // In the order of the header.
 pub spec fn amounts_of(it: Renewal) -> [Int] {

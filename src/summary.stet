@@ -3,7 +3,7 @@ import masks
 import ./columns { Column, batch_size }
 import ./money { cents_text }
 import ./rates { Rates }
-import ./renewals { Renewals }
+import ./renewal_batch { RenewalBatch }
 import ./rerating { CountedOutcome, Rerating }
 
 // Policies that take longer than this to catch up are counted together.
@@ -44,7 +44,7 @@ pub fn Summary.add_batch(edit self, rerated: Rerating) {
   }
 }
 
-pub simd fn Summary.add_usual(edit self, batch: Renewals) {
+pub simd fn Summary.add_usual(edit self, batch: RenewalBatch) {
   // Each policy's kind is 0 if it isn't usual, 1 if it's stuck, and otherwise its years plus 2.
   var kinds = [u8(0); batch_size], old_total: i32 = 0, new_total: i32 = 0
   for k in 0..batch_size {
@@ -62,7 +62,7 @@ pub simd fn Summary.add_usual(edit self, batch: Renewals) {
 }
 
 // A batch's usual premiums can't wrap when they're added up.
-expect batch_size * renewals.most_usual <= i32.max_value()
+expect batch_size * renewal_batch.most_usual <= i32.max_value()
 
 inline fn count_of(kinds: Column<u8>, kind: u8) -> Size {
   var count: Size = 0

@@ -7,7 +7,7 @@
 import masks
 import ./columns { Column, Row, RowCount, batch_size }
 import ./money { byte_before, spelled_size }
-import ./renewals { Renewals, amount_count, least_usual, most_usual, never_there }
+import ./renewal_batch { RenewalBatch, amount_count, least_usual, most_usual, never_there }
 import ./row_text
 import ./unquoted { Unquoted, cell_between, padding, text_size }
 
@@ -33,18 +33,18 @@ const reach = 256 + 16
 const lanes = 32
 
 // Whether a policy's amounts and years are ones that this module can write.
-pub spec fn can_write(batch: Renewals, row: Row) -> Bool {
+pub spec fn can_write(batch: RenewalBatch, row: Row) -> Bool {
   batch.is_small(row) and batch.years[row] >= never_there
 }
 
 // Whether the words for a policy's row have been made.
-pub spec fn UsualRows.is_ready(self, batch: Renewals, row: Row) -> Bool {
+pub spec fn UsualRows.is_ready(self, batch: RenewalBatch, row: Row) -> Bool {
   can_write(batch, row)
     and has_cells(@words, @offsets, batch, amount_count, row)
     and has_tail(@endings, @tail_sizes, @offsets[amount_count - 1], batch.years[row], row)
 }
 
-pub simd fn UsualRows.fill(edit self, batch: Renewals, size: RowCount) {
+pub simd fn UsualRows.fill(edit self, batch: RenewalBatch, size: RowCount) {
   claim every row in 0..size {
     if can_write(batch, row) { @is_ready(batch, row) }
   }
@@ -59,7 +59,7 @@ pub simd fn UsualRows.fill(edit self, batch: Renewals, size: RowCount) {
   }
 }
 
-inline fn UsualRows.spell_amounts(edit self, batch: Renewals, first: Size) {
+inline fn UsualRows.spell_amounts(edit self, batch: RenewalBatch, first: Size) {
   require first + lanes <= batch_size
   proved require every row in 0..first {
     if can_write(batch, row) { has_cells(@words, @offsets, batch, amount_count, row) }
@@ -312,7 +312,7 @@ inline fn two_digits(number: u16) -> u16 {
 
 // The rows of the policies from `first` to `end`.
 pub spec fn rows_text(
-  batch: Renewals,
+  batch: RenewalBatch,
   first: Row,
   end: Int,
   text: [u8; text_size],
@@ -327,7 +327,7 @@ pub spec fn rows_text(
     + tail_of(batch, end - 1)
 }
 
-pub spec fn tail_of(batch: Renewals, row: Row) -> [u8] {
+pub spec fn tail_of(batch: RenewalBatch, row: Row) -> [u8] {
   row_text.renewed(batch.amounts_of(row), batch.years[row])
 }
 
@@ -339,7 +339,7 @@ pub simd fn UsualRows.write_all(
   end: RowCount,
   cells: Unquoted,
   id_column: Size,
-  batch: ProofOnly<Renewals>,
+  batch: ProofOnly<RenewalBatch>,
 ) {
   require first <= end, id_column + 1 < cells.starts.size
   proved require every row in first..end { @is_ready(batch, row) }
@@ -372,7 +372,7 @@ fn UsualRows.store_rows(
   text: [u8; text_size],
   id_starts: Column<u16>,
   id_ends: Column<u16>,
-  batch: ProofOnly<Renewals>,
+  batch: ProofOnly<RenewalBatch>,
 ) -> Size {
   proved require first <= end, every row in first..end { @is_ready(batch, row) }
   proved require every at in 0..room.size { room[at] == ',' }
@@ -412,7 +412,7 @@ inline fn copy_id(edit room: [u8], at: Size, text: [u8; text_size], start: Size,
 }
 
 // Adds what follows the id in one usual policy's row.
-pub fn UsualRows.write_tail(self, edit out: List<u8>, row: Row, batch: ProofOnly<Renewals>) {
+pub fn UsualRows.write_tail(self, edit out: List<u8>, row: Row, batch: ProofOnly<RenewalBatch>) {
   proved require @is_ready(batch, row)
   claim out == old out + tail_of(batch, row)
 
@@ -426,7 +426,7 @@ inline fn UsualRows.store_tail(
   self,
   edit room: [u8],
   row: Row,
-  batch: ProofOnly<Renewals>,
+  batch: ProofOnly<RenewalBatch>,
 ) -> Size {
   require room.size == reach
   proved require @is_ready(batch, row), every at in 16..reach { room[at] == ',' }

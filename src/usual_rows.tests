@@ -9,7 +9,7 @@ fn expect_spelled(cents: [i32; lanes]) {
   }
 }
 
-type Usual = i32 where renewals.least_usual <= it <= renewals.most_usual
+type Usual = i32 where renewal_batch.least_usual <= it <= renewal_batch.most_usual
 
 test "an amount's word matches the plain text" (cents: [Usual; lanes]) {
   var row = [i32(0); lanes]
@@ -23,7 +23,7 @@ test "an amount's word matches the plain text around every change of length" {
       var cents = [i32(0); lanes]
       for k, edit amount in cents {
         near = sign * (10.pow(digits) - 16 + k)
-        amount = i32(near.clamp(renewals.least_usual, renewals.most_usual))
+        amount = i32(near.clamp(renewal_batch.least_usual, renewal_batch.most_usual))
       }
 
       expect_spelled(cents)

@@ -36,7 +36,7 @@ spec fn byte_in(pairs: [[u16; lanes]; 4], at: Int) -> Int {
 }
 
 // The size of a row's first `count` amounts, with their commas.
-spec fn cells_size(batch: Renewals, count: Int, row: Row) -> Int {
+spec fn cells_size(batch: RenewalBatch, count: Int, row: Row) -> Int {
   require 0 <= count <= amount_count
   claim 5 * count <= result
   claim if batch.is_small(row) { result <= 9 * count }
@@ -51,7 +51,7 @@ spec fn cells_size(batch: Renewals, count: Int, row: Row) -> Int {
 spec fn has_cells(
   words: [[u8; 8 * batch_size]; amount_count],
   offsets: [Column<u8>; amount_count],
-  batch: Renewals,
+  batch: RenewalBatch,
   count: Int,
   row: Row,
 ) -> Bool {
@@ -97,7 +97,7 @@ proof fn short_waits_are_right(entry: Int) {
   claim is_ending(short_waits.words[entry], short_waits.sizes[entry], entry - 1)
 }
 
-proof fn cells_have_size(batch: Renewals, count: Int, row: Row) {
+proof fn cells_have_size(batch: RenewalBatch, count: Int, row: Row) {
   require 0 <= count <= amount_count, batch.is_small(row)
   claim row_text.cells(batch.amounts_of(row), count).size == cells_size(batch, count, row)
 
@@ -105,7 +105,7 @@ proof fn cells_have_size(batch: Renewals, count: Int, row: Row) {
 }
 
 // Where one amount and its comma are in a row's text.
-proof fn cell_has_bytes(batch: Renewals, which: Int, count: Int, row: Row) {
+proof fn cell_has_bytes(batch: RenewalBatch, which: Int, count: Int, row: Row) {
   require 0 <= which < count <= amount_count, batch.is_small(row)
 
   spec text = row_text.cells(batch.amounts_of(row), count)

@@ -58,7 +58,7 @@ fn compare(policies: [(Premium, Prices)], limits: Limits, minimums: Minimums = (
     full: TablePrices { cents: cents[3], minimum: minimums.1 },
   }
 
-  var batch = Renewals()
+  var batch = RenewalBatch()
   batch.fill(inputs, limits)
   expect batch.usual[policies.size..].all(flag => flag == 0)
   for row, (premium, prices) in policies {

@@ -10,7 +10,7 @@ import ./whole_floats {
   difference_is, floor_is, is_whole, negation_is, successor_is, sum_is, whole,
 }
 
-part proofs/renewals
+part proofs/renewal_batch
 
 // A usual policy has all four prices, and each of its amounts is from -9999.99 to 99999.99. So an
 // amount's text fits in eight bytes, and an F64 holds the product of any two exactly.
@@ -35,20 +35,20 @@ pub const amount_count = 9
 pub const never_there = -1
 
 // Only the usual policies' amounts and years mean anything.
-pub type Renewals {
+pub type RenewalBatch {
   pub readonly amounts: [Column<i32>; amount_count] = [[0; batch_size]; amount_count],
   pub readonly years: Column<i32> = [0; batch_size],
   pub readonly usual: Column<u8> = [0; batch_size],  // 1 or 0, and 0 for the unused rows
 }
 
-pub fn Renewals.new() -> Renewals { Renewals {} }
+pub fn RenewalBatch.new() -> RenewalBatch { RenewalBatch {} }
 
-pub inline fn Renewals.amount(self, which: AmountColumn, policy: Row) -> i32 {
+pub inline fn RenewalBatch.amount(self, which: AmountColumn, policy: Row) -> i32 {
   @amounts[Int(which)][policy]
 }
 
 // Returns the first row from `first` on that isn't a usual policy.
-pub inline fn Renewals.end_of_usual(self, first: Row) -> RowCount {
+pub inline fn RenewalBatch.end_of_usual(self, first: Row) -> RowCount {
   claim first <= result and every row in first..result { @usual[row] != 0 }
   claim result == batch_size or @usual[result] == 0
 
@@ -56,7 +56,7 @@ pub inline fn Renewals.end_of_usual(self, first: Row) -> RowCount {
 }
 
 // Leaves a policy to be worked out by itself.
-pub inline fn Renewals.set_aside(edit self, policy: Row) { @usual[policy] = 0 }
+pub inline fn RenewalBatch.set_aside(edit self, policy: Row) { @usual[policy] = 0 }
 
 // One of each policy's four prices, as a `PriceList` has it, and the minimum to raise it to.
 pub data TablePrices { cents: read Column<F64>, minimum: Premium? }
@@ -105,7 +105,7 @@ spec fn price_in(cents: F64, minimum: Premium?) -> Premium? {
 }
 
 // Whether a row has the amounts of this renewal.
-pub spec fn Renewals.has(self, row: Row, it: Renewal) -> Bool {
+pub spec fn RenewalBatch.has(self, row: Row, it: Renewal) -> Bool {
   @amount(:old_premium, row) == it.old_premium
     and @amount(:new_premium, row) == it.new_premium
     and @amount(:change, row) == it.new_premium - it.old_premium
@@ -117,19 +117,19 @@ pub spec fn Renewals.has(self, row: Row, it: Renewal) -> Bool {
     and @amount(:full_price, row) == it.full_price
 }
 
-pub spec fn Renewals.amounts_of(self, row: Row) -> [Int] {
+pub spec fn RenewalBatch.amounts_of(self, row: Row) -> [Int] {
   claim result.size == amount_count
   claim every which in 0..amount_count { result[which] == @amounts[which][row] }
 
   @amounts.map(column => Int(column[row]))
 }
 
-pub spec fn Renewals.is_small(self, row: Row) -> Bool {
+pub spec fn RenewalBatch.is_small(self, row: Row) -> Bool {
   every which in 0..amount_count { least_usual <= @amounts[which][row] <= most_usual }
 }
 
 // Whether a row has the amounts that renewal.stet gives, and they're usual ones.
-pub spec fn Renewals.is_renewed(self, row: Row, inputs: Inputs, limits: Limits) -> Bool {
+pub spec fn RenewalBatch.is_renewed(self, row: Row, inputs: Inputs, limits: Limits) -> Bool {
   inputs.prices(row) is some(prices)
     and renewal.renew(inputs.premiums[row], prices, limits, inputs.full.minimum) is some(it)
     and @has(row, it)
@@ -137,7 +137,7 @@ pub spec fn Renewals.is_renewed(self, row: Row, inputs: Inputs, limits: Limits) 
 }
 
 // Whether a row's years are those that its new premium takes to reach its full price.
-pub spec fn Renewals.is_counted(self, row: Row, limits: Limits) -> Bool {
+pub spec fn RenewalBatch.is_counted(self, row: Row, limits: Limits) -> Bool {
   Premium.of(@amount(:new_premium, row)) is some(premium)
     and Premium.of(@amount(:full_price, row)) is some(price)
     and is_the_wait(@years[row], premium, price, limits)
@@ -151,7 +151,7 @@ pub spec fn is_the_wait(years: Int, premium: Premium, price: Premium, limits: Li
   }
 }
 
-pub simd fn Renewals.fill(edit self, inputs: Inputs, limits: Limits) {
+pub simd fn RenewalBatch.fill(edit self, inputs: Inputs, limits: Limits) {
   claim every row in inputs.size..batch_size { @usual[row] == 0 }
   claim every row in 0..inputs.size {
     if @usual[row] != 0 and inputs.are_whole(row) {
@@ -209,7 +209,7 @@ inline fn stopped(asked: i32, capped: i32, minimum: Premium?) -> i32 {
 
 const lanes = 16
 
-inline fn Renewals.renew(edit self, first: Size, inputs: Inputs, steps: Steps) {
+inline fn RenewalBatch.renew(edit self, first: Size, inputs: Inputs, steps: Steps) {
   require first + lanes <= batch_size
   claim @keeps_rows_before(first, old self)
   claim every row in first..first + lanes {
@@ -263,7 +263,7 @@ inline fn stop_all(asked: [i32; lanes], capped: [i32; lanes], minimum: Premium?)
   row
 }
 
-spec fn Renewals.keeps_rows_before(self, first: Row, before: Renewals) -> Bool {
+spec fn RenewalBatch.keeps_rows_before(self, first: Row, before: RenewalBatch) -> Bool {
   every row in 0..first {
     @usual[row] == before.usual[row]
       and every which in 0..amount_count { @amounts[which][row] == before.amounts[which][row] }
@@ -274,7 +274,7 @@ spec fn Renewals.keeps_rows_before(self, first: Row, before: Renewals) -> Bool {
 type Stages = [[i32; lanes]; 6]
 
 // Stores the differences between the stages, and decides which policies are usual.
-inline fn Renewals.store_all(
+inline fn RenewalBatch.store_all(
   edit self,
   first: Size,
   stages: Stages,
@@ -347,7 +347,7 @@ inline fn Renewals.store_all(
   }
 }
 
-inline fn Renewals.store(edit self, which: AmountColumn, first: Size, cents: [i32; lanes]) {
+inline fn RenewalBatch.store(edit self, which: AmountColumn, first: Size, cents: [i32; lanes]) {
   require first + lanes <= batch_size
   claim every k in 0..lanes { @amounts[Int(which)][first + k] == cents[k] }
   claim every row in 0..first { @amounts[Int(which)][row] == (old @amounts)[Int(which)][row] }
@@ -382,7 +382,7 @@ const groups = side_by_side / 8
 
 // Steps each premium a year at a time, until the last has reached its price. A premium that has to
 // fall is negated, so that all of them rise and are rounded the same way.
-inline fn Renewals.count_years(edit self, first: Size, steps: Steps) {
+inline fn RenewalBatch.count_years(edit self, first: Size, steps: Steps) {
   require first + side_by_side <= batch_size
   claim every row in 0..first { @years[row] == (old @years)[row] }
   claim every row in first..first + side_by_side {

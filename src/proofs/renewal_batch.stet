@@ -1,5 +1,5 @@
-// Why the floats in renewals.stet give the same cents as whole numbers do.
-part of renewals
+// Why the floats in renewal_batch.stet give the same cents as whole numbers do.
+part of renewal_batch
 
 proof fn scaling_is_exact(x: F64, cents: Int, by: F64, parts: Int) {
   require -most_usual <= cents <= most_usual, x == F64(cents)
@@ -81,7 +81,8 @@ proof fn raising_is_exact(cents: F64, minimum: Premium?) {
   claim raised(cents, minimum) == F64(price) and price_in(cents, minimum) == price
 }
 
-// One lane of `Renewals.renew` before its discount is stopped, if none of its amounts is too large.
+// One lane of `RenewalBatch.renew` before its discount is stopped, if none of its amounts is too
+// large.
 proof fn lane_is_exact(premium: Premium, price: F64, full: F64, prices: Prices, steps: Steps) {
   require premium <= most_usual, prices.new_details <= most_usual, prices.full <= most_usual
   require price == F64(prices.new_details), full == F64(prices.full)
@@ -119,7 +120,7 @@ spec fn lane_of(stages: Stages, k: Int) -> [i32; 6] {
 }
 
 // Whether a row has the differences between these stages, and all of them are usual.
-spec fn Renewals.passes_through(self, row: Row, stages: [i32; 6], full_price: i32) -> Bool {
+spec fn RenewalBatch.passes_through(self, row: Row, stages: [i32; 6], full_price: i32) -> Bool {
   1 <= full_price <= most_usual
     and (every stage in 0..6 { 1 <= stages[stage] <= most_usual })
     and @amount(:old_premium, row) == stages[0]
@@ -135,7 +136,7 @@ spec fn Renewals.passes_through(self, row: Row, stages: [i32; 6], full_price: i3
 }
 
 proof fn row_is_exact(
-  batch: Renewals,
+  batch: RenewalBatch,
   row: Row,
   inputs: Inputs,
   steps: Steps,
@@ -174,7 +175,7 @@ proof fn row_is_exact(
   renewal.minimum_stops_the_discount(premium, prices, steps.limits, inputs.full.minimum)
 }
 
-spec fn Renewals.is_countable(self, row: Row) -> Bool {
+spec fn RenewalBatch.is_countable(self, row: Row) -> Bool {
   @usual[row] != 0
     and 1 <= @amount(:new_premium, row) <= most_usual
     and 1 <= @amount(:full_price, row) <= most_usual
@@ -182,7 +183,7 @@ spec fn Renewals.is_countable(self, row: Row) -> Bool {
 
 type LaneGroups = [[F64; 8]; groups]
 
-spec fn Renewals.is_on_course(
+spec fn RenewalBatch.is_on_course(
   self,
   first: Int,
   at: Int,

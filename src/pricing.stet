@@ -1,7 +1,7 @@
 // Prices a batch of policies at once, with one policy in each lane of a vector.
 import ./columns { Column, Row, batch_size }
-import ./money { Factor, Premium, max_premium, one }
 import ./formulas { Formula, times }
+import ./money { Factor, Premium, max_premium, one }
 import ./tables { Plan, Table, max_bands }
 import ./whole_floats { floor_is }
 

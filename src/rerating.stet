@@ -7,9 +7,9 @@ import ./book { Batch, Layout, Version }
 import ./cancel { stop_if_canceled }
 import ./caps { Limits }
 import ./columns { Row, batch_size }
+import ./formulas { Formula }
 import ./money { Premium }
 import ./pricing { PriceList, Pricer }
-import ./formulas { Formula }
 import ./rates { Rates }
 import ./referral { Cause }
 import ./renewal { Prices, Renewal }
@@ -23,27 +23,12 @@ pub data Terms { rates: Rates, limits: Limits }
 
 // All that can be worked out once for a book, given its header.
 pub type Rerater { pub readonly terms: Terms, pub readonly layout: Layout, pricer: Pricer }
-  // These spell out what `Basis` should say, so that a slip there would be caught.
   claim @pricer.formulas.size == Basis.all.size
-  claim is_formula(
-    @pricer.formulas[Int(Basis.old_rates)],
-    @terms.rates.old_plan,
-    :last_year,
-    @layout,
-  )
-  claim is_formula(
-    @pricer.formulas[Int(Basis.new_rates)],
-    @terms.rates.new_plan,
-    :last_year,
-    @layout,
-  )
-  claim is_formula(
-    @pricer.formulas[Int(Basis.new_details)],
-    @terms.rates.new_plan,
-    :updated,
-    @layout,
-  )
-  claim is_formula(@pricer.formulas[Int(Basis.full)], @terms.rates.new_plan, :requested, @layout)
+  // These don't ask `Basis` for the plan or the version, so that they'd catch a slip there.
+  claim is_formula(@formula(:old_rates), @terms.rates.old_plan, :last_year, @layout)
+  claim is_formula(@formula(:new_rates), @terms.rates.new_plan, :last_year, @layout)
+  claim is_formula(@formula(:new_details), @terms.rates.new_plan, :updated, @layout)
+  claim is_formula(@formula(:full), @terms.rates.new_plan, :requested, @layout)
 
 pub fn Rerater.new(take terms: Terms, take layout: Layout) -> Rerater {
   claim identical(result.terms, terms) and identical(result.layout, layout)

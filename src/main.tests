@@ -38,6 +38,10 @@ pub const amount_rule = "from 0.01 to 999999999.99, with at most two decimal pla
 
 pub const flat_rates = "table,value,factor\nbase,,200.00\n"
 
+pub const example_old: Str = embed "../example/old.csv"
+pub const example_new: Str = embed "../example/new.csv"
+pub const example_book: Str = embed "../example/book.csv"
+
 // The machine starts with these rates, and with `book_text`.
 pub fn with_rates(old_rates: Str, new_rates: Str, scene: fn()) {
   inputs: [(Str, [u8])] = [("old.csv", old_rates), ("new.csv", new_rates), ("book.csv", book_text)]

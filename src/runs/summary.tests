@@ -1,11 +1,9 @@
 // What the summary says about tables and minimums that the new rates have lost.
 import server/scenarios { CommandResult, run_command, write_file }
-import ../main { flat_rates, forecast_header, usual, with_rates }
+import ../main {
+  example_book, example_new, example_old, flat_rates, forecast_header, usual, with_rates,
+}
 import ../report
-
-const example_old: Str = embed "../../example/old.csv"
-const example_new: Str = embed "../../example/new.csv"
-const example_book: Str = embed "../../example/book.csv"
 
 test "the summary names a table that the new rates have lost" with scenarios {
   with_rates(example_old, example_new.lines()[..9].join("\n"), () => {
